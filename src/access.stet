@@ -1,0 +1,22 @@
+// Who may see what. Each account is a lab, which sees only its own certificates.
+import server/http
+import server/private_rows { Private, Reader }
+import ./state { Certificate }
+
+// Who is asking. The field is private, so that handlers can't read a row themselves.
+pub check Viewer { reader: Reader }
+
+pub fn viewer_for(caller: http.SignedIn<Text>) -> Viewer {
+  claim result.reader.owner == caller.id
+
+  Viewer { reader: private_rows.read_as(caller.id) }
+}
+
+pub fn Viewer.lab(self) -> Str { @reader.owner }
+
+// Returns none if the certificate is another lab's.
+pub fn read_certificate(viewer: Viewer, stored: Private<Certificate>) -> Certificate? {
+  claim if result is not none { stored.owner == viewer.reader.owner }
+
+  stored.read(viewer.reader)
+}

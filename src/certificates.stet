@@ -1,0 +1,30 @@
+// The routes that show a lab its certificates.
+import json { Json }
+import server/http { Request, SignedIn }
+import server/verbs { Verbs }
+import ./access
+import ./state { database }
+
+pub fn add_routes(edit router: http.Router<Text>) { router.read("GET /certificates", list) }
+
+data CertificateView is Json { id: Text, issued_at: Moment, trace_name: Text }
+
+data Page { certificates: List<CertificateView>, next: Text? }
+Page is Json { writes_null = true }
+
+type PageSize = Int where 1 <= it <= 200
+data PageQuery is http.Query { from: Text = "", limit: PageSize = 50 }
+
+// Lists the newest first.
+fn list(caller: SignedIn<Text>, request: Request, query: PageQuery) -> Page {
+  database.read(request, state => {
+    viewer = access.viewer_for(caller)
+    rows = state.certificates.all().under(viewer.lab()).reversed()
+    page = rows.page(query.from, query.limit, ((_, id), stored) => {
+      certificate = try access.read_certificate(viewer, stored)
+      CertificateView { id, issued_at: certificate.issued_at, trace_name: certificate.trace_name }
+    })
+
+    Page { certificates: page.items, next: page.next }
+  })
+}
