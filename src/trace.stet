@@ -26,6 +26,15 @@ pub data BadTrace { line: Int, flaw: Flaw }
 pub table Flaw        | message: Str {
   time_not_increasing | "the timestamp isn't later than the one before it"
   too_many_readings   | "a trace can have at most 100,000 readings"
+  too_many_components | "a trace can have at most 16 components"
+  no_readings         | "the file ends before any reading"
+  line_too_long       | "a line can have at most 4,096 bytes"
+  not_csv             | "the line isn't CSV in UTF-8"
+  bad_header          | "the header must be time, and then a different name for each component"
+  wrong_cell_count    | "the line must have as many cells as the header"
+  bad_time            | "the time must be seconds with up to 6 decimals, or RFC 3339"
+  mixed_times         | "the time isn't in the same form as the first reading's"
+  bad_level           | "a reading must be mole percent from -100 to 100, with up to 8 decimals"
 }
 
 pub fn Trace.new(take components: List<Text>) -> Trace {
