@@ -1,0 +1,94 @@
+// Measures a run of readings exactly, and decides whether it has settled.
+import server/store
+import ./trace { Level, Percent, Reading, Seconds, Trace, max_readings }
+
+// A component holds if this many times its spread is at most its value, which makes 0.2%.
+pub const spreads_per_value = 500
+
+// One component over a stretch. `value` is its mean, rounded down to the last place. Rounding down
+// means that the exact mean and the stated one always agree on whether the component held.
+pub data Component { name: Text, value: Level, lowest: Level, highest: Level }
+
+// Consecutive readings in which every component held. `first` and `last` are positions among the
+// trace's readings.
+pub type Stretch {
+  pub readonly first: Size,
+  pub readonly last: Size,
+  pub readonly first_line: Int,
+  pub readonly last_line: Int,
+  pub readonly seconds: Seconds,
+  pub readonly components: List<Component>,
+}
+
+pub Stretch is store.Row
+
+// Whether `stretch` tells the truth about `trace`, and every component held within 0.2% in it.
+pub spec fn is_settled_in(stretch: Stretch, trace: Trace) -> Bool {
+  stretch.first <= stretch.last < trace.readings.size
+    and stretch.first_line == trace.readings[stretch.first].line
+    and stretch.last_line == trace.readings[stretch.last].line
+    and stretch.seconds == trace.readings[stretch.last].time - trace.readings[stretch.first].time
+    and stretch.components.size == trace.components.size
+    and every column, component in stretch.components {
+      component.name == trace.components[column]
+        and describes(component, trace.readings[stretch.first..stretch.last + 1], column)
+        and (component.highest.units - component.lowest.units) * 1_000 <= component.value.units * 2
+    }
+}
+
+spec fn describes(component: Component, readings: [Reading], column: Int) -> Bool {
+  total = readings.sum(reading => units_at(reading, column))
+  component.value.units * readings.size <= total < (component.value.units + 1) * readings.size
+    and (every reading in readings {
+      component.lowest.units <= units_at(reading, column) <= component.highest.units
+    })
+    and (any reading in readings { units_at(reading, column) == component.lowest.units })
+    and (any reading in readings { units_at(reading, column) == component.highest.units })
+}
+
+spec fn units_at(reading: Reading, column: Int) -> Int { reading.levels.get(column)?.units else 0 }
+
+// Returns the readings from `first` through `last` as a Stretch, or none if a component didn't
+// hold.
+pub fn measure(trace: Trace, first: Size, last: Size) -> Stretch? {
+  require first <= last < trace.readings.size
+
+  claim if result is some(stretch) {
+    stretch.first == first and stretch.last == last and is_settled_in(stretch, trace)
+  }
+
+  readings = trace.readings[first..last + 1]
+  var components = List<Component>()
+  for column, name in trace.components {
+    component = summarize(name, readings, column)
+    if (component.highest - component.lowest) * spreads_per_value > component.value { return none }
+    components.push(component)
+  }
+
+  (start, end) = (trace.readings[first], trace.readings[last])
+  Stretch {
+    first,
+    last,
+    first_line: start.line,
+    last_line: end.line,
+    seconds: end.time - start.time,
+    components,
+  }
+}
+
+fn summarize(name: Str, readings: [Reading], column: Size) -> Component {
+  require 1 <= readings.size <= max_readings
+  proved require every reading in readings { column < reading.levels.size }
+
+  claim result.name == name and describes(result, readings, column)
+
+  var lowest = readings[0].levels[column], highest = lowest, total = 0
+  for reading in readings {
+    level = reading.levels[column]
+    lowest = min(lowest, level)
+    highest = max(highest, level)
+    total += level.units
+  }
+
+  Component { name, value: Percent.units(total.floor_div(readings.size)), lowest, highest }
+}
