@@ -1,0 +1,77 @@
+import random
+import ./samples { trace_of }
+import ./trace { Level, Percent, Reading }
+
+fn longest(levels: List<Level>) -> (Int, Int)? {
+  Blocks(trace_of(1, [levels])).longest_run([0]).map(run => (run.first, run.last))
+}
+
+test "the longest run wins, and then the latest" {
+  expect longest([1, 1, 1, 2, 2]) == (0, 2)
+  expect longest([1, 1, 2, 2, 3]) == (2, 3)
+  expect longest([1, 2, 3]) == (2, 2)
+  expect longest([-1, -1]) is none
+}
+
+test "a run is found even though its parts don't hold" {
+  expect longest([5.005, 4.995, 4.995]) == (1, 2)
+  expect longest([4.995, 4.995, 5.005]) == (1, 2)
+  expect longest([5.005, 4.995, 4.995, 5.005]) == (0, 3)
+}
+
+// The model tries every run, in integers, straight from SPEC.md's words.
+fn longest_by_trying_all(readings: [Reading], columns: [Size]) -> Run? {
+  var best: Run? = none, best_seconds: Seconds = 0
+  for last in 0..readings.size {
+    for first in 0..=last {
+      seconds = readings[last].time - readings[first].time
+      if seconds < best_seconds { continue }
+      all_held = columns.all(column => {
+        units = readings[first..last + 1].map(reading => reading.levels[column].units)
+        spread = (units.max() else 0) - (units.min() else 0)
+        spread * 1_000 * units.size <= units.sum() * 2
+      })
+
+      if all_held { (best, best_seconds) = (Run { first, last }, seconds) }
+    }
+  }
+
+  best
+}
+
+// Most of these are at the limit of one another, where the mean decides.
+const near_limit: List<Level> = [4.995, 5.005, 4.995, 5.005, 5, 5.00500001, 4.99499999, 5.01, 0, -1]
+
+type Pick = Int where 0 <= it < 10
+type Gap = Int where 1 <= it <= 3
+
+test "the search agrees with trying every run" (steps: List<(Gap, Pick, Pick)>) {
+  var sample = Trace(["A", "B"]), time: Seconds = 0
+  for line, (gap, a, b) in [(1, 0, 1)] + steps {
+    time += Seconds(gap)
+    sample.add(Reading { line, time, levels: [near_limit[a], near_limit[b]] })
+  }
+
+  blocks = Blocks(sample)
+  expect blocks.longest_run([0, 1]) == longest_by_trying_all(sample.readings, [0, 1])
+  expect blocks.longest_run([1]) == longest_by_trying_all(sample.readings, [1])
+}
+
+test "it agrees on longer traces that stay at the limit" {
+  var rng = random.new(each(0..200))
+  kinds = 2 + rng.below(5)
+  sample =
+    trace_of(1, List.filled_by(2, _ => List.filled_by(70, _ => near_limit[rng.below(kinds)])))
+  expect Blocks(sample).longest_run([0, 1]) == longest_by_trying_all(sample.readings, [0, 1])
+}
+
+test "it agrees on traces that wander" {
+  var rng = random.new(each(0..100)), units = 2_000
+  levels: List<Level> = List.filled_by(70, _ => {
+    units += rng.below(3) - 1
+    Percent.units(units)
+  })
+
+  sample = trace_of(1, [levels])
+  expect Blocks(sample).longest_run([0]) == longest_by_trying_all(sample.readings, [0])
+}
