@@ -23,7 +23,7 @@ fn Run.halves(self) -> (Run, Run) {
 
 // A trace, with a summary of each block. The blocks are the whole trace, its halves, their halves
 // and so on. No two blocks are split at the same place, so `summaries` is indexed by their middles.
-pub type Blocks { trace: read Trace, whole: Run, summaries: List<Summary> }
+pub type Blocks { trace: read Trace, pub readonly whole: Run, summaries: List<Summary> }
 
 pub fn Blocks.new(trace: Trace) -> Blocks {
   require not trace.readings.is_empty()

@@ -1,0 +1,51 @@
+import ./samples { trace_of }
+import ./trace { Level }
+
+// The first and last lines of the certified stretch.
+fn certified(step: Seconds, columns: [List<Level>]) -> (Int, Int)? {
+  :settled(found) = judge(trace_of(step, columns)) else return none
+  (found.first_line, found.last_line)
+}
+
+// How long the longest stretch lasted, and what drifted, for a reading each minute.
+fn refusal(columns: [List<Level>]) -> (Seconds?, Text?) {
+  :unsettled(longest, drifting) = judge(trace_of(60, columns)) else panic("it was certified")
+  (longest?.seconds, drifting)
+}
+
+test "three minutes are enough, and any less isn't" {
+  expect certified(180, [[5, 5]]) == (2, 3)
+  expect certified(179.999999, [[5, 5]]) is none
+}
+
+test "the readings before and after the settled stretch are left out" {
+  expect certified(60, [[-0.01, 4, 5, 5.001, 5, 5.002, 3]]) == (4, 7)
+}
+
+test "of two settled stretches the longer is certified, and then the later" {
+  expect certified(180, [[1, 1, 1, 5, 5]]) == (2, 4)
+  expect certified(180, [[1, 1, 5, 5]]) == (4, 5)
+}
+
+test "one spike breaks a stretch" { expect refusal([[5, 5, 5, 6, 5, 5]]) == (120, "A") }
+
+test "small steps that add up are drift" {
+  expect refusal([[21, 21, 21, 21, 21], [5, 5.004, 5.008, 5.012, 5.016]]) == (120, "B")
+}
+
+test "the component that kept drifting is named, and not one that settled late" {
+  expect refusal([[1, 3, 5, 5, 5, 5], [7, 7, 8, 8, 9, 9]]) == (60, "B")
+}
+
+test "the components have to hold at the same time" {
+  expect refusal([[5, 5, 5, 5, 5, 6, 7], [1, 2, 3, 4, 4, 4, 4]]) == (60, "B")
+}
+
+test "nothing is blamed for a steady trace that's too short" {
+  expect refusal([[5, 5, 5], [21, 21, 21]]) == (120, none)
+  expect refusal([[5]]) == (0, none)
+}
+
+test "a component that stays below zero leaves no stretch" {
+  expect refusal([[5, 5, 5, 5], [-1, -1, -1, -1]]) == (none, "B")
+}
