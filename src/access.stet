@@ -1,7 +1,7 @@
 // Who may see what. Each account is a lab, which sees only its own certificates.
 import server/http
 import server/private_rows { Private, Reader }
-import ./state { Certificate }
+import ./certificate { Certificate }
 
 // Who is asking. The field is private, so that handlers can't read a row themselves.
 pub check Viewer { reader: Reader }

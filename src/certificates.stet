@@ -4,10 +4,9 @@ import server/http { Request, SignedIn }
 import server/verbs { Verbs }
 import ./access
 import ./state { database }
+import ./views { CertificateView }
 
 pub fn add_routes(edit router: http.Router<Text>) { router.read("GET /certificates", list) }
-
-data CertificateView is Json { id: Text, issued_at: Moment, trace_name: Text }
 
 data Page { certificates: List<CertificateView>, next: Text? }
 Page is Json { writes_null = true }
@@ -21,8 +20,7 @@ fn list(caller: SignedIn<Text>, request: Request, query: PageQuery) -> Page {
     viewer = access.viewer_for(caller)
     rows = state.certificates.all().under(viewer.lab()).reversed()
     page = rows.page(query.from, query.limit, ((_, id), stored) => {
-      certificate = try access.read_certificate(viewer, stored)
-      CertificateView { id, issued_at: certificate.issued_at, trace_name: certificate.trace_name }
+      views.of_certificate(id, try access.read_certificate(viewer, stored))
     })
 
     Page { certificates: page.items, next: page.next }

@@ -14,6 +14,7 @@ import ./access
 import ./accounts
 import ./certificates
 import ./state { database }
+import ./uploads
 
 // With the claims in access.stet, this means that a certificate is only read for its own lab.
 claim never uses private_rows.read_as except [access.viewer_for]
@@ -21,6 +22,7 @@ claim never uses private_rows.read_as except [access.viewer_for]
 fn add_routes(edit router: http.Router<Text>) {
   accounts.add_routes(edit router)
   certificates.add_routes(edit router)
+  uploads.add_routes(edit router)
   router.health("/healthz", () => true)
 }
 

@@ -1,15 +1,99 @@
 // These tests run the real server on a simulated network, disk and clock.
-import server/scenarios { TestClient, anonymous, as_user }
+import multipart
+import server/scenarios { anonymous, count_writes_containing, stored_rows }
+import ./requests { fill_fields, send_form, settled_trace, sign_up, trace_part, upload }
 
 fn with_server(scene: fn()) { scenarios.run(main, scene) }
-
-fn sign_up(name: Str) -> TestClient {
-  as_user(name).with_login(anonymous().post("/join", "name={name}&password={name}+password", :form))
-}
 
 test "a new lab has no certificates, and a stranger can't ask" with scenarios {
   with_server(() => {
     expect sign_up("ann").get("/certificates").body == `{"certificates":[],"next":null}`
     expect anonymous().get("/certificates").status() == 401
+    expect upload(anonymous()).status() == 401
+  })
+}
+
+test "a settled trace is certified, with its pressure at 15°C" with scenarios {
+  with_server(() => {
+    ann = sign_up("ann")
+    reply = upload(ann)
+    expect reply.status() == 201
+    expect reply.json_at("pressure_bar") == "200.000000"
+    expect reply.json_at("temperature_c") == "25.000"
+    expect reply.json_at("pressure_bar_at_15c") == "193.291967"
+    expect reply.json_at("target") == `{"CO2":5.00000000,"O2":20.90000000}`
+    expect reply.json_at("window")
+      == `{"first_line":3,"last_line":6,"readings":4,`
+        + `"seconds":180.000000,"components":[`
+        + `{"name":"CO2","value":5.00000000,"lowest":4.99500000,"highest":5.00500000},`
+        + `{"name":"O2","value":21.01000000,"lowest":21.00000000,"highest":21.03000000}]}`
+
+    expect ann.get("/certificates").json_at("certificates.0") == reply.body
+    expect count_writes_containing("120,5.005,21") > 0
+  })
+}
+
+test "the fields may come before the file" with scenarios {
+  with_server(() => {
+    expect send_form(sign_up("ann"), fill_fields() + trace_part(settled_trace)).status() == 201
+  })
+}
+
+test "an unsettled trace gets its longest stretch and what drifted" with scenarios {
+  with_server(() => {
+    reply = upload(sign_up("ann"), "time,CO2,O2\n0,5,19\n60,5,20\n120,5,20\n180,5,21\n")
+    expect reply.status() == 422 and reply.text_at("error") == "not_settled"
+    expect reply.text_at("drifting_component") == "O2"
+    expect reply.int_at("longest_stretch.first_line") == 3
+    expect reply.int_at("longest_stretch.last_line") == 4
+    expect reply.json_at("longest_stretch.seconds") == "60.000000"
+  })
+}
+
+test "a repeated timestamp is refused by its line, even after the trace settled" with scenarios {
+  with_server(() => {
+    reply = upload(sign_up("ann"), "{settled_trace}240,5,21\r\n100,5,21\r\n")
+    expect reply.status() == 422 and reply.text_at("error") == "time_not_increasing"
+    expect reply.int_at("line") == 7
+  })
+}
+
+test "a refused upload leaves nothing stored" with scenarios {
+  with_server(() => {
+    ann = sign_up("ann")
+    rows_before = stored_rows()
+    good = trace_part(settled_trace)
+    expect upload(ann, settled_trace.replace("240,5,", "240,6,")).status() == 422
+    expect upload(ann, "{settled_trace}0,5,21").status() == 422
+    expect upload(ann, pressure_bar: "-1").text_at("field") == "pressure_bar"
+    expect send_form(ann, good).status() == 400
+    expect send_form(ann, fill_fields()).status() == 400
+    expect send_form(ann, [:file("photo", "a.csv", "", settled_trace)] + fill_fields()).status()
+      == 400
+    expect send_form(ann, [:file("trace", "a".repeat(1_025), "", settled_trace)] + fill_fields())
+        .status()
+      == 400
+    expect send_form(ann, good + fill_fields() + good).status() == 413
+    expect ann.post("/certificates", "\{}").status() == 415
+
+    form = multipart.encode(fill_fields() + good)
+    cut_short = form.body[..form.body.size - 20]
+    sender = ann.with_header("content-type", form.content_type)
+    expect sender.call_with_bytes("POST", "/certificates", cut_short).status() == 400
+
+    expect stored_rows() == rows_before
+    expect count_writes_containing("120,5.005,21") == 0
+  })
+}
+
+test "certificates are listed in pages, newest first" with scenarios {
+  with_server(() => {
+    ann = sign_up("ann")
+    ids = ["100", "150", "200"].map(bar => upload(ann, pressure_bar: bar).text_at("id"))
+    first = ann.get("/certificates?limit=2")
+    expect first.int_at("certificates.size") == 2
+    expect first.text_at("certificates.0.id") == ids[2]
+    second = ann.get("/certificates?limit=2&from={first.text_at("next")}")
+    expect second.text_at("certificates.0.id") == ids[0] and second.json_at("next") == "null"
   })
 }

@@ -2,8 +2,7 @@
 import server/private_rows { Private }
 import server/saved_state { Tx }
 import server/store
-
-pub data Certificate { issued_at: Moment, trace_name: Text }
+import ./certificate { Certificate }
 
 // A certificate's key is its lab and its id. Only access.stet can look inside the row.
 pub type State { pub certificates: store.Table<(Text, Text), Private<Certificate>> = store.Table() }
@@ -13,6 +12,7 @@ pub const database = saved_state.Database<State>.new()
 
 pub State is saved_state.Stored {
   keeps_members = true
+  keeps_files = true
 
   fn rules(before: State, after: State, edit tx: Tx) {
     State { certificates } = after  // A new table won't compile until it's listed here.

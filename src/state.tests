@@ -1,4 +1,8 @@
 // The routes never break a rule in `State.rules`, so these tests break each one on purpose.
+import server/attachments { fake_file }
+import ./fill { Fill }
+import ./samples { trace_of }
+import ./stretch
 
 // Whether the rules let `lab` make this edit, when Ann has the one certificate "1".
 fn is_allowed(lab: Str, make_edit: fn(edit State)) -> Bool {
@@ -11,7 +15,9 @@ fn is_allowed(lab: Str, make_edit: fn(edit State)) -> Bool {
 }
 
 fn row(owner: Str, trace_name: Str) -> Private<Certificate> {
-  Private(owner, Certificate { issued_at: Moment.epoch(), trace_name })
+  window = stretch.measure(trace_of(180, [[5, 5]]), 0, 1) else panic("it's steady")
+  filled = Fill { pressure: 200, temperature: 15, target: Map.of_pairs([("A", 5)]) }
+  Private(owner, Certificate(Moment.epoch(), filled, window, trace_name, fake_file()))
 }
 
 test "a certificate is never changed or removed" {

@@ -1,0 +1,33 @@
+// The requests that the tests of the whole server send.
+import multipart
+import server/scenarios { Reply, TestClient, anonymous, as_user }
+
+pub fn sign_up(name: Str) -> TestClient {
+  as_user(name).with_login(anonymous().post("/join", "name={name}&password={name}+password", :form))
+}
+
+// This settles from line 3 on.
+pub const settled_trace =
+  "time,CO2,O2\r\n0,1.2,20\r\n60,4.995,21\r\n120,5.005,21\r\n180,5,21.01\r\n240,5,21.03\r\n"
+
+pub fn fill_fields(pressure_bar: Str = "200") -> List<multipart.Part> {
+  [
+    :field("pressure_bar", pressure_bar),
+    :field("temperature_c", "25"),
+    :field("target", `{"CO2":5,"O2":20.9}`),
+  ]
+}
+
+pub fn trace_part(file: Str) -> List<multipart.Part> {
+  [:file("trace", "run.csv", "text/csv", file)]
+}
+
+pub fn send_form(client: TestClient, parts: [multipart.Part]) -> Reply {
+  form = multipart.encode(parts)
+  client.with_header("content-type", form.content_type)
+    .call_with_bytes("POST", "/certificates", form.body)
+}
+
+pub fn upload(client: TestClient, file: Str = settled_trace, pressure_bar: Str = "200") -> Reply {
+  send_form(client, trace_part(file) + fill_fields(pressure_bar))
+}

@@ -1,0 +1,84 @@
+// The route that takes a trace and a fill, and issues a certificate if the trace settled.
+import error
+import json
+import multipart
+import streams
+import server/attachments
+import server/http { Request, Response, SignedIn }
+import server/private_rows { Private }
+import server/rules
+import server/verbs { Verbs }
+import ./certificate { Certificate }
+import ./fill { Fill }
+import ./state { database }
+import ./stretch { Stretch }
+import ./trace { BadTrace, Trace }
+import ./trace_file
+import ./verdict
+import ./views
+
+const max_upload_bytes = 32 << 20
+const max_file_name_bytes = 1_024
+
+pub fn add_routes(edit router: http.Router<Text>) {
+  options = http.Options { max_body: max_upload_bytes, stream_body: true, time_limit: 30m }
+  router.with(options, group => group.write_stream("POST /certificates", upload))
+}
+
+fn upload(caller: SignedIn<Text>, edit out: http.Stream, request: Request) {
+  response = certify(caller, edit out, request) catch BadTrace(bad) {
+    http.json(422, json.encode(views.of_bad_trace(bad)))
+  }
+
+  out.send(response)
+}
+
+fn certify(caller: SignedIn<Text>, edit out: http.Stream, request: Request) -> Response {
+  sent = receive(edit out, request)
+  match request.compute(() => verdict.judge(sent.trace)) {
+    :settled(window) => issue(caller, sent, window)
+    :unsettled(longest, drifting) =>
+      http.json(422, json.encode(views.of_unsettled(longest, drifting)))
+  }
+}
+
+// `file` stays in memory until there's a verdict, so that a refused trace never reaches the disk.
+type Upload { file_name: Text, file: List<u8>, trace: Trace, fill: Fill }
+
+// Reads the form as it arrives. Its text fields may come before or after its file.
+fn receive(edit out: http.Stream, request: Request) -> Upload {
+  var form = multipart.form(request.header("content-type"), max_files: 1)
+  header = error.check_field("trace", form.next_file(() => out.next_chunk(request)), "is required")
+  error.check(header.field_name == "trace", "the file must be in the field named trace")
+  error.check(header.client_file_name.size <= max_file_name_bytes, "the file's name is too long")
+
+  var file = List<u8>()
+  parsed = trace_file.read(() => {
+    chunk = try form.next_chunk(() => out.next_chunk(request))
+    file.extend(chunk)
+    chunk
+  })
+
+  fields = fill.from_form(form.finish(), parsed.components)
+  Upload { file_name: header.client_file_name, file, trace: parsed, fill: fields }
+}
+
+fn issue(caller: SignedIn<Text>, sent: Upload, window: Stretch) -> Response {
+  proved require window.seconds >= 180
+
+  var at: Size = 0
+  attachments.create(
+    rules.caller(caller),
+    caller.id,
+    database.upload_folder(),
+    sent.file.size,
+    () => streams.next_from(sent.file, edit at),
+    database,
+    (state, tx, file) => {
+      id = tx.new_id()
+      issued = Certificate(tx.now, sent.fill, window, sent.file_name, file)
+      state.certificates.insert((tx.user_id, id), Private(tx.user_id, issued))
+      http.json_of(201, views.of_certificate(id, issued))
+    },
+  )
+}

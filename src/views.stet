@@ -1,0 +1,87 @@
+// The JSON that clients are sent.
+import json { Json }
+import ./certificate { Certificate }
+import ./pressure { Bar, Celsius }
+import ./stretch { Stretch }
+import ./trace { BadTrace, Percent, Seconds }
+
+pub data CertificateView {
+  id: Text,
+  issued_at: Moment,
+  pressure_bar: Bar,
+  temperature_c: Celsius,
+  pressure_bar_at_15c: Bar,
+  target: Map<Text, Percent>,
+  window: StretchView,
+  trace: FileView,
+}
+
+pub CertificateView is Json
+
+pub data StretchView {
+  first_line: Int,
+  last_line: Int,
+  readings: Int,
+  seconds: Seconds,
+  components: List<ComponentView>,
+}
+
+pub data ComponentView { name: Text, value: Percent, lowest: Percent, highest: Percent }
+pub data FileView { name: Text, bytes: Int, sha256: Text }
+
+pub fn of_certificate(id: Str, issued: Certificate) -> CertificateView {
+  CertificateView {
+    id,
+    issued_at: issued.issued_at,
+    pressure_bar: issued.fill.pressure,
+    temperature_c: issued.fill.temperature,
+    pressure_bar_at_15c: issued.pressure_at_15c,
+    target: Map.of(issued.fill.target.entry_list(), entry => (entry.key, Percent(entry.value))),
+    window: of_stretch(issued.window),
+    trace: FileView {
+      name: issued.trace_name,
+      bytes: issued.trace_file.blob.size,
+      sha256: issued.trace_file.sha256,
+    },
+  }
+}
+
+fn of_stretch(held: Stretch) -> StretchView {
+  StretchView {
+    first_line: held.first_line,
+    last_line: held.last_line,
+    readings: held.last - held.first + 1,
+    seconds: held.seconds,
+    components: held.components.map(it => {
+      ComponentView { name: it.name, value: it.value, lowest: it.lowest, highest: it.highest }
+    }),
+  }
+}
+
+// Refusals begin with `error` and `message`, as the server's other errors do.
+pub data BadTraceView { error: Text, message: Text, line: Int }
+pub BadTraceView is Json
+
+pub fn of_bad_trace(bad: BadTrace) -> BadTraceView {
+  message = "line {bad.line}: {bad.flaw.message}"
+  BadTraceView { error: bad.flaw.name, message, line: bad.line }
+}
+
+pub data UnsettledView {
+  error: Text,
+  message: Text,
+  longest_stretch: StretchView?,
+  drifting_component: Text?,
+}
+
+pub UnsettledView is Json { writes_null = true }
+
+pub fn of_unsettled(longest: Stretch?, drifting: Text?) -> UnsettledView {
+  reason = if drifting is some(name) { "{name} kept drifting" } else { "the trace is too short" }
+  UnsettledView {
+    error: "not_settled",
+    message: "the readings didn't hold within 0.2% for three minutes: {reason}",
+    longest_stretch: longest.map(held => of_stretch(held)),
+    drifting_component: drifting,
+  }
+}
