@@ -1,7 +1,9 @@
 // Who may see what. Each account is a lab, which sees only its own certificates.
+import error
 import server/http
 import server/private_rows { Private, Reader }
 import ./certificate { Certificate }
+import ./state { State }
 
 // Who is asking. The field is private, so that handlers can't read a row themselves.
 pub check Viewer { reader: Reader }
@@ -19,4 +21,10 @@ pub fn read_certificate(viewer: Viewer, stored: Private<Certificate>) -> Certifi
   claim if result is not none { stored.owner == viewer.reader.owner }
 
   stored.read(viewer.reader)
+}
+
+// Another lab's certificate gets 404, as if it didn't exist.
+pub fn find_certificate(state: State, viewer: Viewer, id: Str) -> Certificate {
+  stored = error.found(state.certificates.get((viewer.lab(), id)))
+  error.found(read_certificate(viewer, stored))
 }

@@ -1,12 +1,18 @@
 // The routes that show a lab its certificates.
 import json { Json }
+import server/attachments
 import server/http { Request, SignedIn }
 import server/verbs { Verbs }
 import ./access
+import ./certificate { Certificate }
 import ./state { database }
 import ./views { CertificateView }
 
-pub fn add_routes(edit router: http.Router<Text>) { router.read("GET /certificates", list) }
+pub fn add_routes(edit router: http.Router<Text>) {
+  router.read("GET /certificates", list)
+  router.read("GET /certificates/:id", show)
+  router.stream("GET /certificates/:id/trace", download_trace)
+}
 
 data Page { certificates: List<CertificateView>, next: Text? }
 Page is Json { writes_null = true }
@@ -25,4 +31,18 @@ fn list(caller: SignedIn<Text>, request: Request, query: PageQuery) -> Page {
 
     Page { certificates: page.items, next: page.next }
   })
+}
+
+fn show(caller: SignedIn<Text>, request: Request, id: Str) -> CertificateView {
+  views.of_certificate(id, find(caller, request, id))
+}
+
+fn download_trace(caller: SignedIn<Text>, edit out: http.Stream, request: Request, id: Str) {
+  issued = find(caller, request, id)
+  folder = database.upload_folder()
+  attachments.send(request, folder, issued.trace_file, "text/csv", issued.trace_name, edit out)
+}
+
+fn find(caller: SignedIn<Text>, request: Request, id: Str) -> Certificate {
+  database.read(request, state => access.find_certificate(state, access.viewer_for(caller), id))
 }

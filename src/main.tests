@@ -1,6 +1,13 @@
 // These tests run the real server on a simulated network, disk and clock.
+import codec
+import json
 import multipart
-import server/scenarios { anonymous, count_writes_containing, stored_rows }
+import sha256
+import server/access_test { Customer }
+import server/request_search
+import server/scenarios {
+  anonymous, as_user, count_writes_containing, power_loss, start, stored_rows,
+}
 import ./requests { fill_fields, send_form, settled_trace, sign_up, trace_part, upload }
 
 fn with_server(scene: fn()) { scenarios.run(main, scene) }
@@ -96,4 +103,57 @@ test "certificates are listed in pages, newest first" with scenarios {
     second = ann.get("/certificates?limit=2&from={first.text_at("next")}")
     expect second.text_at("certificates.0.id") == ids[0] and second.json_at("next") == "null"
   })
+}
+
+test "a certificate and its original trace can be downloaded after a power loss" with scenarios {
+  with_server(() => {
+    ann = sign_up("ann")
+    file = "\u{feff}{settled_trace}\n\n"
+    issued = upload(ann, file)
+    path = "/certificates/{issued.text_at("id")}"
+    expect issued.text_at("trace.sha256") == codec.hex(sha256.sha256(file))
+    expect issued.int_at("trace.bytes") == file.size
+
+    power_loss()
+    start([])
+    expect ann.get(path).body == issued.body
+    download = ann.get("{path}/trace")
+    expect download.bytes() == file.bytes
+    expect download.header("content-disposition").contains("run.csv")
+  })
+}
+
+test "another lab can't see a certificate or its trace" with scenarios {
+  with_server(() => {
+    path = "/certificates/{upload(sign_up("ann")).text_at("id")}"
+    bo = sign_up("bo")
+    expect bo.get("/certificates").int_at("certificates.size") == 0
+    expect bo.get(path).status() == 404 and bo.get("{path}/trace").status() == 404
+  })
+}
+
+fn set_up_lab(name: Str) -> Customer {
+  owner = sign_up(name)
+
+  // The access test knows a leak by the lab's name, so that goes in the trace, as a component.
+  (file, target) = ("time,{name}\n0,5\n180,5\n", json.object().put(name, 5).finish())
+  fields: List<multipart.Part> = [
+    :field("pressure_bar", "200"),
+    :field("temperature_c", "25"),
+    :field("target", target),
+  ]
+
+  expect send_form(owner, trace_part(file) + fields).status() == 201
+  login = anonymous().post("/login", "name={name}&password={name}+password", :form)
+  spare = as_user(name).with_login(login)
+  Customer { people: [owner], leavers: [(spare, spare.new_request("POST", "/logout", ""))] }
+}
+
+test "each route keeps labs apart" with scenarios {
+  set_time_limit(5m)
+  access_test.run(with_server, set_up_lab)
+}
+
+test "no sequence of requests breaks a rule" (seed: request_search.Seed) with scenarios {
+  request_search.run(with_server, seed, set_up_lab)
 }
