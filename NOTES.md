@@ -21,5 +21,5 @@
 3. The corrected pressure is the measured pressure times 288.15 over the temperature in kelvin.
 4. A trace whose timestamps don't increase strictly is refused, with its first offending line.
 5. A refused upload leaves nothing stored.
-6. A certificate that was issued is never lost or changed, and its trace downloads byte for byte.
+6. A certificate is issued once, is never lost or changed, and its trace downloads byte for byte.
 7. No lab sees another lab's certificates or traces.

@@ -1,4 +1,7 @@
 // What's kept of a certified mix.
+import codec
+import json
+import sha256
 import server/attachments
 import server/store
 import ./fill { Fill }
@@ -32,4 +35,16 @@ pub fn Certificate.new(
 
   pressure_at_15c = pressure.at_15c(fill.pressure, fill.temperature)
   Certificate { issued_at, fill, pressure_at_15c, window, trace_name, trace_file }
+}
+
+// A hash of everything that was uploaded, by which a repeat is recognized.
+pub fn Certificate.fingerprint(self) -> Text {
+  upload = json.object()
+    .put("trace", @trace_file.sha256)
+    .put("name", @trace_name)
+    .put("pressure", @fill.pressure)
+    .put("temperature", @fill.temperature)
+    .put("target", @window.components.map(component => @fill.target.get(component.name)))
+
+  codec.hex(sha256.sha256(upload.finish()))
 }

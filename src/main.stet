@@ -17,7 +17,7 @@ import ./state { database }
 import ./uploads
 
 // With the claims in access.stet, this means that a certificate is only read for its own lab.
-claim never uses private_rows.read_as except [access.viewer_for]
+claim never uses private_rows.read_as except [access.viewer_for, access.writer_for]
 
 fn add_routes(edit router: http.Router<Text>) {
   accounts.add_routes(edit router)

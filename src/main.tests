@@ -3,10 +3,13 @@ import codec
 import json
 import multipart
 import sha256
+import sim
+import tasks
 import server/access_test { Customer }
 import server/request_search
 import server/scenarios {
-  anonymous, as_user, count_writes_containing, power_loss, start, stored_rows,
+  TestClient, anonymous, as_user, count_files_containing, count_writes_containing, kill, power_loss,
+  start, stored_rows, wait,
 }
 import ./requests { fill_fields, send_form, settled_trace, sign_up, trace_part, upload }
 
@@ -132,18 +135,72 @@ test "another lab can't see a certificate or its trace" with scenarios {
   })
 }
 
+test "a repeated upload gets the first certificate, and any other gets its own" with scenarios {
+  with_server(() => {
+    ann = sign_up("ann")
+    first = upload(ann)
+    wait(1h)
+    again = upload(ann)
+    expect again.status() == 200 and again.body == first.body
+    expect count_files_containing("120,5.005,21") == 1
+
+    expect upload(ann, pressure_bar: "201").status() == 201
+    expect upload(ann, "{settled_trace}\n").status() == 201
+    expect send_form(ann, [:file("trace", "b.csv", "", settled_trace)] + fill_fields()).status()
+      == 201
+    file = trace_part(settled_trace)
+    expect send_form(ann, file + fill_fields(temperature_c: "26")).status() == 201
+    expect send_form(ann, file + fill_fields(target: `{"CO2":5,"O2":21}`)).status() == 201
+    expect upload(sign_up("bo")).status() == 201
+  })
+}
+
+test "when two copies of an upload race, one certificate is issued" with scenarios {
+  with_server(() => {
+    ann = sign_up("ann")
+    replies = simulate(only: [], () => tasks.map_index(2, _ => upload(ann)))
+    expect replies.map(reply => reply.status()).sorted() == [200, 201]
+    expect replies[0].body == replies[1].body
+  })
+}
+
+// Each run has a different crash, power loss, full disk or failed sync inside `simulate`.
+fn upload_twice_with_faults(lab: TestClient, except: [sim.FaultKind] = []) {
+  replies =
+    simulate(except: except, () => tasks.map_index(2, i => upload(lab, pressure_bar: "20{i}")))
+  for i, reply in replies {
+    retry = upload(lab, pressure_bar: "20{i}")
+    if reply.end is :status(201) { expect retry.status() == 200 and retry.body == reply.body }
+    expect lab.get("/certificates/{retry.text_at("id")}/trace").body == settled_trace
+  }
+
+  expect lab.get("/certificates").int_at("certificates.size") == 2
+}
+
+test "whatever fails, a certificate is kept with its trace, and is issued once" with scenarios {
+  set_time_limit(5m)
+  with_server(() => upload_twice_with_faults(sign_up("ann")))
+}
+
+// A power loss is left out. It can undo the mark that server/attachments puts on an unfinished file
+// while the file itself survives, which leaves a stray copy that no route can reach.
+test "a crash or a bad disk leaves no file without a certificate" with scenarios {
+  set_time_limit(5m)
+  with_server(() => {
+    upload_twice_with_faults(sign_up("ann"), except: [:power_loss])
+    kill()
+    start([])
+    wait(1h)
+    expect count_files_containing("120,5.005,21") == 2
+  })
+}
+
 fn set_up_lab(name: Str) -> Customer {
   owner = sign_up(name)
 
   // The access test knows a leak by the lab's name, so that goes in the trace, as a component.
   (file, target) = ("time,{name}\n0,5\n180,5\n", json.object().put(name, 5).finish())
-  fields: List<multipart.Part> = [
-    :field("pressure_bar", "200"),
-    :field("temperature_c", "25"),
-    :field("target", target),
-  ]
-
-  expect send_form(owner, trace_part(file) + fields).status() == 201
+  expect send_form(owner, trace_part(file) + fill_fields(target: target)).status() == 201
   login = anonymous().post("/login", "name={name}&password={name}+password", :form)
   spare = as_user(name).with_login(login)
   Customer { people: [owner], leavers: [(spare, spare.new_request("POST", "/logout", ""))] }

@@ -10,11 +10,15 @@ pub fn sign_up(name: Str) -> TestClient {
 pub const settled_trace =
   "time,CO2,O2\r\n0,1.2,20\r\n60,4.995,21\r\n120,5.005,21\r\n180,5,21.01\r\n240,5,21.03\r\n"
 
-pub fn fill_fields(pressure_bar: Str = "200") -> List<multipart.Part> {
+pub fn fill_fields(
+  pressure_bar: Str = "200",
+  temperature_c: Str = "25",
+  target: Str = `{"CO2":5,"O2":20.9}`,
+) -> List<multipart.Part> {
   [
     :field("pressure_bar", pressure_bar),
-    :field("temperature_c", "25"),
-    :field("target", `{"CO2":5,"O2":20.9}`),
+    :field("temperature_c", temperature_c),
+    :field("target", target),
   ]
 }
 

@@ -4,8 +4,20 @@ import server/saved_state { Tx }
 import server/store
 import ./certificate { Certificate }
 
+pub data Indexes { upload: store.Index<(Text, Text)> }
+
+pub Indexes is store.Indexes<(Text, Text), Private<Certificate>> {
+  fn add_keys(edit self, key: (Text, Text), stored: Private<Certificate>) {
+    @upload.add_unique((key.0, stored.read_for_index(@upload).fingerprint()))
+  }
+}
+
 // A certificate's key is its lab and its id. Only access.stet can look inside the row.
-pub type State { pub certificates: store.Table<(Text, Text), Private<Certificate>> = store.Table() }
+pub type State {
+  pub certificates: store.Table<(Text, Text), Private<Certificate>, store.InMemory, Indexes> =
+    store.Table(),
+}
+
 pub State is store.Tables
 
 pub const database = saved_state.Database<State>.new()

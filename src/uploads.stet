@@ -7,10 +7,12 @@ import server/attachments
 import server/http { Request, Response, SignedIn }
 import server/private_rows { Private }
 import server/rules
+import server/saved_state { Tx }
 import server/verbs { Verbs }
+import ./access
 import ./certificate { Certificate }
 import ./fill { Fill }
-import ./state { database }
+import ./state { database, State }
 import ./stretch { Stretch }
 import ./trace { BadTrace, Trace }
 import ./trace_file
@@ -75,10 +77,21 @@ fn issue(caller: SignedIn<Text>, sent: Upload, window: Stretch) -> Response {
     () => streams.next_from(sent.file, edit at),
     database,
     (state, tx, file) => {
-      id = tx.new_id()
-      issued = Certificate(tx.now, sent.fill, window, sent.file_name, file)
-      state.certificates.insert((tx.user_id, id), Private(tx.user_id, issued))
-      http.json_of(201, views.of_certificate(id, issued))
+      save_once(edit state, edit tx, Certificate(tx.now, sent.fill, window, sent.file_name, file))
     },
   )
+}
+
+// A client that got no reply sends its upload again, and mustn't get a second certificate. The
+// store deletes the second copy of the file, since no row holds it.
+fn save_once(edit state: State, edit tx: Tx, issued: Certificate) -> Response {
+  viewer = access.writer_for(tx)
+  upload_key = (Text(viewer.lab()), issued.fingerprint())
+  if state.certificates.find(it => it.upload, upload_key) is some(((_, id), _)) {
+    return http.json_of(200, views.of_certificate(id, access.find_certificate(state, viewer, id)))
+  }
+
+  new_id = tx.new_id()
+  state.certificates.insert((viewer.lab(), new_id), Private(viewer.lab(), issued))
+  http.json_of(201, views.of_certificate(new_id, issued))
 }
