@@ -4,6 +4,9 @@
 // even though a part of it doesn't. This search takes the runs in groups instead, with their starts
 // in one block of readings and their ends in another. It drops a group if none of its runs could
 // hold or be the longest, and otherwise it halves a block.
+//
+// That takes a few steps for each reading. But a pattern that repeats exactly at the limit can take
+// a step for each run, so the caller gives it a budget.
 import ./mix { Summary }
 import ./stretch { spreads_per_value }
 import ./trace { Seconds, Trace }
@@ -51,15 +54,19 @@ pub fn Blocks.seconds(self, run: Run) -> Seconds {
   @trace.readings[run.last].time - @trace.readings[run.first].time
 }
 
+// The budget ran out before the search knew its answer.
+pub data OutOfSteps {}
+
 // Returns the run that lasted longest, of those in which all of `columns` held. Of equally long
 // ones, it's the latest.
-pub fn Blocks.longest_run(self, columns: [Size]) -> Run? {
-  var search = Search { blocks: self, columns }
+pub fn Blocks.longest_run(self, columns: [Size], edit steps_left: Size) -> Run? {
+  var search = Search { blocks: self, columns, steps_left }
   search.within(@whole)
+  steps_left = search.steps_left
   search.best
 }
 
-type Search { blocks: read Blocks, columns: [Size], best: Run? = none }
+type Search { blocks: read Blocks, columns: [Size], steps_left: Size, best: Run? = none }
 
 // Tries the runs that lie within `block`.
 fn Search.within(edit self, block: Run) {
@@ -78,6 +85,9 @@ fn Search.within(edit self, block: Run) {
 fn Search.across(edit self, starts: Run, core: Summary, ends: Run) {
   widest = Run { first: starts.first, last: ends.last }
   if not @beats_best(widest) { return }
+  if @steps_left == 0 { fail OutOfSteps {} }
+  @steps_left -= 1
+
   outer = @blocks.summary(starts).join(core).join(@blocks.summary(ends))
   if holds(outer, @columns) {
     @best = widest

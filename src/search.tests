@@ -2,8 +2,13 @@ import random
 import ./samples { trace_of }
 import ./trace { Level, Percent, Reading }
 
+fn search(sample: Trace, columns: [Size], budget: Size = 100_000) -> Run? {
+  var steps_left = budget
+  Blocks(sample).longest_run(columns, edit steps_left)
+}
+
 fn longest(levels: List<Level>) -> (Int, Int)? {
-  Blocks(trace_of(1, [levels])).longest_run([0]).map(run => (run.first, run.last))
+  search(trace_of(1, [levels]), [0]).map(run => (run.first, run.last))
 }
 
 test "the longest run wins, and then the latest" {
@@ -52,9 +57,8 @@ test "the search agrees with trying every run" (steps: List<(Gap, Pick, Pick)>) 
     sample.add(Reading { line, time, levels: [near_limit[a], near_limit[b]] })
   }
 
-  blocks = Blocks(sample)
-  expect blocks.longest_run([0, 1]) == longest_by_trying_all(sample.readings, [0, 1])
-  expect blocks.longest_run([1]) == longest_by_trying_all(sample.readings, [1])
+  expect search(sample, [0, 1]) == longest_by_trying_all(sample.readings, [0, 1])
+  expect search(sample, [1]) == longest_by_trying_all(sample.readings, [1])
 }
 
 test "it agrees on longer traces that stay at the limit" {
@@ -62,7 +66,7 @@ test "it agrees on longer traces that stay at the limit" {
   kinds = 2 + rng.below(5)
   sample =
     trace_of(1, List.filled_by(2, _ => List.filled_by(70, _ => near_limit[rng.below(kinds)])))
-  expect Blocks(sample).longest_run([0, 1]) == longest_by_trying_all(sample.readings, [0, 1])
+  expect search(sample, [0, 1]) == longest_by_trying_all(sample.readings, [0, 1])
 }
 
 test "it agrees on traces that wander" {
@@ -73,5 +77,17 @@ test "it agrees on traces that wander" {
   })
 
   sample = trace_of(1, [levels])
-  expect Blocks(sample).longest_run([0]) == longest_by_trying_all(sample.readings, [0])
+  expect search(sample, [0]) == longest_by_trying_all(sample.readings, [0])
+}
+
+test "a drifting trace takes a few steps for each reading" {
+  levels: List<Level> = List.filled_by(2_000, i => Percent.units(500_000_000 + i * 10_000))
+  expect search(trace_of(1, [levels]), [0], budget: 20_000) == Run { first: 1_896, last: 1_999 }
+}
+
+test "the search fails when its budget runs out, and doesn't guess" {
+  seesaw: List<Level> = List.filled_by(201, i => if i % 2 == 0 { 4.99499999 } else { 5.00499999 })
+  sample = trace_of(1, [copy seesaw[..200], copy seesaw[1..]])
+  expect search(sample, [0, 1], budget: 2_000) fails OutOfSteps {}
+  expect search(sample, [0, 1], budget: 200 * 200) == Run { first: 199, last: 199 }
 }

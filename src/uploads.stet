@@ -12,18 +12,25 @@ import server/verbs { Verbs }
 import ./access
 import ./certificate { Certificate }
 import ./fill { Fill }
+import ./search { OutOfSteps }
 import ./state { database, State }
 import ./stretch { Stretch }
 import ./trace { BadTrace, Trace }
 import ./trace_file
-import ./verdict
+import ./verdict { Verdict }
 import ./views
 
 const max_upload_bytes = 32 << 20
 const max_file_name_bytes = 1_024
 
 pub fn add_routes(edit router: http.Router<Text>) {
-  options = http.Options { max_body: max_upload_bytes, stream_body: true, time_limit: 30m }
+  options = http.Options {
+    max_body: max_upload_bytes,
+    stream_body: true,
+    time_limit: 30m,
+    cpu: 60s,
+  }
+
   router.with(options, group => group.write_stream("POST /certificates", upload))
 }
 
@@ -37,10 +44,22 @@ fn upload(caller: SignedIn<Text>, edit out: http.Stream, request: Request) {
 
 fn certify(caller: SignedIn<Text>, edit out: http.Stream, request: Request) -> Response {
   sent = receive(edit out, request)
-  match request.compute(() => verdict.judge(sent.trace)) {
+  match request.compute(() => judge(sent.trace)) {
     :settled(window) => issue(caller, sent, window)
     :unsettled(longest, drifting) =>
       http.json(422, json.encode(views.of_unsettled(longest, drifting)))
+  }
+}
+
+fn judge(sent: Trace) -> Verdict {
+  claim if succeeds and result is :settled(window) { window.seconds >= 180 }
+
+  verdict.judge(sent) catch OutOfSteps(_) {
+    fail error.new(
+      422,
+      "the trace stays at the limit for too long to search, so send a shorter one",
+      code: "too_close_to_call",
+    )
   }
 }
 
