@@ -4,6 +4,7 @@
 import cores
 import settings
 import system
+import server/attachments
 import server/auth
 import server/config
 import server/http
@@ -18,6 +19,9 @@ import ./uploads
 
 // With the claims in access.stet, this means that a certificate is only read for its own lab.
 claim never uses private_rows.read_as except [access.viewer_for, access.writer_for]
+
+// Nothing is ever deleted, so this has to last a lab for years.
+const quota = attachments.Options { max_bytes_per_owner: 50 << 30, max_files_per_owner: 500_000 }
 
 fn add_routes(edit router: http.Router<Text>) {
   accounts.add_routes(edit router)
@@ -39,7 +43,7 @@ fn main() {
 
   // Check the settings first, since opening the data may upgrade it, and that can't be undone.
   http_config.validate(host)
-  with saved_state.Store = database.open() {
+  with saved_state.Store = database.open(options: saved_state.Options { files: quota }) {
     cores.each(config.core_count(port), _ => {
       http.serve(
         host,

@@ -164,6 +164,23 @@ test "when two copies of an upload race, one certificate is issued" with scenari
   })
 }
 
+test "a lab's fifth upload at once has to wait, and another lab's doesn't" with scenarios {
+  with_server(() => {
+    (ann, bo) = (sign_up("ann"), sign_up("bo"))
+    statuses = tasks.map_index(6, i => {
+      if i < 4 {
+        return upload(ann.with_slow_body(50s), pressure_bar: "20{i}").status()
+      }
+
+      wait(10s)
+      upload(if i == 4 { ann } else { bo }).status()
+    })
+
+    expect statuses == [201, 201, 201, 201, 429, 201]
+    expect upload(ann).status() == 200
+  })
+}
+
 // Each run has a different crash, power loss, full disk or failed sync inside `simulate`.
 fn upload_twice_with_faults(lab: TestClient, except: [sim.FaultKind] = []) {
   replies =

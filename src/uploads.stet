@@ -8,6 +8,7 @@ import server/http { Request, Response, SignedIn }
 import server/private_rows { Private }
 import server/rules
 import server/saved_state { Tx }
+import server/slots
 import server/verbs { Verbs }
 import ./access
 import ./certificate { Certificate }
@@ -23,6 +24,9 @@ import ./views
 const max_upload_bytes = 32 << 20
 const max_file_name_bytes = 1_024
 
+// The largest upload takes about 100 MB while it's judged.
+const max_uploads_per_lab = 4
+
 pub fn add_routes(edit router: http.Router<Text>) {
   options = http.Options {
     max_body: max_upload_bytes,
@@ -35,11 +39,15 @@ pub fn add_routes(edit router: http.Router<Text>) {
 }
 
 fn upload(caller: SignedIn<Text>, edit out: http.Stream, request: Request) {
-  response = certify(caller, edit out, request) catch BadTrace(bad) {
-    http.json(422, json.encode(views.of_bad_trace(bad)))
-  }
+  response = slots.run_when_free("uploads {caller.id}", () => max_uploads_per_lab, 30s, () => {
+    certify(caller, edit out, request) catch BadTrace(bad) {
+      http.json(422, json.encode(views.of_bad_trace(bad)))
+    }
+  })
 
-  out.send(response)
+  out.send(
+    response else fail error.new(429, "too many of your uploads are under way", code: "busy")
+  )
 }
 
 fn certify(caller: SignedIn<Text>, edit out: http.Stream, request: Request) -> Response {
