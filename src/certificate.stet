@@ -1,4 +1,5 @@
-// What's kept of a certified mix.
+// What's kept of a certified mix. Only `stretch.measure` can make its window, so every component
+// held in it.
 import codec
 import json
 import sha256
@@ -6,30 +7,26 @@ import server/attachments
 import server/store
 import ./fill { Fill }
 import ./pressure { Bar }
-import ./stretch { Stretch }
+import ./stretch { Window }
 
 pub type Certificate {
   pub readonly issued_at: Moment,
   pub readonly fill: Fill,
   pub readonly pressure_at_15c: Bar,
-  pub readonly window: Stretch,
+  pub readonly window: Window,
   pub readonly trace_name: Text,
   pub readonly trace_file: attachments.File,
 }
-  // Only `stretch.measure` makes a Stretch, so every component held for this long.
-  claim @window.seconds >= 180
 
 pub Certificate is store.Row
 
 pub fn Certificate.new(
   issued_at: Moment,
   fill: Fill,
-  window: Stretch,
+  window: Window,
   trace_name: Str,
   trace_file: attachments.File,
 ) -> Certificate {
-  proved require window.seconds >= 180
-
   claim identical(result.fill, fill) and result.window == window
   claim result.pressure_at_15c == pressure.at_15c(fill.pressure, fill.temperature)
 

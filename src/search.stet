@@ -40,6 +40,8 @@ pub fn Blocks.new(trace: Trace) -> Blocks {
 fn Blocks.summarize(edit self, block: Run) {
   if block.size() == 1 { return }
   (early, late) = block.halves()
+
+  // allow(may-not-terminate): each call halves the block.
   @summarize(early)
   @summarize(late)
   @summaries[block.middle()] = @summary(early).join(@summary(late))
@@ -76,6 +78,8 @@ fn Search.within(edit self, block: Run) {
   } else if block.size() > 1 {
     (early, late) = block.halves()
     @across(early, Summary.empty(), late)
+
+    // allow(may-not-terminate): each call halves the block.
     @within(late)
     @within(early)
   }
@@ -97,6 +101,8 @@ fn Search.across(edit self, starts: Run, core: Summary, ends: Run) {
   if not could_hold(core, outer, @columns) { return }
   if starts.size() > ends.size() {
     (early, late) = starts.halves()
+
+    // allow(may-not-terminate): each call halves one of the two blocks.
     @across(early, core.join(@blocks.summary(late)), ends)
     @across(late, core, ends)
   } else if ends.size() > 1 {

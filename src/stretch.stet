@@ -22,6 +22,10 @@ pub type Stretch {
 
 pub Stretch is store.Row
 
+// A stretch that's long enough to certify.
+pub const required_seconds: Seconds = 180
+pub type Window = Stretch where it.seconds >= required_seconds
+
 // Whether `stretch` tells the truth about `trace`, and every component held within 0.2% in it.
 pub spec fn is_settled_in(stretch: Stretch, trace: Trace) -> Bool {
   stretch.first <= stretch.last < trace.readings.size

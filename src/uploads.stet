@@ -15,7 +15,7 @@ import ./certificate { Certificate }
 import ./fill { Fill }
 import ./search { OutOfSteps }
 import ./state { database, State }
-import ./stretch { Stretch }
+import ./stretch { Window }
 import ./trace { BadTrace, Trace }
 import ./trace_file
 import ./verdict { Verdict }
@@ -60,8 +60,6 @@ fn certify(caller: SignedIn<Text>, edit out: http.Stream, request: Request) -> R
 }
 
 fn judge(sent: Trace) -> Verdict {
-  claim if succeeds and result is :settled(window) { window.seconds >= 180 }
-
   verdict.judge(sent) catch OutOfSteps(_) {
     fail error.new(
       422,
@@ -92,9 +90,7 @@ fn receive(edit out: http.Stream, request: Request) -> Upload {
   Upload { file_name: header.client_file_name, file, trace: parsed, fill: fields }
 }
 
-fn issue(caller: SignedIn<Text>, sent: Upload, window: Stretch) -> Response {
-  proved require window.seconds >= 180
-
+fn issue(caller: SignedIn<Text>, sent: Upload, window: Window) -> Response {
   var at: Size = 0
   attachments.create(
     rules.caller(caller),

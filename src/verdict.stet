@@ -1,16 +1,14 @@
 // Decides whether a trace has settled for long enough to be certified.
 import ./search { Blocks }
-import ./stretch { Stretch }
-import ./trace { Seconds, Trace }
-
-pub const required_seconds: Seconds = 180
+import ./stretch { Stretch, Window, required_seconds }
+import ./trace { Trace }
 
 // This is about five seconds of work, and many times what the largest noisy trace takes.
 const max_search_steps = 100_000_000
 
 // `longest` is none if every reading has a negative level. `drifting` is none if nothing drifted,
 // and the trace is only too short.
-pub type Verdict = settled(Stretch) | unsettled(longest: Stretch?, drifting: Text?)
+pub type Verdict = settled(Window) | unsettled(longest: Stretch?, drifting: Text?)
 
 pub fn judge(trace: Trace) -> Verdict {
   require not trace.readings.is_empty()

@@ -1,5 +1,5 @@
 import ./samples { trace_of }
-import ./trace { Level }
+import ./trace { Level, Seconds }
 
 // The first and last lines of the certified stretch.
 fn certified(step: Seconds, columns: [List<Level>]) -> (Int, Int)? {

@@ -1,0 +1,94 @@
+#!/usr/bin/env python3
+"""Sends the largest traces that the limits allow to the built server, over real sockets."""
+import concurrent.futures
+import decimal
+import json
+import os
+import random
+import subprocess
+import urllib.error
+import urllib.request
+
+READINGS, COMPONENTS, MAX_BYTES = 100_000, 16, 32 << 20
+
+
+def start():
+    server = subprocess.Popen([os.environ["PROGRAM"]], stdout=subprocess.PIPE)
+    assert server.stdout.readline().startswith(b"ready"), "the server didn't start"
+    return server
+
+
+def call(path, body=None, headers={}):
+    request = urllib.request.Request(os.environ["URL"] + path, body, headers)
+    try:
+        with urllib.request.urlopen(request, timeout=120) as reply:
+            return reply.status, reply.read()
+    except urllib.error.HTTPError as refusal:
+        return refusal.code, refusal.read()
+
+
+def sign_up():
+    account = json.dumps({"name": "ann", "password": "a long password"}).encode()
+    token = json.loads(call("/join", account, {"content-type": "application/json"})[1])["token"]
+    return {"authorization": f"Bearer {token}"}
+
+
+def make_trace(components, level):
+    """`level(second, column)` is in hundred-millionths of a percent."""
+    lines = ["time," + ",".join(f"gas{column}" for column in range(components))]
+    for second in range(READINGS):
+        cells = (f"{level(second, column) / 1e8:.8f}" for column in range(components))
+        lines.append(f"{second}," + ",".join(cells))
+    return "\n".join(lines).encode() + b"\n"
+
+
+def upload(login, trace):
+    names = trace[: trace.index(b"\n")].decode().split(",")[1:]
+    target = json.dumps(dict.fromkeys(names, 5))
+    part = '\r\n--edge\r\ncontent-disposition: form-data; name="{}"{}\r\n\r\n'.format
+    body = part("trace", '; filename="run.csv"').encode() + trace
+    for name, value in [("pressure_bar", "200"), ("temperature_c", "25"), ("target", target)]:
+        body += (part(name, "") + value).encode()
+    headers = {**login, "content-type": "multipart/form-data; boundary=edge"}
+    status, reply = call("/certificates", body + b"\r\n--edge--\r\n", headers)
+    return status, json.loads(reply, parse_float=decimal.Decimal)
+
+
+def main():
+    random.seed(1)
+    server = start()
+    try:
+        login = sign_up()
+
+        # Every reading is part of the window, and blank lines bring the file up to the size limit.
+        steady = make_trace(COMPONENTS, lambda second, column: 500_000_000 + second % 2 * 1_000_000)
+        steady = steady.ljust(MAX_BYTES - 1_000, b"\n")
+        status, issued = upload(login, steady)
+        assert status == 201 and issued["window"]["readings"] == READINGS, issued
+        assert {each["value"] for each in issued["window"]["components"]} == {decimal.Decimal("5.005")}
+
+        # Noise is the slowest honest trace to refuse. Here there are more than may run at once.
+        noisy = make_trace(COMPONENTS, lambda second, column: random.randrange(600_000_000))
+        with concurrent.futures.ThreadPoolExecutor(6) as pool:
+            for status, reply in pool.map(lambda _: upload(login, noisy), range(6)):
+                assert (status, reply["error"]) == (422, "not_settled"), reply
+
+        status, reply = upload(login, noisy + noisy.splitlines(True)[-1])
+        assert (status, reply["error"]) == (422, "time_not_increasing"), reply
+        assert reply["line"] == READINGS + 2, reply
+
+        server.kill()
+        server.wait()
+        server = start()
+        listed = json.loads(call("/certificates", None, login)[1], parse_float=decimal.Decimal)
+        assert listed["certificates"] == [issued], listed
+        assert call(f"/certificates/{issued['id']}/trace", None, login) == (200, steady)
+
+        server.terminate()
+        assert server.wait(10) == 0, "the server didn't stop cleanly"
+    finally:
+        server.kill()
+
+
+if __name__ == "__main__":
+    main()
