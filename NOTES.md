@@ -23,3 +23,23 @@
 5. A refused upload leaves nothing stored.
 6. A certificate is issued once, is never lost or changed, and its trace downloads byte for byte.
 7. No lab sees another lab's certificates or traces.
+
+## Other rules
+- A certified value is the unweighted mean of the window's readings, rounded down to 8 decimals.
+- The drifting component is the one whose own longest settled stretch is shortest, and the first in
+  the header on a tie. It's null if the whole trace held, and was only too short.
+- A reading may be from -100 to 100, but a negative one is never part of a settled stretch. If every
+  line has one, `longest_stretch` is null. A component at zero holds only if it stays exactly there.
+- A number with too many decimals is refused, and never rounded. The exception is an RFC 3339 time,
+  which is cut to the microsecond.
+- Blank lines are skipped but counted, and cells are trimmed. A line may have 4,096 bytes, and the
+  file's name 1,024. Components' names are case-sensitive.
+- A target may add up to less than 100%, so leave out a balance gas that isn't measured.
+- The pressure is above 0 and at most 10,000 bar, with up to 6 decimals. The temperature is above
+  absolute zero and at most 1,000°C, with up to 3.
+- The search gives up after about five seconds, with `too_close_to_call`, even if the trace settled.
+  That takes thousands of readings that repeat a pattern right at the 0.2% limit.
+- An upload with the same file, file name, pressure, temperature and target as one that the lab has
+  had certified gets 200 and that certificate. So a retry is safe. Idempotency keys are ignored.
+- A lab may have four uploads under way. Another waits up to 30 seconds, and then gets 429.
+- A lab may store 50 GiB of traces, in 500,000 certificates. Accounts can't be deleted.

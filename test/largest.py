@@ -61,7 +61,7 @@ def main():
         login = sign_up()
 
         # Every reading is part of the window, and blank lines bring the file up to the size limit.
-        steady = make_trace(COMPONENTS, lambda second, column: 500_000_000 + second % 2 * 1_000_000)
+        steady = make_trace(COMPONENTS, lambda second, column: 500_000_000 + second % 2 * 10**6)
         steady = steady.ljust(MAX_BYTES - 1_000, b"\n")
         status, issued = upload(login, steady)
         assert status == 201 and issued["window"]["readings"] == READINGS, issued
