@@ -8,10 +8,12 @@ import tasks
 import server/access_test { Customer }
 import server/request_search
 import server/scenarios {
-  TestClient, anonymous, as_user, count_files_containing, count_writes_containing, kill, power_loss,
-  start, stored_rows, wait,
+  Reply, TestClient, anonymous, as_user, count_files_containing, count_writes_containing, kill,
+  power_loss, start, stored_rows, wait,
 }
-import ./requests { fill_fields, send_form, settled_trace, sign_up, trace_part, upload }
+import ./requests {
+  fill_fields, send_form, settled_trace, sign_up, trace_part, upload, upload_minutes,
+}
 
 fn with_server(scene: fn()) { scenarios.run(main, scene) }
 
@@ -57,6 +59,75 @@ test "an unsettled trace gets its longest stretch and what drifted" with scenari
     expect reply.int_at("longest_stretch.first_line") == 3
     expect reply.int_at("longest_stretch.last_line") == 4
     expect reply.json_at("longest_stretch.seconds") == "60.000000"
+  })
+}
+
+// The first and last lines of the stretch in one of a reply's fields.
+fn lines_of(reply: Reply, field: Str) -> (Int, Int) {
+  (reply.int_at("{field}.first_line"), reply.int_at("{field}.last_line"))
+}
+
+test "the sample is certified, and not a longer purge before it" with scenarios {
+  with_server(() => {
+    levels = ["0", "0", "0", "0", "0", "0", "5", "5.001", "5", "5.002"]
+    reply = upload_minutes(sign_up("ann"), levels)
+    expect reply.status() == 201 and lines_of(reply, "window") == (8, 11)
+    expect reply.json_at("window.seconds") == "180.000000"
+    expect reply.json_at("window.components.0.value") == "5.00075000"
+    expect reply.json_at("pressure_bar_at_15c") == "193.291967"
+  })
+}
+
+test "the sample is certified, and not a longer span gas after it" with scenarios {
+  with_server(() => {
+    reply = upload_minutes(sign_up("ann"), ["5", "5", "5", "5", "8", "8", "8", "8", "8"])
+    expect reply.status() == 201 and lines_of(reply, "window") == (2, 5)
+    expect reply.json_at("window.components.0.value") == "5.00000000"
+  })
+}
+
+test "a steady purge isn't certified when the sample never settled" with scenarios {
+  with_server(() => {
+    ann = sign_up("ann")
+    rows_before = stored_rows()
+    reply = upload_minutes(ann, ["0", "0", "0", "0", "4.8", "4.9", "5", "5.1"])
+    expect reply.status() == 422
+    expect lines_of(reply, "longest_stretch") == (9, 9)
+    expect reply.text_at("drifting_component") == "CO2"
+    expect stored_rows() == rows_before and count_writes_containing("300,4.9") == 0
+  })
+}
+
+test "a purge is neither the longest stretch nor a component's own" with scenarios {
+  with_server(() => {
+    levels = ["0,0", "0,0", "0,0", "21,4.8", "21,4.9", "21,5", "21,5"]
+    reply = upload_minutes(
+      sign_up("ann"),
+      levels,
+      "O2,CO2",
+      each(`{"O2":21,"CO2":5}`, `{"CO2":5,"O2":21}`),
+    )
+    expect reply.status() == 422 and reply.text_at("error") == "not_settled"
+    expect lines_of(reply, "longest_stretch") == (7, 8)
+    expect reply.json_at("longest_stretch.seconds") == "60.000000"
+    expect reply.text_at("drifting_component") == "CO2"
+  })
+}
+
+test "a reading exactly 10% from its target is on target" with scenarios {
+  with_server(() => {
+    ann = sign_up("ann")
+    expect upload_minutes(ann, ["5.5"; 4]).status() == 201
+    expect upload_minutes(ann, ["4.5"; 4]).status() == 201
+  })
+}
+
+test "a component whose target is 0 isn't compared with it" with scenarios {
+  with_server(() => {
+    reply = upload_minutes(sign_up("ann"), ["5,0.0002"; 4], "CO2,H2O", `{"CO2":5,"H2O":0}`)
+    expect reply.status() == 201
+    expect reply.json_at("window.components.0.value") == "5.00000000"
+    expect reply.json_at("window.components.1.value") == "0.00020000"
   })
 }
 

@@ -35,3 +35,15 @@ pub fn send_form(client: TestClient, parts: [multipart.Part]) -> Reply {
 pub fn upload(client: TestClient, file: Str = settled_trace, pressure_bar: Str = "200") -> Reply {
   send_form(client, trace_part(file) + fill_fields(pressure_bar))
 }
+
+// Uploads a trace with a line of `levels` for each minute.
+pub fn upload_minutes(
+  client: TestClient,
+  levels: [Str],
+  components: Str = "CO2",
+  target: Str = `{"CO2":5}`,
+) -> Reply {
+  var file = "time,{components}\n"
+  for minute, cells in levels { file.add("{minute * 60},{cells}\n") }
+  send_form(client, trace_part(file) + fill_fields(target: target))
+}
