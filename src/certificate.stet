@@ -8,6 +8,7 @@ import server/store
 import ./fill { Fill }
 import ./pressure { Bar }
 import ./stretch { Window }
+import ./target { is_sample }
 
 pub type Certificate {
   pub readonly issued_at: Moment,
@@ -27,6 +28,8 @@ pub fn Certificate.new(
   trace_name: Str,
   trace_file: attachments.File,
 ) -> Certificate {
+  proved require is_sample(window, fill.target)
+
   claim identical(result.fill, fill) and result.window == window
   claim result.pressure_at_15c == pressure.at_15c(fill.pressure, fill.temperature)
 
