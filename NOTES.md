@@ -1,11 +1,6 @@
 # Notes
 
 ## Open questions
-- **Which stretch is certified, if several have settled?** The longest, and the latest of equally
-  long ones. So a trace with a long, steady purge before or after the sample certifies the purge
-  gas. The certificate shows its lines, and each value beside its target.
-- **How close to the target must a mix be?** SPEC.md gives no tolerance, so a mix is certified at
-  what was measured, however far that is from the target.
 - **How often must the analyzer read?** SPEC.md gives no rate, so a gap doesn't end a stretch, and
   two readings three minutes apart are enough. The certificate says how many readings it rests on.
 - **Is the fill pressure absolute or gauge?** The formula is applied to the number as it's sent,
@@ -16,20 +11,24 @@
 ## Rules that must always hold
 1. No mix is certified unless, for at least three minutes, every component's highest and lowest
    readings were within 0.2% of its certified value of each other.
-2. A trace that did settle is never turned away as unsettled. One that didn't is told its longest
-   stretch, and the component that kept drifting. If the search can't tell in time, it says so.
+2. A trace that did settle on target is never turned away as unsettled. One that didn't is told its
+   longest stretch, and the component that kept drifting. If the search can't tell in time, it says
+   so.
 3. The corrected pressure is the measured pressure times 288.15 over the temperature in kelvin.
 4. A trace whose timestamps don't increase strictly is refused, with its first offending line.
 5. A refused upload leaves nothing stored.
 6. A certificate is issued once, is never lost or changed, and its trace downloads byte for byte.
 7. No lab sees another lab's certificates or traces.
+8. No new certificate rests on a reading that's off target.
 
 ## Other rules
 - A certified value is the unweighted mean of the window's readings, rounded down to 8 decimals.
 - The drifting component is the one whose own longest settled stretch is shortest, and the first in
-  the header on a tie. It's null if the whole trace held, and was only too short.
+  the header on a tie. Its own stretch leaves out just the readings in which it's off target itself.
+  It's null if the whole trace held, and was only too short.
 - A reading may be from -100 to 100, but a negative one is never part of a settled stretch. If every
-  line has one, `longest_stretch` is null. A component at zero holds only if it stays exactly there.
+  line has one or is off target, `longest_stretch` is null. A component at zero holds only if it
+  stays exactly there.
 - A number with too many decimals is refused, and never rounded. The exception is an RFC 3339 time,
   which is cut to the microsecond.
 - Blank lines are skipped but counted, and cells are trimmed. A line may have 4,096 bytes, and the

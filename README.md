@@ -35,8 +35,14 @@ decimals. It may have 16 components and 100,000 readings, and the whole form may
 `target` gives mole percent for the same components.
 
 **A certificate** has the fill, `pressure_bar_at_15c`, and the `window` that was certified, which is
-the longest settled stretch. There, each component's `value` is its mean, and its `highest` and
-`lowest` readings differ by at most 0.2% of that.
+the longest settled stretch, and the latest of equally long ones. There, each component's `value` is
+its mean, and its `highest` and `lowest` readings differ by at most 0.2% of that.
+
+**A reading is off target** if any component differs from its target by more than 10% of that
+target. A component whose target is 0 isn't compared. Such a reading is never part of a `window` or
+a `longest_stretch`, which keeps purge and span gas out. The 10% only tells the sample from other
+gas, and the certified value is still the measured mean. **Another gas within 10% of the target
+can't be told from the sample, and has to be cut from the trace.**
 
 | Refusal | `error` | It also has |
 |-|-|-|

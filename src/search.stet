@@ -1,4 +1,4 @@
-// Finds the longest run of readings in which some components held.
+// Finds the longest run of readings in which some components held, and were on target.
 //
 // A sliding window would miss some. The limit is 0.2% of the run's own mean, so a run can hold
 // even though a part of it doesn't. This search takes the runs in groups instead, with their starts
@@ -7,8 +7,10 @@
 //
 // That takes a few steps for each reading. But a pattern that repeats exactly at the limit can take
 // a step for each run, so the caller gives it a budget.
+import ./fill { Share }
 import ./mix { Summary }
 import ./stretch { spreads_per_value }
+import ./target { is_on_target }
 import ./trace { Seconds, Trace }
 
 // The readings from `first` through `last`.
@@ -24,15 +26,36 @@ fn Run.halves(self) -> (Run, Run) {
   (Run { first: @first, last: @middle() }, Run { first: @middle() + 1, last: @last })
 }
 
+// Marks some of a trace's readings, and tells in one step whether a run has any of them.
+type Marks { count_before: List<Int> }
+
+fn Marks.new(readings: Size, is_marked: fn(Size) -> Bool) -> Marks {
+  var count_before = List.filled(readings + 1, 0)
+  for at in 0..readings {
+    count_before[at + 1] = count_before[at] + if is_marked(at) { 1 } else { 0 }
+  }
+
+  Marks { count_before }
+}
+
+fn Marks.any_in(self, run: Run) -> Bool { @count_before[run.last + 1] > @count_before[run.first] }
+
 // A trace, with a summary of each block. The blocks are the whole trace, its halves, their halves
 // and so on. No two blocks are split at the same place, so `summaries` is indexed by their middles.
-pub type Blocks { trace: read Trace, pub readonly whole: Run, summaries: List<Summary> }
+// `shares` has each component's target.
+pub type Blocks {
+  trace: read Trace,
+  shares: [Share],
+  pub readonly whole: Run,
+  summaries: List<Summary>,
+}
 
-pub fn Blocks.new(trace: Trace) -> Blocks {
+pub fn Blocks.new(trace: Trace, shares: [Share]) -> Blocks {
   require not trace.readings.is_empty()
+  require shares.size == trace.components.size
 
   whole = Run { first: 0, last: trace.readings.size - 1 }
-  var blocks = Blocks { trace, whole, summaries: List.filled(whole.last, Summary.empty()) }
+  var blocks = Blocks { trace, shares, whole, summaries: List.filled(whole.last, Summary.empty()) }
   blocks.summarize(whole)
   blocks
 }
@@ -59,21 +82,31 @@ pub fn Blocks.seconds(self, run: Run) -> Seconds {
 // The budget ran out before the search knew its answer.
 pub data OutOfSteps {}
 
-// Returns the run that lasted longest, of those in which all of `columns` held. Of equally long
-// ones, it's the latest.
+// Returns the run that lasted longest, of those in which all of `columns` held and were on target.
+// Of equally long ones, it's the latest.
 pub fn Blocks.longest_run(self, columns: [Size], edit steps_left: Size) -> Run? {
-  var search = Search { blocks: self, columns, steps_left }
+  off_target = Marks.new(@trace.readings.size, at => {
+    not columns.all(column => is_on_target(@trace.readings[at].levels[column], @shares[column]))
+  })
+
+  var search = Search { blocks: self, columns, off_target, steps_left }
   search.within(@whole)
   steps_left = search.steps_left
   search.best
 }
 
-type Search { blocks: read Blocks, columns: [Size], steps_left: Size, best: Run? = none }
+type Search {
+  blocks: read Blocks,
+  columns: [Size],
+  off_target: Marks,
+  steps_left: Size,
+  best: Run? = none,
+}
 
 // Tries the runs that lie within `block`.
 fn Search.within(edit self, block: Run) {
   if not @beats_best(block) { return }
-  if holds(@blocks.summary(block), @columns) {
+  if not @is_barred(block) and holds(@blocks.summary(block), @columns) {
     @best = block
   } else if block.size() > 1 {
     (early, late) = block.halves()
@@ -88,12 +121,13 @@ fn Search.within(edit self, block: Run) {
 // Tries the runs that start in `starts` and end in `ends`. `core` has the readings in between.
 fn Search.across(edit self, starts: Run, core: Summary, ends: Run) {
   widest = Run { first: starts.first, last: ends.last }
-  if not @beats_best(widest) { return }
+  narrowest = Run { first: starts.last, last: ends.first }
+  if not @beats_best(widest) or @is_barred(narrowest) { return }
   if @steps_left == 0 { fail OutOfSteps {} }
   @steps_left -= 1
 
   outer = @blocks.summary(starts).join(core).join(@blocks.summary(ends))
-  if holds(outer, @columns) {
+  if not @is_barred(widest) and holds(outer, @columns) {
     @best = widest
     return
   }
@@ -111,6 +145,9 @@ fn Search.across(edit self, starts: Run, core: Summary, ends: Run) {
     @across(starts, core, early)
   }
 }
+
+// Whether `run` can't be the answer, however well it held. Nor then can any run that contains it.
+fn Search.is_barred(self, run: Run) -> Bool { @off_target.any_in(run) }
 
 fn Search.beats_best(self, run: Run) -> Bool {
   best = @best else return true

@@ -2,9 +2,15 @@ import random
 import ./samples { trace_of }
 import ./trace { Level, Percent, Reading }
 
-fn search(sample: Trace, columns: [Size], budget: Size = 100_000) -> Run? {
+// A target of 0 isn't compared, so unless `shares` is given, no reading is off target.
+fn search(
+  sample: Trace,
+  columns: [Size],
+  shares: [Share] = [0, 0],
+  budget: Size = 100_000,
+) -> Run? {
   var steps_left = budget
-  Blocks(sample).longest_run(columns, edit steps_left)
+  Blocks(sample, shares[..sample.components.size]).longest_run(columns, edit steps_left)
 }
 
 fn longest(levels: List<Level>) -> (Int, Int)? {
@@ -24,8 +30,8 @@ test "a run is found even though its parts don't hold" {
   expect longest([5.005, 4.995, 4.995, 5.005]) == (0, 3)
 }
 
-// The model tries every run, in integers, straight from SPEC.md's words.
-fn longest_by_trying_all(readings: [Reading], columns: [Size]) -> Run? {
+// The model tries every run, in integers, straight from the rules' words.
+fn longest_by_trying_all(readings: [Reading], columns: [Size], shares: [Share] = [0, 0]) -> Run? {
   var best: Run? = none, best_seconds: Seconds = 0
   for last in 0..readings.size {
     for first in 0..=last {
@@ -34,7 +40,9 @@ fn longest_by_trying_all(readings: [Reading], columns: [Size]) -> Run? {
       all_held = columns.all(column => {
         units = readings[first..last + 1].map(reading => reading.levels[column].units)
         spread = (units.max() else 0) - (units.min() else 0)
+        wanted = shares[column].units
         spread * 1_000 * units.size <= units.sum() * 2
+          and (wanted == 0 or units.all(level => wanted * 90 <= level * 100 <= wanted * 110))
       })
 
       if all_held { (best, best_seconds) = (Run { first, last }, seconds) }
@@ -47,18 +55,27 @@ fn longest_by_trying_all(readings: [Reading], columns: [Size]) -> Run? {
 // Most of these are at the limit of one another, where the mean decides.
 const near_limit: List<Level> = [4.995, 5.005, 4.995, 5.005, 5, 5.00500001, 4.99499999, 5.01, 0, -1]
 
+// With 4.55, the readings above 5.005 are off target. With 5.55, those below 4.995 are.
+const edge_shares: List<Share> = [0, 5, 4.55, 5.55]
+
 type Pick = Int where 0 <= it < 10
+type SharePick = Int where 0 <= it < 4
 type Gap = Int where 1 <= it <= 3
 
-test "the search agrees with trying every run" (steps: List<(Gap, Pick, Pick)>) {
+test "the search agrees with trying every run" (
+  steps: List<(Gap, Pick, Pick)>,
+  picks: [SharePick; 2],
+) {
   var sample = Trace(["A", "B"]), time: Seconds = 0
   for line, (gap, a, b) in [(1, 0, 1)] + steps {
     time += Seconds(gap)
     sample.add(Reading { line, time, levels: [near_limit[a], near_limit[b]] })
   }
 
-  expect search(sample, [0, 1]) == longest_by_trying_all(sample.readings, [0, 1])
-  expect search(sample, [1]) == longest_by_trying_all(sample.readings, [1])
+  for shares in [[0, 0], picks.map(pick => edge_shares[pick])] {
+    expect search(sample, [0, 1], shares) == longest_by_trying_all(sample.readings, [0, 1], shares)
+    expect search(sample, [1], shares) == longest_by_trying_all(sample.readings, [1], shares)
+  }
 }
 
 test "it agrees on longer traces that stay at the limit" {
@@ -78,6 +95,10 @@ test "it agrees on traces that wander" {
 
   sample = trace_of(1, [levels])
   expect search(sample, [0]) == longest_by_trying_all(sample.readings, [0])
+
+  // It starts at the very edge of this target, and wanders on and off it.
+  shares: List<Share> = [0.00001819]
+  expect search(sample, [0], shares) == longest_by_trying_all(sample.readings, [0], shares)
 }
 
 test "a drifting trace takes a few steps for each reading" {

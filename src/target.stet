@@ -1,6 +1,23 @@
 // Tells the sample from other gas, such as a purge, by how far a reading is from the target mix.
 import ./fill { Share }
 import ./stretch { Stretch }
+import ./trace { Level }
+
+// `share` is the component's target. A target of 0 has no 10% to be within.
+pub fn is_on_target(level: Level, share: Share) -> Bool {
+  share == 0 or (level - share).abs() * 10 <= share
+}
+
+// Whether all of the readings in `stretch` are on target.
+pub fn covers(target: Map<Text, Share>, stretch: Stretch) -> Bool {
+  claim if result { is_sample(stretch, target) }
+
+  stretch.components.all(component => {
+    target.get(component.name) is some(share)
+      and is_on_target(component.lowest, share)
+      and is_on_target(component.highest, share)
+  })
+}
 
 // Whether every reading in `stretch` is within 10% of its component's target, unless that's 0.
 pub spec fn is_sample(stretch: Stretch, target: Map<Text, Share>) -> Bool {

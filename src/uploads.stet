@@ -16,6 +16,7 @@ import ./fill { Fill }
 import ./search { OutOfSteps }
 import ./state { database, State }
 import ./stretch { Window }
+import ./target { covers }
 import ./trace { BadTrace, Trace }
 import ./trace_file
 import ./verdict { Verdict }
@@ -52,15 +53,15 @@ fn upload(caller: SignedIn<Text>, edit out: http.Stream, request: Request) {
 
 fn certify(caller: SignedIn<Text>, edit out: http.Stream, request: Request) -> Response {
   sent = receive(edit out, request)
-  match request.compute(() => judge(sent.trace)) {
+  match request.compute(() => judge(sent)) {
     :settled(window) => issue(caller, sent, window)
     :unsettled(longest, drifting) =>
       http.json(422, json.encode(views.of_unsettled(longest, drifting)))
   }
 }
 
-fn judge(sent: Trace) -> Verdict {
-  verdict.judge(sent) catch OutOfSteps(_) {
+fn judge(sent: Upload) -> Verdict {
+  verdict.judge(sent.trace, sent.fill.target) catch OutOfSteps(_) {
     fail error.new(
       422,
       "the trace stays at the limit for too long to search, so send a shorter one",
@@ -91,6 +92,9 @@ fn receive(edit out: http.Stream, request: Request) -> Upload {
 }
 
 fn issue(caller: SignedIn<Text>, sent: Upload, window: Window) -> Response {
+  // The verdict says so, but that fact doesn't come back through `request.compute`.
+  require covers(sent.fill.target, window)
+
   var at: Size = 0
   attachments.create(
     rules.caller(caller),

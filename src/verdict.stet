@@ -1,30 +1,37 @@
-// Decides whether a trace has settled for long enough to be certified.
+// Decides whether a trace has settled on its target for long enough to be certified.
+import ./fill { Share }
 import ./search { Blocks }
 import ./stretch { Stretch, Window, required_seconds }
+import ./target { covers, is_sample }
 import ./trace { Trace }
 
 // This is about five seconds of work, and many times what the largest noisy trace takes.
 const max_search_steps = 100_000_000
 
-// `longest` is none if every reading has a negative level. `drifting` is none if nothing drifted,
-// and the trace is only too short.
+// `longest` is none if every reading is off target or has a negative level. `drifting` is none if
+// nothing drifted, and the trace is only too short.
 pub type Verdict = settled(Window) | unsettled(longest: Stretch?, drifting: Text?)
 
-pub fn judge(trace: Trace) -> Verdict {
+pub fn judge(trace: Trace, target: Map<Text, Share>) -> Verdict {
   require not trace.readings.is_empty()
 
   claim if succeeds and result is :settled(found) {
-    found.seconds >= 180 and stretch.is_settled_in(found, trace)
+    found.seconds >= 180 and stretch.is_settled_in(found, trace) and is_sample(found, target)
   }
 
   claim if succeeds and result is :unsettled(some(found), _) {
-    found.seconds < 180 and stretch.is_settled_in(found, trace)
+    found.seconds < 180 and stretch.is_settled_in(found, trace) and is_sample(found, target)
   }
 
-  blocks = Blocks(trace)
+  shares = trace.components.map(name => target.get(name) else panic("a component has no target"))
+  blocks = Blocks(trace, shares)
   var steps_left: Size = max_search_steps
   longest = longest_stretch(trace, blocks, edit steps_left)
-  if longest is some(found) and found.seconds >= required_seconds { return :settled(found) }
+  if longest is some(found) {
+    if not covers(target, found) { panic("the search's run is off target") }
+    if found.seconds >= required_seconds { return :settled(found) }
+  }
+
   :unsettled(longest, drifting_component(trace, blocks, edit steps_left))
 }
 
@@ -37,7 +44,7 @@ fn longest_stretch(trace: Trace, blocks: Blocks, edit steps_left: Size) -> Stret
   stretch.measure(trace, run.first, run.last) else panic("the search's run didn't hold")
 }
 
-// Returns the component that, taken alone, held for the shortest time at its best.
+// Returns the component that, taken alone, held on its target for the shortest time at its best.
 fn drifting_component(trace: Trace, blocks: Blocks, edit steps_left: Size) -> Text? {
   var drifting: Text? = none, shortest = blocks.seconds(blocks.whole)
   for column, name in trace.components {

@@ -1,15 +1,23 @@
 import ./samples { trace_of }
 import ./trace { Level, Seconds }
 
+// A target of 0 isn't compared, so with this one no reading is off target.
+const any_gas: List<Share> = [0, 0]
+
+fn judge_against(shares: [Share], sample: Trace) -> Verdict {
+  judge(sample, Map.of_pairs([("A", shares[0]), ("B", shares[1])]))
+}
+
 // The first and last lines of the certified stretch.
-fn certified(step: Seconds, columns: [List<Level>]) -> (Int, Int)? {
-  :settled(found) = judge(trace_of(step, columns)) else return none
+fn certified(step: Seconds, columns: [List<Level>], shares: [Share] = any_gas) -> (Int, Int)? {
+  :settled(found) = judge_against(shares, trace_of(step, columns)) else return none
   (found.first_line, found.last_line)
 }
 
 // How long the longest stretch lasted, and what drifted, for a reading each minute.
-fn refusal(columns: [List<Level>]) -> (Seconds?, Text?) {
-  :unsettled(longest, drifting) = judge(trace_of(60, columns)) else panic("it was certified")
+fn refusal(columns: [List<Level>], shares: [Share] = any_gas) -> (Seconds?, Text?) {
+  :unsettled(longest, drifting) =
+    judge_against(shares, trace_of(60, columns)) else panic("it was certified")
   (longest?.seconds, drifting)
 }
 
@@ -48,4 +56,17 @@ test "nothing is blamed for a steady trace that's too short" {
 
 test "a component that stays below zero leaves no stretch" {
   expect refusal([[5, 5, 5, 5], [-1, -1, -1, -1]]) == (none, "B")
+}
+
+test "one component that's off target keeps a reading out of the window" {
+  expect certified(60, [[5, 5, 5, 5, 5, 5, 5, 5, 5], [9, 9, 9, 9, 1, 1, 1, 1, 1]], [5, 9]) == (2, 5)
+}
+
+test "an off-target reading breaks a stretch, even if it's within 0.2% of the rest" {
+  expect refusal([[5.5, 5.5, 5.5, 5.50000001, 5.5]], [5, 0]) == (120, "A")
+  expect refusal([[4.5, 4.5, 4.49999999, 4.5, 4.5]], [5, 0]) == (60, "A")
+}
+
+test "a component's own stretch only leaves out the readings in which it's off target itself" {
+  expect refusal([[5, 5, 5], [1, 9, 9]], [5, 9]) == (60, "B")
 }
