@@ -11,9 +11,9 @@
 ## Rules that must always hold
 1. No mix is certified unless, for at least three minutes, every component's highest and lowest
    readings were within 0.2% of its certified value of each other.
-2. A trace that did settle on target is never turned away as unsettled. One that didn't is told its
-   longest stretch, and the component that kept drifting. If the search can't tell in time, it says
-   so.
+2. A trace that did settle on target is never turned away as unsettled or off target. One that didn't
+   is told its longest stretch, and the component that kept drifting. If the search can't tell in
+   time, it says so.
 3. The corrected pressure is the measured pressure times 288.15 over the temperature in kelvin.
 4. A trace whose timestamps don't increase strictly is refused, with its first offending line.
 5. A refused upload leaves nothing stored.

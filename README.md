@@ -47,6 +47,7 @@ can't be told from the sample, and has to be cut from the trace.**
 | Refusal | `error` | It also has |
 |-|-|-|
 | 422 | `not_settled` | `longest_stretch` and `drifting_component` |
+| 422 | `off_target`, if the readings only settled away from the target | Those two, and the `settled_stretch` that would have been certified if the target were ignored |
 | 422 | `time_not_increasing`, or another flaw in the file, such as `bad_level` | The first offending `line`, counting from 1 |
 | 422 | `too_close_to_call` | Advice to send a shorter trace (see NOTES.md) |
 | 400 | `bad_request` | The `field`, if one is missing or out of range |

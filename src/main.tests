@@ -91,7 +91,10 @@ test "a steady purge isn't certified when the sample never settled" with scenari
     ann = sign_up("ann")
     rows_before = stored_rows()
     reply = upload_minutes(ann, ["0", "0", "0", "0", "4.8", "4.9", "5", "5.1"])
-    expect reply.status() == 422
+    expect reply.status() == 422 and reply.text_at("error") == "off_target"
+    expect reply.text_at("message").contains("settled away from the target")
+    expect lines_of(reply, "settled_stretch") == (2, 5)
+    expect reply.json_at("settled_stretch.components.0.value") == "0.00000000"
     expect lines_of(reply, "longest_stretch") == (9, 9)
     expect reply.text_at("drifting_component") == "CO2"
     expect stored_rows() == rows_before and count_writes_containing("300,4.9") == 0
@@ -108,6 +111,7 @@ test "a purge is neither the longest stretch nor a component's own" with scenari
       each(`{"O2":21,"CO2":5}`, `{"CO2":5,"O2":21}`),
     )
     expect reply.status() == 422 and reply.text_at("error") == "not_settled"
+    expect not reply.contains("settled_stretch")
     expect lines_of(reply, "longest_stretch") == (7, 8)
     expect reply.json_at("longest_stretch.seconds") == "60.000000"
     expect reply.text_at("drifting_component") == "CO2"
@@ -119,6 +123,16 @@ test "a reading exactly 10% from its target is on target" with scenarios {
     ann = sign_up("ann")
     expect upload_minutes(ann, ["5.5"; 4]).status() == 201
     expect upload_minutes(ann, ["4.5"; 4]).status() == 201
+  })
+}
+
+test "a wrong blend is refused with the stretch that it settled in" with scenarios {
+  with_server(() => {
+    reply = upload_minutes(sign_up("ann"), [each("5.50000001", "4.49999999"); 4])
+    expect reply.status() == 422 and reply.text_at("error") == "off_target"
+    expect lines_of(reply, "settled_stretch") == (2, 5)
+    expect reply.json_at("longest_stretch") == "null"
+    expect reply.text_at("drifting_component") == "CO2"
   })
 }
 

@@ -1,4 +1,4 @@
-// Finds the longest run of readings in which some components held, and were on target.
+// Finds the longest run of readings in which some components held, on or off their target.
 //
 // A sliding window would miss some. The limit is 0.2% of the run's own mean, so a run can hold
 // even though a part of it doesn't. This search takes the runs in groups instead, with their starts
@@ -82,14 +82,17 @@ pub fn Blocks.seconds(self, run: Run) -> Seconds {
 // The budget ran out before the search knew its answer.
 pub data OutOfSteps {}
 
-// Returns the run that lasted longest, of those in which all of `columns` held and were on target.
-// Of equally long ones, it's the latest.
-pub fn Blocks.longest_run(self, columns: [Size], edit steps_left: Size) -> Run? {
+// A run is off target if any of its readings is.
+pub type Side = on_target | off_target
+
+// Returns the run that lasted longest, of those on `side` in which all of `columns` held. Only
+// those columns are compared with the target. Of equally long runs, it's the latest.
+pub fn Blocks.longest_run(self, columns: [Size], side: Side, edit steps_left: Size) -> Run? {
   off_target = Marks.new(@trace.readings.size, at => {
     not columns.all(column => is_on_target(@trace.readings[at].levels[column], @shares[column]))
   })
 
-  var search = Search { blocks: self, columns, off_target, steps_left }
+  var search = Search { blocks: self, columns, side, off_target, steps_left }
   search.within(@whole)
   steps_left = search.steps_left
   search.best
@@ -98,6 +101,7 @@ pub fn Blocks.longest_run(self, columns: [Size], edit steps_left: Size) -> Run? 
 type Search {
   blocks: read Blocks,
   columns: [Size],
+  side: Side,
   off_target: Marks,
   steps_left: Size,
   best: Run? = none,
@@ -105,7 +109,7 @@ type Search {
 
 // Tries the runs that lie within `block`.
 fn Search.within(edit self, block: Run) {
-  if not @beats_best(block) { return }
+  if not @is_worth_trying(block) { return }
   if not @is_barred(block) and holds(@blocks.summary(block), @columns) {
     @best = block
   } else if block.size() > 1 {
@@ -122,7 +126,7 @@ fn Search.within(edit self, block: Run) {
 fn Search.across(edit self, starts: Run, core: Summary, ends: Run) {
   widest = Run { first: starts.first, last: ends.last }
   narrowest = Run { first: starts.last, last: ends.first }
-  if not @beats_best(widest) or @is_barred(narrowest) { return }
+  if not @is_worth_trying(widest) or @is_barred(narrowest) { return }
   if @steps_left == 0 { fail OutOfSteps {} }
   @steps_left -= 1
 
@@ -147,7 +151,12 @@ fn Search.across(edit self, starts: Run, core: Summary, ends: Run) {
 }
 
 // Whether `run` can't be the answer, however well it held. Nor then can any run that contains it.
-fn Search.is_barred(self, run: Run) -> Bool { @off_target.any_in(run) }
+fn Search.is_barred(self, run: Run) -> Bool { @side is :on_target and @off_target.any_in(run) }
+
+// Returns false only if neither `run` nor any run within it can be the answer.
+fn Search.is_worth_trying(self, run: Run) -> Bool {
+  @beats_best(run) and (@side is :on_target or @off_target.any_in(run))
+}
 
 fn Search.beats_best(self, run: Run) -> Bool {
   best = @best else return true

@@ -7,10 +7,11 @@ fn search(
   sample: Trace,
   columns: [Size],
   shares: [Share] = [0, 0],
+  side: Side = :on_target,
   budget: Size = 100_000,
 ) -> Run? {
   var steps_left = budget
-  Blocks(sample, shares[..sample.components.size]).longest_run(columns, edit steps_left)
+  Blocks(sample, shares[..sample.components.size]).longest_run(columns, side, edit steps_left)
 }
 
 fn longest(levels: List<Level>) -> (Int, Int)? {
@@ -31,7 +32,12 @@ test "a run is found even though its parts don't hold" {
 }
 
 // The model tries every run, in integers, straight from the rules' words.
-fn longest_by_trying_all(readings: [Reading], columns: [Size], shares: [Share] = [0, 0]) -> Run? {
+fn longest_by_trying_all(
+  readings: [Reading],
+  columns: [Size],
+  shares: [Share] = [0, 0],
+  side: Side = :on_target,
+) -> Run? {
   var best: Run? = none, best_seconds: Seconds = 0
   for last in 0..readings.size {
     for first in 0..=last {
@@ -40,16 +46,31 @@ fn longest_by_trying_all(readings: [Reading], columns: [Size], shares: [Share] =
       all_held = columns.all(column => {
         units = readings[first..last + 1].map(reading => reading.levels[column].units)
         spread = (units.max() else 0) - (units.min() else 0)
-        wanted = shares[column].units
         spread * 1_000 * units.size <= units.sum() * 2
-          and (wanted == 0 or units.all(level => wanted * 90 <= level * 100 <= wanted * 110))
       })
 
-      if all_held { (best, best_seconds) = (Run { first, last }, seconds) }
+      all_near = columns.all(column => {
+        wanted = shares[column].units
+        wanted == 0
+          or readings[first..last + 1].all(
+            reading => wanted * 90 <= reading.levels[column].units * 100 <= wanted * 110
+          )
+      })
+
+      if all_held and all_near == (side is :on_target) {
+        (best, best_seconds) = (Run { first, last }, seconds)
+      }
     }
   }
 
   best
+}
+
+fn expect_agreement(sample: Trace, columns: [Size], shares: [Share]) {
+  for side in Side.all {
+    expect search(sample, columns, shares, side)
+      == longest_by_trying_all(sample.readings, columns, shares, side)
+  }
 }
 
 // Most of these are at the limit of one another, where the mean decides.
@@ -73,8 +94,8 @@ test "the search agrees with trying every run" (
   }
 
   for shares in [[0, 0], picks.map(pick => edge_shares[pick])] {
-    expect search(sample, [0, 1], shares) == longest_by_trying_all(sample.readings, [0, 1], shares)
-    expect search(sample, [1], shares) == longest_by_trying_all(sample.readings, [1], shares)
+    expect_agreement(sample, [0, 1], shares)
+    expect_agreement(sample, [1], shares)
   }
 }
 
@@ -97,8 +118,7 @@ test "it agrees on traces that wander" {
   expect search(sample, [0]) == longest_by_trying_all(sample.readings, [0])
 
   // It starts at the very edge of this target, and wanders on and off it.
-  shares: List<Share> = [0.00001819]
-  expect search(sample, [0], shares) == longest_by_trying_all(sample.readings, [0], shares)
+  expect_agreement(sample, [0], [0.00001819])
 }
 
 test "a drifting trace takes a few steps for each reading" {
@@ -111,4 +131,7 @@ test "the search fails when its budget runs out, and doesn't guess" {
   sample = trace_of(1, [copy seesaw[..200], copy seesaw[1..]])
   expect search(sample, [0, 1], budget: 2_000) fails OutOfSteps {}
   expect search(sample, [0, 1], budget: 200 * 200) == Run { first: 199, last: 199 }
+
+  // Looking off target doesn't spend the budget on those same runs again.
+  expect search(sample, [0, 1], [5, 5], :off_target, budget: 0) is none
 }

@@ -55,8 +55,7 @@ fn certify(caller: SignedIn<Text>, edit out: http.Stream, request: Request) -> R
   sent = receive(edit out, request)
   match request.compute(() => judge(sent)) {
     :settled(window) => issue(caller, sent, window)
-    :unsettled(longest, drifting) =>
-      http.json(422, json.encode(views.of_unsettled(longest, drifting)))
+    :refused(refusal) => http.json(422, json.encode(views.of_refusal(refusal)))
   }
 }
 

@@ -16,9 +16,8 @@ fn certified(step: Seconds, columns: [List<Level>], shares: [Share] = any_gas) -
 
 // How long the longest stretch lasted, and what drifted, for a reading each minute.
 fn refusal(columns: [List<Level>], shares: [Share] = any_gas) -> (Seconds?, Text?) {
-  :unsettled(longest, drifting) =
-    judge_against(shares, trace_of(60, columns)) else panic("it was certified")
-  (longest?.seconds, drifting)
+  :refused(refused) = judge_against(shares, trace_of(60, columns)) else panic("it was certified")
+  (refused.longest?.seconds, refused.drifting)
 }
 
 test "three minutes are enough, and any less isn't" {
@@ -69,4 +68,17 @@ test "an off-target reading breaks a stretch, even if it's within 0.2% of the re
 
 test "a component's own stretch only leaves out the readings in which it's off target itself" {
   expect refusal([[5, 5, 5], [1, 9, 9]], [5, 9]) == (60, "B")
+}
+
+// The first and last lines of the stretch that settled away from a target of 5.
+fn settled_off_target(levels: List<Level>) -> (Int, Int)? {
+  :refused(refused) = judge_against([5, 0], trace_of(60, [levels])) else panic("it was certified")
+  refused.settled_off_target.map(found => (found.first_line, found.last_line))
+}
+
+test "a refusal has the stretch that would have been certified but for the target" {
+  expect settled_off_target([0, 0, 0, 0, 0, 5, 8, 8, 8, 8]) == (2, 6)
+  expect settled_off_target([0, 0, 0, 0, 5, 8, 8, 8, 8]) == (7, 10)
+  expect settled_off_target([5.5, 5.5, 5.5, 5.50000001, 5.5]) == (2, 6)
+  expect settled_off_target([0, 0, 0, 5, 5]) is none
 }

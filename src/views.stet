@@ -4,6 +4,7 @@ import ./certificate { Certificate }
 import ./pressure { Bar, Celsius }
 import ./stretch { Stretch }
 import ./trace { BadTrace, Percent, Seconds }
+import ./verdict { Refusal }
 
 pub data CertificateView {
   id: Text,
@@ -67,21 +68,36 @@ pub fn of_bad_trace(bad: BadTrace) -> BadTraceView {
   BadTraceView { error: bad.flaw.name, message, line: bad.line }
 }
 
-pub data UnsettledView {
+pub data RefusalView {
   error: Text,
   message: Text,
   longest_stretch: StretchView?,
   drifting_component: Text?,
+  settled_stretch: StretchView??,  // It's left out if it's none.
 }
 
-pub UnsettledView is Json { writes_null = true }
+pub RefusalView is Json { writes_null = true }
 
-pub fn of_unsettled(longest: Stretch?, drifting: Text?) -> UnsettledView {
-  reason = if drifting is some(name) { "{name} kept drifting" } else { "the trace is too short" }
-  UnsettledView {
-    error: "not_settled",
-    message: "the readings didn't hold within 0.2% for three minutes: {reason}",
-    longest_stretch: longest.map(held => of_stretch(held)),
-    drifting_component: drifting,
+pub fn of_refusal(refusal: Refusal) -> RefusalView {
+  RefusalView {
+    error: if refusal.settled_off_target is none { "not_settled" } else { "off_target" },
+    message: explain(refusal),
+    longest_stretch: refusal.longest.map(held => of_stretch(held)),
+    drifting_component: refusal.drifting,
+    settled_stretch: refusal.settled_off_target.map(held => some(of_stretch(held))),
   }
+}
+
+fn explain(refusal: Refusal) -> Text {
+  if refusal.settled_off_target is not none {
+    return "the readings settled away from the target, by more than 10% of it"
+  }
+
+  reason = if refusal.drifting is some(name) {
+    "{name} kept drifting"
+  } else {
+    "the trace is too short"
+  }
+
+  "the readings didn't hold within 0.2% for three minutes: {reason}"
 }
