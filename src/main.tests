@@ -12,7 +12,7 @@ import server/scenarios {
   power_loss, start, stored_rows, wait,
 }
 import ./requests {
-  fill_fields, send_form, settled_trace, sign_up, trace_part, upload, upload_minutes,
+  fill_fields, send_form, settled_trace, sign_up, trace_part, upload, upload_co2, upload_minutes,
 }
 
 fn with_server(scene: fn()) { scenarios.run(main, scene) }
@@ -142,6 +142,26 @@ test "a component whose target is 0 isn't compared with it" with scenarios {
     expect reply.status() == 201
     expect reply.json_at("window.components.0.value") == "5.00000000"
     expect reply.json_at("window.components.1.value") == "0.00020000"
+  })
+}
+
+test "readings that agree across a dropout aren't certified" with scenarios {
+  with_server(() => {
+    reply = upload_co2(sign_up("ann"), "0,4.6\n1,4.8\n2,5\n3600,5\n3601,5.2\n")
+    expect reply.status() == 422 and reply.text_at("error") == "not_settled"
+    expect lines_of(reply, "longest_stretch") == (6, 6)
+    expect reply.text_at("drifting_component") == "CO2"
+  })
+}
+
+test "just over a minute without a reading is a gap, and no component is blamed" with scenarios {
+  with_server(() => {
+    reply = upload_co2(sign_up("ann"), "0,5\n60,5\n120,5\n180.000001,5\n240,5\n")
+    expect reply.status() == 422 and reply.text_at("error") == "not_settled"
+    expect lines_of(reply, "longest_stretch") == (2, 4)
+    expect reply.json_at("longest_stretch.seconds") == "120.000000"
+    expect reply.json_at("drifting_component") == "null"
+    expect reply.text_at("message").contains("gap")
   })
 }
 

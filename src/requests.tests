@@ -36,6 +36,10 @@ pub fn upload(client: TestClient, file: Str = settled_trace, pressure_bar: Str =
   send_form(client, trace_part(file) + fill_fields(pressure_bar))
 }
 
+pub fn upload_co2(client: TestClient, rows: Str) -> Reply {
+  send_form(client, trace_part("time,CO2\n{rows}") + fill_fields(target: `{"CO2":5}`))
+}
+
 // Uploads a trace with a line of `levels` for each minute.
 pub fn upload_minutes(
   client: TestClient,
