@@ -26,12 +26,16 @@ pub Stretch is store.Row
 pub const required_seconds: Seconds = 180
 pub type Window = Stretch where it.seconds >= required_seconds
 
-// Whether `stretch` tells the truth about `trace`, and every component held within 0.2% in it.
+// Whether `stretch` tells the truth about `trace`, no more than a minute of it passed without a
+// reading, and every component held within 0.2% in it.
 pub spec fn is_settled_in(stretch: Stretch, trace: Trace) -> Bool {
   stretch.first <= stretch.last < trace.readings.size
     and stretch.first_line == trace.readings[stretch.first].line
     and stretch.last_line == trace.readings[stretch.last].line
     and stretch.seconds == trace.readings[stretch.last].time - trace.readings[stretch.first].time
+    and (every at in stretch.first..stretch.last {
+      trace.readings[at + 1].time - trace.readings[at].time <= 60
+    })
     and stretch.components.size == trace.components.size
     and every column, component in stretch.components {
       component.name == trace.components[column]
