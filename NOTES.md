@@ -1,8 +1,6 @@
 # Notes
 
 ## Open questions
-- **How often must the analyzer read?** SPEC.md gives no rate, so a gap doesn't end a stretch, and
-  two readings three minutes apart are enough. The certificate says how many readings it rests on.
 - **Is the fill pressure absolute or gauge?** The formula is applied to the number as it's sent,
   which is only right for an absolute pressure.
 - **Who may see a certificate?** Only the account that uploaded it. An account stands for a lab,
@@ -11,21 +9,22 @@
 ## Rules that must always hold
 1. No mix is certified unless, for at least three minutes, every component's highest and lowest
    readings were within 0.2% of its certified value of each other.
-2. A trace that did settle on target is never turned away as unsettled or off target. One that didn't
-   is told its longest stretch, and the component that kept drifting. If the search can't tell in
-   time, it says so.
+2. A trace that held for three minutes, on target and without a gap, is never turned away as
+   unsettled or off target. One that didn't is told its longest stretch, and the component that kept
+   drifting. If the search can't tell in time, it says so.
 3. The corrected pressure is the measured pressure times 288.15 over the temperature in kelvin.
 4. A trace whose timestamps don't increase strictly is refused, with its first offending line.
 5. A refused upload leaves nothing stored.
 6. A certificate is issued once, is never lost or changed, and its trace downloads byte for byte.
 7. No lab sees another lab's certificates or traces.
-8. No new certificate rests on a reading that's off target.
+8. No new certificate rests on a reading that's off target, or on a window with a gap in it.
 
 ## Other rules
 - A certified value is the unweighted mean of the window's readings, rounded down to 8 decimals.
 - The drifting component is the one whose own longest settled stretch is shortest, and the first in
   the header on a tie. Its own stretch leaves out just the readings in which it's off target itself.
-  It's null if the whole trace held, and was only too short.
+  It's null if each component's own stretch is as long as the longest run of readings without a gap.
+  The message then says that the trace has a gap, if it has one.
 - A reading may be from -100 to 100, but a negative one is never part of a settled stretch. If every
   line has one or is off target, `longest_stretch` is null. A component at zero holds only if it
   stays exactly there.

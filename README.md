@@ -44,6 +44,9 @@ a `longest_stretch`, which keeps purge and span gas out. The 10% only tells the 
 gas, and the certified value is still the measured mean. **Another gas within 10% of the target
 can't be told from the sample, and has to be cut from the trace.**
 
+**A gap** is more than 60 seconds between two consecutive readings. No stretch spans one. It isn't a
+flaw in the file, so a window before or after it is certified as usual.
+
 | Refusal | `error` | It also has |
 |-|-|-|
 | 422 | `not_settled` | `longest_stretch` and `drifting_component` |

@@ -165,6 +165,30 @@ test "just over a minute without a reading is a gap, and no component is blamed"
   })
 }
 
+test "a window before or after a gap is certified" with scenarios {
+  with_server(() => {
+    ann = sign_up("ann")
+    expect lines_of(upload_co2(ann, "0,5\n60,5\n120,5\n180,5\n3600,5\n"), "window") == (2, 5)
+    expect lines_of(upload_co2(ann, "-3600,5\n0,5\n60,5\n120,5\n180,5\n"), "window") == (3, 6)
+  })
+}
+
+test "a refusal speaks of a gap just when there's one and nothing drifted" with scenarios {
+  with_server(() => {
+    ann = sign_up("ann")
+    expect upload_co2(ann, "0,5\n60,5\n").text_at("message").ends_with(": the trace is too short")
+    expect upload_co2(ann, "0,5\n1,6\n99,5\n").text_at("message").ends_with(": CO2 kept drifting")
+
+    // Each component is on target for one whole side of the gap.
+    file = "time,A,B\n0,5,1\n60,5,1\n120,5,1\n180,5,1\n300,1,5\n360,1,5\n420,1,5\n480,1,5\n"
+    reply = send_form(ann, trace_part(file) + fill_fields(target: `{"A":5,"B":5}`))
+    expect reply.text_at("error") == "off_target" and lines_of(reply, "settled_stretch") == (6, 9)
+    expect reply.json_at("drifting_component") == "null"
+    expect reply.text_at("message").contains("away from the target")
+    expect reply.text_at("message").contains("gap")
+  })
+}
+
 test "a repeated timestamp is refused by its line, even after the trace settled" with scenarios {
   with_server(() => {
     reply = upload(sign_up("ann"), "{settled_trace}240,5,21\r\n100,5,21\r\n")
@@ -321,7 +345,7 @@ fn set_up_lab(name: Str) -> Customer {
   owner = sign_up(name)
 
   // The access test knows a leak by the lab's name, so that goes in the trace, as a component.
-  (file, target) = ("time,{name}\n0,5\n180,5\n", json.object().put(name, 5).finish())
+  (file, target) = ("time,{name}\n0,5\n60,5\n120,5\n180,5\n", json.object().put(name, 5).finish())
   expect send_form(owner, trace_part(file) + fill_fields(target: target)).status() == 201
   login = anonymous().post("/login", "name={name}&password={name}+password", :form)
   spare = as_user(name).with_login(login)

@@ -1,4 +1,5 @@
-// Finds the longest run of readings in which some components held, on or off their target.
+// Finds the longest run of readings in which some components held, on or off their target. A run
+// never spans a gap.
 //
 // A sliding window would miss some. The limit is 0.2% of the run's own mean, so a run can hold
 // even though a part of it doesn't. This search takes the runs in groups instead, with their starts
@@ -48,6 +49,7 @@ pub type Blocks {
   shares: [Share],
   pub readonly whole: Run,
   summaries: List<Summary>,
+  before_gaps: Marks,
 }
 
 pub fn Blocks.new(trace: Trace, shares: [Share]) -> Blocks {
@@ -55,7 +57,15 @@ pub fn Blocks.new(trace: Trace, shares: [Share]) -> Blocks {
   require shares.size == trace.components.size
 
   whole = Run { first: 0, last: trace.readings.size - 1 }
-  var blocks = Blocks { trace, shares, whole, summaries: List.filled(whole.last, Summary.empty()) }
+  before_gaps = Marks.new(trace.readings.size, at => trace.has_gap_after(at))
+  var blocks = Blocks {
+    trace,
+    shares,
+    whole,
+    summaries: List.filled(whole.last, Summary.empty()),
+    before_gaps,
+  }
+
   blocks.summarize(whole)
   blocks
 }
@@ -77,6 +87,10 @@ fn Blocks.summary(self, block: Run) -> Summary {
 
 pub fn Blocks.seconds(self, run: Run) -> Seconds {
   @trace.readings[run.last].time - @trace.readings[run.first].time
+}
+
+pub fn Blocks.spans_gap(self, run: Run) -> Bool {
+  run.first < run.last and @before_gaps.any_in(Run { first: run.first, last: run.last - 1 })
 }
 
 // The budget ran out before the search knew its answer.
@@ -151,7 +165,9 @@ fn Search.across(edit self, starts: Run, core: Summary, ends: Run) {
 }
 
 // Whether `run` can't be the answer, however well it held. Nor then can any run that contains it.
-fn Search.is_barred(self, run: Run) -> Bool { @side is :on_target and @off_target.any_in(run) }
+fn Search.is_barred(self, run: Run) -> Bool {
+  @blocks.spans_gap(run) or (@side is :on_target and @off_target.any_in(run))
+}
 
 // Returns false only if neither `run` nor any run within it can be the answer.
 fn Search.is_worth_trying(self, run: Run) -> Bool {

@@ -43,6 +43,9 @@ fn longest_by_trying_all(
     for first in 0..=last {
       seconds = readings[last].time - readings[first].time
       if seconds < best_seconds { continue }
+      pauses =
+        List.filled_by(last - first, i => readings[first + i + 1].time - readings[first + i].time)
+      if pauses.any(pause => pause > 60) { continue }
       all_held = columns.all(column => {
         units = readings[first..last + 1].map(reading => reading.levels[column].units)
         spread = (units.max() else 0) - (units.min() else 0)
@@ -81,15 +84,16 @@ const edge_shares: List<Share> = [0, 5, 4.55, 5.55]
 
 type Pick = Int where 0 <= it < 10
 type SharePick = Int where 0 <= it < 4
-type Gap = Int where 1 <= it <= 3
+type Ticks = Int where 1 <= it <= 3
 
 test "the search agrees with trying every run" (
-  steps: List<(Gap, Pick, Pick)>,
+  steps: List<(Ticks, Pick, Pick)>,
   picks: [SharePick; 2],
 ) {
   var sample = Trace(["A", "B"]), time: Seconds = 0
-  for line, (gap, a, b) in [(1, 0, 1)] + steps {
-    time += Seconds(gap)
+  tick = each(1, 30)  // Three of the long ticks make a gap.
+  for line, (ticks, a, b) in [(1, 0, 1)] + steps {
+    time += Seconds(ticks * tick)
     sample.add(Reading { line, time, levels: [near_limit[a], near_limit[b]] })
   }
 

@@ -15,7 +15,7 @@ fn is_allowed(lab: Str, make_edit: fn(edit State)) -> Bool {
 }
 
 fn row(owner: Str, trace_name: Str) -> Private<Certificate> {
-  window = stretch.measure(trace_of(180, [[5, 5]]), 0, 1) else panic("it's steady")
+  window = stretch.measure(trace_of(60, [[5, 5, 5, 5]]), 0, 3) else panic("it's steady")
   filled = Fill { pressure: 200, temperature: 15, target: Map.of_pairs([("A", 5)]) }
   Private(owner, Certificate(Moment.epoch(), filled, window, trace_name, fake_file()))
 }

@@ -57,7 +57,7 @@ spec fn describes(component: Component, readings: [Reading], column: Int) -> Boo
 spec fn units_at(reading: Reading, column: Int) -> Int { reading.levels.get(column)?.units else 0 }
 
 // Returns the readings from `first` through `last` as a Stretch, or none if a component didn't
-// hold.
+// hold or there's a gap among them.
 pub fn measure(trace: Trace, first: Size, last: Size) -> Stretch? {
   require first <= last < trace.readings.size
 
@@ -65,6 +65,7 @@ pub fn measure(trace: Trace, first: Size, last: Size) -> Stretch? {
     stretch.first == first and stretch.last == last and is_settled_in(stretch, trace)
   }
 
+  if trace.has_gap_between(first, last) { return none }
   readings = trace.readings[first..last + 1]
   var components = List<Component>()
   for column, name in trace.components {

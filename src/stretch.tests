@@ -32,3 +32,8 @@ test "zero holds only if it never moves, and a negative reading never does" {
   expect not holds([0, 0.00000001])
   expect not holds([-5, -5])
 }
+
+test "a minute between readings isn't a gap, and any more is" {
+  expect measure(trace_of(60, [[5, 5]]), 0, 1) is not none
+  expect measure(trace_of(60.000001, [[5, 5]]), 0, 1) is none
+}

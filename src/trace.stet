@@ -12,6 +12,9 @@ pub type Level = Percent where -100 <= it <= 100
 pub type Seconds = Decimal(6)
 pub type Timestamp = Seconds where -1_000_000_000_000 <= it <= 1_000_000_000_000
 
+// Any longer between two readings is a gap.
+const max_seconds_between_readings: Seconds = 60
+
 // `levels` has a value for each of the trace's components.
 pub data Reading { line: Int, time: Timestamp, levels: List<Level> }
 
@@ -66,4 +69,29 @@ pub fn Trace.add(edit self, take reading: Reading) {
   }
 
   @readings.push(reading)
+}
+
+pub fn Trace.has_gap_after(self, at: Size) -> Bool {
+  at + 1 < @readings.size
+    and @readings[at + 1].time - @readings[at].time > max_seconds_between_readings
+}
+
+// Whether there's a gap anywhere between the readings `first` and `last`.
+pub fn Trace.has_gap_between(self, first: Size, last: Size) -> Bool {
+  for at in first..last {
+    if @has_gap_after(at) { return true }
+  }
+
+  false
+}
+
+// How long the longest run of readings without a gap lasted.
+pub fn Trace.longest_without_gap(self) -> Seconds {
+  var longest: Seconds = 0, first = 0
+  for at, reading in @readings {
+    longest = max(longest, reading.time - @readings[first].time)
+    if @has_gap_after(at) { first = at + 1 }
+  }
+
+  longest
 }

@@ -14,8 +14,9 @@ pub data Refusal {
   // None if every reading is off target or has a negative level.
   longest: Stretch?,
 
-  // None if nothing drifted, and the trace is only too short.
+  // None if nothing drifted, and the trace is only too short or is cut up by gaps.
   drifting: Text?,
+  has_gap: Bool,
 
   // What would have been certified if the target were ignored.
   settled_off_target: Window?,
@@ -50,6 +51,7 @@ pub fn judge(trace: Trace, target: Map<Text, Share>) -> Verdict {
   :refused(Refusal {
     longest,
     drifting: drifting_component(trace, blocks, edit steps_left),
+    has_gap: blocks.spans_gap(blocks.whole),
     settled_off_target: if off_target is some(found) { Window.of(found) } else { none },
   })
 }
@@ -64,8 +66,9 @@ fn longest_stretch(trace: Trace, blocks: Blocks, side: Side, edit steps_left: Si
 }
 
 // Returns the component that, taken alone, held on its target for the shortest time at its best.
+// It's none if each held for as long as the gaps allowed.
 fn drifting_component(trace: Trace, blocks: Blocks, edit steps_left: Size) -> Text? {
-  var drifting: Text? = none, shortest = blocks.seconds(blocks.whole)
+  var drifting: Text? = none, shortest = trace.longest_without_gap()
   for column, name in trace.components {
     run = blocks.longest_run([column], :on_target, edit steps_left) else return name
     if blocks.seconds(run) < shortest { (drifting, shortest) = (name, blocks.seconds(run)) }

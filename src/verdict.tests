@@ -1,5 +1,5 @@
 import ./samples { trace_of }
-import ./trace { Level, Seconds }
+import ./trace { Level, Reading, Seconds }
 
 // A target of 0 isn't compared, so with this one no reading is off target.
 const any_gas: List<Share> = [0, 0]
@@ -21,8 +21,11 @@ fn refusal(columns: [List<Level>], shares: [Share] = any_gas) -> (Seconds?, Text
 }
 
 test "three minutes are enough, and any less isn't" {
-  expect certified(180, [[5, 5]]) == (2, 3)
-  expect certified(179.999999, [[5, 5]]) is none
+  expect certified(60, [[5, 5, 5, 5]]) == (2, 5)
+
+  var short = trace_of(60, [[5, 5, 5]])
+  short.add(Reading { line: 5, time: 179.999999, levels: [5] })
+  expect judge_against(any_gas, short) is :refused(_)
 }
 
 test "the readings before and after the settled stretch are left out" {
@@ -30,8 +33,8 @@ test "the readings before and after the settled stretch are left out" {
 }
 
 test "of two settled stretches the longer is certified, and then the later" {
-  expect certified(180, [[1, 1, 1, 5, 5]]) == (2, 4)
-  expect certified(180, [[1, 1, 5, 5]]) == (4, 5)
+  expect certified(60, [[1, 1, 1, 1, 1, 5, 5, 5, 5]]) == (2, 6)
+  expect certified(60, [[1, 1, 1, 1, 5, 5, 5, 5]]) == (6, 9)
 }
 
 test "one spike breaks a stretch" { expect refusal([[5, 5, 5, 6, 5, 5]]) == (120, "A") }

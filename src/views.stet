@@ -89,14 +89,15 @@ pub fn of_refusal(refusal: Refusal) -> RefusalView {
 }
 
 fn explain(refusal: Refusal) -> Text {
+  gap = "the trace has a gap of more than 60 seconds between readings"
   if refusal.settled_off_target is not none {
-    return "the readings settled away from the target, by more than 10% of it"
+    away = "the readings settled away from the target, by more than 10% of it"
+    return if refusal.drifting is none and refusal.has_gap { "{away}, and {gap}" } else { away }
   }
 
-  reason = if refusal.drifting is some(name) {
-    "{name} kept drifting"
-  } else {
-    "the trace is too short"
+  reason: Text = match refusal.drifting {
+    some(name) => "{name} kept drifting"
+    none => if refusal.has_gap { gap } else { "the trace is too short" }
   }
 
   "the readings didn't hold within 0.2% for three minutes: {reason}"
