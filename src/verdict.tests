@@ -1,3 +1,4 @@
+import random
 import ./samples { trace_of }
 import ./trace { Level, Reading, Seconds }
 
@@ -84,4 +85,88 @@ test "a refusal has the stretch that would have been certified but for the targe
   expect settled_off_target([0, 0, 0, 0, 5, 8, 8, 8, 8]) == (7, 10)
   expect settled_off_target([5.5, 5.5, 5.5, 5.50000001, 5.5]) == (2, 6)
   expect settled_off_target([0, 0, 0, 5, 5]) is none
+}
+
+// A run's first and last lines, and how long it lasted.
+data Span { first_line: Int, last_line: Int, seconds: Seconds }
+
+fn span_of(found: Stretch) -> Span {
+  Span { first_line: found.first_line, last_line: found.last_line, seconds: found.seconds }
+}
+
+// The model grows every run until it meets a gap, straight from the rules' words.
+fn longest_where(readings: [Reading], is_allowed: fn([Reading]) -> Bool) -> Span? {
+  var spans = List<Span>()
+  for first, start in readings {
+    for last in first..readings.size {
+      end = readings[last]
+      if last > first and end.time - readings[last - 1].time > 60 { break }
+      if is_allowed(readings[first..last + 1]) {
+        spans.push(Span {
+          first_line: start.line,
+          last_line: end.line,
+          seconds: end.time - start.time,
+        })
+      }
+    }
+  }
+
+  spans.max_by(span => (span.seconds, span.last_line))
+}
+
+fn held(run: [Reading], column: Size, share: Share) -> Bool {
+  units = run.map(reading => reading.levels[column].units)
+  units.all(a => units.all(b => (a - b) * 1_000 * units.size <= units.sum() * 2))
+    and (share == 0 or units.all(level => share.units * 9 <= level * 10 <= share.units * 11))
+}
+
+// Purge gas, span gas, the sample, and both sides of each edge of a target of 5.
+const gases: List<Level> = [0, 8, 5, 5, 5.01, 5.5, 5.50000001, 4.5, 4.49999999, -0.01]
+const pauses: List<Seconds> = [1, 30, 60, 60, 60, 60, 60, 60, 60.000001, 3_600]
+
+fn random_trace(edit rng: random.Rng) -> Trace {
+  var sample = Trace(["A", "B"]), time: Seconds = 0, levels: List<Level> = [5, 5]
+  for line in 2..3 + rng.below(16) {
+    for edit level in levels {
+      if rng.below(5) == 0 { level = gases[rng.below(gases.size)] }
+    }
+
+    time += pauses[rng.below(pauses.size)]
+    sample.add(Reading { line, time, levels })
+  }
+
+  sample
+}
+
+test "the verdict agrees with a model, on traces with other gases and gaps" {
+  var rng = random.new(each(0..2_000))
+  sample = random_trace(edit rng)
+  shares: List<Share> = List.filled_by(2, _ => if rng.below(5) == 0 { 0 } else { 5 })
+  verdict = judge_against(shares, sample)
+
+  longest =
+    longest_where(sample.readings, run => held(run, 0, shares[0]) and held(run, 1, shares[1]))
+  if longest is some(span) and span.seconds >= 180 {
+    expect verdict is :settled(window) and span_of(window) == span
+    return
+  }
+
+  :refused(refused) = verdict else panic("it was certified")
+  expect refused.longest.map(found => span_of(found)) == longest
+
+  of_any_gas = longest_where(sample.readings, run => held(run, 0, 0) and held(run, 1, 0))
+  expect refused.settled_off_target.map(found => span_of(found))
+    == if of_any_gas is some(span) and span.seconds >= 180 { of_any_gas } else { none }
+
+  unbroken = longest_where(sample.readings, _ => true) else panic("there's a reading")
+  expect refused.has_gap == (unbroken.last_line - unbroken.first_line + 1 < sample.readings.size)
+
+  // Having no stretch at all is worse than having one of no length.
+  own: List<Seconds> = List.filled_by(2, column => {
+    longest_where(sample.readings, run => held(run, column, shares[column]))?.seconds else -1
+  })
+
+  worst = if own[0] <= own[1] { "A" } else { "B" }
+  expect refused.drifting
+    == if own.all(seconds => seconds == unbroken.seconds) { none } else { worst }
 }
