@@ -33,12 +33,12 @@ def sign_up():
     return {"authorization": f"Bearer {token}"}
 
 
-def make_trace(components, level):
-    """`level(second, column)` is in hundred-millionths of a percent."""
+def make_trace(components, level, time=lambda second: second):
+    """`level(second, column)` is in hundred-millionths of a percent. `time` can add gaps."""
     lines = ["time," + ",".join(f"gas{column}" for column in range(components))]
     for second in range(READINGS):
         cells = (f"{level(second, column) / 1e8:.8f}" for column in range(components))
-        lines.append(f"{second}," + ",".join(cells))
+        lines.append(f"{time(second)}," + ",".join(cells))
     return "\n".join(lines).encode() + b"\n"
 
 
@@ -66,6 +66,25 @@ def main():
         status, issued = upload(login, steady)
         assert status == 201 and issued["window"]["readings"] == READINGS, issued
         assert {each["value"] for each in issued["window"]["components"]} == {decimal.Decimal("5.005")}
+
+        # A long purge, and then noise around the target, which needs every kind of search.
+        def purge_then_noise(second, column):
+            return 0 if second < 1_000 else random.randrange(490_000_000, 510_000_000)
+
+        purged = make_trace(COMPONENTS, purge_then_noise)
+        status, reply = upload(login, purged)
+        assert (status, reply["error"]) == (422, "off_target"), reply
+        assert reply["settled_stretch"]["readings"] == 1_000, reply
+
+        # The logger drops out each time that it's a second short of a window.
+        def with_dropouts(second):
+            return second + second // 180 * 60
+
+        gapped = make_trace(COMPONENTS, lambda second, column: 500_000_000, with_dropouts)
+        status, reply = upload(login, gapped)
+        assert (status, reply["error"]) == (422, "not_settled"), reply
+        assert reply["drifting_component"] is None, reply
+        assert reply["longest_stretch"]["seconds"] == 179, reply
 
         # Noise is the slowest honest trace to refuse. Here there are more than may run at once.
         noisy = make_trace(COMPONENTS, lambda second, column: random.randrange(600_000_000))
