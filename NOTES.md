@@ -1,10 +1,10 @@
 # Notes
 
 ## Open questions
-- **Is the fill pressure absolute or gauge?** The formula is applied to the number as it's sent,
-  which is only right for an absolute pressure.
-- **Who may see a certificate?** Only the account that uploaded it. An account stands for a lab,
-  and anyone who can reach the server may make one.
+- **Should a stored certificate that rests on other gas or on a gap be replaced?** It stays as it
+  is, and nothing marks it. If its upload is sent again and the trace has a true window, the lab
+  gets 200 and the stored certificate, since one upload is certified once. Sending the file under
+  another name gets a new certificate for the true window.
 
 ## Rules that must always hold
 1. No mix is certified unless, for at least three minutes, every component's highest and lowest
@@ -23,8 +23,8 @@
 - A certified value is the unweighted mean of the window's readings, rounded down to 8 decimals.
 - The drifting component is the one whose own longest settled stretch is shortest, and the first in
   the header on a tie. Its own stretch leaves out just the readings in which it's off target itself.
-  It's null if each component's own stretch is as long as the longest run of readings without a gap.
-  The message then says that the trace has a gap, if it has one.
+  Having no such stretch counts as shortest. It's null if each component's own stretch is as long as
+  the longest run of readings without a gap. The message then speaks of a gap, if the trace has one.
 - A reading may be from -100 to 100, but a negative one is never part of a settled stretch. If every
   line has one or is off target, `longest_stretch` is null. A component at zero holds only if it
   stays exactly there.
@@ -38,6 +38,7 @@
 - The search gives up after about five seconds, with `too_close_to_call`, even if the trace settled.
   That takes thousands of readings that repeat a pattern right at the 0.2% limit.
 - An upload with the same file, file name, pressure, temperature and target as one that the lab has
-  had certified gets 200 and that certificate. So a retry is safe. Idempotency keys are ignored.
+  had certified gets 200 and that certificate. So a retry is safe. But it's judged first, and gets
+  its refusal if it can't be certified today. Idempotency keys are ignored.
 - A lab may have four uploads under way. Another waits up to 30 seconds, and then gets 429.
 - A lab may store 50 GiB of traces, in 500,000 certificates. Accounts can't be deleted.

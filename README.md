@@ -1,8 +1,9 @@
 # Analyzer trace uploads
 
 An HTTP service that certifies a calibration gas mix from its analyzer trace. It stores a
-certificate only if every component held within 0.2% for three minutes, and it corrects the fill
-pressure to 15°C. Each account is a lab, which sees only its own certificates.
+certificate only if every component held within 0.2% for three minutes, on target and without a gap,
+and it corrects the fill pressure to 15°C. Each account is a lab, which sees only its own
+certificates. Anyone who can reach the server may sign up.
 
 ## Running it
 
@@ -10,7 +11,7 @@ pressure to 15°C. Each account is a lab, which sees only its own certificates.
     tmp/main
 
 It listens on `HOST` (127.0.0.1) and `PORT` (8080), and keeps its data in the folder `DATA` (data).
-Sign up, and then upload a trace:
+Sign up, and then upload a trace. **`pressure_bar` is absolute pressure,** not gauge pressure.
 
     TOKEN=$(curl -s 127.0.0.1:8080/join --json '{"name": "acme", "password": "a long password"}' |
       python3 -c 'import json, sys; print(json.load(sys.stdin)["token"])')
@@ -57,9 +58,13 @@ flaw in the file, so a window before or after it is certified as usual.
 
 ## What's proved
 - A trace that's judged settled has a window of at least three minutes. The window's values are the
-  means and extremes of its readings, and each spread is at most 0.2% of its value. The search only
-  proposes the window, so the 0.2% is checked on every call. The stretch that's reported for an
-  unsettled trace is just as true, and is under three minutes.
+  means and extremes of its readings, and each spread is at most 0.2% of its value. It has no gap and no
+  off-target reading. The search only proposes the window, so the 0.2%, the gaps and the target are
+  checked on every call.
+- A refusal's `longest_stretch` is just as true, and is under three minutes. Its `settled_stretch`
+  held for at least three minutes without a gap.
+- No new certificate has a window that's off the target stated on it. That's checked on every call
+  too.
 - A certificate's corrected pressure is its fill's pressure times 288.15 over its temperature in
   kelvin, to the nearest millionth of a bar.
 - A trace's timestamps increase strictly. A reading that isn't later than the last is refused, with
@@ -70,7 +75,8 @@ flaw in the file, so a window before or after it is certified as usual.
 - Reading the file and the form, numbering the lines, passing those values on to the certificate,
   and writing the replies are tested.
 - That the search finds the longest stretch, and so never misses a settled one, is tested against
-  trying every stretch. Which component is named as drifting is tested by examples.
+  trying every stretch. So are the choice between `off_target` and `not_settled`, and which
+  component is named as drifting.
 - That a refused upload stores nothing is tested. So is that a certificate and its trace survive
   crashes, power losses and a bad disk, and aren't issued twice. A power loss during an upload can
   leave a stray copy of the trace on disk, which no route can reach.
