@@ -36,3 +36,7 @@ pub fn find_certificate(state: State, viewer: Viewer, id: Str) -> Certificate {
   stored = error.found(state.certificates.get((viewer.lab(), id)))
   error.found(read_certificate(viewer, stored))
 }
+
+pub fn newest_id(state: State, viewer: Viewer) -> Text? {
+  state.certificates.all().under(viewer.lab()).reversed().limit(1).keys().first()?.1
+}

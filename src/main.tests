@@ -7,9 +7,10 @@ import sim
 import tasks
 import server/access_test { Customer }
 import server/request_search
+import server/two_worlds
 import server/scenarios {
   Reply, TestClient, anonymous, as_user, count_files_containing, count_writes_containing, kill,
-  power_loss, start, stored_rows, wait,
+  move_clock, power_loss, start, stored_rows, wait,
 }
 import ./requests {
   fill_fields, send_form, settled_trace, sign_up, trace_part, upload, upload_co2, upload_minutes,
@@ -237,6 +238,19 @@ test "certificates are listed in pages, newest first" with scenarios {
   })
 }
 
+test "the newest certificate is listed first after a restart, with the clock set back"
+    with scenarios {
+  with_server(() => {
+    ann = sign_up("ann")
+    expect upload(ann, pressure_bar: "100").status() == 201
+    kill()
+    move_clock(-1h)
+    start([])
+    newest = upload(ann)
+    expect ann.get("/certificates").json_at("certificates.0") == newest.body
+  })
+}
+
 test "a certificate and its original trace can be downloaded after a power loss" with scenarios {
   with_server(() => {
     ann = sign_up("ann")
@@ -359,4 +373,22 @@ test "each route keeps labs apart" with scenarios {
 
 test "no sequence of requests breaks a rule" (seed: request_search.Seed) with scenarios {
   request_search.run(with_server, seed, set_up_lab)
+}
+
+// Ann's secret is an upload that Bo sends too, and that falls between his own certificates.
+test "no reply to a lab depends on another lab's certificate" with scenarios {
+  set_time_limit(5m)
+  clock_change = each(0s, -30s, -1h)
+  two_worlds.run(with_server, worlds => {
+    (ann, bo) = (sign_up("ann"), sign_up("bo"))
+    expect upload(bo, pressure_bar: "100").status() == 201
+    _ = worlds.secretly(owner: ann, outsiders: [bo, anonymous()], () => upload(ann))
+
+    // With the clock set back, an id has to be counted on from an earlier one.
+    move_clock(clock_change)
+    expect upload(bo).status() == 201
+    expect upload(bo).status() == 200
+    next = bo.get("/certificates?limit=1").text_at("next")
+    expect bo.get("/certificates?limit=1&from={next}").json_at("next") == "null"
+  })
 }

@@ -13,6 +13,7 @@ import server/verbs { Verbs }
 import ./access
 import ./certificate { Certificate }
 import ./fill { Fill }
+import ./ids
 import ./search { OutOfSteps }
 import ./state { database, State }
 import ./stretch { Window }
@@ -94,6 +95,10 @@ fn issue(caller: SignedIn<Text>, sent: Upload, window: Window) -> Response {
   // The verdict says so, but that fact doesn't come back through `request.compute`.
   require covers(sent.fill.target, window)
 
+  // `tx.now` stands still if the clock is set back, and would then tell when another lab last
+  // saved.
+  now = Moment.from_ms(Clock.now().ms())
+  random = Random.bytes(ids.random_bytes)
   var at: Size = 0
   attachments.create(
     rules.caller(caller),
@@ -103,21 +108,21 @@ fn issue(caller: SignedIn<Text>, sent: Upload, window: Window) -> Response {
     () => streams.next_from(sent.file, edit at),
     database,
     (state, tx, file) => {
-      save_once(edit state, edit tx, Certificate(tx.now, sent.fill, window, sent.file_name, file))
+      save_once(edit state, tx, Certificate(now, sent.fill, window, sent.file_name, file), random)
     },
   )
 }
 
 // A client that got no reply sends its upload again, and mustn't get a second certificate. The
 // store deletes the second copy of the file, since no row holds it.
-fn save_once(edit state: State, edit tx: Tx, issued: Certificate) -> Response {
+fn save_once(edit state: State, tx: Tx, issued: Certificate, random: [u8]) -> Response {
   viewer = access.writer_for(tx)
   upload_key = (Text(viewer.lab()), issued.fingerprint())
   if state.certificates.find(it => it.upload, upload_key) is some(((_, id), _)) {
     return http.json_of(200, views.of_certificate(id, access.find_certificate(state, viewer, id)))
   }
 
-  new_id = tx.new_id()
+  new_id = ids.after(access.newest_id(state, viewer), issued.issued_at, random)
   state.certificates.insert((viewer.lab(), new_id), Private(viewer.lab(), issued))
   http.json_of(201, views.of_certificate(new_id, issued))
 }
