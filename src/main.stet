@@ -4,7 +4,6 @@
 import cores
 import settings
 import system
-import server/attachments
 import server/auth
 import server/config
 import server/http
@@ -14,14 +13,12 @@ import server/saved_state
 import ./access
 import ./accounts
 import ./certificates
+import ./limits { Limits }
 import ./state { database }
 import ./uploads
 
 // With the claims in access.stet, this means that a certificate is only read for its own lab.
 claim never uses private_rows.read_as except [access.viewer_for, access.writer_for]
-
-// Nothing is ever deleted, so this has to last a lab for years.
-const quota = attachments.Options { max_bytes_per_owner: 50 << 30, max_files_per_owner: 500_000 }
 
 fn add_routes(edit router: http.Router<Text>) {
   accounts.add_routes(edit router)
@@ -34,8 +31,10 @@ fn sign_in(request: http.SignInRequest) -> auth.SignIn<Text> {
   members.identify_caller(request, database.members())
 }
 
+fn main() { serve(Limits {}) }
+
 // HOSTS lists the names that the server answers to, and DATA is the folder for its data.
-fn main() {
+fn serve(limits: Limits) {
   system.private_file_modes()  // so that this machine's other users can't read what it saves
   host = settings.host("HOST") else "127.0.0.1"
   port = settings.port("PORT") else 8080
@@ -43,7 +42,8 @@ fn main() {
 
   // Check the settings first, since opening the data may upgrade it, and that can't be undone.
   http_config.validate(host)
-  with saved_state.Store = database.open(options: saved_state.Options { files: quota }) {
+  options = saved_state.Options { files: limits.quota }
+  with saved_state.Store = database.open(options: options), settings.Given = settings.give(limits) {
     cores.each(config.core_count(port), _ => {
       http.serve(
         host,

@@ -6,6 +6,7 @@ import sha256
 import sim
 import tasks
 import server/access_test { Customer }
+import server/attachments
 import server/request_search
 import server/two_worlds
 import server/scenarios {
@@ -17,6 +18,15 @@ import ./requests {
 }
 
 fn with_server(scene: fn()) { scenarios.run(main, scene) }
+
+fn with_limits(limits: Limits, scene: fn()) {
+  scenarios.run(() => {
+    serve(limits)
+    0
+  }, scene)
+}
+
+const two_files = Limits { quota: attachments.Options { max_files_per_owner: 2 } }
 
 test "a new lab has no certificates, and a stranger can't ask" with scenarios {
   with_server(() => {
@@ -226,6 +236,42 @@ test "a refused upload leaves nothing stored" with scenarios {
   })
 }
 
+test "a trace that uses up the search's budget is too close to call, and isn't stored"
+    with scenarios {
+  // Each component holds in half of the runs, but the two never hold in the same one.
+  seesaw = List.filled_by(60, i => {
+    if i % 2 == 0 { "4.99499999,5.00499999" } else { "5.00499999,4.99499999" }
+  })
+
+  with_limits(Limits { search_steps: 200 }, () => {
+    ann = sign_up("ann")
+    rows_before = stored_rows()
+
+    // The budget can run out even if the trace settled.
+    levels = seesaw + List.filled(each(0, 4), "5.4,5.4")
+    for _ in 0..5 {  // Each of these gives its slot back, or the fifth would get 429.
+      reply = upload_minutes(ann, levels, "A,B", `{"A":5,"B":5}`)
+      expect reply.status() == 422 and reply.text_at("error") == "too_close_to_call"
+      expect reply.text_at("message").contains("send a shorter one")
+    }
+
+    expect stored_rows() == rows_before and count_writes_containing("5.00499999") == 0
+    expect upload_minutes(ann, levels[58..] + ["5,5"; 4], "A,B", `{"A":5,"B":5}`).status() == 201
+  })
+}
+
+test "an upload past a lab's quota leaves nothing stored" with scenarios {
+  with_limits(two_files, () => {
+    ann = sign_up("ann")
+    for bar in ["100", "150"] { expect upload(ann, pressure_bar: bar).status() == 201 }
+    rows_before = stored_rows("certificates")
+    expect upload(ann).status() == 507
+    expect upload(ann, pressure_bar: "150").status() == 200  // A retry is still safe.
+    expect stored_rows("certificates") == rows_before
+    expect count_files_containing("120,5.005,21") == 2
+  })
+}
+
 test "certificates are listed in pages, newest first" with scenarios {
   with_server(() => {
     ann = sign_up("ann")
@@ -391,4 +437,22 @@ test "no reply to a lab depends on another lab's certificate" with scenarios {
     next = bo.get("/certificates?limit=1").text_at("next")
     expect bo.get("/certificates?limit=1&from={next}").json_at("next") == "null"
   })
+}
+
+test "a lab's quota doesn't count another lab's traces" with scenarios {
+  set_time_limit(5m)
+  two_worlds.run(
+    scene => with_limits(two_files, scene),
+    worlds => {
+      (ann, bo) = (sign_up("ann"), sign_up("bo"))
+
+      // A server's first upload is slower, so it has to be the same one in both worlds.
+      expect upload(bo, pressure_bar: "100").status() == 201
+
+      // Ann sends a request in both, since the library's x-request-id on a 5xx counts everyone's.
+      _ = worlds.secretly_either(ann, [bo], () => upload(ann), () => upload(ann, "time"))
+      expect upload(bo, pressure_bar: "150").status() == 201
+      expect upload(bo).status() == 507
+    },
+  )
 }

@@ -2,6 +2,7 @@
 import error
 import json
 import multipart
+import settings
 import streams
 import server/attachments
 import server/http { Request, Response, SignedIn }
@@ -14,6 +15,7 @@ import ./access
 import ./certificate { Certificate }
 import ./fill { Fill }
 import ./ids
+import ./limits { Limits }
 import ./search { OutOfSteps }
 import ./state { database, State }
 import ./stretch { Window }
@@ -54,14 +56,15 @@ fn upload(caller: SignedIn<Text>, edit out: http.Stream, request: Request) {
 
 fn certify(caller: SignedIn<Text>, edit out: http.Stream, request: Request) -> Response {
   sent = receive(edit out, request)
-  match request.compute(() => judge(sent)) {
+  budget = settings.Given<Limits>.get().search_steps
+  match request.compute(() => judge(sent, budget)) {
     :settled(window) => issue(caller, sent, window)
     :refused(refusal) => http.json(422, json.encode(views.of_refusal(refusal)))
   }
 }
 
-fn judge(sent: Upload) -> Verdict {
-  verdict.judge(sent.trace, sent.fill.target) catch OutOfSteps(_) {
+fn judge(sent: Upload, budget: Size) -> Verdict {
+  verdict.judge(sent.trace, sent.fill.target, budget) catch OutOfSteps(_) {
     fail error.new(
       422,
       "the trace stays at the limit for too long to search, so send a shorter one",

@@ -6,7 +6,7 @@ import ./target { covers, is_sample }
 import ./trace { Trace }
 
 // This is about five seconds of work, and many times what the largest noisy trace takes.
-const max_search_steps = 100_000_000
+pub const max_search_steps = 100_000_000
 
 pub type Verdict = settled(Window) | refused(Refusal)
 
@@ -22,7 +22,7 @@ pub data Refusal {
   settled_off_target: Window?,
 }
 
-pub fn judge(trace: Trace, target: Map<Text, Share>) -> Verdict {
+pub fn judge(trace: Trace, target: Map<Text, Share>, budget: Size = max_search_steps) -> Verdict {
   require not trace.readings.is_empty()
 
   claim if succeeds and result is :settled(found) {
@@ -39,7 +39,7 @@ pub fn judge(trace: Trace, target: Map<Text, Share>) -> Verdict {
 
   shares = trace.components.map(name => target.get(name) else panic("a component has no target"))
   blocks = Blocks(trace, shares)
-  var steps_left: Size = max_search_steps
+  var steps_left = budget
   longest = longest_stretch(trace, blocks, :on_target, edit steps_left)
   if longest is some(found) {
     if not covers(target, found) { panic("the search's run is off target") }
