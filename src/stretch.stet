@@ -1,5 +1,6 @@
 // Measures a run of readings exactly, and decides whether it has settled.
 import server/store
+import ./settling
 import ./trace { Level, Percent, Reading, Seconds, Trace, max_readings }
 
 // A component holds if this many times its spread is at most its value, which makes 0.2%.
@@ -65,11 +66,19 @@ pub fn measure(trace: Trace, first: Size, last: Size) -> Stretch? {
     stretch.first == first and stretch.last == last and is_settled_in(stretch, trace)
   }
 
+  claim (result is not none)
+    == (settling.is_unbroken(trace, first, last + 1) and every column in 0..trace.components.size {
+      settling.held(trace, column, first, last + 1)
+    })
+
   if trace.has_gap_between(first, last) { return none }
   readings = trace.readings[first..last + 1]
   var components = List<Component>()
   for column, name in trace.components {
+    invariant every done in 0..column { settling.held(trace, done, first, last + 1) }
+
     component = summarize(name, readings, column)
+    proof decides_held(component, trace, column, first, last + 1)
     if (component.highest - component.lowest) * spreads_per_value > component.value { return none }
     components.push(component)
   }
@@ -100,4 +109,36 @@ fn summarize(name: Str, readings: [Reading], column: Size) -> Component {
   }
 
   Component { name, value: Percent.units(total.floor_div(readings.size)), lowest, highest }
+}
+
+// Rounding the mean down doesn't change whether a component held.
+proof fn decides_held(component: Component, trace: Trace, column: Int, from: Int, to: Int) {
+  require 0 <= from < to <= trace.readings.size and 0 <= column < trace.components.size
+  require describes(component, trace.readings[from..to], column)
+
+  claim component.lowest.units == settling.lowest(trace, column, from, to)
+  claim component.highest.units == settling.highest(trace, column, from, to)
+  claim settling.held(trace, column, from, to)
+    == ((component.highest.units - component.lowest.units) * 500 <= component.value.units)
+
+  totals_agree(trace, column, from, to)
+  prove every at in from..to {
+    settling.level(trace, column, at) == units_at(trace.readings[from..to][at - from], column)
+  }
+
+  prove every at in 0..to - from {
+    settling.level(trace, column, from + at) == units_at(trace.readings[from..to][at], column)
+  }
+
+  prove component.lowest.units == settling.lowest(trace, column, from, to)
+  prove component.highest.units == settling.highest(trace, column, from, to)
+}
+
+proof fn totals_agree(trace: Trace, column: Int, from: Int, to: Int) {
+  require 0 <= from <= to <= trace.readings.size and 0 <= column < trace.components.size
+
+  claim trace.readings[from..to].sum(reading => units_at(reading, column))
+    == settling.total(trace, column, from, to)
+
+  if from < to { totals_agree(trace, column, from, to - 1) }
 }

@@ -1,0 +1,59 @@
+// The rules for a settled run of readings, in the requirements' words. Only claims use these, so
+// they share nothing with the code. A run is the readings from `from` up to, but not including,
+// `to`. Levels are counted in their last place.
+import ./trace { Trace }
+
+// Whether the component's highest and lowest readings differ by at most 0.2% of its mean.
+pub spec fn held(trace: Trace, column: Int, from: Int, to: Int) -> Bool {
+  spread = highest(trace, column, from, to) - lowest(trace, column, from, to)
+  spread * 1_000 * (to - from) <= total(trace, column, from, to) * 2
+}
+
+pub spec fn is_unbroken(trace: Trace, from: Int, to: Int) -> Bool {
+  every at in from..to - 1 { micros(trace, at + 1) - micros(trace, at) <= 60_000_000 }
+}
+
+pub spec fn micros(trace: Trace, at: Int) -> Int {
+  if 0 <= at < trace.readings.size { trace.readings[at].time.units } else { 0 }
+}
+
+pub spec fn level(trace: Trace, column: Int, at: Int) -> Int {
+  claim result.abs() <= 10_000_000_000
+
+  if 0 <= at < trace.readings.size and 0 <= column < trace.readings[at].levels.size {
+    trace.readings[at].levels[column].units
+  } else {
+    0
+  }
+}
+
+pub spec fn total(trace: Trace, column: Int, from: Int, to: Int) -> Int {
+  claim if from <= to { result.abs() <= 10_000_000_000 * (to - from) }
+  decreases max(to - from, 0)
+
+  if to <= from {
+    0
+  } else {
+    total(trace, column, from, to - 1) + level(trace, column, to - 1)
+  }
+}
+
+pub spec fn highest(trace: Trace, column: Int, from: Int, to: Int) -> Int {
+  claim result.abs() <= 10_000_000_000
+  claim every at in from..to { level(trace, column, at) <= result }
+  claim from >= to or any at in from..to { level(trace, column, at) == result }
+  decreases max(to - from, 0)
+
+  last = level(trace, column, to - 1)
+  if to - from <= 1 { last } else { max(highest(trace, column, from, to - 1), last) }
+}
+
+pub spec fn lowest(trace: Trace, column: Int, from: Int, to: Int) -> Int {
+  claim result.abs() <= 10_000_000_000
+  claim every at in from..to { level(trace, column, at) >= result }
+  claim from >= to or any at in from..to { level(trace, column, at) == result }
+  decreases max(to - from, 0)
+
+  last = level(trace, column, to - 1)
+  if to - from <= 1 { last } else { min(lowest(trace, column, from, to - 1), last) }
+}
