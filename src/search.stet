@@ -8,11 +8,14 @@
 //
 // That takes a few steps for each reading. But a pattern that repeats exactly at the limit can take
 // a step for each run, so the caller gives it a budget.
+part proofs/search
+
 import ./fill { Share }
 import ./mix { Summary }
+import ./settling
 import ./stretch { spreads_per_value }
 import ./target { is_on_target }
-import ./trace { Seconds, Trace }
+import ./trace { Seconds, Trace, max_components }
 
 // The readings from `first` through `last`.
 pub data Run { first: Size, last: Size } where first <= last
@@ -29,67 +32,136 @@ fn Run.halves(self) -> (Run, Run) {
 
 // Marks some of a trace's readings, and tells in one step whether a run has any of them.
 type Marks { count_before: List<Int> }
+  claim every from in 0..@count_before.size {
+    every to in from..@count_before.size { @count_before[from] <= @count_before[to] }
+  }
+
+spec fn Marks.has(self, at: Int) -> Bool {
+  0 <= at < @count_before.size - 1 and @count_before[at] < @count_before[at + 1]
+}
 
 fn Marks.new(readings: Size, is_marked: fn(Size) -> Bool) -> Marks {
+  claim every at in 0..readings { result.has(at) == is_marked(at) }
+
   var count_before = List.filled(readings + 1, 0)
   for at in 0..readings {
+    invariant count_before.size == readings + 1
+    invariant every from in 0..=at {
+      every to in from..=at { count_before[from] <= count_before[to] }
+    }
+
+    invariant every done in 0..at {
+      (count_before[done] < count_before[done + 1]) == is_marked(done)
+    }
+
     count_before[at + 1] = count_before[at] + if is_marked(at) { 1 } else { 0 }
   }
 
   Marks { count_before }
 }
 
-fn Marks.any_in(self, run: Run) -> Bool { @count_before[run.last + 1] > @count_before[run.first] }
+fn Marks.any_in(self, run: Run) -> Bool {
+  claim result == any at in run.first..=run.last { @has(at) }
+
+  proof counts_marks(self, run.first, run.last + 1)
+  @count_before[run.last + 1] > @count_before[run.first]
+}
 
 // A trace, with a summary of each block. The blocks are the whole trace, its halves, their halves
 // and so on. No two blocks are split at the same place, so `summaries` is indexed by their middles.
 // `shares` has each component's target.
 pub type Blocks {
-  trace: read Trace,
-  shares: [Share],
+  pub readonly trace: read Trace,
+  pub readonly shares: [Share],
   pub readonly whole: Run,
   summaries: List<Summary>,
   before_gaps: Marks,
+}
+  claim @whole.first == 0 and @whole.last == @trace.readings.size - 1
+  claim @shares.size == @trace.components.size
+  claim is_summarized(@summaries, @trace, 0, @whole.last)
+  claim every at in 0..@whole.last { @before_gaps.has(at) == settling.has_gap_after(@trace, at) }
+
+// Whether `summaries` is right about the block from `first` through `last`, and those within it.
+spec fn is_summarized(summaries: [Summary], trace: Trace, first: Int, last: Int) -> Bool {
+  decreases max(last - first, 0)
+
+  if not 0 <= first <= last <= summaries.size { return false }
+  middle = (first + last) / 2
+  first == last
+    or (summaries[middle].describes(trace, first, last + 1)
+      and is_summarized(summaries, trace, first, middle)
+      and is_summarized(summaries, trace, middle + 1, last))
 }
 
 pub fn Blocks.new(trace: Trace, shares: [Share]) -> Blocks {
   require not trace.readings.is_empty()
   require shares.size == trace.components.size
 
+  claim identical(result.trace, trace) and result.shares == shares
+
   whole = Run { first: 0, last: trace.readings.size - 1 }
   before_gaps = Marks.new(trace.readings.size, at => trace.has_gap_after(at))
-  var blocks = Blocks {
-    trace,
-    shares,
-    whole,
-    summaries: List.filled(whole.last, Summary.empty()),
-    before_gaps,
+  var summaries = List.filled(whole.last, Summary.empty())
+  summarize(edit summaries, trace, whole)
+  Blocks { trace, shares, whole, summaries, before_gaps }
+}
+
+fn summarize(edit summaries: List<Summary>, trace: Trace, block: Run) {
+  proved require block.last <= summaries.size and block.last < trace.readings.size
+
+  claim is_summarized(summaries, trace, block.first, block.last)
+  claim summaries.size == (old summaries).size
+  claim every at in 0..summaries.size {
+    block.first <= at < block.last or identical(summaries[at], (old summaries)[at])
   }
 
-  blocks.summarize(whole)
-  blocks
-}
+  decreases block.last - block.first
 
-fn Blocks.summarize(edit self, block: Run) {
   if block.size() == 1 { return }
   (early, late) = block.halves()
-
-  // allow(may-not-terminate): each call halves the block.
-  @summarize(early)
-  @summarize(late)
-  @summaries[block.middle()] = @summary(early).join(@summary(late))
+  summarize(edit summaries, trace, early)
+  spec with_early = summaries
+  summarize(edit summaries, trace, late)
+  spec with_both = summaries
+  proof stays_summarized(with_early, summaries, trace, early.first, early.last)
+  (of_early, of_late) = (summary_in(summaries, trace, early), summary_in(summaries, trace, late))
+  summaries[block.middle()] = of_early.join(of_late)
+  proof mix.describes_both(
+    summaries[block.middle()],
+    of_early,
+    of_late,
+    trace,
+    early.first,
+    late.first,
+    late.last + 1,
+  )
+  proof stays_summarized(with_both, summaries, trace, early.first, early.last)
+  proof stays_summarized(with_both, summaries, trace, late.first, late.last)
 }
 
-fn Blocks.summary(self, block: Run) -> Summary {
-  if block.size() == 1 { return Summary.of(@trace.readings[block.first].levels) }
-  @summaries[block.middle()]
+fn summary_in(summaries: [Summary], trace: Trace, block: Run) -> Summary {
+  claim if is_summarized(summaries, trace, block.first, block.last) {
+    result.describes(trace, block.first, block.last + 1)
+  } by {
+    if block.first == block.last { mix.describes_one(result, trace, block.first) }
+  }
+
+  if block.size() == 1 { return Summary.of(trace.readings[block.first].levels) }
+  summaries[block.middle()]
 }
+
+fn Blocks.summary(self, block: Run) -> Summary { summary_in(@summaries, @trace, block) }
 
 pub fn Blocks.seconds(self, run: Run) -> Seconds {
   @trace.readings[run.last].time - @trace.readings[run.first].time
 }
 
 pub fn Blocks.spans_gap(self, run: Run) -> Bool {
+  claim if run.last <= @whole.last {
+    result != settling.is_unbroken(@trace, run.first, run.last + 1)
+  }
+
   run.first < run.last and @before_gaps.any_in(Run { first: run.first, last: run.last - 1 })
 }
 

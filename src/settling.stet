@@ -5,12 +5,19 @@ import ./trace { Trace }
 
 // Whether the component's highest and lowest readings differ by at most 0.2% of its mean.
 pub spec fn held(trace: Trace, column: Int, from: Int, to: Int) -> Bool {
-  spread = highest(trace, column, from, to) - lowest(trace, column, from, to)
-  spread * 1_000 * (to - from) <= total(trace, column, from, to) * 2
+  spread(trace, column, from, to) * 1_000 * (to - from) <= total(trace, column, from, to) * 2
+}
+
+pub spec fn spread(trace: Trace, column: Int, from: Int, to: Int) -> Int {
+  highest(trace, column, from, to) - lowest(trace, column, from, to)
 }
 
 pub spec fn is_unbroken(trace: Trace, from: Int, to: Int) -> Bool {
-  every at in from..to - 1 { micros(trace, at + 1) - micros(trace, at) <= 60_000_000 }
+  every at in from..to - 1 { not has_gap_after(trace, at) }
+}
+
+pub spec fn has_gap_after(trace: Trace, at: Int) -> Bool {
+  micros(trace, at + 1) - micros(trace, at) > 60_000_000
 }
 
 pub spec fn micros(trace: Trace, at: Int) -> Int {
@@ -56,4 +63,22 @@ pub spec fn lowest(trace: Trace, column: Int, from: Int, to: Int) -> Int {
 
   last = level(trace, column, to - 1)
   if to - from <= 1 { last } else { min(lowest(trace, column, from, to - 1), last) }
+}
+
+pub proof fn splits(trace: Trace, column: Int, from: Int, middle: Int, to: Int) {
+  require from <= middle <= to
+
+  claim total(trace, column, from, to)
+    == total(trace, column, from, middle) + total(trace, column, middle, to)
+
+  claim if from < middle < to {
+    highest(trace, column, from, to)
+        == max(highest(trace, column, from, middle), highest(trace, column, middle, to))
+      and lowest(trace, column, from, to)
+        == min(lowest(trace, column, from, middle), lowest(trace, column, middle, to))
+  }
+
+  decreases to - middle
+
+  if middle < to { splits(trace, column, from, middle, to - 1) }
 }
