@@ -6,8 +6,7 @@ import ./trace { Level, Trace, max_components }
 
 // Each component's fraction, counted in the last place of a Percent. So a reading is a whole
 // number of at most 10^10, and a trace's readings add up to at most 10^15. An F64 holds those
-// exactly, which lets the search agree with stretch.stet at the very limit. Check that again
-// before giving a Percent more places, or a trace more readings.
+// exactly, which lets the search agree with stretch.stet at the very limit.
 pub data Mix { fractions: [F64; max_components] }
 pub Mix is vector
 
@@ -36,6 +35,13 @@ fn Mix.of(levels: [Level]) -> Mix {
   }
 
   mix
+}
+
+// Returns a fraction that's known to be a whole number, as any sum or difference of readings is.
+pub fn Mix.units(self, column: Size) -> Int {
+  claim @fractions[column].to_int() == result
+
+  @fractions[column].to_int() else panic("the fraction isn't a number")
 }
 
 fn Mix.filled(fraction: F64) -> Mix { Mix { fractions: [fraction; max_components] } }

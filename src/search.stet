@@ -151,7 +151,37 @@ fn summary_in(summaries: [Summary], trace: Trace, block: Run) -> Summary {
   summaries[block.middle()]
 }
 
+spec fn Blocks.has_block(self, block: Run) -> Bool {
+  block.last <= @whole.last and is_summarized(@summaries, @trace, block.first, block.last)
+}
+
 fn Blocks.summary(self, block: Run) -> Summary { summary_in(@summaries, @trace, block) }
+
+// Adds `block` to a summary of the readings just after it.
+inline fn Blocks.prepend(self, block: Run, rest: Summary) -> Summary {
+  spec to = block.last + 1 + rest.count
+  proved require @has_block(block) and rest.describes(@trace, block.last + 1, to)
+
+  claim result.describes(@trace, block.first, to)
+
+  own = @summary(block)
+  joined = own.join(rest)
+  proof mix.describes_both(joined, own, rest, @trace, block.first, block.last + 1, to)
+  joined
+}
+
+// Adds `block` to a summary of the readings just before it.
+inline fn Blocks.append(self, rest: Summary, block: Run) -> Summary {
+  spec from = block.first - rest.count
+  proved require @has_block(block) and rest.describes(@trace, from, block.first)
+
+  claim result.describes(@trace, from, block.last + 1)
+
+  own = @summary(block)
+  joined = rest.join(own)
+  proof mix.describes_both(joined, rest, own, @trace, from, block.first, block.last + 1)
+  joined
+}
 
 pub fn Blocks.seconds(self, run: Run) -> Seconds {
   @trace.readings[run.last].time - @trace.readings[run.first].time
@@ -174,6 +204,8 @@ pub type Side = on_target | off_target
 // Returns the run that lasted longest, of those on `side` in which all of `columns` held. Only
 // those columns are compared with the target. Of equally long runs, it's the latest.
 pub fn Blocks.longest_run(self, columns: [Size], side: Side, edit steps_left: Size) -> Run? {
+  proved require every column in columns { column < @trace.components.size }
+
   off_target = Marks.new(@trace.readings.size, at => {
     not columns.all(column => is_on_target(@trace.readings[at].levels[column], @shares[column]))
   })
@@ -192,17 +224,22 @@ type Search {
   steps_left: Size,
   best: Run? = none,
 }
+  claim every column in @columns { column < @blocks.trace.components.size }
 
 // Tries the runs that lie within `block`.
 fn Search.within(edit self, block: Run) {
+  proved require @blocks.has_block(block)
+
+  decreases block.last - block.first
+
   if not @is_worth_trying(block) { return }
-  if not @is_barred(block) and holds(@blocks.summary(block), @columns) {
+  if not @is_barred(block)
+      and holds(@blocks.summary(block), @columns, proof_only(@blocks.trace), proof_only(block)) {
     @best = block
   } else if block.size() > 1 {
     (early, late) = block.halves()
+    proof mix.describes_nothing(@blocks.trace, late.first)
     @across(early, Summary.empty(), late)
-
-    // allow(may-not-terminate): each call halves the block.
     @within(late)
     @within(early)
   }
@@ -210,28 +247,44 @@ fn Search.within(edit self, block: Run) {
 
 // Tries the runs that start in `starts` and end in `ends`. `core` has the readings in between.
 fn Search.across(edit self, starts: Run, core: Summary, ends: Run) {
+  proved require @blocks.has_block(starts) and @blocks.has_block(ends)
+  proved require core.describes(@blocks.trace, starts.last + 1, ends.first)
+
+  decreases starts.last - starts.first + ends.last - ends.first
+
   widest = Run { first: starts.first, last: ends.last }
   narrowest = Run { first: starts.last, last: ends.first }
   if not @is_worth_trying(widest) or @is_barred(narrowest) { return }
   if @steps_left == 0 { fail OutOfSteps {} }
   @steps_left -= 1
 
-  outer = @blocks.summary(starts).join(core).join(@blocks.summary(ends))
-  if not @is_barred(widest) and holds(outer, @columns) {
+  outer = @blocks.append(@blocks.prepend(starts, core), ends)
+  if not @is_barred(widest)
+      and holds(outer, @columns, proof_only(@blocks.trace), proof_only(widest)) {
     @best = widest
     return
   }
 
-  if not could_hold(core, outer, @columns) { return }
+  if not could_hold(
+    core,
+    outer,
+    @columns,
+    proof_only(@blocks.trace),
+    proof_only(narrowest),
+    proof_only(widest),
+  ) {
+    return
+  }
+
   if starts.size() > ends.size() {
     (early, late) = starts.halves()
 
-    // allow(may-not-terminate): each call halves one of the two blocks.
-    @across(early, core.join(@blocks.summary(late)), ends)
+    // allow(deep-input): each call halves one of the two blocks.
+    @across(early, @blocks.prepend(late, core), ends)
     @across(late, core, ends)
   } else if ends.size() > 1 {
     (early, late) = ends.halves()
-    @across(starts, core.join(@blocks.summary(early)), late)
+    @across(starts, @blocks.append(core, early), late)
     @across(starts, core, early)
   }
 }
@@ -251,13 +304,65 @@ fn Search.beats_best(self, run: Run) -> Bool {
   (@blocks.seconds(run), run.last) > (@blocks.seconds(best), best.last)
 }
 
-fn holds(summary: Summary, columns: [Size]) -> Bool {
+// A mean is a float, and this is more than it can be out by, in a reading's last place.
+const rounding = 0.0001
+
+// `summary` is that of `run`.
+inline fn holds(
+  summary: Summary,
+  columns: [Size],
+  trace: ProofOnly<Trace>,
+  run: ProofOnly<Run>,
+) -> Bool {
+  proved require summary.describes(trace, run.first, run.last + 1)
+  proved require every column in columns { column < max_components }
+
+  claim result == settling.all_held(trace, columns, run.first, run.last + 1)
+
   margin = summary.mean() - summary.spread() * spreads_per_value
-  columns.all(column => margin.fractions[column] >= 0)
+  prove every column in columns {
+    summary.spread().fractions[column].to_int()
+        == settling.spread(trace, column, run.first, run.last + 1)
+      and summary.total.fractions[column].to_int()
+        == settling.total(trace, column, run.first, run.last + 1)
+      and if settling.held(trace, column, run.first, run.last + 1) {
+        margin.fractions[column] >= -rounding
+      }
+  } by {
+    margin_of_held(summary, trace, column, run.first, run.last + 1)
+  }
+
+  // The floats rule out most runs quickly. Whole numbers decide the rest.
+  columns.all(column => margin.fractions[column] >= -rounding) and holds_exactly(summary, columns)
 }
 
-// Returns false only if no run can hold that has all of `core` and lies within `outer`.
-fn could_hold(core: Summary, outer: Summary, columns: [Size]) -> Bool {
+fn holds_exactly(summary: Summary, columns: [Size]) -> Bool {
+  spread = summary.spread()
+  columns.all(column => {
+    spread.units(column) * spreads_per_value * summary.count <= summary.total.units(column)
+  })
+}
+
+// Returns false only if no run can hold that has all of `core` and lies within `outer`. `core` has
+// the readings between the two ends of `narrowest`, and `outer` has those of `widest`.
+fn could_hold(
+  core: Summary,
+  outer: Summary,
+  columns: [Size],
+  trace: ProofOnly<Trace>,
+  narrowest: ProofOnly<Run>,
+  widest: ProofOnly<Run>,
+) -> Bool {
+  proved require core.describes(trace, narrowest.first + 1, narrowest.last)
+  proved require outer.describes(trace, widest.first, widest.last + 1)
+  proved require every column in columns { column < max_components }
+
+  claim result or every first in widest.first..=narrowest.first {
+    every last in narrowest.last..=widest.last {
+      not settling.all_held(trace, columns, first, last + 1)
+    }
+  }
+
   if core.count == 0 { return true }
 
   // More readings can only widen the spread, so the run's mean has to be at least this.
@@ -267,7 +372,32 @@ fn could_hold(core: Summary, outer: Summary, columns: [Size]) -> Bool {
   best_mean = (core.total + outer.highest * F64(outer.count - core.count)) / F64(outer.count)
 
   // A reading above the core's highest adds more to what's needed than it does to the mean.
+  prove every first in widest.first..=narrowest.first {
+    every last in narrowest.last..=widest.last {
+      every column in columns {
+        if settling.held(trace, column, first, last + 1) {
+          (best_mean - needed).fractions[column] >= -rounding
+            and (core.highest - needed).fractions[column] >= -rounding
+        }
+      }
+    }
+  } by {
+    margins_around_held(
+      core,
+      outer,
+      trace,
+      column,
+      widest.first,
+      first,
+      narrowest.first + 1,
+      narrowest.last,
+      last + 1,
+      widest.last + 1,
+    )
+  }
+
   columns.all(column => {
-    needed.fractions[column] <= min(best_mean.fractions[column], core.highest.fractions[column])
+    best_mean.fractions[column] - needed.fractions[column] >= -rounding
+      and core.highest.fractions[column] - needed.fractions[column] >= -rounding
   })
 }

@@ -8,6 +8,10 @@ pub spec fn held(trace: Trace, column: Int, from: Int, to: Int) -> Bool {
   spread(trace, column, from, to) * 1_000 * (to - from) <= total(trace, column, from, to) * 2
 }
 
+pub spec fn all_held(trace: Trace, columns: [Size], from: Int, to: Int) -> Bool {
+  every column in columns { held(trace, column, from, to) }
+}
+
 pub spec fn spread(trace: Trace, column: Int, from: Int, to: Int) -> Int {
   highest(trace, column, from, to) - lowest(trace, column, from, to)
 }
@@ -81,4 +85,13 @@ pub proof fn splits(trace: Trace, column: Int, from: Int, middle: Int, to: Int) 
   decreases to - middle
 
   if middle < to { splits(trace, column, from, middle, to - 1) }
+}
+
+pub proof fn total_is_between(trace: Trace, column: Int, from: Int, to: Int, low: Int, high: Int) {
+  require from <= to and every at in from..to { low <= level(trace, column, at) <= high }
+
+  claim low * (to - from) <= total(trace, column, from, to) <= high * (to - from)
+  decreases to - from
+
+  if from < to { total_is_between(trace, column, from, to - 1, low, high) }
 }

@@ -68,6 +68,16 @@ proof fn adds_exactly(a: F64, b: F64, a_units: Int, b_units: Int) {
   prove identical(a + b, F64(a_units) + F64(b_units))
 }
 
+pub proof fn subtracts_exactly(a: F64, b: F64, a_units: Int, b_units: Int) {
+  require is_exactly(a, a_units) and is_exactly(b, b_units)
+  require (a_units - b_units).abs() <= 1_000_000_000_000_000
+
+  claim is_exactly(a - b, a_units - b_units)
+
+  prove identical(F64(a_units) - F64(b_units), F64(a_units - b_units))
+  prove identical(a - b, F64(a_units) - F64(b_units))
+}
+
 proof fn orders_exactly(a: F64, b: F64, a_units: Int, b_units: Int) {
   require is_exactly(a, a_units) and is_exactly(b, b_units)
 
