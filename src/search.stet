@@ -201,19 +201,54 @@ pub data OutOfSteps {}
 // A run is off target if any of its readings is.
 pub type Side = on_target | off_target
 
+// Whether all of `columns` held from `first` through `last`, without a gap and on that `side`.
+pub spec fn Blocks.qualifies(self, columns: [Size], side: Side, first: Int, last: Int) -> Bool {
+  0 <= first <= last < @trace.readings.size
+    and settling.is_unbroken(@trace, first, last + 1)
+    and settling.all_held(@trace, columns, first, last + 1)
+    and settling.all_near(@trace, @shares, columns, first, last + 1) == (side is :on_target)
+}
+
+// Whether there's a `best`, and the run from `first` through `last` is no better.
+pub spec fn is_matched(trace: Trace, best: Run?, first: Int, last: Int) -> Bool {
+  best is some(run) and settling.ranks_over(trace, run.first, run.last + 1, first, last + 1)
+}
+
 // Returns the run that lasted longest, of those on `side` in which all of `columns` held. Only
 // those columns are compared with the target. Of equally long runs, it's the latest.
 pub fn Blocks.longest_run(self, columns: [Size], side: Side, edit steps_left: Size) -> Run? {
   proved require every column in columns { column < @trace.components.size }
 
-  off_target = Marks.new(@trace.readings.size, at => {
-    not columns.all(column => is_on_target(@trace.readings[at].levels[column], @shares[column]))
-  })
+  claim if succeeds and result is some(run) { @qualifies(columns, side, run.first, run.last) }
+  claim if succeeds { @has_none_better(result, columns, side, @whole, @whole) }
 
+  off_target = Marks.new(@trace.readings.size, at => not @is_on_target(columns, at))
   var search = Search { blocks: self, columns, side, off_target, steps_left }
   search.within(@whole)
   steps_left = search.steps_left
   search.best
+}
+
+// Whether `best` is as good as each run that qualifies, starts in `starts` and ends in `ends`.
+pub spec fn Blocks.has_none_better(
+  self,
+  best: Run?,
+  columns: [Size],
+  side: Side,
+  starts: Run,
+  ends: Run,
+) -> Bool {
+  every first in starts.first..=starts.last {
+    every last in ends.first..=ends.last {
+      if @qualifies(columns, side, first, last) { is_matched(@trace, best, first, last) }
+    }
+  }
+}
+
+fn Blocks.is_on_target(self, columns: [Size], at: Size) -> Bool {
+  claim result == settling.is_near_at(@trace, @shares, columns, at)
+
+  columns.all(column => is_on_target(@trace.readings[at].levels[column], @shares[column]))
 }
 
 type Search {
@@ -225,23 +260,46 @@ type Search {
   best: Run? = none,
 }
   claim every column in @columns { column < @blocks.trace.components.size }
+  claim every at in 0..@blocks.trace.readings.size {
+    @off_target.has(at) != settling.is_near_at(@blocks.trace, @blocks.shares, @columns, at)
+  }
+  claim if @best is some(run) { @blocks.qualifies(@columns, @side, run.first, run.last) }
+
+spec fn Search.has_tried(self, starts: Run, ends: Run) -> Bool {
+  @blocks.has_none_better(@best, @columns, @side, starts, ends)
+}
+
+// Whether this is the same search as `earlier`, and its best is no worse.
+spec fn Search.follows(self, earlier: Search) -> Bool {
+  identical(@blocks, earlier.blocks)
+    and @columns == earlier.columns
+    and @side == earlier.side
+    and if earlier.best is some(run) { is_matched(@blocks.trace, @best, run.first, run.last) }
+}
 
 // Tries the runs that lie within `block`.
 fn Search.within(edit self, block: Run) {
   proved require @blocks.has_block(block)
 
+  claim if succeeds { @follows(old self) and @has_tried(block, block) }
   decreases block.last - block.first
 
   if not @is_worth_trying(block) { return }
   if not @is_barred(block)
       and holds(@blocks.summary(block), @columns, proof_only(@blocks.trace), proof_only(block)) {
+    proof ranks_over_its_parts(@blocks.trace, block)
     @best = block
   } else if block.size() > 1 {
     (early, late) = block.halves()
     proof mix.describes_nothing(@blocks.trace, late.first)
     @across(early, Summary.empty(), late)
+    spec crossed = self
     @within(late)
+    spec with_late = self
     @within(early)
+    proof stays_tried(crossed, with_late, early, late)
+    proof stays_tried(with_late, self, early, late)
+    proof stays_tried(with_late, self, late, late)
   }
 }
 
@@ -250,6 +308,7 @@ fn Search.across(edit self, starts: Run, core: Summary, ends: Run) {
   proved require @blocks.has_block(starts) and @blocks.has_block(ends)
   proved require core.describes(@blocks.trace, starts.last + 1, ends.first)
 
+  claim if succeeds { @follows(old self) and @has_tried(starts, ends) }
   decreases starts.last - starts.first + ends.last - ends.first
 
   widest = Run { first: starts.first, last: ends.last }
@@ -258,9 +317,10 @@ fn Search.across(edit self, starts: Run, core: Summary, ends: Run) {
   if @steps_left == 0 { fail OutOfSteps {} }
   @steps_left -= 1
 
+  spec trace = @blocks.trace
   outer = @blocks.append(@blocks.prepend(starts, core), ends)
-  if not @is_barred(widest)
-      and holds(outer, @columns, proof_only(@blocks.trace), proof_only(widest)) {
+  if not @is_barred(widest) and holds(outer, @columns, proof_only(trace), proof_only(widest)) {
+    proof ranks_over_its_parts(trace, widest)
     @best = widest
     return
   }
@@ -269,9 +329,9 @@ fn Search.across(edit self, starts: Run, core: Summary, ends: Run) {
     core,
     outer,
     @columns,
-    proof_only(@blocks.trace),
-    proof_only(narrowest),
-    proof_only(widest),
+    proof_only(trace),
+    proof_only(starts),
+    proof_only(ends),
   ) {
     return
   }
@@ -281,25 +341,55 @@ fn Search.across(edit self, starts: Run, core: Summary, ends: Run) {
 
     // allow(deep-input): each call halves one of the two blocks.
     @across(early, @blocks.prepend(late, core), ends)
+    spec halfway = self
     @across(late, core, ends)
+    proof stays_tried(halfway, self, early, ends)
   } else if ends.size() > 1 {
     (early, late) = ends.halves()
     @across(starts, @blocks.append(core, early), late)
+    spec halfway = self
     @across(starts, core, early)
+    proof stays_tried(halfway, self, starts, late)
   }
 }
 
 // Whether `run` can't be the answer, however well it held. Nor then can any run that contains it.
 fn Search.is_barred(self, run: Run) -> Bool {
+  proved require run.last <= @blocks.whole.last
+
+  claim result
+    == not (settling.is_unbroken(@blocks.trace, run.first, run.last + 1)
+      and (@side is :off_target or @is_near(run.first, run.last)))
+  claim if result {
+    every first in 0..=run.first {
+      every last in run.last..=@blocks.whole.last {
+        not @blocks.qualifies(@columns, @side, first, last)
+      }
+    }
+  }
+
   @blocks.spans_gap(run) or (@side is :on_target and @off_target.any_in(run))
+}
+
+spec fn Search.is_near(self, first: Int, last: Int) -> Bool {
+  settling.all_near(@blocks.trace, @blocks.shares, @columns, first, last + 1)
 }
 
 // Returns false only if neither `run` nor any run within it can be the answer.
 fn Search.is_worth_trying(self, run: Run) -> Bool {
+  proved require run.last <= @blocks.whole.last
+
+  claim result or @has_tried(run, run)
+  claim if result { not is_matched(@blocks.trace, @best, run.first, run.last) }
+  claim if result and @side is :off_target { not @is_near(run.first, run.last) }
+
+  proof ranks_over_its_parts(@blocks.trace, run)
   @beats_best(run) and (@side is :on_target or @off_target.any_in(run))
 }
 
 fn Search.beats_best(self, run: Run) -> Bool {
+  claim result != is_matched(@blocks.trace, @best, run.first, run.last)
+
   best = @best else return true
   (@blocks.seconds(run), run.last) > (@blocks.seconds(best), best.last)
 }
@@ -344,23 +434,21 @@ fn holds_exactly(summary: Summary, columns: [Size]) -> Bool {
 }
 
 // Returns false only if no run can hold that has all of `core` and lies within `outer`. `core` has
-// the readings between the two ends of `narrowest`, and `outer` has those of `widest`.
+// the readings between `starts` and `ends`, and `outer` has those blocks too.
 fn could_hold(
   core: Summary,
   outer: Summary,
   columns: [Size],
   trace: ProofOnly<Trace>,
-  narrowest: ProofOnly<Run>,
-  widest: ProofOnly<Run>,
+  starts: ProofOnly<Run>,
+  ends: ProofOnly<Run>,
 ) -> Bool {
-  proved require core.describes(trace, narrowest.first + 1, narrowest.last)
-  proved require outer.describes(trace, widest.first, widest.last + 1)
+  proved require core.describes(trace, starts.last + 1, ends.first)
+  proved require outer.describes(trace, starts.first, ends.last + 1)
   proved require every column in columns { column < max_components }
 
-  claim result or every first in widest.first..=narrowest.first {
-    every last in narrowest.last..=widest.last {
-      not settling.all_held(trace, columns, first, last + 1)
-    }
+  claim result or every first in starts.first..=starts.last {
+    every last in ends.first..=ends.last { not settling.all_held(trace, columns, first, last + 1) }
   }
 
   if core.count == 0 { return true }
@@ -372,8 +460,8 @@ fn could_hold(
   best_mean = (core.total + outer.highest * F64(outer.count - core.count)) / F64(outer.count)
 
   // A reading above the core's highest adds more to what's needed than it does to the mean.
-  prove every first in widest.first..=narrowest.first {
-    every last in narrowest.last..=widest.last {
+  prove every first in starts.first..=starts.last {
+    every last in ends.first..=ends.last {
       every column in columns {
         if settling.held(trace, column, first, last + 1) {
           (best_mean - needed).fractions[column] >= -rounding
@@ -387,12 +475,12 @@ fn could_hold(
       outer,
       trace,
       column,
-      widest.first,
+      starts.first,
       first,
-      narrowest.first + 1,
-      narrowest.last,
+      starts.last + 1,
+      ends.first,
       last + 1,
-      widest.last + 1,
+      ends.last + 1,
     )
   }
 

@@ -1,6 +1,7 @@
 // The rules for a settled run of readings, in the requirements' words. Only claims use these, so
 // they share nothing with the code. A run is the readings from `from` up to, but not including,
 // `to`. Levels are counted in their last place.
+import ./fill { Share }
 import ./trace { Trace }
 
 // Whether the component's highest and lowest readings differ by at most 0.2% of its mean.
@@ -14,6 +15,32 @@ pub spec fn all_held(trace: Trace, columns: [Size], from: Int, to: Int) -> Bool 
 
 pub spec fn spread(trace: Trace, column: Int, from: Int, to: Int) -> Int {
   highest(trace, column, from, to) - lowest(trace, column, from, to)
+}
+
+// Whether each of `columns` was within 10% of its share throughout, unless that's 0.
+pub spec fn all_near(trace: Trace, shares: [Share], columns: [Size], from: Int, to: Int) -> Bool {
+  every at in from..to { is_near_at(trace, shares, columns, at) }
+}
+
+pub spec fn is_near_at(trace: Trace, shares: [Share], columns: [Size], at: Int) -> Bool {
+  every column in columns {
+    column < shares.size and is_near(level(trace, column, at), shares[column].units)
+  }
+}
+
+pub spec fn is_near(units: Int, share: Int) -> Bool {
+  share == 0 or share * 90 <= units * 100 <= share * 110
+}
+
+// In microseconds.
+pub spec fn duration(trace: Trace, from: Int, to: Int) -> Int {
+  micros(trace, to - 1) - micros(trace, from)
+}
+
+// Whether the first run lasted longer than the second, or as long and didn't end before it.
+pub spec fn ranks_over(trace: Trace, from: Int, to: Int, other_from: Int, other_to: Int) -> Bool {
+  (own, other) = (duration(trace, from, to), duration(trace, other_from, other_to))
+  own > other or (own == other and to >= other_to)
 }
 
 pub spec fn is_unbroken(trace: Trace, from: Int, to: Int) -> Bool {
@@ -94,4 +121,13 @@ pub proof fn total_is_between(trace: Trace, column: Int, from: Int, to: Int, low
   decreases to - from
 
   if from < to { total_is_between(trace, column, from, to - 1, low, high) }
+}
+
+pub proof fn time_runs_forward(trace: Trace, early: Int, late: Int) {
+  require 0 <= early <= late < trace.readings.size
+
+  claim micros(trace, early) <= micros(trace, late)
+  decreases late - early
+
+  if early < late { time_runs_forward(trace, early, late - 1) }
 }

@@ -1,10 +1,13 @@
 // Tells the sample from other gas, such as a purge, by how far a reading is from the target mix.
 import ./fill { Share }
+import ./settling
 import ./stretch { Stretch }
 import ./trace { Level }
 
 // `share` is the component's target. A target of 0 has no 10% to be within.
 pub fn is_on_target(level: Level, share: Share) -> Bool {
+  claim result == settling.is_near(level.units, share.units)
+
   share == 0 or (level - share).abs() * 10 <= share
 }
 

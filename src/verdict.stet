@@ -58,6 +58,8 @@ pub fn judge(trace: Trace, target: Map<Text, Share>, budget: Size = max_search_s
 
 // The search only proposes a run. What's reported of it is measured again, from the readings.
 fn longest_stretch(trace: Trace, blocks: Blocks, side: Side, edit steps_left: Size) -> Stretch? {
+  proved require identical(blocks.trace, trace)
+
   claim if succeeds and result is some(found) { stretch.is_settled_in(found, trace) }
 
   every_column: List<Size> = List.filled_by(trace.components.size, column => column)
@@ -68,6 +70,8 @@ fn longest_stretch(trace: Trace, blocks: Blocks, side: Side, edit steps_left: Si
 // Returns the component that, taken alone, held on its target for the shortest time at its best.
 // It's none if each held for as long as the gaps allowed.
 fn drifting_component(trace: Trace, blocks: Blocks, edit steps_left: Size) -> Text? {
+  proved require identical(blocks.trace, trace)
+
   var drifting: Text? = none, shortest = trace.longest_without_gap()
   for column, name in trace.components {
     run = blocks.longest_run([column], :on_target, edit steps_left) else return name

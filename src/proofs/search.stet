@@ -188,3 +188,20 @@ proof fn top_rounds_little(top: Int, spread: Int) {
 
   claim F64(top) - F64(spread) * 500.0 >= -rounding
 }
+
+proof fn ranks_over_its_parts(trace: Trace, run: Run) {
+  require run.last < trace.readings.size
+
+  claim every first in run.first..=run.last {
+    every last in first..=run.last { is_matched(trace, run, first, last) }
+  } by {
+    settling.time_runs_forward(trace, run.first, first)
+    settling.time_runs_forward(trace, last, run.last)
+  }
+}
+
+proof fn stays_tried(earlier: Search, later: Search, starts: Run, ends: Run) {
+  require later.follows(earlier) and earlier.has_tried(starts, ends)
+
+  claim later.has_tried(starts, ends)
+}
