@@ -4,6 +4,30 @@
 import ./fill { Share }
 import ./trace { Trace }
 
+// Whether there's such a run, it has no gap, and every component held in it.
+pub spec fn is_settled(trace: Trace, from: Int, to: Int) -> Bool {
+  0 <= from < to <= trace.readings.size
+    and is_unbroken(trace, from, to)
+    and every column in 0..trace.components.size { held(trace, column, from, to) }
+}
+
+// Whether no reading of the run is off target.
+pub spec fn is_of(trace: Trace, target: Map<Text, Share>, from: Int, to: Int) -> Bool {
+  every column in 0..trace.components.size { stayed_near(trace, target, column, from, to) }
+}
+
+pub spec fn stayed_near(
+  trace: Trace,
+  target: Map<Text, Share>,
+  column: Int,
+  from: Int,
+  to: Int,
+) -> Bool {
+  0 <= column < trace.components.size
+    and target.get(trace.components[column]) is some(share)
+    and every at in from..to { is_near(level(trace, column, at), share.units) }
+}
+
 // Whether the component's highest and lowest readings differ by at most 0.2% of its mean.
 pub spec fn held(trace: Trace, column: Int, from: Int, to: Int) -> Bool {
   spread(trace, column, from, to) * 1_000 * (to - from) <= total(trace, column, from, to) * 2

@@ -45,7 +45,7 @@ pub spec fn is_settled_in(stretch: Stretch, trace: Trace) -> Bool {
     }
 }
 
-spec fn describes(component: Component, readings: [Reading], column: Int) -> Bool {
+pub spec fn describes(component: Component, readings: [Reading], column: Int) -> Bool {
   total = readings.sum(reading => units_at(reading, column))
   component.value.units * readings.size <= total < (component.value.units + 1) * readings.size
     and (every reading in readings {
@@ -66,10 +66,7 @@ pub fn measure(trace: Trace, first: Size, last: Size) -> Stretch? {
     stretch.first == first and stretch.last == last and is_settled_in(stretch, trace)
   }
 
-  claim (result is not none)
-    == (settling.is_unbroken(trace, first, last + 1) and every column in 0..trace.components.size {
-      settling.held(trace, column, first, last + 1)
-    })
+  claim (result is not none) == settling.is_settled(trace, first, last + 1)
 
   if trace.has_gap_between(first, last) { return none }
   readings = trace.readings[first..last + 1]
@@ -112,7 +109,7 @@ fn summarize(name: Str, readings: [Reading], column: Size) -> Component {
 }
 
 // Rounding the mean down doesn't change whether a component held.
-proof fn decides_held(component: Component, trace: Trace, column: Int, from: Int, to: Int) {
+pub proof fn decides_held(component: Component, trace: Trace, column: Int, from: Int, to: Int) {
   require 0 <= from < to <= trace.readings.size and 0 <= column < trace.components.size
   require describes(component, trace.readings[from..to], column)
 

@@ -13,7 +13,7 @@ pub fn is_on_target(level: Level, share: Share) -> Bool {
 
 // Whether all of the readings in `stretch` are on target.
 pub fn covers(target: Map<Text, Share>, stretch: Stretch) -> Bool {
-  claim if result { is_sample(stretch, target) }
+  claim result == is_sample(stretch, target)
 
   stretch.components.all(component => {
     target.get(component.name) is some(share)

@@ -1,6 +1,9 @@
 // Decides whether a trace has settled on its target for long enough to be certified.
+part proofs/verdict
+
 import ./fill { Share }
 import ./search { Blocks, Side }
+import ./settling { duration, is_of, is_settled }
 import ./stretch { Stretch, Window, required_seconds }
 import ./target { covers, is_sample }
 import ./trace { Trace }
@@ -37,17 +40,48 @@ pub fn judge(trace: Trace, target: Map<Text, Share>, budget: Size = max_search_s
     found.seconds >= 180 and stretch.is_settled_in(found, trace)
   }
 
+  // A trace that held on target for three minutes is never refused.
+  claim if succeeds and result is :refused(_) {
+    every from in 0..trace.readings.size {
+      every to in 0..=trace.readings.size {
+        if is_settled(trace, from, to) and is_of(trace, target, from, to) {
+          duration(trace, from, to) < 180_000_000
+        }
+      }
+    }
+  }
+
+  claim if succeeds and result is :settled(found) { is_longest(found, trace, target) }
+  claim if succeeds and result is :refused(refusal) { is_longest(refusal.longest, trace, target) }
+
+  // If it held for three minutes on any gas, the refusal has the longest such stretch.
+  claim if succeeds and result is :refused(refusal) {
+    every from in 0..trace.readings.size {
+      every to in 0..=trace.readings.size {
+        if is_settled(trace, from, to) and duration(trace, from, to) >= 180_000_000 {
+          refusal.settled_off_target is some(found) and is_as_long(found, trace, from, to)
+        }
+      }
+    }
+  }
+
+  claim if succeeds and result is :refused(refusal) {
+    refusal.has_gap != settling.is_unbroken(trace, 0, trace.readings.size)
+  }
+
   shares = trace.components.map(name => target.get(name) else panic("a component has no target"))
   blocks = Blocks(trace, shares)
   var steps_left = budget
-  longest = longest_stretch(trace, blocks, :on_target, edit steps_left)
+  longest = longest_stretch(trace, proof_only(target), blocks, :on_target, edit steps_left)
   if longest is some(found) {
+    proof is_sample_if_of(found, trace, target)
+    prove covers(target, found)
     if not covers(target, found) { panic("the search's run is off target") }
     if found.seconds >= required_seconds { return :settled(found) }
   }
 
   // No run on target is long enough, so only the others need to be searched for one that is.
-  off_target = longest_stretch(trace, blocks, :off_target, edit steps_left)
+  off_target = longest_stretch(trace, proof_only(target), blocks, :off_target, edit steps_left)
   :refused(Refusal {
     longest,
     drifting: drifting_component(trace, blocks, edit steps_left),
@@ -56,15 +90,55 @@ pub fn judge(trace: Trace, target: Map<Text, Share>, budget: Size = max_search_s
   })
 }
 
-// The search only proposes a run. What's reported of it is measured again, from the readings.
-fn longest_stretch(trace: Trace, blocks: Blocks, side: Side, edit steps_left: Size) -> Stretch? {
-  proved require identical(blocks.trace, trace)
+// Whether no run that settled on target is longer than `found`, or as long and later.
+spec fn is_longest(found: Stretch?, trace: Trace, target: Map<Text, Share>) -> Bool {
+  is_longest_on(:on_target, found, trace, target)
+}
+
+spec fn is_longest_on(side: Side, found: Stretch?, trace: Trace, target: Map<Text, Share>) -> Bool {
+  every from in 0..trace.readings.size {
+    every to in 0..=trace.readings.size {
+      if is_settled(trace, from, to) and is_of(trace, target, from, to) == (side is :on_target) {
+        found is some(longest) and is_as_long(longest, trace, from, to)
+      }
+    }
+  }
+}
+
+spec fn is_as_long(found: Stretch, trace: Trace, from: Int, to: Int) -> Bool {
+  settling.ranks_over(trace, found.first, found.last + 1, from, to)
+}
+
+// What's reported of the search's run is measured from the readings.
+fn longest_stretch(
+  trace: Trace,
+  target: ProofOnly<Map<Text, Share>>,
+  blocks: Blocks,
+  side: Side,
+  edit steps_left: Size,
+) -> Stretch? {
+  proved require is_for(blocks, trace, target)
 
   claim if succeeds and result is some(found) { stretch.is_settled_in(found, trace) }
+  claim if succeeds and result is some(found) {
+    is_of(trace, target, found.first, found.last + 1) == (side is :on_target)
+  }
+
+  claim if succeeds { is_longest_on(side, result, trace, target) }
 
   every_column: List<Size> = List.filled_by(trace.components.size, column => column)
+  proof qualifies_if_settled(blocks, trace, target, every_column, side)
   run = try blocks.longest_run(every_column, side, edit steps_left)
-  stretch.measure(trace, run.first, run.last) else panic("the search's run didn't hold")
+  measured = stretch.measure(trace, run.first, run.last)
+  prove is_settled(trace, run.first, run.last + 1)
+  prove measured is not none
+  measured else panic("the search's run didn't hold")
+}
+
+spec fn is_for(blocks: Blocks, trace: Trace, target: Map<Text, Share>) -> Bool {
+  identical(blocks.trace, trace) and every column in 0..trace.components.size {
+    target.get(trace.components[column]) == blocks.shares[column]
+  }
 }
 
 // Returns the component that, taken alone, held on its target for the shortest time at its best.
