@@ -222,6 +222,13 @@ pub fn Blocks.longest_run(self, columns: [Size], side: Side, edit steps_left: Si
   claim if succeeds and result is some(run) { @qualifies(columns, side, run.first, run.last) }
   claim if succeeds { @has_none_better(result, columns, side, @whole, @whole) }
 
+  spec most_steps = @trace.readings.size * @trace.readings.size
+  claim if succeeds {
+    old steps_left - steps_left <= most_steps
+  } else {
+    old steps_left < most_steps
+  }
+
   off_target = Marks.new(@trace.readings.size, at => not @is_on_target(columns, at))
   var search = Search { blocks: self, columns, side, off_target, steps_left }
   search.within(@whole)
@@ -282,6 +289,14 @@ fn Search.within(edit self, block: Run) {
   proved require @blocks.has_block(block)
 
   claim if succeeds { @follows(old self) and @has_tried(block, block) }
+
+  spec most_steps = block.size() * (block.size() - 1)
+  claim if succeeds {
+    old @steps_left - @steps_left <= most_steps
+  } else {
+    old @steps_left < most_steps
+  }
+
   decreases block.last - block.first
 
   if not @is_worth_trying(block) { return }
@@ -309,6 +324,14 @@ fn Search.across(edit self, starts: Run, core: Summary, ends: Run) {
   proved require core.describes(@blocks.trace, starts.last + 1, ends.first)
 
   claim if succeeds { @follows(old self) and @has_tried(starts, ends) }
+
+  spec most_steps = 2 * starts.size() * ends.size() - 1
+  claim if succeeds {
+    old @steps_left - @steps_left <= most_steps
+  } else {
+    old @steps_left < most_steps
+  }
+
   decreases starts.last - starts.first + ends.last - ends.first
 
   widest = Run { first: starts.first, last: ends.last }

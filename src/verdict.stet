@@ -40,16 +40,8 @@ pub fn judge(trace: Trace, target: Map<Text, Share>, budget: Size = max_search_s
     found.seconds >= 180 and stretch.is_settled_in(found, trace)
   }
 
-  // A trace that held on target for three minutes is never refused.
-  claim if succeeds and result is :refused(_) {
-    every from in 0..trace.readings.size {
-      every to in 0..=trace.readings.size {
-        if is_settled(trace, from, to) and is_of(trace, target, from, to) {
-          duration(trace, from, to) < 180_000_000
-        }
-      }
-    }
-  }
+  // A trace that held on target for three minutes is never refused, and no other is certified.
+  claim if succeeds { (result is :settled(_)) == can_certify(trace, target) }
 
   claim if succeeds and result is :settled(found) { is_longest(found, trace, target) }
   claim if succeeds and result is :refused(refusal) { is_longest(refusal.longest, trace, target) }
@@ -67,6 +59,14 @@ pub fn judge(trace: Trace, target: Map<Text, Share>, budget: Size = max_search_s
 
   claim if succeeds and result is :refused(refusal) {
     refusal.has_gap != settling.is_unbroken(trace, 0, trace.readings.size)
+  }
+
+  // It never gives up on 2,000 readings, nor on 10,000 if they can be certified.
+  claim if budget >= max_search_steps and trace.readings.size <= 2_000 { succeeds }
+  claim if budget >= max_search_steps
+      and trace.readings.size <= 10_000
+      and can_certify(trace, target) {
+    succeeds
   }
 
   shares = trace.components.map(name => target.get(name) else panic("a component has no target"))
@@ -88,6 +88,16 @@ pub fn judge(trace: Trace, target: Map<Text, Share>, budget: Size = max_search_s
     has_gap: blocks.spans_gap(blocks.whole),
     settled_off_target: if off_target is some(found) { Window.of(found) } else { none },
   })
+}
+
+pub spec fn can_certify(trace: Trace, target: Map<Text, Share>) -> Bool {
+  any from in 0..trace.readings.size {
+    any to in 0..=trace.readings.size {
+      is_settled(trace, from, to)
+        and is_of(trace, target, from, to)
+        and duration(trace, from, to) >= 180_000_000
+    }
+  }
 }
 
 // Whether no run that settled on target is longer than `found`, or as long and later.
@@ -125,6 +135,14 @@ fn longest_stretch(
   }
 
   claim if succeeds { is_longest_on(side, result, trace, target) }
+  claim if succeeds and result is some(found) { is_settled(trace, found.first, found.last + 1) }
+
+  spec most_steps = trace.readings.size * trace.readings.size
+  claim if succeeds {
+    old steps_left - steps_left <= most_steps
+  } else {
+    old steps_left < most_steps
+  }
 
   every_column: List<Size> = List.filled_by(trace.components.size, column => column)
   proof qualifies_if_settled(blocks, trace, target, every_column, side)
@@ -146,8 +164,13 @@ spec fn is_for(blocks: Blocks, trace: Trace, target: Map<Text, Share>) -> Bool {
 fn drifting_component(trace: Trace, blocks: Blocks, edit steps_left: Size) -> Text? {
   proved require identical(blocks.trace, trace)
 
+  spec most_steps = trace.readings.size * trace.readings.size
+  claim if fails { old steps_left < trace.components.size * most_steps }
+
   var drifting: Text? = none, shortest = trace.longest_without_gap()
   for column, name in trace.components {
+    invariant old steps_left - steps_left <= column * most_steps
+
     run = blocks.longest_run([column], :on_target, edit steps_left) else return name
     if blocks.seconds(run) < shortest { (drifting, shortest) = (name, blocks.seconds(run)) }
   }
