@@ -2,8 +2,8 @@
 part proofs/verdict
 
 import ./fill { Share }
-import ./search { Blocks, Side }
-import ./settling { duration, is_of, is_settled }
+import ./search { Blocks, Run, Side }
+import ./settling { best_alone, duration, is_of, is_settled }
 import ./stretch { Stretch, Window, required_seconds }
 import ./target { covers, is_sample }
 import ./trace { Trace }
@@ -58,7 +58,8 @@ pub fn judge(trace: Trace, target: Map<Text, Share>, budget: Size = max_search_s
   }
 
   claim if succeeds and result is :refused(refusal) {
-    refusal.has_gap != settling.is_unbroken(trace, 0, trace.readings.size)
+    is_to_blame(refusal.drifting, trace, target)
+      and refusal.has_gap != settling.is_unbroken(trace, 0, trace.readings.size)
   }
 
   // It never gives up on 2,000 readings, nor on 10,000 if they can be certified.
@@ -84,7 +85,7 @@ pub fn judge(trace: Trace, target: Map<Text, Share>, budget: Size = max_search_s
   off_target = longest_stretch(trace, proof_only(target), blocks, :off_target, edit steps_left)
   :refused(Refusal {
     longest,
-    drifting: drifting_component(trace, blocks, edit steps_left),
+    drifting: drifting_component(trace, proof_only(target), blocks, edit steps_left),
     has_gap: blocks.spans_gap(blocks.whole),
     settled_off_target: if off_target is some(found) { Window.of(found) } else { none },
   })
@@ -159,19 +160,63 @@ spec fn is_for(blocks: Blocks, trace: Trace, target: Map<Text, Share>) -> Bool {
   }
 }
 
-// Returns the component that, taken alone, held on its target for the shortest time at its best.
-// It's none if each held for as long as the gaps allowed.
-fn drifting_component(trace: Trace, blocks: Blocks, edit steps_left: Size) -> Text? {
-  proved require identical(blocks.trace, trace)
+// Whether `drifting` is the first of the components that, taken alone, held on target for the
+// shortest time at their best. It's none if each held for as long as the gaps allowed.
+spec fn is_to_blame(drifting: Text?, trace: Trace, target: Map<Text, Share>) -> Bool {
+  allowed = best_alone(trace, target, none)
+  name = drifting else return every column in 0..trace.components.size {
+    best_alone(trace, target, column) >= allowed
+  }
+
+  any column in 0..trace.components.size {
+    trace.components[column] == name and is_worst(column, trace.components.size, trace, target)
+  }
+}
+
+// Whether the component in `column` is that one, of those before `end`.
+spec fn is_worst(column: Int, end: Int, trace: Trace, target: Map<Text, Share>) -> Bool {
+  own = best_alone(trace, target, column)
+  own < best_alone(trace, target, none)
+    and (every other in 0..column { own < best_alone(trace, target, other) })
+    and every other in column..end { own <= best_alone(trace, target, other) }
+}
+
+fn drifting_component(
+  trace: Trace,
+  target: ProofOnly<Map<Text, Share>>,
+  blocks: Blocks,
+  edit steps_left: Size,
+) -> Text? {
+  proved require is_for(blocks, trace, target)
 
   spec most_steps = trace.readings.size * trace.readings.size
-  claim if fails { old steps_left < trace.components.size * most_steps }
+  claim if succeeds {
+    is_to_blame(result, trace, target)
+  } else {
+    old steps_left < trace.components.size * most_steps
+  }
 
   var drifting: Text? = none, shortest = trace.longest_without_gap()
+  proof is_best_without_gap(shortest.units, trace, target)
+  spec var worst = 0
   for column, name in trace.components {
     invariant old steps_left - steps_left <= column * most_steps
+    invariant 0 <= shortest.units <= best_alone(trace, target, none)
+    invariant every other in 0..column { shortest.units <= best_alone(trace, target, other) }
+    invariant if drifting is some(blamed) {
+      0 <= worst < column
+        and trace.components[worst] == blamed
+        and shortest.units == best_alone(trace, target, worst)
+        and is_worst(worst, column, trace, target)
+    } else {
+      shortest.units == best_alone(trace, target, none)
+    }
 
-    run = blocks.longest_run([column], :on_target, edit steps_left) else return name
+    longest = blocks.longest_run([column], :on_target, edit steps_left)
+    proof is_best_alone(longest, blocks, trace, target, column)
+    prove longest is not none or is_worst(column, trace.components.size, trace, target)
+    run = longest else return name
+    spec worst = if blocks.seconds(run) < shortest { column } else { worst }
     if blocks.seconds(run) < shortest { (drifting, shortest) = (name, blocks.seconds(run)) }
   }
 

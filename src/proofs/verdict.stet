@@ -43,3 +43,49 @@ proof fn is_sample_if_of(found: Stretch, trace: Trace, target: Map<Text, Share>)
     stretch.decides_held(component, trace, column, found.first, found.last + 1)
   }
 }
+
+proof fn is_best_without_gap(length: Int, trace: Trace, target: Map<Text, Share>) {
+  require trace.is_longest_without_gap(length)
+
+  claim 0 <= length == best_alone(trace, target, none)
+
+  prove every from in 0..trace.readings.size {
+    every to in from + 1..=trace.readings.size {
+      settling.held_alone(trace, target, none, from, to) == settling.is_unbroken(trace, from, to)
+    }
+  }
+
+  prove settling.is_unbroken(trace, 0, 1) and duration(trace, 0, 1) == 0
+  prove length >= 0
+  prove length <= best_alone(trace, target, none)
+}
+
+proof fn is_best_alone(
+  longest: Run?,
+  blocks: Blocks,
+  trace: Trace,
+  target: Map<Text, Share>,
+  column: Size,
+) {
+  require is_for(blocks, trace, target) and column < trace.components.size
+  require if longest is some(run) { blocks.qualifies([column], :on_target, run.first, run.last) }
+  require blocks.has_none_better(longest, [column], :on_target, blocks.whole, blocks.whole)
+
+  claim if longest is some(run) {
+    0 <= duration(trace, run.first, run.last + 1) == best_alone(trace, target, column)
+  } else {
+    best_alone(trace, target, column) == -1
+  }
+
+  prove every from in 0..trace.readings.size {
+    every to in 0..=trace.readings.size {
+      blocks.qualifies([column], :on_target, from, to - 1)
+        == settling.held_alone(trace, target, column, from, to)
+    }
+  }
+
+  if longest is some(run) {
+    settling.time_runs_forward(trace, run.first, run.last)
+    prove settling.held_alone(trace, target, column, run.first, run.last + 1)
+  }
+}
