@@ -7,7 +7,7 @@ import server/attachments
 import server/store
 import ./fill { Fill }
 import ./pressure { Bar }
-import ./stretch { Window }
+import ./stretch { Window, is_steady }
 import ./target { is_sample }
 
 pub type Certificate {
@@ -28,7 +28,7 @@ pub fn Certificate.new(
   trace_name: Str,
   trace_file: attachments.File,
 ) -> Certificate {
-  proved require is_sample(window, fill.target)
+  proved require is_steady(window) and is_sample(window, fill.target)
 
   claim identical(result.fill, fill) and result.window == window
   claim result.pressure_at_15c == pressure.at_15c(fill.pressure, fill.temperature)

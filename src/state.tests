@@ -1,8 +1,9 @@
 // The routes never break a rule in `State.rules`, so these tests break each one on purpose.
 import server/attachments { fake_file }
-import ./fill { Fill }
+import ./fill { Fill, Share }
+import ./trace { Level }
 import ./samples { trace_of }
-import ./stretch
+import ./stretch { Component }
 
 // Whether the rules let `lab` make this edit, when Ann has the one certificate "1".
 fn is_allowed(lab: Str, make_edit: fn(edit State)) -> Bool {
@@ -29,4 +30,47 @@ test "a certificate belongs to the lab that uploaded it" {
   expect is_allowed("bo", state => state.certificates.insert(("bo", "2"), row("bo", "b.csv")))
   expect not is_allowed("bo", state => state.certificates.insert(("ann", "2"), row("bo", "b.csv")))
   expect not is_allowed("bo", state => state.certificates.insert(("bo", "2"), row("ann", "b.csv")))
+}
+
+// A certificate for A and B, where A is exactly right and B has these readings and this target.
+fn certificate_for(lowest: Level, value: Level, highest: Level, share: Share) -> Certificate {
+  window = stretch.window_of([
+    Component { name: "A", value: 21, lowest: 21, highest: 21 },
+    Component { name: "B", value, lowest, highest },
+  ])
+
+  filled = Fill { pressure: 200, temperature: 25, target: Map.of_pairs([("A", 21), ("B", share)]) }
+  Certificate(Moment.epoch(), filled, window, "b.csv", fake_file())
+}
+
+fn may_save(issued: Certificate) -> Bool {
+  is_allowed("ann", state => state.certificates.insert(("ann", "2"), Private("ann", issued)))
+}
+
+test "a new certificate held within 0.2%" {
+  expect may_save(certificate_for(4.995, 5, 5.005, 5))
+  expect not may_save(certificate_for(4.995, 5, 5.00500001, 5))
+  expect not may_save(certificate_for(4.995, 4.99999999, 5.005, 5))
+}
+
+test "a new certificate is on its target" {
+  expect may_save(certificate_for(4.5, 4.5, 4.5, 5)) and may_save(certificate_for(5.5, 5.5, 5.5, 5))
+  expect may_save(certificate_for(1, 1, 1, 0))
+  expect not may_save(certificate_for(4.49999999, 4.5, 4.5, 5))
+  expect not may_save(certificate_for(5.5, 5.5, 5.50000001, 5))
+}
+
+test "a new certificate's pressure is corrected to 15°C" {
+  issued = certificate_for(5, 5, 5, 5)
+  expect may_save(certificate.with_pressure(issued, 193.291967))
+  expect not may_save(certificate.with_pressure(issued, each(193.291966, 193.291968, 200)))
+}
+
+test "an older certificate that's off its target doesn't stop a new one" {
+  var before = State {}
+  before.certificates.insert(("ann", "1"), Private("ann", certificate_for(0, 0, 0, 5)))
+  var after = copy before, tx = saved_state.fake_tx("ann", Moment.epoch())
+  after.certificates.insert(("ann", "2"), row("ann", "a.csv"))
+  saved_state.run_rules(before, after, edit tx)
+  expect tx.broken_rule is none
 }

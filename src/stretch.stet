@@ -45,6 +45,13 @@ pub spec fn is_settled_in(stretch: Stretch, trace: Trace) -> Bool {
     }
 }
 
+// The part of that which can be told without the trace.
+pub spec fn is_steady(stretch: Stretch) -> Bool {
+  stretch.components.size > 0 and every component in stretch.components {
+    (component.highest.units - component.lowest.units) * 1_000 <= component.value.units * 2
+  }
+}
+
 pub spec fn describes(component: Component, readings: [Reading], column: Int) -> Bool {
   total = readings.sum(reading => units_at(reading, column))
   component.value.units * readings.size <= total < (component.value.units + 1) * readings.size

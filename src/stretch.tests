@@ -37,3 +37,8 @@ test "a minute between readings isn't a gap, and any more is" {
   expect measure(trace_of(60, [[5, 5]]), 0, 1) is not none
   expect measure(trace_of(60.000001, [[5, 5]]), 0, 1) is none
 }
+
+// Only this module can make a Stretch, so it makes the false ones for state.tests.
+pub fn window_of(components: List<Component>) -> Window {
+  Stretch { first: 0, last: 3, first_line: 2, last_line: 5, seconds: 180, components }
+}

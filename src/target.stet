@@ -13,7 +13,10 @@ pub fn is_on_target(level: Level, share: Share) -> Bool {
 
 // Whether all of the readings in `stretch` are on target.
 pub fn covers(target: Map<Text, Share>, stretch: Stretch) -> Bool {
-  claim result == is_sample(stretch, target)
+  claim if result { is_sample(stretch, target) }
+  claim if is_sample(stretch, target) and stretch.components.all(it => it.lowest <= it.highest) {
+    result
+  }
 
   stretch.components.all(component => {
     target.get(component.name) is some(share)

@@ -18,8 +18,8 @@ import ./ids
 import ./limits { Limits }
 import ./search { OutOfSteps }
 import ./state { database, State }
-import ./stretch { Window }
-import ./target { covers }
+import ./stretch { Window, is_settled_in }
+import ./target { is_sample }
 import ./trace { BadTrace, Trace }
 import ./trace_file
 import ./verdict { Verdict }
@@ -56,21 +56,26 @@ fn upload(caller: SignedIn<Text>, edit out: http.Stream, request: Request) {
 
 fn certify(caller: SignedIn<Text>, edit out: http.Stream, request: Request) -> Response {
   sent = receive(edit out, request)
-  budget = settings.Given<Limits>.get().search_steps
-  match request.compute(() => judge(sent, budget)) {
-    :settled(window) => issue(caller, sent, window)
+  match judge(request, sent, settings.Given<Limits>.get().search_steps) {
+    :settled(window) => issue(caller, Settled { sent, window })
     :refused(refusal) => http.json(422, json.encode(views.of_refusal(refusal)))
   }
 }
 
-fn judge(sent: Upload, budget: Size) -> Verdict {
-  verdict.judge(sent.trace, sent.fill.target, budget) catch OutOfSteps(_) {
-    fail error.new(
-      422,
-      "the trace stays at the limit for too long to search, so send a shorter one",
-      code: "too_close_to_call",
-    )
+fn judge(request: Request, sent: Upload, budget: Size) -> Verdict {
+  claim if succeeds and result is :settled(window) {
+    is_settled_in(window, sent.trace) and is_sample(window, sent.fill.target)
   }
+
+  request.compute(() => {
+    verdict.judge(sent.trace, sent.fill.target, budget) catch OutOfSteps(_) {
+      fail error.new(
+        422,
+        "the trace stays at the limit for too long to search, so send a shorter one",
+        code: "too_close_to_call",
+      )
+    }
+  })
 }
 
 // `file` stays in memory until there's a verdict, so that a refused trace never reaches the disk.
@@ -94,10 +99,15 @@ fn receive(edit out: http.Stream, request: Request) -> Upload {
   Upload { file_name: header.client_file_name, file, trace: parsed, fill: fields }
 }
 
-fn issue(caller: SignedIn<Text>, sent: Upload, window: Window) -> Response {
-  // The verdict says so, but that fact doesn't come back through `request.compute`.
-  require covers(sent.fill.target, window)
+// An upload, and the window of its own trace that it's certified for.
+type Settled { sent: read Upload, window: Window }
+  claim is_settled_in(@window, @sent.trace) and is_sample(@window, @sent.fill.target)
 
+fn Settled.certificate(self, now: Moment, file: attachments.File) -> Certificate {
+  Certificate(now, @sent.fill, @window, @sent.file_name, file)
+}
+
+fn issue(caller: SignedIn<Text>, settled: Settled) -> Response {
   // `tx.now` stands still if the clock is set back, and would then tell when another lab last
   // saved.
   now = Moment.from_ms(Clock.now().ms())
@@ -107,11 +117,11 @@ fn issue(caller: SignedIn<Text>, sent: Upload, window: Window) -> Response {
     rules.caller(caller),
     caller.id,
     database.upload_folder(),
-    sent.file.size,
-    () => streams.next_from(sent.file, edit at),
+    settled.sent.file.size,
+    () => streams.next_from(settled.sent.file, edit at),
     database,
     (state, tx, file) => {
-      save_once(edit state, tx, Certificate(now, sent.fill, window, sent.file_name, file), random)
+      save_once(edit state, tx, settled.certificate(now, file), random)
     },
   )
 }
