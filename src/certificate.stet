@@ -31,6 +31,7 @@ pub fn Certificate.new(
   proved require is_steady(window) and is_sample(window, fill.target)
 
   claim identical(result.fill, fill) and result.window == window
+  claim result.trace_name == trace_name and identical(result.trace_file, trace_file)
   claim result.pressure_at_15c == pressure.at_15c(fill.pressure, fill.temperature)
 
   pressure_at_15c = pressure.at_15c(fill.pressure, fill.temperature)

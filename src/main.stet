@@ -4,6 +4,7 @@
 import cores
 import settings
 import system
+import server/attachments
 import server/auth
 import server/config
 import server/http
@@ -12,6 +13,7 @@ import server/private_rows
 import server/saved_state
 import ./access
 import ./accounts
+import ./certificate
 import ./certificates
 import ./limits { Limits }
 import ./state { database }
@@ -19,6 +21,11 @@ import ./uploads
 
 // With the claims in access.stet, this means that a certificate is only read for its own lab.
 claim never uses private_rows.read_as except [access.viewer_for, access.writer_for]
+
+// So the claims in uploads.stet cover every certificate and every trace that's stored.
+claim never uses certificate.Certificate.new except [uploads.issue]
+claim never uses attachments.create except [uploads.issue]
+claim never uses uploads.issue except [uploads.certify]
 
 fn add_routes(edit router: http.Router<Text>) {
   accounts.add_routes(edit router)

@@ -22,7 +22,7 @@ import ./stretch { Window, is_settled_in }
 import ./target { is_sample }
 import ./trace { BadTrace, Trace }
 import ./trace_file
-import ./verdict { Verdict }
+import ./verdict { Verdict, can_certify, is_longest }
 import ./views
 
 const max_upload_bytes = 32 << 20
@@ -43,6 +43,15 @@ pub fn add_routes(edit router: http.Router<Text>) {
 }
 
 fn upload(caller: SignedIn<Text>, edit out: http.Stream, request: Request) {
+  // Only `issue` can store anything. An upload is only refused before that's called, or by it.
+  claim never uses files except [issue]
+  claim never uses saved_state.Store except [issue]
+  claim before http.Stream.send(_, reply) {
+    if reply.status < 300 { issue returned _ } else { issue never called }
+  }
+
+  claim if fails { issue never called or issue failed _ }
+
   response = slots.run_when_free("uploads {caller.id}", () => max_uploads_per_lab, 30s, () => {
     certify(caller, edit out, request) catch BadTrace(bad) {
       http.json(422, json.encode(views.of_bad_trace(bad)))
@@ -55,6 +64,23 @@ fn upload(caller: SignedIn<Text>, edit out: http.Stream, request: Request) {
 }
 
 fn certify(caller: SignedIn<Text>, edit out: http.Stream, request: Request) -> Response {
+  // What's issued is the one form that was received, with the longest window of its own trace.
+  claim receive.calls.size <= 1 and issue.calls.size <= 1
+  claim before issue(_, settled) {
+    last receive returned sent
+      and identical(settled.sent, sent)
+      and is_longest(settled.window, sent.trace, sent.fill.target)
+  }
+
+  // It's issued just if its trace can be certified.
+  claim before issue(_, settled) { can_certify(settled.sent.trace, settled.sent.fill.target) }
+  claim if succeeds {
+    last receive returned sent
+      and (result.status < 300) == can_certify(sent.trace, sent.fill.target)
+  }
+
+  claim if succeeds { (result.status < 300) == (issue called) }
+
   sent = receive(edit out, request)
   match judge(request, sent, settings.Given<Limits>.get().search_steps) {
     :settled(window) => issue(caller, Settled { sent, window })
@@ -64,7 +90,13 @@ fn certify(caller: SignedIn<Text>, edit out: http.Stream, request: Request) -> R
 
 fn judge(request: Request, sent: Upload, budget: Size) -> Verdict {
   claim if succeeds and result is :settled(window) {
-    is_settled_in(window, sent.trace) and is_sample(window, sent.fill.target)
+    is_settled_in(window, sent.trace)
+      and is_sample(window, sent.fill.target)
+      and is_longest(window, sent.trace, sent.fill.target)
+  }
+
+  claim if succeeds {
+    (result is :settled(_)) == can_certify(sent.trace, sent.fill.target)
   }
 
   request.compute(() => {
@@ -80,6 +112,12 @@ fn judge(request: Request, sent: Upload, budget: Size) -> Verdict {
 
 // `file` stays in memory until there's a verdict, so that a refused trace never reaches the disk.
 type Upload { file_name: Text, file: List<u8>, trace: Trace, fill: Fill }
+
+fn Upload.next_chunk(self, edit at: Size) -> List<u8>? {
+  claim if result is some(chunk) { chunk == @file[old at..at] } else { at >= @file.size }
+
+  streams.next_from(@file, edit at)
+}
 
 // Reads the form as it arrives. Its text fields may come before or after its file.
 fn receive(edit out: http.Stream, request: Request) -> Upload {
@@ -108,6 +146,16 @@ fn Settled.certificate(self, now: Moment, file: attachments.File) -> Certificate
 }
 
 fn issue(caller: SignedIn<Text>, settled: Settled) -> Response {
+  // The window, the fill, the file's name and its bytes are all this upload's.
+  claim before save_once(_, _, issued, _) {
+    issued.window == settled.window
+      and identical(issued.fill, settled.sent.fill)
+      and issued.trace_name == settled.sent.file_name
+  }
+
+  claim before Upload.next_chunk(stored, _) { stored.file == settled.sent.file }
+  claim if succeeds { result.status == 200 or result.status == 201 }
+
   // `tx.now` stands still if the clock is set back, and would then tell when another lab last
   // saved.
   now = Moment.from_ms(Clock.now().ms())
@@ -118,17 +166,24 @@ fn issue(caller: SignedIn<Text>, settled: Settled) -> Response {
     caller.id,
     database.upload_folder(),
     settled.sent.file.size,
-    () => streams.next_from(settled.sent.file, edit at),
+    () => settled.sent.next_chunk(edit at),
     database,
-    (state, tx, file) => {
-      save_once(edit state, tx, settled.certificate(now, file), random)
-    },
+    (state, tx, file) => save_once(edit state, tx, settled.certificate(now, file), random),
   )
 }
 
 // A client that got no reply sends its upload again, and mustn't get a second certificate. The
 // store deletes the second copy of the file, since no row holds it.
 fn save_once(edit state: State, tx: Tx, issued: Certificate, random: [u8]) -> Response {
+  claim if succeeds { result.status == 200 or result.status == 201 }
+  claim if succeeds and result.status == 200 { identical(state, old state) }
+  claim if succeeds and result.status == 201 {
+    any id: Text {
+      state.certificates.differs_only_at((old state).certificates, (tx.user_id, id))
+        and identical(state.certificates.row((tx.user_id, id)), Private(tx.user_id, issued))
+    }
+  }
+
   viewer = access.writer_for(tx)
   upload_key = (Text(viewer.lab()), issued.fingerprint())
   if state.certificates.find(it => it.upload, upload_key) is some(((_, id), _)) {

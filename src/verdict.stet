@@ -102,7 +102,7 @@ pub spec fn can_certify(trace: Trace, target: Map<Text, Share>) -> Bool {
 }
 
 // Whether no run that settled on target is longer than `found`, or as long and later.
-spec fn is_longest(found: Stretch?, trace: Trace, target: Map<Text, Share>) -> Bool {
+pub spec fn is_longest(found: Stretch?, trace: Trace, target: Map<Text, Share>) -> Bool {
   is_longest_on(:on_target, found, trace, target)
 }
 
