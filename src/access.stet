@@ -1,10 +1,6 @@
-// Who may see what. Each account is a lab, which sees only its own certificates.
-import error
-import server/http
-import server/private_rows { Private, Reader }
-import server/saved_state { Tx }
-import ./certificate { Certificate }
-import ./state { State }
+// Who may see what. Each account is a lab, which sees only its own certificates. The table is
+// private, so other modules reach it only through these functions, which each take the lab.
+part of state
 
 // Who is asking. The field is private, so that handlers can't read a row themselves.
 pub check Viewer { reader: Reader }
@@ -32,11 +28,75 @@ pub fn read_certificate(viewer: Viewer, stored: Private<Certificate>) -> Certifi
 }
 
 // Another lab's certificate gets 404, as if it didn't exist.
-pub fn find_certificate(state: State, viewer: Viewer, id: Str) -> Certificate {
-  stored = error.found(state.certificates.get((viewer.lab(), id)))
+pub fn State.find_certificate(self, viewer: Viewer, id: Str) -> Certificate {
+  stored = error.found(@certificates.get((viewer.lab(), id)))
   error.found(read_certificate(viewer, stored))
 }
 
-pub fn newest_id(state: State, viewer: Viewer) -> Text? {
-  state.certificates.all().under(viewer.lab()).reversed().limit(1).keys().first()?.1
+// A list, its `next` and a new id are all made from this walk.
+pub fn State.newest_first(self, viewer: Viewer) -> store.Iter<(Text, Text), Private<Certificate>> {
+  claim not result.has_started and result.plan.is_reversed
+
+  // It has all of the lab's rows, and no others.
+  claim every lab: Text, id: Text {
+    identical(
+      result.plan.rows.get((lab, id)),
+      if lab == viewer.lab() { @certificates.row((lab, id)) } else { none },
+    )
+  }
+
+  @certificates.all().under(viewer.lab()).reversed()
+}
+
+// Returns the id of the lab's certificate for the same upload as `issued`.
+pub fn State.find_repeat(self, viewer: Viewer, issued: Certificate) -> Text? {
+  claim (result is not none) == @has_upload(viewer.lab(), issued)
+
+  ((_, id), _) = try @certificates.find(it => it.upload, (viewer.lab(), issued.fingerprint()))
+  id
+}
+
+// Whether one of the lab's own rows is for the same upload as `issued`.
+pub spec fn State.has_upload(self, lab: Str, issued: Certificate) -> Bool {
+  any id: Text {
+    @certificates.row((lab, id)) is some(stored)
+      and stored.read(private_rows.read_as(stored.owner))?.fingerprint() == issued.fingerprint()
+  }
+}
+
+pub fn State.add_certificate(edit self, viewer: Viewer, id: Str, issued: Certificate) {
+  claim @has_added(old self, viewer.lab(), id, issued)
+
+  @certificates.insert((viewer.lab(), id), Private(viewer.lab(), issued))
+}
+
+// Whether this is `before`, with `issued` as one more of the lab's certificates.
+pub spec fn State.has_added(self, before: State, lab: Str, id: Str, issued: Certificate) -> Bool {
+  before.certificates.row((lab, id)) is none
+    and @certificates.differs_only_at(before.certificates, (lab, id))
+    and identical(@certificates.row((lab, id)), Private(lab, issued))
+}
+
+// Nothing calls this. It proves that adding, changing or removing another lab's certificate makes
+// no difference to what's found under an id, or to the refusal.
+pub fn hides_other_labs(
+  edit state: State,
+  viewer: Viewer,
+  asked: Str,
+  key: (Text, Text),
+  other: Private<Certificate>?,
+) -> ProofOnly<Bool> fails nothing {
+  claim result
+
+  if key.0 == viewer.reader.owner { return proof_only(true) }
+  before = outcome_of(state, viewer, asked)
+  if other is some(row) { state.certificates.put(key, row) } else { state.certificates.remove(key) }
+  after = outcome_of(state, viewer, asked)
+  proof_only(identical(before, after))
+}
+
+type Outcome = found(Certificate) | refused(error.Error)
+
+fn outcome_of(state: State, viewer: Viewer, id: Str) -> Outcome {
+  :found(state.find_certificate(viewer, id) catch refusal { return :refused(refusal) })
 }

@@ -3,9 +3,8 @@ import json { Json }
 import server/attachments
 import server/http { Request, SignedIn }
 import server/verbs { Verbs }
-import ./access
 import ./certificate { Certificate }
-import ./state { database }
+import ./state { database, read_certificate, viewer_for }
 import ./views { CertificateView }
 
 pub fn add_routes(edit router: http.Router<Text>) {
@@ -23,10 +22,9 @@ data PageQuery is http.Query { from: Text = "", limit: PageSize = 50 }
 // Lists the newest first.
 fn list(caller: SignedIn<Text>, request: Request, query: PageQuery) -> Page {
   database.read(request, state => {
-    viewer = access.viewer_for(caller)
-    rows = state.certificates.all().under(viewer.lab()).reversed()
-    page = rows.page(query.from, query.limit, ((_, id), stored) => {
-      views.of_certificate(id, try access.read_certificate(viewer, stored))
+    viewer = viewer_for(caller)
+    page = state.newest_first(viewer).page(query.from, query.limit, ((_, id), stored) => {
+      views.of_certificate(id, try read_certificate(viewer, stored))
     })
 
     Page { certificates: page.items, next: page.next }
@@ -44,5 +42,5 @@ fn download_trace(caller: SignedIn<Text>, edit out: http.Stream, request: Reques
 }
 
 fn find(caller: SignedIn<Text>, request: Request, id: Str) -> Certificate {
-  database.read(request, state => access.find_certificate(state, access.viewer_for(caller), id))
+  database.read(request, state => state.find_certificate(viewer_for(caller), id))
 }

@@ -11,7 +11,6 @@ import server/http
 import server/members
 import server/private_rows
 import server/saved_state
-import ./access
 import ./accounts
 import ./certificate
 import ./certificates
@@ -20,7 +19,7 @@ import ./state { database }
 import ./uploads
 
 // With the claims in access.stet, this means that a certificate is only read for its own lab.
-claim never uses private_rows.read_as except [access.viewer_for, access.writer_for]
+claim never uses private_rows.read_as except [state.viewer_for, state.writer_for]
 
 // So the claims in uploads.stet cover every certificate and every trace that's stored.
 claim never uses certificate.Certificate.new except [uploads.issue]

@@ -1,8 +1,11 @@
 // The stored data, and the rules that every change to it has to keep.
-import server/private_rows { Private }
+part access
+
+import error
+import server/http
+import server/private_rows { Private, Reader }
 import server/saved_state { Tx }
 import server/store
-import ./access
 import ./certificate { Certificate }
 
 pub data Indexes { upload: store.Index<(Text, Text)> }
@@ -13,9 +16,9 @@ pub Indexes is store.Indexes<(Text, Text), Private<Certificate>> {
   }
 }
 
-// A certificate's key is its lab and its id. Only access.stet can look inside the row.
+// A certificate's key is its lab and its id. Other modules go through access.stet.
 pub type State {
-  pub certificates: store.Table<(Text, Text), Private<Certificate>, store.InMemory, Indexes> =
+  certificates: store.Table<(Text, Text), Private<Certificate>, store.InMemory, Indexes> =
     store.Table(),
 }
 
@@ -63,10 +66,10 @@ pub State is saved_state.Stored {
 
 // Whether each certificate that the change saves passes `rule`. Older ones may not.
 inline fn all_new(before: State, after: State, tx: Tx, rule: fn(Certificate) -> Bool) -> Bool {
-  viewer = access.writer_for(tx)
+  viewer = writer_for(tx)
   after.certificates.all_changes(before.certificates, (_, _, row) => {
     stored = row else return true
-    access.read_certificate(viewer, stored) is some(issued) and rule(issued)
+    read_certificate(viewer, stored) is some(issued) and rule(issued)
   })
 }
 

@@ -6,18 +6,16 @@ import settings
 import streams
 import server/attachments
 import server/http { Request, Response, SignedIn }
-import server/private_rows { Private }
 import server/rules
 import server/saved_state { Tx }
 import server/slots
 import server/verbs { Verbs }
-import ./access
 import ./certificate { Certificate }
 import ./fill { Fill }
 import ./ids
 import ./limits { Limits }
 import ./search { OutOfSteps }
-import ./state { database, State }
+import ./state { database, State, writer_for }
 import ./stretch { Window, is_settled_in }
 import ./target { is_sample }
 import ./trace { BadTrace, Trace }
@@ -176,21 +174,22 @@ fn issue(caller: SignedIn<Text>, settled: Settled) -> Response {
 // store deletes the second copy of the file, since no row holds it.
 fn save_once(edit state: State, tx: Tx, issued: Certificate, random: [u8]) -> Response {
   claim if succeeds { result.status == 200 or result.status == 201 }
+  claim if succeeds {
+    (result.status == 200) == (old state).has_upload(tx.user_id, issued)
+  }
+
   claim if succeeds and result.status == 200 { identical(state, old state) }
   claim if succeeds and result.status == 201 {
-    any id: Text {
-      state.certificates.differs_only_at((old state).certificates, (tx.user_id, id))
-        and identical(state.certificates.row((tx.user_id, id)), Private(tx.user_id, issued))
-    }
+    any id: Text { state.has_added(old state, tx.user_id, id, issued) }
   }
 
-  viewer = access.writer_for(tx)
-  upload_key = (Text(viewer.lab()), issued.fingerprint())
-  if state.certificates.find(it => it.upload, upload_key) is some(((_, id), _)) {
-    return http.json_of(200, views.of_certificate(id, access.find_certificate(state, viewer, id)))
+  viewer = writer_for(tx)
+  if state.find_repeat(viewer, issued) is some(id) {
+    return http.json_of(200, views.of_certificate(id, state.find_certificate(viewer, id)))
   }
 
-  new_id = ids.after(access.newest_id(state, viewer), issued.issued_at, random)
-  state.certificates.insert((viewer.lab(), new_id), Private(viewer.lab(), issued))
+  newest_id = state.newest_first(viewer).limit(1).keys().first()?.1
+  new_id = ids.after(newest_id, issued.issued_at, random)
+  state.add_certificate(viewer, new_id, issued)
   http.json_of(201, views.of_certificate(new_id, issued))
 }
