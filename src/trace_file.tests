@@ -83,3 +83,40 @@ test "a reading is never rounded or guessed" {
 test "any bytes are read or refused" (rest: List<u8>) {
   _ = refusal(concat([each("", "time,CO2\n"), rest]))
 }
+
+type Line = good | blank | repeated_time | earlier_time | bad_cell | missing_cell | open_quote
+type ChunkSize = Int where 1 <= it <= 40
+
+// The claims take the lines' numbers on trust, so this counts them itself.
+test "of several bad lines the first is named, however the file is cut up" (
+  lines: List<(Line, Bool)>,
+  chunk_size: ChunkSize,
+) {
+  var file = "time,CO2\n0,5\n", latest = 0, kept: List<Int> = [2], first_bad: (Int, Flaw)? = none
+  for at, (line, ends_in_crlf) in lines {
+    number = at + 3
+    (text, flaw): (Text, Flaw?) = match line {
+      :good => ("{number},5", none)
+      :blank => (" ", none)
+      :repeated_time => ("{latest},5", :time_not_increasing)
+      :earlier_time => ("-1,5", :time_not_increasing)
+      :bad_cell => ("{number},x", :bad_level)
+      :missing_cell => ("{number}", :wrong_cell_count)
+      :open_quote => ("{number},\"5", :not_csv)
+    }
+
+    file.add(text + if ends_in_crlf { "\r\n" } else { "\n" })
+    if first_bad is none and flaw is some(found) { first_bad = (number, found) }
+    if line is :good {
+      latest = number
+      kept.push(number)
+    }
+  }
+
+  parsed = read_in_chunks(file, chunk_size) catch bad {
+    expect (bad.line, bad.flaw) == first_bad
+    return
+  }
+
+  expect first_bad is none and parsed.readings.map(reading => reading.line) == kept
+}
