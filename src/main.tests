@@ -315,6 +315,33 @@ test "a certificate and its original trace can be downloaded after a power loss"
   })
 }
 
+test "a file of many chunks is judged and stored whole" with scenarios {
+  file = "time,CO2,O2\n" + List.filled_by(1_000, i => "{i},5,21{" ".repeat(200)}\n").join("")
+  with_server(() => {
+    ann = sign_up("ann")
+    issued = upload(ann, file)
+    expect lines_of(issued, "window") == (2, 1_001)
+    expect ann.get("/certificates/{issued.text_at("id")}/trace").body == file
+    expect upload(ann, "{file}999,5,21\n").int_at("line") == 1_002
+  })
+}
+
+test "uploads at the same time each keep their own window, fill and file" with scenarios {
+  files = List.filled_by(4, i => settled_trace.replace("21.03", "21.0{i}"))
+  with_server(() => {
+    labs = [sign_up("ann"), sign_up("bo")]
+    replies =
+      simulate(only: [], () => tasks.map_index(4, i => upload(labs[i % 2], files[i], "20{i}")))
+    for i, reply in replies {
+      path = "/certificates/{reply.text_at("id")}"
+      expect reply.status() == 201 and labs[i % 2].get(path).body == reply.body
+      expect reply.json_at("pressure_bar") == "20{i}.000000"
+      expect reply.json_at("window.components.1.highest") == "21.0{max(i, 1)}000000"
+      expect labs[i % 2].get("{path}/trace").body == files[i]
+    }
+  })
+}
+
 test "another lab can't see a certificate or its trace" with scenarios {
   with_server(() => {
     path = "/certificates/{upload(sign_up("ann")).text_at("id")}"
@@ -332,6 +359,9 @@ test "a repeated upload gets the first certificate, and any other gets its own" 
     again = upload(ann)
     expect again.status() == 200 and again.body == first.body
     expect count_files_containing("120,5.005,21") == 1
+
+    respelled = fill_fields("200.0", "25.00", `{"O2":20.90,"CO2":5}`)
+    expect send_form(ann, respelled + trace_part(settled_trace)).body == first.body
 
     expect upload(ann, pressure_bar: "201").status() == 201
     expect upload(ann, "{settled_trace}\n").status() == 201
