@@ -1,8 +1,10 @@
 // Arithmetic on all of a mix's components at once.
+must only panic explicitly
+
 part proofs/mix
 
 import ./settling
-import ./trace { Level, Trace, max_components }
+import ./trace { Level, Trace, max_components, max_readings }
 
 // Each component's fraction, counted in the last place of a Percent. So a reading is a whole
 // number of at most 10^10, and a trace's readings add up to at most 10^15. An F64 holds those
@@ -21,6 +23,8 @@ pub spec fn is_exactly(fraction: F64, units: Int) -> Bool {
 
 // Components that the trace doesn't have are zero.
 fn Mix.of(levels: [Level]) -> Mix {
+  proved require levels.size <= max_components
+
   claim every column in 0..max_components {
     result.has(column, if column < levels.size { levels[column].units } else { 0 })
   }
@@ -39,9 +43,11 @@ fn Mix.of(levels: [Level]) -> Mix {
 
 // Returns a fraction that's known to be a whole number, as any sum or difference of readings is.
 pub fn Mix.units(self, column: Size) -> Int {
+  proved require column < max_components and @fractions[column].to_int() is not none
+
   claim @fractions[column].to_int() == result
 
-  @fractions[column].to_int() else panic("the fraction isn't a number")
+  @fractions[column].to_int() else never
 }
 
 fn Mix.filled(fraction: F64) -> Mix { Mix { fractions: [fraction; max_components] } }
@@ -107,6 +113,8 @@ pub fn Summary.empty() -> Summary {
 }
 
 pub fn Summary.of(levels: [Level]) -> Summary {
+  proved require levels.size <= max_components
+
   claim result.is_of(levels)
 
   mix = Mix.of(levels)
@@ -114,6 +122,8 @@ pub fn Summary.of(levels: [Level]) -> Summary {
 }
 
 pub fn Summary.join(self, other: Summary) -> Summary {
+  proved require 0 <= @count <= max_readings and 0 <= other.count <= max_readings
+
   claim result.joins(self, other)
 
   Summary {

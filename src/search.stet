@@ -8,6 +8,8 @@
 //
 // That takes a few steps for each reading. But a pattern that repeats exactly at the limit can take
 // a step for each run, so the caller gives it a budget.
+must only panic explicitly
+
 part proofs/search
 
 import ./fill { Share }
@@ -15,7 +17,7 @@ import ./mix { Summary }
 import ./settling
 import ./stretch { spreads_per_value }
 import ./target { is_on_target }
-import ./trace { Seconds, Trace, max_components }
+import ./trace { Seconds, Trace, max_components, max_readings }
 
 // The readings from `first` through `last`.
 pub data Run { first: Size, last: Size } where first <= last
@@ -40,27 +42,30 @@ spec fn Marks.has(self, at: Int) -> Bool {
   0 <= at < @count_before.size - 1 and @count_before[at] < @count_before[at + 1]
 }
 
-fn Marks.new(readings: Size, is_marked: fn(Size) -> Bool) -> Marks {
-  claim every at in 0..readings { result.has(at) == is_marked(at) }
+fn Marks.new(is_marked: [Bool]) -> Marks {
+  claim result.count_before.size == is_marked.size + 1
+  claim every at in 0..is_marked.size { result.has(at) == is_marked[at] }
 
-  var count_before = List.filled(readings + 1, 0)
-  for at in 0..readings {
-    invariant count_before.size == readings + 1
+  var count_before = List.filled(is_marked.size + 1, 0)
+  for at in 0..is_marked.size {
+    invariant count_before.size == is_marked.size + 1
     invariant every from in 0..=at {
       every to in from..=at { count_before[from] <= count_before[to] }
     }
 
     invariant every done in 0..at {
-      (count_before[done] < count_before[done + 1]) == is_marked(done)
+      (count_before[done] < count_before[done + 1]) == is_marked[done]
     }
 
-    count_before[at + 1] = count_before[at] + if is_marked(at) { 1 } else { 0 }
+    count_before[at + 1] = count_before[at] + if is_marked[at] { 1 } else { 0 }
   }
 
   Marks { count_before }
 }
 
 fn Marks.any_in(self, run: Run) -> Bool {
+  proved require run.last + 1 < @count_before.size
+
   claim result == any at in run.first..=run.last { @has(at) }
 
   proof counts_marks(self, run.first, run.last + 1)
@@ -79,6 +84,7 @@ pub type Blocks {
 }
   claim @whole.first == 0 and @whole.last == @trace.readings.size - 1
   claim @shares.size == @trace.components.size
+  claim @before_gaps.count_before.size == @trace.readings.size + 1
   claim is_summarized(@summaries, @trace, 0, @whole.last)
   claim every at in 0..@whole.last { @before_gaps.has(at) == settling.has_gap_after(@trace, at) }
 
@@ -101,7 +107,7 @@ pub fn Blocks.new(trace: Trace, shares: [Share]) -> Blocks {
   claim identical(result.trace, trace) and result.shares == shares
 
   whole = Run { first: 0, last: trace.readings.size - 1 }
-  before_gaps = Marks.new(trace.readings.size, at => trace.has_gap_after(at))
+  before_gaps = Marks.new(List.filled_by(trace.readings.size, at => trace.has_gap_after(at)))
   var summaries = List.filled(whole.last, Summary.empty())
   summarize(edit summaries, trace, whole)
   Blocks { trace, shares, whole, summaries, before_gaps }
@@ -141,9 +147,10 @@ fn summarize(edit summaries: List<Summary>, trace: Trace, block: Run) {
 }
 
 fn summary_in(summaries: [Summary], trace: Trace, block: Run) -> Summary {
-  claim if is_summarized(summaries, trace, block.first, block.last) {
-    result.describes(trace, block.first, block.last + 1)
-  } by {
+  proved require block.last < trace.readings.size
+    and is_summarized(summaries, trace, block.first, block.last)
+
+  claim result.describes(trace, block.first, block.last + 1) by {
     if block.first == block.last { mix.describes_one(result, trace, block.first) }
   }
 
@@ -155,7 +162,11 @@ spec fn Blocks.has_block(self, block: Run) -> Bool {
   block.last <= @whole.last and is_summarized(@summaries, @trace, block.first, block.last)
 }
 
-fn Blocks.summary(self, block: Run) -> Summary { summary_in(@summaries, @trace, block) }
+fn Blocks.summary(self, block: Run) -> Summary {
+  proved require @has_block(block)
+
+  summary_in(@summaries, @trace, block)
+}
 
 // Adds `block` to a summary of the readings just after it.
 inline fn Blocks.prepend(self, block: Run, rest: Summary) -> Summary {
@@ -184,13 +195,15 @@ inline fn Blocks.append(self, rest: Summary, block: Run) -> Summary {
 }
 
 pub fn Blocks.seconds(self, run: Run) -> Seconds {
+  proved require run.last <= @whole.last
+
   @trace.readings[run.last].time - @trace.readings[run.first].time
 }
 
 pub fn Blocks.spans_gap(self, run: Run) -> Bool {
-  claim if run.last <= @whole.last {
-    result != settling.is_unbroken(@trace, run.first, run.last + 1)
-  }
+  proved require run.last <= @whole.last
+
+  claim result != settling.is_unbroken(@trace, run.first, run.last + 1)
 
   run.first < run.last and @before_gaps.any_in(Run { first: run.first, last: run.last - 1 })
 }
@@ -229,7 +242,7 @@ pub fn Blocks.longest_run(self, columns: [Size], side: Side, edit steps_left: Si
     old steps_left < most_steps
   }
 
-  off_target = Marks.new(@trace.readings.size, at => not @is_on_target(columns, at))
+  off_target = Marks.new(List.filled_by(@trace.readings.size, at => not @is_on_target(columns, at)))
   var search = Search { blocks: self, columns, side, off_target, steps_left }
   search.within(@whole)
   steps_left = search.steps_left
@@ -253,6 +266,8 @@ pub spec fn Blocks.has_none_better(
 }
 
 fn Blocks.is_on_target(self, columns: [Size], at: Size) -> Bool {
+  proved require at <= @whole.last and every column in columns { column < @shares.size }
+
   claim result == settling.is_near_at(@trace, @shares, columns, at)
 
   columns.all(column => is_on_target(@trace.readings[at].levels[column], @shares[column]))
@@ -267,6 +282,7 @@ type Search {
   best: Run? = none,
 }
   claim every column in @columns { column < @blocks.trace.components.size }
+  claim @off_target.count_before.size == @blocks.trace.readings.size + 1
   claim every at in 0..@blocks.trace.readings.size {
     @off_target.has(at) != settling.is_near_at(@blocks.trace, @blocks.shares, @columns, at)
   }
@@ -411,6 +427,8 @@ fn Search.is_worth_trying(self, run: Run) -> Bool {
 }
 
 fn Search.beats_best(self, run: Run) -> Bool {
+  proved require run.last <= @blocks.whole.last
+
   claim result != is_matched(@blocks.trace, @best, run.first, run.last)
 
   best = @best else return true
@@ -450,6 +468,14 @@ inline fn holds(
 }
 
 fn holds_exactly(summary: Summary, columns: [Size]) -> Bool {
+  proved require 1 <= summary.count <= max_readings
+  proved require every column in columns {
+    column < max_components
+      and summary.total.fractions[column].to_int() is not none
+      and summary.spread().fractions[column].to_int() is some(units)
+      and units.abs() <= 20_000_000_000
+  }
+
   spread = summary.spread()
   columns.all(column => {
     spread.units(column) * spreads_per_value * summary.count <= summary.total.units(column)

@@ -1,4 +1,6 @@
 // Measures a run of readings exactly, and decides whether it has settled.
+must only panic explicitly
+
 import server/store
 import ./settling
 import ./trace { Level, Percent, Reading, Seconds, Trace, max_readings }

@@ -1,4 +1,6 @@
 // Tells the sample from other gas, such as a purge, by how far a reading is from the target mix.
+must only panic explicitly
+
 import ./fill { Share }
 import ./settling
 import ./stretch { Stretch }
@@ -9,20 +11,6 @@ pub fn is_on_target(level: Level, share: Share) -> Bool {
   claim result == settling.is_near(level.units, share.units)
 
   share == 0 or (level - share).abs() * 10 <= share
-}
-
-// Whether all of the readings in `stretch` are on target.
-pub fn covers(target: Map<Text, Share>, stretch: Stretch) -> Bool {
-  claim if result { is_sample(stretch, target) }
-  claim if is_sample(stretch, target) and stretch.components.all(it => it.lowest <= it.highest) {
-    result
-  }
-
-  stretch.components.all(component => {
-    target.get(component.name) is some(share)
-      and is_on_target(component.lowest, share)
-      and is_on_target(component.highest, share)
-  })
 }
 
 // Whether every reading in `stretch` is within 10% of its component's target, unless that's 0.

@@ -1,4 +1,6 @@
 // An analyzer's readings, in the order that they were taken.
+must only panic explicitly
+
 import ./settling { duration, is_unbroken }
 
 pub const max_components = 16

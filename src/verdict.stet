@@ -1,11 +1,13 @@
 // Decides whether a trace has settled on its target for long enough to be certified.
+must only panic explicitly
+
 part proofs/verdict
 
 import ./fill { Share }
 import ./search { Blocks, Run, Side }
 import ./settling { best_alone, duration, is_of, is_settled }
 import ./stretch { Stretch, Window, required_seconds }
-import ./target { covers, is_sample }
+import ./target { is_sample }
 import ./trace { Trace }
 
 // This is about five seconds of work, and many times what the largest noisy trace takes.
@@ -76,8 +78,6 @@ pub fn judge(trace: Trace, target: Map<Text, Share>, budget: Size = max_search_s
   longest = longest_stretch(trace, proof_only(target), blocks, :on_target, edit steps_left)
   if longest is some(found) {
     proof is_sample_if_of(found, trace, target)
-    prove covers(target, found)
-    if not covers(target, found) { panic("the search's run is off target") }
     if found.seconds >= required_seconds { return :settled(found) }
   }
 
@@ -148,10 +148,8 @@ fn longest_stretch(
   every_column: List<Size> = List.filled_by(trace.components.size, column => column)
   proof qualifies_if_settled(blocks, trace, target, every_column, side)
   run = try blocks.longest_run(every_column, side, edit steps_left)
-  measured = stretch.measure(trace, run.first, run.last)
   prove is_settled(trace, run.first, run.last + 1)
-  prove measured is not none
-  measured else panic("the search's run didn't hold")
+  stretch.measure(trace, run.first, run.last) else never
 }
 
 spec fn is_for(blocks: Blocks, trace: Trace, target: Map<Text, Share>) -> Bool {
