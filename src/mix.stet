@@ -30,13 +30,7 @@ fn Mix.of(levels: [Level]) -> Mix {
   }
 
   var mix = Mix.filled(0)
-  for column, level in levels {
-    invariant every other in 0..max_components {
-      mix.has(other, if other < column { levels[other].units } else { 0 })
-    }
-
-    mix.fractions[column] = F64(level.units)
-  }
+  for column, level in levels { mix.fractions[column] = F64(level.units) }
 
   mix
 }

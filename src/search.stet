@@ -48,15 +48,6 @@ fn Marks.new(is_marked: [Bool]) -> Marks {
 
   var count_before = List.filled(is_marked.size + 1, 0)
   for at in 0..is_marked.size {
-    invariant count_before.size == is_marked.size + 1
-    invariant every from in 0..=at {
-      every to in from..=at { count_before[from] <= count_before[to] }
-    }
-
-    invariant every done in 0..at {
-      (count_before[done] < count_before[done + 1]) == is_marked[done]
-    }
-
     count_before[at + 1] = count_before[at] + if is_marked[at] { 1 } else { 0 }
   }
 
@@ -68,7 +59,6 @@ fn Marks.any_in(self, run: Run) -> Bool {
 
   claim result == any at in run.first..=run.last { @has(at) }
 
-  proof counts_marks(self, run.first, run.last + 1)
   @count_before[run.last + 1] > @count_before[run.first]
 }
 
@@ -129,7 +119,6 @@ fn summarize(edit summaries: List<Summary>, trace: Trace, block: Run) {
   summarize(edit summaries, trace, early)
   spec with_early = summaries
   summarize(edit summaries, trace, late)
-  spec with_both = summaries
   proof stays_summarized(with_early, summaries, trace, early.first, early.last)
   (of_early, of_late) = (summary_in(summaries, trace, early), summary_in(summaries, trace, late))
   summaries[block.middle()] = of_early.join(of_late)
@@ -142,17 +131,13 @@ fn summarize(edit summaries: List<Summary>, trace: Trace, block: Run) {
     late.first,
     late.last + 1,
   )
-  proof stays_summarized(with_both, summaries, trace, early.first, early.last)
-  proof stays_summarized(with_both, summaries, trace, late.first, late.last)
 }
 
 fn summary_in(summaries: [Summary], trace: Trace, block: Run) -> Summary {
   proved require block.last < trace.readings.size
     and is_summarized(summaries, trace, block.first, block.last)
 
-  claim result.describes(trace, block.first, block.last + 1) by {
-    if block.first == block.last { mix.describes_one(result, trace, block.first) }
-  }
+  claim result.describes(trace, block.first, block.last + 1)
 
   if block.size() == 1 { return Summary.of(trace.readings[block.first].levels) }
   summaries[block.middle()]
@@ -322,15 +307,9 @@ fn Search.within(edit self, block: Run) {
     @best = block
   } else if block.size() > 1 {
     (early, late) = block.halves()
-    proof mix.describes_nothing(@blocks.trace, late.first)
     @across(early, Summary.empty(), late)
-    spec crossed = self
     @within(late)
-    spec with_late = self
     @within(early)
-    proof stays_tried(crossed, with_late, early, late)
-    proof stays_tried(with_late, self, early, late)
-    proof stays_tried(with_late, self, late, late)
   }
 }
 
@@ -386,9 +365,7 @@ fn Search.across(edit self, starts: Run, core: Summary, ends: Run) {
   } else if ends.size() > 1 {
     (early, late) = ends.halves()
     @across(starts, @blocks.append(core, early), late)
-    spec halfway = self
     @across(starts, core, early)
-    proof stays_tried(halfway, self, starts, late)
   }
 }
 
@@ -508,7 +485,6 @@ fn could_hold(
   // At best, all of the other readings are as high as any.
   best_mean = (core.total + outer.highest * F64(outer.count - core.count)) / F64(outer.count)
 
-  // A reading above the core's highest adds more to what's needed than it does to the mean.
   prove every first in starts.first..=starts.last {
     every last in ends.first..=ends.last {
       every column in columns {
@@ -533,6 +509,7 @@ fn could_hold(
     )
   }
 
+  // A reading above the core's highest adds more to what's needed than it does to the mean.
   columns.all(column => {
     best_mean.fractions[column] - needed.fractions[column] >= -rounding
       and core.highest.fractions[column] - needed.fractions[column] >= -rounding

@@ -54,7 +54,7 @@ pub spec fn is_steady(stretch: Stretch) -> Bool {
   }
 }
 
-pub spec fn describes(component: Component, readings: [Reading], column: Int) -> Bool {
+spec fn describes(component: Component, readings: [Reading], column: Int) -> Bool {
   total = readings.sum(reading => units_at(reading, column))
   component.value.units * readings.size <= total < (component.value.units + 1) * readings.size
     and (every reading in readings {
@@ -81,8 +81,6 @@ pub fn measure(trace: Trace, first: Size, last: Size) -> Stretch? {
   readings = trace.readings[first..last + 1]
   var components = List<Component>()
   for column, name in trace.components {
-    invariant every done in 0..column { settling.held(trace, done, first, last + 1) }
-
     component = summarize(name, readings, column)
     proof decides_held(component, trace, column, first, last + 1)
     if (component.highest - component.lowest) * spreads_per_value > component.value { return none }
@@ -118,7 +116,7 @@ fn summarize(name: Str, readings: [Reading], column: Size) -> Component {
 }
 
 // Rounding the mean down doesn't change whether a component held.
-pub proof fn decides_held(component: Component, trace: Trace, column: Int, from: Int, to: Int) {
+proof fn decides_held(component: Component, trace: Trace, column: Int, from: Int, to: Int) {
   require 0 <= from < to <= trace.readings.size and 0 <= column < trace.components.size
   require describes(component, trace.readings[from..to], column)
 
@@ -128,16 +126,6 @@ pub proof fn decides_held(component: Component, trace: Trace, column: Int, from:
     == ((component.highest.units - component.lowest.units) * 500 <= component.value.units)
 
   totals_agree(trace, column, from, to)
-  prove every at in from..to {
-    settling.level(trace, column, at) == units_at(trace.readings[from..to][at - from], column)
-  }
-
-  prove every at in 0..to - from {
-    settling.level(trace, column, from + at) == units_at(trace.readings[from..to][at], column)
-  }
-
-  prove component.lowest.units == settling.lowest(trace, column, from, to)
-  prove component.highest.units == settling.highest(trace, column, from, to)
 }
 
 proof fn totals_agree(trace: Trace, column: Int, from: Int, to: Int) {

@@ -148,7 +148,6 @@ fn longest_stretch(
   every_column: List<Size> = List.filled_by(trace.components.size, column => column)
   proof qualifies_if_settled(blocks, trace, target, every_column, side)
   run = try blocks.longest_run(every_column, side, edit steps_left)
-  prove is_settled(trace, run.first, run.last + 1)
   stretch.measure(trace, run.first, run.last) else never
 }
 
@@ -212,7 +211,6 @@ fn drifting_component(
 
     longest = blocks.longest_run([column], :on_target, edit steps_left)
     proof is_best_alone(longest, blocks, trace, target, column)
-    prove longest is not none or is_worst(column, trace.components.size, trace, target)
     run = longest else return name
     spec worst = if blocks.seconds(run) < shortest { column } else { worst }
     if blocks.seconds(run) < shortest { (drifting, shortest) = (name, blocks.seconds(run)) }

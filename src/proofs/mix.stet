@@ -1,18 +1,6 @@
 // Why a Summary is exact, though it's kept in floats.
 part of mix
 
-pub proof fn describes_nothing(trace: Trace, at: Int) {
-  require 0 <= at <= trace.readings.size
-
-  claim Summary.empty().describes(trace, at, at)
-}
-
-pub proof fn describes_one(summary: Summary, trace: Trace, at: Int) {
-  require 0 <= at < trace.readings.size and summary.is_of(trace.readings[at].levels)
-
-  claim summary.describes(trace, at, at + 1)
-}
-
 pub proof fn describes_both(
   joined: Summary,
   early: Summary,
@@ -30,7 +18,6 @@ pub proof fn describes_both(
   prove every column in 0..max_components { joined.describes_column(trace, column, from, to) } by {
     settling.splits(trace, column, from, middle, to)
     prove early.describes_column(trace, column, from, middle)
-    prove late.describes_column(trace, column, middle, to)
     adds_exactly(
       early.total.fractions[column],
       late.total.fractions[column],
@@ -45,15 +32,6 @@ pub proof fn describes_both(
         settling.lowest(trace, column, from, middle),
         settling.lowest(trace, column, middle, to),
       )
-      orders_exactly(
-        late.highest.fractions[column],
-        early.highest.fractions[column],
-        settling.highest(trace, column, middle, to),
-        settling.highest(trace, column, from, middle),
-      )
-    } else if from < to {
-      is_finite(settling.lowest(trace, column, from, to))
-      is_finite(settling.highest(trace, column, from, to))
     }
   }
 }
@@ -65,7 +43,6 @@ proof fn adds_exactly(a: F64, b: F64, a_units: Int, b_units: Int) {
   claim is_exactly(a + b, a_units + b_units)
 
   prove identical(F64(a_units) + F64(b_units), F64(a_units + b_units))
-  prove identical(a + b, F64(a_units) + F64(b_units))
 }
 
 pub proof fn subtracts_exactly(a: F64, b: F64, a_units: Int, b_units: Int) {
@@ -75,17 +52,10 @@ pub proof fn subtracts_exactly(a: F64, b: F64, a_units: Int, b_units: Int) {
   claim is_exactly(a - b, a_units - b_units)
 
   prove identical(F64(a_units) - F64(b_units), F64(a_units - b_units))
-  prove identical(a - b, F64(a_units) - F64(b_units))
 }
 
 proof fn orders_exactly(a: F64, b: F64, a_units: Int, b_units: Int) {
   require is_exactly(a, a_units) and is_exactly(b, b_units)
 
   claim (a < b) == (a_units < b_units)
-}
-
-proof fn is_finite(units: Int) {
-  require units.abs() <= 1_000_000_000_000_000
-
-  claim -F64.infinity() < F64(units) < F64.infinity()
 }

@@ -1,23 +1,6 @@
 // Why the search misses no run.
 part of search
 
-proof fn counts_marks(marks: Marks, from: Int, to: Int) {
-  require 0 <= from <= to
-
-  claim if to < marks.count_before.size {
-    (marks.count_before[from] < marks.count_before[to]) == any at in from..to { marks.has(at) }
-  }
-
-  decreases to - from
-
-  if from < to {
-    counts_marks(marks, from, to - 1)
-    prove if to < marks.count_before.size {
-      marks.has(to - 1) == (marks.count_before[to - 1] < marks.count_before[to])
-    }
-  }
-}
-
 // A block's summaries are all kept within its own range.
 proof fn stays_summarized(
   before: [Summary],
@@ -135,7 +118,6 @@ proof fn core_of_held(
   settling.total_is_between(trace, column, from, to, low, high)
   prove (high - low) * 500 * size <= high * size
   prove (high - low) * 500 <= high
-  prove 0 <= low
   settling.splits(trace, column, from, core_from, to)
   settling.splits(trace, column, core_from, core_to, to)
   settling.total_is_between(trace, column, from, core_from, 0, top)
@@ -143,7 +125,6 @@ proof fn core_of_held(
   settling.total_is_between(trace, column, core_to, to, 0, top)
   prove needed * size <= (high - low) * 500 * size
   prove needed * size <= core_total + top * (size - core_size)
-  prove needed * (outer_size - size) <= top * (outer_size - size)
 }
 
 proof fn spread_is_exact(summary: Summary, trace: Trace, column: Int, from: Int, to: Int) {
@@ -154,7 +135,6 @@ proof fn spread_is_exact(summary: Summary, trace: Trace, column: Int, from: Int,
   claim mix.is_exactly(high - low, settling.spread(trace, column, from, to))
   claim settling.spread(trace, column, from, to) >= 0
 
-  prove summary.describes_column(trace, column, from, to)
   mix.subtracts_exactly(
     high,
     low,
@@ -171,8 +151,6 @@ proof fn mean_rounds_little(total: Int, count: Int, spread: Int) {
     and spread * 500 * count <= total <= top_level * count
 
   claim F64(total) / F64(count) - F64(spread) * 500.0 >= -rounding
-
-  prove spread <= 20_000_000 and 0 <= total <= 1_000_000_000_000_000
 }
 
 proof fn best_mean_rounds_little(total: Int, top: Int, others: Int, count: Int, spread: Int) {
@@ -194,9 +172,6 @@ proof fn ranks_over_its_parts(trace: Trace, run: Run) {
 
   claim every first in run.first..=run.last {
     every last in first..=run.last { is_matched(trace, run, first, last) }
-  } by {
-    settling.time_runs_forward(trace, run.first, first)
-    settling.time_runs_forward(trace, last, run.last)
   }
 }
 

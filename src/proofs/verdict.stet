@@ -17,16 +17,8 @@ proof fn qualifies_if_settled(
         == (is_settled(trace, from, to) and is_of(trace, target, from, to) == (side is :on_target))
     }
   } by {
-    prove every column in 0..columns.size { columns[column] == column and columns.has(column) }
     prove settling.all_held(trace, columns, from, to)
       == every column in 0..trace.components.size { settling.held(trace, column, from, to) }
-    prove if is_of(trace, target, from, to) {
-      settling.all_near(trace, blocks.shares, columns, from, to)
-    }
-
-    prove if settling.all_near(trace, blocks.shares, columns, from, to) {
-      is_of(trace, target, from, to)
-    }
   }
 }
 
@@ -34,30 +26,12 @@ proof fn is_sample_if_of(found: Stretch, trace: Trace, target: Map<Text, Share>)
   require stretch.is_settled_in(found, trace) and is_of(trace, target, found.first, found.last + 1)
 
   claim is_sample(found, target)
-
-  prove every column, component in found.components {
-    settling.stayed_near(trace, target, column, found.first, found.last + 1)
-      and component.lowest.units == settling.lowest(trace, column, found.first, found.last + 1)
-      and component.highest.units == settling.highest(trace, column, found.first, found.last + 1)
-  } by {
-    stretch.decides_held(component, trace, column, found.first, found.last + 1)
-  }
 }
 
 proof fn is_best_without_gap(length: Int, trace: Trace, target: Map<Text, Share>) {
   require trace.is_longest_without_gap(length)
 
   claim 0 <= length == best_alone(trace, target, none)
-
-  prove every from in 0..trace.readings.size {
-    every to in from + 1..=trace.readings.size {
-      settling.held_alone(trace, target, none, from, to) == settling.is_unbroken(trace, from, to)
-    }
-  }
-
-  prove settling.is_unbroken(trace, 0, 1) and duration(trace, 0, 1) == 0
-  prove length >= 0
-  prove length <= best_alone(trace, target, none)
 }
 
 proof fn is_best_alone(
