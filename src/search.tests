@@ -31,6 +31,12 @@ test "a run is found even though its parts don't hold" {
   expect longest([5.005, 4.995, 4.995, 5.005]) == (0, 3)
 }
 
+test "a long run that misses the limit by less than the floats' allowance doesn't hold" {
+  steady: List<Level> = List.filled(20_000, 5)
+  expect longest([4.995, 5.005, 5] + steady) == (0, 20_002)
+  expect longest([4.995, 5.005, 4.99999999] + steady) == (1, 20_002)
+}
+
 // The model tries every run, in integers, straight from the rules' words.
 fn longest_by_trying_all(
   readings: [Reading],
