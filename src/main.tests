@@ -456,7 +456,8 @@ test "no reply to a lab depends on another lab's certificate" with scenarios {
   set_time_limit(5m)
   clock_change = each(0s, -30s, -1h)
   two_worlds.run(with_server, worlds => {
-    (ann, bo) = (sign_up("ann"), sign_up("bo"))
+    // Ann's keys sort after Bo's, so a walk from the newest would meet hers first.
+    (bo, ann) = (sign_up("bo"), sign_up("ann"))
     expect upload(bo, pressure_bar: "100").status() == 201
     _ = worlds.secretly(owner: ann, outsiders: [bo, anonymous()], () => upload(ann))
 
