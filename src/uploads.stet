@@ -1,8 +1,10 @@
 // The route that takes a trace and a fill, and issues a certificate if the trace settled.
+import codec
 import error
 import json
 import multipart
 import settings
+import sha256
 import streams
 import server/attachments
 import server/http { Request, Response, SignedIn }
@@ -111,12 +113,6 @@ fn judge(request: Request, sent: Upload, budget: Size) -> Verdict {
 // `file` stays in memory until there's a verdict, so that a refused trace never reaches the disk.
 type Upload { file_name: Text, file: List<u8>, trace: Trace, fill: Fill }
 
-fn Upload.next_chunk(self, edit at: Size) -> List<u8>? {
-  claim if result is some(chunk) { chunk == @file[old at..at] } else { at >= @file.size }
-
-  streams.next_from(@file, edit at)
-}
-
 // Reads the form as it arrives. Its text fields may come before or after its file.
 fn receive(edit out: http.Stream, request: Request) -> Upload {
   var form = multipart.form(request.header("content-type"), max_files: 1)
@@ -149,24 +145,28 @@ fn issue(caller: SignedIn<Text>, settled: Settled) -> Response {
     issued.window == settled.window
       and identical(issued.fill, settled.sent.fill)
       and issued.trace_name == settled.sent.file_name
+      and issued.trace_file.sha256 == codec.hex(sha256.sha256(settled.sent.file))
   }
 
-  claim before Upload.next_chunk(stored, _) { stored.file == settled.sent.file }
   claim if succeeds { result.status == 200 or result.status == 201 }
 
   // `tx.now` stands still if the clock is set back, and would then tell when another lab last
   // saved.
   now = Moment.from_ms(Clock.now().ms())
   random = Random.bytes(ids.random_bytes)
+  digest = codec.hex(sha256.sha256(settled.sent.file))
   var at: Size = 0
   attachments.create(
     rules.caller(caller),
     caller.id,
     database.upload_folder(),
     settled.sent.file.size,
-    () => settled.sent.next_chunk(edit at),
+    () => streams.next_from(settled.sent.file, edit at),
     database,
-    (state, tx, file) => save_once(edit state, tx, settled.certificate(now, file), random),
+    (state, tx, file) => {
+      if file.sha256 != digest { panic("the stored file isn't the one that was sent") }
+      save_once(edit state, tx, settled.certificate(now, file), random)
+    },
   )
 }
 
