@@ -5,6 +5,9 @@
   is, and nothing marks it. If its upload is sent again and the trace has a true window, the lab
   gets 200 and the stored certificate, since one upload is certified once. Sending the file under
   another name gets a new certificate for the true window.
+- **May a lab learn how busy the server is?** It can. A 5xx, such as the 507 at a lab's limit of
+  certificates, has the server library's `x-request-id`, which counts everyone's requests. It shows
+  nothing of what they were, and is how an operator finds the error in the log.
 
 ## Rules that must always hold
 1. No mix is certified unless, for at least three minutes, every component's highest and lowest
@@ -16,7 +19,7 @@
 4. A trace whose timestamps don't increase strictly is refused, with its first offending line.
 5. A refused upload leaves nothing stored.
 6. A certificate is issued once, is never lost or changed, and its trace downloads byte for byte.
-7. No lab sees another lab's certificates or traces.
+7. No lab sees another lab's certificates or traces, and no reply depends on them.
 8. No new certificate rests on a reading that's off target, or on a window with a gap in it.
 
 ## Other rules
@@ -40,5 +43,7 @@
 - An upload with the same file, file name, pressure, temperature and target as one that the lab has
   had certified gets 200 and that certificate. So a retry is safe. But it's judged first, and gets
   its refusal if it can't be certified today. Idempotency keys are ignored.
+- A certificate's `issued_at` is the server's time just before it's stored. A lab's list is in the
+  order that they were stored, even if the clock is set back.
 - A lab may have four uploads under way. Another waits up to 30 seconds, and then gets 429.
 - A lab may store 50 GiB of traces, in 500,000 certificates. Accounts can't be deleted.

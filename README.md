@@ -57,28 +57,58 @@ flaw in the file, so a window before or after it is certified as usual.
 | 400 | `bad_request` | The `field`, if one is missing or out of range |
 
 ## What's proved
-- A trace that's judged settled has a window of at least three minutes. The window's values are the
-  means and extremes of its readings, and each spread is at most 0.2% of its value. It has no gap and no
-  off-target reading. The search only proposes the window, so the 0.2%, the gaps and the target are
-  checked on every call.
-- A refusal's `longest_stretch` is just as true, and is under three minutes. Its `settled_stretch`
-  held for at least three minutes without a gap.
-- No new certificate has a window that's off the target stated on it. That's checked on every call
-  too.
-- A certificate's corrected pressure is its fill's pressure times 288.15 over its temperature in
-  kelvin, to the nearest millionth of a bar.
-- A trace's timestamps increase strictly. A reading that isn't later than the last is refused, with
-  its line.
-- A stored certificate is only read for the lab that owns it. That trusts sign-in.
+**The verdict,** for any readings and target, unless the search gives up:
+- A trace is certified if it held within 0.2% for three minutes, on target and without a gap, and
+  otherwise it's refused. The window is the longest such stretch, and the latest of equals. Its
+  values are the means and extremes of its readings.
+- A refusal's `longest_stretch` is just as true, is the longest on target, and is null only if there's
+  none. It has a `settled_stretch` just if other readings held for three minutes, and that's the
+  longest of them. Its `drifting_component` is the one that NOTES.md describes.
+- With its full budget, the search never gives up on a trace of up to 2,000 readings, nor on one of
+  up to 10,000 that can be certified. Longer traces, and the budget that the server passes, are only
+  tested.
+- No index or sum in the search can go out of range.
 
-## What's only tested, or checked at run time
-- Reading the file and the form, numbering the lines, passing those values on to the certificate,
-  and writing the replies are tested.
-- That the search finds the longest stretch, and so never misses a settled one, is tested against
-  trying every stretch. So are the choice between `off_target` and `not_settled`, and which
-  component is named as drifting.
-- That a refused upload stores nothing is tested. So is that a certificate and its trace survive
-  crashes, power losses and a bad disk, and aren't issued twice. A power loss during an upload can
-  leave a stray copy of the trace on disk, which no route can reach.
-- That no certificate is changed, removed or saved for another lab is checked at every change.
-- test/largest.py sends the largest traces to the built server, and slow/worst_case.py the hardest.
+**The file,** once it has been split into numbered rows of cells:
+- The reader stops at the first row that offends, and names its line. If that row is readable but
+  isn't later than the one before, the flaw is `time_not_increasing`.
+- A file is otherwise only refused for a line that isn't CSV or is too long, or for having no
+  readings. If it's accepted, the trace has a reading for each row after the header, and its
+  timestamps increase strictly.
+
+**What's stored,** by any route:
+- A new certificate's window lasted three minutes, held within 0.2% and is on its stated target. Its
+  corrected pressure is its fill's pressure times 288.15 over its temperature in kelvin, to the
+  nearest millionth of a bar.
+- No certificate is changed, removed or saved for another lab. This rule and the one above are also
+  checked at every change. They say nothing of certificates that were stored before them.
+- A certificate's window, fill and file name are all from the one form that its request received.
+  That its stored trace has the SHA-256 of that form's file is checked on every call.
+- An upload that's refused for its form, its file, its verdict, `too_close_to_call` or 429 never
+  reaches the store or the disk. One whose verdict is settled gets 200 or 201, unless storing it fails.
+
+**Other labs,** trusting sign-in, and each handler to pass on who called:
+- A stored certificate is only read for the lab that owns it.
+- Another lab's certificates make no difference to what's found under an id, or to the 404.
+- An upload gets 200 in place of 201 just if the lab itself has a certificate with the same
+  fingerprint, and then no certificate is added.
+- The walk that a list is made from has all of the lab's certificates, and no others.
+
+The proofs assume that Stet's store and server libraries work as they say, and that a request isn't
+stopped for its time or memory.
+
+## What's only tested
+- Taking the form apart, splitting the file into lines and cells, numbering the lines, reading each
+  number and time, and writing the replies. So is that the readings are from the same bytes that
+  are kept, that those download unchanged, and that a fingerprint tells uploads apart.
+- That no reply to a lab depends on another lab's certificates, including a page's `next`, a new id,
+  its `issued_at` and the quota. That's tested by running the server with and without them. It leaves
+  out how long a reply takes, a full disk, and the `x-request-id` on a 5xx, which counts everyone's
+  requests (see NOTES.md). Labs' names aren't secret, since a taken one is refused.
+- That `too_close_to_call` is a 422, with a small budget, and that an upload which is past the quota
+  leaves nothing stored.
+- That a certificate and its trace survive crashes, power losses and a bad disk, and aren't issued
+  twice. A power loss during an upload can leave a stray copy of the trace on disk, which no route
+  can reach.
+- test/largest.py sends the largest traces to the built server, and slow/worst_case.py the hardest,
+  which uses up the real budget.
