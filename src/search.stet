@@ -359,9 +359,7 @@ fn Search.across(edit self, starts: Run, core: Summary, ends: Run) {
 
     // allow(deep-input): each call halves one of the two blocks.
     @across(early, @blocks.prepend(late, core), ends)
-    spec halfway = self
     @across(late, core, ends)
-    proof stays_tried(halfway, self, early, ends)
   } else if ends.size() > 1 {
     (early, late) = ends.halves()
     @across(starts, @blocks.append(core, early), late)

@@ -17,14 +17,12 @@ pub proof fn describes_both(
 
   prove every column in 0..max_components { joined.describes_column(trace, column, from, to) } by {
     settling.splits(trace, column, from, middle, to)
-    prove early.describes_column(trace, column, from, middle)
     adds_exactly(
       early.total.fractions[column],
       late.total.fractions[column],
       settling.total(trace, column, from, middle),
       settling.total(trace, column, middle, to),
     )
-    prove joined.total.has(column, settling.total(trace, column, from, to))
     if from < middle < to {
       orders_exactly(
         early.lowest.fractions[column],

@@ -174,9 +174,3 @@ proof fn ranks_over_its_parts(trace: Trace, run: Run) {
     every last in first..=run.last { is_matched(trace, run, first, last) }
   }
 }
-
-proof fn stays_tried(earlier: Search, later: Search, starts: Run, ends: Run) {
-  require later.follows(earlier) and earlier.has_tried(starts, ends)
-
-  claim later.has_tried(starts, ends)
-}
