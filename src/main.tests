@@ -14,7 +14,8 @@ import server/scenarios {
   move_clock, power_loss, start, stored_rows, wait,
 }
 import ./requests {
-  fill_fields, send_form, settled_trace, sign_up, trace_part, upload, upload_co2, upload_minutes,
+  fill_fields, send_form, send_slowly, settled_trace, sign_up, trace_part, upload, upload_co2,
+  upload_minutes,
 }
 
 fn with_server(scene: fn()) { scenarios.run(main, scene) }
@@ -205,6 +206,16 @@ test "a repeated timestamp is refused by its line, even after the trace settled"
     reply = upload(sign_up("ann"), "{settled_trace}240,5,21\r\n100,5,21\r\n")
     expect reply.status() == 422 and reply.text_at("error") == "time_not_increasing"
     expect reply.int_at("line") == 7
+  })
+}
+
+test "a bad line is named at once, and the rest of a slow upload isn't cut off" with scenarios {
+  file = "{settled_trace}0,5,21\n" + "1,5,21\n".repeat(2_000)
+  with_server(() => {
+    received = send_slowly(sign_up("ann"), trace_part(file) + fill_fields())
+    expect received is some([first, ..])
+      and first.starts_with("HTTP/1.1 422")
+      and first.ends_with(`"line":7}`)
   })
 }
 

@@ -1,6 +1,6 @@
 // The requests that the tests of the whole server send.
 import multipart
-import server/scenarios { Reply, TestClient, anonymous, as_user }
+import server/scenarios { Reply, TestClient, anonymous, as_user, write_bytes }
 
 pub fn sign_up(name: Str) -> TestClient {
   as_user(name).with_login(anonymous().post("/join", "name={name}&password={name}+password", :form))
@@ -50,4 +50,24 @@ pub fn upload_minutes(
   var file = "time,{components}\n"
   for minute, cells in levels { file.add("{minute * 60},{cells}\n") }
   send_form(client, trace_part(file) + fill_fields(target: target))
+}
+
+// Sends a form in 20 pieces over about seven minutes, and returns all that had been received after
+// each piece. Returns none if the server hung up before the last one. A client that only reads once
+// it has sent everything then sees a broken pipe, and no reply.
+pub fn send_slowly(client: TestClient, parts: [multipart.Part]) -> List<Text>? {
+  form = multipart.encode(parts)
+  var head = "POST /certificates HTTP/1.1\r\nhost: 127.0.0.1\r\n"
+  head.add("content-type: {form.content_type}\r\ncontent-length: {form.body.size}\r\n")
+  for (name, value) in client.headers { head.add("{name}: {value}\r\n") }
+
+  var last = write_bytes("slow", "{head}\r\n", 1s), received = "", history = List<Text>()
+  for piece in form.body.chunks(form.body.size.ceil_div(20)) {
+    if last.is_closed() { return none }
+    last = write_bytes("slow", piece, 20s)
+    received.add(last.bytes().utf8_lossy())
+    history.push(received)
+  }
+
+  history
 }
