@@ -219,6 +219,23 @@ test "a bad line is named at once, and the rest of a slow upload isn't cut off" 
   })
 }
 
+test "a form gets the same reply however slowly it's sent, and isn't cut off" with scenarios {
+  padding = "\n".repeat(20_000)
+  file =
+    each(settled_trace, "time,CO2,O2\n0,5,21\n", "no header", "{settled_trace}0,5,21") + padding
+  sent: List<multipart.Part> = [
+    :file(each("trace", "photo"), each("a.csv", "a".repeat(1_025)), "", file),
+  ]
+
+  fields = fill_fields(pressure_bar: each("200", "-1"))
+  parts = each(sent + fields, fields + sent, sent + sent + fields)
+  with_server(() => {
+    ann = sign_up("ann")
+    at_once = send_form(ann, parts)
+    expect send_slowly(ann, parts) is some([.., received]) and received.ends_with(at_once.body)
+  })
+}
+
 test "a refused upload leaves nothing stored" with scenarios {
   with_server(() => {
     ann = sign_up("ann")
@@ -408,6 +425,24 @@ test "a lab's fifth upload at once has to wait, and another lab's doesn't" with 
 
     expect statuses == [201, 201, 201, 201, 429, 201]
     expect upload(ann).status() == 200
+  })
+}
+
+test "a slow upload that had to wait is told to try again, and isn't cut off" with scenarios {
+  with_server(() => {
+    ann = sign_up("ann")
+    tasks.each_index(5, i => {
+      if i < 4 {
+        expect upload(ann.with_slow_body(50s), pressure_bar: "20{i}").status() == 201
+        return
+      }
+
+      wait(10s)
+      expect send_slowly(ann, trace_part(settled_trace) + fill_fields()) is some([_, second, ..])
+        and second.starts_with("HTTP/1.1 429")
+        and second.contains("retry-after: 1\r\n")
+        and second.contains(`"error":"busy"`)
+    })
   })
 }
 
