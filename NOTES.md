@@ -46,4 +46,7 @@
 - A certificate's `issued_at` is the server's time just before it's stored. A lab's list is in the
   order that they were stored, even if the clock is set back.
 - A lab may have four uploads under way. Another waits up to 30 seconds, and then gets 429.
+- A flaw in the file or the form, or a 429, is answered at once. The rest of the form is still
+  taken, and discarded, so a client that sends it all before it reads gets the answer too. The log
+  has `refused`, with the audit id and the status.
 - A lab may store 50 GiB of traces, in 500,000 certificates. Accounts can't be deleted.

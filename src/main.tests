@@ -10,8 +10,8 @@ import server/attachments
 import server/request_search
 import server/two_worlds
 import server/scenarios {
-  Reply, TestClient, anonymous, as_user, count_files_containing, count_writes_containing, kill,
-  move_clock, power_loss, start, stored_rows, wait,
+  Reply, TestClient, anonymous, as_user, checkpoint, count_files_containing,
+  count_writes_containing, kill, move_clock, power_loss, start, stored_rows, wait,
 }
 import ./requests {
   fill_fields, send_form, send_slowly, settled_trace, sign_up, trace_part, upload, upload_co2,
@@ -233,6 +233,15 @@ test "a form gets the same reply however slowly it's sent, and isn't cut off" wi
     ann = sign_up("ann")
     at_once = send_form(ann, parts)
     expect send_slowly(ann, parts) is some([.., received]) and received.ends_with(at_once.body)
+  })
+}
+
+test "an upload that's refused for its form or its file is logged with its status" with scenarios {
+  with_server(() => {
+    ann = sign_up("ann")
+    since = checkpoint()
+    status = upload(ann, each(settled_trace, "no header"), pressure_bar: "-1").status()
+    expect since.log_lines().any(line => line.contains("refused ") and line.ends_with(" {status}"))
   })
 }
 

@@ -13,6 +13,7 @@ import server/saved_state { Tx }
 import server/slots
 import server/verbs { Verbs }
 import ./certificate { Certificate }
+import ./early_refusal { EarlyRefusal }
 import ./fill { Fill }
 import ./ids
 import ./limits { Limits }
@@ -50,17 +51,27 @@ fn upload(caller: SignedIn<Text>, edit out: http.Stream, request: Request) {
     if reply.status < 300 { issue returned _ } else { issue never called }
   }
 
+  claim before EarlyRefusal.send(_, _, _) { issue never called }
   claim if fails { issue never called or issue failed _ }
 
+  response = certify_in_turn(caller, edit out, request) catch EarlyRefusal(refusal) {
+    return refusal.send(edit out, request)
+  }
+
+  out.send(response)
+}
+
+inline fn certify_in_turn(
+  caller: SignedIn<Text>,
+  edit out: http.Stream,
+  request: Request,
+) -> Response {
   response = slots.run_when_free("uploads {caller.id}", () => max_uploads_per_lab, 30s, () => {
-    certify(caller, edit out, request) catch BadTrace(bad) {
-      http.json(422, json.encode(views.of_bad_trace(bad)))
-    }
+    certify(caller, edit out, request)
   })
 
-  out.send(
-    response else fail error.new(429, "too many of your uploads are under way", code: "busy")
-  )
+  busy = error.new(429, "too many of your uploads are under way", code: "busy")
+  response else fail early_refusal.of_error(request, error.with_retry_after(busy, 1s))
 }
 
 fn certify(caller: SignedIn<Text>, edit out: http.Stream, request: Request) -> Response {
@@ -81,7 +92,16 @@ fn certify(caller: SignedIn<Text>, edit out: http.Stream, request: Request) -> R
 
   claim if succeeds { (result.status < 300) == (issue called) }
 
-  sent = receive(edit out, request)
+  sent = receive(edit out, request) catch e {
+    match e {
+      BadTrace(bad) => fail early_refusal.of_bad_trace(bad)
+      error.Error(failure) => {
+        if failure.source is :listener { fail failure }  // No more of the form can be read.
+        fail early_refusal.of_error(request, failure)
+      }
+    }
+  }
+
   match judge(request, sent, settings.Given<Limits>.get().search_steps) {
     :settled(window) => issue(caller, Settled { sent, window })
     :refused(refusal) => http.json(422, json.encode(views.of_refusal(refusal)))
