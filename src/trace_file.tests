@@ -20,6 +20,11 @@ test "a spreadsheet's export is read, wherever its chunks end" {
   ]
 }
 
+test "a blank first line is skipped after a byte order mark" {
+  expect read_all("\u{feff}\r\ntime,CO2\r\n0,5\r\n").readings
+    == [Reading { line: 3, time: 0, levels: [5] }]
+}
+
 test "dates are compared as moments, whatever their offsets" {
   start = "timestamp,CO2\n2027-03-28T00:59:00Z,5\n"
   readings = read_all("{start}2027-03-28T03:02:00+02:00,5\n").readings
