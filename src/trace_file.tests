@@ -125,3 +125,22 @@ test "of several bad lines the first is named, however the file is cut up" (
 
   expect first_bad is none and parsed.readings.map(reading => reading.line) == kept
 }
+
+table Piece | spelling: Str {
+  header    | "time,CO2"
+  reading   | "0,5"
+  space     | " "
+  quote     | "\""
+  lf        | "\n"
+  crlf      | "\r\n"
+}
+
+test "a byte order mark makes no difference to any file" (
+  pieces: List<Piece>,
+  chunk_size: ChunkSize,
+) {
+  file = pieces.map(piece => piece.spelling).join("") + each("", "\ntime,CO2\n0,5\n")
+  marked = "\u{feff}{file}"
+  expect refusal(marked) == refusal(file)
+  if refusal(file) is none { expect read_in_chunks(marked, chunk_size) == read_all(file) }
+}
