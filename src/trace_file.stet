@@ -159,6 +159,13 @@ fn Rows.new() -> Rows {
 
 fn Rows.line(self) -> Int { @lines.number }
 
+// The file may begin with a byte order mark, which the parser skips only on a line that it's given.
+fn Rows.is_at_blank_line(self) -> Bool {
+  line = @lines.line()
+  if @line() == 1 and line.strip_prefix("\u{feff}") is some(rest) { return rest.trim().is_empty() }
+  line.trim().is_empty()
+}
+
 fn Rows.next<E>(edit self, source: fn() -> List<u8>? fails E) -> Row? fails E | BadTrace {
   claim if succeeds and result is some(row) {
     @given == old @given + [row] and row.line == @lines.number
@@ -176,7 +183,7 @@ fn Rows.next<E>(edit self, source: fn() -> List<u8>? fails E) -> Row? fails E | 
 
     @has_ended = proof_only(not has_line)
     if not has_line { return none }
-    if @lines.line().trim().is_empty() { continue }
+    if @is_at_blank_line() { continue }
 
     // A quoted cell can't go on to the next line.
     if @parser.add_line(@lines.line_with_ending()) is not :row {

@@ -141,6 +141,8 @@ test "a byte order mark makes no difference to any file" (
 ) {
   file = pieces.map(piece => piece.spelling).join("") + each("", "\ntime,CO2\n0,5\n")
   marked = "\u{feff}{file}"
-  expect refusal(marked) == refusal(file)
+
+  // A mark by itself is one blank line, as a space is.
+  expect refusal(marked) == refusal(if file.is_empty() { " " } else { file })
   if refusal(file) is none { expect read_in_chunks(marked, chunk_size) == read_all(file) }
 }
