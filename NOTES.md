@@ -33,8 +33,11 @@
   stays exactly there.
 - A number with too many decimals is refused, and never rounded. The exception is an RFC 3339 time,
   which is cut to the microsecond.
-- Blank lines are skipped but counted, and cells are trimmed. A line may have 4,096 bytes, and the
-  file's name 1,024. Components' names are case-sensitive.
+- A leap second counts as the second after it, so a trace with a reading in each may be refused as
+  `time_not_increasing`.
+- A byte order mark is skipped, blank lines are skipped but counted, and cells are trimmed. A line
+  may have 4,096 bytes with its ending, and the file's name 1,024. Components' names are
+  case-sensitive.
 - A target may add up to less than 100%, so leave out a balance gas that isn't measured.
 - The pressure is above 0 and at most 10,000 bar, with up to 6 decimals. The temperature is above
   absolute zero and at most 1,000°C, with up to 3.

@@ -80,6 +80,19 @@ test "a bad line is named, and blank lines count" {
   expect refusal("{start}1,5{" ".repeat(4_096)}\n") == (4, :line_too_long)
 }
 
+test "a line may have 4,096 bytes, with its ending" {
+  ending = each("\n", "\r\n")
+  longest = "0,5".pad_end(4_096 - ending.size) + ending
+  expect refusal("time,CO2\n{longest}") is none
+  expect refusal("time,CO2\n {longest}") == (2, :line_too_long)
+}
+
+test "a leap second counts as the second after it" {
+  start = "time,CO2\n2016-12-31T23:59:60Z,5\n"
+  expect refusal("{start}2017-01-01T00:00:01Z,5\n") is none
+  expect refusal("{start}2017-01-01T00:00:00Z,5\n") == (3, :time_not_increasing)
+}
+
 test "a reading is never rounded or guessed" {
   cell = each("", "NaN", "5%", "100.00000001", "-101", "5.000000001")
   expect refusal("time,CO2\n0,{cell}") == (2, :bad_level)
