@@ -209,6 +209,14 @@ test "a repeated timestamp is refused by its line, even after the trace settled"
   })
 }
 
+test "a file of three bytes or fewer is refused as any other" with scenarios {
+  with_server(() => {
+    ann = sign_up("ann")
+    expect upload(ann, each("", "\n", "\u{feff}")).text_at("error") == "no_readings"
+    expect upload(ann, "t").text_at("error") == "bad_header"
+  })
+}
+
 test "a bad line is named at once, and the rest of a slow upload isn't cut off" with scenarios {
   file = "{settled_trace}0,5,21\n" + "1,5,21\n".repeat(2_000)
   with_server(() => {

@@ -10,11 +10,14 @@ import ./trace {
 }
 
 const max_line_bytes = 4_096
+const byte_order_mark = "\u{feff}"
 
 // `source` returns the file's next chunk. It isn't called again once a line has been refused.
 pub fn read<E>(source: fn() -> List<u8>? fails E) -> Trace fails E | BadTrace {
-  var rows = Rows.new()
-  read_rows(edit rows, source)
+  var input = streams.Buffer.new(), rows = Rows.new()
+  _ = input.fill(byte_order_mark.size, source)
+  if input.buffered().starts_with(byte_order_mark) { input.skip(byte_order_mark.size) }
+  read_rows(edit rows, () => input.next(source))
 }
 
 fn read_rows<E>(edit rows: Rows, source: fn() -> List<u8>? fails E) -> Trace fails E | BadTrace {
@@ -159,13 +162,6 @@ fn Rows.new() -> Rows {
 
 fn Rows.line(self) -> Int { @lines.number }
 
-// The file may begin with a byte order mark, which the parser skips only on a line that it's given.
-fn Rows.is_at_blank_line(self) -> Bool {
-  line = @lines.line()
-  if @line() == 1 and line.strip_prefix("\u{feff}") is some(rest) { return rest.trim().is_empty() }
-  line.trim().is_empty()
-}
-
 fn Rows.next<E>(edit self, source: fn() -> List<u8>? fails E) -> Row? fails E | BadTrace {
   claim if succeeds and result is some(row) {
     @given == old @given + [row] and row.line == @lines.number
@@ -183,7 +179,7 @@ fn Rows.next<E>(edit self, source: fn() -> List<u8>? fails E) -> Row? fails E | 
 
     @has_ended = proof_only(not has_line)
     if not has_line { return none }
-    if @is_at_blank_line() { continue }
+    if @lines.line().trim().is_empty() { continue }
 
     // A quoted cell can't go on to the next line.
     if @parser.add_line(@lines.line_with_ending()) is not :row {

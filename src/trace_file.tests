@@ -87,6 +87,10 @@ test "a line may have 4,096 bytes, with its ending" {
   expect refusal("time,CO2\n {longest}") == (2, :line_too_long)
 }
 
+test "a byte order mark doesn't count toward the first line's length" {
+  expect refusal("\u{feff}{"time,CO2".pad_end(4_095)}\n0,5\n") is none
+}
+
 test "a leap second counts as the second after it" {
   start = "time,CO2\n2016-12-31T23:59:60Z,5\n"
   expect refusal("{start}2017-01-01T00:00:01Z,5\n") is none
@@ -154,8 +158,6 @@ test "a byte order mark makes no difference to any file" (
 ) {
   file = pieces.map(piece => piece.spelling).join("") + each("", "\ntime,CO2\n0,5\n")
   marked = "\u{feff}{file}"
-
-  // A mark by itself is one blank line, as a space is.
-  expect refusal(marked) == refusal(if file.is_empty() { " " } else { file })
+  expect refusal(marked) == refusal(file)
   if refusal(file) is none { expect read_in_chunks(marked, chunk_size) == read_all(file) }
 }
