@@ -533,7 +533,7 @@ test "no reply to a lab depends on another lab's certificate" with scenarios {
   })
 }
 
-test "a lab's quota doesn't count another lab's traces" with scenarios {
+test "a lab's refusal at its quota doesn't depend on another lab's upload" with scenarios {
   set_time_limit(5m)
   two_worlds.run(
     scene => with_limits(two_files, scene),
@@ -543,8 +543,7 @@ test "a lab's quota doesn't count another lab's traces" with scenarios {
       // A server's first upload is slower, so it has to be the same one in both worlds.
       expect upload(bo, pressure_bar: "100").status() == 201
 
-      // Ann sends a request in both, since the library's x-request-id on a 5xx counts everyone's.
-      _ = worlds.secretly_either(ann, [bo], () => upload(ann), () => upload(ann, "time"))
+      _ = worlds.secretly(owner: ann, outsiders: [bo], () => upload(ann))
       expect upload(bo, pressure_bar: "150").status() == 201
       expect upload(bo).status() == 507
     },
