@@ -5,9 +5,6 @@
   is, and nothing marks it. If its upload is sent again and the trace has a true window, the lab
   gets 200 and the stored certificate, since one upload is certified once. Sending the file under
   another name gets a new certificate for the true window.
-- **May a lab learn how busy the server is?** It can. A 5xx, such as the 507 at a lab's limit of
-  certificates, has the server library's `x-request-id`, which counts everyone's requests. It shows
-  nothing of what they were, and is how an operator finds the error in the log.
 
 ## Rules that must always hold
 1. No mix is certified unless, for at least three minutes, every component's highest and lowest
@@ -52,4 +49,5 @@
 - A flaw in the file or the form, or a 429, is answered at once. The rest of the form is still
   taken, and discarded, so a client that sends it all before it reads gets the answer too. The log
   has `refused`, with the audit id and the status.
+- Each reply has a random `x-request-id`. For a 5xx, it's how an operator finds the error in the log.
 - A lab may store 50 GiB of traces, in 500,000 certificates. Accounts can't be deleted.

@@ -102,9 +102,9 @@ stopped for its time or memory.
   number and time, and writing the replies. So is that the readings are from the same bytes that
   are kept, that those download unchanged, and that a fingerprint tells uploads apart.
 - That no reply to a lab depends on another lab's certificates, including a page's `next`, a new id,
-  its `issued_at` and the quota. That's tested by running the server with and without them. It leaves
-  out how long a reply takes, a full disk, and the `x-request-id` on a 5xx, which counts everyone's
-  requests (see NOTES.md). Labs' names aren't secret, since a taken one is refused.
+  its `issued_at`, the quota and the `x-request-id`. That's tested by running the server with and
+  without them. It leaves out how long a reply takes, and a full disk or memory. Labs' names aren't
+  secret, since a taken one is refused.
 - That `too_close_to_call` is a 422, with a small budget, and that an upload which is past the quota
   leaves nothing stored.
 - That a certificate and its trace survive crashes, power losses and a bad disk, and aren't issued

@@ -10,6 +10,7 @@ import server/config
 import server/http
 import server/members
 import server/private_rows
+import server/request_ids
 import server/saved_state
 import ./accounts
 import ./certificate
@@ -44,7 +45,9 @@ fn serve(limits: Limits) {
   system.private_file_modes()  // so that this machine's other users can't read what it saves
   host = settings.host("HOST") else "127.0.0.1"
   port = settings.port("PORT") else 8080
-  http_config = http.Config { max_body: 65_536 }
+
+  // These ids are random. A 5xx would otherwise get one that counts every lab's requests.
+  http_config = http.Config { max_body: 65_536, request_ids: request_ids.Options {} }
 
   // Check the settings first, since opening the data may upgrade it, and that can't be undone.
   http_config.validate(host)
