@@ -61,11 +61,7 @@ fn upload(caller: SignedIn<Text>, edit out: http.Stream, request: Request) {
   out.send(response)
 }
 
-inline fn certify_in_turn(
-  caller: SignedIn<Text>,
-  edit out: http.Stream,
-  request: Request,
-) -> Response {
+fn certify_in_turn(caller: SignedIn<Text>, edit out: http.Stream, request: Request) -> Response {
   response = slots.run_when_free("uploads {caller.id}", () => max_uploads_per_lab, 30s, () => {
     certify(caller, edit out, request)
   })
