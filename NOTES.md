@@ -49,5 +49,5 @@
 - A flaw in the file or the form, or a 429, is answered at once. The rest of the form is still
   taken, and discarded, so a client that sends it all before it reads gets the answer too. The log
   has `refused`, with the audit id and the status.
-- Each reply has a random `x-request-id`. For a 5xx, it's how an operator finds the error in the log.
+- A 5xx has a random `x-request-id`, by which an operator finds its request in the log.
 - A lab may store 50 GiB of traces, in 500,000 certificates. Accounts can't be deleted.

@@ -1,7 +1,9 @@
 // A service that certifies calibration gas mixes from analyzer traces. NOTES.md lists the rules
 // that must always hold, and README.md says what checks each one.
 
+import codec
 import cores
+import error
 import settings
 import system
 import server/attachments
@@ -10,7 +12,6 @@ import server/config
 import server/http
 import server/members
 import server/private_rows
-import server/request_ids
 import server/saved_state
 import ./accounts
 import ./certificate
@@ -38,6 +39,15 @@ fn sign_in(request: http.SignInRequest) -> auth.SignIn<Text> {
   members.identify_caller(request, database.members())
 }
 
+// The library's own id for a 5xx counts every lab's requests, so a lab is given a random one.
+fn error_reply(request: http.Request, failure: error.Error) -> http.Response {
+  reply = http.coded_errors(request, failure)
+  if failure.status < 500 { return reply }
+  id = codec.hex(Random.bytes(16))
+  Log.line("x-request-id {id} is request {request.audit_id()}")
+  reply.header("x-request-id", id)
+}
+
 fn main() { serve(Limits {}) }
 
 // HOSTS lists the names that the server answers to, and DATA is the folder for its data.
@@ -45,9 +55,7 @@ fn serve(limits: Limits) {
   system.private_file_modes()  // so that this machine's other users can't read what it saves
   host = settings.host("HOST") else "127.0.0.1"
   port = settings.port("PORT") else 8080
-
-  // These ids are random. A 5xx would otherwise get one that counts every lab's requests.
-  http_config = http.Config { max_body: 65_536, request_ids: request_ids.Options {} }
+  http_config = http.Config { max_body: 65_536 }
 
   // Check the settings first, since opening the data may upgrade it, and that can't be undone.
   http_config.validate(host)
@@ -59,7 +67,7 @@ fn serve(limits: Limits) {
         port,
         http_config,
         sign_in,
-        http.coded_errors,
+        error_reply,
         add_routes,
         store: database.upkeep(),
       )

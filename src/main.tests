@@ -317,6 +317,16 @@ test "an upload past a lab's quota leaves nothing stored" with scenarios {
   })
 }
 
+test "a 5xx has an id that's in the log" with scenarios {
+  with_limits(two_files, () => {
+    ann = sign_up("ann")
+    for bar in ["100", "150"] { expect upload(ann, pressure_bar: bar).status() == 201 }
+    since = checkpoint()
+    id = upload(ann).header("x-request-id")
+    expect id.size == 32 and since.was_logged(id)
+  })
+}
+
 test "certificates are listed in pages, newest first" with scenarios {
   with_server(() => {
     ann = sign_up("ann")
