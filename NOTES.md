@@ -1,10 +1,25 @@
 # Notes
 
 ## Open questions
+- **Should a stranger be able to fill the server?** One can, since anyone may sign up, each account
+  gets a full quota, and nothing is deleted. With `STET_MEMORY=256M`, one account filled memory in
+  15 seconds, by 16,000 small uploads with long names. Every lab's uploads then get 507, until the
+  server has more memory. Uploads that are left unfinished hold memory too, for up to 30 minutes,
+  and other labs' large ones can then get 500. The cure is to approve new accounts. Keeping
+  certificates on disk only slows a stranger down, to 280 bytes of memory for each. It's also
+  experimental, is hard to undo, and loses the proof that a repeat is recognized.
 - **Should a stored certificate that rests on other gas or on a gap be replaced?** It stays as it
   is, and nothing marks it. If its upload is sent again and the trace has a true window, the lab
   gets 200 and the stored certificate, since one upload is certified once. Sending the file under
   another name gets a new certificate for the true window.
+- **May a trace that settled be refused as `too_close_to_call`?** It is, if it also has some 12,000
+  readings that repeat a pattern right at the 0.2% limit, since the longest window can't then be
+  found in time. Noise and drift didn't cause that, even at the largest size. The alternative is to
+  certify a true window that may not be the longest.
+- **May a power loss leave a stray copy of a trace on disk?** It can, if it comes during an upload.
+  No route reaches the copy, and no certificate is lost, but a restart doesn't remove it. Removing
+  it would take a sweep of the store's own folder, in which a mistake could delete a certified
+  trace.
 
 ## Rules that must always hold
 1. No mix is certified unless, for at least three minutes, every component's highest and lowest

@@ -11,6 +11,11 @@ certificates. Anyone who can reach the server may sign up.
     tmp/main
 
 It listens on `HOST` (127.0.0.1) and `PORT` (8080), and keeps its data in the folder `DATA` (data).
+Give it enough memory, which `STET_MEMORY` can limit. Every certificate stays in memory, and takes
+about 2 KB, or up to 11 KB with long names. The largest upload takes 100 MB while it's under way,
+and each lab may have four. If memory runs short, an upload gets 500 or 507, and is safe to send
+again.
+
 Sign up, and then upload a trace. **`pressure_bar` is absolute pressure,** not gauge pressure.
 
     TOKEN=$(curl -s 127.0.0.1:8080/join --json '{"name": "acme", "password": "a long password"}' |
@@ -105,6 +110,8 @@ stopped for its time or memory.
   its `issued_at`, the quota and the `x-request-id`. That's tested by running the server with and
   without them. It leaves out how long a reply takes, and a full disk or memory. Labs' names aren't
   secret, since a taken one is refused.
+- That a refusal reaches a client that's still sending. One that the server library makes, such as a
+  401 or the 413 for over 32 MiB, is followed by a hang-up if the upload goes on for another minute.
 - That `too_close_to_call` is a 422, with a small budget, and that an upload which is past the quota
   leaves nothing stored.
 - That a certificate and its trace survive crashes, power losses and a bad disk, and aren't issued
