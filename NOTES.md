@@ -3,8 +3,8 @@
 ## Open questions
 - **Should a stranger be able to fill the server?** One can, since anyone may sign up, each account
   gets a full quota, and nothing is deleted. With `STET_MEMORY=256M`, one account filled memory in
-  15 seconds, by 16,000 small uploads with long names. Every lab's uploads then get 507, until the
-  server has more memory. Uploads that are left unfinished hold memory too, for up to 30 minutes,
+  15 seconds, by 16,000 small uploads with long names. Other labs' uploads then got 507, and large
+  ones failed after a restart too. Unfinished uploads also hold memory, for up to 30 minutes,
   and other labs' large ones can then get 500. The cure is to approve new accounts. Keeping
   certificates on disk only slows a stranger down, to 280 bytes of memory for each. It's also
   experimental, is hard to undo, and loses the proof that a repeat is recognized.
