@@ -14,20 +14,60 @@ import server/scenarios {
   count_writes_containing, kill, move_clock, power_loss, start, stored_rows, wait,
 }
 import ./requests {
-  fill_fields, send_form, send_slowly, settled_trace, sign_up, trace_part, upload, upload_co2,
-  upload_minutes,
+  fill_fields, join, log_in, right_code, send_form, send_slowly, settled_trace, sign_up, trace_part,
+  upload, upload_co2, upload_minutes,
 }
 
-fn with_server(scene: fn()) { scenarios.run(main, scene) }
+fn with_server(scene: fn()) {
+  scenarios.run(main, settings: ["JOIN_CODE={right_code}"], scene)
+}
 
 fn with_limits(limits: Limits, scene: fn()) {
-  scenarios.run(() => {
-    serve(limits)
-    0
-  }, scene)
+  scenarios.run(
+    () => {
+      serve(limits)
+      0
+    },
+    settings: ["JOIN_CODE={right_code}"],
+    scene,
+  )
 }
 
 const two_files = Limits { quota: attachments.Options { max_files_per_owner: 2 } }
+
+fn is_bad_join_code(reply: Reply) -> Bool {
+  reply.status() == 403 and reply.text_at("error") == "bad_join_code"
+}
+
+test "only a lab that has the join code gets an account" with scenarios {
+  with_server(() => {
+    rows_before = stored_rows()
+    expect is_bad_join_code(join("acme", none))
+    for code in ["wrong-horse-battery", "correct-horse-batter", "Correct-horse-battery"] {
+      expect is_bad_join_code(join("acme", code))
+    }
+
+    expect stored_rows() == rows_before and log_in("acme").status() == 401
+
+    joined = join("acme", right_code)
+    expect joined.status() == 200
+    expect upload_minutes(as_user("acme").with_login(joined), ["5"; 4]).status() == 201
+  })
+}
+
+test "the join code is checked before the name and the password" with scenarios {
+  with_server(() => {
+    expect join("acme", right_code).status() == 200
+    expect is_bad_join_code(join("acme", none))
+    taken = join("acme", right_code)
+    expect taken.status() == 409 and taken.text_at("error") == "taken"
+
+    expect is_bad_join_code(join("bo", none, password: "a"))
+    short = join("bo", right_code, password: "a")
+    expect short.status() == 400 and short.text_at("error") == "bad_password"
+    expect is_bad_join_code(anonymous().post("/join", "not JSON"))
+  })
+}
 
 test "a new lab has no certificates, and a stranger can't ask" with scenarios {
   with_server(() => {
@@ -510,8 +550,7 @@ fn set_up_lab(name: Str) -> Customer {
   // The access test knows a leak by the lab's name, so that goes in the trace, as a component.
   (file, target) = ("time,{name}\n0,5\n60,5\n120,5\n180,5\n", json.object().put(name, 5).finish())
   expect send_form(owner, trace_part(file) + fill_fields(target: target)).status() == 201
-  login = anonymous().post("/login", "name={name}&password={name}+password", :form)
-  spare = as_user(name).with_login(login)
+  spare = as_user(name).with_login(log_in(name, "{name} password"))
   Customer { people: [owner], leavers: [(spare, spare.new_request("POST", "/logout", ""))] }
 }
 

@@ -2,8 +2,25 @@
 import multipart
 import server/scenarios { Reply, TestClient, anonymous, as_user, write_bytes }
 
+pub const right_code = "correct-horse-battery"
+
+// Asks for an account, with `code` in X-Join-Code, or with no such header if it's none.
+pub fn join(name: Str, code: Str?, password: Str = "a long password") -> Reply {
+  client = if code is some(sent) {
+    anonymous().with_header("X-Join-Code", sent)
+  } else {
+    anonymous()
+  }
+
+  client.post("/join", "name={name}&password={password.percent_encode()}", :form)
+}
+
+pub fn log_in(name: Str, password: Str = "a long password") -> Reply {
+  anonymous().post("/login", "name={name}&password={password.percent_encode()}", :form)
+}
+
 pub fn sign_up(name: Str) -> TestClient {
-  as_user(name).with_login(anonymous().post("/join", "name={name}&password={name}+password", :form))
+  as_user(name).with_login(join(name, right_code, "{name} password"))
 }
 
 // This settles from line 3 on.
