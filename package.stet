@@ -7,3 +7,5 @@ limits src/main.stet
   // `including` lets an operator link a subfolder to another disk, which they name in MORE_DATA.
   may edit ($DATA or data) including $MORE_DATA
   nobody may use saved_state.Tx.skip_proof
+  // `accounts.join` checks the join code, so no other function that makes an account may be used.
+  nobody may use server/members except members.sign_up_by_name, members.log_in_by_name, members.log_out, members.identify_caller

@@ -1,7 +1,9 @@
 // Signing up, and logging in and out. An account can't be deleted, since certificates are kept.
+import settings
 import server/http { Anyone, NoLimit, Request, Response, SignedIn }
 import server/members
 import server/verbs { Verbs }
+import ./join_code { JoinCode }
 import ./state { database }
 
 pub fn add_routes(edit router: http.Router<Text>) {
@@ -16,6 +18,12 @@ pub fn add_routes(edit router: http.Router<Text>) {
 
 // server/members limits these two itself.
 fn join(_: Anyone<NoLimit>, request: Request) -> Response {
+  claim before members.sign_up_by_name(_, _) {
+    last Request.header_bytes(request, http.HeaderToRead.of("x-join-code")) returned some(sent)
+      and last settings.Given<JoinCode>.get returned code
+      and code.is_exactly(sent)
+  }
+
   members.sign_up_by_name(request, database)
 }
 

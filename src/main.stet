@@ -20,6 +20,9 @@ import ./limits { Limits }
 import ./state { database }
 import ./uploads
 
+// So the claim in accounts.stet covers every new account. package.stet rules out other ways.
+claim never uses members.sign_up_by_name except [accounts.join]
+
 // With the claims in access.stet, this means that a certificate is only read for its own lab.
 claim never uses private_rows.read_as except [state.viewer_for, state.writer_for]
 
