@@ -1,13 +1,6 @@
 # Notes
 
 ## Open questions
-- **Should a stranger be able to fill the server?** One can, since anyone may sign up, each account
-  gets a full quota, and nothing is deleted. With `STET_MEMORY=256M`, one account filled memory in
-  15 seconds, by 16,000 small uploads with long names. Other labs' uploads then got 507, and large
-  ones failed after a restart too. Unfinished uploads also hold memory, for up to 30 minutes,
-  and other labs' large ones can then get 500. The cure is to approve new accounts. Keeping
-  certificates on disk only slows a stranger down, to 280 bytes of memory for each. It's also
-  experimental, is hard to undo, and loses the proof that a repeat is recognized.
 - **Should a stored certificate that rests on other gas or on a gap be replaced?** It stays as it
   is, and nothing marks it. If its upload is sent again and the trace has a true window, the lab
   gets 200 and the stored certificate, since one upload is certified once. Sending the file under
@@ -33,6 +26,8 @@
 6. A certificate is issued once, is never lost or changed, and its trace downloads byte for byte.
 7. No lab sees another lab's certificates or traces, and no reply depends on them.
 8. No new certificate rests on a reading that's off target, or on a window with a gap in it.
+9. No account is made without the operator's join code, and the code is never in a reply, the log or
+   the data folder.
 
 ## Other rules
 - A certified value is the unweighted mean of the window's readings, rounded down to 8 decimals.
@@ -65,4 +60,6 @@
   taken, and discarded, so a client that sends it all before it reads gets the answer too. The log
   has `refused`, with the audit id and the status.
 - A 5xx has a random `x-request-id`, by which an operator finds its request in the log.
+- A join that sends `X-Join-Code` twice gets 403 `bad_join_code`, whatever the two say. The code
+  isn't used up, so whoever has it can make any number of accounts until it's changed.
 - A lab may store 50 GiB of traces, in 500,000 certificates. Accounts can't be deleted.

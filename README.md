@@ -3,22 +3,30 @@
 An HTTP service that certifies a calibration gas mix from its analyzer trace. It stores a
 certificate only if every component held within 0.2% for three minutes, on target and without a gap,
 and it corrects the fill pressure to 15°C. Each account is a lab, which sees only its own
-certificates. Anyone who can reach the server may sign up.
+certificates. A lab needs the operator's join code to sign up.
 
 ## Running it
 
     stet build
+    export JOIN_CODE=$(python3 -c 'import secrets; print(secrets.token_urlsafe())')
     tmp/main
 
 It listens on `HOST` (127.0.0.1) and `PORT` (8080), and keeps its data in the folder `DATA` (data).
-Give it enough memory, which `STET_MEMORY` can limit. Every certificate stays in memory, and takes
-about 2 KB, or up to 11 KB with long names. The largest upload takes 100 MB while it's under way,
-and each lab may have four. If memory runs short, an upload gets 500 or 507, and is safe to send
-again.
 
-Sign up, and then upload a trace. **`pressure_bar` is absolute pressure,** not gauge pressure.
+Give `JOIN_CODE` to the labs that may join. It must be 16 to 200 printable ASCII characters, without
+spaces, or the server doesn't start. Make it random, since guesses aren't limited. If it's unset or
+empty, sign-up is closed. Only joining needs it, so changing it leaves accounts and tokens working.
 
-    TOKEN=$(curl -s 127.0.0.1:8080/join --json '{"name": "acme", "password": "a long password"}' |
+**A lab that has an account is trusted with its whole quota, so give the server memory for it.**
+`STET_MEMORY` sets the limit, of which stored data may use three quarters. Every certificate stays
+in memory, and takes about 2 KB, or up to 11 KB with long names. So a lab's 500,000 take from 1 to
+5.5 GB. The largest upload takes 100 MB while it's under way, and each lab may have four. If memory
+runs short, any lab's upload can get 500 or 507, and is safe to send again.
+
+Sign up with the code, and then upload a trace. **`pressure_bar` is absolute pressure,** not gauge pressure.
+
+    TOKEN=$(curl -s 127.0.0.1:8080/join -H "X-Join-Code: $JOIN_CODE" \
+      --json '{"name": "acme", "password": "a long password"}' |
       python3 -c 'import json, sys; print(json.load(sys.stdin)["token"])')
 
     printf 'time,CO2,O2\n0,1.2,20\n60,4.995,21\n120,5.005,21\n180,5,21.01\n240,5,21.03\n' > run.csv
@@ -60,6 +68,7 @@ flaw in the file, so a window before or after it is certified as usual.
 | 422 | `time_not_increasing`, or another flaw in the file, such as `bad_level` | The first offending `line`, counting from 1 |
 | 422 | `too_close_to_call` | Advice to send a shorter trace (see NOTES.md) |
 | 400 | `bad_request` | The `field`, if one is missing or out of range |
+| 403 | `bad_join_code`, if a join's `X-Join-Code` is missing or wrong, or sign-up is closed | Nothing about the name or the password, which aren't looked at |
 
 ## What's proved
 **The verdict,** for any readings and target, unless the search gives up:
@@ -92,6 +101,10 @@ flaw in the file, so a window before or after it is certified as usual.
 - An upload that's refused for its form, its file, its verdict, `too_close_to_call` or 429 never
   reaches the store or the disk. One whose verdict is settled gets 200 or 201, unless storing it fails.
 
+**Joining,** by any route:
+- An account is only made for a request whose `X-Join-Code` is exactly the code that the server
+  holds, and never if it holds none. Until then, the name and the password aren't passed to sign-up.
+
 **Other labs,** trusting sign-in, and each handler to pass on who called:
 - A stored certificate is only read for the lab that owns it.
 - Another lab's certificates make no difference to what's found under an id, or to the 404.
@@ -109,7 +122,9 @@ stopped for its time or memory.
 - That no reply to a lab depends on another lab's certificates, including a page's `next`, a new id,
   its `issued_at`, the quota and the `x-request-id`. That's tested by running the server with and
   without them. It leaves out how long a reply takes, and a full disk or memory. Labs' names aren't
-  secret, since a taken one is refused.
+  secret from someone who has the join code, since a taken one is refused.
+- Reading `JOIN_CODE` and refusing to start on a bad one, that the right code joins and any other
+  gets 403 with nothing stored, and that the code is never in a reply, the log or the data folder.
 - That a refusal reaches a client that's still sending. One that the server library makes, such as a
   401 or the 413 for over 32 MiB, is followed by a hang-up if the upload goes on for another minute.
 - That `too_close_to_call` is a 422, with a small budget, and that an upload which is past the quota

@@ -9,3 +9,4 @@ limits src/main.stet
   nobody may use saved_state.Tx.skip_proof
   // `accounts.join` checks the join code, so no other function that makes an account may be used.
   nobody may use server/members except members.sign_up_by_name, members.log_in_by_name, members.log_out, members.identify_caller
+  only src/join_code may use settings.Secret.expose

@@ -1,4 +1,5 @@
 // Signing up, and logging in and out. An account can't be deleted, since certificates are kept.
+import error
 import settings
 import server/http { Anyone, NoLimit, Request, Response, SignedIn }
 import server/members
@@ -16,12 +17,18 @@ pub fn add_routes(edit router: http.Router<Text>) {
   })
 }
 
-// server/members limits these two itself.
+// server/members limits sign-ups and logins itself.
 fn join(_: Anyone<NoLimit>, request: Request) -> Response {
   claim before members.sign_up_by_name(_, _) {
     last Request.header_bytes(request, http.HeaderToRead.of("x-join-code")) returned some(sent)
       and last settings.Given<JoinCode>.get returned code
       and code.is_exactly(sent)
+  }
+
+  // A header that's sent twice fails with 400. That isn't the code either.
+  given = request.header_bytes("x-join-code") catch error.Error { status: 400, .. } { none }
+  if not (given is some(bytes) and settings.Given<JoinCode>.get().admits(bytes)) {
+    fail error.forbidden("joining needs the operator's code in X-Join-Code", code: "bad_join_code")
   }
 
   members.sign_up_by_name(request, database)

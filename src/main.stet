@@ -16,6 +16,7 @@ import server/saved_state
 import ./accounts
 import ./certificate
 import ./certificates
+import ./join_code
 import ./limits { Limits }
 import ./state { database }
 import ./uploads
@@ -53,7 +54,8 @@ fn error_reply(request: http.Request, failure: error.Error) -> http.Response {
 
 fn main() { serve(Limits {}) }
 
-// HOSTS lists the names that the server answers to, and DATA is the folder for its data.
+// HOSTS lists the names that the server answers to, DATA is the folder for its data, and JOIN_CODE
+// is what a lab needs to sign up.
 fn serve(limits: Limits) {
   system.private_file_modes()  // so that this machine's other users can't read what it saves
   host = settings.host("HOST") else "127.0.0.1"
@@ -62,8 +64,11 @@ fn serve(limits: Limits) {
 
   // Check the settings first, since opening the data may upgrade it, and that can't be undone.
   http_config.validate(host)
+  code = join_code.from_settings()
   options = saved_state.Options { files: limits.quota }
-  with saved_state.Store = database.open(options: options), settings.Given = settings.give(limits) {
+  with saved_state.Store = database.open(options: options),
+      settings.Given = settings.give(limits),
+      settings.Given = settings.give(code) {
     cores.each(config.core_count(port), _ => {
       http.serve(
         host,

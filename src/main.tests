@@ -11,7 +11,8 @@ import server/request_search
 import server/two_worlds
 import server/scenarios {
   Reply, TestClient, anonymous, as_user, checkpoint, count_files_containing,
-  count_writes_containing, kill, move_clock, power_loss, start, stored_rows, wait,
+  count_writes_containing, kill, main_host, move_clock, power_loss, run_command, set_disk_fault,
+  start, stored_rows, wait, write,
 }
 import ./requests {
   fill_fields, join, log_in, right_code, send_form, send_slowly, settled_trace, sign_up, trace_part,
@@ -66,6 +67,107 @@ test "the join code is checked before the name and the password" with scenarios 
     short = join("bo", right_code, password: "a")
     expect short.status() == 400 and short.text_at("error") == "bad_password"
     expect is_bad_join_code(anonymous().post("/join", "not JSON"))
+  })
+}
+
+test "a code with anything added isn't the join code" with scenarios {
+  with_server(() => {
+    for code in [
+      "",
+      "{right_code}x",
+      "x{right_code}",
+      "{right_code}, {right_code}",
+      "{right_code}é",
+    ] {
+      expect is_bad_join_code(join("acme", code))
+    }
+
+    second = each("wrong-horse-battery", right_code)
+    body = `{"name":"acme","password":"a long password"}`
+    head = "POST /join HTTP/1.1\r\nhost: 127.0.0.1\r\ncontent-type: application/json\r\n"
+      + "x-join-code: {right_code}\r\nx-join-code: {second}\r\ncontent-length: {body.size}\r\n"
+    expect write("twice", "{head}\r\n{body}", 2s) is [reply] and is_bad_join_code(reply)
+    expect log_in("acme").status() == 401
+  })
+}
+
+fn expect_sign_up_closed() {
+  expect is_bad_join_code(join("bo", none))
+  for code in ["", right_code] { expect is_bad_join_code(join("bo", code)) }
+}
+
+test "sign-up is closed if the join code is unset or empty" with scenarios {
+  scenarios.run(main, () => {
+    expect_sign_up_closed()
+    start(["JOIN_CODE="])
+    expect_sign_up_closed()
+  })
+}
+
+test "only joining needs the join code, so it can be changed" with scenarios {
+  with_server(() => {
+    acme = as_user("acme").with_login(join("acme", right_code))
+    issued = upload_minutes(acme, ["5"; 4])
+    for code in ["", "sixteen-letters!"] {
+      start(["JOIN_CODE={code}"])
+      expect is_bad_join_code(join("bo", right_code))
+      expect acme.get("/certificates").json_at("certificates.0") == issued.body
+      expect log_in("acme").status() == 200
+    }
+
+    expect join("bo", "sixteen-letters!").status() == 200
+  })
+}
+
+test "a join code may be 16 to 200 of any printable characters" with scenarios {
+  printable = List.filled_by(94, i => "{Char(u8(33 + i))}").join("")
+  code = each("sixteen-letters!", "x".repeat(200), printable)
+  scenarios.run(
+    main,
+    settings: ["JOIN_CODE={code}"],
+    () => expect join("acme", code).status() == 200,
+  )
+}
+
+test "with any other join code, the server names the setting and doesn't start" with scenarios {
+  code: Text = each(
+    "fifteen-letters",
+    "x".repeat(201),
+    "correct horse battery",
+    "{right_code} ",
+    "{right_code}\n",
+    "{right_code}\u{7f}",
+    "{right_code}é",
+    " ".repeat(16),
+  )
+
+  scenarios.run(main, autostart: false, settings: ["JOIN_CODE={code}"], () => {
+    ended = run_command("")
+    expect ended.exit_code == 2 and ended.stderr.contains("JOIN_CODE")
+    expect not ended.stderr.contains(code) and ended.stdout.is_empty()
+    expect main_host().edit_disk(disk => disk.changes_tried) == 0
+  })
+}
+
+test "the join code is never in a reply, the log or the data folder" with scenarios {
+  scenarios.run(main, autostart: false, settings: ["JOIN_CODE={right_code}"], () => {
+    since = checkpoint()
+    start([])
+    var replies: List<Reply> = [
+      join("acme", right_code),
+      join("acme", right_code),
+      join("bo", right_code, password: "a"),
+      join("bo", none),
+      join("bo", "{right_code}x"),
+    ]
+
+    set_disk_fault(:error)
+    replies.push(join("bo", right_code))
+
+    expect replies.map(reply => reply.status()) == [200, 409, 400, 403, 403, 503]
+    expect not replies.any(reply => reply.contains(right_code))
+    expect since.places_reached(right_code).is_empty() and not since.output().contains(right_code)
+    expect count_writes_containing(right_code) == 0 and count_writes_containing("acme") > 0
   })
 }
 

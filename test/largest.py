@@ -10,10 +10,12 @@ import urllib.error
 import urllib.request
 
 READINGS, COMPONENTS, MAX_BYTES = 100_000, 16, 32 << 20
+JOIN_CODE = "correct-horse-battery"
 
 
 def start():
-    server = subprocess.Popen([os.environ["PROGRAM"]], stdout=subprocess.PIPE)
+    env = {**os.environ, "JOIN_CODE": JOIN_CODE}
+    server = subprocess.Popen([os.environ["PROGRAM"]], env=env, stdout=subprocess.PIPE)
     assert server.stdout.readline().startswith(b"ready"), "the server didn't start"
     return server
 
@@ -29,7 +31,8 @@ def call(path, body=None, headers={}):
 
 def sign_up():
     account = json.dumps({"name": "ann", "password": "a long password"}).encode()
-    token = json.loads(call("/join", account, {"content-type": "application/json"})[1])["token"]
+    headers = {"content-type": "application/json", "x-join-code": JOIN_CODE}
+    token = json.loads(call("/join", account, headers)[1])["token"]
     return {"authorization": f"Bearer {token}"}
 
 
