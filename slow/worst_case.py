@@ -9,7 +9,8 @@ import sys
 import tempfile
 
 sys.path.insert(0, os.path.join(os.path.dirname(__file__), "..", "test"))
-from largest import make_trace, sign_up, start, upload
+from client import sign_up, start, upload
+from largest import make_trace
 
 with tempfile.TemporaryDirectory() as folder:
     port = os.environ.setdefault("PORT", "8091")
