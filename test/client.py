@@ -1,4 +1,5 @@
 """Starts the built server and calls it, for the scripts here and in slow/."""
+import contextlib
 import decimal
 import json
 import os
@@ -9,11 +10,28 @@ import urllib.request
 JOIN_CODE = "correct-horse-battery"
 
 
-def start():
-    env = {**os.environ, "JOIN_CODE": JOIN_CODE}
+def environment(join_code):
+    """With None, JOIN_CODE is unset."""
+    others = {name: value for name, value in os.environ.items() if name != "JOIN_CODE"}
+    return others if join_code is None else {**others, "JOIN_CODE": join_code}
+
+
+def start(join_code=JOIN_CODE):
+    env = environment(join_code)
     server = subprocess.Popen([os.environ["PROGRAM"]], env=env, stdout=subprocess.PIPE)
     assert server.stdout.readline().startswith(b"ready"), "the server didn't start"
     return server
+
+
+@contextlib.contextmanager
+def running(join_code=JOIN_CODE):
+    server = start(join_code)
+    try:
+        yield
+        server.terminate()
+        assert server.wait(10) == 0, "the server didn't stop cleanly"
+    finally:
+        server.kill()
 
 
 def call(path, body=None, headers={}):
@@ -25,11 +43,26 @@ def call(path, body=None, headers={}):
         return refusal.code, refusal.read()
 
 
+def send_account(path, name, headers={}):
+    account = json.dumps({"name": name, "password": "a long password"}).encode()
+    status, reply = call(path, account, {**headers, "content-type": "application/json"})
+    return status, json.loads(reply)
+
+
 def sign_up():
-    account = json.dumps({"name": "ann", "password": "a long password"}).encode()
-    headers = {"content-type": "application/json", "x-join-code": JOIN_CODE}
-    token = json.loads(call("/join", account, headers)[1])["token"]
-    return {"authorization": f"Bearer {token}"}
+    _, member = send_account("/join", "acme", {"x-join-code": JOIN_CODE})
+    return {"authorization": f"Bearer {member['token']}"}
+
+
+def log_in():
+    _, member = send_account("/login", "acme")
+    return {"authorization": f"Bearer {member['token']}"}
+
+
+def list_certificates(login):
+    status, page = call("/certificates", None, login)
+    assert status == 200, page
+    return json.loads(page, parse_float=decimal.Decimal)["certificates"]
 
 
 def upload(login, trace):

@@ -5,7 +5,7 @@ import decimal
 import json
 import random
 
-from client import call, sign_up, start, upload
+from client import call, list_certificates, sign_up, start, upload
 
 READINGS, COMPONENTS, MAX_BYTES = 100_000, 16, 32 << 20
 
@@ -64,8 +64,8 @@ def main():
         server.kill()
         server.wait()
         server = start()
-        listed = json.loads(call("/certificates", None, login)[1], parse_float=decimal.Decimal)
-        assert listed["certificates"] == [issued], listed
+        listed = list_certificates(login)
+        assert listed == [issued], listed
         assert call(f"/certificates/{issued['id']}/trace", None, login) == (200, steady)
 
         server.terminate()
