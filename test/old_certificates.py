@@ -1,0 +1,94 @@
+#!/usr/bin/env python3
+"""Sends uploads again that the first build certified, before purge gas and gaps were kept out.
+
+No later build can store those certificates, so this starts on a data folder that it wrote.
+"""
+import concurrent.futures
+import decimal
+import json
+import pathlib
+import tarfile
+
+from client import call, list_certificates, log_in, running, upload
+
+ARCHIVE = pathlib.Path(__file__).parent / "first_build" / "data.tar.gz"
+
+
+def trace(levels, times=range(0, 3_600, 60)):
+    return ("time,CO2\n" + "".join(f"{t},{level}\n" for t, level in zip(times, levels))).encode()
+
+
+PURGED = trace([0, 0, 0, 0, 0, 0, 5, 5, 5, 5])
+GAPPED = trace([5.1, 5.1, 5.1, 5.1, 5, 5], [0, 60, 120, 180, 240, 3_600])
+ENDS_IN_GAP = trace([5] * 5, [0, 60, 120, 180, 3_600])
+BEGINS_WITH_GAP = trace([5] * 5, [0, 3_600, 3_660, 3_720, 3_780])
+STEADY = trace([5] * 4)
+ONLY_PURGE = trace([0] * 4)
+
+# In the order that the first build got them, with the window that it gave each.
+STORED = {
+    PURGED: (2, 7, "0"),
+    GAPPED: (6, 7, "5"),
+    ENDS_IN_GAP: (2, 6, "5"),
+    BEGINS_WITH_GAP: (2, 6, "5"),
+    STEADY: (2, 5, "5"),
+    ONLY_PURGE: (2, 5, "0"),
+}
+
+# The windows that have changed.
+EARNED = {
+    PURGED: (8, 11, "5"),
+    GAPPED: (2, 5, "5.1"),
+    ENDS_IN_GAP: (2, 5, "5"),
+    BEGINS_WITH_GAP: (3, 6, "5"),
+}
+
+
+def window_of(certificate):
+    window = certificate["window"]
+    value = window["components"][0]["value"].normalize()
+    return window["first_line"], window["last_line"], str(value)
+
+
+def expect_kept(login, certificates):
+    """`certificates` has each one with its trace, oldest first."""
+    assert list_certificates(login)[::-1] == [issued for _, issued in certificates]
+    for file, issued in certificates:
+        assert call(f"/certificates/{issued['id']}/trace", None, login) == (200, file)
+
+
+def main():
+    with tarfile.open(ARCHIVE) as archive:
+        archive.extractall()
+
+    replies = pathlib.Path("replies.jsonl").read_text().splitlines()
+    old = dict(zip(STORED, (json.loads(line, parse_float=decimal.Decimal) for line in replies)))
+    assert {file: window_of(issued) for file, issued in old.items()} == STORED
+
+    new = {}
+    with running():
+        login = log_in()
+        assert upload(login, STEADY) == (200, old[STEADY])
+        status, reply = upload(login, ONLY_PURGE)
+        assert (status, reply["error"]) == (422, "off_target"), reply
+        expect_kept(login, old.items())
+
+        for file, window in EARNED.items():
+            # Of copies that are sent at once, one is certified, and the others are its repeats.
+            with concurrent.futures.ThreadPoolExecutor(4) as pool:
+                statuses, answers = zip(*pool.map(lambda _: upload(login, file), range(4)))
+            new[file] = answers[0]
+            assert sorted(statuses) == [200, 200, 200, 201], (statuses, window_of(new[file]))
+            assert all(answer == new[file] for answer in answers), answers
+            assert window_of(new[file]) == window and new[file]["window"]["seconds"] == 180
+            assert new[file]["id"] != old[file]["id"]
+            assert upload(login, file) == (200, new[file])
+
+    with running():
+        for file, issued in new.items():
+            assert upload(login, file) == (200, issued)
+        expect_kept(login, [*old.items(), *new.items()])
+
+
+if __name__ == "__main__":
+    main()
