@@ -74,3 +74,6 @@ test "an older certificate that's off its target doesn't stop a new one" {
   saved_state.run_rules(before, after, edit tx)
   expect tx.broken_rule is none
 }
+
+// Only this module can make a State, so it makes the one for uploads.tests.
+pub fn empty_state() -> State { State {} }

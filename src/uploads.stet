@@ -24,7 +24,7 @@ import ./target { is_sample }
 import ./trace { BadTrace, Trace }
 import ./trace_file
 import ./verdict { Verdict, can_certify, is_longest }
-import ./views
+import ./views { CertificateView }
 
 const max_upload_bytes = 32 << 20
 const max_file_name_bytes = 1_024
@@ -197,6 +197,16 @@ fn save_once(edit state: State, tx: Tx, issued: Certificate, random: [u8]) -> Re
   claim if succeeds and result.status == 200 { identical(state, old state) }
   claim if succeeds and result.status == 201 {
     any id: Text { state.has_added(old state, tx.user_id, id, issued) }
+  }
+
+  // Whatever is stored, the reply has the window that the upload earns today.
+  claim if succeeds {
+    last http.json_of<CertificateView> returned reply and identical(result, reply)
+  }
+
+  claim before http.json_of<CertificateView>(_, shown) {
+    shown.window.first_line == issued.window.first_line
+      and shown.window.last_line == issued.window.last_line
   }
 
   viewer = writer_for(tx)
