@@ -1,10 +1,6 @@
 # Notes
 
 ## Open questions
-- **Should a stored certificate that rests on other gas or on a gap be replaced?** It stays as it
-  is, and nothing marks it. If its upload is sent again and the trace has a true window, the lab
-  gets 200 and the stored certificate, since one upload is certified once. Sending the file under
-  another name gets a new certificate for the true window.
 - **May a trace that settled be refused as `too_close_to_call`?** It is, if it also has some 12,000
   readings that repeat a pattern right at the 0.2% limit, since the longest window can't then be
   found in time. Noise and drift didn't cause that, even at the largest size. The alternative is to
@@ -23,11 +19,13 @@
 3. The corrected pressure is the measured pressure times 288.15 over the temperature in kelvin.
 4. A trace whose timestamps don't increase strictly is refused, with its first offending line.
 5. A refused upload leaves nothing stored.
-6. A certificate is issued once, is never lost or changed, and its trace downloads byte for byte.
+6. One upload is certified once for a window. No certificate is lost or changed, and its trace
+   downloads byte for byte.
 7. No lab sees another lab's certificates or traces, and no reply depends on them.
 8. No new certificate rests on a reading that's off target, or on a window with a gap in it.
 9. No account is made without the operator's join code, and the code is never in a reply, the log or
    the data folder.
+10. Every 200 or 201 to an upload has the window that the upload earns today.
 
 ## Other rules
 - A certified value is the unweighted mean of the window's readings, rounded down to 8 decimals.
@@ -50,9 +48,13 @@
   absolute zero and at most 1,000°C, with up to 3.
 - The search gives up after about five seconds, with `too_close_to_call`, even if the trace settled.
   That takes thousands of readings that repeat a pattern right at the 0.2% limit.
-- An upload with the same file, file name, pressure, temperature and target as one that the lab has
-  had certified gets 200 and that certificate. So a retry is safe. But it's judged first, and gets
-  its refusal if it can't be certified today. Idempotency keys are ignored.
+- An upload is judged first, and gets its refusal if it can't be certified today. It's a repeat if
+  the lab has a certificate for the same file, file name, pressure, temperature and target, and for
+  the window that it earns today, by its first and last line. A repeat gets 200 and that
+  certificate, so a retry is safe. Idempotency keys are ignored.
+- A certificate for a window that its upload no longer earns stays as it is, and nothing marks it.
+  It still lists and downloads. The new one counts toward the quota too, with its own copy of the
+  trace.
 - A certificate's `issued_at` is the server's time just before it's stored. A lab's list is in the
   order that they were stored, even if the clock is set back.
 - A lab may have four uploads under way. Another waits up to 30 seconds, and then gets 429.

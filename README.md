@@ -38,7 +38,7 @@ Sign up with the code, and then upload a trace. **`pressure_bar` is absolute pre
 | Route | What it does |
 |-|-|
 | `POST /join`, `/login`, `/logout` | Signs a lab up, in or out. The first two return a token |
-| `POST /certificates` | Takes the form above, and returns 201 with the certificate |
+| `POST /certificates` | Takes the form above, and returns 201 with the certificate, or 200 for a repeat |
 | `GET /certificates?limit=50&from=…` | Lists certificates, newest first. Pass a page's `next` as `from` |
 | `GET /certificates/:id` | Returns a certificate |
 | `GET /certificates/:id/trace` | Downloads its original trace |
@@ -100,6 +100,8 @@ flaw in the file, so a window before or after it is certified as usual.
   That its stored trace has the SHA-256 of that form's file is checked on every call.
 - An upload that's refused for its form, its file, its verdict, `too_close_to_call` or 429 never
   reaches the store or the disk. One whose verdict is settled gets 200 or 201, unless storing it fails.
+- The window in that 200 or 201 has the first and last line of today's verdict, whatever was stored
+  before.
 
 **Joining,** by any route:
 - An account is only made for a request whose `X-Join-Code` is exactly the code that the server
@@ -109,7 +111,7 @@ flaw in the file, so a window before or after it is certified as usual.
 - A stored certificate is only read for the lab that owns it.
 - Another lab's certificates make no difference to what's found under an id, or to the 404.
 - An upload gets 200 in place of 201 just if the lab itself has a certificate with the same
-  fingerprint, and then no certificate is added.
+  fingerprint and those lines, and then no certificate is added.
 - The walk that a list is made from has all of the lab's certificates, and no others.
 
 The proofs assume that Stet's store and server libraries work as they say, and that a request isn't
@@ -132,5 +134,7 @@ stopped for its time or memory.
 - That a certificate and its trace survive crashes, power losses and a bad disk, and aren't issued
   twice. A power loss during an upload can leave a stray copy of the trace on disk, which no route
   can reach.
+- That the first build's data still opens, and that its uploads get today's window when they're sent
+  again, which test/old_certificates.py tries on a folder that it wrote.
 - test/largest.py sends the largest traces to the built server, and slow/worst_case.py the hardest,
   which uses up the real budget.

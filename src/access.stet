@@ -48,19 +48,22 @@ pub fn State.newest_first(self, viewer: Viewer) -> store.Iter<(Text, Text), Priv
   @certificates.all().under(viewer.lab()).reversed()
 }
 
-// Returns the id of the lab's certificate for the same upload as `issued`.
+// Returns the id of the lab's certificate for the same upload and window as `issued`.
 pub fn State.find_repeat(self, viewer: Viewer, issued: Certificate) -> Text? {
   claim (result is not none) == @has_upload(viewer.lab(), issued)
 
-  ((_, id), _) = try @certificates.find(it => it.upload, (viewer.lab(), issued.fingerprint()))
+  ((_, id), _) = try @certificates.find(it => it.upload, (viewer.lab(), issued.repeat_key()))
   id
 }
 
-// Whether one of the lab's own rows is for the same upload as `issued`.
+// Whether one of the lab's own rows is for the same upload and window as `issued`.
 pub spec fn State.has_upload(self, lab: Str, issued: Certificate) -> Bool {
   any id: Text {
     @certificates.row((lab, id)) is some(stored)
-      and stored.read(private_rows.read_as(stored.owner))?.fingerprint() == issued.fingerprint()
+      and stored.read(private_rows.read_as(stored.owner)) is some(earlier)
+      and earlier.fingerprint() == issued.fingerprint()
+      and earlier.window.first_line == issued.window.first_line
+      and earlier.window.last_line == issued.window.last_line
   }
 }
 

@@ -38,7 +38,13 @@ pub fn Certificate.new(
   Certificate { issued_at, fill, pressure_at_15c, window, trace_name, trace_file }
 }
 
-// A hash of everything that was uploaded, by which a repeat is recognized.
+// What a repeat is recognized by. The window is part of it, since the same upload may have earned
+// another under older rules.
+pub fn Certificate.repeat_key(self) -> (Text, Int, Int) {
+  (@fingerprint(), @window.first_line, @window.last_line)
+}
+
+// A hash of everything that was uploaded.
 pub fn Certificate.fingerprint(self) -> Text {
   upload = json.object()
     .put("trace", @trace_file.sha256)

@@ -8,11 +8,11 @@ import server/saved_state { Tx }
 import server/store
 import ./certificate { Certificate }
 
-pub data Indexes { upload: store.Index<(Text, Text)> }
+pub data Indexes { upload: store.Index<(Text, (Text, Int, Int))> }
 
 pub Indexes is store.Indexes<(Text, Text), Private<Certificate>> {
   fn add_keys(edit self, key: (Text, Text), stored: Private<Certificate>) {
-    @upload.add_unique((key.0, stored.read_for_index(@upload).fingerprint()))
+    @upload.add_unique((key.0, stored.read_for_index(@upload).repeat_key()))
   }
 }
 
