@@ -48,7 +48,11 @@ fn upload(caller: SignedIn<Text>, edit out: http.Stream, request: Request) {
   claim never uses files except [issue]
   claim never uses saved_state.Store except [issue]
   claim before http.Stream.send(_, reply) {
-    if reply.status < 300 { issue returned _ } else { issue never called }
+    if reply.status < 300 {
+      last issue returned saved and identical(reply, saved)
+    } else {
+      issue never called
+    }
   }
 
   claim before EarlyRefusal.send(_, _, _) { issue never called }
@@ -165,6 +169,9 @@ fn issue(caller: SignedIn<Text>, settled: Settled) -> Response {
   }
 
   claim if succeeds { result.status == 200 or result.status == 201 }
+  claim if succeeds {
+    any save_once(_, _, _, _) returned reply { identical(result, reply) }
+  }
 
   // `tx.now` stands still if the clock is set back, and would then tell when another lab last
   // saved.
