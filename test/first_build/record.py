@@ -1,7 +1,6 @@
-#!/usr/bin/env python3
 """Writes data.tar.gz, which has the first build's data and its replies to old_certificates.STORED.
 
-Build commit e9633a5, and pass its program's path.
+Build commit e9633a5, and run `python3 record.py PROGRAM` with its path.
 """
 import os
 import sys
