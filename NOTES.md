@@ -1,14 +1,7 @@
 # Notes
 
 ## Open questions
-- **May a trace that settled be refused as `too_close_to_call`?** It is, if it also has some 12,000
-  readings that repeat a pattern right at the 0.2% limit, since the longest window can't then be
-  found in time. Noise and drift didn't cause that, even at the largest size. The alternative is to
-  certify a true window that may not be the longest.
-- **May a power loss leave a stray copy of a trace on disk?** It can, if it comes during an upload.
-  No route reaches the copy, and no certificate is lost, but a restart doesn't remove it. Removing
-  it would take a sweep of the store's own folder, in which a mistake could delete a certified
-  trace.
+None.
 
 ## Rules that must always hold
 1. No mix is certified unless, for at least three minutes, every component's highest and lowest
@@ -46,8 +39,6 @@
 - A target may add up to less than 100%, so leave out a balance gas that isn't measured.
 - The pressure is above 0 and at most 10,000 bar, with up to 6 decimals. The temperature is above
   absolute zero and at most 1,000°C, with up to 3.
-- The search gives up after about five seconds, with `too_close_to_call`, even if the trace settled.
-  That takes thousands of readings that repeat a pattern right at the 0.2% limit.
 - An upload is judged first, and gets its refusal if it can't be certified today. It's a repeat if
   the lab has a certificate for the same file, file name, pressure, temperature and target, and for
   the window that it earns today, by its first and last line. A repeat gets 200 and that

@@ -66,9 +66,18 @@ flaw in the file, so a window before or after it is certified as usual.
 | 422 | `not_settled` | `longest_stretch` and `drifting_component` |
 | 422 | `off_target`, if the readings only settled away from the target | Those two, and the `settled_stretch` that would have been certified if the target were ignored |
 | 422 | `time_not_increasing`, or another flaw in the file, such as `bad_level` | The first offending `line`, counting from 1 |
-| 422 | `too_close_to_call` | Advice to send a shorter trace (see NOTES.md) |
+| 422 | `too_close_to_call` | Advice to send a shorter trace (see Limits) |
 | 400 | `bad_request` | The `field`, if one is missing or out of range |
 | 403 | `bad_join_code`, if a join's `X-Join-Code` is missing or wrong, or sign-up is closed | Nothing about the name or the password, which aren't looked at |
+
+## Limits
+- **A trace that settled may get `too_close_to_call`.** The search gives up after about five seconds,
+  and won't certify a window that may not be the longest. That takes some 12,000 readings that repeat
+  a pattern right at the 0.2% limit. Noise and drift haven't caused it, even at the largest size.
+- **A power loss during an upload may leave a stray copy of the trace on disk.** No route reaches it,
+  no certificate is lost, and nothing removes it.
+- **Once an upload has certificates for two windows, builds that allowed it only one won't start** on
+  the data. They leave it as it is.
 
 ## What's proved
 **The verdict,** for any readings and target, unless the search gives up:
@@ -132,8 +141,7 @@ stopped for its time or memory.
 - That `too_close_to_call` is a 422, with a small budget, and that an upload which is past the quota
   leaves nothing stored.
 - That a certificate and its trace survive crashes, power losses and a bad disk, and aren't issued
-  twice. A power loss during an upload can leave a stray copy of the trace on disk, which no route
-  can reach.
+  twice.
 - That the first build's data still opens, and that its uploads get today's window when they're sent
   again, which test/old_certificates.py tries on a folder that it wrote.
 - test/largest.py sends the largest traces to the built server, and slow/worst_case.py the hardest,
