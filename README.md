@@ -9,7 +9,7 @@ certificates. A lab needs the operator's join code to sign up.
 
     stet build
     export JOIN_CODE=$(python3 -c 'import secrets; print(secrets.token_urlsafe())')
-    tmp/main
+    tmp/main &
 
 It listens on `HOST` (127.0.0.1) and `PORT` (8080), and keeps its data in the folder `DATA` (data).
 
@@ -23,7 +23,8 @@ in memory, and takes about 2 KB, or up to 11 KB with long names. So a lab's 500,
 5.5 GB. The largest upload takes 100 MB while it's under way, and each lab may have four. If memory
 runs short, any lab's upload can get 500 or 507, and is safe to send again.
 
-Sign up with the code, and then upload a trace. **`pressure_bar` is absolute pressure,** not gauge pressure.
+Sign up with the code, and then upload a trace. **`pressure_bar` is absolute pressure,** not gauge
+pressure.
 
     TOKEN=$(curl -s 127.0.0.1:8080/join -H "X-Join-Code: $JOIN_CODE" \
       --json '{"name": "acme", "password": "a long password"}' |
