@@ -11,14 +11,20 @@ None.
    drifting. If the search can't tell in time, it says so.
 3. The corrected pressure is the measured pressure times 288.15 over the temperature in kelvin.
 4. A trace whose timestamps don't increase strictly is refused, with its first offending line.
-5. A refused upload leaves nothing stored.
-6. One upload is certified once for a window. No certificate is lost or changed, and its trace
-   downloads byte for byte.
+5. A refused upload leaves nothing stored, and supersedes nothing.
+6. One upload is certified once for a window and a cylinder. No certificate is lost, and its trace
+   downloads byte for byte. Superseding and voiding change only its `status`, `superseded_by`,
+   `void_reason` and `voided_at`, and only for the lab that asked. Nothing else changes it.
 7. No lab sees another lab's certificates or traces, and no reply depends on them.
 8. No new certificate rests on a reading that's off target, or on a window with a gap in it.
 9. No account is made without the operator's join code, and the code is never in a reply, the log or
    the data folder.
 10. Every 200 or 201 to an upload has the window that the upload earns today.
+11. A cylinder never has two valid certificates, even when uploads race or the server crashes.
+12. A superseded or void certificate is never valid again, and is never returned for an upload or as
+    a cylinder's valid certificate.
+13. A certificate is only superseded by an upload that names it in `replaces`, in the step that
+    certifies that upload, and each then names the other.
 
 ## Other rules
 - A certified value is the unweighted mean of the window's readings, rounded down to 8 decimals.
@@ -40,12 +46,19 @@ None.
 - The pressure is above 0 and at most 10,000 bar, with up to 6 decimals. The temperature is above
   absolute zero and at most 1,000°C, with up to 3.
 - An upload is judged first, and gets its refusal if it can't be certified today. It's a repeat if
-  the lab has a certificate for the same file, file name, pressure, temperature and target, and for
-  the window that it earns today, by its first and last line. A repeat gets 200 and that
-  certificate, so a retry is safe. Idempotency keys are ignored.
-- A certificate for a window that its upload no longer earns stays as it is, and nothing marks it.
-  It still lists and downloads. The new one counts toward the quota too, with its own copy of the
-  trace.
+  the lab has a certificate for the same file, file name, pressure, temperature, target and cylinder
+  (or none on both), and for the window that it earns today, by its first and last line. A repeat
+  gets 200 and that certificate if it's still valid, so a retry is safe.
+- Idempotency keys are ignored, by uploads and by voiding.
+- A certificate for a window that its upload no longer earns stays valid until the lab replaces or
+  voids it. The new one counts toward the quota too, with its own copy of the trace.
+- A serial, a reason and `replaces` are trimmed of any Unicode white space. A reason's characters
+  are code points. An empty `cylinder` or `status` gets 400, even in a query, and an empty `replaces`
+  gets 404, so that a blank is never taken for leaving the field out.
+- A void's reason is checked before its id, even if the certificate is void already. A body that
+  isn't a JSON object counts as a missing reason, and other fields in one are ignored.
+- An upload's 404 or 409 comes before the quota's refusal. A replacement counts toward the quota, so
+  a lab that's at its quota can void a certificate but can't replace it.
 - A certificate's `issued_at` is the server's time just before it's stored. A lab's list is in the
   order that they were stored, even if the clock is set back.
 - A lab may have four uploads under way. Another waits up to 30 seconds, and then gets 429.
