@@ -48,7 +48,7 @@ pub fn State.newest_first(self, viewer: Viewer) -> store.Iter<(Text, Text), Priv
   @certificates.all().under(viewer.lab()).reversed()
 }
 
-// Returns the id of the lab's certificate for the same upload and window as `issued`.
+// Returns the id of the lab's certificate for the same upload, window and cylinder as `issued`.
 pub fn State.find_repeat(self, viewer: Viewer, issued: Certificate) -> Text? {
   claim (result is not none) == @has_upload(viewer.lab(), issued)
 
@@ -56,7 +56,7 @@ pub fn State.find_repeat(self, viewer: Viewer, issued: Certificate) -> Text? {
   id
 }
 
-// Whether one of the lab's own rows is for the same upload and window as `issued`.
+// Whether one of the lab's own rows is for the same upload, window and cylinder as `issued`.
 pub spec fn State.has_upload(self, lab: Str, issued: Certificate) -> Bool {
   any id: Text {
     @certificates.row((lab, id)) is some(stored)
@@ -64,6 +64,7 @@ pub spec fn State.has_upload(self, lab: Str, issued: Certificate) -> Bool {
       and earlier.fingerprint() == issued.fingerprint()
       and earlier.window.first_line == issued.window.first_line
       and earlier.window.last_line == issued.window.last_line
+      and earlier.cylinder == issued.cylinder
   }
 }
 

@@ -7,6 +7,7 @@ import server/attachments
 import server/store
 import ./fill { Fill }
 import ./pressure { Bar }
+import ./serial { Serial }
 import ./stretch { Window, is_steady }
 import ./target { is_sample }
 
@@ -17,6 +18,7 @@ pub type Certificate {
   pub readonly window: Window,
   pub readonly trace_name: Text,
   pub readonly trace_file: attachments.File,
+  pub readonly cylinder: Serial? = none,
 }
 
 pub Certificate is store.Row
@@ -27,24 +29,26 @@ pub fn Certificate.new(
   window: Window,
   trace_name: Str,
   trace_file: attachments.File,
+  cylinder: Serial? = none,
 ) -> Certificate {
   proved require is_steady(window) and is_sample(window, fill.target)
 
   claim identical(result.fill, fill) and result.window == window
   claim result.trace_name == trace_name and identical(result.trace_file, trace_file)
   claim result.pressure_at_15c == pressure.at_15c(fill.pressure, fill.temperature)
+  claim result.cylinder == cylinder
 
   pressure_at_15c = pressure.at_15c(fill.pressure, fill.temperature)
-  Certificate { issued_at, fill, pressure_at_15c, window, trace_name, trace_file }
+  Certificate { issued_at, fill, pressure_at_15c, window, trace_name, trace_file, cylinder }
 }
 
 // What a repeat is recognized by. The window is part of it, since the same upload may have earned
-// another under older rules.
-pub fn Certificate.repeat_key(self) -> (Text, Int, Int) {
-  (@fingerprint(), @window.first_line, @window.last_line)
+// another under older rules. No serial is empty, so that stands for having no cylinder.
+pub fn Certificate.repeat_key(self) -> (Text, Int, Int, Text) {
+  (@fingerprint(), @window.first_line, @window.last_line, @cylinder else "")
 }
 
-// A hash of everything that was uploaded.
+// A hash of the file and the fill that were uploaded.
 pub fn Certificate.fingerprint(self) -> Text {
   upload = json.object()
     .put("trace", @trace_file.sha256)

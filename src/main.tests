@@ -19,11 +19,11 @@ import ./requests {
   upload, upload_co2, upload_minutes,
 }
 
-fn with_server(scene: fn()) {
+pub fn with_server(scene: fn()) {
   scenarios.run(main, settings: ["JOIN_CODE={right_code}"], scene)
 }
 
-fn with_limits(limits: Limits, scene: fn()) {
+pub fn with_limits(limits: Limits, scene: fn()) {
   scenarios.run(
     () => {
       serve(limits)
@@ -34,7 +34,7 @@ fn with_limits(limits: Limits, scene: fn()) {
   )
 }
 
-const two_files = Limits { quota: attachments.Options { max_files_per_owner: 2 } }
+pub const two_files = Limits { quota: attachments.Options { max_files_per_owner: 2 } }
 
 fn is_bad_join_code(reply: Reply) -> Bool {
   reply.status() == 403 and reply.text_at("error") == "bad_join_code"

@@ -64,9 +64,26 @@ pub fn upload_minutes(
   components: Str = "CO2",
   target: Str = `{"CO2":5}`,
 ) -> Reply {
+  send_form(client, trace_part(minutes_file(levels, components)) + fill_fields(target: target))
+}
+
+pub fn minutes_file(levels: [Str], components: Str = "CO2") -> Text {
   var file = "time,{components}\n"
   for minute, cells in levels { file.add("{minute * 60},{cells}\n") }
-  send_form(client, trace_part(file) + fill_fields(target: target))
+  file
+}
+
+// Uploads a reading of CO2 for each minute, with whichever of the two optional fields are given.
+pub fn upload_for(
+  client: TestClient,
+  levels: [Str],
+  cylinder: Str?,
+  replaces: Str? = none,
+) -> Reply {
+  var parts = trace_part(minutes_file(levels)) + fill_fields(target: `{"CO2":5}`)
+  if cylinder is some(serial) { parts.push(:field("cylinder", serial)) }
+  if replaces is some(id) { parts.push(:field("replaces", id)) }
+  send_form(client, parts)
 }
 
 // Sends a form in 20 pieces over about seven minutes, and returns all that had been received after

@@ -8,7 +8,7 @@ import server/saved_state { Tx }
 import server/store
 import ./certificate { Certificate }
 
-pub data Indexes { upload: store.Index<(Text, (Text, Int, Int))> }
+pub data Indexes { upload: store.Index<(Text, (Text, Int, Int, Text))> }
 
 pub Indexes is store.Indexes<(Text, Text), Private<Certificate>> {
   fn add_keys(edit self, key: (Text, Text), stored: Private<Certificate>) {

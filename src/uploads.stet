@@ -18,6 +18,7 @@ import ./fill { Fill }
 import ./ids
 import ./limits { Limits }
 import ./search { OutOfSteps }
+import ./serial { Serial }
 import ./state { database, State, writer_for }
 import ./stretch { Window, is_settled_in }
 import ./target { is_sample }
@@ -131,7 +132,7 @@ fn judge(request: Request, sent: Upload, budget: Size) -> Verdict {
 }
 
 // `file` stays in memory until there's a verdict, so that a refused trace never reaches the disk.
-type Upload { file_name: Text, file: List<u8>, trace: Trace, fill: Fill }
+type Upload { file_name: Text, file: List<u8>, trace: Trace, fill: Fill, cylinder: Serial? }
 
 // Reads the form as it arrives. Its text fields may come before or after its file.
 fn receive(edit out: http.Stream, request: Request) -> Upload {
@@ -147,8 +148,14 @@ fn receive(edit out: http.Stream, request: Request) -> Upload {
     chunk
   })
 
-  fields = fill.from_form(form.finish(), parsed.components)
-  Upload { file_name: header.client_file_name, file, trace: parsed, fill: fields }
+  fields = form.finish()
+  Upload {
+    file_name: header.client_file_name,
+    file,
+    trace: parsed,
+    fill: fill.from_form(fields, parsed.components),
+    cylinder: fields.get("cylinder").map(text => serial.parse(text)),
+  }
 }
 
 // An upload, and the window of its own trace that it's certified for.
@@ -156,14 +163,15 @@ type Settled { sent: read Upload, window: Window }
   claim is_settled_in(@window, @sent.trace) and is_sample(@window, @sent.fill.target)
 
 fn Settled.certificate(self, now: Moment, file: attachments.File) -> Certificate {
-  Certificate(now, @sent.fill, @window, @sent.file_name, file)
+  Certificate(now, @sent.fill, @window, @sent.file_name, file, @sent.cylinder)
 }
 
 fn issue(caller: SignedIn<Text>, settled: Settled) -> Response {
-  // The window, the fill, the file's name and its bytes are all this upload's.
+  // The window, the fill, the cylinder, the file's name and its bytes are all this upload's.
   claim before save_once(_, _, issued, _) {
     issued.window == settled.window
       and identical(issued.fill, settled.sent.fill)
+      and issued.cylinder == settled.sent.cylinder
       and issued.trace_name == settled.sent.file_name
       and issued.trace_file.sha256 == codec.hex(sha256.sha256(settled.sent.file))
   }

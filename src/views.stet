@@ -8,6 +8,7 @@ import ./verdict { Refusal }
 
 pub data CertificateView {
   id: Text,
+  cylinder: Text?,
   issued_at: Moment,
   pressure_bar: Bar,
   temperature_c: Celsius,
@@ -17,7 +18,7 @@ pub data CertificateView {
   trace: FileView,
 }
 
-pub CertificateView is Json
+pub CertificateView is Json { writes_null = true }
 
 pub data StretchView {
   first_line: Int,
@@ -33,6 +34,7 @@ pub data FileView { name: Text, bytes: Int, sha256: Text }
 pub fn of_certificate(id: Str, issued: Certificate) -> CertificateView {
   CertificateView {
     id,
+    cylinder: issued.cylinder,
     issued_at: issued.issued_at,
     pressure_bar: issued.fill.pressure,
     temperature_c: issued.fill.temperature,
