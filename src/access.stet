@@ -81,6 +81,11 @@ pub spec fn State.has_added(self, before: State, lab: Str, id: Str, issued: Cert
     and identical(@certificates.row((lab, id)), Private(lab, issued))
 }
 
+// Saves a change to a certificate's status. `State.rules` refuses any other change.
+pub fn State.put_certificate(edit self, viewer: Viewer, id: Str, changed: Certificate) {
+  @certificates.put((viewer.lab(), id), Private(viewer.lab(), changed))
+}
+
 // Nothing calls this. It proves that adding, changing or removing another lab's certificate makes
 // no difference to what's found under an id, or to the refusal.
 pub fn hides_other_labs(

@@ -11,6 +11,11 @@ import ./serial { Serial }
 import ./stretch { Window, is_steady }
 import ./target { is_sample }
 
+pub type Status = valid | void
+
+pub type Reason = Text where 1 <= it.char_count() <= 500
+pub data Voiding { reason: Reason, at: Moment }
+
 pub type Certificate {
   pub readonly issued_at: Moment,
   pub readonly fill: Fill,
@@ -19,6 +24,7 @@ pub type Certificate {
   pub readonly trace_name: Text,
   pub readonly trace_file: attachments.File,
   pub readonly cylinder: Serial? = none,
+  pub readonly voiding: Voiding? = none,
 }
 
 pub Certificate is store.Row
@@ -36,11 +42,22 @@ pub fn Certificate.new(
   claim identical(result.fill, fill) and result.window == window
   claim result.trace_name == trace_name and identical(result.trace_file, trace_file)
   claim result.pressure_at_15c == pressure.at_15c(fill.pressure, fill.temperature)
-  claim result.cylinder == cylinder
+  claim result.cylinder == cylinder and result.is_valid()
 
   pressure_at_15c = pressure.at_15c(fill.pressure, fill.temperature)
   Certificate { issued_at, fill, pressure_at_15c, window, trace_name, trace_file, cylinder }
 }
+
+pub fn Certificate.status(self) -> Status {
+  if @voiding is not none { :void } else { :valid }
+}
+
+pub fn Certificate.is_valid(self) -> Bool { @status() is :valid }
+
+pub fn Certificate.void(edit self, voiding: Voiding) { @voiding = voiding }
+
+// Leaves out all that can happen to a certificate once it has been issued.
+pub fn Certificate.as_issued(self) -> Certificate { Certificate { ..self, voiding: none } }
 
 // What a repeat is recognized by. The window is part of it, since the same upload may have earned
 // another under older rules. No serial is empty, so that stands for having no cylinder.

@@ -1,7 +1,13 @@
 // Scenes of the whole server, about a certificate's cylinder and whether it still stands.
-import server/scenarios { Reply, count_writes_containing, stored_rows }
-import ./main { with_server }
-import ./requests { fill_fields, send_form, settled_trace, sign_up, trace_part, upload_for }
+import tasks
+import server/scenarios {
+  Reply, anonymous, count_files_containing, count_writes_containing, power_loss, start, stored_rows,
+  wait,
+}
+import ./main { two_files, with_limits, with_server }
+import ./requests {
+  fill_fields, minutes_file, send_form, settled_trace, sign_up, trace_part, upload_for, void,
+}
 
 fn is_bad_field(reply: Reply, field: Str) -> Bool {
   reply.status() == 400
@@ -41,5 +47,111 @@ test "an upload with a bad serial is refused before its readings are judged" wit
 
     expect stored_rows() == rows_before and count_writes_containing("60,4.9") == 0
     expect upload_for(acme, ["4.9"; 4], "A".repeat(40)).status() == 201
+  })
+}
+
+fn is_conflict(reply: Reply, code: Str, id: Str) -> Bool {
+  reply.status() == 409 and reply.text_at("error") == code and reply.text_at("certificate") == id
+}
+
+// Whether the two replies agree on all that superseding and voiding leave alone.
+fn is_same_but_for_status(one: Reply, other: Reply) -> Bool {
+  fields = [
+    "id", "cylinder", "issued_at", "pressure_bar", "temperature_c", "pressure_bar_at_15c", "target",
+    "window", "trace",
+  ]
+  fields.all(field => one.json_at(field) == other.json_at(field))
+}
+
+test "a void certificate keeps its first reason and time, and its upload is refused"
+    with scenarios {
+  with_server(() => {
+    acme = sign_up("acme")
+    cylinder: Str? = each("AB-123", none)
+    issued = upload_for(acme, ["5.1"; 4], cylinder)
+    id = issued.text_at("id")
+    expect issued.text_at("status") == "valid"
+    expect issued.json_at("void_reason") == "null" and issued.json_at("voided_at") == "null"
+
+    wait(1h)
+    voided = void(acme, id, " valve leaked ")
+    expect voided.status() == 200 and voided.text_at("status") == "void"
+    expect voided.text_at("void_reason") == "valve leaked" and voided.is_time_near("voided_at", 0s)
+    expect is_same_but_for_status(voided, issued)
+
+    wait(1h)
+    power_loss()
+    start([])
+    again = void(acme, id, "other")
+    expect again.status() == 200 and again.body == voided.body
+    expect acme.get("/certificates").json_at("certificates.0") == voided.body
+    expect acme.get("/certificates/{id}/trace").body == minutes_file(["5.1"; 4])
+
+    expect is_conflict(upload_for(acme, ["5.1"; 4], cylinder), "not_valid", id)
+    expect count_files_containing("60,5.1") == 1
+  })
+}
+
+test "a reason is 1 to 500 characters once it's trimmed" with scenarios {
+  with_server(() => {
+    acme = sign_up("acme")
+    issued = upload_for(acme, ["5"; 4], none)
+    id = issued.text_at("id")
+    for reason in ["", " ", "\u{3000}\n", "a".repeat(501)] {
+      expect is_bad_field(void(acme, id, reason), "reason")
+    }
+
+    for body in ["", "\{}", "[]", "leak", `{"reason":null}`, `{"reason":5}`] {
+      expect is_bad_field(acme.post("/certificates/{id}/void", body), "reason")
+    }
+
+    expect is_bad_field(void(acme, "unknown", ""), "reason")
+    expect acme.get("/certificates/{id}").body == issued.body
+
+    reason = each("a", "𝄞".repeat(500))
+    expect void(acme, id, " {reason}\u{a0}").text_at("void_reason") == reason
+    expect is_bad_field(void(acme, id, ""), "reason")
+  })
+}
+
+test "voiding ignores other fields and idempotency keys" with scenarios {
+  with_server(() => {
+    acme = sign_up("acme").with_header("idempotency-key", "always-the-same-key")
+    for level in ["5", "5.1"] {
+      id = upload_for(acme, [level; 4], none).text_at("id")
+      voided = acme.post("/certificates/{id}/void", `{"reason":"leak","status":"valid"}`)
+      expect voided.text_at("id") == id and voided.text_at("status") == "void"
+    }
+  })
+}
+
+test "only a certificate's own lab can void it" with scenarios {
+  with_server(() => {
+    (acme, bo) = (sign_up("acme"), sign_up("bo"))
+    issued = upload_for(acme, ["5"; 4], "AB-123")
+    id = issued.text_at("id")
+    expect void(anonymous(), id).status() == 401
+    expect void(bo, id).status() == 404 and void(bo, id).body == void(bo, "unknown").body
+    expect acme.get("/certificates/{id}").body == issued.body
+  })
+}
+
+test "voiding works at the quota, and frees none of it" with scenarios {
+  with_limits(two_files, () => {
+    acme = sign_up("acme")
+    ids = ["5", "5.1"].map(level => upload_for(acme, [level; 4], none).text_at("id"))
+    expect void(acme, ids[0]).status() == 200
+    expect upload_for(acme, ["5.2"; 4], none).status() == 507
+    expect is_conflict(upload_for(acme, ["5"; 4], none), "not_valid", ids[0])
+  })
+}
+
+test "when voids race, they all get the one reason that was kept" with scenarios {
+  with_server(() => {
+    acme = sign_up("acme")
+    id = upload_for(acme, ["5"; 4], none).text_at("id")
+    replies = simulate(only: [], () => tasks.map_index(3, i => void(acme, id, "reason {i}")))
+    kept = acme.get("/certificates/{id}")
+    expect kept.text_at("status") == "void" and replies.all(reply => reply.body == kept.body)
   })
 }

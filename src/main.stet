@@ -20,6 +20,7 @@ import ./join_code
 import ./limits { Limits }
 import ./state { database }
 import ./uploads
+import ./voiding
 
 // So the claim in accounts.stet covers every new account. package.stet rules out other ways.
 claim never uses members.sign_up_by_name except [accounts.join]
@@ -36,6 +37,7 @@ fn add_routes(edit router: http.Router<Text>) {
   accounts.add_routes(edit router)
   certificates.add_routes(edit router)
   uploads.add_routes(edit router)
+  voiding.add_routes(edit router)
   router.health("/healthz", () => true)
 }
 

@@ -16,7 +16,7 @@ import server/scenarios {
 }
 import ./requests {
   fill_fields, join, log_in, right_code, send_form, send_slowly, settled_trace, sign_up, trace_part,
-  upload, upload_co2, upload_minutes,
+  upload, upload_co2, upload_minutes, void,
 }
 
 pub fn with_server(scene: fn()) {
@@ -652,6 +652,8 @@ fn set_up_lab(name: Str) -> Customer {
   // The access test knows a leak by the lab's name, so that goes in the trace, as a component.
   (file, target) = ("time,{name}\n0,5\n60,5\n120,5\n180,5\n", json.object().put(name, 5).finish())
   expect send_form(owner, trace_part(file) + fill_fields(target: target)).status() == 201
+  mistyped = trace_part(file) + fill_fields("20", target: target)
+  expect void(owner, send_form(owner, mistyped).text_at("id"), "{name} mistyped it").status() == 200
   spare = as_user(name).with_login(log_in(name, "{name} password"))
   Customer { people: [owner], leavers: [(spare, spare.new_request("POST", "/logout", ""))] }
 }
@@ -679,6 +681,7 @@ test "no reply to a lab depends on another lab's certificate" with scenarios {
     move_clock(clock_change)
     expect upload(bo).status() == 201
     expect upload(bo).status() == 200
+    expect void(bo, upload(bo).text_at("id")).status() == 200
     next = bo.get("/certificates?limit=1").text_at("next")
     expect bo.get("/certificates?limit=1&from={next}").json_at("next") == "null"
   })
@@ -695,8 +698,10 @@ test "a lab's refusal at its quota doesn't depend on another lab's upload" with 
       expect upload(bo, pressure_bar: "100").status() == 201
 
       _ = worlds.secretly(owner: ann, outsiders: [bo], () => upload(ann))
-      expect upload(bo, pressure_bar: "150").status() == 201
+      last = upload(bo, pressure_bar: "150")
+      expect last.status() == 201
       expect upload(bo).status() == 507
+      expect void(bo, last.text_at("id")).status() == 200
     },
   )
 }

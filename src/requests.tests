@@ -1,4 +1,5 @@
 // The requests that the tests of the whole server send.
+import json
 import multipart
 import server/scenarios { Reply, TestClient, anonymous, as_user, write_bytes }
 
@@ -84,6 +85,10 @@ pub fn upload_for(
   if cylinder is some(serial) { parts.push(:field("cylinder", serial)) }
   if replaces is some(id) { parts.push(:field("replaces", id)) }
   send_form(client, parts)
+}
+
+pub fn void(client: TestClient, id: Str, reason: Str = "valve leaked") -> Reply {
+  client.post("/certificates/{id}/void", json.object().put("reason", reason).finish())
 }
 
 // Sends a form in 20 pieces over about seven minutes, and returns all that had been received after

@@ -33,9 +33,22 @@ pub State is saved_state.Stored {
   fn rules(before: State, after: State, edit tx: Tx) {
     State { certificates } = after  // A new table won't compile until it's listed here.
 
-    is_final = certificates.all_old_rows(before.certificates, _ => false)
-    kept_final = tx.keeps_rule("a certificate is never changed or removed", is_final)
-    proved require kept_final
+    kept_contents = tx.keeps_rule(
+      "a certificate is never removed, and only its status changes",
+      all_edited(before, after, tx, (was, now) => now.as_issued() == was.as_issued()),
+    )
+    proved require kept_contents
+
+    kept_status = tx.keeps_rule(
+      "voiding is never undone or altered",
+      all_edited(
+        before,
+        after,
+        tx,
+        (was, now) => was.voiding is none or now.voiding == was.voiding,
+      ),
+    )
+    proved require kept_status
 
     is_own = certificates.all_changes(before.certificates, ((lab, _), _, row) => {
       lab == tx.user_id and row?.owner == tx.user_id
@@ -64,12 +77,32 @@ pub State is saved_state.Stored {
   }
 }
 
-// Whether each certificate that the change saves passes `rule`. Older ones may not.
+// Whether each certificate that the change adds passes `rule`. Older ones may not, and can still be
+// voided.
 inline fn all_new(before: State, after: State, tx: Tx, rule: fn(Certificate) -> Bool) -> Bool {
   viewer = writer_for(tx)
-  after.certificates.all_changes(before.certificates, (_, _, row) => {
+  after.certificates.all_changes(before.certificates, (_, old_row, row) => {
+    if old_row is not none { return true }
     stored = row else return true
     read_certificate(viewer, stored) is some(issued) and rule(issued)
+  })
+}
+
+// Whether each certificate that the change edits is still there, and passes `rule` as it was and as
+// it is now.
+inline fn all_edited(
+  before: State,
+  after: State,
+  tx: Tx,
+  rule: fn(Certificate, Certificate) -> Bool,
+) -> Bool {
+  viewer = writer_for(tx)
+  after.certificates.all_changes(before.certificates, (_, old_row, row) => {
+    old_stored = old_row else return true
+    stored = row else return false
+    read_certificate(viewer, old_stored) is some(was)
+      and read_certificate(viewer, stored) is some(now)
+      and rule(was, now)
   })
 }
 

@@ -1,5 +1,7 @@
 // The routes never break a rule in `State.rules`, so these tests break each one on purpose.
 import server/attachments { fake_file }
+import ./certificate { Reason, Voiding }
+import ./serial { Serial }
 import ./fill { Fill, Share }
 import ./trace { Level }
 import ./samples { trace_of }
@@ -7,23 +9,54 @@ import ./stretch { Component }
 
 // Whether the rules let `lab` make this edit, when Ann has the one certificate "1".
 fn is_allowed(lab: Str, make_edit: fn(edit State)) -> Bool {
+  is_allowed_after(steady("a.csv"), lab, make_edit)
+}
+
+fn is_allowed_after(first: Certificate, lab: Str, make_edit: fn(edit State)) -> Bool {
   var before = State {}
-  before.certificates.insert(("ann", "1"), row("ann", "a.csv"))
+  before.certificates.insert(("ann", "1"), Private("ann", first))
   var after = copy before, tx = saved_state.fake_tx(lab, Moment.epoch())
   make_edit(edit after)
   saved_state.run_rules(before, after, edit tx)
   tx.broken_rule is none
 }
 
-fn row(owner: Str, trace_name: Str) -> Private<Certificate> {
+fn row(owner: Str, trace_name: Str) -> Private<Certificate> { Private(owner, steady(trace_name)) }
+
+fn steady(trace_name: Str, cylinder: Serial? = none) -> Certificate {
   window = stretch.measure(trace_of(60, [[5, 5, 5, 5]]), 0, 3) else panic("it's steady")
   filled = Fill { pressure: 200, temperature: 15, target: Map.of_pairs([("A", 5)]) }
-  Private(owner, Certificate(Moment.epoch(), filled, window, trace_name, fake_file()))
+  Certificate(Moment.epoch(), filled, window, trace_name, fake_file(), cylinder)
 }
 
-test "a certificate is never changed or removed" {
+test "a certificate is never swapped for another or removed" {
   expect not is_allowed("ann", state => state.certificates.put(("ann", "1"), row("ann", "b.csv")))
   expect not is_allowed("ann", state => state.certificates.remove(("ann", "1")))
+}
+
+fn voided(
+  take issued: Certificate,
+  reason: Reason = "leak",
+  at: Moment = Moment.epoch(),
+) -> Certificate {
+  issued.void(Voiding { reason, at })
+  issued
+}
+
+fn may_change(was: Certificate, now: Certificate, lab: Str = "ann") -> Bool {
+  is_allowed_after(was, lab, state => state.certificates.put(("ann", "1"), Private(lab, now)))
+}
+
+test "voiding changes nothing else, and only a certificate's own lab may do it" {
+  issued = steady("a.csv")
+  expect may_change(issued, voided(issued)) and not may_change(issued, voided(issued), "bo")
+  expect not may_change(issued, voided(each(steady("b.csv"), steady("a.csv", "AB-1"))))
+}
+
+test "voiding is never undone or altered" {
+  issued = steady("a.csv")
+  later = voided(issued, at: Moment.epoch() + 1s)
+  expect not may_change(voided(issued), each(issued, voided(issued, "other"), later))
 }
 
 test "a certificate belongs to the lab that uploaded it" {
@@ -73,6 +106,10 @@ test "an older certificate that's off its target doesn't stop a new one" {
   after.certificates.insert(("ann", "2"), row("ann", "a.csv"))
   saved_state.run_rules(before, after, edit tx)
   expect tx.broken_rule is none
+}
+
+test "an older certificate that's off its target can be voided" {
+  expect may_change(certificate_for(0, 0, 0, 5), voided(certificate_for(0, 0, 0, 5)))
 }
 
 // Only this module can make a State, so it makes the one for uploads.tests.

@@ -13,6 +13,8 @@ import server/saved_state { Tx }
 import server/slots
 import server/verbs { Verbs }
 import ./certificate { Certificate }
+import ./clock
+import ./conflict { Conflict }
 import ./early_refusal { EarlyRefusal }
 import ./fill { Fill }
 import ./ids
@@ -49,7 +51,7 @@ fn upload(caller: SignedIn<Text>, edit out: http.Stream, request: Request) {
   claim never uses files except [issue]
   claim never uses saved_state.Store except [issue]
   claim before http.Stream.send(_, reply) {
-    if reply.status < 300 {
+    if reply.status < 300 or reply.status == 409 {
       last issue returned saved and identical(reply, saved)
     } else {
       issue never called
@@ -84,14 +86,15 @@ fn certify(caller: SignedIn<Text>, edit out: http.Stream, request: Request) -> R
       and is_longest(settled.window, sent.trace, sent.fill.target)
   }
 
-  // It's issued just if its trace can be certified.
+  // It goes to the store just if its trace can be certified.
   claim before issue(_, settled) { can_certify(settled.sent.trace, settled.sent.fill.target) }
   claim if succeeds {
-    last receive returned sent
-      and (result.status < 300) == can_certify(sent.trace, sent.fill.target)
+    last receive returned sent and (issue called) == can_certify(sent.trace, sent.fill.target)
   }
 
-  claim if succeeds { (result.status < 300) == (issue called) }
+  claim if succeeds {
+    (result.status < 300 or result.status == 409) == (issue called)
+  }
 
   sent = receive(edit out, request) catch e {
     match e {
@@ -176,14 +179,12 @@ fn issue(caller: SignedIn<Text>, settled: Settled) -> Response {
       and issued.trace_file.sha256 == codec.hex(sha256.sha256(settled.sent.file))
   }
 
-  claim if succeeds { result.status == 200 or result.status == 201 }
+  claim if succeeds { result.status is 200 | 201 | 409 }
   claim if succeeds {
     any save_once(_, _, _, _) returned reply { identical(result, reply) }
   }
 
-  // `tx.now` stands still if the clock is set back, and would then tell when another lab last
-  // saved.
-  now = Moment.from_ms(Clock.now().ms())
+  now = clock.now()
   random = Random.bytes(ids.random_bytes)
   digest = codec.hex(sha256.sha256(settled.sent.file))
   var at: Size = 0
@@ -204,18 +205,18 @@ fn issue(caller: SignedIn<Text>, settled: Settled) -> Response {
 // A client that got no reply sends its upload again, and mustn't get a second certificate. The
 // store deletes the second copy of the file, since no row holds it.
 fn save_once(edit state: State, tx: Tx, issued: Certificate, random: [u8]) -> Response {
-  claim if succeeds { result.status == 200 or result.status == 201 }
+  claim if succeeds { result.status is 200 | 201 | 409 }
   claim if succeeds {
-    (result.status == 200) == (old state).has_upload(tx.user_id, issued)
+    (result.status != 201) == (old state).has_upload(tx.user_id, issued)
   }
 
-  claim if succeeds and result.status == 200 { identical(state, old state) }
+  claim if succeeds and result.status != 201 { identical(state, old state) }
   claim if succeeds and result.status == 201 {
     any id: Text { state.has_added(old state, tx.user_id, id, issued) }
   }
 
   // Whatever is stored, the reply has the window that the upload earns today.
-  claim if succeeds {
+  claim if succeeds and result.status < 300 {
     last http.json_of<CertificateView> returned reply and identical(result, reply)
   }
 
@@ -226,11 +227,17 @@ fn save_once(edit state: State, tx: Tx, issued: Certificate, random: [u8]) -> Re
 
   viewer = writer_for(tx)
   if state.find_repeat(viewer, issued) is some(id) {
-    return http.json_of(200, views.of_certificate(id, state.find_certificate(viewer, id)))
+    earlier = state.find_certificate(viewer, id)
+    if not earlier.is_valid() { return refuse(:not_valid, id) }
+    return http.json_of(200, views.of_certificate(id, earlier))
   }
 
   newest_id = state.newest_first(viewer).limit(1).keys().first()?.1
   new_id = ids.after(newest_id, issued.issued_at, random)
   state.add_certificate(viewer, new_id, issued)
   http.json_of(201, views.of_certificate(new_id, issued))
+}
+
+fn refuse(conflict: Conflict, id: Str) -> Response {
+  http.json(409, json.encode(views.of_conflict(conflict, id)))
 }

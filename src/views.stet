@@ -1,6 +1,7 @@
 // The JSON that clients are sent.
 import json { Json }
-import ./certificate { Certificate }
+import ./certificate { Certificate, Status }
+import ./conflict { Conflict }
 import ./pressure { Bar, Celsius }
 import ./stretch { Stretch }
 import ./trace { BadTrace, Percent, Seconds }
@@ -9,6 +10,9 @@ import ./verdict { Refusal }
 pub data CertificateView {
   id: Text,
   cylinder: Text?,
+  status: Status,
+  void_reason: Text?,
+  voided_at: Moment?,
   issued_at: Moment,
   pressure_bar: Bar,
   temperature_c: Celsius,
@@ -35,6 +39,9 @@ pub fn of_certificate(id: Str, issued: Certificate) -> CertificateView {
   CertificateView {
     id,
     cylinder: issued.cylinder,
+    status: issued.status(),
+    void_reason: issued.voiding?.reason,
+    voided_at: issued.voiding?.at,
     issued_at: issued.issued_at,
     pressure_bar: issued.fill.pressure,
     temperature_c: issued.fill.temperature,
@@ -68,6 +75,13 @@ pub BadTraceView is Json
 pub fn of_bad_trace(bad: BadTrace) -> BadTraceView {
   message = "line {bad.line}: {bad.flaw.message}"
   BadTraceView { error: bad.flaw.name, message, line: bad.line }
+}
+
+pub data ConflictView { error: Text, message: Text, certificate: Text }
+pub ConflictView is Json
+
+pub fn of_conflict(conflict: Conflict, id: Str) -> ConflictView {
+  ConflictView { error: conflict.name, message: conflict.message, certificate: id }
 }
 
 pub data RefusalView {

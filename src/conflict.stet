@@ -1,0 +1,4 @@
+// Why a stored certificate stands in the way of an upload whose trace settled.
+pub table Conflict | message: Str {
+  not_valid        | "the certificate has been superseded or voided"
+}
