@@ -68,6 +68,12 @@ pub spec fn State.has_upload(self, lab: Str, issued: Certificate) -> Bool {
   }
 }
 
+// Returns the id of the valid certificate for the lab's cylinder.
+pub fn State.find_valid(self, viewer: Viewer, serial: Str) -> Text? {
+  ((_, id), _) = try @certificates.find(it => it.valid_for_cylinder, (viewer.lab(), serial))
+  id
+}
+
 pub fn State.add_certificate(edit self, viewer: Viewer, id: Str, issued: Certificate) {
   claim @has_added(old self, viewer.lab(), id, issued)
 

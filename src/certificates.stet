@@ -1,16 +1,19 @@
 // The routes that show a lab its certificates.
+import error
 import json { Json }
 import server/attachments
 import server/http { Request, SignedIn }
 import server/verbs { Verbs }
 import ./certificate { Certificate }
-import ./state { database, read_certificate, viewer_for }
+import ./serial as serials
+import ./state { database, State, Viewer, read_certificate, viewer_for }
 import ./views { CertificateView }
 
 pub fn add_routes(edit router: http.Router<Text>) {
   router.read("GET /certificates", list)
   router.read("GET /certificates/:id", show)
   router.stream("GET /certificates/:id/trace", download_trace)
+  router.read("GET /cylinders/:serial*", show_valid)
 }
 
 data Page { certificates: List<CertificateView>, next: Text? }
@@ -33,6 +36,22 @@ fn list(caller: SignedIn<Text>, request: Request, query: PageQuery) -> Page {
 
 fn show(caller: SignedIn<Text>, request: Request, id: Str) -> CertificateView {
   views.of_certificate(id, find(caller, request, id))
+}
+
+// The serial may have slashes, so that it's refused for them as for any other character.
+fn show_valid(
+  caller: SignedIn<Text>,
+  request: Request,
+  serial: http.WithSlashes,
+) -> CertificateView {
+  cylinder = serials.parse(serial.text)
+  database.read(request, state => valid_certificate(state, viewer_for(caller), cylinder))
+}
+
+fn valid_certificate(state: State, viewer: Viewer, cylinder: Str) -> CertificateView {
+  id = state.find_valid(viewer, cylinder)
+    else fail error.new(404, "the cylinder has no valid certificate", code: "no_valid_certificate")
+  views.of_certificate(id, state.find_certificate(viewer, id))
 }
 
 fn download_trace(caller: SignedIn<Text>, edit out: http.Stream, request: Request, id: Str) {

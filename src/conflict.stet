@@ -1,4 +1,5 @@
 // Why a stored certificate stands in the way of an upload whose trace settled.
-pub table Conflict | message: Str {
-  not_valid        | "the certificate has been superseded or voided"
+pub table Conflict  | message: Str {
+  not_valid         | "the certificate has been superseded or voided"
+  already_certified | "the cylinder has a valid certificate, so name it in replaces, or void it"
 }

@@ -1,8 +1,8 @@
 // Scenes of the whole server, about a certificate's cylinder and whether it still stands.
 import tasks
 import server/scenarios {
-  Reply, anonymous, count_files_containing, count_writes_containing, power_loss, start, stored_rows,
-  wait,
+  Reply, TestClient, anonymous, count_files_containing, count_writes_containing, power_loss, start,
+  stored_rows, wait,
 }
 import ./main { two_files, with_limits, with_server }
 import ./requests {
@@ -153,5 +153,54 @@ test "when voids race, they all get the one reason that was kept" with scenarios
     replies = simulate(only: [], () => tasks.map_index(3, i => void(acme, id, "reason {i}")))
     kept = acme.get("/certificates/{id}")
     expect kept.text_at("status") == "void" and replies.all(reply => reply.body == kept.body)
+  })
+}
+
+fn has_no_valid_certificate(lab: TestClient, serial: Str) -> Bool {
+  reply = lab.get("/cylinders/{serial}")
+  reply.status() == 404 and reply.text_at("error") == "no_valid_certificate"
+}
+
+test "a cylinder is looked up by its serial" with scenarios {
+  with_server(() => {
+    acme = sign_up("acme")
+    issued = upload_for(acme, ["5"; 4], " ab-123 ")
+    expect upload_for(acme, ["5"; 4], none).status() == 201
+    for serial in ["Ab-123", "%20AB-123%20"] {
+      found = acme.get("/cylinders/{serial}")
+      expect found.status() == 200 and found.body == issued.body
+    }
+
+    for serial in ["ZZ-9", "AB-12", "AB-1234"] { expect has_no_valid_certificate(acme, serial) }
+    for serial in ["ZZ_9", "%20", "AB%2F123", "%C3%89", "A".repeat(41)] {
+      expect is_bad_field(acme.get("/cylinders/{serial}"), "cylinder")
+    }
+
+    expect anonymous().get("/cylinders/AB-123").status() == 401
+  })
+}
+
+test "a cylinder gets no second certificate until its first is void" with scenarios {
+  with_server(() => {
+    acme = sign_up("acme")
+    first = upload_for(acme, ["5"; 4], "AB-123").text_at("id")
+    rows_before = stored_rows("certificates")
+    expect is_conflict(upload_for(acme, ["5.1"; 4], "ab-123"), "already_certified", first)
+    expect stored_rows("certificates") == rows_before and count_files_containing("60,5.1") == 0
+
+    expect void(acme, first).status() == 200 and has_no_valid_certificate(acme, "AB-123")
+    second = upload_for(acme, ["5.1"; 4], "AB-123")
+    expect second.status() == 201 and acme.get("/cylinders/AB-123").body == second.body
+  })
+}
+
+test "each lab's serials are its own" with scenarios {
+  with_server(() => {
+    (acme, bo) = (sign_up("acme"), sign_up("bo"))
+    issued = upload_for(acme, ["5.2"; 4], "AB-123")
+    expect has_no_valid_certificate(bo, "AB-123")
+    other = upload_for(bo, ["5.2"; 4], "AB-123")
+    expect other.status() == 201 and bo.get("/cylinders/AB-123").body == other.body
+    expect acme.get("/cylinders/AB-123").body == issued.body
   })
 }

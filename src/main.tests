@@ -651,7 +651,9 @@ fn set_up_lab(name: Str) -> Customer {
 
   // The access test knows a leak by the lab's name, so that goes in the trace, as a component.
   (file, target) = ("time,{name}\n0,5\n60,5\n120,5\n180,5\n", json.object().put(name, 5).finish())
-  expect send_form(owner, trace_part(file) + fill_fields(target: target)).status() == 201
+  form = trace_part(file) + fill_fields(target: target) + [:field("cylinder", "{name}-1")]
+  expect send_form(owner, form).status() == 201
+  expect owner.get("/cylinders/{name}-1").status() == 200
   mistyped = trace_part(file) + fill_fields("20", target: target)
   expect void(owner, send_form(owner, mistyped).text_at("id"), "{name} mistyped it").status() == 200
   spare = as_user(name).with_login(log_in(name, "{name} password"))

@@ -8,11 +8,21 @@ import server/saved_state { Tx }
 import server/store
 import ./certificate { Certificate }
 
-pub data Indexes { upload: store.Index<(Text, (Text, Int, Int, Text))> }
+// Each key begins with the lab.
+pub data Indexes {
+  upload: store.Index<(Text, (Text, Int, Int, Text))>,
+  valid_for_cylinder: store.Index<(Text, Text)>,
+}
 
 pub Indexes is store.Indexes<(Text, Text), Private<Certificate>> {
   fn add_keys(edit self, key: (Text, Text), stored: Private<Certificate>) {
-    @upload.add_unique((key.0, stored.read_for_index(@upload).repeat_key()))
+    (lab, issued) = (key.0, stored.read_for_index(@upload))
+    @upload.add_unique((lab, issued.repeat_key()))
+
+    // So the store itself refuses a second valid certificate for a cylinder.
+    if issued.cylinder is some(serial) and issued.is_valid() {
+      @valid_for_cylinder.add_unique((lab, serial))
+    }
   }
 }
 

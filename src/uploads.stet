@@ -206,8 +206,8 @@ fn issue(caller: SignedIn<Text>, settled: Settled) -> Response {
 // store deletes the second copy of the file, since no row holds it.
 fn save_once(edit state: State, tx: Tx, issued: Certificate, random: [u8]) -> Response {
   claim if succeeds { result.status is 200 | 201 | 409 }
-  claim if succeeds {
-    (result.status != 201) == (old state).has_upload(tx.user_id, issued)
+  claim if succeeds and result.status < 300 {
+    (result.status == 200) == (old state).has_upload(tx.user_id, issued)
   }
 
   claim if succeeds and result.status != 201 { identical(state, old state) }
@@ -230,6 +230,10 @@ fn save_once(edit state: State, tx: Tx, issued: Certificate, random: [u8]) -> Re
     earlier = state.find_certificate(viewer, id)
     if not earlier.is_valid() { return refuse(:not_valid, id) }
     return http.json_of(200, views.of_certificate(id, earlier))
+  }
+
+  if issued.cylinder is some(serial) and state.find_valid(viewer, serial) is some(id) {
+    return refuse(:already_certified, id)
   }
 
   newest_id = state.newest_first(viewer).limit(1).keys().first()?.1
