@@ -29,8 +29,11 @@ pub fn read_certificate(viewer: Viewer, stored: Private<Certificate>) -> Certifi
 
 // Another lab's certificate gets 404, as if it didn't exist.
 pub fn State.find_certificate(self, viewer: Viewer, id: Str) -> Certificate {
-  stored = error.found(@certificates.get((viewer.lab(), id)))
-  error.found(read_certificate(viewer, stored))
+  error.found(@get_certificate(viewer, id))
+}
+
+fn State.get_certificate(self, viewer: Viewer, id: Str) -> Certificate? {
+  read_certificate(viewer, try @certificates.get((viewer.lab(), id)))
 }
 
 // A list, its `next` and a new id are all made from this walk.
@@ -74,17 +77,28 @@ pub fn State.find_valid(self, viewer: Viewer, serial: Str) -> Text? {
   id
 }
 
+// Supersedes the certificate that `issued` replaces, if any.
 pub fn State.add_certificate(edit self, viewer: Viewer, id: Str, issued: Certificate) {
   claim @has_added(old self, viewer.lab(), id, issued)
+
+  if issued.replaces is some(replaced_id) {
+    var replaced = @find_certificate(viewer, replaced_id)
+    replaced.supersede(by: id)
+    @put_certificate(viewer, replaced_id, replaced)
+  }
 
   @certificates.insert((viewer.lab(), id), Private(viewer.lab(), issued))
 }
 
-// Whether this is `before`, with `issued` as one more of the lab's certificates.
+// Whether this is `before`, with `issued` as one more of the lab's certificates, and with no other
+// changed but the one that it replaces.
 pub spec fn State.has_added(self, before: State, lab: Str, id: Str, issued: Certificate) -> Bool {
   before.certificates.row((lab, id)) is none
-    and @certificates.differs_only_at(before.certificates, (lab, id))
     and identical(@certificates.row((lab, id)), Private(lab, issued))
+    and every any_lab: Text, other: Text {
+      (any_lab == lab and (other == id or issued.replaces == other))
+        or identical(@certificates.row((any_lab, other)), before.certificates.row((any_lab, other)))
+    }
 }
 
 // Saves a change to a certificate's status. `State.rules` refuses any other change.

@@ -11,7 +11,7 @@ import ./serial { Serial }
 import ./stretch { Window, is_steady }
 import ./target { is_sample }
 
-pub type Status = valid | void
+pub type Status = valid | superseded | void
 
 pub type Reason = Text where 1 <= it.char_count() <= 500
 pub data Voiding { reason: Reason, at: Moment }
@@ -24,6 +24,8 @@ pub type Certificate {
   pub readonly trace_name: Text,
   pub readonly trace_file: attachments.File,
   pub readonly cylinder: Serial? = none,
+  pub readonly replaces: Text? = none,
+  pub readonly superseded_by: Text? = none,
   pub readonly voiding: Voiding? = none,
 }
 
@@ -36,28 +38,48 @@ pub fn Certificate.new(
   trace_name: Str,
   trace_file: attachments.File,
   cylinder: Serial? = none,
+  replaces: Text? = none,
 ) -> Certificate {
   proved require is_steady(window) and is_sample(window, fill.target)
 
   claim identical(result.fill, fill) and result.window == window
   claim result.trace_name == trace_name and identical(result.trace_file, trace_file)
   claim result.pressure_at_15c == pressure.at_15c(fill.pressure, fill.temperature)
-  claim result.cylinder == cylinder and result.is_valid()
+  claim result.cylinder == cylinder and result.replaces == replaces and result.is_valid()
 
   pressure_at_15c = pressure.at_15c(fill.pressure, fill.temperature)
-  Certificate { issued_at, fill, pressure_at_15c, window, trace_name, trace_file, cylinder }
+  Certificate {
+    issued_at,
+    fill,
+    pressure_at_15c,
+    window,
+    trace_name,
+    trace_file,
+    cylinder,
+    replaces,
+  }
 }
 
 pub fn Certificate.status(self) -> Status {
-  if @voiding is not none { :void } else { :valid }
+  if @voiding is not none {
+    :void
+  } else if @superseded_by is not none {
+    :superseded
+  } else {
+    :valid
+  }
 }
 
 pub fn Certificate.is_valid(self) -> Bool { @status() is :valid }
 
+pub fn Certificate.supersede(edit self, by: Str) { @superseded_by = by }
+
 pub fn Certificate.void(edit self, voiding: Voiding) { @voiding = voiding }
 
 // Leaves out all that can happen to a certificate once it has been issued.
-pub fn Certificate.as_issued(self) -> Certificate { Certificate { ..self, voiding: none } }
+pub fn Certificate.as_issued(self) -> Certificate {
+  Certificate { ..self, superseded_by: none, voiding: none }
+}
 
 // What a repeat is recognized by. The window is part of it, since the same upload may have earned
 // another under older rules. No serial is empty, so that stands for having no cylinder.

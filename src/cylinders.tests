@@ -26,6 +26,11 @@ test "a certificate names its cylinder, and a repeat needs the same one" with sc
 
     unnamed = upload_for(acme, ["5"; 4], none)
     expect unnamed.status() == 201 and unnamed.json_at("cylinder") == "null"
+    expect first.text_at("status") == "valid"
+    for field in ["replaces", "superseded_by", "void_reason", "voided_at"] {
+      expect first.json_at(field) == "null"
+    }
+
     expect unnamed.text_at("id") != first.text_at("id")
     expect upload_for(acme, ["5"; 4], "AB-124").status() == 201
     expect acme.get("/certificates/{first.text_at("id")}").body == first.body
@@ -57,8 +62,8 @@ fn is_conflict(reply: Reply, code: Str, id: Str) -> Bool {
 // Whether the two replies agree on all that superseding and voiding leave alone.
 fn is_same_but_for_status(one: Reply, other: Reply) -> Bool {
   fields = [
-    "id", "cylinder", "issued_at", "pressure_bar", "temperature_c", "pressure_bar_at_15c", "target",
-    "window", "trace",
+    "id", "cylinder", "replaces", "issued_at", "pressure_bar", "temperature_c",
+    "pressure_bar_at_15c", "target", "window", "trace",
   ]
   fields.all(field => one.json_at(field) == other.json_at(field))
 }
@@ -146,6 +151,16 @@ test "voiding works at the quota, and frees none of it" with scenarios {
   })
 }
 
+test "a replacement that's past the quota supersedes nothing" with scenarios {
+  with_limits(two_files, () => {
+    acme = sign_up("acme")
+    issued = ["A", "B"].map(serial => upload_for(acme, ["5"; 4], serial))
+    expect upload_for(acme, ["5.1"; 4], "A", issued[0].text_at("id")).status() == 507
+    expect upload_for(acme, ["5.1"; 4], "A", "unknown").status() == 404
+    expect acme.get("/cylinders/A").body == issued[0].body
+  })
+}
+
 test "when voids race, they all get the one reason that was kept" with scenarios {
   with_server(() => {
     acme = sign_up("acme")
@@ -201,6 +216,95 @@ test "each lab's serials are its own" with scenarios {
     expect has_no_valid_certificate(bo, "AB-123")
     other = upload_for(bo, ["5.2"; 4], "AB-123")
     expect other.status() == 201 and bo.get("/cylinders/AB-123").body == other.body
+    expect acme.get("/cylinders/AB-123").body == issued.body
+  })
+}
+
+test "a refill supersedes the certificate that it names, which stays as it was" with scenarios {
+  with_server(() => {
+    acme = sign_up("acme")
+    first = upload_for(acme, ["5"; 4], "AB-123")
+    a = first.text_at("id")
+    drifting = upload_for(acme, ["5", "5.1", "5.2", "5.3"], "AB-123", a)
+    expect drifting.status() == 422 and drifting.text_at("error") == "not_settled"
+    expect acme.get("/certificates/{a}").body == first.body
+
+    refill = upload_for(acme, ["5.1"; 4], "AB-123", each(a, " {a}\n"))
+    expect refill.status() == 201 and refill.text_at("replaces") == a
+    expect acme.get("/cylinders/AB-123").body == refill.body
+
+    replaced = acme.get("/certificates/{a}")
+    expect replaced.text_at("status") == "superseded" and is_same_but_for_status(replaced, first)
+    expect replaced.text_at("superseded_by") == refill.text_at("id")
+    expect replaced.json_at("window.components.0.value") == "5.00000000"
+    expect replaced.json_at("pressure_bar_at_15c") == "193.291967"
+    expect acme.get("/certificates/{a}/trace").body == minutes_file(["5"; 4])
+
+    // A repeat changes nothing, whatever it says that it replaces.
+    again = upload_for(acme, ["5.1"; 4], "AB-123", each(a, refill.text_at("id"), "unknown"))
+    expect again.status() == 200 and again.body == refill.body
+  })
+}
+
+test "the first conflict that applies refuses an upload, and nothing is stored" with scenarios {
+  with_server(() => {
+    acme = sign_up("acme")
+    a = upload_for(acme, ["5"; 4], "AB-123").text_at("id")
+    unnamed = upload_for(acme, ["5"; 4], none).text_at("id")
+    b = upload_for(acme, ["5.1"; 4], "AB-123", a).text_at("id")
+    list_before = acme.get("/certificates").body
+
+    expect is_conflict(upload_for(acme, ["5"; 4], "AB-123"), "not_valid", a)
+    expect is_conflict(upload_for(acme, ["5"; 4], "AB-123", b), "not_valid", a)
+    expect is_conflict(upload_for(acme, ["5.2"; 4], "AB-123", a), "not_valid", a)
+    expect is_conflict(upload_for(acme, ["5.2"; 4], "CD-7", a), "not_valid", a)
+    expect is_conflict(upload_for(acme, ["5.2"; 4], "CD-7", b), "other_cylinder", b)
+    expect is_conflict(upload_for(acme, ["5.2"; 4], none, b), "other_cylinder", b)
+    expect is_conflict(upload_for(acme, ["5.2"; 4], "AB-123", unnamed), "already_certified", b)
+    for id in ["unknown", "", "\u{0}", "a".repeat(100_000)] {
+      missing = upload_for(acme, ["5.2"; 4], "AB-123", id)
+      expect missing.status() == 404 and missing.body == acme.get("/certificates/unknown").body
+    }
+
+    expect acme.get("/certificates").body == list_before
+    expect count_files_containing("time,CO2") == 3
+  })
+}
+
+test "a certificate without a cylinder may be replaced by any upload" with scenarios {
+  with_server(() => {
+    acme = sign_up("acme")
+    unnamed = upload_for(acme, ["5"; 4], none).text_at("id")
+    expect upload_for(acme, ["5.1"; 4], each("AB-123", none), unnamed).status() == 201
+    replaced = acme.get("/certificates/{unnamed}")
+    expect replaced.text_at("status") == "superseded" and replaced.json_at("cylinder") == "null"
+  })
+}
+
+test "voiding brings no certificate back, and a superseded one can be voided" with scenarios {
+  with_server(() => {
+    acme = sign_up("acme")
+    a = upload_for(acme, ["5"; 4], "AB-123").text_at("id")
+    b = upload_for(acme, ["5.1"; 4], "AB-123", a).text_at("id")
+    expect void(acme, b).text_at("replaces") == a and has_no_valid_certificate(acme, "AB-123")
+    expect is_conflict(upload_for(acme, ["5.1"; 4], "AB-123", a), "not_valid", b)
+    expect is_conflict(upload_for(acme, ["5.2"; 4], "AB-123", b), "not_valid", b)
+
+    latest = upload_for(acme, ["5.2"; 4], "AB-123")
+    voided = void(acme, a)
+    expect voided.text_at("status") == "void" and voided.text_at("superseded_by") == b
+    expect latest.status() == 201 and acme.get("/cylinders/AB-123").body == latest.body
+  })
+}
+
+test "a lab can't replace another lab's certificate, or tell that it exists" with scenarios {
+  with_server(() => {
+    (acme, bo) = (sign_up("acme"), sign_up("bo"))
+    issued = upload_for(acme, ["5.2"; 4], "AB-123")
+    cylinder: Str? = each("AB-123", none)
+    reply = upload_for(bo, ["5"; 4], cylinder, issued.text_at("id"))
+    expect reply.status() == 404
+      and reply.body == upload_for(bo, ["5"; 4], cylinder, "unknown").body
     expect acme.get("/cylinders/AB-123").body == issued.body
   })
 }

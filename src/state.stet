@@ -50,15 +50,21 @@ pub State is saved_state.Stored {
     proved require kept_contents
 
     kept_status = tx.keeps_rule(
-      "voiding is never undone or altered",
-      all_edited(
-        before,
-        after,
-        tx,
-        (was, now) => was.voiding is none or now.voiding == was.voiding,
-      ),
+      "superseding and voiding are never undone or altered",
+      all_edited(before, after, tx, (was, now) => {
+        (was.superseded_by is none or now.superseded_by == was.superseded_by)
+          and (was.voiding is none or now.voiding == was.voiding)
+      }),
     )
     proved require kept_status
+
+    all_paired = certificates.all_changes(before.certificates, ((_, id), _, _) => {
+      is_paired(before, after, writer_for(tx), id)
+    })
+
+    kept_pairs =
+      tx.keeps_rule("a certificate is superseded just as its replacement is issued", all_paired)
+    proved require kept_pairs
 
     is_own = certificates.all_changes(before.certificates, ((lab, _), _, row) => {
       lab == tx.user_id and row?.owner == tx.user_id
@@ -114,6 +120,26 @@ inline fn all_edited(
       and read_certificate(viewer, stored) is some(now)
       and rule(was, now)
   })
+}
+
+// Whether a certificate that was added has superseded the valid one that it names, and one that was
+// superseded names a new one that replaces it.
+fn is_paired(before: State, after: State, viewer: Viewer, id: Str) -> Bool {
+  now = after.get_certificate(viewer, id) else return false
+  match before.get_certificate(viewer, id) {
+    none => {
+      if not now.is_valid() { return false }
+      replaced = now.replaces else return true
+      before.get_certificate(viewer, replaced)?.is_valid() == true
+        and after.get_certificate(viewer, replaced)?.superseded_by == id
+    }
+    some(was) => {
+      if now.superseded_by == was.superseded_by { return true }
+      replacement = now.superseded_by else return false
+      before.get_certificate(viewer, replacement) is none
+        and after.get_certificate(viewer, replacement)?.replaces == id
+    }
+  }
 }
 
 // These three are in the requirements' words, and call none of the code that issues a certificate.

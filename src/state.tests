@@ -23,10 +23,10 @@ fn is_allowed_after(first: Certificate, lab: Str, make_edit: fn(edit State)) -> 
 
 fn row(owner: Str, trace_name: Str) -> Private<Certificate> { Private(owner, steady(trace_name)) }
 
-fn steady(trace_name: Str, cylinder: Serial? = none) -> Certificate {
+fn steady(trace_name: Str, cylinder: Serial? = none, replaces: Text? = none) -> Certificate {
   window = stretch.measure(trace_of(60, [[5, 5, 5, 5]]), 0, 3) else panic("it's steady")
   filled = Fill { pressure: 200, temperature: 15, target: Map.of_pairs([("A", 5)]) }
-  Certificate(Moment.epoch(), filled, window, trace_name, fake_file(), cylinder)
+  Certificate(Moment.epoch(), filled, window, trace_name, fake_file(), cylinder, replaces)
 }
 
 test "a certificate is never swapped for another or removed" {
@@ -57,6 +57,35 @@ test "voiding is never undone or altered" {
   issued = steady("a.csv")
   later = voided(issued, at: Moment.epoch() + 1s)
   expect not may_change(voided(issued), each(issued, voided(issued, "other"), later))
+}
+
+fn superseded(take issued: Certificate, by: Str) -> Certificate {
+  issued.supersede(by)
+  issued
+}
+
+// Whether certificate "1" may go from `was` to `now`, in the change that adds `added` as "2".
+fn may_replace(was: Certificate, now: Certificate, added: Certificate) -> Bool {
+  is_allowed_after(was, "ann", state => {
+    state.certificates.put(("ann", "1"), Private("ann", now))
+    state.certificates.insert(("ann", "2"), Private("ann", added))
+  })
+}
+
+test "a certificate is superseded just as its replacement is issued" {
+  (first, second) = (steady("a.csv"), steady("b.csv", replaces: "1"))
+  expect may_replace(first, superseded(first, "2"), second)
+  expect not may_replace(first, each(first, superseded(first, "3")), second)
+  expect not may_replace(first, superseded(first, "2"), steady("b.csv"))
+  expect not may_replace(voided(first), superseded(voided(first), "2"), second)
+  expect not may_change(first, superseded(first, "2"))
+  expect not may_save(each(superseded(steady("b.csv"), "1"), voided(steady("b.csv"))))
+}
+
+test "superseding is never undone or altered" {
+  first = steady("a.csv")
+  expect may_change(superseded(first, "0"), voided(superseded(first, "0")))
+  expect not may_change(superseded(first, "0"), each(first, voided(first), superseded(first, "3")))
 }
 
 test "a certificate belongs to the lab that uploaded it" {

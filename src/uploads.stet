@@ -6,6 +6,7 @@ import multipart
 import settings
 import sha256
 import streams
+import unicode
 import server/attachments
 import server/http { Request, Response, SignedIn }
 import server/rules
@@ -135,7 +136,14 @@ fn judge(request: Request, sent: Upload, budget: Size) -> Verdict {
 }
 
 // `file` stays in memory until there's a verdict, so that a refused trace never reaches the disk.
-type Upload { file_name: Text, file: List<u8>, trace: Trace, fill: Fill, cylinder: Serial? }
+type Upload {
+  file_name: Text,
+  file: List<u8>,
+  trace: Trace,
+  fill: Fill,
+  cylinder: Serial?,
+  replaces: Text?,
+}
 
 // Reads the form as it arrives. Its text fields may come before or after its file.
 fn receive(edit out: http.Stream, request: Request) -> Upload {
@@ -158,6 +166,7 @@ fn receive(edit out: http.Stream, request: Request) -> Upload {
     trace: parsed,
     fill: fill.from_form(fields, parsed.components),
     cylinder: fields.get("cylinder").map(text => serial.parse(text)),
+    replaces: fields.get("replaces").map(text => copy unicode.trim(text)),
   }
 }
 
@@ -166,7 +175,7 @@ type Settled { sent: read Upload, window: Window }
   claim is_settled_in(@window, @sent.trace) and is_sample(@window, @sent.fill.target)
 
 fn Settled.certificate(self, now: Moment, file: attachments.File) -> Certificate {
-  Certificate(now, @sent.fill, @window, @sent.file_name, file, @sent.cylinder)
+  Certificate(now, @sent.fill, @window, @sent.file_name, file, @sent.cylinder, @sent.replaces)
 }
 
 fn issue(caller: SignedIn<Text>, settled: Settled) -> Response {
@@ -175,6 +184,7 @@ fn issue(caller: SignedIn<Text>, settled: Settled) -> Response {
     issued.window == settled.window
       and identical(issued.fill, settled.sent.fill)
       and issued.cylinder == settled.sent.cylinder
+      and issued.replaces == settled.sent.replaces
       and issued.trace_name == settled.sent.file_name
       and issued.trace_file.sha256 == codec.hex(sha256.sha256(settled.sent.file))
   }
@@ -232,7 +242,17 @@ fn save_once(edit state: State, tx: Tx, issued: Certificate, random: [u8]) -> Re
     return http.json_of(200, views.of_certificate(id, earlier))
   }
 
-  if issued.cylinder is some(serial) and state.find_valid(viewer, serial) is some(id) {
+  if issued.replaces is some(id) {
+    replaced = state.find_certificate(viewer, id)
+    if not replaced.is_valid() { return refuse(:not_valid, id) }
+    if replaced.cylinder is not none and replaced.cylinder != issued.cylinder {
+      return refuse(:other_cylinder, id)
+    }
+  }
+
+  if issued.cylinder is some(serial)
+      and state.find_valid(viewer, serial) is some(id)
+      and issued.replaces != id {
     return refuse(:already_certified, id)
   }
 

@@ -11,6 +11,8 @@ pub data CertificateView {
   id: Text,
   cylinder: Text?,
   status: Status,
+  replaces: Text?,
+  superseded_by: Text?,
   void_reason: Text?,
   voided_at: Moment?,
   issued_at: Moment,
@@ -40,6 +42,8 @@ pub fn of_certificate(id: Str, issued: Certificate) -> CertificateView {
     id,
     cylinder: issued.cylinder,
     status: issued.status(),
+    replaces: issued.replaces,
+    superseded_by: issued.superseded_by,
     void_reason: issued.voiding?.reason,
     voided_at: issued.voiding?.at,
     issued_at: issued.issued_at,
