@@ -51,6 +51,18 @@ pub fn State.newest_first(self, viewer: Viewer) -> store.Iter<(Text, Text), Priv
   @certificates.all().under(viewer.lab()).reversed()
 }
 
+// The lab's certificates that have this cylinder, this status or both, newest first.
+pub fn State.matching(
+  self,
+  viewer: Viewer,
+  cylinder: Serial?,
+  status: Status?,
+) -> store.Iter<(Text, Text), Private<Certificate>, store.InMemory, store.ByIndex<(Text, Text)>> {
+  require cylinder is not none or status is not none
+
+  @certificates.all_with_key(it => it.filter, filter_key(viewer.lab(), cylinder, status)).reversed()
+}
+
 // Returns the id of the lab's certificate for the same upload, window and cylinder as `issued`.
 pub fn State.find_repeat(self, viewer: Viewer, issued: Certificate) -> Text? {
   claim (result is not none) == @has_upload(viewer.lab(), issued)

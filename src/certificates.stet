@@ -1,10 +1,13 @@
 // The routes that show a lab its certificates.
 import error
 import json { Json }
+import system
 import server/attachments
 import server/http { Request, SignedIn }
+import server/private_rows { Private }
+import server/store
 import server/verbs { Verbs }
-import ./certificate { Certificate }
+import ./certificate { Certificate, Status }
 import ./serial as serials
 import ./state { database, State, Viewer, read_certificate, viewer_for }
 import ./views { CertificateView }
@@ -20,18 +23,40 @@ data Page { certificates: List<CertificateView>, next: Text? }
 Page is Json { writes_null = true }
 
 type PageSize = Int where 1 <= it <= 200
-data PageQuery is http.Query { from: Text = "", limit: PageSize = 50 }
+data PageQuery { from: Text = "", limit: PageSize = 50, cylinder: Text?, status: Text? }
+PageQuery is http.Query { null_is_none = false }  // So an empty filter is refused, and not ignored.
 
 // Lists the newest first.
 fn list(caller: SignedIn<Text>, request: Request, query: PageQuery) -> Page {
+  cylinder = query.cylinder.map(text => serials.parse(text))
+  status = query.status.map(name => {
+    error.check_field("status", Status.from_name(name), "must be valid, superseded or void")
+  })
+
   database.read(request, state => {
     viewer = viewer_for(caller)
-    page = state.newest_first(viewer).page(query.from, query.limit, ((_, id), stored) => {
-      views.of_certificate(id, try read_certificate(viewer, stored))
-    })
+    if cylinder is none and status is none {
+      return page_of(state.newest_first(viewer), viewer, query)
+    }
 
-    Page { certificates: page.items, next: page.next }
+    page_of(state.matching(viewer, cylinder, status), viewer, query)
   })
+}
+
+fn page_of<Order: store.Order<(Text, Text), Private<Certificate>, store.InMemory>>(
+  take walk: store.Iter<(Text, Text), Private<Certificate>, store.InMemory, Order>,
+  viewer: Viewer,
+  query: PageQuery,
+) -> Page {
+  // By default a page ends early if its items are large. A full one is a few megabytes at most.
+  page = walk.page(
+    query.from,
+    query.limit,
+    ((_, id), stored) => views.of_certificate(id, try read_certificate(viewer, stored)),
+    max_bytes: system.no_limit,
+  )
+
+  Page { certificates: page.items, next: page.next }
 }
 
 fn show(caller: SignedIn<Text>, request: Request, id: Str) -> CertificateView {

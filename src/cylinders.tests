@@ -1,4 +1,5 @@
 // Scenes of the whole server, about a certificate's cylinder and whether it still stands.
+import json
 import tasks
 import server/scenarios {
   Reply, TestClient, anonymous, count_files_containing, count_writes_containing, power_loss, start,
@@ -306,5 +307,83 @@ test "a lab can't replace another lab's certificate, or tell that it exists" wit
     expect reply.status() == 404
       and reply.body == upload_for(bo, ["5"; 4], cylinder, "unknown").body
     expect acme.get("/cylinders/AB-123").body == issued.body
+  })
+}
+
+// Returns the ids on each page of a list.
+fn pages_of(lab: TestClient, query: Str) -> List<List<Text>> {
+  var pages = List<List<Text>>(), from = ""
+  loop {
+    page = lab.get("/certificates?{query}&from={from}")
+    pages.push(
+      List.filled_by(page.int_at("certificates.size"), i => page.text_at("certificates.{i}.id"))
+    )
+    if page.json_at("next") == "null" { return pages }
+    from = page.text_at("next")
+  }
+}
+
+test "a list has just the cylinder and the status that are asked for" with scenarios {
+  with_server(() => {
+    acme = sign_up("acme")
+    a = upload_for(acme, ["5"; 4], "AB-123").text_at("id")
+    unnamed = upload_for(acme, ["5"; 4], none).text_at("id")
+    b = upload_for(acme, ["5.1"; 4], "AB-123", a).text_at("id")
+    longer = upload_for(acme, ["5"; 4], "AB-1234").text_at("id")
+    expect void(acme, b).status() == 200
+    c = upload_for(acme, ["5.2"; 4], "AB-123").text_at("id")
+
+    expect pages_of(acme, "cylinder=ab-123&limit=2") == [[c, b], [a]]
+    expect pages_of(acme, "cylinder=%20ab-123%20&limit=3") == [[c, b, a]]
+    expect pages_of(acme, "cylinder=AB-123&status=superseded") == [[a]]
+    expect pages_of(acme, "status=valid&limit=2") == [[c, longer], [unnamed]]
+    expect pages_of(acme, "status=void") == [[b]]
+    expect pages_of(acme, "cylinder=AB-1234&status=void") == [[]]
+    expect pages_of(sign_up("bo"), each("cylinder=AB-123", "status=valid")) == [[]]
+  })
+}
+
+test "a list goes on from a certificate that has stopped matching" with scenarios {
+  with_server(() => {
+    acme = sign_up("acme")
+    ids = ["A", "B", "C"].map(serial => upload_for(acme, ["5"; 4], serial).text_at("id"))
+    next = acme.get("/certificates?status=valid&limit=2").text_at("next")
+    expect void(acme, ids[1]).status() == 200
+    rest = acme.get("/certificates?status=valid&limit=2&from={next}")
+    expect rest.int_at("certificates.size") == 1 and rest.text_at("certificates.0.id") == ids[0]
+  })
+}
+
+test "a list refuses a bad serial or an unknown status" with scenarios {
+  with_server(() => {
+    acme = sign_up("acme")
+    for serial in ["ZZ_9", "", "%FF", "A&cylinder=B"] {
+      expect is_bad_field(acme.get("/certificates?cylinder={serial}"), "cylinder")
+    }
+
+    for status in ["old", "", "Valid"] {
+      expect is_bad_field(acme.get("/certificates?status={status}"), "status")
+    }
+  })
+}
+
+test "a page is full, even of the largest certificates" with scenarios {
+  set_time_limit(2m)
+  names = List.filled_by(16, i => "{i}".pad_end(254, 'x'))
+  var target = json.object()
+  for name in names { target = target.put(name, 5) }
+  file = minutes_file([List.filled(16, "5").join(","); 4], names.join(","))
+  fields = fill_fields(target: target.finish()) + [:field("cylinder", "AB-123")]
+
+  with_server(() => {
+    acme = sign_up("acme")
+    for i in 0..201 {
+      issued = send_form(acme, [:file("trace", "{i}".pad_end(1_024, 'x'), "", file)] + fields)
+      expect void(acme, issued.text_at("id"), "𝄞".repeat(500)).status() == 200
+    }
+
+    for filter in ["", "status=void", "cylinder=AB-123"] {
+      expect pages_of(acme, "{filter}&limit=200").map(page => page.size) == [200, 1]
+    }
   })
 }

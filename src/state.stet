@@ -6,12 +6,14 @@ import server/http
 import server/private_rows { Private, Reader }
 import server/saved_state { Tx }
 import server/store
-import ./certificate { Certificate }
+import ./certificate { Certificate, Status }
+import ./serial { Serial }
 
 // Each key begins with the lab.
 pub data Indexes {
   upload: store.Index<(Text, (Text, Int, Int, Text))>,
   valid_for_cylinder: store.Index<(Text, Text)>,
+  filter: store.Index<(Text, Text, Text)>,
 }
 
 pub Indexes is store.Indexes<(Text, Text), Private<Certificate>> {
@@ -19,11 +21,21 @@ pub Indexes is store.Indexes<(Text, Text), Private<Certificate>> {
     (lab, issued) = (key.0, stored.read_for_index(@upload))
     @upload.add_unique((lab, issued.repeat_key()))
 
-    // So the store itself refuses a second valid certificate for a cylinder.
-    if issued.cylinder is some(serial) and issued.is_valid() {
-      @valid_for_cylinder.add_unique((lab, serial))
+    @filter.add(filter_key(lab, none, issued.status()))
+
+    if issued.cylinder is some(serial) {
+      @filter.add(filter_key(lab, serial, none))
+      @filter.add(filter_key(lab, serial, issued.status()))
+
+      // So the store itself refuses a second valid certificate for a cylinder.
+      if issued.is_valid() { @valid_for_cylinder.add_unique((lab, serial)) }
     }
   }
+}
+
+// A certificate has a key for each filter that it matches, so a list never has to scan for it.
+fn filter_key(lab: Str, cylinder: Serial?, status: Status?) -> (Text, Text, Text) {
+  (lab, cylinder else "", status?.name else "")
 }
 
 // A certificate's key is its lab and its id. Other modules go through access.stet.
