@@ -2,8 +2,8 @@
 import json
 import tasks
 import server/scenarios {
-  Reply, TestClient, anonymous, count_files_containing, count_writes_containing, power_loss, start,
-  stored_rows, wait,
+  Reply, TestClient, anonymous, count_files_containing, count_writes_containing, kill, power_loss,
+  start, stored_rows, wait,
 }
 import ./main { two_files, with_limits, with_server }
 import ./requests {
@@ -385,5 +385,67 @@ test "a page is full, even of the largest certificates" with scenarios {
     for filter in ["", "status=void", "cylinder=AB-123"] {
       expect pages_of(acme, "{filter}&limit=200").map(page => page.size) == [200, 1]
     }
+  })
+}
+
+// Sends eight uploads for EF-1 at once. Returns the id of the one that's certified, and the others'
+// replies.
+fn race(lab: TestClient, tenths: Str, replaces: Str?) -> (Text, List<Reply>) {
+  replies = simulate(only: [], () => {
+    tasks.map_index(8, i => upload_for(lab, ["4.{tenths}{i + 1}"; 4], "EF-1", replaces))
+  })
+
+  [winner] = replies.filter(reply => reply.status() == 201) else panic("one is certified")
+  (winner.text_at("id"), replies.filter(reply => reply.status() != 201))
+}
+
+test "when uploads for a cylinder race, one is certified" with scenarios {
+  set_time_limit(5m)
+  with_server(() => {
+    acme = sign_up("acme")
+    (first, too_late) = race(acme, "8", none)
+    expect too_late.all(reply => is_conflict(reply, "already_certified", first))
+    (second, outdated) = race(acme, "9", first)
+    expect outdated.all(reply => is_conflict(reply, "not_valid", first))
+
+    kill()
+    start([])
+    expect pages_of(acme, "cylinder=EF-1") == [[second, first]]
+    expect acme.get("/certificates/{second}").text_at("status") == "valid"
+    replaced = acme.get("/certificates/{first}")
+    expect replaced.text_at("status") == "superseded"
+      and replaced.text_at("superseded_by") == second
+  })
+}
+
+test "whatever fails while refills and a void race, each is done wholly or not at all"
+    with scenarios {
+  set_time_limit(5m)
+  with_server(() => {
+    acme = sign_up("acme")
+    first = upload_for(acme, ["5"; 4], "EF-1").text_at("id")
+    replies = simulate(() => tasks.map_index(3, i => {
+      if i == 2 { void(acme, first) } else { upload_for(acme, ["5.{i + 1}"; 4], "EF-1", first) }
+    }))
+
+    listed = pages_of(acme, "cylinder=EF-1")[0]
+    expect listed.last() == first
+    refills = listed[..listed.size - 1]
+    was = acme.get("/certificates/{first}")
+    expect acme.get("/certificates/{first}/trace").body == minutes_file(["5"; 4])
+    if replies[2].end is :status(200) { expect was.body == replies[2].body }
+    for reply in replies[..2] {
+      if reply.end is :status(201) { expect refills == [reply.text_at("id")] }
+    }
+
+    if refills.is_empty() {
+      expect was.json_at("superseded_by") == "null"
+      expect has_no_valid_certificate(acme, "EF-1") == (was.text_at("status") == "void")
+      return
+    }
+
+    valid = acme.get("/cylinders/EF-1")
+    expect refills == [valid.text_at("id")] and valid.text_at("replaces") == first
+    expect was.text_at("superseded_by") == refills[0] and was.text_at("status") != "valid"
   })
 }

@@ -16,7 +16,7 @@ import server/scenarios {
 }
 import ./requests {
   fill_fields, join, log_in, right_code, send_form, send_slowly, settled_trace, sign_up, trace_part,
-  upload, upload_co2, upload_minutes, void,
+  upload, upload_co2, upload_for, upload_minutes, void,
 }
 
 pub fn with_server(scene: fn()) {
@@ -686,6 +686,31 @@ test "no reply to a lab depends on another lab's certificate" with scenarios {
     expect void(bo, upload(bo).text_at("id")).status() == 200
     next = bo.get("/certificates?limit=1").text_at("next")
     expect bo.get("/certificates?limit=1&from={next}").json_at("next") == "null"
+  })
+}
+
+test "no reply to a lab depends on what another lab does with the same serial" with scenarios {
+  set_time_limit(5m)
+  two_worlds.run(with_server, worlds => {
+    (bo, ann) = (sign_up("bo"), sign_up("ann"))
+    first = upload_for(bo, ["5"; 4], "AB-1").text_at("id")
+    anns = upload_for(ann, ["5"; 4], "AB-2").text_at("id")
+    _ = worlds.secretly(owner: ann, outsiders: [bo, anonymous()], () => {
+      expect upload_for(ann, ["5.1"; 4], "AB-2", anns).status() == 201
+      void(ann, anns)
+    })
+
+    move_clock(-30s)
+    expect upload_for(bo, ["5.1"; 4], "AB-2", anns).status() == 404
+    expect upload_for(bo, ["5.1"; 4], "AB-2").status() == 201
+    expect upload_for(bo, ["5.1"; 4], "AB-1", first).status() == 201
+    expect void(bo, first).status() == 200
+    worlds.also_get([
+      "/cylinders/AB-2",
+      "/certificates?cylinder=AB-2&limit=1",
+      "/certificates?status=valid&limit=1",
+      "/certificates?status=void&limit=1",
+    ])
   })
 }
 
