@@ -59,18 +59,30 @@ def log_in():
     return {"authorization": f"Bearer {member['token']}"}
 
 
+def get(login, path):
+    status, reply = call(path, None, login)
+    assert status == 200, reply
+    return json.loads(reply, parse_float=decimal.Decimal)
+
+
 def list_certificates(login):
-    status, page = call("/certificates", None, login)
-    assert status == 200, page
-    return json.loads(page, parse_float=decimal.Decimal)["certificates"]
+    return get(login, "/certificates")["certificates"]
 
 
-def upload(login, trace):
+def void(login, certificate, reason):
+    body = json.dumps({"reason": reason}).encode()
+    headers = {**login, "content-type": "application/json"}
+    status, reply = call(f"/certificates/{certificate['id']}/void", body, headers)
+    return status, json.loads(reply, parse_float=decimal.Decimal)
+
+
+def upload(login, trace, **optional_fields):
     names = trace[: trace.index(b"\n")].decode().split(",")[1:]
     target = json.dumps(dict.fromkeys(names, 5))
     part = '\r\n--edge\r\ncontent-disposition: form-data; name="{}"{}\r\n\r\n'.format
     body = part("trace", '; filename="run.csv"').encode() + trace
-    for name, value in [("pressure_bar", "200"), ("temperature_c", "25"), ("target", target)]:
+    fields = {"pressure_bar": "200", "temperature_c": "25", "target": target, **optional_fields}
+    for name, value in fields.items():
         body += (part(name, "") + value).encode()
     headers = {**login, "content-type": "multipart/form-data; boundary=edge"}
     status, reply = call("/certificates", body + b"\r\n--edge--\r\n", headers)

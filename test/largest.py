@@ -5,7 +5,7 @@ import decimal
 import json
 import random
 
-from client import call, list_certificates, sign_up, start, upload
+from client import call, list_certificates, sign_up, start, upload, void
 
 READINGS, COMPONENTS, MAX_BYTES = 100_000, 16, 32 << 20
 
@@ -28,7 +28,7 @@ def main():
         # Every reading is part of the window, and blank lines bring the file up to the size limit.
         steady = make_trace(COMPONENTS, lambda second, column: 500_000_000 + second % 2 * 10**6)
         steady = steady.ljust(MAX_BYTES - 1_000, b"\n")
-        status, issued = upload(login, steady)
+        status, issued = upload(login, steady, cylinder="A" * 40)
         assert status == 201 and issued["window"]["readings"] == READINGS, issued
         assert {each["value"] for each in issued["window"]["components"]} == {decimal.Decimal("5.005")}
 
@@ -61,11 +61,20 @@ def main():
         assert (status, reply["error"]) == (422, "time_not_increasing"), reply
         assert reply["line"] == READINGS + 2, reply
 
+        # The same again as a refill, which is refused until it names what it replaces.
+        refill = steady[:-1]
+        status, reply = upload(login, refill, cylinder="A" * 40)
+        assert (status, reply["error"]) == (409, "already_certified"), reply
+        status, newer = upload(login, refill, cylinder="A" * 40, replaces=issued["id"])
+        assert status == 201, newer
+        status, voided = void(login, issued, "\U0001d11e" * 500)
+        assert status == 200 and voided["window"] == issued["window"], voided
+
         server.kill()
         server.wait()
         server = start()
         listed = list_certificates(login)
-        assert listed == [issued], listed
+        assert listed == [newer, voided], listed
         assert call(f"/certificates/{issued['id']}/trace", None, login) == (200, steady)
 
         server.terminate()

@@ -1,5 +1,6 @@
 #!/usr/bin/env python3
-"""Sends uploads again that the first build certified, before purge gas and gaps were kept out.
+"""Sends uploads again that the first build certified, before purge gas and gaps were kept out,
+and replaces and voids what it stored.
 
 No later build can store those certificates, so this starts on a data folder that it wrote.
 """
@@ -7,9 +8,10 @@ import concurrent.futures
 import decimal
 import json
 import pathlib
+import shutil
 import tarfile
 
-from client import call, list_certificates, log_in, running, upload
+from client import call, get, list_certificates, log_in, running, upload, void
 
 ARCHIVE = pathlib.Path(__file__).parent / "first_build" / "data.tar.gz"
 
@@ -43,6 +45,12 @@ EARNED = {
     BEGINS_WITH_GAP: (3, 6, "5"),
 }
 
+# What replies have gained since the first build.
+UNTOUCHED = {
+    "status": "valid",
+    **dict.fromkeys(["cylinder", "replaces", "superseded_by", "void_reason", "voided_at"]),
+}
+
 
 def window_of(certificate):
     window = certificate["window"]
@@ -57,15 +65,20 @@ def expect_kept(login, certificates):
         assert call(f"/certificates/{issued['id']}/trace", None, login) == (200, file)
 
 
-def main():
+def unpack():
+    """Makes the data folder anew, and returns each trace's certificate as it should now be shown."""
+    shutil.rmtree("data", ignore_errors=True)
     with tarfile.open(ARCHIVE) as archive:
         archive.extractall()
 
     replies = pathlib.Path("replies.jsonl").read_text().splitlines()
     old = dict(zip(STORED, (json.loads(line, parse_float=decimal.Decimal) for line in replies)))
     assert {file: window_of(issued) for file, issued in old.items()} == STORED
+    return {file: {**issued, **UNTOUCHED} for file, issued in old.items()}
 
-    new = {}
+
+def send_again():
+    old, new = unpack(), {}
     with running():
         login = log_in()
         assert upload(login, STEADY) == (200, old[STEADY])
@@ -90,5 +103,29 @@ def main():
         expect_kept(login, [*old.items(), *new.items()])
 
 
+def replace_and_void():
+    old = unpack()
+    with running():
+        login = log_in()
+        assert get(login, "/certificates?status=valid")["certificates"][::-1] == list(old.values())
+
+        status, new = upload(login, PURGED, cylinder="GH-2", replaces=old[PURGED]["id"])
+        assert status == 201 and window_of(new) == EARNED[PURGED], new
+        assert (new["cylinder"], new["replaces"]) == ("GH-2", old[PURGED]["id"]), new
+        old[PURGED].update(status="superseded", superseded_by=new["id"])
+
+        # This one is off target, so it couldn't be stored today.
+        status, voided = void(login, old[ONLY_PURGE], "purge gas")
+        assert status == 200 and voided["voided_at"], voided
+        old[ONLY_PURGE].update(status="void", void_reason="purge gas", voided_at=voided["voided_at"])
+
+        assert upload(login, STEADY) == (200, old[STEADY])
+
+    with running():
+        expect_kept(login, [*old.items(), (PURGED, new)])
+        assert get(login, "/cylinders/GH-2") == new
+
+
 if __name__ == "__main__":
-    main()
+    send_again()
+    replace_and_void()
