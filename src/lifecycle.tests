@@ -1,19 +1,12 @@
 // Compares the whole server with a plain list of certificates, over generated uploads, voids and
 // crashes. The model uses none of the server's code.
 import json { Json }
+import random
 import server/scenarios { Reply, TestClient, kill, start }
 import ./main { with_server }
 import ./requests { sign_up, upload_for, void }
 
-// These are all small, so that generated actions often meet.
 type Lab = acme | bo
-type Cylinder = a | b
-type Level = Int where 0 <= it <= 2
-type Pick = Int where 0 <= it <= 3  // It counts back from the newest certificate of either lab.
-
-data Upload { level: Level, cylinder: Cylinder?, replaces: Pick? }
-type Action = upload(Upload) | withdraw(Pick) | switch_lab | crash
-type Actions = List<Action> where it.size <= 16
 
 // The fields of a certificate that say where it stands.
 data Shown is Json {
@@ -26,13 +19,14 @@ data Shown is Json {
 }
 
 data Page is Json { certificates: List<Shown> }
-data Entry { lab: Lab, level: Level, shown: Shown }
+data Entry { lab: Lab, level: Int, shown: Shown }
 type Model { entries: List<Entry> = [] }
 type Answer = issued | repeat(Shown) | missing | conflict(code: Text, id: Text)
 
-fn Model.id_of(self, pick: Pick) -> Text { @entries.reversed().get(pick)?.shown.id else "unknown" }
+// Counts back from the newest certificate of either lab.
+fn Model.id_of(self, back: Int) -> Text { @entries.reversed().get(back)?.shown.id else "unknown" }
 
-fn Model.answer(self, lab: Lab, level: Level, cylinder: Text?, replaces: Text?) -> Answer {
+fn Model.answer(self, lab: Lab, level: Int, cylinder: Text?, replaces: Text?) -> Answer {
   own = @entries.filter(it => it.lab == lab)
   if own.first_where(it => it.level == level and it.shown.cylinder == cylinder) is some(same) {
     if same.shown.status == "valid" { return :repeat(same.shown) }
@@ -57,11 +51,16 @@ fn Model.answer(self, lab: Lab, level: Level, cylinder: Text?, replaces: Text?) 
 
 fn shown_in(reply: Reply) -> Shown { json.decode<Shown>(reply.body) }
 
-fn Model.upload(edit self, client: TestClient, lab: Lab, sent: Upload) {
-  cylinder = sent.cylinder.map(it => it.name.upper_ascii())
-  replaces = sent.replaces.map(pick => @id_of(pick))
-  reply = upload_for(client, ["5.{sent.level}"; 4], cylinder, replaces)
-  match @answer(lab, sent.level, cylinder, replaces) {
+fn Model.upload(
+  edit self,
+  client: TestClient,
+  lab: Lab,
+  level: Int,
+  cylinder: Text?,
+  replaces: Text?,
+) {
+  reply = upload_for(client, ["5.{level.zero_pad(2)}"; 4], cylinder, replaces)
+  match @answer(lab, level, cylinder, replaces) {
     :repeat(shown) => expect reply.status() == 200 and shown_in(reply) == shown
     :missing => expect reply.status() == 404
     :conflict(code, id) => {
@@ -77,13 +76,12 @@ fn Model.upload(edit self, client: TestClient, lab: Lab, sent: Upload) {
         replaced.shown.superseded_by = shown.id
       }
 
-      @entries.push(Entry { lab, level: sent.level, shown })
+      @entries.push(Entry { lab, level, shown })
     }
   }
 }
 
-fn Model.withdraw(edit self, client: TestClient, lab: Lab, pick: Pick, reason: Str) {
-  id = @id_of(pick)
+fn Model.withdraw(edit self, client: TestClient, lab: Lab, id: Str, reason: Str) {
   reply = void(client, id, reason)
   edit named = @entries.first_where(it => it.lab == lab and it.shown.id == id) else {
     expect reply.status() == 404
@@ -99,7 +97,7 @@ fn Model.expect_lookups(self, client: TestClient, lab: Lab) {
   own = @entries.filter(it => it.lab == lab).map(it => it.shown).reversed()
   for serial in ["", "A", "B"] {
     for status in ["", "valid", "superseded", "void"] {
-      var query = "limit=50"
+      var query = "limit=200"
       if serial != "" { query.add("&cylinder={serial}") }
       if status != "" { query.add("&status={status}") }
       matching = own.filter(it => {
@@ -115,23 +113,30 @@ fn Model.expect_lookups(self, client: TestClient, lab: Lab) {
   }
 }
 
-test "the server agrees with a plain list of certificates" (actions: Actions) with scenarios {
+// A run is long, since a conflict takes several steps to set up, and starting a server is slow.
+test "the server agrees with a plain list of certificates" (seed: u64) with scenarios {
   set_time_limit(5m)
   with_server(() => {
     clients = [sign_up("acme"), sign_up("bo")]
-    var model = Model {}, lab = Lab.acme
-    for step, action in actions {
-      match action {
-        :upload(sent) => model.upload(clients[Int(lab)], lab, sent)
-        :withdraw(pick) => model.withdraw(clients[Int(lab)], lab, pick, "step {step}")
-        :switch_lab => lab = if lab is :acme { :bo } else { :acme }
-        :crash => {
-          kill()
-          start([])
-        }
+    var model = Model {}, rng = random.new(seed)
+    for step in 0..200 {
+      lab = if rng.below(5) == 0 { Lab.bo } else { :acme }
+      client = clients[Int(lab)]
+      id = model.id_of(rng.below(5))
+      if rng.below(5) == 0 {
+        model.withdraw(client, lab, id, "step {step}")
+      } else {
+        cylinders: List<Text?> = [none, "A", "B"]
+        replaces: Text? = if rng.below(3) == 0 { none } else { id }
+        model.upload(client, lab, rng.below(40), cylinders[rng.below(3)], replaces)
       }
-    }
 
-    for each_lab in Lab.all { model.expect_lookups(clients[Int(each_lab)], each_lab) }
+      if rng.below(50) == 0 {
+        kill()
+        start([])
+      }
+
+      if step % 40 == 39 { model.expect_lookups(client, lab) }
+    }
   })
 }
