@@ -58,40 +58,135 @@ pub fn State.matching(
   cylinder: Serial?,
   status: Status?,
 ) -> store.Iter<(Text, Text), Private<Certificate>, store.InMemory, store.ByIndex<(Text, Text)>> {
-  require cylinder is not none or status is not none
+  proved require cylinder is not none or status is not none
 
-  @certificates.all_with_key(it => it.filter, filter_key(viewer.lab(), cylinder, status)).reversed()
+  claim not result.has_started and result.plan.is_reversed
+
+  // It has all of the lab's rows that match, and no others.
+  claim every lab: Text, id: Text {
+    identical(
+      result.plan.rows.get((lab, id)),
+      if lab == viewer.lab() and @matches(lab, id, cylinder, status) {
+        @certificates.row((lab, id))
+      } else {
+        none
+      },
+    )
+  }
+
+  lab = viewer.lab()
+  rows = match (cylinder, status) {
+    (some(serial), some(wanted)) =>
+      @certificates.all_with_key(it => it.cylinder_and_status, (lab, serial, wanted.name))
+    (some(serial), none) => @certificates.all_with_key(it => it.cylinder, (lab, serial))
+    (none, some(wanted)) => @certificates.all_with_key(it => it.status, (lab, wanted.name))
+    (none, none) => panic("a list without a filter comes from newest_first")
+  }
+
+  prove if cylinder is some(serial) {
+    every any_lab: Text, id: Text {
+      if @certificates.rows_with(it => it.cylinder, (lab, serial)).has((any_lab, id)) {
+        any_lab == lab and @matches(lab, id, cylinder, none)
+      }
+    }
+  }
+
+  prove if cylinder is some(serial) {
+    every id: Text {
+      if @matches(lab, id, cylinder, none) {
+        @certificates.rows_with(it => it.cylinder, (lab, serial)).has((lab, id))
+      }
+    }
+  }
+
+  prove if status is some(wanted) {
+    every any_lab: Text, id: Text {
+      if @certificates.rows_with(it => it.status, (lab, wanted.name)).has((any_lab, id)) {
+        any_lab == lab and @matches(lab, id, none, status)
+      }
+    }
+  }
+
+  prove if status is some(wanted) {
+    every id: Text {
+      if @matches(lab, id, none, status) {
+        @certificates.rows_with(it => it.status, (lab, wanted.name)).has((lab, id))
+      }
+    }
+  }
+
+  prove every any_lab: Text, id: Text {
+    rows.plan.rows.has((any_lab, id)) == (any_lab == lab and @matches(lab, id, cylinder, status))
+  }
+
+  rows.reversed()
+}
+
+spec fn State.matches(self, lab: Str, id: Str, cylinder: Serial?, status: Status?) -> Bool {
+  @filed(lab, id) is some(issued)
+    and (cylinder is none or issued.cylinder == cylinder)
+    and (status is none or issued.status() == status)
 }
 
 // Returns the id of the lab's certificate for the same upload, window and cylinder as `issued`.
 pub fn State.find_repeat(self, viewer: Viewer, issued: Certificate) -> Text? {
   claim (result is not none) == @has_upload(viewer.lab(), issued)
+  claim every id: Text { (result == id) == @is_same_upload(viewer.lab(), id, issued) }
 
   ((_, id), _) = try @certificates.find(it => it.upload, (viewer.lab(), issued.repeat_key()))
   id
 }
 
-// Whether one of the lab's own rows is for the same upload, window and cylinder as `issued`.
 pub spec fn State.has_upload(self, lab: Str, issued: Certificate) -> Bool {
+  any id: Text { @is_same_upload(lab, id, issued) }
+}
+
+pub spec fn State.has_valid_upload(self, lab: Str, issued: Certificate) -> Bool {
   any id: Text {
-    @certificates.row((lab, id)) is some(stored)
-      and stored.read(private_rows.read_as(stored.owner)) is some(earlier)
-      and earlier.fingerprint() == issued.fingerprint()
-      and earlier.window.first_line == issued.window.first_line
-      and earlier.window.last_line == issued.window.last_line
-      and earlier.cylinder == issued.cylinder
+    @is_same_upload(lab, id, issued) and @filed(lab, id) is some(earlier) and stands(earlier)
   }
+}
+
+// Whether this row of the lab's is for the same upload, window and cylinder as `issued`.
+pub spec fn State.is_same_upload(self, lab: Str, id: Str, issued: Certificate) -> Bool {
+  @filed(lab, id) is some(earlier)
+    and earlier.fingerprint() == issued.fingerprint()
+    and earlier.window.first_line == issued.window.first_line
+    and earlier.window.last_line == issued.window.last_line
+    and earlier.cylinder == issued.cylinder
 }
 
 // Returns the id of the valid certificate for the lab's cylinder.
 pub fn State.find_valid(self, viewer: Viewer, serial: Str) -> Text? {
+  claim every id: Text { (result == id) == @is_valid_for(viewer.lab(), id, serial) }
+
   ((_, id), _) = try @certificates.find(it => it.valid_for_cylinder, (viewer.lab(), serial))
   id
 }
 
+pub spec fn State.is_valid_for(self, lab: Str, id: Str, serial: Str) -> Bool {
+  @filed(lab, id) is some(issued) and issued.cylinder == serial and stands(issued)
+}
+
+// Whether the upload may replace what it names, and its cylinder has no other valid certificate.
+pub spec fn State.has_no_conflict(self, lab: Str, issued: Certificate) -> Bool {
+  opaque
+  may_replace = if issued.replaces is some(id) {
+    @own(lab, id) is some(replaced)
+      and stands(replaced)
+      and (replaced.cylinder is none or replaced.cylinder == issued.cylinder)
+  } else {
+    true
+  }
+
+  may_replace and every id: Text {
+    if issued.cylinder is some(serial) and @is_valid_for(lab, id, serial) { issued.replaces == id }
+  }
+}
+
 // Supersedes the certificate that `issued` replaces, if any.
 pub fn State.add_certificate(edit self, viewer: Viewer, id: Str, issued: Certificate) {
-  claim @has_added(old self, viewer.lab(), id, issued)
+  claim if succeeds { @has_added(old self, viewer.lab(), id, issued) }
 
   if issued.replaces is some(replaced_id) {
     var replaced = @find_certificate(viewer, replaced_id)
@@ -102,15 +197,34 @@ pub fn State.add_certificate(edit self, viewer: Viewer, id: Str, issued: Certifi
   @certificates.insert((viewer.lab(), id), Private(viewer.lab(), issued))
 }
 
-// Whether this is `before`, with `issued` as one more of the lab's certificates, and with no other
-// changed but the one that it replaces.
+// Whether this is `before`, with `issued` as one more of the lab's certificates, and with the one
+// that it replaces superseded.
 pub spec fn State.has_added(self, before: State, lab: Str, id: Str, issued: Certificate) -> Bool {
   before.certificates.row((lab, id)) is none
     and identical(@certificates.row((lab, id)), Private(lab, issued))
+    and if issued.replaces is some(replaced) {
+      before.own(lab, replaced) is some(was)
+        and @own(lab, replaced) is some(now)
+        and identical(now.as_issued(), was.as_issued())
+        and now.superseded_by == id
+        and now.voiding == was.voiding
+    }
     and every any_lab: Text, other: Text {
       (any_lab == lab and (other == id or issued.replaces == other))
         or identical(@certificates.row((any_lab, other)), before.certificates.row((any_lab, other)))
     }
+}
+
+// The certificate that's stored under the lab's id, which is what an index sees.
+pub spec fn State.filed(self, lab: Str, id: Str) -> Certificate? {
+  stored = try @certificates.row((lab, id))
+  stored.read(private_rows.read_as(stored.owner))
+}
+
+// The same, if the lab may read it.
+pub spec fn State.own(self, lab: Str, id: Str) -> Certificate? {
+  stored = try @certificates.row((lab, id))
+  stored.read(private_rows.read_as(lab))
 }
 
 // Saves a change to a certificate's status. `State.rules` refuses any other change.

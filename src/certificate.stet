@@ -72,6 +72,11 @@ pub fn Certificate.status(self) -> Status {
 
 pub fn Certificate.is_valid(self) -> Bool { @status() is :valid }
 
+// What claims mean by valid. It doesn't rely on `status`.
+pub spec fn stands(issued: Certificate) -> Bool {
+  issued.superseded_by is none and issued.voiding is none
+}
+
 pub fn Certificate.supersede(edit self, by: Str) { @superseded_by = by }
 
 pub fn Certificate.void(edit self, voiding: Voiding) { @voiding = voiding }

@@ -74,6 +74,16 @@ fn show_valid(
 }
 
 fn valid_certificate(state: State, viewer: Viewer, cylinder: Str) -> CertificateView {
+  claim succeeds == any id: Text {
+    state.is_valid_for(viewer.lab(), id, cylinder) and state.own(viewer.lab(), id) is not none
+  }
+
+  claim if succeeds {
+    state.is_valid_for(viewer.lab(), result.id, cylinder)
+      and result.cylinder == cylinder
+      and views.is_shown_valid(result)
+  }
+
   id = state.find_valid(viewer, cylinder)
     else fail error.new(404, "the cylinder has no valid certificate", code: "no_valid_certificate")
   views.of_certificate(id, state.find_certificate(viewer, id))

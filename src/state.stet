@@ -1,19 +1,23 @@
 // The stored data, and the rules that every change to it has to keep.
-part access
+part access, proofs/state
 
 import error
 import server/http
 import server/private_rows { Private, Reader }
 import server/saved_state { Tx }
 import server/store
-import ./certificate { Certificate, Status }
+import ./certificate { Certificate, Status, stands }
 import ./serial { Serial }
 
 // Each key begins with the lab.
 pub data Indexes {
   upload: store.Index<(Text, (Text, Int, Int, Text))>,
   valid_for_cylinder: store.Index<(Text, Text)>,
-  filter: store.Index<(Text, Text, Text)>,
+
+  // There's one for each filter, so that a list never has to scan for its matches.
+  status: store.Index<(Text, Text)>,
+  cylinder: store.Index<(Text, Text)>,
+  cylinder_and_status: store.Index<(Text, Text, Text)>,
 }
 
 pub Indexes is store.Indexes<(Text, Text), Private<Certificate>> {
@@ -21,21 +25,16 @@ pub Indexes is store.Indexes<(Text, Text), Private<Certificate>> {
     (lab, issued) = (key.0, stored.read_for_index(@upload))
     @upload.add_unique((lab, issued.repeat_key()))
 
-    @filter.add(filter_key(lab, none, issued.status()))
+    @status.add((lab, issued.status().name))
 
     if issued.cylinder is some(serial) {
-      @filter.add(filter_key(lab, serial, none))
-      @filter.add(filter_key(lab, serial, issued.status()))
+      @cylinder.add((lab, serial))
+      @cylinder_and_status.add((lab, serial, issued.status().name))
 
       // So the store itself refuses a second valid certificate for a cylinder.
       if issued.is_valid() { @valid_for_cylinder.add_unique((lab, serial)) }
     }
   }
-}
-
-// A certificate has a key for each filter that it matches, so a list never has to scan for it.
-fn filter_key(lab: Str, cylinder: Serial?, status: Status?) -> (Text, Text, Text) {
-  (lab, cylinder else "", status?.name else "")
 }
 
 // A certificate's key is its lab and its id. Other modules go through access.stet.
@@ -102,6 +101,18 @@ pub State is saved_state.Stored {
       all_new(before, after, tx, issued => is_corrected(issued)),
     )
     proved require kept_pressure
+
+    // The unique index checks this at every change.
+    if not tx.skips_proof {
+      proved require if before.has_no_two_valid() { after.has_no_two_valid() }
+    }
+  }
+}
+
+pub spec fn State.has_no_two_valid(self) -> Bool {
+  opaque
+  every lab: Text, serial: Text, one: Text, other: Text {
+    if @is_valid_for(lab, one, serial) and @is_valid_for(lab, other, serial) { one == other }
   }
 }
 
@@ -134,6 +145,15 @@ inline fn all_edited(
   })
 }
 
+pub spec fn State.has_kept_pairs(self, before: State, viewer: Viewer) -> Bool {
+  opaque
+
+  every lab: Text, id: Text {
+    identical(@certificates.row((lab, id)), before.certificates.row((lab, id)))
+      or is_paired(before, self, viewer, id)
+  }
+}
+
 // Whether a certificate that was added has superseded the valid one that it names, and one that was
 // superseded names a new one that replaces it.
 fn is_paired(before: State, after: State, viewer: Viewer, id: Str) -> Bool {
@@ -150,6 +170,18 @@ fn is_paired(before: State, after: State, viewer: Viewer, id: Str) -> Bool {
       replacement = now.superseded_by else return false
       before.get_certificate(viewer, replacement) is none
         and after.get_certificate(viewer, replacement)?.replaces == id
+    }
+  }
+}
+
+pub spec fn is_fit_to_issue(issued: Certificate) -> Bool {
+  stands(issued) and held_steady(issued) and is_on_target(issued) and is_corrected(issued)
+}
+
+pub spec fn State.has_added_only_fit(self, before: State, viewer: Viewer) -> Bool {
+  every lab: Text, id: Text {
+    if before.certificates.row((lab, id)) is none and @certificates.row((lab, id)) is some(stored) {
+      read_certificate(viewer, stored) is some(issued) and is_fit_to_issue(issued)
     }
   }
 }

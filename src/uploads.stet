@@ -22,7 +22,7 @@ import ./ids
 import ./limits { Limits }
 import ./search { OutOfSteps }
 import ./serial { Serial }
-import ./state { database, State, writer_for }
+import ./state { database, State, adding_keeps_rules, is_fit_to_issue, writer_for }
 import ./stretch { Window, is_settled_in }
 import ./target { is_sample }
 import ./trace { BadTrace, Trace }
@@ -175,6 +175,8 @@ type Settled { sent: read Upload, window: Window }
   claim is_settled_in(@window, @sent.trace) and is_sample(@window, @sent.fill.target)
 
 fn Settled.certificate(self, now: Moment, file: attachments.File) -> Certificate {
+  claim is_fit_to_issue(result)
+
   Certificate(now, @sent.fill, @window, @sent.file_name, file, @sent.cylinder, @sent.replaces)
 }
 
@@ -215,17 +217,32 @@ fn issue(caller: SignedIn<Text>, settled: Settled) -> Response {
 // A client that got no reply sends its upload again, and mustn't get a second certificate. The
 // store deletes the second copy of the file, since no row holds it.
 fn save_once(edit state: State, tx: Tx, issued: Certificate, random: [u8]) -> Response {
+  proved require is_fit_to_issue(issued)
+
   claim if succeeds { result.status is 200 | 201 | 409 }
-  claim if succeeds and result.status < 300 {
-    (result.status == 200) == (old state).has_upload(tx.user_id, issued)
+
+  // A repeat gets 200 just if its certificate is valid. Any other upload gets 201 just if nothing
+  // stands in its way.
+  claim if succeeds {
+    (result.status == 200) == (old state).has_valid_upload(tx.user_id, issued)
   }
 
-  claim if succeeds and result.status != 201 { identical(state, old state) }
+  claim (succeeds and result.status == 201)
+    == (not (old state).has_upload(tx.user_id, issued)
+      and (old state).has_no_conflict(tx.user_id, issued))
+
+  claim if fails or result.status != 201 { identical(state, old state) }
   claim if succeeds and result.status == 201 {
     any id: Text { state.has_added(old state, tx.user_id, id, issued) }
   }
 
-  // Whatever is stored, the reply has the window that the upload earns today.
+  // These are what `State.rules` needs.
+  claim if succeeds { state.has_kept_pairs(old state, writer_for(tx)) }
+  claim if succeeds { state.has_added_only_fit(old state, writer_for(tx)) }
+  claim if (old state).has_no_two_valid() { state.has_no_two_valid() }
+
+  // Whatever is stored, the reply is valid, and has the upload's cylinder and the window that it
+  // earns today.
   claim if succeeds and result.status < 300 {
     last http.json_of<CertificateView> returned reply and identical(result, reply)
   }
@@ -233,6 +250,8 @@ fn save_once(edit state: State, tx: Tx, issued: Certificate, random: [u8]) -> Re
   claim before http.json_of<CertificateView>(_, shown) {
     shown.window.first_line == issued.window.first_line
       and shown.window.last_line == issued.window.last_line
+      and shown.cylinder == issued.cylinder
+      and views.is_shown_valid(shown)
   }
 
   viewer = writer_for(tx)
@@ -259,6 +278,7 @@ fn save_once(edit state: State, tx: Tx, issued: Certificate, random: [u8]) -> Re
   newest_id = state.newest_first(viewer).limit(1).keys().first()?.1
   new_id = ids.after(newest_id, issued.issued_at, random)
   state.add_certificate(viewer, new_id, issued)
+  proof adding_keeps_rules(old state, state, viewer, new_id, issued)
   http.json_of(201, views.of_certificate(new_id, issued))
 }
 

@@ -60,6 +60,13 @@ pub fn of_certificate(id: Str, issued: Certificate) -> CertificateView {
   }
 }
 
+pub spec fn is_shown_valid(shown: CertificateView) -> Bool {
+  shown.status is :valid
+    and shown.superseded_by is none
+    and shown.void_reason is none
+    and shown.voided_at is none
+}
+
 fn of_stretch(held: Stretch) -> StretchView {
   StretchView {
     first_line: held.first_line,

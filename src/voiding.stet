@@ -33,6 +33,24 @@ fn read_reason(body: [u8]) -> Reason? {
 }
 
 fn void_once(edit state: State, tx: Tx, id: Str, voiding: Voiding) -> CertificateView {
+  claim succeeds == ((old state).own(tx.user_id, id) is not none)
+
+  // It's void as stored and as shown, with the first reason and time that it was given.
+  claim if succeeds {
+    (old state).own(tx.user_id, id) is some(was)
+      and state.own(tx.user_id, id)?.voiding is some(kept)
+      and kept == (was.voiding else voiding)
+      and result.status is :void
+      and result.void_reason == kept.reason
+      and result.voided_at == kept.at
+  }
+
+  // No other certificate changes.
+  claim every lab: Text, other: Text {
+    (lab == tx.user_id and other == id)
+      or identical(state.filed(lab, other), (old state).filed(lab, other))
+  }
+
   viewer = writer_for(tx)
   var stored = state.find_certificate(viewer, id)
   if stored.voiding is none {
