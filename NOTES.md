@@ -55,12 +55,14 @@ None.
 - A serial, a reason and `replaces` are trimmed of any Unicode white space. A reason's characters
   are code points. An empty `cylinder` or `status` gets 400, even in a query, and an empty `replaces`
   gets 404, so that a blank is never taken for leaving the field out.
+- A path that the server library won't route gets its refusal, and not the one for a bad serial. That
+  covers a control byte, bytes that aren't UTF-8, `.` and `..` (400), and no serial at all (404).
 - A void's reason is checked before its id, even if the certificate is void already. A body that
   isn't a JSON object counts as a missing reason, and other fields in one are ignored.
 - An upload's 404 or 409 comes before the quota's refusal. A replacement counts toward the quota, so
   a lab that's at its quota can void a certificate but can't replace it.
-- A certificate's `issued_at` is the server's time just before it's stored. A lab's list is in the
-  order that they were stored, even if the clock is set back.
+- `issued_at` and `voided_at` are the server's time just before they're stored. A lab's list is in
+  the order that its certificates were stored, even if the clock is set back.
 - A lab may have four uploads under way. Another waits up to 30 seconds, and then gets 429.
 - A flaw in the file or the form, or a 429, is answered at once. The rest of the form is still
   taken, and discarded, so a client that sends it all before it reads gets the answer too. The log

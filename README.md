@@ -2,8 +2,9 @@
 
 An HTTP service that certifies a calibration gas mix from its analyzer trace. It stores a
 certificate only if every component held within 0.2% for three minutes, on target and without a gap,
-and it corrects the fill pressure to 15°C. Each account is a lab, which sees only its own
-certificates. A lab needs the operator's join code to sign up.
+and it corrects the fill pressure to 15°C. A certificate may name its cylinder, and stands until it's
+replaced or voided. Each account is a lab, which sees only its own certificates. A lab needs the
+operator's join code to sign up.
 
 ## Running it
 
@@ -19,9 +20,10 @@ empty, sign-up is closed. Only joining needs it, so changing it leaves accounts 
 
 **A lab that has an account is trusted with its whole quota, so give the server memory for it.**
 `STET_MEMORY` sets the limit, of which stored data may use three quarters. Every certificate stays
-in memory, and takes about 2 KB, or up to 11 KB with long names. So a lab's 500,000 take from 1 to
-5.5 GB. The largest upload takes 100 MB while it's under way, and each lab may have four. If memory
-runs short, any lab's upload can get 500 or 507, and is safe to send again.
+in memory, and takes about 2 KB, or up to 13 KB with long names and a long reason for voiding it. So
+a lab's 500,000 take from 1 to 6.5 GB. The largest upload takes 100 MB while it's under way, and each
+lab may have four. If memory runs short, any lab's upload or void can get 500 or 507, and is safe to
+send again.
 
 Sign up with the code, and then upload a trace. **`pressure_bar` is absolute pressure,** not gauge
 pressure.
@@ -32,17 +34,38 @@ pressure.
 
     printf 'time,CO2,O2\n0,1.2,20\n60,4.995,21\n120,5.005,21\n180,5,21.01\n240,5,21.03\n' > run.csv
     curl 127.0.0.1:8080/certificates -H "Authorization: Bearer $TOKEN" -F trace=@run.csv \
-      -F pressure_bar=200 -F temperature_c=25 -F 'target={"CO2": 5, "O2": 21}'
+      -F pressure_bar=200 -F temperature_c=25 -F 'target={"CO2": 5, "O2": 21}' -F cylinder=AB-123
 
     curl 127.0.0.1:8080/certificates -H "Authorization: Bearer $TOKEN"
+
+When the cylinder is refilled, name its certificate in `replaces`. That one becomes superseded.
+
+    valid_id() {
+      curl -s 127.0.0.1:8080/cylinders/AB-123 -H "Authorization: Bearer $TOKEN" |
+        python3 -c 'import json, sys; print(json.load(sys.stdin)["id"])'
+    }
+
+    printf 'time,CO2,O2\n0,5.1,21\n60,5.1,21\n120,5.1,21\n180,5.1,21\n' > refill.csv
+    curl 127.0.0.1:8080/certificates -H "Authorization: Bearer $TOKEN" -F trace=@refill.csv \
+      -F pressure_bar=200 -F temperature_c=22 -F 'target={"CO2": 5, "O2": 21}' -F cylinder=AB-123 \
+      -F replaces=$(valid_id)
+
+If a certificate shouldn't be relied on, void it. The cylinder then has none that's valid.
+
+    curl 127.0.0.1:8080/certificates/$(valid_id)/void -H "Authorization: Bearer $TOKEN" \
+      --json '{"reason": "valve leaked"}'
+
+    curl '127.0.0.1:8080/certificates?cylinder=AB-123' -H "Authorization: Bearer $TOKEN"
 
 | Route | What it does |
 |-|-|
 | `POST /join`, `/login`, `/logout` | Signs a lab up, in or out. The first two return a token |
-| `POST /certificates` | Takes the form above, and returns 201 with the certificate, or 200 for a repeat |
-| `GET /certificates?limit=50&from=…` | Lists certificates, newest first. Pass a page's `next` as `from` |
+| `POST /certificates` | Takes the form above, in which `cylinder` and `replaces` are optional, and returns 201 with the certificate, or 200 for a repeat |
+| `GET /certificates?limit=50&from=…` | Lists certificates, newest first. Pass a page's `next` as `from`. Add `cylinder`, `status` or both to list only what matches. Every page but the last is full |
 | `GET /certificates/:id` | Returns a certificate |
 | `GET /certificates/:id/trace` | Downloads its original trace |
+| `POST /certificates/:id/void` | Voids a certificate for a `reason` of 1 to 500 characters, and returns it |
+| `GET /cylinders/:serial` | Returns the cylinder's valid certificate, or 404 `no_valid_certificate` |
 
 **A trace** is CSV. Its header is `time` (or `timestamp`) and then each component's name. Times are
 all seconds, with up to 6 decimals, or all RFC 3339. Readings are mole percent, with up to 8
@@ -52,6 +75,29 @@ decimals. It may have 16 components and 100,000 readings, and the whole form may
 **A certificate** has the fill, `pressure_bar_at_15c`, and the `window` that was certified, which is
 the longest settled stretch, and the latest of equally long ones. There, each component's `value` is
 its mean, and its `highest` and `lowest` readings differ by at most 0.2% of that.
+
+**A serial** is 1 to 40 ASCII letters, digits and hyphens, once it's trimmed. Small letters count,
+and are shown, as capitals. Each lab's serials are its own.
+
+**A certificate's `status`** is `valid`, `superseded` or `void`. It also has `cylinder`, `replaces`,
+`superseded_by`, `void_reason` and `voided_at`, each null where it doesn't apply. Certificates from
+before there were serials are valid, with no cylinder. Whatever its status, a certificate still
+lists, and its trace downloads.
+
+**A cylinder has at most one valid certificate.** Once an upload's form, file and readings have
+passed, the first of these that applies decides. Each 409 has the id in question as `certificate`.
+1. It's a repeat, for the same cylinder or none: 200 if that certificate is valid, and otherwise 409
+   `not_valid`. Nothing changes, whatever `replaces` says.
+2. The lab has no certificate with the id in `replaces`: 404.
+3. That certificate isn't valid: 409 `not_valid`.
+4. That certificate has a cylinder, and the upload has another or none: 409 `other_cylinder`. So to
+   correct a mistyped serial, void its certificate and upload again.
+5. The cylinder has a valid certificate that `replaces` doesn't name: 409 `already_certified`.
+6. Otherwise 201, and what it replaces is superseded in the same step.
+
+**Voiding can't be undone,** and brings no earlier certificate back. A superseded certificate can be
+voided too, and keeps its `superseded_by`. Voiding again keeps the first reason and time. It works
+when the lab is at its quota, and frees none of it.
 
 **A reading is off target** if any component differs from its target by more than 10% of that
 target. A component whose target is 0 isn't compared. Such a reading is never part of a `window` or
@@ -79,15 +125,17 @@ flaw in the file, so a window before or after it is certified as usual.
   no certificate is lost, and nothing removes it.
 - **Once an upload has certificates for two windows, builds that allowed it only one won't start** on
   the data. They leave it as it is.
+- **Once a certificate has a cylinder, or has been replaced or voided, older builds won't start** on
+  the data either. Don't force one to, since that would make every certificate valid again.
 
 ## What's proved
 **The verdict,** for any readings and target, unless the search gives up:
 - A trace is certified if it held within 0.2% for three minutes, on target and without a gap, and
   otherwise it's refused. The window is the longest such stretch, and the latest of equals. Its
   values are the means and extremes of its readings.
-- A refusal's `longest_stretch` is just as true, is the longest on target, and is null only if there's
-  none. It has a `settled_stretch` just if other readings held for three minutes, and that's the
-  longest of them. Its `drifting_component` is the one that NOTES.md describes.
+- A refusal's `longest_stretch` is just as true, is the longest on target, and is null only if
+  there's none. It has a `settled_stretch` just if other readings held for three minutes, and that's
+  the longest of them. Its `drifting_component` is the one that NOTES.md describes.
 - With its full budget, the search never gives up on a trace of up to 2,000 readings, nor on one of
   up to 10,000 that can be certified. Longer traces, and the budget that the server passes, are only
   tested.
@@ -104,14 +152,27 @@ flaw in the file, so a window before or after it is certified as usual.
 - A new certificate's window lasted three minutes, held within 0.2% and is on its stated target. Its
   corrected pressure is its fill's pressure times 288.15 over its temperature in kelvin, to the
   nearest millionth of a bar.
-- No certificate is changed, removed or saved for another lab. This rule and the one above are also
+- No certificate is removed, or saved or changed for another lab. Its only changes are being
+  superseded and being voided, and neither is ever undone or altered.
+- A new certificate is valid. If it replaces one, that was valid, and is superseded by it in the same
+  change. No certificate is superseded in any other way.
+- No change gives a cylinder a second valid certificate. This rule and the three above are also
   checked at every change. They say nothing of certificates that were stored before them.
-- A certificate's window, fill and file name are all from the one form that its request received.
-  That its stored trace has the SHA-256 of that form's file is checked on every call.
+- A certificate's window, fill, cylinder, `replaces` and file name are all from the one form that
+  its request received. That its stored trace has the SHA-256 of that form's file is checked on
+  every call.
 - An upload that's refused for its form, its file, its verdict, `too_close_to_call` or 429 never
-  reaches the store or the disk. One whose verdict is settled gets 200 or 201, unless storing it fails.
-- The window in that 200 or 201 has the first and last line of today's verdict, whatever was stored
-  before.
+  reaches the store or the disk.
+- Unless storing it fails, one whose verdict is settled gets 201 just if none of steps 1 to 5
+  applies. If one does, no certificate is added or changed. Which 404 or 409 it then gets is only
+  tested.
+- The certificate in an upload's 200 or 201 is valid, and has the upload's cylinder and the first and
+  last line of today's verdict, whatever was stored before.
+
+**Voiding and looking up,** trusting each handler to pass on what it was asked and what it found:
+- Any of the lab's certificates can be voided, unless storing that fails. It's then void, as stored
+  and as shown, with the first reason and time that it was given. No other certificate changes.
+- A cylinder's lookup finds the lab's valid certificate for it if there is one, and never any other.
 
 **Joining,** by any route:
 - An account is only made for a request whose `X-Join-Code` is exactly the code that the server
@@ -120,17 +181,22 @@ flaw in the file, so a window before or after it is certified as usual.
 **Other labs,** trusting sign-in, and each handler to pass on who called:
 - A stored certificate is only read for the lab that owns it.
 - Another lab's certificates make no difference to what's found under an id, or to the 404.
-- An upload gets 200 in place of 201 just if the lab itself has a certificate with the same
-  fingerprint and those lines, and then no certificate is added.
-- The walk that a list is made from has all of the lab's certificates, and no others.
+- An upload gets 200 just if the lab itself has a valid certificate with the same fingerprint, lines
+  and cylinder.
+- The walk that a list is made from has all of the lab's certificates that match its filters, and no
+  others.
 
 The proofs assume that Stet's store and server libraries work as they say, and that a request isn't
 stopped for its time or memory.
 
 ## What's only tested
 - Taking the form apart, splitting the file into lines and cells, numbering the lines, reading each
-  number and time, and writing the replies. So is that the readings are from the same bytes that
-  are kept, that those download unchanged, and that a fingerprint tells uploads apart.
+  number, time, serial, reason and filter, and writing the replies. So is that the readings are from
+  the same bytes that are kept, that those download unchanged, and that a fingerprint tells uploads
+  apart.
+- Which 404 or 409 an upload gets, the id that it names, and that its trace isn't kept. The statuses
+  that replies show are compared with a plain list, over generated uploads, voids and crashes.
+- That pages are full, and that voiding works at the quota.
 - That no reply to a lab depends on another lab's certificates, including a page's `next`, a new id,
   its `issued_at`, the quota and the `x-request-id`. That's tested by running the server with and
   without them. It leaves out how long a reply takes, and a full disk or memory. Labs' names aren't
@@ -142,8 +208,10 @@ stopped for its time or memory.
 - That `too_close_to_call` is a 422, with a small budget, and that an upload which is past the quota
   leaves nothing stored.
 - That a certificate and its trace survive crashes, power losses and a bad disk, and aren't issued
-  twice.
-- That the first build's data still opens, and that its uploads get today's window when they're sent
-  again, which test/old_certificates.py tries on a folder that it wrote.
+  twice. That uploads and voids which race, with or without those faults, are each done wholly or not
+  at all.
+- That the first build's data still opens, that its uploads get today's window when they're sent
+  again, and that its certificates can be replaced and voided. test/old_certificates.py tries those
+  on a folder that it wrote.
 - test/largest.py sends the largest traces to the built server, and slow/worst_case.py the hardest,
-  which uses up the real budget.
+  which uses up the real budget. slow/many_certificates.py times uploads and lookups in a large lab.
