@@ -418,6 +418,22 @@ test "when uploads for a cylinder race, one is certified" with scenarios {
   })
 }
 
+// This is shorter, so it's tried in more orders, and with faults.
+test "whatever fails while two uploads race for a cylinder, at most one is certified"
+    with scenarios {
+  set_time_limit(5m)
+  with_server(() => {
+    acme = sign_up("acme")
+    replies = simulate(() => tasks.map_index(2, i => upload_for(acme, ["5.{i}"; 4], "EF-1")))
+    listed = pages_of(acme, "limit=50")[0]
+    expect listed.size <= 1
+    for reply in replies {
+      if reply.end is :status(201) { expect acme.get("/cylinders/EF-1").body == reply.body }
+      if reply.end is :status(409) { expect is_conflict(reply, "already_certified", listed[0]) }
+    }
+  })
+}
+
 test "whatever fails while refills and a void race, each is done wholly or not at all"
     with scenarios {
   set_time_limit(5m)
