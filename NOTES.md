@@ -1,20 +1,26 @@
 # Notes
 
 ## Open questions
-None.
+- **Should the 0.2% be of the rounded value, or of the mean?** Rounding down can leave a spread that's
+  more than 0.2% of the value that the certificate would state. Readings of 5.03498 and 5.04502 are
+  0.01004 apart, which is within 0.2% of their mean of 5.04, but not of the 5.0 that `digits` 2 gives.
+  The ticket for `digits` would certify that, and SPEC.md and rule 1 forbid it. So for now just those
+  uploads get 422 `too_few_digits`. If the mean is what counts, SPEC.md and rule 1 have to say so.
 
 ## Rules that must always hold
 1. No mix is certified unless, for at least three minutes, every component's highest and lowest
-   readings were within 0.2% of its certified value of each other.
+   readings were within 0.2% of its certified value of each other. That's the value as it's stated,
+   after any rounding to `digits`.
 2. A trace that held for three minutes, on target and without a gap, is never turned away as
    unsettled or off target. One that didn't is told its longest stretch, and the component that kept
    drifting. If the search can't tell in time, it says so.
 3. The corrected pressure is the measured pressure times 288.15 over the temperature in kelvin.
 4. A trace whose timestamps don't increase strictly is refused, with its first offending line.
 5. A refused upload leaves nothing stored, and supersedes nothing.
-6. One upload is certified once for a window and a cylinder. No certificate is lost, and its trace
-   downloads byte for byte. Superseding and voiding change only its `status`, `superseded_by`,
-   `void_reason` and `voided_at`, and only for the lab that asked. Nothing else changes it.
+6. One upload is certified once for a window, a cylinder and its `digits`. No certificate is lost,
+   and its trace downloads byte for byte. Superseding and voiding change only its `status`,
+   `superseded_by`, `void_reason` and `voided_at`, and only for the lab that asked. Nothing else
+   changes it.
 7. No lab sees another lab's certificates or traces, and no reply depends on them.
 8. No new certificate rests on a reading that's off target, or on a window with a gap in it.
 9. No account is made without the operator's join code, and the code is never in a reply, the log or
@@ -25,9 +31,15 @@ None.
     a cylinder's valid certificate.
 13. A certificate is only superseded by an upload that names it in `replaces`, in the step that
     certifies that upload, and each then names the other.
+14. A certificate states the same values wherever it's returned, also after a restart.
+15. `digits` rounds the certified values and nothing else. Readings are judged as they were read, and
+    an upload without `digits` is certified for its means.
 
 ## Other rules
 - A certified value is the unweighted mean of the window's readings, rounded down to 8 decimals.
+  With `digits`, that number is then rounded to so many significant digits, with a half going up.
+- `too_few_digits` names the first such component in the header. It comes after the readings' own
+  refusals, and before any 404 or 409. No other window is tried in its place.
 - The drifting component is the one whose own longest settled stretch is shortest, and the first in
   the header on a tie. Its own stretch leaves out just the readings in which it's off target itself.
   Having no such stretch counts as shortest. It's null if each component's own stretch is as long as
@@ -46,15 +58,16 @@ None.
 - The pressure is above 0 and at most 10,000 bar, with up to 6 decimals. The temperature is above
   absolute zero and at most 1,000°C, with up to 3.
 - An upload is judged first, and gets its refusal if it can't be certified today. It's a repeat if
-  the lab has a certificate for the same file, file name, pressure, temperature, target and cylinder
-  (or none on both), and for the window that it earns today, by its first and last line. A repeat
-  gets 200 and that certificate if it's still valid, so a retry is safe.
+  the lab has a certificate for the same file, file name, pressure, temperature and target, the same
+  cylinder and `digits` (or none on both), and the window that it earns today, by its first and last
+  line. Other `digits` make it a new upload even if the values come out the same. A repeat gets 200
+  and that certificate if it's still valid, so a retry is safe.
 - Idempotency keys are ignored, by uploads and by voiding.
 - A certificate for a window that its upload no longer earns stays valid until the lab replaces or
   voids it. The new one counts toward the quota too, with its own copy of the trace.
-- A serial, a reason and `replaces` are trimmed of any Unicode white space. A reason's characters
-  are code points. An empty `cylinder` or `status` gets 400, even in a query, and an empty `replaces`
-  gets 404, so that a blank is never taken for leaving the field out.
+- A serial, a reason, `replaces` and `digits` are trimmed of any Unicode white space. A reason's
+  characters are code points. An empty `cylinder` or `status` gets 400, even in a query, and an empty
+  `replaces` gets 404, so that a blank is never taken for leaving the field out.
 - A path that the server library won't route gets its refusal, and not the one for a bad serial. That
   covers a control byte, bytes that aren't UTF-8, `.` and `..` (400), and no serial at all (404).
 - A void's reason is checked before its id, even if the certificate is void already. A body that
