@@ -128,7 +128,8 @@ spec fn State.matches(self, lab: Str, id: Str, cylinder: Serial?, status: Status
     and (status is none or issued.status() == status)
 }
 
-// Returns the id of the lab's certificate for the same upload, window and cylinder as `issued`.
+// Returns the id of the lab's certificate for the same upload, window, cylinder and digits as
+// `issued`.
 pub fn State.find_repeat(self, viewer: Viewer, issued: Certificate) -> Text? {
   claim (result is not none) == @has_upload(viewer.lab(), issued)
   claim every id: Text { (result == id) == @is_same_upload(viewer.lab(), id, issued) }
@@ -147,13 +148,14 @@ pub spec fn State.has_valid_upload(self, lab: Str, issued: Certificate) -> Bool 
   }
 }
 
-// Whether this row of the lab's is for the same upload, window and cylinder as `issued`.
+// Whether this row of the lab's is for the same upload, window, cylinder and digits as `issued`.
 pub spec fn State.is_same_upload(self, lab: Str, id: Str, issued: Certificate) -> Bool {
   @filed(lab, id) is some(earlier)
     and earlier.fingerprint() == issued.fingerprint()
     and earlier.window.first_line == issued.window.first_line
     and earlier.window.last_line == issued.window.last_line
     and earlier.cylinder == issued.cylinder
+    and earlier.digits == issued.digits
 }
 
 // Returns the id of the valid certificate for the lab's cylinder.

@@ -1,5 +1,5 @@
-// What's kept of a certified mix. Only `stretch.measure` can make its window, so every component
-// held in it.
+// What's kept of a certified mix. Its window is stored with the values that it states, so they're
+// only ever rounded once.
 import codec
 import json
 import sha256
@@ -7,6 +7,7 @@ import server/attachments
 import server/store
 import ./fill { Fill }
 import ./pressure { Bar }
+import ./rounding { Digits }
 import ./serial { Serial }
 import ./stretch { Window, is_steady }
 import ./target { is_sample }
@@ -27,6 +28,7 @@ pub type Certificate {
   pub readonly replaces: Text? = none,
   pub readonly superseded_by: Text? = none,
   pub readonly voiding: Voiding? = none,
+  pub readonly digits: Digits? = none,
 }
 
 pub Certificate is store.Row
@@ -39,24 +41,27 @@ pub fn Certificate.new(
   trace_file: attachments.File,
   cylinder: Serial? = none,
   replaces: Text? = none,
+  digits: Digits? = none,
 ) -> Certificate {
-  proved require is_steady(window) and is_sample(window, fill.target)
+  proved require is_steady(stretch.rounded(window, digits)) and is_sample(window, fill.target)
 
-  claim identical(result.fill, fill) and result.window == window
+  claim identical(result.fill, fill) and result.window == stretch.rounded(window, digits)
   claim result.trace_name == trace_name and identical(result.trace_file, trace_file)
   claim result.pressure_at_15c == pressure.at_15c(fill.pressure, fill.temperature)
   claim result.cylinder == cylinder and result.replaces == replaces and result.is_valid()
+  claim result.digits == digits
 
   pressure_at_15c = pressure.at_15c(fill.pressure, fill.temperature)
   Certificate {
     issued_at,
     fill,
     pressure_at_15c,
-    window,
+    window: stretch.rounded(window, digits),
     trace_name,
     trace_file,
     cylinder,
     replaces,
+    digits,
   }
 }
 
@@ -87,9 +92,10 @@ pub fn Certificate.as_issued(self) -> Certificate {
 }
 
 // What a repeat is recognized by. The window is part of it, since the same upload may have earned
-// another under older rules. No serial is empty, so that stands for having no cylinder.
-pub fn Certificate.repeat_key(self) -> (Text, Int, Int, Text) {
-  (@fingerprint(), @window.first_line, @window.last_line, @cylinder else "")
+// another under older rules. No serial is empty, so that stands for having no cylinder, as 0 does
+// for having no `digits`.
+pub fn Certificate.repeat_key(self) -> (Text, Int, Int, Text, Int) {
+  (@fingerprint(), @window.first_line, @window.last_line, @cylinder else "", @digits else 0)
 }
 
 // A hash of the file and the fill that were uploaded.

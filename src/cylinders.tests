@@ -10,7 +10,7 @@ import ./requests {
   fill_fields, minutes_file, send_form, settled_trace, sign_up, trace_part, upload_for, void,
 }
 
-fn is_bad_field(reply: Reply, field: Str) -> Bool {
+pub fn is_bad_field(reply: Reply, field: Str) -> Bool {
   reply.status() == 400
     and reply.text_at("error") == "bad_request"
     and reply.text_at("field") == field
@@ -56,7 +56,7 @@ test "an upload with a bad serial is refused before its readings are judged" wit
   })
 }
 
-fn is_conflict(reply: Reply, code: Str, id: Str) -> Bool {
+pub fn is_conflict(reply: Reply, code: Str, id: Str) -> Bool {
   reply.status() == 409 and reply.text_at("error") == code and reply.text_at("certificate") == id
 }
 
@@ -64,7 +64,7 @@ fn is_conflict(reply: Reply, code: Str, id: Str) -> Bool {
 fn is_same_but_for_status(one: Reply, other: Reply) -> Bool {
   fields = [
     "id", "cylinder", "replaces", "issued_at", "pressure_bar", "temperature_c",
-    "pressure_bar_at_15c", "target", "window", "trace",
+    "pressure_bar_at_15c", "target", "digits", "window", "trace",
   ]
   fields.all(field => one.json_at(field) == other.json_at(field))
 }

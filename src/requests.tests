@@ -74,16 +74,18 @@ pub fn minutes_file(levels: [Str], components: Str = "CO2") -> Text {
   file
 }
 
-// Uploads a reading of CO2 for each minute, with whichever of the two optional fields are given.
+// Uploads a reading of CO2 for each minute, with whichever of the optional fields are given.
 pub fn upload_for(
   client: TestClient,
   levels: [Str],
   cylinder: Str?,
   replaces: Str? = none,
+  digits: Str? = none,
 ) -> Reply {
   var parts = trace_part(minutes_file(levels)) + fill_fields(target: `{"CO2":5}`)
   if cylinder is some(serial) { parts.push(:field("cylinder", serial)) }
   if replaces is some(id) { parts.push(:field("replaces", id)) }
+  if digits is some(count) { parts.push(:field("digits", count)) }
   send_form(client, parts)
 }
 

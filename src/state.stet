@@ -11,7 +11,7 @@ import ./serial { Serial }
 
 // Each key begins with the lab.
 pub data Indexes {
-  upload: store.Index<(Text, (Text, Int, Int, Text))>,
+  upload: store.Index<(Text, (Text, Int, Int, Text, Int))>,
   valid_for_cylinder: store.Index<(Text, Text)>,
 
   // There's one for each filter, so that a list never has to scan for its matches.

@@ -2,6 +2,7 @@
 must only panic explicitly
 
 import server/store
+import ./rounding { Digits }
 import ./settling
 import ./trace { Level, Percent, Reading, Seconds, Trace, max_readings }
 
@@ -9,7 +10,8 @@ import ./trace { Level, Percent, Reading, Seconds, Trace, max_readings }
 pub const spreads_per_value = 500
 
 // One component over a stretch. `value` is its mean, rounded down to the last place. Rounding down
-// means that the exact mean and the stated one always agree on whether the component held.
+// means that the exact mean and that one always agree on whether the component held. A certificate
+// may state it to fewer digits.
 pub data Component { name: Text, value: Level, lowest: Level, highest: Level }
 
 // Consecutive readings in which every component held. `first` and `last` are positions among the
@@ -28,6 +30,14 @@ pub Stretch is store.Row
 // A stretch that's long enough to certify.
 pub const required_seconds: Seconds = 180
 pub type Window = Stretch where it.seconds >= required_seconds
+
+// The window as a certificate states it. With no `digits`, its values stay as they are.
+pub fn rounded(window: Window, digits: Digits?) -> Window {
+  count = digits else return window
+  components =
+    window.components.map(it => Component { ..it, value: rounding.to_digits(it.value, count) })
+  Stretch { ..window, components }
+}
 
 // Whether `stretch` tells the truth about `trace`, no more than a minute of it passed without a
 // reading, and every component held within 0.2% in it.

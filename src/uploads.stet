@@ -20,6 +20,7 @@ import ./early_refusal { EarlyRefusal }
 import ./fill { Fill }
 import ./ids
 import ./limits { Limits }
+import ./rounding { Digits }
 import ./search { OutOfSteps }
 import ./serial { Serial }
 import ./state { database, State, adding_keeps_rules, is_fit_to_issue, writer_for }
@@ -143,6 +144,7 @@ type Upload {
   fill: Fill,
   cylinder: Serial?,
   replaces: Text?,
+  digits: Digits?,
 }
 
 // Reads the form as it arrives. Its text fields may come before or after its file.
@@ -167,6 +169,7 @@ fn receive(edit out: http.Stream, request: Request) -> Upload {
     fill: fill.from_form(fields, parsed.components),
     cylinder: fields.get("cylinder").map(text => serial.parse(text)),
     replaces: fields.get("replaces").map(text => copy unicode.trim(text)),
+    digits: fields.get("digits").map(text => rounding.parse_digits(text)),
   }
 }
 
@@ -177,13 +180,16 @@ type Settled { sent: read Upload, window: Window }
 fn Settled.certificate(self, now: Moment, file: attachments.File) -> Certificate {
   claim is_fit_to_issue(result)
 
-  Certificate(now, @sent.fill, @window, @sent.file_name, file, @sent.cylinder, @sent.replaces)
+  Certificate(
+    now, @sent.fill, @window, @sent.file_name, file, @sent.cylinder, @sent.replaces, @sent.digits,
+  )
 }
 
 fn issue(caller: SignedIn<Text>, settled: Settled) -> Response {
-  // The window, the fill, the cylinder, the file's name and its bytes are all this upload's.
+  // The window, the fill, the cylinder, the digits and the file are all this upload's.
   claim before save_once(_, _, issued, _) {
-    issued.window == settled.window
+    issued.window == stretch.rounded(settled.window, settled.sent.digits)
+      and issued.digits == settled.sent.digits
       and identical(issued.fill, settled.sent.fill)
       and issued.cylinder == settled.sent.cylinder
       and issued.replaces == settled.sent.replaces
@@ -241,8 +247,8 @@ fn save_once(edit state: State, tx: Tx, issued: Certificate, random: [u8]) -> Re
   claim if succeeds { state.has_added_only_fit(old state, writer_for(tx)) }
   claim if (old state).has_no_two_valid() { state.has_no_two_valid() }
 
-  // Whatever is stored, the reply is valid, and has the upload's cylinder and the window that it
-  // earns today.
+  // Whatever is stored, the reply is valid, and has the upload's cylinder and digits, and the
+  // window that it earns today.
   claim if succeeds and result.status < 300 {
     last http.json_of<CertificateView> returned reply and identical(result, reply)
   }
@@ -251,6 +257,7 @@ fn save_once(edit state: State, tx: Tx, issued: Certificate, random: [u8]) -> Re
     shown.window.first_line == issued.window.first_line
       and shown.window.last_line == issued.window.last_line
       and shown.cylinder == issued.cylinder
+      and shown.digits == issued.digits
       and views.is_shown_valid(shown)
   }
 

@@ -20,6 +20,7 @@ pub data CertificateView {
   temperature_c: Celsius,
   pressure_bar_at_15c: Bar,
   target: Map<Text, Percent>,
+  digits: Int?,
   window: StretchView,
   trace: FileView,
 }
@@ -51,6 +52,7 @@ pub fn of_certificate(id: Str, issued: Certificate) -> CertificateView {
     temperature_c: issued.fill.temperature,
     pressure_bar_at_15c: issued.pressure_at_15c,
     target: Map.of(issued.fill.target.entry_list(), entry => (entry.key, Percent(entry.value))),
+    digits: issued.digits,
     window: of_stretch(issued.window),
     trace: FileView {
       name: issued.trace_name,

@@ -48,6 +48,7 @@ EARNED = {
 # What replies have gained since the first build.
 UNTOUCHED = {
     "status": "valid",
+    "digits": None,
     **dict.fromkeys(["cylinder", "replaces", "superseded_by", "void_reason", "voided_at"]),
 }
 

@@ -1,0 +1,139 @@
+// Scenes of the whole server, about the digits that a certificate states its values to.
+import json
+import server/scenarios { Reply, TestClient, count_writes_containing, kill, start, stored_rows }
+import ./cylinders { is_bad_field, is_conflict }
+import ./main { with_server }
+import ./requests { fill_fields, minutes_file, send_form, sign_up, trace_part, upload_for, void }
+import ./trace { Percent }
+import ./views { CertificateView }
+
+fn upload_with(client: TestClient, levels: [Str], digits: Str?) -> Reply {
+  upload_for(client, levels, none, digits: digits)
+}
+
+// Uploads a line of `levels` for each minute, for any components.
+fn upload_mix(
+  client: TestClient,
+  levels: [Str],
+  components: Str,
+  target: Str,
+  digits: Str,
+) -> Reply {
+  file = trace_part(minutes_file(levels, components))
+  send_form(client, file + fill_fields(target: target) + [:field("digits", digits)])
+}
+
+fn values_in(reply: Reply) -> List<Percent> {
+  json.decode<CertificateView>(reply.body).window.components.map(it => it.value)
+}
+
+test "a value is stated to the digits that are asked for, and a repeat needs the same ones"
+    with scenarios {
+  levels = ["4.9951", "5.0013", "4.9987", "5.0021"]
+  with_server(() => {
+    acme = sign_up("acme")
+    four = upload_with(acme, levels, "4")
+    expect values_in(four) == [4.999] and four.json_at("digits") == "4"
+    three = upload_with(acme, levels, " 3 ")
+    expect values_in(three) == [5] and three.json_at("digits") == "3"
+    unrounded = upload_with(acme, levels, none)
+    expect values_in(unrounded) == [4.9993] and unrounded.json_at("digits") == "null"
+
+    replies = [four, three, unrounded]
+    expect Set.of(replies.map(reply => reply.text_at("id"))).size == 3
+    for reply in replies {
+      expect reply.status() == 201
+      expect reply.int_at("window.first_line") == 2 and reply.int_at("window.last_line") == 5
+      expect reply.json_at("window.components.0.lowest") == "4.99510000"
+      expect reply.json_at("window.components.0.highest") == "5.00210000"
+      expect reply.json_at("pressure_bar_at_15c") == "193.291967"
+    }
+
+    again = upload_with(acme, levels, "4")
+    expect again.status() == 200 and again.body == four.body
+    expect upload_with(acme, levels, none).body == unrounded.body
+  })
+}
+
+test "each component has its own significant digits, and the target isn't rounded" with scenarios {
+  (levels, target) = (["0.04125,20.95,0"; 4], `{"CO2": 0.04, "O2": 21, "CO": 0}`)
+  with_server(() => {
+    acme = sign_up("acme")
+    expect values_in(upload_mix(acme, levels, "CO2,O2,CO", target, "3")) == [0.0413, 21, 0]
+    expect values_in(upload_mix(acme, levels, "CO2,O2,CO", target, "2")) == [0.041, 21, 0]
+    expect values_in(upload_mix(acme, levels, "CO2,O2,CO", target, "8")) == [0.04125, 20.95, 0]
+
+    issued = upload_mix(acme, ["20.95"; 4], "O2", `{"O2": 20.95}`, "2")
+    expect issued.json_at("target.O2") == "20.95000000"
+  })
+}
+
+test "a rounded value may lie outside its readings" with scenarios {
+  with_server(() => {
+    acme = sign_up("acme")
+    pure = upload_mix(acme, ["99.996"; 4], "CO2", `{"CO2": 100}`, "4")
+    expect values_in(pure) == [100] and pure.json_at("window.components.0.highest") == "99.99600000"
+    expect values_in(upload_with(acme, ["5.1249"; 4], "3")) == [5.12]
+
+    // The readings are on target, though 2.5 and 2.1 wouldn't be.
+    expect values_in(upload_mix(acme, ["2.46"; 4], "CO2", `{"CO2": 2.25}`, "2")) == [2.5]
+    expect values_in(upload_mix(acme, ["2.14"; 4], "CO2", `{"CO2": 2.35}`, "2")) == [2.1]
+  })
+}
+
+test "an upload with bad digits is refused before its readings are judged" with scenarios {
+  with_server(() => {
+    acme = sign_up("acme")
+    rows_before = stored_rows()
+    for digits in ["1", "9", "3.5", "03", "three", ""] {
+      expect is_bad_field(upload_with(acme, ["5"; 4], digits), "digits")
+      expect is_bad_field(upload_with(acme, ["5"; 2], digits), "digits")
+    }
+
+    form = trace_part(minutes_file(["5"; 4])) + fill_fields(target: `{"CO2":5}`)
+    twice = send_form(acme, form + [:field("digits", "3"), :field("digits", "3")])
+    expect is_bad_field(twice, "digits")
+    expect stored_rows() == rows_before and count_writes_containing("time,CO2") == 0
+  })
+}
+
+test "readings are judged as they were read, and a refusal isn't rounded" with scenarios {
+  with_server(() => {
+    acme = sign_up("acme")
+    for (levels, code) in [
+      (["5", "5.02", "5", "5.02"], "not_settled"),
+      (["4.95501", "4.96499", "4.95501", "4.96499"], "not_settled"),  // That's within 0.2% of 5.0.
+      (["5.5123"; 4], "off_target"),
+    ] {
+      refusal = upload_with(acme, levels, "2")
+      expect refusal.status() == 422 and refusal.text_at("error") == code
+      expect refusal.body == upload_with(acme, levels, none).body
+    }
+  })
+}
+
+test "other digits take a replacement, and each certificate keeps its values" with scenarios {
+  levels = ["5.0678"; 4]
+  with_server(() => {
+    acme = sign_up("acme")
+    first = upload_for(acme, levels, "AB-123", digits: "4")
+    expect first.status() == 201 and values_in(first) == [5.068]
+    a = first.text_at("id")
+    expect is_conflict(upload_for(acme, levels, "AB-123", digits: "3"), "already_certified", a)
+    second = upload_for(acme, levels, "AB-123", a, "3")
+    expect second.status() == 201 and values_in(second) == [5.07]
+
+    kill()
+    start([])
+    expect acme.get("/cylinders/AB-123").body == second.body
+    replaced = acme.get("/certificates/{a}")
+    expect replaced.text_at("status") == "superseded" and values_in(replaced) == [5.068]
+    for query in ["", "cylinder=AB-123"] {
+      expect acme.get("/certificates?{query}").json_at("certificates.1") == replaced.body
+    }
+
+    voided = void(acme, a)
+    expect values_in(voided) == [5.068] and voided.int_at("digits") == 4
+    expect acme.get("/certificates/{second.text_at("id")}/trace").body == minutes_file(levels)
+  })
+}
