@@ -112,6 +112,45 @@ test "readings are judged as they were read, and a refusal isn't rounded" with s
   })
 }
 
+fn is_too_few_digits(reply: Reply, component: Str) -> Bool {
+  reply.status() == 422
+    and reply.text_at("error") == "too_few_digits"
+    and reply.text_at("component") == component
+}
+
+// These are 0.01004 apart, which is within 0.2% of 5.04 and not of 5.0.
+const wide: [Str; 4] = ["5.03498", "5.04502", "5.03498", "5.04502"]
+
+test "no value is stated if its readings didn't hold within 0.2% of it" with scenarios {
+  with_server(() => {
+    acme = sign_up("acme")
+    first = upload_for(acme, ["5"; 4], "AB-123")
+    a = first.text_at("id")
+    rows_before = stored_rows()
+    expect is_too_few_digits(upload_with(acme, wide, "2"), "CO2")
+    for replaces in [none, some(a), some("unknown")] {
+      expect is_too_few_digits(upload_for(acme, wide, "AB-123", replaces, "2"), "CO2")
+    }
+
+    three_gases = wide.map(level => "21,{level},{level}")
+    mix = upload_mix(acme, three_gases, "O2,CO2,CO", `{"CO": 5, "CO2": 5, "O2": 21}`, "2")
+    expect is_too_few_digits(mix, "CO2")
+
+    expect stored_rows() == rows_before and count_writes_containing("5.03498") == 0
+    expect acme.get("/cylinders/AB-123").body == first.body
+    expect values_in(upload_for(acme, wide, "AB-123", a, "3")) == [5.04]
+  })
+}
+
+test "a spread of exactly 0.2% of the rounded value holds, and any more doesn't" with scenarios {
+  with_server(() => {
+    acme = sign_up("acme")
+    expect values_in(upload_with(acme, ["5.035", "5.045", "5.035", "5.045"], "2")) == [5]
+    over = upload_with(acme, ["5.035", "5.04500001", "5.035", "5.045"], "2")
+    expect is_too_few_digits(over, "CO2")
+  })
+}
+
 test "other digits take a replacement, and each certificate keeps its values" with scenarios {
   levels = ["5.0678"; 4]
   with_server(() => {

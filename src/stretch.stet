@@ -14,6 +14,8 @@ pub const spreads_per_value = 500
 // may state it to fewer digits.
 pub data Component { name: Text, value: Level, lowest: Level, highest: Level }
 
+fn Component.held(self) -> Bool { (@highest - @lowest) * spreads_per_value <= @value }
+
 // Consecutive readings in which every component held. `first` and `last` are positions among the
 // trace's readings.
 pub type Stretch {
@@ -38,6 +40,10 @@ pub fn rounded(window: Window, digits: Digits?) -> Window {
     window.components.map(it => Component { ..it, value: rounding.to_digits(it.value, count) })
   Stretch { ..window, components }
 }
+
+// Names the first component whose spread is more than 0.2% of its value. That can only be one whose
+// value was rounded down.
+pub fn Stretch.first_unsteady(self) -> Text? { @components.first_where(it => not it.held())?.name }
 
 // Whether `stretch` tells the truth about `trace`, no more than a minute of it passed without a
 // reading, and every component held within 0.2% in it.
@@ -93,7 +99,7 @@ pub fn measure(trace: Trace, first: Size, last: Size) -> Stretch? {
   for column, name in trace.components {
     component = summarize(name, readings, column)
     proof decides_held(component, trace, column, first, last + 1)
-    if (component.highest - component.lowest) * spreads_per_value > component.value { return none }
+    if not component.held() { return none }
     components.push(component)
   }
 

@@ -97,6 +97,14 @@ pub fn of_conflict(conflict: Conflict, id: Str) -> ConflictView {
   ConflictView { error: conflict.name, message: conflict.message, certificate: id }
 }
 
+pub data TooFewDigitsView { error: Text, message: Text, component: Text }
+pub TooFewDigitsView is Json
+
+pub fn of_too_few_digits(component: Str) -> TooFewDigitsView {
+  message = "{component} didn't hold within 0.2% of its rounded value, so ask for more digits"
+  TooFewDigitsView { error: "too_few_digits", message, component }
+}
+
 pub data RefusalView {
   error: Text,
   message: Text,
