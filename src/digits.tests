@@ -1,5 +1,6 @@
 // Scenes of the whole server, about the digits that a certificate states its values to.
 import json
+import tasks
 import server/scenarios { Reply, TestClient, count_writes_containing, kill, start, stored_rows }
 import ./cylinders { is_bad_field, is_conflict }
 import ./main { with_server }
@@ -174,5 +175,18 @@ test "other digits take a replacement, and each certificate keeps its values" wi
     voided = void(acme, a)
     expect values_in(voided) == [5.068] and voided.int_at("digits") == 4
     expect acme.get("/certificates/{second.text_at("id")}/trace").body == minutes_file(levels)
+  })
+}
+
+test "when copies of an upload race, one is certified for each number of digits" with scenarios {
+  with_server(() => {
+    acme = sign_up("acme")
+    replies = simulate(only: [], () => {
+      tasks.map_index(4, i => upload_with(acme, ["5.0678"; 4], "{3 + i % 2}"))
+    })
+
+    expect replies.map(reply => reply.status()).sorted() == [200, 200, 201, 201]
+    expect replies[0].body == replies[2].body and values_in(replies[0]) == [5.07]
+    expect replies[1].body == replies[3].body and values_in(replies[1]) == [5.068]
   })
 }

@@ -8,9 +8,15 @@ import ./requests { sign_up, upload_for, void }
 
 type Lab = acme | bo
 
-// The fields of a certificate that say where it stands.
+type Percent = Decimal(8)
+data Component is Json { value: Percent }
+data Window is Json { components: List<Component> }
+
+// The fields of a certificate that say what it states, and where it stands.
 data Shown is Json {
   id: Text,
+  digits: Int?,
+  window: Window,
   cylinder: Text?,
   status: Text = "valid",
   replaces: Text?,
@@ -26,9 +32,23 @@ type Answer = issued | repeat(Shown) | missing | conflict(code: Text, id: Text)
 // Counts back from the newest certificate of either lab.
 fn Model.id_of(self, back: Int) -> Text { @entries.reversed().get(back)?.shown.id else "unknown" }
 
-fn Model.answer(self, lab: Lab, level: Int, cylinder: Text?, replaces: Text?) -> Answer {
+// The readings are 5 and `level` hundredths, so only two digits round them.
+fn window_for(level: Int, digits: Int?) -> Window {
+  hundredths = if digits == 2 { (level + 5) / 10 * 10 } else { level }
+  Window { components: [Component { value: Percent.units((500 + hundredths) * 1_000_000) }] }
+}
+
+fn Model.answer(
+  self,
+  lab: Lab,
+  level: Int,
+  digits: Int?,
+  cylinder: Text?,
+  replaces: Text?,
+) -> Answer {
   own = @entries.filter(it => it.lab == lab)
-  if own.first_where(it => it.level == level and it.shown.cylinder == cylinder) is some(same) {
+  alike = own.filter(it => it.level == level and it.shown.digits == digits)
+  if alike.first_where(it => it.shown.cylinder == cylinder) is some(same) {
     if same.shown.status == "valid" { return :repeat(same.shown) }
     return :conflict("not_valid", same.shown.id)
   }
@@ -56,11 +76,13 @@ fn Model.upload(
   client: TestClient,
   lab: Lab,
   level: Int,
+  digits: Int?,
   cylinder: Text?,
   replaces: Text?,
 ) {
-  reply = upload_for(client, ["5.{level.zero_pad(2)}"; 4], cylinder, replaces)
-  match @answer(lab, level, cylinder, replaces) {
+  field = digits.map(count => "{count}")
+  reply = upload_for(client, ["5.{level.zero_pad(2)}"; 4], cylinder, replaces, field)
+  match @answer(lab, level, digits, cylinder, replaces) {
     :repeat(shown) => expect reply.status() == 200 and shown_in(reply) == shown
     :missing => expect reply.status() == 404
     :conflict(code, id) => {
@@ -69,7 +91,8 @@ fn Model.upload(
     }
     :issued => {
       expect reply.status() == 201
-      shown = Shown { id: reply.text_at("id"), cylinder, replaces }
+      window = window_for(level, digits)
+      shown = Shown { id: reply.text_at("id"), digits, window, cylinder, replaces }
       expect shown_in(reply) == shown
       if edit @entries.first_where(it => replaces == it.shown.id) is some(replaced) {
         replaced.shown.status = "superseded"
@@ -127,8 +150,16 @@ test "the server agrees with a plain list of certificates" (seed: u64) with scen
         model.withdraw(client, lab, id, "step {step}")
       } else {
         cylinders: List<Text?> = [none, "A", "B"]
+        digits: List<Int?> = [none, 2, 3]
         replaces: Text? = if rng.below(3) == 0 { none } else { id }
-        model.upload(client, lab, rng.below(40), cylinders[rng.below(3)], replaces)
+        model.upload(
+          client,
+          lab,
+          rng.below(40),
+          digits[rng.below(3)],
+          cylinders[rng.below(3)],
+          replaces,
+        )
       }
 
       if rng.below(50) == 0 {

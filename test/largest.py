@@ -61,12 +61,13 @@ def main():
         assert (status, reply["error"]) == (422, "time_not_increasing"), reply
         assert reply["line"] == READINGS + 2, reply
 
-        # The same again as a refill, which is refused until it names what it replaces.
+        # The same again as a refill to 3 digits, which is refused until it names what it replaces.
         refill = steady[:-1]
-        status, reply = upload(login, refill, cylinder="A" * 40)
+        status, reply = upload(login, refill, cylinder="A" * 40, digits="3")
         assert (status, reply["error"]) == (409, "already_certified"), reply
-        status, newer = upload(login, refill, cylinder="A" * 40, replaces=issued["id"])
+        status, newer = upload(login, refill, cylinder="A" * 40, replaces=issued["id"], digits="3")
         assert status == 201, newer
+        assert {each["value"] for each in newer["window"]["components"]} == {decimal.Decimal("5.01")}
         status, voided = void(login, issued, "\U0001d11e" * 500)
         assert status == 200 and voided["window"] == issued["window"], voided
 
