@@ -35,15 +35,36 @@ pub type Window = Stretch where it.seconds >= required_seconds
 
 // The window as a certificate states it. With no `digits`, its values stay as they are.
 pub fn rounded(window: Window, digits: Digits?) -> Window {
+  claim is_stated_as(window, result, digits)
+
+  // Eight digits are always enough for a window that held.
+  claim if is_steady(window) and (digits is none or digits == 8) { is_steady(result) }
+
   count = digits else return window
   components =
     window.components.map(it => Component { ..it, value: rounding.to_digits(it.value, count) })
   Stretch { ..window, components }
 }
 
+// Whether `stated` is `window` with each value rounded to `digits`, and nothing else changed.
+pub spec fn is_stated_as(window: Stretch, stated: Stretch, digits: Digits?) -> Bool {
+  count = digits else return stated == window
+  Stretch { ..stated, components: window.components } == window
+    and stated.components.size == window.components.size
+    and every column, component in stated.components {
+      measured = window.components[column]
+      Component { ..component, value: measured.value } == measured
+        and rounding.is_rounded(component.value.units, measured.value.units, count)
+    }
+}
+
 // Names the first component whose spread is more than 0.2% of its value. That can only be one whose
 // value was rounded down.
-pub fn Stretch.first_unsteady(self) -> Text? { @components.first_where(it => not it.held())?.name }
+pub fn Stretch.first_unsteady(self) -> Text? {
+  claim if @components.size > 0 { (result is none) == is_steady(self) }
+
+  @components.first_where(it => not it.held())?.name
+}
 
 // Whether `stretch` tells the truth about `trace`, no more than a minute of it passed without a
 // reading, and every component held within 0.2% in it.

@@ -39,6 +39,14 @@ pub data ComponentView { name: Text, value: Percent, lowest: Percent, highest: P
 pub data FileView { name: Text, bytes: Int, sha256: Text }
 
 pub fn of_certificate(id: Str, issued: Certificate) -> CertificateView {
+  // It states the values that were stored.
+  claim result.digits == issued.digits
+  claim result.window.components.size == issued.window.components.size
+    and every column, stored in issued.window.components {
+      shown = result.window.components[column]
+      shown.name == stored.name and shown.value == stored.value
+    }
+
   CertificateView {
     id,
     cylinder: issued.cylinder,
