@@ -38,17 +38,18 @@ pressure.
 
     curl 127.0.0.1:8080/certificates -H "Authorization: Bearer $TOKEN"
 
-When the cylinder is refilled, name its certificate in `replaces`. That one becomes superseded.
+When the cylinder is refilled, name its certificate in `replaces`. That one becomes superseded. This
+upload also asks for its values to three significant digits, and gets 5.07 and 21.
 
     valid_id() {
       curl -s 127.0.0.1:8080/cylinders/AB-123 -H "Authorization: Bearer $TOKEN" |
         python3 -c 'import json, sys; print(json.load(sys.stdin)["id"])'
     }
 
-    printf 'time,CO2,O2\n0,5.1,21\n60,5.1,21\n120,5.1,21\n180,5.1,21\n' > refill.csv
+    printf 'time,CO2,O2\n0,5.068,21\n60,5.067,21\n120,5.069,21\n180,5.068,21\n' > refill.csv
     curl 127.0.0.1:8080/certificates -H "Authorization: Bearer $TOKEN" -F trace=@refill.csv \
       -F pressure_bar=200 -F temperature_c=22 -F 'target={"CO2": 5, "O2": 21}' -F cylinder=AB-123 \
-      -F replaces=$(valid_id)
+      -F replaces=$(valid_id) -F digits=3
 
 If a certificate shouldn't be relied on, void it. The cylinder then has none that's valid.
 
@@ -60,7 +61,7 @@ If a certificate shouldn't be relied on, void it. The cylinder then has none tha
 | Route | What it does |
 |-|-|
 | `POST /join`, `/login`, `/logout` | Signs a lab up, in or out. The first two return a token |
-| `POST /certificates` | Takes the form above, in which `cylinder` and `replaces` are optional, and returns 201 with the certificate, or 200 for a repeat |
+| `POST /certificates` | Takes the form above, in which `cylinder`, `replaces` and `digits` are optional, and returns 201 with the certificate, or 200 for a repeat |
 | `GET /certificates?limit=50&from=…` | Lists certificates, newest first. Pass a page's `next` as `from`. Add `cylinder`, `status` or both to list only what matches. Every page but the last is full |
 | `GET /certificates/:id` | Returns a certificate |
 | `GET /certificates/:id/trace` | Downloads its original trace |
@@ -74,7 +75,18 @@ decimals. It may have 16 components and 100,000 readings, and the whole form may
 
 **A certificate** has the fill, `pressure_bar_at_15c`, and the `window` that was certified, which is
 the longest settled stretch, and the latest of equally long ones. There, each component's `value` is
-its mean, and its `highest` and `lowest` readings differ by at most 0.2% of that.
+its mean, rounded if the upload had `digits`, and its `highest` and `lowest` readings differ by at
+most 0.2% of that `value`.
+
+**`digits`** is one digit from 2 to 8, once it's trimmed. Each `value` is then rounded to that many
+significant digits: to the nearest, with a half going up. It's still written with 8 decimals, as in
+5.07000000. Nothing else is rounded, and readings are judged as they were read, so a `value` may lie
+outside `lowest` and `highest`. A certificate's `digits` is the number that was asked for, or null.
+To get other digits on a cylinder's certificate, send the upload again with `replaces`.
+
+**Too few digits are refused** if rounding a value down would leave its readings more than 0.2% of it
+apart. Readings of 5.03498 and 5.04502 can be certified as 5.04, but not as 5.0. Ask for more digits.
+Eight are always enough.
 
 **A serial** is 1 to 40 ASCII letters, digits and hyphens, once it's trimmed. Small letters count,
 and are shown, as capitals. Each lab's serials are its own.
@@ -84,10 +96,11 @@ and are shown, as capitals. Each lab's serials are its own.
 before there were serials are valid, with no cylinder. Whatever its status, a certificate still
 lists, and its trace downloads.
 
-**A cylinder has at most one valid certificate.** Once an upload's form, file and readings have
-passed, the first of these that applies decides. Each 409 has the id in question as `certificate`.
-1. It's a repeat, for the same cylinder or none: 200 if that certificate is valid, and otherwise 409
-   `not_valid`. Nothing changes, whatever `replaces` says.
+**A cylinder has at most one valid certificate.** Once an upload's form, file, readings and digits
+have passed, the first of these that applies decides. Each 409 has the id in question as
+`certificate`.
+1. It's a repeat, with the same cylinder and `digits`, or none on both: 200 if that certificate is
+   valid, and otherwise 409 `not_valid`. Nothing changes, whatever `replaces` says.
 2. The lab has no certificate with the id in `replaces`: 404.
 3. That certificate isn't valid: 409 `not_valid`.
 4. That certificate has a cylinder, and the upload has another or none: 409 `other_cylinder`. So to
@@ -112,6 +125,7 @@ flaw in the file, so a window before or after it is certified as usual.
 |-|-|-|
 | 422 | `not_settled` | `longest_stretch` and `drifting_component` |
 | 422 | `off_target`, if the readings only settled away from the target | Those two, and the `settled_stretch` that would have been certified if the target were ignored |
+| 422 | `too_few_digits`, if the readings settled, but not within 0.2% of a rounded value | The first such `component` |
 | 422 | `time_not_increasing`, or another flaw in the file, such as `bad_level` | The first offending `line`, counting from 1 |
 | 422 | `too_close_to_call` | Advice to send a shorter trace (see Limits) |
 | 400 | `bad_request` | The `field`, if one is missing or out of range |
@@ -127,12 +141,13 @@ flaw in the file, so a window before or after it is certified as usual.
   the data. They leave it as it is.
 - **Once a certificate has a cylinder, or has been replaced or voided, older builds won't start** on
   the data either. Don't force one to, since that would make every certificate valid again.
+- **Once a certificate has `digits`, builds from before that field won't start** on the data.
 
 ## What's proved
 **The verdict,** for any readings and target, unless the search gives up:
-- A trace is certified if it held within 0.2% for three minutes, on target and without a gap, and
-  otherwise it's refused. The window is the longest such stretch, and the latest of equals. Its
-  values are the means and extremes of its readings.
+- A trace is settled if it held within 0.2% for three minutes, on target and without a gap, and
+  otherwise it's refused. The window is the longest such stretch, and the latest of equals. Before
+  any rounding to `digits`, its values are the means and extremes of its readings.
 - A refusal's `longest_stretch` is just as true, is the longest on target, and is null only if
   there's none. It has a `settled_stretch` just if other readings held for three minutes, and that's
   the longest of them. Its `drifting_component` is the one that NOTES.md describes.
@@ -140,6 +155,15 @@ flaw in the file, so a window before or after it is certified as usual.
   up to 10,000 that can be certified. Longer traces, and the budget that the server passes, are only
   tested.
 - No index or sum in the search can go out of range.
+
+**The digits:**
+- A new certificate's window is the verdict's, with each value rounded to the nearest at the upload's
+  `digits`, a half going up, and with nothing else changed. Without `digits`, it's the verdict's as it
+  is.
+- Rounding never turns a value into zero, or moves it by more than 5% of itself.
+- A settled upload is refused for its digits just if a component's spread is more than 0.2% of its
+  rounded value. That never happens without `digits`, or with 8.
+- Whenever a reply is made from a certificate, it has that certificate's stored values and `digits`.
 
 **The file,** once it has been split into numbered rows of cells:
 - The reader stops at the first row that offends, and names its line. If that row is readable but
@@ -149,25 +173,24 @@ flaw in the file, so a window before or after it is certified as usual.
   timestamps increase strictly.
 
 **What's stored,** by any route:
-- A new certificate's window lasted three minutes, held within 0.2% and is on its stated target. Its
-  corrected pressure is its fill's pressure times 288.15 over its temperature in kelvin, to the
-  nearest millionth of a bar.
+- A new certificate's window lasted three minutes, held within 0.2% of the values that it states, and
+  has its readings on its stated target. Its corrected pressure is its fill's pressure times 288.15
+  over its temperature in kelvin, to the nearest millionth of a bar.
 - No certificate is removed, or saved or changed for another lab. Its only changes are being
   superseded and being voided, and neither is ever undone or altered.
 - A new certificate is valid. If it replaces one, that was valid, and is superseded by it in the same
   change. No certificate is superseded in any other way.
 - No change gives a cylinder a second valid certificate. This rule and the three above are also
   checked at every change. They say nothing of certificates that were stored before them.
-- A certificate's window, fill, cylinder, `replaces` and file name are all from the one form that
-  its request received. That its stored trace has the SHA-256 of that form's file is checked on
-  every call.
-- An upload that's refused for its form, its file, its verdict, `too_close_to_call` or 429 never
-  reaches the store or the disk.
-- Unless storing it fails, one whose verdict is settled gets 201 just if none of steps 1 to 5
-  applies. If one does, no certificate is added or changed. Which 404 or 409 it then gets is only
-  tested.
-- The certificate in an upload's 200 or 201 is valid, and has the upload's cylinder and the first and
-  last line of today's verdict, whatever was stored before.
+- A certificate's window, fill, cylinder, `replaces`, `digits` and file name are all from the one
+  form that its request received. That its stored trace has the SHA-256 of that form's file is
+  checked on every call.
+- An upload that's refused for its form, its file, its verdict, its digits, `too_close_to_call` or
+  429 never reaches the store or the disk.
+- Unless storing it fails, any other gets 201 just if none of steps 1 to 5 applies. If one does, no
+  certificate is added or changed. Which 404 or 409 it then gets is only tested.
+- The certificate in an upload's 200 or 201 is valid, and has the upload's cylinder and `digits`, and
+  the first and last line of today's verdict, whatever was stored before.
 
 **Voiding and looking up,** trusting each handler to pass on what it was asked and what it found:
 - Any of the lab's certificates can be voided, unless storing that fails. It's then void, as stored
@@ -181,8 +204,8 @@ flaw in the file, so a window before or after it is certified as usual.
 **Other labs,** trusting sign-in, and each handler to pass on who called:
 - A stored certificate is only read for the lab that owns it.
 - Another lab's certificates make no difference to what's found under an id, or to the 404.
-- An upload gets 200 just if the lab itself has a valid certificate with the same fingerprint, lines
-  and cylinder.
+- An upload gets 200 just if the lab itself has a valid certificate with the same fingerprint, lines,
+  cylinder and `digits`.
 - The walk that a list is made from has all of the lab's certificates that match its filters, and no
   others.
 
@@ -194,8 +217,11 @@ stopped for its time or memory.
   number, time, serial, reason and filter, and writing the replies. So is that the readings are from
   the same bytes that are kept, that those download unchanged, and that a fingerprint tells uploads
   apart.
+- Reading `digits`, and that the refusal for too few is `too_few_digits` and names the first such
+  component.
 - Which 404 or 409 an upload gets, the id that it names, and that its trace isn't kept. The statuses
-  that replies show are compared with a plain list, over generated uploads, voids and crashes.
+  and values that replies show are compared with a plain list, over generated uploads, voids and
+  crashes.
 - That pages are full, and that voiding works at the quota.
 - That no reply to a lab depends on another lab's certificates, including a page's `next`, a new id,
   its `issued_at`, the quota and the `x-request-id`. That's tested by running the server with and
