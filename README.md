@@ -133,8 +133,9 @@ flaw in the file, so a window before or after it is certified as usual.
 
 ## Limits
 - **A trace that settled may get `too_close_to_call`.** The search gives up after about five seconds,
-  and won't certify a window that may not be the longest. That takes some 12,000 readings that repeat
-  a pattern right at the 0.2% limit. Noise and drift haven't caused it, even at the largest size.
+  and won't certify a window that may not be the longest. Some 12,000 readings that repeat a pattern
+  right at the 0.2% limit can cause it. So can plain noise, as when 20,000 readings of 10.00 have a
+  few of 9.99 and 10.01 among them. That's an open bug, which REVIEWS.md describes.
 - **A power loss during an upload may leave a stray copy of the trace on disk.** No route reaches it,
   no certificate is lost, and nothing removes it.
 - **Once an upload has certificates for two windows, builds that allowed it only one won't start** on
@@ -144,16 +145,23 @@ flaw in the file, so a window before or after it is certified as usual.
 - **Once a certificate has `digits`, builds from before that field won't start** on the data.
 
 ## What's proved
-**The verdict,** for any readings and target, unless the search gives up:
+Reading a form's fields, and copying an answer into the reply, are only tested unless a rule below
+says otherwise. The proofs assume that Stet's store and server libraries work as they say, and that a
+request isn't stopped for its time or memory.
+
+**The verdict,** for any readings and target, unless the search gives up with `too_close_to_call`:
 - A trace is settled if it held within 0.2% for three minutes, on target and without a gap, and
   otherwise it's refused. The window is the longest such stretch, and the latest of equals. Before
   any rounding to `digits`, its values are the means and extremes of its readings.
-- A refusal's `longest_stretch` is just as true, is the longest on target, and is null only if
-  there's none. It has a `settled_stretch` just if other readings held for three minutes, and that's
-  the longest of them. Its `drifting_component` is the one that NOTES.md describes.
-- With its full budget, the search never gives up on a trace of up to 2,000 readings, nor on one of
-  up to 10,000 that can be certified. Longer traces, and the budget that the server passes, are only
-  tested.
+- A refusal's `longest_stretch` is the longest that held on target and without a gap, with its true
+  means and extremes. It's null only if there's none.
+- A refusal has a `settled_stretch` just if readings that weren't all on target held for three
+  minutes, and it's the longest such stretch.
+- A refusal's `drifting_component` is the one that, taken alone, held on target for the shortest time.
+  NOTES.md gives the rule for ties and for null.
+- The search never gives up on a trace of up to 2,000 readings, nor on one of up to 10,000 that can
+  be certified. That the server allows it enough steps for this is only tested. **On longer traces it
+  can give up,** even if they settled (see Limits).
 - No index or sum in the search can go out of range.
 
 **The digits:**
@@ -163,7 +171,7 @@ flaw in the file, so a window before or after it is certified as usual.
 - Rounding never turns a value into zero, or moves it by more than 5% of itself.
 - A settled upload is refused for its digits just if a component's spread is more than 0.2% of its
   rounded value. That never happens without `digits`, or with 8.
-- Whenever a reply is made from a certificate, it has that certificate's stored values and `digits`.
+- The `digits` and each component's `value` are copied into a reply just as they're stored.
 
 **The file,** once it has been split into numbered rows of cells:
 - The reader stops at the first row that offends, and names its line. If that row is readable but
@@ -181,16 +189,24 @@ flaw in the file, so a window before or after it is certified as usual.
 - A new certificate is valid. If it replaces one, that was valid, and is superseded by it in the same
   change. No certificate is superseded in any other way.
 - No change gives a cylinder a second valid certificate. This rule and the three above are also
-  checked at every change. They say nothing of certificates that were stored before them.
+  checked at every change.
 - A certificate's window, fill, cylinder, `replaces`, `digits` and file name are all from the one
   form that its request received. That its stored trace has the SHA-256 of that form's file is
   checked on every call.
 - An upload that's refused for its form, its file, its verdict, its digits, `too_close_to_call` or
   429 never reaches the store or the disk.
-- Unless storing it fails, any other gets 201 just if none of steps 1 to 5 applies. If one does, no
-  certificate is added or changed. Which 404 or 409 it then gets is only tested.
+- Any other upload gets 201 just if none of steps 1 to 5 above applies, unless the lab is at its quota
+  or storing fails. If one applies, no certificate is added or changed. Which 404 or 409 it then gets
+  is only tested.
+- An upload that reaches those steps gets 200 just if it repeats one of the lab's own valid
+  certificates, unless storing fails. A repeat has the same window, cylinder, `digits` and fingerprint,
+  which is a hash of the file, its name, the pressure, the temperature and the target. That the
+  fingerprint tells uploads apart is only tested.
 - The certificate in an upload's 200 or 201 is valid, and has the upload's cylinder and `digits`, and
   the first and last line of today's verdict, whatever was stored before.
+
+**Certificates from older builds aren't judged again.** One may be off target or span a gap, and it
+stays valid until its lab replaces or voids it.
 
 **Voiding and looking up,** trusting each handler to pass on what it was asked and what it found:
 - Any of the lab's certificates can be voided, unless storing that fails. It's then void, as stored
@@ -204,19 +220,13 @@ flaw in the file, so a window before or after it is certified as usual.
 **Other labs,** trusting sign-in, and each handler to pass on who called:
 - A stored certificate is only read for the lab that owns it.
 - Another lab's certificates make no difference to what's found under an id, or to the 404.
-- An upload gets 200 just if the lab itself has a valid certificate with the same fingerprint, lines,
-  cylinder and `digits`.
-- The walk that a list is made from has all of the lab's certificates that match its filters, and no
-  others.
-
-The proofs assume that Stet's store and server libraries work as they say, and that a request isn't
-stopped for its time or memory.
+- A list is drawn from all of the lab's certificates that match its filters, and no others. Cutting it
+  into pages is only tested.
 
 ## What's only tested
 - Taking the form apart, splitting the file into lines and cells, numbering the lines, reading each
   number, time, serial, reason and filter, and writing the replies. So is that the readings are from
-  the same bytes that are kept, that those download unchanged, and that a fingerprint tells uploads
-  apart.
+  the same bytes that are kept, and that those download unchanged.
 - Reading `digits`, and that the refusal for too few is `too_few_digits` and names the first such
   component.
 - Which 404 or 409 an upload gets, the id that it names, and that its trace isn't kept. The statuses
