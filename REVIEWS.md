@@ -70,3 +70,60 @@ Each of these follows the written rules, and could still hurt a lab. I saw each 
   a second server on the same folder, which doesn't start.
 
 I didn't try a power loss, a full disk, low memory or the real quota.
+
+## 2027-01-07, a second look, of commit f6f5000
+The code is the same, and this review looked where the one above didn't. **It found no new bug.** The
+one above is still open.
+
+### For the owner to decide
+Each of these follows the written rules, and could still hurt a lab. I saw each one. Unless it says
+otherwise, a trace has a reading each minute, and its target is `{"CO2": 5}`.
+
+12. **A refusal can blame the steady component, and not the one that drifted.** The target is 5 of CO2
+    and 21 of O2. In five readings, CO2 is exactly 5, and O2 climbs 20.2, 20.4, 20.6, 20.8, 21. That
+    rightly gets "O2 kept drifting". Now put six readings of room air first, with O2 at 20.95, and CO2
+    at 0.040 and 0.041 in turn. The reply is "CO2 kept drifting", since the air counts as O2's own
+    longest stretch. SPEC.md's "the component that kept drifting" is O2 here. This isn't listed as a
+    bug only because the ticket on purge gas (commit ff43cce) sets the rule that gives CO2.
+13. **A good sample that's only too short is called drifting, or a wrong blend.** Readings 0, 5, 5, 5 get
+    "CO2 kept drifting". Readings 0, 0, 0, 0, 5, 5, 5 get `off_target`, "the readings settled away from
+    the target". Neither says that one more minute would do.
+14. **Times in another unit are taken for seconds, which can certify a trace that's too short.** Five
+    readings at 0, 50, 100, 150 and 200 milliseconds are certified as 200 seconds. Clock times without
+    colons, one a second from 100059 to 100239, last 100 seconds and are certified as 180.
+15. **A file that's cut off inside its last number is certified.** Readings 5.00, 5.00, 5.00, 5.09 are
+    refused. Cut to end in `5.0`, as a copy taken while the logger writes may be, they get 201.
+16. **A mix that held and then drifted away is certified, with no warning.** Readings 5, 5, 5, 5, 5.1,
+    5.2, 5.3, 5.4 are certified as 5.
+17. **One trace can certify several cylinders.** The same file and fill get 201 for `A` and then for `B`,
+    so nothing catches a technician who picks the last cylinder's file.
+18. **A logger that's set to once a minute may never be certified.** An hour of 5, with every other
+    reading 0.01 s late, is refused for its gaps.
+19. **Data that's cut short or restored makes a void certificate valid again.** With the store's journal
+    cut in half, the server starts with 26 of 60 certificates, and one that was voided is `valid`. The
+    log says only that 234 bytes were removed. With an older copy of the journal, it says nothing. That's
+    the library's way of starting, but README.md doesn't mention it, or backups.
+20. **A lab at its quota isn't told so.** Upload 500,001 gets 507, with `too_many_files` as both its
+    `error` and its `message`. README.md gives 507 only for short memory, as "safe to send again".
+
+### Tried, and found right
+- **The real quota of 500,000 certificates.** They took 0.9 GB, the server started on them in 5 s, and
+  the pages had each just once. At the quota, repeats, 404s, 409s, voids and another lab's upload all
+  worked, and a refused replacement superseded nothing.
+- **Low memory.** Eight uploads of 32 MiB at once, with 64 MB to 1 GB, and a 128 MB server filled with
+  certificates and restarted. Each 500 or 507 left nothing stored, and nothing was lost.
+- **A full disk,** imitated by a limit on a file's size. Uploads and voids got 507, left no stray trace,
+  and uploads worked again once there was room. A trace and its certificate are synced before the 201.
+- **Damaged data.** The server doesn't start on a journal that's altered, empty or missing. If that's
+  replaced while in use, uploads get 503. Two traces swapped on disk, or one altered during its
+  download, aren't delivered as good.
+- **Changes during a request.** Logging out during an upload, voiding what it replaces, stopping the
+  server with eight under way, and paging while certificates are voided and added. Two labs that kept
+  the search busy didn't slow a third. A fifth upload got 429 after 30 s.
+- **HTTP.** Resumed and conditional downloads, `HEAD`, chunked forms, HTTP/1.0, a second file, a form
+  sent over a minute, a connection reused after a refusal, and another lab's `next`.
+- **640 long traces** of up to 8 components, with ten kinds of noise and drift. Four got
+  `too_close_to_call`. Each of those had rare spikes of 0.1% up and down, like the bug above. The rest
+  were answered within 2.5 s, and I didn't check their windows.
+
+I didn't try a real power loss, a real full disk, the quota of 50 GiB or a clock that's set back.
