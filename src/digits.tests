@@ -13,18 +13,19 @@ fn upload_with(client: TestClient, levels: [Str], digits: Str?) -> Reply {
 }
 
 // Uploads a line of `levels` for each minute, for any components.
-fn upload_mix(
+pub fn upload_mix(
   client: TestClient,
   levels: [Str],
   components: Str,
   target: Str,
-  digits: Str,
+  digits: Str?,
 ) -> Reply {
-  file = trace_part(minutes_file(levels, components))
-  send_form(client, file + fill_fields(target: target) + [:field("digits", digits)])
+  var parts = trace_part(minutes_file(levels, components)) + fill_fields(target: target)
+  if digits is some(count) { parts.push(:field("digits", count)) }
+  send_form(client, parts)
 }
 
-fn values_in(reply: Reply) -> List<Percent> {
+pub fn values_in(reply: Reply) -> List<Percent> {
   json.decode<CertificateView>(reply.body).window.components.map(it => it.value)
 }
 
