@@ -9,7 +9,7 @@ import ./fill { Fill }
 import ./pressure { Bar }
 import ./rounding { Digits }
 import ./serial { Serial }
-import ./stretch { Window, is_steady }
+import ./stretch { Window, is_possible, is_steady }
 import ./target { is_sample }
 
 pub type Status = valid | superseded | void
@@ -44,6 +44,9 @@ pub fn Certificate.new(
   digits: Digits? = none,
 ) -> Certificate {
   proved require is_steady(stretch.rounded(window, digits)) and is_sample(window, fill.target)
+
+  // Only the rounded values are stored, so this can't be one of `State.rules`.
+  proved require is_possible(window)
 
   claim identical(result.fill, fill) and result.window == stretch.rounded(window, digits)
   claim result.trace_name == trace_name and identical(result.trace_file, trace_file)

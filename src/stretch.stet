@@ -91,6 +91,11 @@ pub spec fn is_steady(stretch: Stretch) -> Bool {
   }
 }
 
+// Whether the values make up no more than a whole gas, and 1% for the analyzer's error.
+pub spec fn is_possible(stretch: Stretch) -> Bool {
+  stretch.components.sum(component => component.value.units) <= 10_100_000_000
+}
+
 spec fn describes(component: Component, readings: [Reading], column: Int) -> Bool {
   total = readings.sum(reading => units_at(reading, column))
   component.value.units * readings.size <= total < (component.value.units + 1) * readings.size
