@@ -34,12 +34,13 @@
 14. A certificate states the same values wherever it's returned, also after a restart.
 15. `digits` rounds the certified values and nothing else. Readings are judged as they were read, and
     an upload without `digits` is certified for its means.
+16. No new certificate's values add up to more than 101 before any rounding to `digits`.
 
 ## Other rules
 - A certified value is the unweighted mean of the window's readings, rounded down to 8 decimals.
   With `digits`, that number is then rounded to so many significant digits, with a half going up.
 - `too_few_digits` names the first such component in the header. It comes after the readings' own
-  refusals, and before any 404 or 409. No other window is tried in its place.
+  refusals and then `impossible_mix`, and before any 404 or 409. No other window is tried in its place.
 - The drifting component is the one whose own longest settled stretch is shortest, and the first in
   the header on a tie. Its own stretch leaves out just the readings in which it's off target itself.
   Having no such stretch counts as shortest. It's null if each component's own stretch is as long as

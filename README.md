@@ -78,6 +78,10 @@ the longest settled stretch, and the latest of equally long ones. There, each co
 its mean, rounded if the upload had `digits`, and its `highest` and `lowest` readings differ by at
 most 0.2% of that `value`.
 
+**A mix may add up to at most 101%,** which allows 1% for the analyzer's error. If the window's values
+add up to more, before any rounding to `digits`, the upload is refused, and no other window is tried.
+Rounded values may add up to more, as 50.5 and 50.5 do when they're stated as 51 and 51.
+
 **`digits`** is one digit from 2 to 8, once it's trimmed. Each `value` is then rounded to that many
 significant digits: to the nearest, with a half going up. It's still written with 8 decimals, as in
 5.07000000. Nothing else is rounded, and readings are judged as they were read, so a `value` may lie
@@ -96,8 +100,8 @@ and are shown, as capitals. Each lab's serials are its own.
 before there were serials are valid, with no cylinder. Whatever its status, a certificate still
 lists, and its trace downloads.
 
-**A cylinder has at most one valid certificate.** Once an upload's form, file, readings and digits
-have passed, the first of these that applies decides. Each 409 has the id in question as
+**A cylinder has at most one valid certificate.** Once an upload's form, file, readings, total and
+digits have passed, the first of these that applies decides. Each 409 has the id in question as
 `certificate`.
 1. It's a repeat, with the same cylinder and `digits`, or none on both: 200 if that certificate is
    valid, and otherwise 409 `not_valid`. Nothing changes, whatever `replaces` says.
@@ -125,6 +129,7 @@ flaw in the file, so a window before or after it is certified as usual.
 |-|-|-|
 | 422 | `not_settled` | `longest_stretch` and `drifting_component` |
 | 422 | `off_target`, if the readings only settled away from the target | Those two, and the `settled_stretch` that would have been certified if the target were ignored |
+| 422 | `impossible_mix`, if the readings settled, but their values add up to more than 101 | That `total` |
 | 422 | `too_few_digits`, if the readings settled, but not within 0.2% of a rounded value | The first such `component` |
 | 422 | `time_not_increasing`, or another flaw in the file, such as `bad_level` | The first offending `line`, counting from 1 |
 | 422 | `too_close_to_call` | Advice to send a shorter trace (see Limits) |
@@ -164,13 +169,15 @@ request isn't stopped for its time or memory.
   can give up,** even if they settled (see Limits).
 - No index or sum in the search can go out of range.
 
-**The digits:**
+**The total and the digits:**
+- A new certificate's values add up to at most 101 before they're rounded. A settled upload is only
+  refused for its total if they add up to more.
 - A new certificate's window is the verdict's, with each value rounded to the nearest at the upload's
   `digits`, a half going up, and with nothing else changed. Without `digits`, it's the verdict's as it
   is.
 - Rounding never turns a value into zero, or moves it by more than 5% of itself.
-- A settled upload is refused for its digits just if a component's spread is more than 0.2% of its
-  rounded value. That never happens without `digits`, or with 8.
+- Any other settled upload is refused for its digits just if a component's spread is more than 0.2% of
+  its rounded value. That never happens without `digits`, or with 8.
 - The `digits` and each component's `value` are copied into a reply just as they're stored.
 
 **The file,** once it has been split into numbered rows of cells:
@@ -193,8 +200,8 @@ request isn't stopped for its time or memory.
 - A certificate's window, fill, cylinder, `replaces`, `digits` and file name are all from the one
   form that its request received. That its stored trace has the SHA-256 of that form's file is
   checked on every call.
-- An upload that's refused for its form, its file, its verdict, its digits, `too_close_to_call` or
-  429 never reaches the store or the disk.
+- An upload that's refused for its form, its file, its verdict, its total, its digits,
+  `too_close_to_call` or 429 never reaches the store or the disk.
 - Any other upload gets 201 just if none of steps 1 to 5 above applies, unless the lab is at its quota
   or storing fails. If one applies, no certificate is added or changed. Which 404 or 409 it then gets
   is only tested.
@@ -205,8 +212,8 @@ request isn't stopped for its time or memory.
 - The certificate in an upload's 200 or 201 is valid, and has the upload's cylinder and `digits`, and
   the first and last line of today's verdict, whatever was stored before.
 
-**Certificates from older builds aren't judged again.** One may be off target or span a gap, and it
-stays valid until its lab replaces or voids it.
+**Certificates from older builds aren't judged again.** One may be off target, span a gap or add up
+to more than 101, and it stays valid until its lab replaces or voids it.
 
 **Voiding and looking up,** trusting each handler to pass on what it was asked and what it found:
 - Any of the lab's certificates can be voided, unless storing that fails. It's then void, as stored
@@ -228,7 +235,7 @@ stays valid until its lab replaces or voids it.
   number, time, serial, reason and filter, and writing the replies. So is that the readings are from
   the same bytes that are kept, and that those download unchanged.
 - Reading `digits`, and that the refusal for too few is `too_few_digits` and names the first such
-  component.
+  component. That the refusal for too high a total is `impossible_mix`, has that `total` and comes first.
 - Which 404 or 409 an upload gets, the id that it names, and that its trace isn't kept. The statuses
   and values that replies show are compared with a plain list, over generated uploads, voids and
   crashes.

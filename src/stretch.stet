@@ -4,7 +4,7 @@ must only panic explicitly
 import server/store
 import ./rounding { Digits }
 import ./settling
-import ./trace { Level, Percent, Reading, Seconds, Trace, max_readings }
+import ./trace { Level, Percent, Reading, Seconds, Trace, max_components, max_readings }
 
 // A component holds if this many times its spread is at most its value, which makes 0.2%.
 pub const spreads_per_value = 500
@@ -64,6 +64,18 @@ pub fn Stretch.first_unsteady(self) -> Text? {
   claim if @components.size > 0 { (result is none) == is_steady(self) }
 
   @components.first_where(it => not it.held())?.name
+}
+
+// A whole gas, and 1% for the analyzer's error.
+pub const max_total: Percent = 101
+
+// What the values add up to.
+pub fn Stretch.total(self) -> Percent {
+  require @components.size <= max_components
+
+  claim result.units == @components.sum(component => component.value.units)
+
+  Percent.units(@components.sum(component => component.value.units))
 }
 
 // Whether `stretch` tells the truth about `trace`, no more than a minute of it passed without a

@@ -24,7 +24,7 @@ import ./rounding { Digits }
 import ./search { OutOfSteps }
 import ./serial { Serial }
 import ./state { database, State, adding_keeps_rules, is_fit_to_issue, writer_for }
-import ./stretch { Window, is_settled_in, is_steady }
+import ./stretch { Window, is_possible, is_settled_in, is_steady, max_total }
 import ./target { is_sample }
 import ./trace { BadTrace, Trace }
 import ./trace_file
@@ -88,21 +88,26 @@ fn certify(caller: SignedIn<Text>, edit out: http.Stream, request: Request) -> R
       and is_longest(settled.window, sent.trace, sent.fill.target)
   }
 
-  // It goes to the store just if its trace can be certified, and held within 0.2% of the values
-  // that would be stated. Without `digits`, or with 8, it always did.
+  // It goes to the store just if its trace can be certified, its mix is possible, and it held
+  // within 0.2% of the values that would be stated. Without `digits`, or with 8, it always did.
   claim before issue(_, settled) { can_certify(settled.sent.trace, settled.sent.fill.target) }
   claim if succeeds {
     last receive returned sent and last judge returned judged and match judged {
       :settled(window) => is_longest(window, sent.trace, sent.fill.target)
-        and (issue called) == is_steady(stretch.rounded(window, sent.digits))
+        and (issue called)
+          == (is_possible(window) and is_steady(stretch.rounded(window, sent.digits)))
       :refused(_) => not can_certify(sent.trace, sent.fill.target)
     }
   }
 
   claim if succeeds {
     last receive returned sent
+      and last judge returned judged
       and if sent.digits is none or sent.digits == 8 {
-        (issue called) == can_certify(sent.trace, sent.fill.target)
+        (issue called)
+          == (can_certify(sent.trace, sent.fill.target)
+            and judged is :settled(window)
+            and is_possible(window))
       }
   }
 
@@ -122,6 +127,11 @@ fn certify(caller: SignedIn<Text>, edit out: http.Stream, request: Request) -> R
 
   match judge(request, sent, settings.Given<Limits>.get().search_steps) {
     :settled(window) => {
+      total = window.total()
+      if total > max_total {
+        return http.json(422, json.encode(views.of_impossible_mix(total)))
+      }
+
       if stretch.rounded(window, sent.digits).first_unsteady() is some(component) {
         return http.json(422, json.encode(views.of_too_few_digits(component)))
       }
@@ -194,7 +204,7 @@ fn receive(edit out: http.Stream, request: Request) -> Upload {
 // An upload, and the window of its own trace that it's certified for.
 type Settled { sent: read Upload, window: Window }
   claim is_settled_in(@window, @sent.trace) and is_sample(@window, @sent.fill.target)
-  claim is_steady(stretch.rounded(@window, @sent.digits))
+  claim is_possible(@window) and is_steady(stretch.rounded(@window, @sent.digits))
 
 fn Settled.certificate(self, now: Moment, file: attachments.File) -> Certificate {
   claim is_fit_to_issue(result)

@@ -105,6 +105,14 @@ pub fn of_conflict(conflict: Conflict, id: Str) -> ConflictView {
   ConflictView { error: conflict.name, message: conflict.message, certificate: id }
 }
 
+pub data ImpossibleMixView { error: Text, message: Text, total: Percent }
+pub ImpossibleMixView is Json
+
+pub fn of_impossible_mix(total: Percent) -> ImpossibleMixView {
+  message = "the values add up to more than 101%, so check the analyzer"
+  ImpossibleMixView { error: "impossible_mix", message, total }
+}
+
 pub data TooFewDigitsView { error: Text, message: Text, component: Text }
 pub TooFewDigitsView is Json
 
