@@ -1,0 +1,50 @@
+#!/usr/bin/env python3
+"""Sends the built server long runs that sit on one value, with flickers right at the 0.2% limit."""
+import json
+
+from client import running, sign_up, upload
+
+
+def send(login, seconds, **columns):
+    """Each column is its target, and a function from a second to the reading's text."""
+    lines = ["time," + ",".join(columns)]
+    for second in range(seconds):
+        lines.append(f"{second}," + ",".join(level(second) for _, level in columns.values()))
+    target = json.dumps({name: share for name, (share, _) in columns.items()})
+    return upload(login, "\n".join(lines).encode(), target=target)[1]
+
+
+def lines_of(reply, field):
+    assert field in reply, reply
+    return reply[field]["first_line"], reply[field]["last_line"]
+
+
+def expect_window(reply, lines, seconds, value):
+    assert lines_of(reply, "window") == lines and reply["window"]["seconds"] == seconds, reply
+    assert reply["window"]["components"][0]["value"] == value, reply
+
+
+def three_flickers(login):
+    def flickering(steady, low, high):
+        return lambda second: {14_300: low, 14_400: high, 14_500: low}.get(second, steady)
+
+    ten, one = flickering("10.00", "9.99", "10.01"), flickering("1.000", "0.999", "1.001")
+    expect_window(send(login, 28_800, CO2=(10, ten)), (2, 14_501), 14_499, 10)
+    expect_window(send(login, 28_800, CO2=(1, one)), (2, 14_501), 14_499, 1)
+
+    reply = send(login, 28_800, CO2=(10, ten), O2=(21, lambda second: f"20.{second % 100:02}"))
+    assert (reply["error"], reply.get("drifting_component")) == ("not_settled", "O2"), reply
+    assert lines_of(reply, "longest_stretch") == (28_797, 28_801), reply
+
+
+def a_day_of_flickers(login):
+    flickers = {2 * n * n: "10.01" for n in range(300)} | {n * n: "9.99" for n in range(300)}
+    reply = send(login, 86_400, CO2=(10, lambda second: flickers.get(second, "10.00")))
+    expect_window(reply, (82_372, 85_850), 3_478, 10)
+
+
+if __name__ == "__main__":
+    with running():
+        login = sign_up()
+        three_flickers(login)
+        a_day_of_flickers(login)
