@@ -131,6 +131,60 @@ test "it agrees on traces that wander" {
   expect_agreement(sample, [0], [0.00001819])
 }
 
+// A model for long traces with a reading each second. It grows a run from each start.
+fn longest_by_growing(columns: [List<Level>]) -> Run {
+  var best = Run { first: 0, last: 0 }
+  size = columns[0].size
+  for first in 0..size {
+    var all_held = List.filled(size, true)
+    for levels in columns {
+      var lowest = levels[first].units, highest = lowest, total = 0
+      for last in first..size {
+        units = levels[last].units
+        (lowest, highest, total) = (min(lowest, units), max(highest, units), total + units)
+        if (highest - lowest) * 1_000 * (last - first + 1) > total * 2 { all_held[last] = false }
+      }
+    }
+
+    last = all_held.find_last_where(held => held) else first
+    if last - first >= best.last - best.first { best = Run { first, last } }
+  }
+
+  best
+}
+
+// Each component sits on 10 or just beside it. Most flickers take it to the very limit.
+fn quiet_columns(edit rng: random.Rng, size: Size) -> List<List<Level>> {
+  offsets = [0, 0, 0, 1, -1, 5_000, -5_000]
+  var columns: List<List<Level>> = List.filled_by(1 + rng.below(3), _ => {
+    List.filled(size, Percent.units(1_000_000_000 + offsets[rng.below(offsets.size)]))
+  })
+
+  // They may flicker together, against each other or at random, and either way in turn or not.
+  (is_in_turn, is_shared, is_mirrored) = (rng.below(2) == 0, rng.below(2) == 0, rng.below(2) == 0)
+  places = List.filled_by(1 + rng.below(size / 50), _ => rng.below(size)).sorted()
+  for turn, at in places {
+    is_up = if is_in_turn and rng.below(20) > 0 { turn % 2 == 0 } else { rng.below(5) < 2 }
+    step: Percent = if rng.below(30) == 0 { Percent.units(rng.below(2_000_000)) } else { 0.01 }
+    for column, edit levels in columns {
+      if not is_shared and rng.below(2) == 0 { continue }
+      levels[at] = if is_up != (is_mirrored and column == 1) { 10 + step } else { 10 - step }
+    }
+  }
+
+  columns
+}
+
+// The server allows 1,000 steps for each reading of the largest trace.
+test "a quiet trace gets its true answer in a few steps for each reading" {
+  set_time_limit(2m)
+  var rng = random.new(each(0..300))
+  columns = quiet_columns(edit rng, 1_500)
+  all: List<Size> = List.filled_by(columns.size, column => column)
+  expect search(trace_of(1, columns), all, [0, 0, 0], budget: 20 * 1_500)
+    == longest_by_growing(columns)
+}
+
 test "a drifting trace takes a few steps for each reading" {
   levels: List<Level> = List.filled_by(2_000, i => Percent.units(500_000_000 + i * 10_000))
   expect search(trace_of(1, [levels]), [0], budget: 20_000) == Run { first: 1_896, last: 1_999 }

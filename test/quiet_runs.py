@@ -1,6 +1,7 @@
 #!/usr/bin/env python3
 """Sends the built server long runs that sit on one value, with flickers right at the 0.2% limit."""
 import json
+import random
 
 from client import running, sign_up, upload
 
@@ -43,8 +44,33 @@ def a_day_of_flickers(login):
     expect_window(reply, (82_372, 85_850), 3_478, 10)
 
 
+def the_largest(login):
+    def in_turn(first, second):
+        """One reading in 100 flickers, each way in turn."""
+        return lambda at: {50: first, 150: second}.get(at % 200, "10.00")
+
+    def with_dip(level):
+        return lambda at: "9.99" if at == 50_003 else level(at)
+
+    # A run across the dip is short in one component or in its mirror, though either alone may hold.
+    dipped, mirror = with_dip(in_turn("9.99", "10.01")), in_turn("10.01", "9.99")
+    expect_window(send(login, 100_000, A=(10, dipped), B=(10, mirror)), (2, 50_004), 50_002, 10)
+
+    # Each of 16 components flickers at its own times, and down more often than up. None does so
+    # for the first 10,000 readings, and all are far out just after those.
+    def at_random(at):
+        if at <= 10_000:
+            return "5.000" if at < 10_000 else "5.100"
+        return "5.000" if rng.random() >= 0.01 else "4.995" if rng.random() < 0.6 else "5.005"
+
+    rng = random.Random(1)
+    columns = {f"gas{n}": (5, at_random) for n in range(16)}
+    expect_window(send(login, 100_000, **columns), (2, 10_001), 9_999, 5)
+
+
 if __name__ == "__main__":
     with running():
         login = sign_up()
         three_flickers(login)
         a_day_of_flickers(login)
+        the_largest(login)
