@@ -13,7 +13,8 @@
    after any rounding to `digits`.
 2. A trace that held for three minutes, on target and without a gap, is never turned away as
    unsettled or off target. One that didn't is told its longest stretch, and the component that kept
-   drifting. If the search can't tell in time, it says so.
+   drifting. If the search can't tell in time, it says so. It always can for a trace that sits on one
+   value, with rare flickers either way.
 3. The corrected pressure is the measured pressure times 288.15 over the temperature in kelvin.
 4. A trace whose timestamps don't increase strictly is refused, with its first offending line.
 5. A refused upload leaves nothing stored, and supersedes nothing.

@@ -138,9 +138,10 @@ flaw in the file, so a window before or after it is certified as usual.
 
 ## Limits
 - **A trace that settled may get `too_close_to_call`.** The search gives up after about five seconds,
-  and won't certify a window that may not be the longest. Some 12,000 readings that repeat a pattern
-  right at the 0.2% limit can cause it. So can plain noise, as when 20,000 readings of 10.00 have a
-  few of 9.99 and 10.01 among them. That's an open bug, which REVIEWS.md describes.
+  and won't certify a window that may not be the longest. That takes over 2,000 readings that keep
+  moving right at the 0.2% limit, as when two components take turns to miss it on one line in ten or
+  more. **A trace that sits on one value gets its answer at any size,** if it flickers on no more than
+  one line in 50. So did every trace with ordinary noise or drift that was tried.
 - **A power loss during an upload may leave a stray copy of the trace on disk.** No route reaches it,
   no certificate is lost, and nothing removes it.
 - **Once an upload has certificates for two windows, builds that allowed it only one won't start** on
@@ -248,6 +249,8 @@ to more than 101, and it stays valid until its lab replaces or voids it.
   gets 403 with nothing stored, and that the code is never in a reply, the log or the data folder.
 - That a refusal reaches a client that's still sending. One that the server library makes, such as a
   401 or the 413 for over 32 MiB, is followed by a hang-up if the upload goes on for another minute.
+- That the search doesn't give up on a trace with rare flickers. Short ones are drawn at random, and
+  test/quiet_runs.py sends long ones to the built server.
 - That `too_close_to_call` is a 422, with a small budget, and that an upload which is past the quota
   leaves nothing stored.
 - That a certificate and its trace survive crashes, power losses and a bad disk, and aren't issued

@@ -6,12 +6,13 @@
 // in one block of readings and their ends in another. It drops a group if none of its runs could
 // hold or be the longest, and otherwise it halves a block.
 //
-// That takes a few steps for each reading. But a pattern that repeats exactly at the limit can take
-// a step for each run, so the caller gives it a budget.
+// That takes a few steps for each reading. But components that keep taking turns to miss the limit
+// can take a step for each pair of turns, so the caller gives it a budget.
 must only panic explicitly
 
-part proofs/search
+part surplus, proofs/search, proofs/surplus
 
+import ./changes { Changes }
 import ./fill { Share }
 import ./mix { Summary }
 import ./settling
@@ -24,12 +25,11 @@ pub data Run { first: Size, last: Size } where first <= last
 
 fn Run.size(self) -> Int { @last - @first + 1 }
 
-fn Run.middle(self) -> Size { (@first + @last) / 2 }
+fn Run.halves(self, changes: Changes) -> (Run, Run) {
+  proved require @first < @last < changes.count_before.size
 
-fn Run.halves(self) -> (Run, Run) {
-  require @first < @last
-
-  (Run { first: @first, last: @middle() }, Run { first: @middle() + 1, last: @last })
+  middle = changes.middle(@first, @last)
+  (Run { first: @first, last: middle }, Run { first: middle + 1, last: @last })
 }
 
 // Marks some of a trace's readings, and tells in one step whether a run has any of them.
@@ -69,25 +69,33 @@ pub type Blocks {
   pub readonly trace: read Trace,
   pub readonly shares: [Share],
   pub readonly whole: Run,
+  changes: Changes,
   summaries: List<Summary>,
   before_gaps: Marks,
 }
   claim @whole.first == 0 and @whole.last == @trace.readings.size - 1
   claim @shares.size == @trace.components.size
   claim @before_gaps.count_before.size == @trace.readings.size + 1
-  claim is_summarized(@summaries, @trace, 0, @whole.last)
+  claim @changes.count_before.size == @trace.readings.size
+  claim is_summarized(@summaries, @trace, @changes, 0, @whole.last)
   claim every at in 0..@whole.last { @before_gaps.has(at) == settling.has_gap_after(@trace, at) }
 
 // Whether `summaries` is right about the block from `first` through `last`, and those within it.
-spec fn is_summarized(summaries: [Summary], trace: Trace, first: Int, last: Int) -> Bool {
+spec fn is_summarized(
+  summaries: [Summary],
+  trace: Trace,
+  changes: Changes,
+  first: Int,
+  last: Int,
+) -> Bool {
   decreases max(last - first, 0)
 
-  if not 0 <= first <= last <= summaries.size { return false }
-  middle = (first + last) / 2
-  first == last
-    or (summaries[middle].describes(trace, first, last + 1)
-      and is_summarized(summaries, trace, first, middle)
-      and is_summarized(summaries, trace, middle + 1, last))
+  if not 0 <= first <= last <= summaries.size or last >= changes.count_before.size { return false }
+  if first == last { return true }
+  middle = changes.middle(first, last)
+  summaries[middle].describes(trace, first, last + 1)
+    and is_summarized(summaries, trace, changes, first, middle)
+    and is_summarized(summaries, trace, changes, middle + 1, last)
 }
 
 pub fn Blocks.new(trace: Trace, shares: [Share]) -> Blocks {
@@ -99,14 +107,16 @@ pub fn Blocks.new(trace: Trace, shares: [Share]) -> Blocks {
   whole = Run { first: 0, last: trace.readings.size - 1 }
   before_gaps = Marks.new(List.filled_by(trace.readings.size, at => trace.has_gap_after(at)))
   var summaries = List.filled(whole.last, Summary.empty())
-  summarize(edit summaries, trace, whole)
-  Blocks { trace, shares, whole, summaries, before_gaps }
+  changes = Changes(trace)
+  summarize(edit summaries, trace, changes, whole)
+  Blocks { trace, shares, whole, changes, summaries, before_gaps }
 }
 
-fn summarize(edit summaries: List<Summary>, trace: Trace, block: Run) {
+fn summarize(edit summaries: List<Summary>, trace: Trace, changes: Changes, block: Run) {
   proved require block.last <= summaries.size and block.last < trace.readings.size
+  proved require changes.count_before.size == trace.readings.size
 
-  claim is_summarized(summaries, trace, block.first, block.last)
+  claim is_summarized(summaries, trace, changes, block.first, block.last)
   claim summaries.size == (old summaries).size
   claim every at in 0..summaries.size {
     block.first <= at < block.last or identical(summaries[at], (old summaries)[at])
@@ -115,15 +125,19 @@ fn summarize(edit summaries: List<Summary>, trace: Trace, block: Run) {
   decreases block.last - block.first
 
   if block.size() == 1 { return }
-  (early, late) = block.halves()
-  summarize(edit summaries, trace, early)
+  (early, late) = block.halves(changes)
+
+  // allow(deep-input): each call halves the block.
+  summarize(edit summaries, trace, changes, early)
   spec with_early = summaries
-  summarize(edit summaries, trace, late)
-  proof stays_summarized(with_early, summaries, trace, early.first, early.last)
-  (of_early, of_late) = (summary_in(summaries, trace, early), summary_in(summaries, trace, late))
-  summaries[block.middle()] = of_early.join(of_late)
+  summarize(edit summaries, trace, changes, late)
+  proof stays_summarized(with_early, summaries, trace, changes, early.first, early.last)
+  (of_early, of_late) =
+    (summary_in(summaries, trace, changes, early), summary_in(summaries, trace, changes, late))
+  spec with_both = summaries
+  summaries[early.last] = of_early.join(of_late)
   proof mix.describes_both(
-    summaries[block.middle()],
+    summaries[early.last],
     of_early,
     of_late,
     trace,
@@ -131,26 +145,35 @@ fn summarize(edit summaries: List<Summary>, trace: Trace, block: Run) {
     late.first,
     late.last + 1,
   )
+  proof stays_summarized(with_both, summaries, trace, changes, early.first, early.last)
+  proof stays_summarized(with_both, summaries, trace, changes, late.first, late.last)
 }
 
-fn summary_in(summaries: [Summary], trace: Trace, block: Run) -> Summary {
+fn summary_in(summaries: [Summary], trace: Trace, changes: Changes, block: Run) -> Summary {
   proved require block.last < trace.readings.size
-    and is_summarized(summaries, trace, block.first, block.last)
+    and is_summarized(summaries, trace, changes, block.first, block.last)
 
   claim result.describes(trace, block.first, block.last + 1)
 
   if block.size() == 1 { return Summary.of(trace.readings[block.first].levels) }
-  summaries[block.middle()]
+  summaries[changes.middle(block.first, block.last)]
 }
 
 spec fn Blocks.has_block(self, block: Run) -> Bool {
-  block.last <= @whole.last and is_summarized(@summaries, @trace, block.first, block.last)
+  block.last <= @whole.last and is_summarized(@summaries, @trace, @changes, block.first, block.last)
 }
 
 fn Blocks.summary(self, block: Run) -> Summary {
   proved require @has_block(block)
 
-  summary_in(@summaries, @trace, block)
+  summary_in(@summaries, @trace, @changes, block)
+}
+
+// Of two blocks, the one with more changes is halved first, and otherwise the larger.
+fn Blocks.weight(self, block: Run) -> (Int, Int) {
+  proved require block.last <= @whole.last
+
+  (@changes.count_between(block.first, block.last), block.size())
 }
 
 // Adds `block` to a summary of the readings just after it.
@@ -228,7 +251,15 @@ pub fn Blocks.longest_run(self, columns: [Size], side: Side, edit steps_left: Si
   }
 
   off_target = Marks.new(List.filled_by(@trace.readings.size, at => not @is_on_target(columns, at)))
-  var search = Search { blocks: self, columns, side, off_target, steps_left }
+  var search = Search {
+    blocks: self,
+    columns,
+    side,
+    off_target,
+    steps_left,
+    looks_left: steps_left / 4,
+  }
+
   search.within(@whole)
   steps_left = search.steps_left
   search.best
@@ -264,6 +295,10 @@ type Search {
   side: Side,
   off_target: Marks,
   steps_left: Size,
+
+  // Limits the work of ruling runs out by their surplus, to a small part of what the steps may
+  // take.
+  looks_left: Size,
   best: Run? = none,
 }
   claim every column in @columns { column < @blocks.trace.components.size }
@@ -306,12 +341,17 @@ fn Search.within(edit self, block: Run) {
     proof ranks_over_its_parts(@blocks.trace, block)
     @best = block
   } else if block.size() > 1 {
-    (early, late) = block.halves()
+    (early, late) = block.halves(@blocks.changes)
     @across(early, Summary.empty(), late)
+
+    // allow(deep-input): each call halves the block.
     @within(late)
     @within(early)
   }
 }
+
+// So many runs are quicker to try than to rule out by their surplus.
+const few_runs = 16
 
 // Tries the runs that start in `starts` and end in `ends`. `core` has the readings in between.
 fn Search.across(edit self, starts: Run, core: Summary, ends: Run) {
@@ -354,14 +394,19 @@ fn Search.across(edit self, starts: Run, core: Summary, ends: Run) {
     return
   }
 
-  if starts.size() > ends.size() {
-    (early, late) = starts.halves()
+  if starts.size() * ends.size() > few_runs
+      and @blocks.falls_short(@columns, starts, core, ends, outer, edit @looks_left) {
+    return
+  }
+
+  if @blocks.weight(starts) > @blocks.weight(ends) {
+    (early, late) = starts.halves(@blocks.changes)
 
     // allow(deep-input): each call halves one of the two blocks.
     @across(early, @blocks.prepend(late, core), ends)
     @across(late, core, ends)
   } else if ends.size() > 1 {
-    (early, late) = ends.halves()
+    (early, late) = ends.halves(@blocks.changes)
     @across(starts, @blocks.append(core, early), late)
     @across(starts, core, early)
   }

@@ -1,0 +1,53 @@
+// Where a trace's readings change. The search halves its blocks there, so that a run of equal
+// readings is one block, however long it is.
+must only panic explicitly
+
+import ./trace { Trace }
+
+// `places` has each reading that differs from the next. `count_before` has an entry for each
+// reading, which says how many of those come before it.
+pub type Changes { places: List<Size>, pub readonly count_before: List<Size> }
+  claim are_counted(@places, @count_before)
+
+spec fn are_counted(places: [Size], count_before: [Size]) -> Bool {
+  every at, count in count_before {
+    count <= places.size and every index, place in places { (place < at) == (index < count) }
+  }
+}
+
+pub fn Changes.new(trace: Trace) -> Changes {
+  require not trace.readings.is_empty()
+
+  claim result.count_before.size == trace.readings.size
+
+  var places = List<Size>(), count_before: List<Size> = [0]
+  for at in 0..trace.readings.size - 1 {
+    invariant count_before.size == at + 1 and every place in places { place < at }
+    invariant are_counted(places, count_before)
+
+    if trace.readings[at].levels != trace.readings[at + 1].levels { places.push(at) }
+    count_before.push(places.size)
+  }
+
+  Changes { places, count_before }
+}
+
+pub fn Changes.count_between(self, first: Size, last: Size) -> Int {
+  proved require first <= last < @count_before.size
+
+  claim if first == last { result == 0 }
+  claim result >= 0
+
+  @count_before[last] - @count_before[first]
+}
+
+// The reading after which to halve those from `first` through `last`. Each half gets half of their
+// changes, or half of the readings if they're all equal.
+pub fn Changes.middle(self, first: Size, last: Size) -> Size {
+  proved require first < last < @count_before.size
+
+  claim first <= result < last
+
+  (from, to) = (@count_before[first], @count_before[last])
+  if from < to { @places[(from + to - 1) / 2] } else { (first + last) / 2 }
+}

@@ -1,0 +1,155 @@
+// Rules out a group of runs that only just miss the limit, as those of a quiet trace do.
+//
+// A run holds if its mean is at least what its spread needs. Its *surplus* is how much its readings
+// add up to beyond that. The start and the end that add most to it can each be found on its own,
+// without trying every pair.
+part of search
+
+spec fn surplus(trace: Trace, column: Int, needed: Int, from: Int, to: Int) -> Int {
+  settling.total(trace, column, from, to) - needed * (to - from)
+}
+
+// What the widest spread needs, in a reading's last place.
+const most_needed = 20_000_000_000 * spreads_per_value
+type Needed = Int where 0 <= it <= most_needed
+
+// Returns true only if no run holds that starts in `starts` and ends in `ends`. `core` has the
+// readings in between, and `outer` has those blocks too.
+fn Blocks.falls_short(
+  self,
+  columns: [Size],
+  starts: Run,
+  core: Summary,
+  ends: Run,
+  outer: Summary,
+  edit looks_left: Size,
+) -> Bool {
+  proved require @has_block(starts) and @has_block(ends)
+  proved require core.describes(@trace, starts.last + 1, ends.first)
+  proved require outer.describes(@trace, starts.first, ends.last + 1)
+  proved require every column in columns { column < max_components }
+
+  claim if result {
+    every first in starts.first..=starts.last {
+      every last in ends.first..=ends.last {
+        not settling.all_held(@trace, columns, first, last + 1)
+      }
+    }
+  }
+
+  if core.count == 0 { return false }
+  for column in columns {
+    inner = levels_in(core, column, proof_only(@trace), proof_only(starts.last + 1))
+
+    // More readings can only widen the spread, so a run needs at least this.
+    needed = (inner.highest - inner.lowest) * spreads_per_value
+    widest = levels_in(outer, column, proof_only(@trace), proof_only(starts.first))
+    if widest.surplus(needed) >= 0 { continue }
+
+    before = @most_surplus(starts, :backward, column, needed, edit looks_left)
+    after = @most_surplus(ends, :forward, column, needed, edit looks_left)
+    if before + inner.surplus(needed) + after < 0 {
+      prove every first in starts.first..=starts.last {
+        every last in ends.first..=ends.last { not settling.held(@trace, column, first, last + 1) }
+      } by {
+        surplus_of_held(@trace, column, needed, first, starts.last + 1, ends.first, last + 1)
+      }
+
+      return true
+    }
+  }
+
+  false
+}
+
+// Whether a run enters a block at its first reading or at its last.
+type Way = forward | backward
+
+// Whether `most` is at least the surplus of each part of `block` that a run going that way takes.
+spec fn is_most(most: Int, trace: Trace, block: Run, way: Way, column: Int, needed: Int) -> Bool {
+  every at in block.first..=block.last {
+    match way {
+      :forward => surplus(trace, column, needed, block.first, at + 1) <= most
+      :backward => surplus(trace, column, needed, at, block.last + 1) <= most
+    }
+  }
+}
+
+// It takes a look to go inside a block. Once there are none left, the answer is only less tight.
+fn Blocks.most_surplus(
+  self,
+  block: Run,
+  way: Way,
+  column: Size,
+  needed: Needed,
+  edit looks_left: Size,
+) -> Int {
+  proved require @has_block(block) and column < max_components
+
+  claim is_most(result, @trace, block, way, column, needed)
+  claim result.abs() <= 2 * most_needed * block.size()
+  decreases block.last - block.first
+
+  own = @levels(block, column)
+  proof bounds_surplus(@trace, block, way, column, needed)
+  if own.highest <= needed { return own.highest - needed }
+  if own.lowest >= needed { return own.surplus(needed) }
+  if looks_left == 0 { return (own.highest - needed) * block.size() }
+  looks_left -= 1
+
+  (early, late) = block.halves(@changes)
+  (near, far) = if way is :forward { (early, late) } else { (late, early) }
+
+  // allow(deep-input): each call halves the block.
+  in_near = @most_surplus(near, way, column, needed, edit looks_left)
+  in_far = @most_surplus(far, way, column, needed, edit looks_left)
+  most = max(in_near, @levels(near, column).surplus(needed) + in_far)
+  proof is_most_of_both(most, in_near, in_far, @trace, block, near, far, way, column, needed)
+  most
+}
+
+// One column of a Summary, in whole numbers.
+type Levels { count: Int, total: Int, lowest: Int, highest: Int }
+  claim 1 <= @count <= max_readings and @total.abs() <= top_level * @count
+  claim -top_level <= @lowest <= @highest <= top_level
+
+spec fn Levels.describes(self, trace: Trace, column: Int, from: Int, to: Int) -> Bool {
+  @count == to - from
+    and @total == settling.total(trace, column, from, to)
+    and @lowest == settling.lowest(trace, column, from, to)
+    and @highest == settling.highest(trace, column, from, to)
+}
+
+fn Levels.surplus(self, needed: Needed) -> Int {
+  claim result.abs() <= 2 * most_needed * @count
+
+  @total - needed * @count
+}
+
+inline fn Blocks.levels(self, block: Run, column: Size) -> Levels {
+  proved require @has_block(block) and column < max_components
+
+  claim result.describes(@trace, column, block.first, block.last + 1)
+
+  levels_in(@summary(block), column, proof_only(@trace), proof_only(block.first))
+}
+
+inline fn levels_in(
+  summary: Summary,
+  column: Size,
+  trace: ProofOnly<Trace>,
+  from: ProofOnly<Int>,
+) -> Levels {
+  proved require summary.count > 0 and summary.describes(trace, from, from + summary.count)
+  proved require column < max_components
+
+  claim result.describes(trace, column, from, from + summary.count)
+
+  proof spread_is_exact(summary, trace, column, from, from + summary.count)
+  Levels {
+    count: summary.count,
+    total: summary.total.units(column),
+    lowest: summary.lowest.units(column),
+    highest: summary.highest.units(column),
+  }
+}
