@@ -272,6 +272,39 @@ test "a purge is neither the longest stretch nor a component's own" with scenari
   })
 }
 
+test "the component that drifted in the sample is blamed, whatever the air before it did"
+    with scenarios {
+  air: List<Str> = List.filled_by(6, i => if i % 2 == 0 { "0.040,20.95" } else { "0.041,20.95" })
+  levels = air + ["5,20.2", "5,20.4", "5,20.6", "5,20.8", "5,21"]
+  with_server(() => {
+    reply = upload_minutes(sign_up("ann"), levels, "CO2,O2", `{"CO2":5,"O2":21}`)
+    expect is_not_settled(reply, "O2", "O2 kept drifting")
+    expect lines_of(reply, "longest_stretch") == (12, 12)
+  })
+}
+
+fn is_not_settled(reply: Reply, component: Str?, reason: Str) -> Bool {
+  reply.status() == 422
+    and reply.text_at("error") == "not_settled"
+    and reply.json_at("drifting_component") == (component.map(name => json.quote(name)) else "null")
+    and reply.text_at("message").ends_with(": {reason}")
+}
+
+test "a sample that's only short or off target isn't said to drift" with scenarios {
+  too_little = "too little of the trace was on target"
+  with_server(() => {
+    ann = sign_up("ann")
+    short = upload_minutes(ann, ["0", "5", "5", "5"])
+    expect is_not_settled(short, "CO2", too_little) and lines_of(short, "longest_stretch") == (3, 5)
+    for away in [upload_minutes(ann, ["8"; 3]), upload_minutes(ann, ["1", "2", "3", "4"])] {
+      expect is_not_settled(away, "CO2", too_little) and away.json_at("longest_stretch") == "null"
+    }
+
+    expect is_not_settled(upload_minutes(ann, ["0", "4.8", "4.9", "5"]), "CO2", "CO2 kept drifting")
+    expect is_not_settled(upload_minutes(ann, ["5"; 3]), none, "the trace is too short")
+  })
+}
+
 test "a reading exactly 10% from its target is on target" with scenarios {
   with_server(() => {
     ann = sign_up("ann")
