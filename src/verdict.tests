@@ -1,6 +1,7 @@
 import random
 import ./samples { trace_of }
 import ./trace { Level, Reading, Seconds }
+import ./views
 
 // A target of 0 isn't compared, so with this one no reading is off target.
 const any_gas: List<Share> = [0, 0]
@@ -117,7 +118,23 @@ fn longest_where(readings: [Reading], is_allowed: fn([Reading]) -> Bool) -> Span
 fn held(run: [Reading], column: Size, share: Share) -> Bool {
   units = run.map(reading => reading.levels[column].units)
   units.all(a => units.all(b => (a - b) * 1_000 * units.size <= units.sum() * 2))
-    and (share == 0 or units.all(level => share.units * 9 <= level * 10 <= share.units * 11))
+    and stayed_near(run, column, share)
+}
+
+fn stayed_near(run: [Reading], column: Size, share: Share) -> Bool {
+  share == 0 or run.all(it => share.units * 9 <= it.levels[column].units * 10 <= share.units * 11)
+}
+
+fn is_all_sample(run: [Reading], shares: [Share]) -> Bool {
+  stayed_near(run, 0, shares[0]) and stayed_near(run, 1, shares[1])
+}
+
+// Names the component whose own stretch is shortest, if that's shorter than `longest`. Having no
+// stretch at all is worse than having one of no length.
+fn shortest_of(longest: Span?, own_stretch: fn(Size) -> Span?) -> Text? {
+  own: List<Seconds> = List.filled_by(2, column => own_stretch(column)?.seconds else -1)
+  if own.all(seconds => seconds == (longest?.seconds else -1)) { return none }
+  if own[0] <= own[1] { "A" } else { "B" }
 }
 
 // Purge gas, span gas, the sample, and both sides of each edge of a target of 5.
@@ -161,12 +178,32 @@ test "the verdict agrees with a model, on traces with other gases and gaps" {
   unbroken = longest_where(sample.readings, _ => true) else panic("there's a reading")
   expect refused.has_gap == (unbroken.last_line - unbroken.first_line + 1 < sample.readings.size)
 
-  // Having no stretch at all is worse than having one of no length.
-  own: List<Seconds> = List.filled_by(2, column => {
-    longest_where(sample.readings, run => held(run, column, shares[column]))?.seconds else -1
+  longest_sample = longest_where(sample.readings, run => is_all_sample(run, shares))
+  drifted = shortest_of(longest_sample, column => {
+    longest_where(sample.readings, run => is_all_sample(run, shares) and held(run, column, 0))
   })
 
-  worst = if own[0] <= own[1] { "A" } else { "B" }
-  expect refused.drifting
-    == if own.all(seconds => seconds == unbroken.seconds) { none } else { worst }
+  cut_short = shortest_of(unbroken, column => {
+    longest_where(sample.readings, run => held(run, column, shares[column]))
+  })
+
+  shown = views.of_refusal(refused)
+  expect shown.drifting_component == (drifted else cut_short)
+  if shown.error == "not_settled" {
+    expect shown.message.contains("kept drifting") == (drifted is not none)
+    expect shown.message.contains("on target") == (drifted is none and cut_short is not none)
+  }
+}
+
+test "no component is said to drift if it held whenever the sample was flowing" {
+  var rng = random.new(each(0..2_000))
+  sample = random_trace(edit rng)
+  :refused(refused) = judge_against([5, 5], sample) else return
+  for column, name in sample.components {
+    wobble =
+      longest_where(sample.readings, run => is_all_sample(run, [5, 5]) and not held(run, column, 0))
+    if wobble is none {
+      expect not views.of_refusal(refused).message.contains("{name} kept drifting")
+    }
+  }
 }
