@@ -14,7 +14,8 @@
 2. A trace that held for three minutes, on target and without a gap, is never turned away as
    unsettled or off target. One that didn't is told its longest stretch, and the component that kept
    drifting. If the search can't tell in time, it says so. It always can for a trace that sits on one
-   value, with rare flickers either way.
+   value, with rare flickers either way. A component that held wherever the trace was on target is
+   never said to have kept drifting.
 3. The corrected pressure is the measured pressure times 288.15 over the temperature in kelvin.
 4. A trace whose timestamps don't increase strictly is refused, with its first offending line.
 5. A refused upload leaves nothing stored, and supersedes nothing.
@@ -43,9 +44,13 @@
 - `too_few_digits` names the first such component in the header. It comes after the readings' own
   refusals and then `impossible_mix`, and before any 404 or 409. No other window is tried in its place.
 - The drifting component is the one whose own longest settled stretch is shortest, and the first in
-  the header on a tie. Its own stretch leaves out just the readings in which it's off target itself.
-  Having no such stretch counts as shortest. It's null if each component's own stretch is as long as
-  the longest run of readings without a gap. The message then speaks of a gap, if the trace has one.
+  the header on a tie. Having no such stretch counts as shortest. It's looked for first within the
+  runs that have no gap and no off-target reading. If some component's stretch is shorter than the
+  longest of those, a `not_settled` message says that it kept drifting.
+- Otherwise a component's own stretch leaves out just the readings in which it's off target itself,
+  and the message says that too little of the trace was on target. The component is null if each such
+  stretch is as long as the longest run without a gap. The message then speaks of a gap, if the trace
+  has one.
 - A reading may be from -100 to 100, but a negative one is never part of a settled stretch. If every
   line has one or is off target, `longest_stretch` is null. A component at zero holds only if it
   stays exactly there.

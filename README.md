@@ -122,6 +122,10 @@ a `longest_stretch`, which keeps purge and span gas out. The 10% only tells the 
 gas, and the certified value is still the measured mean. **Another gas within 10% of the target
 can't be told from the sample, and has to be cut from the trace.**
 
+**A `not_settled` message says that a component kept drifting** only if it failed to hold while no
+reading was off target. If `drifting_component` names one for any other reason, the message says that
+too little of the trace was on target.
+
 **A gap** is more than 60 seconds between two consecutive readings. No stretch spans one. It isn't a
 flaw in the file, so a window before or after it is certified as usual.
 
@@ -163,8 +167,10 @@ request isn't stopped for its time or memory.
   means and extremes. It's null only if there's none.
 - A refusal has a `settled_stretch` just if readings that weren't all on target held for three
   minutes, and it's the longest such stretch.
-- A refusal's `drifting_component` is the one that, taken alone, held on target for the shortest time.
-  NOTES.md gives the rule for ties and for null.
+- A refusal's `drifting_component` is the one that, taken alone, held for the shortest time where no
+  reading was off target. If each held for as long as any such run lasted, it's the one that held on
+  its own target for the shortest time. NOTES.md gives the rule for ties and for null. That the
+  message says "kept drifting" just in the first case is only tested.
 - The search never gives up on a trace of up to 2,000 readings, nor on one of up to 10,000 that can
   be certified. That the server allows it enough steps for this is only tested. **On longer traces it
   can give up,** even if they settled (see Limits).

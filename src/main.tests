@@ -290,8 +290,9 @@ fn is_not_settled(reply: Reply, component: Str?, reason: Str) -> Bool {
     and reply.text_at("message").ends_with(": {reason}")
 }
 
+const too_little = "too little of the trace was on target"
+
 test "a sample that's only short or off target isn't said to drift" with scenarios {
-  too_little = "too little of the trace was on target"
   with_server(() => {
     ann = sign_up("ann")
     short = upload_minutes(ann, ["0", "5", "5", "5"])
@@ -360,11 +361,12 @@ test "a window before or after a gap is certified" with scenarios {
   })
 }
 
-test "a refusal speaks of a gap just when there's one and nothing drifted" with scenarios {
+test "a refusal speaks of a gap just when there's one and no component is named" with scenarios {
   with_server(() => {
     ann = sign_up("ann")
     expect upload_co2(ann, "0,5\n60,5\n").text_at("message").ends_with(": the trace is too short")
-    expect upload_co2(ann, "0,5\n1,6\n99,5\n").text_at("message").ends_with(": CO2 kept drifting")
+    expect is_not_settled(upload_co2(ann, "0,5\n1,5.1\n99,5\n"), "CO2", "CO2 kept drifting")
+    expect is_not_settled(upload_co2(ann, "0,5\n1,6\n99,5\n"), "CO2", too_little)
 
     // Each component is on target for one whole side of the gap.
     file = "time,A,B\n0,5,1\n60,5,1\n120,5,1\n180,5,1\n300,1,5\n360,1,5\n420,1,5\n480,1,5\n"

@@ -69,12 +69,17 @@ pub type Blocks {
   pub readonly trace: read Trace,
   pub readonly shares: [Share],
   pub readonly whole: Run,
+  pub readonly every_column: List<Size>,
   changes: Changes,
   summaries: List<Summary>,
   before_gaps: Marks,
+  off_target: Marks,
 }
   claim @whole.first == 0 and @whole.last == @trace.readings.size - 1
   claim @shares.size == @trace.components.size
+  claim @every_column.size == @shares.size
+    and every at in 0..@shares.size { @every_column[at] == at }
+  claim @off_target.are_off_target(@trace, @shares, @every_column)
   claim @before_gaps.count_before.size == @trace.readings.size + 1
   claim @changes.count_before.size == @trace.readings.size
   claim is_summarized(@summaries, @trace, @changes, 0, @whole.last)
@@ -109,7 +114,9 @@ pub fn Blocks.new(trace: Trace, shares: [Share]) -> Blocks {
   var summaries = List.filled(whole.last, Summary.empty())
   changes = Changes(trace)
   summarize(edit summaries, trace, changes, whole)
-  Blocks { trace, shares, whole, changes, summaries, before_gaps }
+  every_column: List<Size> = List.filled_by(shares.size, column => column)
+  off_target = mark_off_target(trace, shares, every_column)
+  Blocks { trace, shares, whole, every_column, changes, summaries, before_gaps, off_target }
 }
 
 fn summarize(edit summaries: List<Summary>, trace: Trace, changes: Changes, block: Run) {
@@ -222,12 +229,20 @@ pub data OutOfSteps {}
 // A run is off target if any of its readings is.
 pub type Side = on_target | off_target
 
-// Whether all of `columns` held from `first` through `last`, without a gap and on that `side`.
-pub spec fn Blocks.qualifies(self, columns: [Size], side: Side, first: Int, last: Int) -> Bool {
+// Whether all of `columns` held from `first` through `last`, without a gap, and the components in
+// `compared` were on that `side`.
+pub spec fn Blocks.qualifies(
+  self,
+  columns: [Size],
+  compared: [Size],
+  side: Side,
+  first: Int,
+  last: Int,
+) -> Bool {
   0 <= first <= last < @trace.readings.size
     and settling.is_unbroken(@trace, first, last + 1)
     and settling.all_held(@trace, columns, first, last + 1)
-    and settling.all_near(@trace, @shares, columns, first, last + 1) == (side is :on_target)
+    and settling.all_near(@trace, @shares, compared, first, last + 1) == (side is :on_target)
 }
 
 // Whether there's a `best`, and the run from `first` through `last` is no better.
@@ -236,12 +251,24 @@ pub spec fn is_matched(trace: Trace, best: Run?, first: Int, last: Int) -> Bool 
 }
 
 // Returns the run that lasted longest, of those on `side` in which all of `columns` held. Only
-// those columns are compared with the target. Of equally long runs, it's the latest.
-pub fn Blocks.longest_run(self, columns: [Size], side: Side, edit steps_left: Size) -> Run? {
+// the components in `compared` are compared with the target. Of equally long runs, it's the latest.
+pub fn Blocks.longest_run(
+  self,
+  columns: [Size],
+  compared: [Size],
+  side: Side,
+  edit steps_left: Size,
+) -> Run? {
   proved require every column in columns { column < @trace.components.size }
+  proved require every column in compared { column < @trace.components.size }
 
-  claim if succeeds and result is some(run) { @qualifies(columns, side, run.first, run.last) }
-  claim if succeeds { @has_none_better(result, columns, side, @whole, @whole) }
+  claim if succeeds and result is some(run) {
+    @qualifies(columns, compared, side, run.first, run.last)
+  }
+
+  claim if succeeds {
+    @has_none_better(result, columns, compared, side, @whole, @whole)
+  }
 
   spec most_steps = @trace.readings.size * @trace.readings.size
   claim if succeeds {
@@ -250,10 +277,16 @@ pub fn Blocks.longest_run(self, columns: [Size], side: Side, edit steps_left: Si
     old steps_left < most_steps
   }
 
-  off_target = Marks.new(List.filled_by(@trace.readings.size, at => not @is_on_target(columns, at)))
+  off_target = if compared == @every_column {
+    @off_target
+  } else {
+    mark_off_target(@trace, @shares, compared)
+  }
+
   var search = Search {
     blocks: self,
     columns,
+    compared,
     side,
     off_target,
     steps_left,
@@ -270,28 +303,40 @@ pub spec fn Blocks.has_none_better(
   self,
   best: Run?,
   columns: [Size],
+  compared: [Size],
   side: Side,
   starts: Run,
   ends: Run,
 ) -> Bool {
   every first in starts.first..=starts.last {
     every last in ends.first..=ends.last {
-      if @qualifies(columns, side, first, last) { is_matched(@trace, best, first, last) }
+      if @qualifies(columns, compared, side, first, last) { is_matched(@trace, best, first, last) }
     }
   }
 }
 
-fn Blocks.is_on_target(self, columns: [Size], at: Size) -> Bool {
-  proved require at <= @whole.last and every column in columns { column < @shares.size }
+// Whether just the readings in which one of `columns` is off target are marked.
+spec fn Marks.are_off_target(self, trace: Trace, shares: [Share], columns: [Size]) -> Bool {
+  @count_before.size == trace.readings.size + 1 and every at in 0..trace.readings.size {
+    @has(at) != settling.is_near_at(trace, shares, columns, at)
+  }
+}
 
-  claim result == settling.is_near_at(@trace, @shares, columns, at)
+fn mark_off_target(trace: Trace, shares: [Share], columns: [Size]) -> Marks {
+  proved require shares.size == trace.components.size
+  proved require every column in columns { column < shares.size }
 
-  columns.all(column => is_on_target(@trace.readings[at].levels[column], @shares[column]))
+  claim result.are_off_target(trace, shares, columns)
+
+  Marks.new(trace.readings.map(reading => {
+    not columns.all(column => is_on_target(reading.levels[column], shares[column]))
+  }))
 }
 
 type Search {
   blocks: read Blocks,
   columns: [Size],
+  compared: [Size],
   side: Side,
   off_target: Marks,
   steps_left: Size,
@@ -302,20 +347,20 @@ type Search {
   best: Run? = none,
 }
   claim every column in @columns { column < @blocks.trace.components.size }
-  claim @off_target.count_before.size == @blocks.trace.readings.size + 1
-  claim every at in 0..@blocks.trace.readings.size {
-    @off_target.has(at) != settling.is_near_at(@blocks.trace, @blocks.shares, @columns, at)
+  claim @off_target.are_off_target(@blocks.trace, @blocks.shares, @compared)
+  claim if @best is some(run) {
+    @blocks.qualifies(@columns, @compared, @side, run.first, run.last)
   }
-  claim if @best is some(run) { @blocks.qualifies(@columns, @side, run.first, run.last) }
 
 spec fn Search.has_tried(self, starts: Run, ends: Run) -> Bool {
-  @blocks.has_none_better(@best, @columns, @side, starts, ends)
+  @blocks.has_none_better(@best, @columns, @compared, @side, starts, ends)
 }
 
 // Whether this is the same search as `earlier`, and its best is no worse.
 spec fn Search.follows(self, earlier: Search) -> Bool {
   identical(@blocks, earlier.blocks)
     and @columns == earlier.columns
+    and @compared == earlier.compared
     and @side == earlier.side
     and if earlier.best is some(run) { is_matched(@blocks.trace, @best, run.first, run.last) }
 }
@@ -422,7 +467,7 @@ fn Search.is_barred(self, run: Run) -> Bool {
   claim if result {
     every first in 0..=run.first {
       every last in run.last..=@blocks.whole.last {
-        not @blocks.qualifies(@columns, @side, first, last)
+        not @blocks.qualifies(@columns, @compared, @side, first, last)
       }
     }
   }
@@ -431,7 +476,7 @@ fn Search.is_barred(self, run: Run) -> Bool {
 }
 
 spec fn Search.is_near(self, first: Int, last: Int) -> Bool {
-  settling.all_near(@blocks.trace, @blocks.shares, @columns, first, last + 1)
+  settling.all_near(@blocks.trace, @blocks.shares, @compared, first, last + 1)
 }
 
 // Returns false only if neither `run` nor any run within it can be the answer.

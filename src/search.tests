@@ -11,7 +11,8 @@ fn search(
   budget: Size = 100_000,
 ) -> Run? {
   var steps_left = budget
-  Blocks(sample, shares[..sample.components.size]).longest_run(columns, side, edit steps_left)
+  Blocks(sample, shares[..sample.components.size])
+    .longest_run(columns, columns, side, edit steps_left)
 }
 
 fn longest(levels: List<Level>) -> (Int, Int)? {

@@ -28,40 +28,52 @@ pub spec fn stayed_near(
     and every at in from..to { is_near(level(trace, column, at), share.units) }
 }
 
-// Whether there's such a run, it has no gap, and the component in `column` held on its own target
-// in it. With no column, it only has to have no gap.
+// Where a component's own stretch may lie: only where no reading is off target, or also where
+// another component is.
+pub type Scope = sample | any_gas
+
+// Whether there's such a run in `scope`, it has no gap, and the component in `column` held on its
+// own target in it. With no column, it only has to be in `scope` and have no gap.
 pub spec fn held_alone(
   trace: Trace,
   target: Map<Text, Share>,
+  scope: Scope,
   column: Int?,
   from: Int,
   to: Int,
 ) -> Bool {
   0 <= from < to <= trace.readings.size
     and is_unbroken(trace, from, to)
+    and (scope is :any_gas or is_of(trace, target, from, to))
     and if column is some(own) {
       held(trace, own, from, to) and stayed_near(trace, target, own, from, to)
     }
 }
 
 // How long the longest such run lasted, or -1 if there's none.
-pub spec fn best_alone(trace: Trace, target: Map<Text, Share>, column: Int?) -> Int {
-  best_ending_by(trace, target, column, trace.readings.size)
+pub spec fn best_alone(trace: Trace, target: Map<Text, Share>, scope: Scope, column: Int?) -> Int {
+  best_ending_by(trace, target, scope, column, trace.readings.size)
 }
 
-pub spec fn best_ending_by(trace: Trace, target: Map<Text, Share>, column: Int?, end: Int) -> Int {
+pub spec fn best_ending_by(
+  trace: Trace,
+  target: Map<Text, Share>,
+  scope: Scope,
+  column: Int?,
+  end: Int,
+) -> Int {
   opaque
 
   claim result >= -1
   claim every from in 0..end {
     every to in 0..=end {
-      if held_alone(trace, target, column, from, to) { duration(trace, from, to) <= result }
+      if held_alone(trace, target, scope, column, from, to) { duration(trace, from, to) <= result }
     }
   }
 
   claim result == -1 or any from in 0..end {
     any to in 0..=end {
-      held_alone(trace, target, column, from, to) and duration(trace, from, to) == result
+      held_alone(trace, target, scope, column, from, to) and duration(trace, from, to) == result
     }
   }
 
@@ -69,8 +81,8 @@ pub spec fn best_ending_by(trace: Trace, target: Map<Text, Share>, column: Int?,
 
   if end <= 0 { return -1 }
   max(
-    best_ending_by(trace, target, column, end - 1),
-    best_ending_at(trace, target, column, end, end),
+    best_ending_by(trace, target, scope, column, end - 1),
+    best_ending_at(trace, target, scope, column, end, end),
   )
 }
 
@@ -78,6 +90,7 @@ pub spec fn best_ending_by(trace: Trace, target: Map<Text, Share>, column: Int?,
 pub spec fn best_ending_at(
   trace: Trace,
   target: Map<Text, Share>,
+  scope: Scope,
   column: Int?,
   start: Int,
   to: Int,
@@ -86,23 +99,23 @@ pub spec fn best_ending_at(
 
   claim result >= -1
   claim every from in 0..start {
-    if held_alone(trace, target, column, from, to) { duration(trace, from, to) <= result }
+    if held_alone(trace, target, scope, column, from, to) { duration(trace, from, to) <= result }
   }
 
   claim result == -1 or any from in 0..start {
-    held_alone(trace, target, column, from, to) and duration(trace, from, to) == result
+    held_alone(trace, target, scope, column, from, to) and duration(trace, from, to) == result
   }
 
   decreases max(start, 0)
 
   if start <= 0 { return -1 }
-  own = if held_alone(trace, target, column, start - 1, to) {
+  own = if held_alone(trace, target, scope, column, start - 1, to) {
     duration(trace, start - 1, to)
   } else {
     -1
   }
 
-  max(best_ending_at(trace, target, column, start - 1, to), own)
+  max(best_ending_at(trace, target, scope, column, start - 1, to), own)
 }
 
 // Whether the component's highest and lowest readings differ by at most 0.2% of its mean.

@@ -1,8 +1,6 @@
 // An analyzer's readings, in the order that they were taken.
 must only panic explicitly
 
-import ./settling { duration, is_unbroken }
-
 pub const max_components = 16
 pub const max_readings = 100_000
 
@@ -86,49 +84,4 @@ pub fn Trace.has_gap_between(self, first: Size, last: Size) -> Bool {
   }
 
   false
-}
-
-// How long the longest run of readings without a gap lasted.
-pub fn Trace.longest_without_gap(self) -> Seconds {
-  claim @readings.is_empty() or @is_longest_without_gap(result.units)
-
-  var longest: Seconds = 0, first = 0
-  spec var best = (0, 1)
-  for at, reading in @readings {
-    invariant 0 <= first <= at and (at == @readings.size or is_unbroken(self, first, at + 1))
-    invariant first == 0 or settling.has_gap_after(self, first - 1)
-    invariant 0 <= best.0 < best.1 <= max(at, 1)
-      and is_unbroken(self, best.0, best.1)
-      and duration(self, best.0, best.1) == longest.units
-    invariant every from in 0..at {
-      every to in from + 1..=at {
-        if is_unbroken(self, from, to) { duration(self, from, to) <= longest.units }
-      }
-    }
-
-    prove every from in first..=at {
-      duration(self, from, at + 1) <= duration(self, first, at + 1)
-    } by {
-      settling.time_runs_forward(self, first, from)
-    }
-
-    spec best = if duration(self, first, at + 1) > longest.units { (first, at + 1) } else { best }
-    longest = max(longest, reading.time - @readings[first].time)
-    if @has_gap_after(at) { first = at + 1 }
-  }
-
-  longest
-}
-
-pub spec fn Trace.is_longest_without_gap(self, micros: Int) -> Bool {
-  (every from in 0..@readings.size {
-    every to in from + 1..=@readings.size {
-      if is_unbroken(self, from, to) { duration(self, from, to) <= micros }
-    }
-  })
-    and any from in 0..@readings.size {
-      any to in from + 1..=@readings.size {
-        is_unbroken(self, from, to) and duration(self, from, to) == micros
-      }
-    }
 }

@@ -5,10 +5,10 @@ part proofs/verdict
 
 import ./fill { Share }
 import ./search { Blocks, Run, Side }
-import ./settling { best_alone, duration, is_of, is_settled }
+import ./settling { Scope, best_alone, duration, is_of, is_settled }
 import ./stretch { Stretch, Window, required_seconds }
 import ./target { is_sample }
-import ./trace { Trace }
+import ./trace { Seconds, Trace }
 
 // This is about five seconds of work, and many times what the largest noisy trace takes.
 pub const max_search_steps = 100_000_000
@@ -19,8 +19,11 @@ pub data Refusal {
   // None if every reading is off target or has a negative level.
   longest: Stretch?,
 
-  // None if nothing drifted, and the trace is only too short or is cut up by gaps.
+  // None if no component is to blame, and the trace is only too short or is cut up by gaps.
   drifting: Text?,
+
+  // Whether that component drifted in the sample. If not, too little of the trace was on target.
+  kept_drifting: Bool,
   has_gap: Bool,
 
   // What would have been certified if the target were ignored.
@@ -60,7 +63,7 @@ pub fn judge(trace: Trace, target: Map<Text, Share>, budget: Size = max_search_s
   }
 
   claim if succeeds and result is :refused(refusal) {
-    is_to_blame(refusal.drifting, trace, target)
+    is_to_blame(refusal, trace, target)
       and refusal.has_gap != settling.is_unbroken(trace, 0, trace.readings.size)
   }
 
@@ -83,9 +86,12 @@ pub fn judge(trace: Trace, target: Map<Text, Share>, budget: Size = max_search_s
 
   // No run on target is long enough, so only the others need to be searched for one that is.
   off_target = longest_stretch(trace, proof_only(target), blocks, :off_target, edit steps_left)
+  drifted = shortest_component(trace, proof_only(target), blocks, :sample, steps_left)
   :refused(Refusal {
     longest,
-    drifting: drifting_component(trace, proof_only(target), blocks, edit steps_left),
+    drifting: drifted
+      else shortest_component(trace, proof_only(target), blocks, :any_gas, steps_left),
+    kept_drifting: drifted is not none,
     has_gap: blocks.spans_gap(blocks.whole),
     settled_off_target: if off_target is some(found) { Window.of(found) } else { none },
   })
@@ -145,9 +151,9 @@ fn longest_stretch(
     old steps_left < most_steps
   }
 
-  every_column: List<Size> = List.filled_by(trace.components.size, column => column)
-  proof qualifies_if_settled(blocks, trace, target, every_column, side)
-  run = try blocks.longest_run(every_column, side, edit steps_left)
+  columns = blocks.every_column
+  proof qualifies_if_settled(blocks, trace, target, columns, side)
+  run = try blocks.longest_run(columns, columns, side, edit steps_left)
   stretch.measure(trace, run.first, run.last) else never
 }
 
@@ -157,64 +163,114 @@ spec fn is_for(blocks: Blocks, trace: Trace, target: Map<Text, Share>) -> Bool {
   }
 }
 
-// Whether `drifting` is the first of the components that, taken alone, held on target for the
-// shortest time at their best. It's none if each held for as long as the gaps allowed.
-spec fn is_to_blame(drifting: Text?, trace: Trace, target: Map<Text, Share>) -> Bool {
-  allowed = best_alone(trace, target, none)
-  name = drifting else return every column in 0..trace.components.size {
-    best_alone(trace, target, column) >= allowed
+// A component only drifted if it failed to hold in the sample. If none did, the one to blame is
+// looked for in any gas.
+spec fn is_to_blame(refusal: Refusal, trace: Trace, target: Map<Text, Share>) -> Bool {
+  if refusal.kept_drifting {
+    refusal.drifting is not none and is_shortest(refusal.drifting, :sample, trace, target)
+  } else {
+    is_shortest(none, :sample, trace, target)
+      and is_shortest(refusal.drifting, :any_gas, trace, target)
+  }
+}
+
+// Whether `found` is the first of the components that, taken alone, held on target for the shortest
+// time at their best. It's none if each held for as long as the gaps and `scope` allowed.
+spec fn is_shortest(found: Text?, scope: Scope, trace: Trace, target: Map<Text, Share>) -> Bool {
+  allowed = best_alone(trace, target, scope, none)
+  name = found else return every column in 0..trace.components.size {
+    best_alone(trace, target, scope, column) >= allowed
   }
 
   any column in 0..trace.components.size {
-    trace.components[column] == name and is_worst(column, trace.components.size, trace, target)
+    trace.components[column] == name
+      and is_worst(column, trace.components.size, scope, trace, target)
   }
 }
 
 // Whether the component in `column` is that one, of those before `end`.
-spec fn is_worst(column: Int, end: Int, trace: Trace, target: Map<Text, Share>) -> Bool {
-  own = best_alone(trace, target, column)
-  own < best_alone(trace, target, none)
-    and (every other in 0..column { own < best_alone(trace, target, other) })
-    and every other in column..end { own <= best_alone(trace, target, other) }
+spec fn is_worst(
+  column: Int,
+  end: Int,
+  scope: Scope,
+  trace: Trace,
+  target: Map<Text, Share>,
+) -> Bool {
+  own = best_alone(trace, target, scope, column)
+  own < best_alone(trace, target, scope, none)
+    and (every other in 0..column { own < best_alone(trace, target, scope, other) })
+    and every other in column..end { own <= best_alone(trace, target, scope, other) }
 }
 
-fn drifting_component(
+fn shortest_component(
   trace: Trace,
   target: ProofOnly<Map<Text, Share>>,
   blocks: Blocks,
-  edit steps_left: Size,
+  scope: Scope,
+  budget: Size,
 ) -> Text? {
   proved require is_for(blocks, trace, target)
 
   spec most_steps = trace.readings.size * trace.readings.size
   claim if succeeds {
-    is_to_blame(result, trace, target)
+    is_shortest(result, scope, trace, target)
   } else {
-    old steps_left < trace.components.size * most_steps
+    budget < (trace.components.size + 1) * most_steps
   }
 
-  var drifting: Text? = none, shortest = trace.longest_without_gap()
-  proof is_best_without_gap(shortest.units, trace, target)
+  var steps_left = budget, found: Text? = none
+  var shortest = try longest_alone(trace, target, blocks, scope, none, edit steps_left)
   spec var worst = 0
   for column, name in trace.components {
-    invariant old steps_left - steps_left <= column * most_steps
-    invariant 0 <= shortest.units <= best_alone(trace, target, none)
-    invariant every other in 0..column { shortest.units <= best_alone(trace, target, other) }
-    invariant if drifting is some(blamed) {
+    invariant budget - steps_left <= (column + 1) * most_steps
+    invariant 0 <= shortest.units <= best_alone(trace, target, scope, none)
+    invariant every other in 0..column { shortest.units <= best_alone(trace, target, scope, other) }
+    invariant if found is some(blamed) {
       0 <= worst < column
         and trace.components[worst] == blamed
-        and shortest.units == best_alone(trace, target, worst)
-        and is_worst(worst, column, trace, target)
+        and shortest.units == best_alone(trace, target, scope, worst)
+        and is_worst(worst, column, scope, trace, target)
     } else {
-      shortest.units == best_alone(trace, target, none)
+      shortest.units == best_alone(trace, target, scope, none)
     }
 
-    longest = blocks.longest_run([column], :on_target, edit steps_left)
-    proof is_best_alone(longest, blocks, trace, target, column)
-    run = longest else return name
-    spec worst = if blocks.seconds(run) < shortest { column } else { worst }
-    if blocks.seconds(run) < shortest { (drifting, shortest) = (name, blocks.seconds(run)) }
+    own = longest_alone(trace, target, blocks, scope, column, edit steps_left) else return name
+    spec worst = if own < shortest { column } else { worst }
+    if own < shortest { (found, shortest) = (name, own) }
   }
 
-  drifting
+  found
+}
+
+// How long the component in `column` held at its best. With no column, it's how long any could
+// have.
+fn longest_alone(
+  trace: Trace,
+  target: ProofOnly<Map<Text, Share>>,
+  blocks: Blocks,
+  scope: Scope,
+  column: Size?,
+  edit steps_left: Size,
+) -> Seconds? {
+  proved require is_for(blocks, trace, target)
+  proved require if column is some(own) { own < trace.components.size }
+
+  claim if succeeds {
+    (result?.units else -1) == best_alone(trace, target, scope, column)
+  }
+
+  claim if succeeds and result is some(seconds) { seconds >= 0 }
+
+  spec most_steps = trace.readings.size * trace.readings.size
+  claim if succeeds {
+    old steps_left - steps_left <= most_steps
+  } else {
+    old steps_left < most_steps
+  }
+
+  columns: List<Size> = if column is some(own) { [own] } else { [] }
+  compared = if scope is :sample { blocks.every_column } else { columns }
+  longest = blocks.longest_run(columns, compared, :on_target, edit steps_left)
+  proof is_best_alone(longest, blocks, trace, target, scope, column, columns, compared)
+  longest.map(run => blocks.seconds(run))
 }

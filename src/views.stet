@@ -149,7 +149,8 @@ fn explain(refusal: Refusal) -> Text {
   }
 
   reason: Text = match refusal.drifting {
-    some(name) => "{name} kept drifting"
+    some(name) if refusal.kept_drifting => "{name} kept drifting"
+    some(_) => "too little of the trace was on target"
     none => if refusal.has_gap { gap } else { "the trace is too short" }
   }
 

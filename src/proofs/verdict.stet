@@ -13,7 +13,7 @@ proof fn qualifies_if_settled(
 
   claim every from in 0..trace.readings.size {
     every to in 0..=trace.readings.size {
-      blocks.qualifies(columns, side, from, to - 1)
+      blocks.qualifies(columns, columns, side, from, to - 1)
         == (is_settled(trace, from, to) and is_of(trace, target, from, to) == (side is :on_target))
     }
   } by {
@@ -28,38 +28,54 @@ proof fn is_sample_if_of(found: Stretch, trace: Trace, target: Map<Text, Share>)
   claim is_sample(found, target)
 }
 
-proof fn is_best_without_gap(length: Int, trace: Trace, target: Map<Text, Share>) {
-  require trace.is_longest_without_gap(length)
-
-  claim 0 <= length == best_alone(trace, target, none)
-}
-
 proof fn is_best_alone(
   longest: Run?,
   blocks: Blocks,
   trace: Trace,
   target: Map<Text, Share>,
-  column: Size,
+  scope: Scope,
+  column: Size?,
+  columns: [Size],
+  compared: [Size],
 ) {
-  require is_for(blocks, trace, target) and column < trace.components.size
-  require if longest is some(run) { blocks.qualifies([column], :on_target, run.first, run.last) }
-  require blocks.has_none_better(longest, [column], :on_target, blocks.whole, blocks.whole)
+  require is_for(blocks, trace, target)
+  require if column is some(own) {
+    own < trace.components.size and columns == [own]
+  } else {
+    columns.is_empty()
+  }
+
+  require if scope is :sample { compared == blocks.every_column } else { compared == columns }
+  require if longest is some(run) {
+    blocks.qualifies(columns, compared, :on_target, run.first, run.last)
+  }
+
+  require blocks.has_none_better(longest, columns, compared, :on_target, blocks.whole, blocks.whole)
 
   claim if longest is some(run) {
-    0 <= duration(trace, run.first, run.last + 1) == best_alone(trace, target, column)
+    0 <= duration(trace, run.first, run.last + 1) == best_alone(trace, target, scope, column)
   } else {
-    best_alone(trace, target, column) == -1
+    best_alone(trace, target, scope, column) == -1
   }
 
   prove every from in 0..trace.readings.size {
     every to in 0..=trace.readings.size {
-      blocks.qualifies([column], :on_target, from, to - 1)
-        == settling.held_alone(trace, target, column, from, to)
+      blocks.qualifies(columns, compared, :on_target, from, to - 1)
+        == settling.held_alone(trace, target, scope, column, from, to)
+    }
+  } by {
+    if scope is :sample {
+      prove settling.all_near(trace, blocks.shares, compared, from, to)
+        == is_of(trace, target, from, to)
+    }
+
+    if column is some(own) {
+      prove settling.all_held(trace, columns, from, to) == settling.held(trace, own, from, to)
     }
   }
 
   if longest is some(run) {
     settling.time_runs_forward(trace, run.first, run.last)
-    prove settling.held_alone(trace, target, column, run.first, run.last + 1)
+    prove settling.held_alone(trace, target, scope, column, run.first, run.last + 1)
   }
 }
