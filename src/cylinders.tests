@@ -247,6 +247,29 @@ test "a refill supersedes the certificate that it names, which stays as it was" 
   })
 }
 
+test "a repeat isn't told that it replaced a certificate which is still valid" with scenarios {
+  with_server(() => {
+    acme = sign_up("acme")
+    p = upload_for(acme, ["5.02"; 4], none).text_at("id")
+    second = upload_for(acme, ["5.03"; 4], none)
+    q = second.text_at("id")
+    list_before = acme.get("/certificates").body
+    for other in [p, "nope", ""] {
+      expect is_conflict(upload_for(acme, ["5.03"; 4], none, other), "already_certified", q)
+    }
+
+    for replaces in [some(q), none] {
+      again = upload_for(acme, ["5.03"; 4], none, replaces)
+      expect again.status() == 200 and again.body == second.body
+    }
+
+    expect acme.get("/certificates").body == list_before and count_files_containing("60,5.03") == 1
+    third = upload_for(acme, ["5.04"; 4], none, p)
+    retry = upload_for(acme, ["5.04"; 4], none, p)
+    expect third.status() == 201 and retry.status() == 200 and retry.body == third.body
+  })
+}
+
 test "the first conflict that applies refuses an upload, and nothing is stored" with scenarios {
   with_server(() => {
     acme = sign_up("acme")
