@@ -82,6 +82,13 @@ fn Model.upload(
 ) {
   field = digits.map(count => "{count}")
   reply = upload_for(client, ["5.{level.zero_pad(2)}"; 4], cylinder, replaces, field)
+
+  // After a 200 or a 201, whatever the upload named is no longer valid, unless that's its own.
+  if reply.status() < 300 and replaces is some(id) and id != reply.text_at("id") {
+    named = client.get("/certificates/{id}")
+    expect named.status() == 200 and shown_in(named).superseded_by == reply.text_at("id")
+  }
+
   match @answer(lab, level, digits, cylinder, replaces) {
     :repeat(shown) => expect reply.status() == 200 and shown_in(reply) == shown
     :missing => expect reply.status() == 404

@@ -266,6 +266,11 @@ fn save_once(edit state: State, tx: Tx, issued: Certificate, random: [u8]) -> Re
     == (not (old state).has_upload(tx.user_id, issued)
       and (old state).has_no_conflict(tx.user_id, issued))
 
+  // No upload is told that it worked unless its certificate is the one in `replaces`, or replaced it.
+  claim before views.of_certificate(id, shown) {
+    issued.replaces is none or issued.replaces == id or issued.replaces == shown.replaces
+  }
+
   claim if fails or result.status != 201 { identical(state, old state) }
   claim if succeeds and result.status == 201 {
     any id: Text { state.has_added(old state, tx.user_id, id, issued) }
