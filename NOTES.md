@@ -37,6 +37,7 @@
 15. `digits` rounds the certified values and nothing else. Readings are judged as they were read, and
     an upload without `digits` is certified for its means.
 16. No new certificate's values add up to more than 101 before any rounding to `digits`.
+17. An upload with `replaces` only gets 200 or 201 if its certificate is that one, or replaced it.
 
 ## Other rules
 - A certified value is the unweighted mean of the window's readings, rounded down to 8 decimals.
@@ -68,13 +69,13 @@
   the lab has a certificate for the same file, file name, pressure, temperature and target, the same
   cylinder and `digits` (or none on both), and the window that it earns today, by its first and last
   line. Other `digits` make it a new upload even if the values come out the same. A repeat gets 200
-  and that certificate if it's still valid, so a retry is safe.
+  and that certificate if it's still valid and `replaces` asks for nothing new, so a retry is safe.
 - Idempotency keys are ignored, by uploads and by voiding.
 - A certificate for a window that its upload no longer earns stays valid until the lab replaces or
   voids it. The new one counts toward the quota too, with its own copy of the trace.
 - A serial, a reason, `replaces` and `digits` are trimmed of any Unicode white space. A reason's
   characters are code points. An empty `cylinder` or `status` gets 400, even in a query, and an empty
-  `replaces` gets 404, so that a blank is never taken for leaving the field out.
+  `replaces` is an unknown id, so that a blank is never taken for leaving the field out.
 - A path that the server library won't route gets its refusal, and not the one for a bad serial. That
   covers a control byte, bytes that aren't UTF-8, `.` and `..` (400), and no serial at all (404).
 - A void's reason is checked before its id, even if the certificate is void already. A body that

@@ -103,8 +103,10 @@ lists, and its trace downloads.
 **A cylinder has at most one valid certificate.** Once an upload's form, file, readings, total and
 digits have passed, the first of these that applies decides. Each 409 has the id in question as
 `certificate`.
-1. It's a repeat, with the same cylinder and `digits`, or none on both: 200 if that certificate is
-   valid, and otherwise 409 `not_valid`. Nothing changes, whatever `replaces` says.
+1. It's a repeat, with the same cylinder and `digits`, or none on both. Nothing changes.
+   - If that certificate isn't valid: 409 `not_valid`.
+   - If `replaces` is absent, is that certificate's id, or is the id that it replaced: 200.
+   - Otherwise 409 `already_certified`. So if you forgot `replaces`, void the old certificate.
 2. The lab has no certificate with the id in `replaces`: 404.
 3. That certificate isn't valid: 409 `not_valid`.
 4. That certificate has a cylinder, and the upload has another or none: 409 `other_cylinder`. So to
@@ -213,11 +215,12 @@ request isn't stopped for its time or memory.
   or storing fails. If one applies, no certificate is added or changed. Which 404 or 409 it then gets
   is only tested.
 - An upload that reaches those steps gets 200 just if it repeats one of the lab's own valid
-  certificates, unless storing fails. A repeat has the same window, cylinder, `digits` and fingerprint,
+  certificates, with a `replaces` that step 1 allows, unless storing fails. A repeat has the same window, cylinder, `digits` and fingerprint,
   which is a hash of the file, its name, the pressure, the temperature and the target. That the
   fingerprint tells uploads apart is only tested.
 - The certificate in an upload's 200 or 201 is valid, and has the upload's cylinder and `digits`, and
-  the first and last line of today's verdict, whatever was stored before.
+  the first and last line of today's verdict, whatever was stored before. If the upload has `replaces`,
+  the certificate is that one or replaced it.
 
 **Certificates from older builds aren't judged again.** One may be off target, span a gap or add up
 to more than 101, and it stays valid until its lab replaces or voids it.

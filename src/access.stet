@@ -142,9 +142,14 @@ pub spec fn State.has_upload(self, lab: Str, issued: Certificate) -> Bool {
   any id: Text { @is_same_upload(lab, id, issued) }
 }
 
-pub spec fn State.has_valid_upload(self, lab: Str, issued: Certificate) -> Bool {
+// Whether the upload has a valid certificate, and `replaces` names no other than that or the one
+// that it replaced.
+pub spec fn State.is_done(self, lab: Str, issued: Certificate) -> Bool {
   any id: Text {
-    @is_same_upload(lab, id, issued) and @filed(lab, id) is some(earlier) and stands(earlier)
+    @is_same_upload(lab, id, issued)
+      and @filed(lab, id) is some(earlier)
+      and stands(earlier)
+      and (issued.replaces is none or issued.replaces == id or issued.replaces == earlier.replaces)
   }
 }
 

@@ -242,7 +242,9 @@ test "a refill supersedes the certificate that it names, which stays as it was" 
     expect acme.get("/certificates/{a}/trace").body == minutes_file(["5"; 4])
 
     // A repeat changes nothing, whatever it says that it replaces.
-    again = upload_for(acme, ["5.1"; 4], "AB-123", each(a, refill.text_at("id"), "unknown"))
+    b = refill.text_at("id")
+    expect is_conflict(upload_for(acme, ["5.1"; 4], "AB-123", "unknown"), "already_certified", b)
+    again = upload_for(acme, ["5.1"; 4], "AB-123", each(a, b))
     expect again.status() == 200 and again.body == refill.body
   })
 }

@@ -49,8 +49,9 @@ fn Model.answer(
   own = @entries.filter(it => it.lab == lab)
   alike = own.filter(it => it.level == level and it.shown.digits == digits)
   if alike.first_where(it => it.shown.cylinder == cylinder) is some(same) {
-    if same.shown.status == "valid" { return :repeat(same.shown) }
-    return :conflict("not_valid", same.shown.id)
+    if same.shown.status != "valid" { return :conflict("not_valid", same.shown.id) }
+    if [none, some(same.shown.id), same.shown.replaces].has(replaces) { return :repeat(same.shown) }
+    return :conflict("already_certified", same.shown.id)
   }
 
   if replaces is some(id) {

@@ -256,17 +256,18 @@ fn save_once(edit state: State, tx: Tx, issued: Certificate, random: [u8]) -> Re
 
   claim if succeeds { result.status is 200 | 201 | 409 }
 
-  // A repeat gets 200 just if its certificate is valid. Any other upload gets 201 just if nothing
-  // stands in its way.
+  // A repeat gets 200 just if its certificate is valid, and it asks for no other replacement. Any
+  // other upload gets 201 just if nothing stands in its way.
   claim if succeeds {
-    (result.status == 200) == (old state).has_valid_upload(tx.user_id, issued)
+    (result.status == 200) == (old state).is_done(tx.user_id, issued)
   }
 
   claim (succeeds and result.status == 201)
     == (not (old state).has_upload(tx.user_id, issued)
       and (old state).has_no_conflict(tx.user_id, issued))
 
-  // No upload is told that it worked unless its certificate is the one in `replaces`, or replaced it.
+  // No upload is told that it worked unless its certificate is the one in `replaces`, or replaced
+  // it.
   claim before views.of_certificate(id, shown) {
     issued.replaces is none or issued.replaces == id or issued.replaces == shown.replaces
   }
@@ -299,6 +300,10 @@ fn save_once(edit state: State, tx: Tx, issued: Certificate, random: [u8]) -> Re
   if state.find_repeat(viewer, issued) is some(id) {
     earlier = state.find_certificate(viewer, id)
     if not earlier.is_valid() { return refuse(:not_valid, id) }
+    if issued.replaces is some(named) and named != id and earlier.replaces != named {
+      return refuse(:repeated, id)
+    }
+
     return http.json_of(200, views.of_certificate(id, earlier))
   }
 
@@ -313,7 +318,7 @@ fn save_once(edit state: State, tx: Tx, issued: Certificate, random: [u8]) -> Re
   if issued.cylinder is some(serial)
       and state.find_valid(viewer, serial) is some(id)
       and issued.replaces != id {
-    return refuse(:already_certified, id)
+    return refuse(:cylinder_taken, id)
   }
 
   newest_id = state.newest_first(viewer).limit(1).keys().first()?.1

@@ -102,7 +102,7 @@ pub data ConflictView { error: Text, message: Text, certificate: Text }
 pub ConflictView is Json
 
 pub fn of_conflict(conflict: Conflict, id: Str) -> ConflictView {
-  ConflictView { error: conflict.name, message: conflict.message, certificate: id }
+  ConflictView { error: conflict.code, message: conflict.message, certificate: id }
 }
 
 pub data ImpossibleMixView { error: Text, message: Text, total: Percent }
