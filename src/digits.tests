@@ -179,6 +179,40 @@ test "other digits take a replacement, and each certificate keeps its values" wi
   })
 }
 
+// Uploads the same trace for AB-123 each time.
+fn restate(client: TestClient, digits: Str?, replaces: Str?) -> Reply {
+  upload_for(client, ["5.0678"; 4], "AB-123", replaces, digits)
+}
+
+test "a cylinder can go back to its earlier digits, unless they were voided" with scenarios {
+  with_server(() => {
+    acme = sign_up("acme")
+    a = restate(acme, "4", none).text_at("id")
+    b = restate(acme, "3", a).text_at("id")
+    expect is_conflict(restate(acme, "4", none), "not_valid", a)
+    back = restate(acme, "4", b)
+    expect back.status() == 201 and values_in(back) == [5.068]
+    c = back.text_at("id")
+    expect c != a and acme.get("/certificates/{b}").text_at("superseded_by") == c
+    expect acme.get("/certificates/{a}").text_at("superseded_by") == b
+
+    kill()
+    start([])
+    for again in [restate(acme, "4", b), restate(acme, "4", none)] {
+      expect again.status() == 200 and again.body == back.body
+    }
+
+    expect is_conflict(restate(acme, "3", a), "not_valid", b)
+
+    expect void(acme, b).status() == 200
+    expect is_conflict(restate(acme, "3", c), "not_valid", b)
+    refill = upload_for(acme, ["5.1"; 4], "AB-123", c, "4")
+    expect refill.status() == 201
+    expect is_conflict(restate(acme, "4", refill.text_at("id")), "not_valid", c)
+    expect acme.get("/cylinders/AB-123").body == refill.body
+  })
+}
+
 test "when copies of an upload race, one is certified for each number of digits" with scenarios {
   with_server(() => {
     acme = sign_up("acme")
