@@ -213,6 +213,42 @@ test "a cylinder can go back to its earlier digits, unless they were voided" wit
   })
 }
 
+type Pick = Int where 0 <= it < 3
+
+test "any other digits are one replacement away, and no request adds a second certificate" (
+  picks: [Pick; 8],
+) with scenarios {
+  choices: [Str?; 3] = [none, "3", "4"]
+  with_server(() => {
+    acme = sign_up("acme")
+    var sent: List<(Pick, Text?)> = [(0, none)], valid = restate(acme, none, none).text_at("id")
+    for pick in picks {
+      if sent.last()?.0 == pick { continue }
+      reply = restate(acme, choices[pick], valid)
+      expect reply.status() == 201 and reply.json_at("digits") == (choices[pick] else "null")
+      sent.push((pick, valid))
+      valid = reply.text_at("id")
+
+      for (earlier, replaces) in sent {
+        expect restate(acme, choices[earlier], replaces).status() is 200 | 409
+      }
+
+      expect acme.get("/certificates").int_at("certificates.size") == sent.size
+      expect acme.get("/certificates?status=valid").json_at("certificates") == "[{reply.body}]"
+    }
+  })
+}
+
+test "when requests to go back race, one is certified" with scenarios {
+  with_server(() => {
+    acme = sign_up("acme")
+    b = restate(acme, "3", restate(acme, "4", none).text_at("id")).text_at("id")
+    replies = simulate(only: [], () => tasks.map_index(3, _ => restate(acme, "4", b)))
+    expect replies.map(reply => reply.status()).sorted() == [200, 200, 201]
+    expect replies.all(reply => reply.body == acme.get("/cylinders/AB-123").body)
+  })
+}
+
 test "when copies of an upload race, one is certified for each number of digits" with scenarios {
   with_server(() => {
     acme = sign_up("acme")

@@ -47,8 +47,10 @@ fn Model.answer(
   replaces: Text?,
 ) -> Answer {
   own = @entries.filter(it => it.lab == lab)
-  alike = own.filter(it => it.level == level and it.shown.digits == digits)
-  if alike.first_where(it => it.shown.cylinder == cylinder) is some(same) {
+  alike = own.filter(it => it.level == level and it.shown.cylinder == cylinder)
+  if alike.last_where(it => it.shown.digits == digits) is some(same) {
+    is_for_digits = alike.any(it => replaces == it.shown.id and it.shown.status == "valid")
+    if same.shown.status == "superseded" and is_for_digits { return :issued }
     if same.shown.status != "valid" { return :conflict("not_valid", same.shown.id) }
     if [none, some(same.shown.id), same.shown.replaces].has(replaces) { return :repeat(same.shown) }
     return :conflict("already_certified", same.shown.id)
@@ -160,14 +162,14 @@ test "the server agrees with a plain list of certificates" (seed: u64) with scen
         cylinders: List<Text?> = [none, "A", "B"]
         digits: List<Int?> = [none, 2, 3]
         replaces: Text? = if rng.below(3) == 0 { none } else { id }
-        model.upload(
-          client,
-          lab,
-          rng.below(40),
-          digits[rng.below(3)],
-          cylinders[rng.below(3)],
-          replaces,
-        )
+
+        // Half of the uploads are a recent one again, but for their digits and what they replace.
+        (level, cylinder) = match model.entries.reversed().get(rng.below(3)) {
+          some(recent) if rng.below(2) == 0 => (recent.level, copy recent.shown.cylinder)
+          else => (rng.below(40), cylinders[rng.below(3)])
+        }
+
+        model.upload(client, lab, level, digits[rng.below(3)], cylinder, replaces)
       }
 
       if rng.below(50) == 0 {
