@@ -19,10 +19,10 @@
 3. The corrected pressure is the measured pressure times 288.15 over the temperature in kelvin.
 4. A trace whose timestamps don't increase strictly is refused, with its first offending line.
 5. A refused upload leaves nothing stored, and supersedes nothing.
-6. One upload is certified once for a window, a cylinder and its `digits`. No certificate is lost,
-   and its trace downloads byte for byte. Superseding and voiding change only its `status`,
-   `superseded_by`, `void_reason` and `voided_at`, and only for the lab that asked. Nothing else
-   changes it.
+6. An upload never has two valid certificates for one window, cylinder and `digits`, and sending a
+   request again never adds another. No certificate is lost, and its trace downloads byte for byte.
+   Superseding and voiding change only its `status`, `superseded_by`, `void_reason` and `voided_at`,
+   and only for the lab that asked. Nothing else changes it.
 7. No lab sees another lab's certificates or traces, and no reply depends on them.
 8. No new certificate rests on a reading that's off target, or on a window with a gap in it.
 9. No account is made without the operator's join code, and the code is never in a reply, the log or
@@ -70,6 +70,8 @@
   cylinder and `digits` (or none on both), and the window that it earns today, by its first and last
   line. Other `digits` make it a new upload even if the values come out the same. A repeat gets 200
   and that certificate if it's still valid and `replaces` asks for nothing new, so a retry is safe.
+- Having no `digits` counts as a choice of digits, so a cylinder can go back to that too. So can an
+  upload with no cylinder. A certificate that was superseded and then voided counts as void.
 - Idempotency keys are ignored, by uploads and by voiding.
 - A certificate for a window that its upload no longer earns stays valid until the lab replaces or
   voids it. The new one counts toward the quota too, with its own copy of the trace.

@@ -86,7 +86,8 @@ Rounded values may add up to more, as 50.5 and 50.5 do when they're stated as 51
 significant digits: to the nearest, with a half going up. It's still written with 8 decimals, as in
 5.07000000. Nothing else is rounded, and readings are judged as they were read, so a `value` may lie
 outside `lowest` and `highest`. A certificate's `digits` is the number that was asked for, or null.
-To get other digits on a cylinder's certificate, send the upload again with `replaces`.
+To get other digits on a cylinder's certificate, send the upload again with `replaces`. That also
+goes back to digits that it had before, unless the last certificate with those was voided.
 
 **Too few digits are refused** if rounding a value down would leave its readings more than 0.2% of it
 apart. Readings of 5.03498 and 5.04502 can be certified as 5.04, but not as 5.0. Ask for more digits.
@@ -103,8 +104,11 @@ lists, and its trace downloads.
 **A cylinder has at most one valid certificate.** Once an upload's form, file, readings, total and
 digits have passed, the first of these that applies decides. Each 409 has the id in question as
 `certificate`.
-1. It's a repeat, with the same cylinder and `digits`, or none on both. Nothing changes.
-   - If that certificate isn't valid: 409 `not_valid`.
+1. It's a repeat, with the same cylinder and `digits`, or none on both. If it repeats several
+   certificates, the newest counts.
+   - If that certificate is superseded, and `replaces` names a valid one that the upload would repeat
+     but for `digits`: it counts as a new upload, and gets 201 as in step 6.
+   - If it's otherwise superseded, or is void: 409 `not_valid`.
    - If `replaces` is absent, is that certificate's id, or is the id that it replaced: 200.
    - Otherwise 409 `already_certified`. So if you forgot `replaces`, void the old certificate.
 2. The lab has no certificate with the id in `replaces`: 404.
@@ -155,6 +159,7 @@ flaw in the file, so a window before or after it is certified as usual.
 - **Once a certificate has a cylinder, or has been replaced or voided, older builds won't start** on
   the data either. Don't force one to, since that would make every certificate valid again.
 - **Once a certificate has `digits`, builds from before that field won't start** on the data.
+- **Once an upload has gone back to earlier digits, builds that refused that won't start** on the data.
 
 ## What's proved
 Reading a form's fields, and copying an answer into the reply, are only tested unless a rule below
@@ -211,13 +216,15 @@ request isn't stopped for its time or memory.
   checked on every call.
 - An upload that's refused for its form, its file, its verdict, its total, its digits,
   `too_close_to_call` or 429 never reaches the store or the disk.
-- Any other upload gets 201 just if none of steps 1 to 5 above applies, unless the lab is at its quota
-  or storing fails. If one applies, no certificate is added or changed. Which 404 or 409 it then gets
+- Any other upload gets 201 just if steps 1 to 5 above give it no other answer, unless the lab is at
+  its quota or storing fails. If they do, no certificate is added or changed. Which 404 or 409 it then gets
   is only tested.
 - An upload that reaches those steps gets 200 just if it repeats one of the lab's own valid
   certificates, with a `replaces` that step 1 allows, unless storing fails. A repeat has the same window, cylinder, `digits` and fingerprint,
   which is a hash of the file, its name, the pressure, the temperature and the target. That the
   fingerprint tells uploads apart is only tested.
+- An upload that repeats a valid certificate never adds another. The store also checks at every change
+  that no two valid certificates repeat each other.
 - The certificate in an upload's 200 or 201 is valid, and has the upload's cylinder and `digits`, and
   the first and last line of today's verdict, whatever was stored before. If the upload has `replaces`,
   the certificate is that one or replaced it.
@@ -249,6 +256,8 @@ to more than 101, and it stays valid until its lab replaces or voids it.
 - Which 404 or 409 an upload gets, the id that it names, and that its trace isn't kept. The statuses
   and values that replies show are compared with a plain list, over generated uploads, voids and
   crashes.
+- That sending a request again never adds a certificate, over generated changes of digits. That the
+  certificate with the highest id is the newest.
 - That pages are full, and that voiding works at the quota.
 - That no reply to a lab depends on another lab's certificates, including a page's `next`, a new id,
   its `issued_at`, the quota and the `x-request-id`. That's tested by running the server with and

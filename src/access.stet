@@ -128,27 +128,107 @@ spec fn State.matches(self, lab: Str, id: Str, cylinder: Serial?, status: Status
     and (status is none or issued.status() == status)
 }
 
-// Returns the id of the lab's certificate for the same upload, window, cylinder and digits as
-// `issued`.
+// Returns the id of the lab's newest certificate for the same upload, window, cylinder and digits
+// as `issued`. None is added after one that's still valid, so a valid one is the newest.
 pub fn State.find_repeat(self, viewer: Viewer, issued: Certificate) -> Text? {
-  claim (result is not none) == @has_upload(viewer.lab(), issued)
-  claim every id: Text { (result == id) == @is_same_upload(viewer.lab(), id, issued) }
+  spec lab = viewer.lab()
+  claim (result is not none) == @has_upload(lab, issued)
+  claim every id: Text {
+    if @is_valid_upload(lab, id, issued) { result == id }
+  }
 
-  ((_, id), _) = try @certificates.find(it => it.upload, (viewer.lab(), issued.repeat_key()))
+  claim if result is some(id) {
+    @is_valid_upload(lab, id, issued) or @is_newest_upload(lab, id, issued)
+  }
+
+  @find_valid_upload(viewer.lab(), issued.repeat_key())
+    else @find_newest_upload(viewer.lab(), issued.repeat_key())
+}
+
+fn State.find_valid_upload(self, lab: Str, key: RepeatKey) -> Text? {
+  claim every id: Text {
+    (result == id) == (@filed(lab, id) is some(it) and it.repeat_key() == key and stands(it))
+  }
+
+  ((_, id), _) = try @certificates.find(it => it.valid_for_upload, (lab, key))
   id
 }
 
-pub spec fn State.has_upload(self, lab: Str, issued: Certificate) -> Bool {
+fn State.find_newest_upload(self, lab: Str, key: RepeatKey) -> Text? {
+  claim if result is some(id) { @is_filed_as(lab, id, key) }
+  claim every id: Text {
+    if @is_filed_as(lab, id, key) { result is some(newest) and id <= newest }
+  }
+
+  rows = @certificates.all_with_key(it => it.upload, (lab, key))
+  prove every any_lab: Text, id: Text {
+    if @certificates.rows_with(it => it.upload, (lab, key)).has((any_lab, id)) {
+      any_lab == lab and @is_filed_as(lab, id, key)
+    }
+  }
+
+  prove every id: Text {
+    if @is_filed_as(lab, id, key) {
+      @certificates.rows_with(it => it.upload, (lab, key)).has((lab, id))
+    }
+  }
+
+  rows.reversed().limit(1).keys().first()?.1
+}
+
+spec fn State.is_filed_as(self, lab: Str, id: Str, key: RepeatKey) -> Bool {
+  @filed(lab, id) is some(earlier) and earlier.repeat_key() == key
+}
+
+spec fn State.has_upload(self, lab: Str, issued: Certificate) -> Bool {
   any id: Text { @is_same_upload(lab, id, issued) }
+}
+
+spec fn State.is_valid_upload(self, lab: Str, id: Str, issued: Certificate) -> Bool {
+  @is_same_upload(lab, id, issued) and @filed(lab, id) is some(earlier) and stands(earlier)
+}
+
+spec fn State.is_newest_upload(self, lab: Str, id: Str, issued: Certificate) -> Bool {
+  @is_same_upload(lab, id, issued) and every other: Text {
+    if @is_same_upload(lab, other, issued) { other <= id }
+  }
+}
+
+// Whether `issued` replaces a valid certificate that it would repeat but for its digits.
+pub fn State.is_change_of_digits(self, viewer: Viewer, issued: Certificate) -> Bool {
+  claim result == @changes_digits(viewer.lab(), issued)
+
+  id = issued.replaces else return false
+  replaced = @get_certificate(viewer, id) else return false
+  replaced.is_valid() and issued.repeats_but_for_digits(replaced)
+}
+
+spec fn State.changes_digits(self, lab: Str, issued: Certificate) -> Bool {
+  issued.replaces is some(id)
+    and @own(lab, id) is some(replaced)
+    and stands(replaced)
+    and is_same_but_for_digits(replaced, issued)
+}
+
+// Whether the upload repeats no certificate, or goes back to the digits of a superseded one. It's
+// never new if it has a valid certificate.
+pub spec fn State.is_new(self, lab: Str, issued: Certificate) -> Bool {
+  not @has_upload(lab, issued)
+    or (@changes_digits(lab, issued)
+      and (every id: Text { not @is_valid_upload(lab, id, issued) })
+      and any id: Text {
+        @is_newest_upload(lab, id, issued)
+          and @own(lab, id) is some(earlier)
+          and earlier.voiding is none
+      })
 }
 
 // Whether the upload has a valid certificate, and `replaces` names no other than that or the one
 // that it replaced.
 pub spec fn State.is_done(self, lab: Str, issued: Certificate) -> Bool {
   any id: Text {
-    @is_same_upload(lab, id, issued)
+    @is_valid_upload(lab, id, issued)
       and @filed(lab, id) is some(earlier)
-      and stands(earlier)
       and (issued.replaces is none or issued.replaces == id or issued.replaces == earlier.replaces)
   }
 }
@@ -156,11 +236,15 @@ pub spec fn State.is_done(self, lab: Str, issued: Certificate) -> Bool {
 // Whether this row of the lab's is for the same upload, window, cylinder and digits as `issued`.
 pub spec fn State.is_same_upload(self, lab: Str, id: Str, issued: Certificate) -> Bool {
   @filed(lab, id) is some(earlier)
-    and earlier.fingerprint() == issued.fingerprint()
+    and is_same_but_for_digits(earlier, issued)
+    and earlier.digits == issued.digits
+}
+
+spec fn is_same_but_for_digits(earlier: Certificate, issued: Certificate) -> Bool {
+  earlier.fingerprint() == issued.fingerprint()
     and earlier.window.first_line == issued.window.first_line
     and earlier.window.last_line == issued.window.last_line
     and earlier.cylinder == issued.cylinder
-    and earlier.digits == issued.digits
 }
 
 // Returns the id of the valid certificate for the lab's cylinder.

@@ -6,12 +6,13 @@ import server/http
 import server/private_rows { Private, Reader }
 import server/saved_state { Tx }
 import server/store
-import ./certificate { Certificate, Status, stands }
+import ./certificate { Certificate, RepeatKey, Status, stands }
 import ./serial { Serial }
 
 // Each key begins with the lab.
 pub data Indexes {
-  upload: store.Index<(Text, (Text, Int, Int, Text, Int))>,
+  upload: store.Index<(Text, RepeatKey)>,
+  valid_for_upload: store.Index<(Text, RepeatKey)>,
   valid_for_cylinder: store.Index<(Text, Text)>,
 
   // There's one for each filter, so that a list never has to scan for its matches.
@@ -23,7 +24,11 @@ pub data Indexes {
 pub Indexes is store.Indexes<(Text, Text), Private<Certificate>> {
   fn add_keys(edit self, key: (Text, Text), stored: Private<Certificate>) {
     (lab, issued) = (key.0, stored.read_for_index(@upload))
-    @upload.add_unique((lab, issued.repeat_key()))
+    upload = (lab, issued.repeat_key())
+    @upload.add(upload)
+
+    // So the store itself refuses a second valid certificate for an upload.
+    if issued.is_valid() { @valid_for_upload.add_unique(upload) }
 
     @status.add((lab, issued.status().name))
 

@@ -263,8 +263,7 @@ fn save_once(edit state: State, tx: Tx, issued: Certificate, random: [u8]) -> Re
   }
 
   claim (succeeds and result.status == 201)
-    == (not (old state).has_upload(tx.user_id, issued)
-      and (old state).has_no_conflict(tx.user_id, issued))
+    == ((old state).is_new(tx.user_id, issued) and (old state).has_no_conflict(tx.user_id, issued))
 
   // No upload is told that it worked unless its certificate is the one in `replaces`, or replaced
   // it.
@@ -299,12 +298,17 @@ fn save_once(edit state: State, tx: Tx, issued: Certificate, random: [u8]) -> Re
   viewer = writer_for(tx)
   if state.find_repeat(viewer, issued) is some(id) {
     earlier = state.find_certificate(viewer, id)
-    if not earlier.is_valid() { return refuse(:not_valid, id) }
-    if issued.replaces is some(named) and named != id and earlier.replaces != named {
-      return refuse(:repeated, id)
-    }
+    match earlier.status() {
+      :valid => {
+        if issued.replaces is some(named) and named != id and earlier.replaces != named {
+          return refuse(:repeated, id)
+        }
 
-    return http.json_of(200, views.of_certificate(id, earlier))
+        return http.json_of(200, views.of_certificate(id, earlier))
+      }
+      :superseded if state.is_change_of_digits(viewer, issued) => {}  // It counts as a new upload.
+      :superseded | :void => return refuse(:not_valid, id)
+    }
   }
 
   if issued.replaces is some(id) {

@@ -32,6 +32,10 @@ def main():
         assert status == 201 and issued["window"]["readings"] == READINGS, issued
         assert {each["value"] for each in issued["window"]["components"]} == {decimal.Decimal("5.005")}
 
+        target = json.dumps({f"gas{column}": 6 for column in range(COMPONENTS)})
+        status, reply = upload(login, make_trace(COMPONENTS, lambda *_: 650_000_000), target=target)
+        assert (status, reply["error"], reply["total"]) == (422, "impossible_mix", 104), reply
+
         # A long purge, and then noise around the target, which needs every kind of search.
         def purge_then_noise(second, column):
             return 0 if second < 1_000 else random.randrange(490_000_000, 510_000_000)
@@ -68,6 +72,16 @@ def main():
         status, newer = upload(login, refill, cylinder="A" * 40, replaces=issued["id"], digits="3")
         assert status == 201, newer
         assert {each["value"] for each in newer["window"]["components"]} == {decimal.Decimal("5.01")}
+
+        # It goes to 4 digits, and back to 3.
+        history = [newer]
+        for digits in "43":
+            replaced = history[0]
+            status, newer = upload(login, refill, cylinder="A" * 40, replaces=replaced["id"], digits=digits)
+            assert status == 201, newer
+            replaced.update(status="superseded", superseded_by=newer["id"])
+            history.insert(0, newer)
+
         status, voided = void(login, issued, "\U0001d11e" * 500)
         assert status == 200 and voided["window"] == issued["window"], voided
 
@@ -75,7 +89,7 @@ def main():
         server.wait()
         server = start()
         listed = list_certificates(login)
-        assert listed == [newer, voided], listed
+        assert listed == [*history, voided], listed
         assert call(f"/certificates/{issued['id']}/trace", None, login) == (200, steady)
 
         server.terminate()
