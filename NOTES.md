@@ -1,11 +1,7 @@
 # Notes
 
 ## Open questions
-- **Should the 0.2% be of the rounded value, or of the mean?** Rounding down can leave a spread that's
-  more than 0.2% of the value that the certificate would state. Readings of 5.03498 and 5.04502 are
-  0.01004 apart, which is within 0.2% of their mean of 5.04, but not of the 5.0 that `digits` 2 gives.
-  The ticket for `digits` would certify that, and SPEC.md and rule 1 forbid it. So for now just those
-  uploads get 422 `too_few_digits`. If the mean is what counts, SPEC.md and rule 1 have to say so.
+None.
 
 ## Rules that must always hold
 1. No mix is certified unless, for at least three minutes, every component's highest and lowest
