@@ -7,13 +7,9 @@ import ./trace { Trace }
 // `places` has each reading that differs from the next. `count_before` has an entry for each
 // reading, which says how many of those come before it.
 pub type Changes { places: List<Size>, pub readonly count_before: List<Size> }
-  claim are_counted(@places, @count_before)
-
-spec fn are_counted(places: [Size], count_before: [Size]) -> Bool {
-  every at, count in count_before {
-    count <= places.size and every index, place in places { (place < at) == (index < count) }
+  claim every at, count in @count_before {
+    count <= @places.size and every index, place in @places { (place < at) == (index < count) }
   }
-}
 
 pub fn Changes.new(trace: Trace) -> Changes {
   require not trace.readings.is_empty()
@@ -22,9 +18,6 @@ pub fn Changes.new(trace: Trace) -> Changes {
 
   var places = List<Size>(), count_before: List<Size> = [0]
   for at in 0..trace.readings.size - 1 {
-    invariant count_before.size == at + 1 and every place in places { place < at }
-    invariant are_counted(places, count_before)
-
     if trace.readings[at].levels != trace.readings[at + 1].levels { places.push(at) }
     count_before.push(places.size)
   }

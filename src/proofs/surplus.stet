@@ -23,8 +23,6 @@ proof fn surplus_of_held(
 
   surplus_splits(trace, column, needed, from, core_from, to)
   surplus_splits(trace, column, needed, core_from, core_to, to)
-  prove needed <= settling.spread(trace, column, from, to) * 500
-  prove needed * (to - from) <= settling.spread(trace, column, from, to) * 500 * (to - from)
 }
 
 proof fn surplus_splits(trace: Trace, column: Int, needed: Int, from: Int, middle: Int, to: Int) {
@@ -32,8 +30,6 @@ proof fn surplus_splits(trace: Trace, column: Int, needed: Int, from: Int, middl
 
   claim surplus(trace, column, needed, from, to)
     == surplus(trace, column, needed, from, middle) + surplus(trace, column, needed, middle, to)
-
-  settling.splits(trace, column, from, middle, to)
 }
 
 // What a block's summary alone says of its parts.
@@ -108,17 +104,4 @@ proof fn is_most_of_both(
   require surplus(trace, column, needed, near.first, near.last + 1) + in_far <= most
 
   claim is_most(most, trace, block, way, column, needed)
-
-  prove every at in far.first..=far.last {
-    match way {
-      :forward => surplus(trace, column, needed, block.first, at + 1) <= most
-      :backward => surplus(trace, column, needed, at, block.last + 1) <= most
-    }
-  } by {
-    if way is :forward {
-      surplus_splits(trace, column, needed, block.first, late.first, at + 1)
-    } else {
-      surplus_splits(trace, column, needed, at, late.first, block.last + 1)
-    }
-  }
 }

@@ -68,10 +68,6 @@ proof fn is_best_alone(
       prove settling.all_near(trace, blocks.shares, compared, from, to)
         == is_of(trace, target, from, to)
     }
-
-    if column is some(own) {
-      prove settling.all_held(trace, columns, from, to) == settling.held(trace, own, from, to)
-    }
   }
 
   if longest is some(run) {
