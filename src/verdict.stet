@@ -86,11 +86,11 @@ pub fn judge(trace: Trace, target: Map<Text, Share>, budget: Size = max_search_s
 
   // No run on target is long enough, so only the others need to be searched for one that is.
   off_target = longest_stretch(trace, proof_only(target), blocks, :off_target, edit steps_left)
-  drifted = shortest_component(trace, proof_only(target), blocks, :sample, steps_left)
+  drifted = shortest_component(trace, proof_only(target), blocks, longest, :sample, steps_left)
   :refused(Refusal {
     longest,
     drifting: drifted
-      else shortest_component(trace, proof_only(target), blocks, :any_gas, steps_left),
+      else shortest_component(trace, proof_only(target), blocks, longest, :any_gas, steps_left),
     kept_drifting: drifted is not none,
     has_gap: blocks.spans_gap(blocks.whole),
     settled_off_target: if off_target is some(found) { Window.of(found) } else { none },
@@ -202,14 +202,21 @@ spec fn is_worst(
     and every other in column..end { own <= best_alone(trace, target, scope, other) }
 }
 
+// `together` is a stretch in which every component held on target.
 fn shortest_component(
   trace: Trace,
   target: ProofOnly<Map<Text, Share>>,
   blocks: Blocks,
+  together: Stretch?,
   scope: Scope,
   budget: Size,
 ) -> Text? {
   proved require is_for(blocks, trace, target)
+  proved require if together is some(all) {
+    is_settled(trace, all.first, all.last + 1)
+      and is_of(trace, target, all.first, all.last + 1)
+      and all.seconds.units == duration(trace, all.first, all.last + 1)
+  }
 
   spec most_steps = trace.readings.size * trace.readings.size
   claim if succeeds {
@@ -220,6 +227,16 @@ fn shortest_component(
 
   var steps_left = budget, found: Text? = none
   var shortest = try longest_alone(trace, target, blocks, scope, none, edit steps_left)
+
+  // If they all held for that long at once, there's no need to search for each.
+  if together is some(all) and all.seconds == shortest {
+    prove every column in 0..trace.components.size {
+      settling.held_alone(trace, target, scope, column, all.first, all.last + 1)
+    }
+
+    return none
+  }
+
   spec var worst = 0
   for column, name in trace.components {
     invariant budget - steps_left <= (column + 1) * most_steps
