@@ -56,6 +56,14 @@ def the_largest(login):
     dipped, mirror = with_dip(in_turn("9.99", "10.01")), in_turn("10.01", "9.99")
     expect_window(send(login, 100_000, A=(10, dipped), B=(10, mirror)), (2, 50_004), 50_002, 10)
 
+    # A sits just above the limit, and its dips use that up. B mirrors it, a last place lower. So where
+    # both have flickered both ways, each run is too short for one of them or too long for the other.
+    def balanced(steady, dip, rise):
+        return lambda at: rise if at % 2_200 == 1 else dip if at % 110 == 0 or at % 2_200 == 2 else steady
+
+    a, b = balanced("5.00004591", "4.995", "5.005"), balanced("4.99995408", "5.005", "4.995")
+    assert lines_of(send(login, 100_000, A=(5, a), B=(5, b)), "window") == (96_804, 99_002)
+
     # Each of 16 components flickers at its own times, and down more often than up. None does so
     # for the first 10,000 readings, and all are far out just after those.
     def at_random(at):
