@@ -151,7 +151,7 @@ flaw in the file, so a window before or after it is certified as usual.
   and won't certify a window that may not be the longest. That takes over 2,000 readings that keep
   moving right at the 0.2% limit, as when two components take turns to miss it on one line in ten or
   more. **A trace that sits on one value gets its answer at any size,** if it flickers on no more than
-  one line in 50. So did every trace with ordinary noise or drift that was tried.
+  one line in 100. So did every trace with ordinary noise or drift that was tried.
 - **A power loss during an upload may leave a stray copy of the trace on disk.** No route reaches it,
   no certificate is lost, and nothing removes it.
 - **Once an upload has certificates for two windows, builds that allowed it only one won't start** on
@@ -184,8 +184,8 @@ request isn't stopped for its time or memory.
 - No index or sum in the search can go out of range.
 
 **The total and the digits:**
-- A new certificate's values add up to at most 101 before they're rounded. A settled upload is only
-  refused for its total if they add up to more.
+- A new certificate's values add up to at most 101 before they're rounded. No settled upload is kept
+  from the store for a total of 101 or less.
 - A new certificate's window is the verdict's, with each value rounded to the nearest at the upload's
   `digits`, a half going up, and with nothing else changed. Without `digits`, it's the verdict's as it
   is.
@@ -217,12 +217,12 @@ request isn't stopped for its time or memory.
 - An upload that's refused for its form, its file, its verdict, its total, its digits,
   `too_close_to_call` or 429 never reaches the store or the disk.
 - Any other upload gets 201 just if steps 1 to 5 above give it no other answer, unless the lab is at
-  its quota or storing fails. If they do, no certificate is added or changed. Which 404 or 409 it then gets
-  is only tested.
+  its quota or storing fails. If they do, no certificate is added or changed. Which 404 or 409 it then
+  gets is only tested.
 - An upload that reaches those steps gets 200 just if it repeats one of the lab's own valid
-  certificates, with a `replaces` that step 1 allows, unless storing fails. A repeat has the same window, cylinder, `digits` and fingerprint,
-  which is a hash of the file, its name, the pressure, the temperature and the target. That the
-  fingerprint tells uploads apart is only tested.
+  certificates, with a `replaces` that step 1 allows, unless storing fails. A repeat has the same
+  window, cylinder, `digits` and fingerprint, which is a hash of the file, its name, the pressure, the
+  temperature and the target. That the fingerprint tells uploads apart is only tested.
 - An upload that repeats a valid certificate never adds another. The store also checks at every change
   that no two valid certificates repeat each other.
 - The certificate in an upload's 200 or 201 is valid, and has the upload's cylinder and `digits`, and
@@ -252,7 +252,8 @@ to more than 101, and it stays valid until its lab replaces or voids it.
   number, time, serial, reason and filter, and writing the replies. So is that the readings are from
   the same bytes that are kept, and that those download unchanged.
 - Reading `digits`, and that the refusal for too few is `too_few_digits` and names the first such
-  component. That the refusal for too high a total is `impossible_mix`, has that `total` and comes first.
+  component. That the refusal for too high a total is `impossible_mix`, has that `total` and comes
+  first.
 - Which 404 or 409 an upload gets, the id that it names, and that its trace isn't kept. The statuses
   and values that replies show are compared with a plain list, over generated uploads, voids and
   crashes.

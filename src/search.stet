@@ -176,11 +176,10 @@ fn Blocks.summary(self, block: Run) -> Summary {
   summary_in(@summaries, @trace, @changes, block)
 }
 
-// Of two blocks, the one with more changes is halved first, and otherwise the larger.
-fn Blocks.weight(self, block: Run) -> (Int, Int) {
+fn Blocks.changes_in(self, block: Run) -> Int {
   proved require block.last <= @whole.last
 
-  (@changes.count_between(block.first, block.last), block.size())
+  @changes.count_between(block.first, block.last)
 }
 
 // Adds `block` to a summary of the readings just after it.
@@ -395,7 +394,8 @@ fn Search.within(edit self, block: Run) {
   }
 }
 
-// So many runs are quicker to try than to rule out by their surplus.
+// Where the readings keep changing, so few runs are quicker to try than to rule out by their
+// surplus.
 const few_runs = 16
 
 // Tries the runs that start in `starts` and end in `ends`. `core` has the readings in between.
@@ -439,18 +439,21 @@ fn Search.across(edit self, starts: Run, core: Summary, ends: Run) {
     return
   }
 
-  if starts.size() * ends.size() > few_runs
-      and @blocks.falls_short(@columns, starts, core, ends, outer, edit @looks_left) {
-    return
+  if widest == narrowest { return }
+  are_flat = @blocks.changes_in(starts) == 0 and @blocks.changes_in(ends) == 0
+  if are_flat or starts.size() * ends.size() > few_runs {
+    if @blocks.falls_short(@columns, starts, core, ends, outer, edit @looks_left) { return }
+    if are_flat and @blocks.has_no_length(@columns, starts, core, ends) { return }
   }
 
-  if @blocks.weight(starts) > @blocks.weight(ends) {
+  // The block with more changes is halved first, and otherwise the larger.
+  if (@blocks.changes_in(starts), starts.size()) > (@blocks.changes_in(ends), ends.size()) {
     (early, late) = starts.halves(@blocks.changes)
 
     // allow(deep-input): each call halves one of the two blocks.
     @across(early, @blocks.prepend(late, core), ends)
     @across(late, core, ends)
-  } else if ends.size() > 1 {
+  } else {
     (early, late) = ends.halves(@blocks.changes)
     @across(starts, @blocks.append(core, early), late)
     @across(starts, core, early)

@@ -62,6 +62,52 @@ fn Blocks.falls_short(
   false
 }
 
+// Returns true only if no run holds that starts in `starts` and ends in `ends`, since one component
+// needs more of their readings than another can bear. It's exact if those readings are all equal.
+fn Blocks.has_no_length(self, columns: [Size], starts: Run, core: Summary, ends: Run) -> Bool {
+  proved require @has_block(starts) and @has_block(ends)
+  proved require core.describes(@trace, starts.last + 1, ends.first)
+  proved require every column in columns { column < max_components }
+
+  claim if result { @holds_only_with(columns, starts, ends, 1, 0) }
+
+  if core.count == 0 { return false }
+  var fewest = 2, most = starts.size() + ends.size()
+  for column in columns {
+    invariant @holds_only_with(columns, starts, ends, fewest, most)
+
+    inner = levels_in(core, column, proof_only(@trace), proof_only(starts.last + 1))
+    needed = (inner.highest - inner.lowest) * spreads_per_value
+    spare = inner.surplus(needed)
+
+    // Each reading outside the core adds at most this to the surplus.
+    gain = max(@levels(starts, column).highest, @levels(ends, column).highest) - needed
+    proof length_of_held(self, columns, column, starts, ends, needed, spare, gain, fewest, most)
+    if gain > 0 { fewest = max(fewest, -spare.floor_div(gain)) }
+    if gain < 0 { most = min(most, spare.floor_div(-gain)) }
+  }
+
+  fewest > most
+}
+
+// Whether each run that holds has from `fewest` to `most` of the readings in `starts` and `ends`.
+spec fn Blocks.holds_only_with(
+  self,
+  columns: [Size],
+  starts: Run,
+  ends: Run,
+  fewest: Int,
+  most: Int,
+) -> Bool {
+  every first in starts.first..=starts.last {
+    every last in ends.first..=ends.last {
+      if settling.all_held(@trace, columns, first, last + 1) {
+        fewest <= (starts.last + 1 - first) + (last + 1 - ends.first) <= most
+      }
+    }
+  }
+}
+
 // Whether a run enters a block at its first reading or at its last.
 type Way = forward | backward
 

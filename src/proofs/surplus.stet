@@ -25,6 +25,59 @@ proof fn surplus_of_held(
   surplus_splits(trace, column, needed, core_from, core_to, to)
 }
 
+// What one more component says of how many readings a run that holds can have.
+proof fn length_of_held(
+  blocks: Blocks,
+  columns: [Size],
+  column: Size,
+  starts: Run,
+  ends: Run,
+  needed: Int,
+  spare: Int,
+  gain: Int,
+  fewest: Int,
+  most: Int,
+) {
+  (trace, core_from, core_to) = (blocks.trace, starts.last + 1, ends.first)
+
+  require core_from < core_to and columns.has(column)
+  require needed == settling.spread(trace, column, core_from, core_to) * 500
+  require spare == surplus(trace, column, needed, core_from, core_to)
+  require settling.highest(trace, column, starts.first, core_from) <= needed + gain
+  require settling.highest(trace, column, core_to, ends.last + 1) <= needed + gain
+  require blocks.holds_only_with(columns, starts, ends, fewest, most)
+
+  claim if gain > 0 {
+    blocks.holds_only_with(columns, starts, ends, max(fewest, -spare.floor_div(gain)), most)
+  }
+
+  claim if gain < 0 {
+    blocks.holds_only_with(columns, starts, ends, fewest, min(most, spare.floor_div(-gain)))
+  }
+
+  prove every first in starts.first..=starts.last {
+    every last in ends.first..=ends.last {
+      count = (core_from - first) + (last + 1 - core_to)
+      if settling.held(trace, column, first, last + 1) {
+        (if gain > 0 { -spare.floor_div(gain) <= count })
+          and if gain < 0 { count <= spare.floor_div(-gain) }
+      }
+    }
+  } by {
+    surplus_of_held(trace, column, needed, first, core_from, core_to, last + 1)
+    settling.total_is_between(trace, column, first, core_from, -top_level, needed + gain)
+    settling.total_is_between(trace, column, core_to, last + 1, -top_level, needed + gain)
+    bounds_count(spare, gain, (core_from - first) + (last + 1 - core_to))
+  }
+}
+
+proof fn bounds_count(spare: Int, gain: Int, count: Int) {
+  claim if spare + gain * count >= 0 {
+    (if gain > 0 { -spare.floor_div(gain) <= count })
+      and if gain < 0 { count <= spare.floor_div(-gain) }
+  }
+}
+
 proof fn surplus_splits(trace: Trace, column: Int, needed: Int, from: Int, middle: Int, to: Int) {
   require from <= middle <= to
 
