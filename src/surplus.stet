@@ -74,6 +74,7 @@ fn Blocks.has_no_length(self, columns: [Size], starts: Run, core: Summary, ends:
   if core.count == 0 { return false }
   var fewest = 2, most = starts.size() + ends.size()
   for column in columns {
+    // Each component narrows the lengths that a run could have and still hold.
     invariant @holds_only_with(columns, starts, ends, fewest, most)
 
     inner = levels_in(core, column, proof_only(@trace), proof_only(starts.last + 1))
