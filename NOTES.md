@@ -4,36 +4,33 @@
 None.
 
 ## Rules that must always hold
-1. No mix is certified unless, for at least three minutes, every component's highest and lowest
-   readings were within 0.2% of its certified value of each other. That's the value as it's stated,
-   after any rounding to `digits`.
+1. No mix is certified unless, for at least three minutes, on target and without a gap, every
+   component's highest and lowest readings were within 0.2% of its certified value of each other.
+   That's the value as it's stated: the mean, after any rounding to `digits`. Nothing else is rounded
+   to `digits`, and readings are judged as they were read.
 2. A trace that held for three minutes, on target and without a gap, is never turned away as
    unsettled or off target. One that didn't is told its longest stretch, and the component that kept
    drifting. If the search can't tell in time, it says so. It always can for a trace that sits on one
    value, with rare flickers either way. A component that held wherever the trace was on target is
    never said to have kept drifting.
-3. The corrected pressure is the measured pressure times 288.15 over the temperature in kelvin.
-4. A trace whose timestamps don't increase strictly is refused, with its first offending line.
-5. A refused upload leaves nothing stored, and supersedes nothing.
-6. An upload never has two valid certificates for one window, cylinder and `digits`, and sending a
-   request again never adds another. No certificate is lost, and its trace downloads byte for byte.
-   Superseding and voiding change only its `status`, `superseded_by`, `void_reason` and `voided_at`,
-   and only for the lab that asked. Nothing else changes it.
-7. No lab sees another lab's certificates or traces, and no reply depends on them.
-8. No new certificate rests on a reading that's off target, or on a window with a gap in it.
-9. No account is made without the operator's join code, and the code is never in a reply, the log or
-   the data folder.
-10. Every 200 or 201 to an upload has the window that the upload earns today.
-11. A cylinder never has two valid certificates, even when uploads race or the server crashes.
-12. A superseded or void certificate is never valid again, and is never returned for an upload or as
-    a cylinder's valid certificate.
-13. A certificate is only superseded by an upload that names it in `replaces`, in the step that
-    certifies that upload, and each then names the other.
-14. A certificate states the same values wherever it's returned, also after a restart.
-15. `digits` rounds the certified values and nothing else. Readings are judged as they were read, and
-    an upload without `digits` is certified for its means.
-16. No new certificate's values add up to more than 101 before any rounding to `digits`.
-17. An upload with `replaces` only gets 200 or 201 if its certificate is that one, or replaced it.
+3. No new certificate's values add up to more than 101 before any rounding to `digits`.
+4. The corrected pressure is the measured pressure times 288.15 over the temperature in kelvin.
+5. A trace whose timestamps don't increase strictly is refused, with its first offending line.
+6. A refused upload leaves nothing stored, and supersedes nothing.
+7. Every 200 or 201 to an upload has the window that the upload earns today, and sending a request
+   again never adds another certificate.
+8. A cylinder never has two valid certificates, even when uploads race or the server crashes. Nor does
+   an upload, for one window, cylinder and `digits`.
+9. A certificate only changes when its own lab replaces or voids it, and then only in its `status`,
+   `superseded_by`, `void_reason` and `voided_at`. It's never valid again, and is never returned for an
+   upload or as a cylinder's valid certificate. It's only superseded by an upload that names it in
+   `replaces`, in the step that certifies that upload, and each then names the other. An upload with
+   `replaces` only gets 200 or 201 if its certificate is that one, or replaced it.
+10. No certificate is lost. It states the same values wherever it's returned, also after a restart, and
+    its trace downloads byte for byte.
+11. No lab sees another lab's certificates or traces, and no reply depends on them.
+12. No account is made without the operator's join code, and the code is never in a reply, the log or
+    the data folder.
 
 ## Other rules
 - A certified value is the unweighted mean of the window's readings, rounded down to 8 decimals.
