@@ -98,6 +98,23 @@ test "a void certificate keeps its first reason and time, and its upload is refu
   })
 }
 
+test "a voided upload is certified again under another file name, or for another cylinder"
+    with scenarios {
+  levels = ["5.01"; 4]
+  with_server(() => {
+    acme = sign_up("acme")
+    issued = upload_for(acme, levels, "CD-1")
+    id = issued.text_at("id")
+    expect issued.status() == 201 and void(acme, id).status() == 200
+    expect is_conflict(upload_for(acme, levels, "CD-1"), "not_valid", id)
+
+    fields = fill_fields(target: `{"CO2":5}`) + [:field("cylinder", "CD-1")]
+    renamed = send_form(acme, [:file("trace", "copy.csv", "", minutes_file(levels))] + fields)
+    expect renamed.status() == 201
+    expect upload_for(acme, levels, "CD-2").status() == 201
+  })
+}
+
 test "a reason is 1 to 500 characters once it's trimmed" with scenarios {
   with_server(() => {
     acme = sign_up("acme")

@@ -213,6 +213,25 @@ test "a cylinder can go back to its earlier digits, unless they were voided" wit
   })
 }
 
+test "an upload with no cylinder can go back to having no digits" with scenarios {
+  levels = ["5.0678"; 4]
+  with_server(() => {
+    acme = sign_up("acme")
+    first = upload_for(acme, levels, none)
+    a = first.text_at("id")
+    second = upload_for(acme, levels, none, a, "3")
+    b = second.text_at("id")
+    back = upload_for(acme, levels, none, b)
+    c = back.text_at("id")
+    expect [first, second, back].all(reply => reply.status() == 201) and c != a and c != b
+    expect back.json_at("digits") == "null" and values_in(back) == [5.0678]
+
+    again = upload_for(acme, levels, none, b)
+    expect again.status() == 200 and again.body == back.body
+    expect is_conflict(upload_for(acme, levels, none, a), "already_certified", c)
+  })
+}
+
 type Pick = Int where 0 <= it < 3
 
 test "any other digits are one replacement away, and no request adds a second certificate" (

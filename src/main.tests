@@ -15,8 +15,8 @@ import server/scenarios {
   start, stored_rows, wait, write,
 }
 import ./requests {
-  fill_fields, join, log_in, right_code, send_form, send_slowly, settled_trace, sign_up, trace_part,
-  upload, upload_co2, upload_for, upload_minutes, void,
+  fill_fields, join, log_in, minutes_file, right_code, send_form, send_slowly, settled_trace,
+  sign_up, trace_part, upload, upload_co2, upload_for, upload_minutes, void,
 }
 
 pub fn with_server(scene: fn()) {
@@ -179,6 +179,23 @@ test "a new lab has no certificates, and a stranger can't ask" with scenarios {
   })
 }
 
+test "logging out ends just that token" with scenarios {
+  with_server(() => {
+    first = sign_up("ann")
+    second = as_user("ann").with_login(log_in("ann", "ann password"))
+    expect second.post("/logout", "").status() == 204
+    expect second.get("/certificates").status() == 401
+    expect first.get("/certificates").status() == 200
+  })
+}
+
+test "the health check needs no token" with scenarios {
+  with_server(() => {
+    health = anonymous().get("/healthz")
+    expect health.status() == 200 and health.body == "ok"
+  })
+}
+
 test "a settled trace is certified, with its pressure at 15°C" with scenarios {
   with_server(() => {
     ann = sign_up("ann")
@@ -333,6 +350,27 @@ test "a component whose target is 0 isn't compared with it" with scenarios {
   })
 }
 
+test "noise on a gas whose target is 0 blocks the mix" with scenarios {
+  levels: List<Str> = List.filled_by(6, i => if i % 2 == 0 { "5,0" } else { "5,0.0001" })
+  with_server(() => {
+    reply = upload_minutes(sign_up("ann"), levels, "CO2,CO", `{"CO2": 5, "CO": 0}`)
+    expect is_not_settled(reply, "CO", "CO kept drifting")
+    expect lines_of(reply, "longest_stretch") == (7, 7)
+  })
+}
+
+test "a mix that held and then drifted is certified, and a misnamed field is ignored"
+    with scenarios {
+  file = minutes_file(["5", "5", "5", "5", "5.1", "5.2", "5.3", "5.4"])
+  form = trace_part(file) + fill_fields(target: `{"CO2": 5}`) + [:field("serial", "EF-1")]
+  with_server(() => {
+    reply = send_form(sign_up("ann"), form)
+    expect reply.status() == 201 and lines_of(reply, "window") == (2, 5)
+    expect reply.json_at("window.components.0.value") == "5.00000000"
+    expect reply.json_at("cylinder") == "null"
+  })
+}
+
 test "readings that agree across a dropout aren't certified" with scenarios {
   with_server(() => {
     reply = upload_co2(sign_up("ann"), "0,4.6\n1,4.8\n2,5\n3600,5\n3601,5.2\n")
@@ -383,6 +421,35 @@ test "a repeated timestamp is refused by its line, even after the trace settled"
     reply = upload(sign_up("ann"), "{settled_trace}240,5,21\r\n100,5,21\r\n")
     expect reply.status() == 422 and reply.text_at("error") == "time_not_increasing"
     expect reply.int_at("line") == 7
+  })
+}
+
+test "a date is cut to the microsecond, and may have any offset" with scenarios {
+  times = ["09:00:00.0000009Z", "09:01:00Z", "10:02:00+01:00", "09:03:00Z"]
+  with_server(() => {
+    ann = sign_up("ann")
+    issued = upload_co2(ann, times.map(time => "2027-01-07T{time},5\n").join(""))
+    expect issued.status() == 201 and lines_of(issued, "window") == (2, 5)
+    expect issued.json_at("window.seconds") == "180.000000"
+
+    same = upload_co2(ann, "2027-01-07T09:00:00.0000001Z,5\n2027-01-07T09:00:00.0000009Z,5\n")
+    expect same.status() == 422 and same.text_at("error") == "time_not_increasing"
+    expect same.int_at("line") == 3
+  })
+}
+
+test "components' names are case-sensitive" with scenarios {
+  with_server(() => {
+    ann = sign_up("ann")
+    misnamed = upload_minutes(ann, ["5"; 4], "CO2", `{"co2": 5}`)
+    expect misnamed.status() == 400 and misnamed.text_at("field") == "target"
+
+    both = upload_minutes(ann, ["5,21"; 4], "CO2,co2", `{"CO2": 5, "co2": 21}`)
+    expect both.status() == 201
+    for column, (name, value) in [("CO2", "5.00000000"), ("co2", "21.00000000")] {
+      expect both.text_at("window.components.{column}.name") == name
+      expect both.json_at("window.components.{column}.value") == value
+    }
   })
 }
 
@@ -513,6 +580,21 @@ test "certificates are listed in pages, newest first" with scenarios {
     expect first.text_at("certificates.0.id") == ids[2]
     second = ann.get("/certificates?limit=2&from={first.text_at("next")}")
     expect second.text_at("certificates.0.id") == ids[0] and second.json_at("next") == "null"
+  })
+}
+
+test "a page has 1 to 200 certificates" with scenarios {
+  with_server(() => {
+    ann = sign_up("ann")
+    for bar in ["100", "150"] { expect upload(ann, pressure_bar: bar).status() == 201 }
+    for limit in ["0", "201", "two"] {
+      reply = ann.get("/certificates?limit={limit}")
+      expect reply.status() == 400 and reply.text_at("error") == "bad_request"
+      expect reply.text_at("field") == "limit"
+    }
+
+    expect ann.get("/certificates?limit=1").int_at("certificates.size") == 1
+    expect ann.get("/certificates?limit=200").json_at("next") == "null"
   })
 }
 

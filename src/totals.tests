@@ -2,7 +2,7 @@
 import server/scenarios { Reply, TestClient, count_writes_containing, stored_rows }
 import ./digits { upload_mix, values_in }
 import ./main { with_server }
-import ./requests { sign_up }
+import ./requests { fill_fields, minutes_file, send_form, sign_up, trace_part }
 
 fn upload_halves(client: TestClient, levels: [Str], digits: Str? = none) -> Reply {
   upload_mix(client, levels, "A,B", `{"A": 50, "B": 50}`, digits)
@@ -22,6 +22,22 @@ test "a mix of 110% is refused, and no other window is tried" with scenarios {
     two_levels: List<Str> = List.filled_by(9, i => if i < 4 { "50,50" } else { "55,55" })
     expect is_impossible(upload_halves(acme, two_levels), "110.00000000")
     expect stored_rows() == rows_before and count_writes_containing("55,55") == 0
+  })
+}
+
+test "an impossible mix is refused whatever it replaces, and supersedes nothing" with scenarios {
+  fields = fill_fields(target: `{"A": 50, "B": 50}`) + [:field("cylinder", "AB-1")]
+  with_server(() => {
+    acme = sign_up("acme")
+    issued = send_form(acme, trace_part(minutes_file(["50,50"; 4], "A,B")) + fields)
+    expect issued.status() == 201
+    for replaces in [some(issued.text_at("id")), some("nope"), none] {
+      var form = trace_part(minutes_file(["55,55"; 4], "A,B")) + fields
+      if replaces is some(id) { form.push(:field("replaces", id)) }
+      expect is_impossible(send_form(acme, form), "110.00000000")
+    }
+
+    expect acme.get("/cylinders/AB-1").body == issued.body
   })
 }
 
