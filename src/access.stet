@@ -141,13 +141,13 @@ pub fn State.find_repeat(self, viewer: Viewer, issued: Certificate) -> Text? {
     @is_valid_upload(lab, id, issued) or @is_newest_upload(lab, id, issued)
   }
 
-  @find_valid_upload(viewer.lab(), issued.repeat_key())
-    else @find_newest_upload(viewer.lab(), issued.repeat_key())
+  @find_valid_upload(viewer.lab(), RepeatKey(issued))
+    else @find_newest_upload(viewer.lab(), RepeatKey(issued))
 }
 
 fn State.find_valid_upload(self, lab: Str, key: RepeatKey) -> Text? {
   claim every id: Text {
-    (result == id) == (@filed(lab, id) is some(it) and it.repeat_key() == key and stands(it))
+    (result == id) == (@filed(lab, id) is some(it) and RepeatKey(it) == key and stands(it))
   }
 
   ((_, id), _) = try @certificates.find(it => it.valid_for_upload, (lab, key))
@@ -177,7 +177,7 @@ fn State.find_newest_upload(self, lab: Str, key: RepeatKey) -> Text? {
 }
 
 spec fn State.is_filed_as(self, lab: Str, id: Str, key: RepeatKey) -> Bool {
-  @filed(lab, id) is some(earlier) and earlier.repeat_key() == key
+  @filed(lab, id) is some(earlier) and RepeatKey(earlier) == key
 }
 
 spec fn State.has_upload(self, lab: Str, issued: Certificate) -> Bool {
@@ -200,7 +200,7 @@ pub fn State.is_change_of_digits(self, viewer: Viewer, issued: Certificate) -> B
 
   id = issued.replaces else return false
   replaced = @get_certificate(viewer, id) else return false
-  replaced.is_valid() and issued.repeats_but_for_digits(replaced)
+  replaced.is_valid() and Subject(replaced) == Subject(issued)
 }
 
 spec fn State.changes_digits(self, lab: Str, issued: Certificate) -> Bool {

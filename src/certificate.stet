@@ -94,19 +94,6 @@ pub fn Certificate.as_issued(self) -> Certificate {
   Certificate { ..self, superseded_by: none, voiding: none }
 }
 
-pub type RepeatKey = (Text, Int, Int, Text, Int)
-
-// What a repeat is recognized by. The window is part of it, since the same upload may have earned
-// another under older rules. No serial is empty, so that stands for having no cylinder, as 0 does
-// for having no `digits`.
-pub fn Certificate.repeat_key(self) -> RepeatKey {
-  (@fingerprint(), @window.first_line, @window.last_line, @cylinder else "", @digits else 0)
-}
-
-pub fn Certificate.repeats_but_for_digits(self, other: Certificate) -> Bool {
-  Certificate { ..self, digits: other.digits }.repeat_key() == other.repeat_key()
-}
-
 // A hash of the file and the fill that were uploaded.
 pub fn Certificate.fingerprint(self) -> Text {
   upload = json.object()

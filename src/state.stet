@@ -6,7 +6,8 @@ import server/http
 import server/private_rows { Private, Reader }
 import server/saved_state { Tx }
 import server/store
-import ./certificate { Certificate, RepeatKey, Status, stands }
+import ./certificate { Certificate, Status, stands }
+import ./repeat_key { RepeatKey, Subject }
 import ./serial { Serial }
 
 // Each key begins with the lab.
@@ -24,7 +25,7 @@ pub data Indexes {
 pub Indexes is store.Indexes<(Text, Text), Private<Certificate>> {
   fn add_keys(edit self, key: (Text, Text), stored: Private<Certificate>) {
     (lab, issued) = (key.0, stored.read_for_index(@upload))
-    upload = (lab, issued.repeat_key())
+    upload = (lab, RepeatKey(issued))
     @upload.add(upload)
 
     // So the store itself refuses a second valid certificate for an upload.
