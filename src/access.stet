@@ -32,7 +32,7 @@ pub fn State.find_certificate(self, viewer: Viewer, id: Str) -> Certificate {
   error.found(@get_certificate(viewer, id))
 }
 
-fn State.get_certificate(self, viewer: Viewer, id: Str) -> Certificate? {
+pub fn State.get_certificate(self, viewer: Viewer, id: Str) -> Certificate? {
   read_certificate(viewer, try @certificates.get((viewer.lab(), id)))
 }
 
@@ -128,47 +128,33 @@ spec fn State.matches(self, lab: Str, id: Str, cylinder: Serial?, status: Status
     and (status is none or issued.status() == status)
 }
 
-// Returns the id of the lab's newest certificate for the same upload, window, cylinder and digits
-// as `issued`. None is added after one that's still valid, so a valid one is the newest.
-pub fn State.find_repeat(self, viewer: Viewer, issued: Certificate) -> Text? {
-  spec lab = viewer.lab()
-  claim (result is not none) == @has_upload(lab, issued)
+// Returns the id of the lab's valid certificate that has this key.
+pub fn State.find_valid_by_key(self, viewer: Viewer, key: RepeatKey) -> Text? {
   claim every id: Text {
-    if @is_valid_upload(lab, id, issued) { result == id }
+    (result == id) == (@has_key(viewer.lab(), id, key) and @is_standing(viewer.lab(), id))
   }
 
-  claim if result is some(id) {
-    @is_valid_upload(lab, id, issued) or @is_newest_upload(lab, id, issued)
-  }
-
-  @find_valid_upload(viewer.lab(), RepeatKey(issued))
-    else @find_newest_upload(viewer.lab(), RepeatKey(issued))
-}
-
-fn State.find_valid_upload(self, lab: Str, key: RepeatKey) -> Text? {
-  claim every id: Text {
-    (result == id) == (@filed(lab, id) is some(it) and RepeatKey(it) == key and stands(it))
-  }
-
-  ((_, id), _) = try @certificates.find(it => it.valid_for_upload, (lab, key))
+  ((_, id), _) = try @certificates.find(it => it.valid_for_upload, (viewer.lab(), key))
   id
 }
 
-fn State.find_newest_upload(self, lab: Str, key: RepeatKey) -> Text? {
-  claim if result is some(id) { @is_filed_as(lab, id, key) }
+// Returns the id of the lab's newest certificate that has this key, whatever its status.
+pub fn State.find_newest_by_key(self, viewer: Viewer, key: RepeatKey) -> Text? {
+  claim if result is some(id) { @has_key(viewer.lab(), id, key) }
   claim every id: Text {
-    if @is_filed_as(lab, id, key) { result is some(newest) and id <= newest }
+    if @has_key(viewer.lab(), id, key) { result is some(newest) and id <= newest }
   }
 
+  lab = viewer.lab()
   rows = @certificates.all_with_key(it => it.upload, (lab, key))
   prove every any_lab: Text, id: Text {
     if @certificates.rows_with(it => it.upload, (lab, key)).has((any_lab, id)) {
-      any_lab == lab and @is_filed_as(lab, id, key)
+      any_lab == lab and @has_key(lab, id, key)
     }
   }
 
   prove every id: Text {
-    if @is_filed_as(lab, id, key) {
+    if @has_key(lab, id, key) {
       @certificates.rows_with(it => it.upload, (lab, key)).has((lab, id))
     }
   }
@@ -176,75 +162,12 @@ fn State.find_newest_upload(self, lab: Str, key: RepeatKey) -> Text? {
   rows.reversed().limit(1).keys().first()?.1
 }
 
-spec fn State.is_filed_as(self, lab: Str, id: Str, key: RepeatKey) -> Bool {
-  @filed(lab, id) is some(earlier) and RepeatKey(earlier) == key
+pub spec fn State.has_key(self, lab: Str, id: Str, key: RepeatKey) -> Bool {
+  @filed(lab, id) is some(issued) and key.is_for(issued)
 }
 
-spec fn State.has_upload(self, lab: Str, issued: Certificate) -> Bool {
-  any id: Text { @is_same_upload(lab, id, issued) }
-}
-
-spec fn State.is_valid_upload(self, lab: Str, id: Str, issued: Certificate) -> Bool {
-  @is_same_upload(lab, id, issued) and @filed(lab, id) is some(earlier) and stands(earlier)
-}
-
-spec fn State.is_newest_upload(self, lab: Str, id: Str, issued: Certificate) -> Bool {
-  @is_same_upload(lab, id, issued) and every other: Text {
-    if @is_same_upload(lab, other, issued) { other <= id }
-  }
-}
-
-// Whether `issued` replaces a valid certificate that it would repeat but for its digits.
-pub fn State.is_change_of_digits(self, viewer: Viewer, issued: Certificate) -> Bool {
-  claim result == @changes_digits(viewer.lab(), issued)
-
-  id = issued.replaces else return false
-  replaced = @get_certificate(viewer, id) else return false
-  replaced.is_valid() and Subject(replaced) == Subject(issued)
-}
-
-spec fn State.changes_digits(self, lab: Str, issued: Certificate) -> Bool {
-  issued.replaces is some(id)
-    and @own(lab, id) is some(replaced)
-    and stands(replaced)
-    and is_same_but_for_digits(replaced, issued)
-}
-
-// Whether the upload repeats no certificate, or goes back to the digits of a superseded one. It's
-// never new if it has a valid certificate.
-pub spec fn State.is_new(self, lab: Str, issued: Certificate) -> Bool {
-  not @has_upload(lab, issued)
-    or (@changes_digits(lab, issued)
-      and (every id: Text { not @is_valid_upload(lab, id, issued) })
-      and any id: Text {
-        @is_newest_upload(lab, id, issued)
-          and @own(lab, id) is some(earlier)
-          and earlier.voiding is none
-      })
-}
-
-// Whether the upload has a valid certificate, and `replaces` names no other than that or the one
-// that it replaced.
-pub spec fn State.is_done(self, lab: Str, issued: Certificate) -> Bool {
-  any id: Text {
-    @is_valid_upload(lab, id, issued)
-      and @filed(lab, id) is some(earlier)
-      and (issued.replaces is none or issued.replaces == id or issued.replaces == earlier.replaces)
-  }
-}
-
-// Whether this row of the lab's is for the same upload, window, cylinder and digits as `issued`.
-pub spec fn State.is_same_upload(self, lab: Str, id: Str, issued: Certificate) -> Bool {
-  @filed(lab, id) is some(earlier)
-    and is_same_but_for_digits(earlier, issued)
-    and earlier.digits == issued.digits
-}
-
-spec fn is_same_but_for_digits(earlier: Certificate, issued: Certificate) -> Bool {
-  earlier.fingerprint() == issued.fingerprint()
-    and earlier.window.first_line == issued.window.first_line
-    and earlier.window.last_line == issued.window.last_line
-    and earlier.cylinder == issued.cylinder
+pub spec fn State.is_standing(self, lab: Str, id: Str) -> Bool {
+  @filed(lab, id) is some(issued) and stands(issued)
 }
 
 // Returns the id of the valid certificate for the lab's cylinder.
@@ -257,22 +180,6 @@ pub fn State.find_valid(self, viewer: Viewer, serial: Str) -> Text? {
 
 pub spec fn State.is_valid_for(self, lab: Str, id: Str, serial: Str) -> Bool {
   @filed(lab, id) is some(issued) and issued.cylinder == serial and stands(issued)
-}
-
-// Whether the upload may replace what it names, and its cylinder has no other valid certificate.
-pub spec fn State.has_no_conflict(self, lab: Str, issued: Certificate) -> Bool {
-  opaque
-  may_replace = if issued.replaces is some(id) {
-    @own(lab, id) is some(replaced)
-      and stands(replaced)
-      and (replaced.cylinder is none or replaced.cylinder == issued.cylinder)
-  } else {
-    true
-  }
-
-  may_replace and every id: Text {
-    if issued.cylinder is some(serial) and @is_valid_for(lab, id, serial) { issued.replaces == id }
-  }
 }
 
 // Supersedes the certificate that `issued` replaces, if any.

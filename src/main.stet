@@ -28,7 +28,8 @@ claim never uses members.sign_up_by_name except [accounts.join]
 // With the claims in access.stet, this means that a certificate is only read for its own lab.
 claim never uses private_rows.read_as except [state.viewer_for, state.writer_for]
 
-// So the claims in uploads.stet cover every certificate and every trace that's stored.
+// So the claims in uploads.stet and repeats.stet cover every certificate and every trace that's
+// stored.
 claim never uses certificate.Certificate.new except [uploads.issue]
 claim never uses attachments.create except [uploads.issue]
 claim never uses uploads.issue except [uploads.certify]

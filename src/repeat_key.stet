@@ -26,3 +26,13 @@ pub RepeatKey is Ordered
 pub fn RepeatKey.new(issued: Certificate) -> RepeatKey {
   RepeatKey { subject: Subject(issued), digits: issued.digits else no_digits }
 }
+
+// Whether this is `issued`'s key. A claim can't call `new` on every stored certificate to say so,
+// since the prover doesn't know that those calls return.
+pub spec fn RepeatKey.is_for(self, issued: Certificate) -> Bool {
+  @subject.fingerprint == issued.fingerprint()
+    and @subject.first_line == issued.window.first_line
+    and @subject.last_line == issued.window.last_line
+    and @subject.cylinder == (issued.cylinder else no_cylinder)
+    and @digits == (issued.digits else no_digits)
+}

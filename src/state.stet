@@ -7,7 +7,7 @@ import server/private_rows { Private, Reader }
 import server/saved_state { Tx }
 import server/store
 import ./certificate { Certificate, Status, stands }
-import ./repeat_key { RepeatKey, Subject }
+import ./repeat_key { RepeatKey }
 import ./serial { Serial }
 
 // Each key begins with the lab.

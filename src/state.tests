@@ -141,5 +141,5 @@ test "an older certificate that's off its target can be voided" {
   expect may_change(certificate_for(0, 0, 0, 5), voided(certificate_for(0, 0, 0, 5)))
 }
 
-// Only this module can make a State, so it makes the one for uploads.tests.
+// Only this module can make a State, so it makes the one for repeats.tests.
 pub fn empty_state() -> State { State {} }

@@ -10,26 +10,26 @@ import unicode
 import server/attachments
 import server/http { Request, Response, SignedIn }
 import server/rules
-import server/saved_state { Tx }
+import server/saved_state
 import server/slots
 import server/verbs { Verbs }
 import ./certificate { Certificate }
 import ./clock
-import ./conflict { Conflict }
 import ./early_refusal { EarlyRefusal }
 import ./fill { Fill }
 import ./ids
 import ./limits { Limits }
+import ./repeats { save_once }
 import ./rounding { Digits }
 import ./search { OutOfSteps }
 import ./serial { Serial }
-import ./state { database, State, adding_keeps_rules, is_fit_to_issue, writer_for }
+import ./state { database, is_fit_to_issue }
 import ./stretch { Window, is_possible, is_settled_in, is_steady, max_total }
 import ./target { is_sample }
 import ./trace { BadTrace, Trace }
 import ./trace_file
 import ./verdict { Verdict, can_certify, is_longest }
-import ./views { CertificateView }
+import ./views
 
 const max_upload_bytes = 32 << 20
 const max_file_name_bytes = 1_024
@@ -247,91 +247,4 @@ fn issue(caller: SignedIn<Text>, settled: Settled) -> Response {
       save_once(edit state, tx, settled.certificate(now, file), random)
     },
   )
-}
-
-// A client that got no reply sends its upload again, and mustn't get a second certificate. The
-// store deletes the second copy of the file, since no row holds it.
-fn save_once(edit state: State, tx: Tx, issued: Certificate, random: [u8]) -> Response {
-  proved require is_fit_to_issue(issued)
-
-  claim if succeeds { result.status is 200 | 201 | 409 }
-
-  // A repeat gets 200 just if its certificate is valid, and it asks for no other replacement. Any
-  // other upload gets 201 just if nothing stands in its way.
-  claim if succeeds {
-    (result.status == 200) == (old state).is_done(tx.user_id, issued)
-  }
-
-  claim (succeeds and result.status == 201)
-    == ((old state).is_new(tx.user_id, issued) and (old state).has_no_conflict(tx.user_id, issued))
-
-  // No upload is told that it worked unless its certificate is the one in `replaces`, or replaced
-  // it.
-  claim before views.of_certificate(id, shown) {
-    issued.replaces is none or issued.replaces == id or issued.replaces == shown.replaces
-  }
-
-  claim if fails or result.status != 201 { identical(state, old state) }
-  claim if succeeds and result.status == 201 {
-    any id: Text { state.has_added(old state, tx.user_id, id, issued) }
-  }
-
-  // These are what `State.rules` needs.
-  claim if succeeds { state.has_kept_pairs(old state, writer_for(tx)) }
-  claim if succeeds { state.has_added_only_fit(old state, writer_for(tx)) }
-  claim if (old state).has_no_two_valid() { state.has_no_two_valid() }
-
-  // Whatever is stored, the reply is valid, and has the upload's cylinder and digits, and the
-  // window that it earns today.
-  claim if succeeds and result.status < 300 {
-    last http.json_of<CertificateView> returned reply and identical(result, reply)
-  }
-
-  claim before http.json_of<CertificateView>(_, shown) {
-    shown.window.first_line == issued.window.first_line
-      and shown.window.last_line == issued.window.last_line
-      and shown.cylinder == issued.cylinder
-      and shown.digits == issued.digits
-      and views.is_shown_valid(shown)
-  }
-
-  viewer = writer_for(tx)
-  if state.find_repeat(viewer, issued) is some(id) {
-    earlier = state.find_certificate(viewer, id)
-    match earlier.status() {
-      :valid => {
-        if issued.replaces is some(named) and named != id and earlier.replaces != named {
-          return refuse(:repeated, id)
-        }
-
-        return http.json_of(200, views.of_certificate(id, earlier))
-      }
-      :superseded if state.is_change_of_digits(viewer, issued) => {}  // It counts as a new upload.
-      :superseded | :void => return refuse(:not_valid, id)
-    }
-  }
-
-  if issued.replaces is some(id) {
-    replaced = state.find_certificate(viewer, id)
-    if not replaced.is_valid() { return refuse(:not_valid, id) }
-    if replaced.cylinder is not none and replaced.cylinder != issued.cylinder {
-      return refuse(:other_cylinder, id)
-    }
-  }
-
-  if issued.cylinder is some(serial)
-      and state.find_valid(viewer, serial) is some(id)
-      and issued.replaces != id {
-    return refuse(:cylinder_taken, id)
-  }
-
-  newest_id = state.newest_first(viewer).limit(1).keys().first()?.1
-  new_id = ids.after(newest_id, issued.issued_at, random)
-  state.add_certificate(viewer, new_id, issued)
-  proof adding_keeps_rules(old state, state, viewer, new_id, issued)
-  http.json_of(201, views.of_certificate(new_id, issued))
-}
-
-fn refuse(conflict: Conflict, id: Str) -> Response {
-  http.json(409, json.encode(views.of_conflict(conflict, id)))
 }

@@ -10,8 +10,15 @@ pub proof fn adding_keeps_rules(
   id: Str,
   issued: Certificate,
 ) {
-  require is_fit_to_issue(issued) and before.has_no_conflict(viewer.lab(), issued)
-  require after.has_added(before, viewer.lab(), id, issued)
+  require is_fit_to_issue(issued) and after.has_added(before, viewer.lab(), id, issued)
+
+  // What it replaces was valid, and its cylinder had no other valid certificate.
+  require if issued.replaces is some(replaced) { before.is_standing(viewer.lab(), replaced) }
+  require every other: Text {
+    if issued.cylinder is some(serial) and before.is_valid_for(viewer.lab(), other, serial) {
+      issued.replaces == other
+    }
+  }
 
   claim after.has_kept_pairs(before, viewer) and after.has_added_only_fit(before, viewer)
   claim if before.has_no_two_valid() { after.has_no_two_valid() }

@@ -1,4 +1,6 @@
+import server/attachments
 import server/saved_state
+import ./fill { Fill }
 import ./samples { trace_of }
 import ./state { empty_state }
 import ./stretch
