@@ -1,5 +1,5 @@
 // The stored data, and the rules that every change to it has to keep.
-part access, proofs/state
+part access, lookups, saving, proofs/state
 
 import error
 import server/http
@@ -43,7 +43,7 @@ pub Indexes is store.Indexes<(Text, Text), Private<Certificate>> {
   }
 }
 
-// A certificate's key is its lab and its id. Other modules go through access.stet.
+// A certificate's key is its lab and its id. access.stet says how other modules reach it.
 pub type State {
   certificates: store.Table<(Text, Text), Private<Certificate>, store.InMemory, Indexes> =
     store.Table(),
