@@ -2,11 +2,9 @@
 import codec
 import error
 import json
-import multipart
 import settings
 import sha256
 import streams
-import unicode
 import server/attachments
 import server/http { Request, Response, SignedIn }
 import server/rules
@@ -16,23 +14,19 @@ import server/verbs { Verbs }
 import ./certificate { Certificate }
 import ./clock
 import ./early_refusal { EarlyRefusal }
-import ./fill { Fill }
 import ./ids
 import ./limits { Limits }
 import ./repeats { save_once }
-import ./rounding { Digits }
 import ./search { OutOfSteps }
-import ./serial { Serial }
 import ./state { database, is_fit_to_issue }
 import ./stretch { Window, is_possible, is_settled_in, is_steady, max_total }
 import ./target { is_sample }
-import ./trace { BadTrace, Trace }
-import ./trace_file
+import ./trace { BadTrace }
+import ./upload_form { Upload, receive }
 import ./verdict { Verdict, can_certify, is_longest }
 import ./views
 
 const max_upload_bytes = 32 << 20
-const max_file_name_bytes = 1_024
 
 // The largest upload takes about 100 MB while it's judged.
 const max_uploads_per_lab = 4
@@ -162,43 +156,6 @@ fn judge(request: Request, sent: Upload, budget: Size) -> Verdict {
       )
     }
   })
-}
-
-// `file` stays in memory until there's a verdict, so that a refused trace never reaches the disk.
-type Upload {
-  file_name: Text,
-  file: List<u8>,
-  trace: Trace,
-  fill: Fill,
-  cylinder: Serial?,
-  replaces: Text?,
-  digits: Digits?,
-}
-
-// Reads the form as it arrives. Its text fields may come before or after its file.
-fn receive(edit out: http.Stream, request: Request) -> Upload {
-  var form = multipart.form(request.header("content-type"), max_files: 1)
-  header = error.check_field("trace", form.next_file(() => out.next_chunk(request)), "is required")
-  error.check(header.field_name == "trace", "the file must be in the field named trace")
-  error.check(header.client_file_name.size <= max_file_name_bytes, "the file's name is too long")
-
-  var file = List<u8>()
-  parsed = trace_file.read(() => {
-    chunk = try form.next_chunk(() => out.next_chunk(request))
-    file.extend(chunk)
-    chunk
-  })
-
-  fields = form.finish()
-  Upload {
-    file_name: header.client_file_name,
-    file,
-    trace: parsed,
-    fill: fill.from_form(fields, parsed.components),
-    cylinder: fields.get("cylinder").map(text => serial.parse(text)),
-    replaces: fields.get("replaces").map(text => copy unicode.trim(text)),
-    digits: fields.get("digits").map(text => rounding.parse_digits(text)),
-  }
 }
 
 // An upload, and the window of its own trace that it's certified for.
