@@ -1,4 +1,4 @@
-// Where a trace's readings change. The search halves its blocks there, so that a run of equal
+// Where a trace's readings change. A block of readings is split there, so that a run of equal
 // readings is one block, however long it is.
 must only panic explicitly
 
@@ -34,7 +34,7 @@ pub fn Changes.count_between(self, first: Size, last: Size) -> Int {
   @count_before[last] - @count_before[first]
 }
 
-// The reading after which to halve those from `first` through `last`. Each half gets half of their
+// The reading after which to split those from `first` through `last`. Each part gets half of their
 // changes, or half of the readings if they're all equal.
 pub fn Changes.middle(self, first: Size, last: Size) -> Size {
   proved require first < last < @count_before.size

@@ -1,6 +1,7 @@
 import random
+import ./fill { Share }
 import ./samples { trace_of }
-import ./trace { Level, Percent, Reading }
+import ./trace { Level, Percent, Reading, Seconds }
 
 // A target of 0 isn't compared, so unless `shares` is given, no reading is off target.
 fn search(
@@ -11,8 +12,13 @@ fn search(
   budget: Size = 100_000,
 ) -> Run? {
   var steps_left = budget
-  Blocks(sample, shares[..sample.components.size])
-    .longest_run(columns, columns, side, edit steps_left)
+  longest_run(
+    Blocks(sample, shares[..sample.components.size]),
+    columns,
+    columns,
+    side,
+    edit steps_left,
+  )
 }
 
 fn longest(levels: List<Level>) -> (Int, Int)? {

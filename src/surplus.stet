@@ -15,8 +15,8 @@ type Needed = Int where 0 <= it <= most_needed
 
 // Returns true only if no run holds that starts in `starts` and ends in `ends`. `core` has the
 // readings in between, and `outer` has those blocks too.
-fn Blocks.falls_short(
-  self,
+fn falls_short(
+  blocks: Blocks,
   columns: [Size],
   starts: Run,
   core: Summary,
@@ -24,35 +24,37 @@ fn Blocks.falls_short(
   outer: Summary,
   edit looks_left: Size,
 ) -> Bool {
-  proved require @has_block(starts) and @has_block(ends)
-  proved require core.describes(@trace, starts.last + 1, ends.first)
-  proved require outer.describes(@trace, starts.first, ends.last + 1)
+  proved require blocks.has_block(starts) and blocks.has_block(ends)
+  proved require core.describes(blocks.trace, starts.last + 1, ends.first)
+  proved require outer.describes(blocks.trace, starts.first, ends.last + 1)
   proved require every column in columns { column < max_components }
 
   claim if result {
     every first in starts.first..=starts.last {
       every last in ends.first..=ends.last {
-        not settling.all_held(@trace, columns, first, last + 1)
+        not settling.all_held(blocks.trace, columns, first, last + 1)
       }
     }
   }
 
   if core.count == 0 { return false }
   for column in columns {
-    inner = levels_in(core, column, proof_only(@trace), proof_only(starts.last + 1))
+    inner = levels_in(core, column, proof_only(blocks.trace), proof_only(starts.last + 1))
 
     // More readings can only widen the spread, so a run needs at least this.
     needed = (inner.highest - inner.lowest) * spreads_per_value
-    widest = levels_in(outer, column, proof_only(@trace), proof_only(starts.first))
+    widest = levels_in(outer, column, proof_only(blocks.trace), proof_only(starts.first))
     if widest.surplus(needed) >= 0 { continue }
 
-    before = @most_surplus(starts, :backward, column, needed, edit looks_left)
-    after = @most_surplus(ends, :forward, column, needed, edit looks_left)
+    before = most_surplus(blocks, starts, :backward, column, needed, edit looks_left)
+    after = most_surplus(blocks, ends, :forward, column, needed, edit looks_left)
     if before + inner.surplus(needed) + after < 0 {
       prove every first in starts.first..=starts.last {
-        every last in ends.first..=ends.last { not settling.held(@trace, column, first, last + 1) }
+        every last in ends.first..=ends.last {
+          not settling.held(blocks.trace, column, first, last + 1)
+        }
       } by {
-        surplus_of_held(@trace, column, needed, first, starts.last + 1, ends.first, last + 1)
+        surplus_of_held(blocks.trace, column, needed, first, starts.last + 1, ends.first, last + 1)
       }
 
       return true
@@ -64,26 +66,27 @@ fn Blocks.falls_short(
 
 // Returns true only if no run holds that starts in `starts` and ends in `ends`, since one component
 // needs more of their readings than another can bear. It's exact if those readings are all equal.
-fn Blocks.has_no_length(self, columns: [Size], starts: Run, core: Summary, ends: Run) -> Bool {
-  proved require @has_block(starts) and @has_block(ends)
-  proved require core.describes(@trace, starts.last + 1, ends.first)
+fn has_no_length(blocks: Blocks, columns: [Size], starts: Run, core: Summary, ends: Run) -> Bool {
+  proved require blocks.has_block(starts) and blocks.has_block(ends)
+  proved require core.describes(blocks.trace, starts.last + 1, ends.first)
   proved require every column in columns { column < max_components }
 
-  claim if result { @holds_only_with(columns, starts, ends, 1, 0) }
+  claim if result { holds_only_with(blocks, columns, starts, ends, 1, 0) }
 
   if core.count == 0 { return false }
   var fewest = 2, most = starts.size() + ends.size()
   for column in columns {
     // Each component narrows the lengths that a run could have and still hold.
-    invariant @holds_only_with(columns, starts, ends, fewest, most)
+    invariant holds_only_with(blocks, columns, starts, ends, fewest, most)
 
-    inner = levels_in(core, column, proof_only(@trace), proof_only(starts.last + 1))
+    inner = levels_in(core, column, proof_only(blocks.trace), proof_only(starts.last + 1))
     needed = (inner.highest - inner.lowest) * spreads_per_value
     spare = inner.surplus(needed)
 
     // Each reading outside the core adds at most this to the surplus.
-    gain = max(@levels(starts, column).highest, @levels(ends, column).highest) - needed
-    proof length_of_held(self, columns, column, starts, ends, needed, spare, gain, fewest, most)
+    gain = max(levels_of(blocks, starts, column).highest, levels_of(blocks, ends, column).highest)
+      - needed
+    proof length_of_held(blocks, columns, column, starts, ends, needed, spare, gain, fewest, most)
     if gain > 0 { fewest = max(fewest, -spare.floor_div(gain)) }
     if gain < 0 { most = min(most, spare.floor_div(-gain)) }
   }
@@ -92,8 +95,8 @@ fn Blocks.has_no_length(self, columns: [Size], starts: Run, core: Summary, ends:
 }
 
 // Whether each run that holds has from `fewest` to `most` of the readings in `starts` and `ends`.
-spec fn Blocks.holds_only_with(
-  self,
+spec fn holds_only_with(
+  blocks: Blocks,
   columns: [Size],
   starts: Run,
   ends: Run,
@@ -102,7 +105,7 @@ spec fn Blocks.holds_only_with(
 ) -> Bool {
   every first in starts.first..=starts.last {
     every last in ends.first..=ends.last {
-      if settling.all_held(@trace, columns, first, last + 1) {
+      if settling.all_held(blocks.trace, columns, first, last + 1) {
         fewest <= (starts.last + 1 - first) + (last + 1 - ends.first) <= most
       }
     }
@@ -123,35 +126,35 @@ spec fn is_most(most: Int, trace: Trace, block: Run, way: Way, column: Int, need
 }
 
 // It takes a look to go inside a block. Once there are none left, the answer is only less tight.
-fn Blocks.most_surplus(
-  self,
+fn most_surplus(
+  blocks: Blocks,
   block: Run,
   way: Way,
   column: Size,
   needed: Needed,
   edit looks_left: Size,
 ) -> Int {
-  proved require @has_block(block) and column < max_components
+  proved require blocks.has_block(block) and column < max_components
 
-  claim is_most(result, @trace, block, way, column, needed)
+  claim is_most(result, blocks.trace, block, way, column, needed)
   claim result.abs() <= 2 * most_needed * block.size()
   decreases block.last - block.first
 
-  own = @levels(block, column)
-  proof bounds_surplus(@trace, block, way, column, needed)
+  own = levels_of(blocks, block, column)
+  proof bounds_surplus(blocks.trace, block, way, column, needed)
   if own.highest <= needed { return own.highest - needed }
   if own.lowest >= needed { return own.surplus(needed) }
   if looks_left == 0 { return (own.highest - needed) * block.size() }
   looks_left -= 1
 
-  (early, late) = block.halves(@changes)
+  (early, late) = blocks.parts(block)
   (near, far) = if way is :forward { (early, late) } else { (late, early) }
 
-  // allow(deep-input): each call halves the block.
-  in_near = @most_surplus(near, way, column, needed, edit looks_left)
-  in_far = @most_surplus(far, way, column, needed, edit looks_left)
-  most = max(in_near, @levels(near, column).surplus(needed) + in_far)
-  proof is_most_of_both(most, in_near, in_far, @trace, block, near, far, way, column, needed)
+  // allow(deep-input): each call halves the block's changes, or its readings if it has none.
+  in_near = most_surplus(blocks, near, way, column, needed, edit looks_left)
+  in_far = most_surplus(blocks, far, way, column, needed, edit looks_left)
+  most = max(in_near, levels_of(blocks, near, column).surplus(needed) + in_far)
+  proof is_most_of_both(most, in_near, in_far, blocks.trace, block, near, far, way, column, needed)
   most
 }
 
@@ -173,12 +176,12 @@ fn Levels.surplus(self, needed: Needed) -> Int {
   @total - needed * @count
 }
 
-inline fn Blocks.levels(self, block: Run, column: Size) -> Levels {
-  proved require @has_block(block) and column < max_components
+inline fn levels_of(blocks: Blocks, block: Run, column: Size) -> Levels {
+  proved require blocks.has_block(block) and column < max_components
 
-  claim result.describes(@trace, column, block.first, block.last + 1)
+  claim result.describes(blocks.trace, column, block.first, block.last + 1)
 
-  levels_in(@summary(block), column, proof_only(@trace), proof_only(block.first))
+  levels_in(blocks.summary(block), column, proof_only(blocks.trace), proof_only(block.first))
 }
 
 inline fn levels_in(

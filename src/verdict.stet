@@ -3,8 +3,10 @@ must only panic explicitly
 
 part proofs/verdict
 
+import ./blocks { Blocks }
 import ./fill { Share }
-import ./search { Blocks, Run, Side }
+import ./run { Run }
+import ./search { Side, has_none_better, longest_run, qualifies }
 import ./settling { Scope, best_alone, duration, is_of, is_settled }
 import ./stretch { Stretch, Window, required_seconds }
 import ./target { is_sample }
@@ -153,7 +155,7 @@ fn longest_stretch(
 
   columns = blocks.every_column
   proof qualifies_if_settled(blocks, trace, target, columns, side)
-  run = try blocks.longest_run(columns, columns, side, edit steps_left)
+  run = try longest_run(blocks, columns, columns, side, edit steps_left)
   stretch.measure(trace, run.first, run.last) else never
 }
 
@@ -287,7 +289,7 @@ fn longest_alone(
 
   columns: List<Size> = if column is some(own) { [own] } else { [] }
   compared = if scope is :sample { blocks.every_column } else { columns }
-  longest = blocks.longest_run(columns, compared, :on_target, edit steps_left)
+  longest = longest_run(blocks, columns, compared, :on_target, edit steps_left)
   proof is_best_alone(longest, blocks, trace, target, scope, column, columns, compared)
   longest.map(run => blocks.seconds(run))
 }

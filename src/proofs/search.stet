@@ -1,28 +1,6 @@
 // Why the search misses no run.
 part of search
 
-// A block's summaries are all kept within its own range.
-proof fn stays_summarized(
-  before: [Summary],
-  after: [Summary],
-  trace: Trace,
-  changes: Changes,
-  first: Int,
-  last: Int,
-) {
-  require is_summarized(before, trace, changes, first, last) and after.size == before.size
-  require every at in first..last { identical(after[at], before[at]) }
-
-  claim is_summarized(after, trace, changes, first, last)
-  decreases max(last - first, 0)
-
-  if first < last {
-    middle = changes.middle(first, last)
-    stays_summarized(before, after, trace, changes, first, middle)
-    stays_summarized(before, after, trace, changes, middle + 1, last)
-  }
-}
-
 // A run that held has a mean of at least 500 spreads, as floats work that out.
 proof fn margin_of_held(summary: Summary, trace: Trace, column: Int, from: Int, to: Int) {
   require summary.describes(trace, from, to) and from < to and 0 <= column < max_components

@@ -45,14 +45,14 @@ proof fn length_of_held(
   require spare == surplus(trace, column, needed, core_from, core_to)
   require settling.highest(trace, column, starts.first, core_from) <= needed + gain
   require settling.highest(trace, column, core_to, ends.last + 1) <= needed + gain
-  require blocks.holds_only_with(columns, starts, ends, fewest, most)
+  require holds_only_with(blocks, columns, starts, ends, fewest, most)
 
   claim if gain > 0 {
-    blocks.holds_only_with(columns, starts, ends, max(fewest, -spare.floor_div(gain)), most)
+    holds_only_with(blocks, columns, starts, ends, max(fewest, -spare.floor_div(gain)), most)
   }
 
   claim if gain < 0 {
-    blocks.holds_only_with(columns, starts, ends, fewest, min(most, spare.floor_div(-gain)))
+    holds_only_with(blocks, columns, starts, ends, fewest, min(most, spare.floor_div(-gain)))
   }
 
   prove every first in starts.first..=starts.last {
@@ -135,7 +135,7 @@ proof fn bounds_part(
   surplus_splits(trace, column, needed, from, to, outer_to)
 }
 
-// A run takes some of the near half, or all of it and some of the far half.
+// A run takes some of the near part, or all of it and some of the far part.
 proof fn is_most_of_both(
   most: Int,
   in_near: Int,

@@ -13,7 +13,7 @@ proof fn qualifies_if_settled(
 
   claim every from in 0..trace.readings.size {
     every to in 0..=trace.readings.size {
-      blocks.qualifies(columns, columns, side, from, to - 1)
+      qualifies(blocks, columns, columns, side, from, to - 1)
         == (is_settled(trace, from, to) and is_of(trace, target, from, to) == (side is :on_target))
     }
   } by {
@@ -47,10 +47,12 @@ proof fn is_best_alone(
 
   require if scope is :sample { compared == blocks.every_column } else { compared == columns }
   require if longest is some(run) {
-    blocks.qualifies(columns, compared, :on_target, run.first, run.last)
+    qualifies(blocks, columns, compared, :on_target, run.first, run.last)
   }
 
-  require blocks.has_none_better(longest, columns, compared, :on_target, blocks.whole, blocks.whole)
+  require has_none_better(
+    blocks, longest, columns, compared, :on_target, blocks.whole, blocks.whole,
+  )
 
   claim if longest is some(run) {
     0 <= duration(trace, run.first, run.last + 1) == best_alone(trace, target, scope, column)
@@ -60,7 +62,7 @@ proof fn is_best_alone(
 
   prove every from in 0..trace.readings.size {
     every to in 0..=trace.readings.size {
-      blocks.qualifies(columns, compared, :on_target, from, to - 1)
+      qualifies(blocks, columns, compared, :on_target, from, to - 1)
         == settling.held_alone(trace, target, scope, column, from, to)
     }
   } by {
