@@ -15,6 +15,7 @@ part surplus, proofs/search, proofs/surplus
 import ./blocks { Blocks, marks_off_target }
 import ./marks { Marks }
 import ./mix { Summary }
+import ./question { Question, is_matched }
 import ./run { Run }
 import ./settling
 import ./stretch { spreads_per_value }
@@ -23,49 +24,13 @@ import ./trace { Trace, max_components, max_readings }
 // The budget ran out before the search knew its answer.
 pub data OutOfSteps {}
 
-// A run is off target if any of its readings is.
-pub type Side = on_target | off_target
+// Of equally long runs, it returns the latest.
+pub fn longest_run(blocks: Blocks, question: Question, edit steps_left: Size) -> Run? {
+  proved require question.fits(blocks.trace)
 
-// Whether all of `columns` held from `first` through `last`, without a gap, and the components in
-// `compared` were on that `side`.
-pub spec fn qualifies(
-  blocks: Blocks,
-  columns: [Size],
-  compared: [Size],
-  side: Side,
-  first: Int,
-  last: Int,
-) -> Bool {
-  0 <= first <= last < blocks.trace.readings.size
-    and settling.is_unbroken(blocks.trace, first, last + 1)
-    and settling.all_held(blocks.trace, columns, first, last + 1)
-    and settling.all_near(blocks.trace, blocks.shares, compared, first, last + 1)
-      == (side is :on_target)
-}
-
-// Whether there's a `best`, and the run from `first` through `last` is no better.
-pub spec fn is_matched(trace: Trace, best: Run?, first: Int, last: Int) -> Bool {
-  best is some(run) and settling.ranks_over(trace, run.first, run.last + 1, first, last + 1)
-}
-
-// Returns the run that lasted longest, of those on `side` in which all of `columns` held. Only
-// the components in `compared` are compared with the target. Of equally long runs, it's the latest.
-pub fn longest_run(
-  blocks: Blocks,
-  columns: [Size],
-  compared: [Size],
-  side: Side,
-  edit steps_left: Size,
-) -> Run? {
-  proved require every column in columns { column < blocks.trace.components.size }
-  proved require every column in compared { column < blocks.trace.components.size }
-
-  claim if succeeds and result is some(run) {
-    qualifies(blocks, columns, compared, side, run.first, run.last)
-  }
-
+  claim if succeeds and result is some(run) { question.admits(blocks, run.first, run.last) }
   claim if succeeds {
-    has_none_better(blocks, result, columns, compared, side, blocks.whole, blocks.whole)
+    question.has_none_better(blocks, result, blocks.whole, blocks.whole)
   }
 
   spec most_steps = blocks.trace.readings.size * blocks.trace.readings.size
@@ -77,10 +42,8 @@ pub fn longest_run(
 
   var search = Search {
     blocks,
-    columns,
-    compared,
-    side,
-    off_target: blocks.off_target_in(compared),
+    question,
+    off_target: blocks.off_target_in(question.compared),
     steps_left,
     looks_left: steps_left / 4,
   }
@@ -90,30 +53,9 @@ pub fn longest_run(
   search.best
 }
 
-// Whether `best` is as good as each run that qualifies, starts in `starts` and ends in `ends`.
-pub spec fn has_none_better(
-  blocks: Blocks,
-  best: Run?,
-  columns: [Size],
-  compared: [Size],
-  side: Side,
-  starts: Run,
-  ends: Run,
-) -> Bool {
-  every first in starts.first..=starts.last {
-    every last in ends.first..=ends.last {
-      if qualifies(blocks, columns, compared, side, first, last) {
-        is_matched(blocks.trace, best, first, last)
-      }
-    }
-  }
-}
-
 type Search {
   blocks: read Blocks,
-  columns: [Size],
-  compared: [Size],
-  side: Side,
+  question: Question,
   off_target: Marks,
   steps_left: Size,
 
@@ -122,22 +64,18 @@ type Search {
   looks_left: Size,
   best: Run? = none,
 }
-  claim every column in @columns { column < @blocks.trace.components.size }
-  claim marks_off_target(@off_target, @blocks.trace, @blocks.shares, @compared)
-  claim if @best is some(run) {
-    qualifies(@blocks, @columns, @compared, @side, run.first, run.last)
-  }
+  claim @question.fits(@blocks.trace)
+  claim marks_off_target(@off_target, @blocks.trace, @blocks.shares, @question.compared)
+  claim if @best is some(run) { @question.admits(@blocks, run.first, run.last) }
 
 spec fn Search.has_tried(self, starts: Run, ends: Run) -> Bool {
-  has_none_better(@blocks, @best, @columns, @compared, @side, starts, ends)
+  @question.has_none_better(@blocks, @best, starts, ends)
 }
 
 // Whether this is the same search as `earlier`, and its best is no worse.
 spec fn Search.follows(self, earlier: Search) -> Bool {
   identical(@blocks, earlier.blocks)
-    and @columns == earlier.columns
-    and @compared == earlier.compared
-    and @side == earlier.side
+    and @question == earlier.question
     and if earlier.best is some(run) { is_matched(@blocks.trace, @best, run.first, run.last) }
 }
 
@@ -158,7 +96,12 @@ fn Search.within(edit self, block: Run) {
 
   if not @is_worth_trying(block) { return }
   if not @is_barred(block)
-      and holds(@blocks.summary(block), @columns, proof_only(@blocks.trace), proof_only(block)) {
+      and holds(
+        @blocks.summary(block),
+        @question.columns,
+        proof_only(@blocks.trace),
+        proof_only(block),
+      ) {
     proof ranks_over_its_parts(@blocks.trace, block)
     @best = block
   } else if block.size() > 1 {
@@ -199,7 +142,8 @@ fn Search.across(edit self, starts: Run, core: Summary, ends: Run) {
 
   spec trace = @blocks.trace
   outer = @blocks.append(@blocks.prepend(starts, core), ends)
-  if not @is_barred(widest) and holds(outer, @columns, proof_only(trace), proof_only(widest)) {
+  if not @is_barred(widest)
+      and holds(outer, @question.columns, proof_only(trace), proof_only(widest)) {
     proof ranks_over_its_parts(trace, widest)
     @best = widest
     return
@@ -208,7 +152,7 @@ fn Search.across(edit self, starts: Run, core: Summary, ends: Run) {
   if not could_hold(
     core,
     outer,
-    @columns,
+    @question.columns,
     proof_only(trace),
     proof_only(starts),
     proof_only(ends),
@@ -219,8 +163,11 @@ fn Search.across(edit self, starts: Run, core: Summary, ends: Run) {
   if widest == narrowest { return }
   are_flat = @blocks.changes_in(starts) == 0 and @blocks.changes_in(ends) == 0
   if are_flat or starts.size() * ends.size() > few_runs {
-    if falls_short(@blocks, @columns, starts, core, ends, outer, edit @looks_left) { return }
-    if are_flat and has_no_length(@blocks, @columns, starts, core, ends) { return }
+    if falls_short(@blocks, @question.columns, starts, core, ends, outer, edit @looks_left) {
+      return
+    }
+
+    if are_flat and has_no_length(@blocks, @question.columns, starts, core, ends) { return }
   }
 
   // The block with more changes is split first, and otherwise the larger.
@@ -243,20 +190,18 @@ fn Search.is_barred(self, run: Run) -> Bool {
 
   claim result
     == not (settling.is_unbroken(@blocks.trace, run.first, run.last + 1)
-      and (@side is :off_target or @is_near(run.first, run.last)))
+      and (@question.side is :off_target or @is_near(run.first, run.last)))
   claim if result {
     every first in 0..=run.first {
-      every last in run.last..=@blocks.whole.last {
-        not qualifies(@blocks, @columns, @compared, @side, first, last)
-      }
+      every last in run.last..=@blocks.whole.last { not @question.admits(@blocks, first, last) }
     }
   }
 
-  @blocks.spans_gap(run) or (@side is :on_target and @off_target.any_in(run))
+  @blocks.spans_gap(run) or (@question.side is :on_target and @off_target.any_in(run))
 }
 
 spec fn Search.is_near(self, first: Int, last: Int) -> Bool {
-  settling.all_near(@blocks.trace, @blocks.shares, @compared, first, last + 1)
+  settling.all_near(@blocks.trace, @blocks.shares, @question.compared, first, last + 1)
 }
 
 // Returns false only if neither `run` nor any run within it can be the answer.
@@ -265,10 +210,10 @@ fn Search.is_worth_trying(self, run: Run) -> Bool {
 
   claim result or @has_tried(run, run)
   claim if result { not is_matched(@blocks.trace, @best, run.first, run.last) }
-  claim if result and @side is :off_target { not @is_near(run.first, run.last) }
+  claim if result and @question.side is :off_target { not @is_near(run.first, run.last) }
 
   proof ranks_over_its_parts(@blocks.trace, run)
-  @beats_best(run) and (@side is :on_target or @off_target.any_in(run))
+  @beats_best(run) and (@question.side is :on_target or @off_target.any_in(run))
 }
 
 fn Search.beats_best(self, run: Run) -> Bool {

@@ -1,5 +1,6 @@
 import random
 import ./fill { Share }
+import ./question { Side }
 import ./samples { trace_of }
 import ./trace { Level, Percent, Reading, Seconds }
 
@@ -12,13 +13,8 @@ fn search(
   budget: Size = 100_000,
 ) -> Run? {
   var steps_left = budget
-  longest_run(
-    Blocks(sample, shares[..sample.components.size]),
-    columns,
-    columns,
-    side,
-    edit steps_left,
-  )
+  blocks = Blocks(sample, shares[..sample.components.size])
+  longest_run(blocks, Question { columns, compared: columns, side }, edit steps_left)
 }
 
 fn longest(levels: List<Level>) -> (Int, Int)? {

@@ -5,8 +5,9 @@ part proofs/verdict
 
 import ./blocks { Blocks }
 import ./fill { Share }
+import ./question { Question, Side }
 import ./run { Run }
-import ./search { Side, has_none_better, longest_run, qualifies }
+import ./search { longest_run }
 import ./settling { Scope, best_alone, duration, is_of, is_settled }
 import ./stretch { Stretch, Window, required_seconds }
 import ./target { is_sample }
@@ -153,9 +154,9 @@ fn longest_stretch(
     old steps_left < most_steps
   }
 
-  columns = blocks.every_column
-  proof qualifies_if_settled(blocks, trace, target, columns, side)
-  run = try longest_run(blocks, columns, columns, side, edit steps_left)
+  question = Question.of_whole_mix(blocks, side)
+  proof admits_if_settled(question, blocks, trace, target)
+  run = try longest_run(blocks, question, edit steps_left)
   stretch.measure(trace, run.first, run.last) else never
 }
 
@@ -289,7 +290,8 @@ fn longest_alone(
 
   columns: List<Size> = if column is some(own) { [own] } else { [] }
   compared = if scope is :sample { blocks.every_column } else { columns }
-  longest = longest_run(blocks, columns, compared, :on_target, edit steps_left)
-  proof is_best_alone(longest, blocks, trace, target, scope, column, columns, compared)
+  question = Question { columns, compared, side: :on_target }
+  longest = longest_run(blocks, question, edit steps_left)
+  proof is_best_alone(longest, question, blocks, trace, target, scope, column)
   longest.map(run => blocks.seconds(run))
 }

@@ -1,19 +1,20 @@
 // Why the search's runs are the ones that the rules speak of.
 part of verdict
 
-proof fn qualifies_if_settled(
+proof fn admits_if_settled(
+  question: Question,
   blocks: Blocks,
   trace: Trace,
   target: Map<Text, Share>,
-  columns: [Size],
-  side: Side,
 ) {
-  require is_for(blocks, trace, target) and columns.size == trace.components.size
-  require every at in 0..columns.size { columns[at] == at }
+  (columns, side) = (question.columns, question.side)
+
+  require is_for(blocks, trace, target)
+  require columns == blocks.every_column and question.compared == blocks.every_column
 
   claim every from in 0..trace.readings.size {
     every to in 0..=trace.readings.size {
-      qualifies(blocks, columns, columns, side, from, to - 1)
+      question.admits(blocks, from, to - 1)
         == (is_settled(trace, from, to) and is_of(trace, target, from, to) == (side is :on_target))
     }
   } by {
@@ -30,15 +31,16 @@ proof fn is_sample_if_of(found: Stretch, trace: Trace, target: Map<Text, Share>)
 
 proof fn is_best_alone(
   longest: Run?,
+  question: Question,
   blocks: Blocks,
   trace: Trace,
   target: Map<Text, Share>,
   scope: Scope,
   column: Size?,
-  columns: [Size],
-  compared: [Size],
 ) {
-  require is_for(blocks, trace, target)
+  (columns, compared) = (question.columns, question.compared)
+
+  require is_for(blocks, trace, target) and question.side is :on_target
   require if column is some(own) {
     own < trace.components.size and columns == [own]
   } else {
@@ -46,13 +48,9 @@ proof fn is_best_alone(
   }
 
   require if scope is :sample { compared == blocks.every_column } else { compared == columns }
-  require if longest is some(run) {
-    qualifies(blocks, columns, compared, :on_target, run.first, run.last)
-  }
+  require if longest is some(run) { question.admits(blocks, run.first, run.last) }
 
-  require has_none_better(
-    blocks, longest, columns, compared, :on_target, blocks.whole, blocks.whole,
-  )
+  require question.has_none_better(blocks, longest, blocks.whole, blocks.whole)
 
   claim if longest is some(run) {
     0 <= duration(trace, run.first, run.last + 1) == best_alone(trace, target, scope, column)
@@ -62,7 +60,7 @@ proof fn is_best_alone(
 
   prove every from in 0..trace.readings.size {
     every to in 0..=trace.readings.size {
-      qualifies(blocks, columns, compared, :on_target, from, to - 1)
+      question.admits(blocks, from, to - 1)
         == settling.held_alone(trace, target, scope, column, from, to)
     }
   } by {
