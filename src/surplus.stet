@@ -3,19 +3,28 @@
 // A run holds if its mean is at least what its spread needs. Its *surplus* is how much its readings
 // add up to beyond that. The start and the end that add most to it can each be found on its own,
 // without trying every pair.
-part of search
+must only panic explicitly
+
+part proofs/surplus
+
+import ./blocks { Blocks }
+import ./mix { Summary }
+import ./run { Run }
+import ./settling
+import ./stretch { spreads_per_value }
+import ./trace { Trace, max_components, max_level_units, max_readings }
 
 spec fn surplus(trace: Trace, column: Int, needed: Int, from: Int, to: Int) -> Int {
   settling.total(trace, column, from, to) - needed * (to - from)
 }
 
 // What the widest spread needs, in a reading's last place.
-const most_needed = 20_000_000_000 * spreads_per_value
+const most_needed = 2 * max_level_units * spreads_per_value
 type Needed = Int where 0 <= it <= most_needed
 
 // Returns true only if no run holds that starts in `starts` and ends in `ends`. `core` has the
 // readings in between, and `outer` has those blocks too.
-fn falls_short(
+pub fn falls_short(
   blocks: Blocks,
   columns: [Size],
   starts: Run,
@@ -66,7 +75,13 @@ fn falls_short(
 
 // Returns true only if no run holds that starts in `starts` and ends in `ends`, since one component
 // needs more of their readings than another can bear. It's exact if those readings are all equal.
-fn has_no_length(blocks: Blocks, columns: [Size], starts: Run, core: Summary, ends: Run) -> Bool {
+pub fn has_no_length(
+  blocks: Blocks,
+  columns: [Size],
+  starts: Run,
+  core: Summary,
+  ends: Run,
+) -> Bool {
   proved require blocks.has_block(starts) and blocks.has_block(ends)
   proved require core.describes(blocks.trace, starts.last + 1, ends.first)
   proved require every column in columns { column < max_components }
@@ -160,8 +175,8 @@ fn most_surplus(
 
 // One column of a Summary, in whole numbers.
 type Levels { count: Int, total: Int, lowest: Int, highest: Int }
-  claim 1 <= @count <= max_readings and @total.abs() <= top_level * @count
-  claim -top_level <= @lowest <= @highest <= top_level
+  claim 1 <= @count <= max_readings and @total.abs() <= max_level_units * @count
+  claim -max_level_units <= @lowest <= @highest <= max_level_units
 
 spec fn Levels.describes(self, trace: Trace, column: Int, from: Int, to: Int) -> Bool {
   @count == to - from
@@ -195,7 +210,7 @@ inline fn levels_in(
 
   claim result.describes(trace, column, from, from + summary.count)
 
-  proof spread_is_exact(summary, trace, column, from, from + summary.count)
+  proof mix.spread_is_exact(summary, trace, column, from, from + summary.count)
   Levels {
     count: summary.count,
     total: summary.total.units(column),

@@ -10,6 +10,9 @@ pub type Percent = Decimal(8)
 // An analyzer's noise can take a reading below zero, as it often does before the gas arrives.
 pub type Level = Percent where -100 <= it <= 100
 
+// The highest Level, counted in its last place.
+pub const max_level_units = 10_000_000_000
+
 pub type Seconds = Decimal(6)
 pub type Timestamp = Seconds where -1_000_000_000_000 <= it <= 1_000_000_000_000
 

@@ -34,6 +34,22 @@ pub proof fn describes_both(
   }
 }
 
+pub proof fn spread_is_exact(summary: Summary, trace: Trace, column: Int, from: Int, to: Int) {
+  require summary.describes(trace, from, to) and from < to and 0 <= column < max_components
+
+  (high, low) = (summary.highest.fractions[column], summary.lowest.fractions[column])
+  claim summary.describes_column(trace, column, from, to)
+  claim is_exactly(high - low, settling.spread(trace, column, from, to))
+  claim settling.spread(trace, column, from, to) >= 0
+
+  subtracts_exactly(
+    high,
+    low,
+    settling.highest(trace, column, from, to),
+    settling.lowest(trace, column, from, to),
+  )
+}
+
 proof fn adds_exactly(a: F64, b: F64, a_units: Int, b_units: Int) {
   require is_exactly(a, a_units) and is_exactly(b, b_units)
   require (a_units + b_units).abs() <= 1_000_000_000_000_000
@@ -43,7 +59,7 @@ proof fn adds_exactly(a: F64, b: F64, a_units: Int, b_units: Int) {
   prove identical(F64(a_units) + F64(b_units), F64(a_units + b_units))
 }
 
-pub proof fn subtracts_exactly(a: F64, b: F64, a_units: Int, b_units: Int) {
+proof fn subtracts_exactly(a: F64, b: F64, a_units: Int, b_units: Int) {
   require is_exactly(a, a_units) and is_exactly(b, b_units)
   require (a_units - b_units).abs() <= 1_000_000_000_000_000
 

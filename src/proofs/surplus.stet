@@ -1,5 +1,5 @@
 // Why a run that held has a surplus, and no more of one than the search allows for.
-part of search
+part of surplus
 
 // `needed` is what the run's core needs.
 proof fn surplus_of_held(
@@ -65,8 +65,8 @@ proof fn length_of_held(
     }
   } by {
     surplus_of_held(trace, column, needed, first, core_from, core_to, last + 1)
-    settling.total_is_between(trace, column, first, core_from, -top_level, needed + gain)
-    settling.total_is_between(trace, column, core_to, last + 1, -top_level, needed + gain)
+    settling.total_is_between(trace, column, first, core_from, -max_level_units, needed + gain)
+    settling.total_is_between(trace, column, core_to, last + 1, -max_level_units, needed + gain)
     bounds_count(spare, gain, (core_from - first) + (last + 1 - core_to))
   }
 }

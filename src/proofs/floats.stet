@@ -1,5 +1,5 @@
-// Why the search misses no run.
-part of search
+// Why the floats' error never rules out a run that held.
+part of floats
 
 // A run that held has a mean of at least 500 spreads, as floats work that out.
 proof fn margin_of_held(summary: Summary, trace: Trace, column: Int, from: Int, to: Int) {
@@ -9,10 +9,10 @@ proof fn margin_of_held(summary: Summary, trace: Trace, column: Int, from: Int, 
   claim spread.to_int() == settling.spread(trace, column, from, to)
   claim summary.total.fractions[column].to_int() == settling.total(trace, column, from, to)
   claim if settling.held(trace, column, from, to) {
-    summary.total.fractions[column] / F64(summary.count) - spread * 500.0 >= -rounding
+    summary.total.fractions[column] / F64(summary.count) - spread * 500.0 >= -float_error
   }
 
-  spread_is_exact(summary, trace, column, from, to)
+  mix.spread_is_exact(summary, trace, column, from, to)
   if settling.held(trace, column, from, to) {
     mean_rounds_little(
       settling.total(trace, column, from, to),
@@ -43,13 +43,13 @@ proof fn margins_around_held(
   best_total =
     core.total.fractions[column] + outer.highest.fractions[column] * F64(outer.count - core.count)
   claim if settling.held(trace, column, from, to) {
-    best_total / F64(outer.count) - needed >= -rounding
-      and core.highest.fractions[column] - needed >= -rounding
+    best_total / F64(outer.count) - needed >= -float_error
+      and core.highest.fractions[column] - needed >= -float_error
   }
 
   if settling.held(trace, column, from, to) {
-    spread_is_exact(core, trace, column, core_from, core_to)
-    spread_is_exact(outer, trace, column, outer_from, outer_to)
+    mix.spread_is_exact(core, trace, column, core_from, core_to)
+    mix.spread_is_exact(outer, trace, column, outer_from, outer_to)
     core_of_held(trace, column, outer_from, from, core_from, core_to, to, outer_to)
     best_mean_rounds_little(
       settling.total(trace, column, core_from, core_to),
@@ -107,50 +107,24 @@ proof fn core_of_held(
   prove needed * size <= core_total + top * (size - core_size)
 }
 
-proof fn spread_is_exact(summary: Summary, trace: Trace, column: Int, from: Int, to: Int) {
-  require summary.describes(trace, from, to) and from < to and 0 <= column < max_components
-
-  (high, low) = (summary.highest.fractions[column], summary.lowest.fractions[column])
-  claim summary.describes_column(trace, column, from, to)
-  claim mix.is_exactly(high - low, settling.spread(trace, column, from, to))
-  claim settling.spread(trace, column, from, to) >= 0
-
-  mix.subtracts_exactly(
-    high,
-    low,
-    settling.highest(trace, column, from, to),
-    settling.lowest(trace, column, from, to),
-  )
-}
-
-const top_level = 10_000_000_000
-
 proof fn mean_rounds_little(total: Int, count: Int, spread: Int) {
   require 1 <= count <= 100_000
     and 0 <= spread
-    and spread * 500 * count <= total <= top_level * count
+    and spread * 500 * count <= total <= max_level_units * count
 
-  claim F64(total) / F64(count) - F64(spread) * 500.0 >= -rounding
+  claim F64(total) / F64(count) - F64(spread) * 500.0 >= -float_error
 }
 
 proof fn best_mean_rounds_little(total: Int, top: Int, others: Int, count: Int, spread: Int) {
-  require 1 <= count <= 100_000 and 0 <= others <= count and 0 <= top <= top_level
+  require 1 <= count <= 100_000 and 0 <= others <= count and 0 <= top <= max_level_units
   require 0 <= spread <= 20_000_000 and 0 <= total <= 1_000_000_000_000_000
-  require spread * 500 * count <= total + top * others <= top_level * count
+  require spread * 500 * count <= total + top * others <= max_level_units * count
 
-  claim (F64(total) + F64(top) * F64(others)) / F64(count) - F64(spread) * 500.0 >= -rounding
+  claim (F64(total) + F64(top) * F64(others)) / F64(count) - F64(spread) * 500.0 >= -float_error
 }
 
 proof fn top_rounds_little(top: Int, spread: Int) {
-  require 0 <= spread and spread * 500 <= top <= top_level
+  require 0 <= spread and spread * 500 <= top <= max_level_units
 
-  claim F64(top) - F64(spread) * 500.0 >= -rounding
-}
-
-proof fn ranks_over_its_parts(trace: Trace, run: Run) {
-  require run.last < trace.readings.size
-
-  claim every first in run.first..=run.last {
-    every last in first..=run.last { is_matched(trace, run, first, last) }
-  }
+  claim F64(top) - F64(spread) * 500.0 >= -float_error
 }
