@@ -3,6 +3,7 @@ must only panic explicitly
 
 part proofs/floats
 
+import ./group { Group }
 import ./mix { Summary }
 import ./run { Run }
 import ./settling
@@ -57,24 +58,16 @@ fn holds_exactly(summary: Summary, columns: [Size]) -> Bool {
   })
 }
 
-// Returns false only if no run can hold that has all of `core` and lies within `outer`. `core` has
-// the readings between `starts` and `ends`, and `outer` has those blocks too.
-pub fn could_hold(
-  core: Summary,
-  outer: Summary,
-  columns: [Size],
-  trace: ProofOnly<Trace>,
-  starts: ProofOnly<Run>,
-  ends: ProofOnly<Run>,
-) -> Bool {
-  proved require core.describes(trace, starts.last + 1, ends.first)
-  proved require outer.describes(trace, starts.first, ends.last + 1)
+// Returns false only if the group has no run in which all of `columns` held.
+pub fn could_hold(group: Group, columns: [Size]) -> Bool {
   proved require every column in columns { column < max_components }
 
-  claim result or every first in starts.first..=starts.last {
-    every last in ends.first..=ends.last { not settling.all_held(trace, columns, first, last + 1) }
-  }
+  claim result or group.none_held(columns)
 
+  (core, outer) = (group.core, group.outer)
+  spec trace = group.blocks.trace
+  spec starts = group.starts
+  spec ends = group.ends
   if core.count == 0 { return true }
 
   // More readings can only widen the spread, so the run's mean has to be at least this.

@@ -11,13 +11,14 @@
 must only panic explicitly
 
 import ./blocks { Blocks, marks_off_target }
-import ./floats { could_hold, holds }
+import ./bounds { rules_out }
+import ./floats { holds }
+import ./group { Group }
 import ./marks { Marks }
 import ./mix { Summary }
 import ./question { Question, is_matched }
 import ./run { Run }
 import ./settling
-import ./surplus { falls_short, has_no_length }
 import ./trace { Trace }
 
 // The budget ran out before the search knew its answer.
@@ -113,10 +114,6 @@ fn Search.within(edit self, block: Run) {
   }
 }
 
-// Where the readings keep changing, so few runs are quicker to try than to rule out by their
-// surplus.
-const few_runs = 16
-
 // Tries the runs that start in `starts` and end in `ends`. `core` has the readings in between.
 fn Search.across(edit self, starts: Run, core: Summary, ends: Run) {
   proved require @blocks.has_block(starts) and @blocks.has_block(ends)
@@ -140,34 +137,15 @@ fn Search.across(edit self, starts: Run, core: Summary, ends: Run) {
   @steps_left -= 1
 
   spec trace = @blocks.trace
-  outer = @blocks.append(@blocks.prepend(starts, core), ends)
+  group = Group(@blocks, starts, core, ends)
   if not @is_barred(widest)
-      and holds(outer, @question.columns, proof_only(trace), proof_only(widest)) {
+      and holds(group.outer, @question.columns, proof_only(trace), proof_only(widest)) {
     proof ranks_over_its_parts(trace, widest)
     @best = widest
     return
   }
 
-  if not could_hold(
-    core,
-    outer,
-    @question.columns,
-    proof_only(trace),
-    proof_only(starts),
-    proof_only(ends),
-  ) {
-    return
-  }
-
-  if widest == narrowest { return }
-  are_flat = @blocks.changes_in(starts) == 0 and @blocks.changes_in(ends) == 0
-  if are_flat or starts.size() * ends.size() > few_runs {
-    if falls_short(@blocks, @question.columns, starts, core, ends, outer, edit @looks_left) {
-      return
-    }
-
-    if are_flat and has_no_length(@blocks, @question.columns, starts, core, ends) { return }
-  }
+  if widest == narrowest or rules_out(group, @question.columns, edit @looks_left) { return }
 
   // The block with more changes is split first, and otherwise the larger.
   if (@blocks.changes_in(starts), starts.size()) > (@blocks.changes_in(ends), ends.size()) {

@@ -8,6 +8,7 @@ must only panic explicitly
 part proofs/surplus
 
 import ./blocks { Blocks }
+import ./group { Group }
 import ./mix { Summary }
 import ./run { Run }
 import ./settling
@@ -22,37 +23,20 @@ spec fn surplus(trace: Trace, column: Int, needed: Int, from: Int, to: Int) -> I
 const most_needed = 2 * max_level_units * spreads_per_value
 type Needed = Int where 0 <= it <= most_needed
 
-// Returns true only if no run holds that starts in `starts` and ends in `ends`. `core` has the
-// readings in between, and `outer` has those blocks too.
-pub fn falls_short(
-  blocks: Blocks,
-  columns: [Size],
-  starts: Run,
-  core: Summary,
-  ends: Run,
-  outer: Summary,
-  edit looks_left: Size,
-) -> Bool {
-  proved require blocks.has_block(starts) and blocks.has_block(ends)
-  proved require core.describes(blocks.trace, starts.last + 1, ends.first)
-  proved require outer.describes(blocks.trace, starts.first, ends.last + 1)
+// Returns true only if no run of the group holds, since one component has no surplus in any.
+pub fn falls_short(group: Group, columns: [Size], edit looks_left: Size) -> Bool {
   proved require every column in columns { column < max_components }
 
-  claim if result {
-    every first in starts.first..=starts.last {
-      every last in ends.first..=ends.last {
-        not settling.all_held(blocks.trace, columns, first, last + 1)
-      }
-    }
-  }
+  claim if result { group.none_held(columns) }
 
+  (blocks, starts, core, ends) = (group.blocks, group.starts, group.core, group.ends)
   if core.count == 0 { return false }
   for column in columns {
     inner = levels_in(core, column, proof_only(blocks.trace), proof_only(starts.last + 1))
 
     // More readings can only widen the spread, so a run needs at least this.
     needed = (inner.highest - inner.lowest) * spreads_per_value
-    widest = levels_in(outer, column, proof_only(blocks.trace), proof_only(starts.first))
+    widest = levels_in(group.outer, column, proof_only(blocks.trace), proof_only(starts.first))
     if widest.surplus(needed) >= 0 { continue }
 
     before = most_surplus(blocks, starts, :backward, column, needed, edit looks_left)
@@ -73,26 +57,19 @@ pub fn falls_short(
   false
 }
 
-// Returns true only if no run holds that starts in `starts` and ends in `ends`, since one component
-// needs more of their readings than another can bear. It's exact if those readings are all equal.
-pub fn has_no_length(
-  blocks: Blocks,
-  columns: [Size],
-  starts: Run,
-  core: Summary,
-  ends: Run,
-) -> Bool {
-  proved require blocks.has_block(starts) and blocks.has_block(ends)
-  proved require core.describes(blocks.trace, starts.last + 1, ends.first)
+// Returns true only if no run of the group holds, since one component needs more of the readings in
+// `starts` and `ends` than another can bear. It's exact if those readings are all equal.
+pub fn has_no_length(group: Group, columns: [Size]) -> Bool {
   proved require every column in columns { column < max_components }
 
-  claim if result { holds_only_with(blocks, columns, starts, ends, 1, 0) }
+  claim if result { group.none_held(columns) }
 
+  (blocks, starts, core, ends) = (group.blocks, group.starts, group.core, group.ends)
   if core.count == 0 { return false }
   var fewest = 2, most = starts.size() + ends.size()
   for column in columns {
     // Each component narrows the lengths that a run could have and still hold.
-    invariant holds_only_with(blocks, columns, starts, ends, fewest, most)
+    invariant holds_only_with(group, columns, fewest, most)
 
     inner = levels_in(core, column, proof_only(blocks.trace), proof_only(starts.last + 1))
     needed = (inner.highest - inner.lowest) * spreads_per_value
@@ -101,7 +78,7 @@ pub fn has_no_length(
     // Each reading outside the core adds at most this to the surplus.
     gain = max(levels_of(blocks, starts, column).highest, levels_of(blocks, ends, column).highest)
       - needed
-    proof length_of_held(blocks, columns, column, starts, ends, needed, spare, gain, fewest, most)
+    proof length_of_held(group, columns, column, needed, spare, gain, fewest, most)
     if gain > 0 { fewest = max(fewest, -spare.floor_div(gain)) }
     if gain < 0 { most = min(most, spare.floor_div(-gain)) }
   }
@@ -110,17 +87,11 @@ pub fn has_no_length(
 }
 
 // Whether each run that holds has from `fewest` to `most` of the readings in `starts` and `ends`.
-spec fn holds_only_with(
-  blocks: Blocks,
-  columns: [Size],
-  starts: Run,
-  ends: Run,
-  fewest: Int,
-  most: Int,
-) -> Bool {
+spec fn holds_only_with(group: Group, columns: [Size], fewest: Int, most: Int) -> Bool {
+  (starts, ends) = (group.starts, group.ends)
   every first in starts.first..=starts.last {
     every last in ends.first..=ends.last {
-      if settling.all_held(blocks.trace, columns, first, last + 1) {
+      if settling.all_held(group.blocks.trace, columns, first, last + 1) {
         fewest <= (starts.last + 1 - first) + (last + 1 - ends.first) <= most
       }
     }

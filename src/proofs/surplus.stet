@@ -27,32 +27,31 @@ proof fn surplus_of_held(
 
 // What one more component says of how many readings a run that holds can have.
 proof fn length_of_held(
-  blocks: Blocks,
+  group: Group,
   columns: [Size],
   column: Size,
-  starts: Run,
-  ends: Run,
   needed: Int,
   spare: Int,
   gain: Int,
   fewest: Int,
   most: Int,
 ) {
-  (trace, core_from, core_to) = (blocks.trace, starts.last + 1, ends.first)
+  (trace, starts, ends) = (group.blocks.trace, group.starts, group.ends)
+  (core_from, core_to) = (starts.last + 1, ends.first)
 
   require core_from < core_to and columns.has(column)
   require needed == settling.spread(trace, column, core_from, core_to) * 500
   require spare == surplus(trace, column, needed, core_from, core_to)
   require settling.highest(trace, column, starts.first, core_from) <= needed + gain
   require settling.highest(trace, column, core_to, ends.last + 1) <= needed + gain
-  require holds_only_with(blocks, columns, starts, ends, fewest, most)
+  require holds_only_with(group, columns, fewest, most)
 
   claim if gain > 0 {
-    holds_only_with(blocks, columns, starts, ends, max(fewest, -spare.floor_div(gain)), most)
+    holds_only_with(group, columns, max(fewest, -spare.floor_div(gain)), most)
   }
 
   claim if gain < 0 {
-    holds_only_with(blocks, columns, starts, ends, fewest, min(most, spare.floor_div(-gain)))
+    holds_only_with(group, columns, fewest, min(most, spare.floor_div(-gain)))
   }
 
   prove every first in starts.first..=starts.last {
