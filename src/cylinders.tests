@@ -7,7 +7,8 @@ import server/scenarios {
 }
 import ./main { two_files, with_limits, with_server }
 import ./requests {
-  fill_fields, minutes_file, send_form, settled_trace, sign_up, trace_part, upload_for, void,
+  co2_target, fill_fields, minutes_file, send_form, settled_trace, sign_up, trace_part,
+  upload_minutes, void,
 }
 
 pub fn is_bad_field(reply: Reply, field: Str) -> Bool {
@@ -19,13 +20,13 @@ pub fn is_bad_field(reply: Reply, field: Str) -> Bool {
 test "a certificate names its cylinder, and a repeat needs the same one" with scenarios {
   with_server(() => {
     acme = sign_up("acme")
-    first = upload_for(acme, ["5"; 4], " ab-123 ")
+    first = upload_minutes(acme, ["5"; 4], " ab-123 ")
     expect first.status() == 201 and first.text_at("cylinder") == "AB-123"
 
-    again = upload_for(acme, ["5"; 4], "AB-123")
+    again = upload_minutes(acme, ["5"; 4], "AB-123")
     expect again.status() == 200 and again.body == first.body
 
-    unnamed = upload_for(acme, ["5"; 4], none)
+    unnamed = upload_minutes(acme, ["5"; 4])
     expect unnamed.status() == 201 and unnamed.json_at("cylinder") == "null"
     expect first.text_at("status") == "valid"
     for field in ["replaces", "superseded_by", "void_reason", "voided_at"] {
@@ -33,7 +34,7 @@ test "a certificate names its cylinder, and a repeat needs the same one" with sc
     }
 
     expect unnamed.text_at("id") != first.text_at("id")
-    expect upload_for(acme, ["5"; 4], "AB-124").status() == 201
+    expect upload_minutes(acme, ["5"; 4], "AB-124").status() == 201
     expect acme.get("/certificates/{first.text_at("id")}").body == first.body
   })
 }
@@ -43,8 +44,8 @@ test "an upload with a bad serial is refused before its readings are judged" wit
     acme = sign_up("acme")
     rows_before = stored_rows()
     for serial in ["AB 123", "", "A".repeat(41)] {
-      expect is_bad_field(upload_for(acme, ["4.9"; 4], serial), "cylinder")
-      expect is_bad_field(upload_for(acme, ["4.9"; 2], serial), "cylinder")
+      expect is_bad_field(upload_minutes(acme, ["4.9"; 4], serial), "cylinder")
+      expect is_bad_field(upload_minutes(acme, ["4.9"; 2], serial), "cylinder")
     }
 
     form = trace_part(settled_trace) + fill_fields()
@@ -52,7 +53,7 @@ test "an upload with a bad serial is refused before its readings are judged" wit
     expect is_bad_field(twice, "cylinder")
 
     expect stored_rows() == rows_before and count_writes_containing("60,4.9") == 0
-    expect upload_for(acme, ["4.9"; 4], "A".repeat(40)).status() == 201
+    expect upload_minutes(acme, ["4.9"; 4], "A".repeat(40)).status() == 201
   })
 }
 
@@ -74,7 +75,7 @@ test "a void certificate keeps its first reason and time, and its upload is refu
   with_server(() => {
     acme = sign_up("acme")
     cylinder: Str? = each("AB-123", none)
-    issued = upload_for(acme, ["5.1"; 4], cylinder)
+    issued = upload_minutes(acme, ["5.1"; 4], cylinder)
     id = issued.text_at("id")
     expect issued.text_at("status") == "valid"
     expect issued.json_at("void_reason") == "null" and issued.json_at("voided_at") == "null"
@@ -93,7 +94,7 @@ test "a void certificate keeps its first reason and time, and its upload is refu
     expect acme.get("/certificates").json_at("certificates.0") == voided.body
     expect acme.get("/certificates/{id}/trace").body == minutes_file(["5.1"; 4])
 
-    expect is_conflict(upload_for(acme, ["5.1"; 4], cylinder), "not_valid", id)
+    expect is_conflict(upload_minutes(acme, ["5.1"; 4], cylinder), "not_valid", id)
     expect count_files_containing("60,5.1") == 1
   })
 }
@@ -103,22 +104,22 @@ test "a voided upload is certified again under another file name, or for another
   levels = ["5.01"; 4]
   with_server(() => {
     acme = sign_up("acme")
-    issued = upload_for(acme, levels, "CD-1")
+    issued = upload_minutes(acme, levels, "CD-1")
     id = issued.text_at("id")
     expect issued.status() == 201 and void(acme, id).status() == 200
-    expect is_conflict(upload_for(acme, levels, "CD-1"), "not_valid", id)
+    expect is_conflict(upload_minutes(acme, levels, "CD-1"), "not_valid", id)
 
-    fields = fill_fields(target: `{"CO2":5}`) + [:field("cylinder", "CD-1")]
+    fields = fill_fields(target: co2_target) + [:field("cylinder", "CD-1")]
     renamed = send_form(acme, [:file("trace", "copy.csv", "", minutes_file(levels))] + fields)
     expect renamed.status() == 201
-    expect upload_for(acme, levels, "CD-2").status() == 201
+    expect upload_minutes(acme, levels, "CD-2").status() == 201
   })
 }
 
 test "a reason is 1 to 500 characters once it's trimmed" with scenarios {
   with_server(() => {
     acme = sign_up("acme")
-    issued = upload_for(acme, ["5"; 4], none)
+    issued = upload_minutes(acme, ["5"; 4])
     id = issued.text_at("id")
     for reason in ["", " ", "\u{3000}\n", "a".repeat(501)] {
       expect is_bad_field(void(acme, id, reason), "reason")
@@ -141,7 +142,7 @@ test "voiding ignores other fields and idempotency keys" with scenarios {
   with_server(() => {
     acme = sign_up("acme").with_header("idempotency-key", "always-the-same-key")
     for level in ["5", "5.1"] {
-      id = upload_for(acme, [level; 4], none).text_at("id")
+      id = upload_minutes(acme, [level; 4]).text_at("id")
       voided = acme.post("/certificates/{id}/void", `{"reason":"leak","status":"valid"}`)
       expect voided.text_at("id") == id and voided.text_at("status") == "void"
     }
@@ -151,7 +152,7 @@ test "voiding ignores other fields and idempotency keys" with scenarios {
 test "only a certificate's own lab can void it" with scenarios {
   with_server(() => {
     (acme, bo) = (sign_up("acme"), sign_up("bo"))
-    issued = upload_for(acme, ["5"; 4], "AB-123")
+    issued = upload_minutes(acme, ["5"; 4], "AB-123")
     id = issued.text_at("id")
     expect void(anonymous(), id).status() == 401
     expect void(bo, id).status() == 404 and void(bo, id).body == void(bo, "unknown").body
@@ -162,19 +163,19 @@ test "only a certificate's own lab can void it" with scenarios {
 test "voiding works at the quota, and frees none of it" with scenarios {
   with_limits(two_files, () => {
     acme = sign_up("acme")
-    ids = ["5", "5.1"].map(level => upload_for(acme, [level; 4], none).text_at("id"))
+    ids = ["5", "5.1"].map(level => upload_minutes(acme, [level; 4]).text_at("id"))
     expect void(acme, ids[0]).status() == 200
-    expect upload_for(acme, ["5.2"; 4], none).status() == 507
-    expect is_conflict(upload_for(acme, ["5"; 4], none), "not_valid", ids[0])
+    expect upload_minutes(acme, ["5.2"; 4]).status() == 507
+    expect is_conflict(upload_minutes(acme, ["5"; 4]), "not_valid", ids[0])
   })
 }
 
 test "a replacement that's past the quota supersedes nothing" with scenarios {
   with_limits(two_files, () => {
     acme = sign_up("acme")
-    issued = ["A", "B"].map(serial => upload_for(acme, ["5"; 4], serial))
-    expect upload_for(acme, ["5.1"; 4], "A", issued[0].text_at("id")).status() == 507
-    expect upload_for(acme, ["5.1"; 4], "A", "unknown").status() == 404
+    issued = ["A", "B"].map(serial => upload_minutes(acme, ["5"; 4], serial))
+    expect upload_minutes(acme, ["5.1"; 4], "A", issued[0].text_at("id")).status() == 507
+    expect upload_minutes(acme, ["5.1"; 4], "A", "unknown").status() == 404
     expect acme.get("/cylinders/A").body == issued[0].body
   })
 }
@@ -182,7 +183,7 @@ test "a replacement that's past the quota supersedes nothing" with scenarios {
 test "when voids race, they all get the one reason that was kept" with scenarios {
   with_server(() => {
     acme = sign_up("acme")
-    id = upload_for(acme, ["5"; 4], none).text_at("id")
+    id = upload_minutes(acme, ["5"; 4]).text_at("id")
     replies = simulate(only: [], () => tasks.map_index(3, i => void(acme, id, "reason {i}")))
     kept = acme.get("/certificates/{id}")
     expect kept.text_at("status") == "void" and replies.all(reply => reply.body == kept.body)
@@ -197,8 +198,8 @@ fn has_no_valid_certificate(lab: TestClient, serial: Str) -> Bool {
 test "a cylinder is looked up by its serial" with scenarios {
   with_server(() => {
     acme = sign_up("acme")
-    issued = upload_for(acme, ["5"; 4], " ab-123 ")
-    expect upload_for(acme, ["5"; 4], none).status() == 201
+    issued = upload_minutes(acme, ["5"; 4], " ab-123 ")
+    expect upload_minutes(acme, ["5"; 4]).status() == 201
     for serial in ["Ab-123", "%20AB-123%20"] {
       found = acme.get("/cylinders/{serial}")
       expect found.status() == 200 and found.body == issued.body
@@ -216,13 +217,13 @@ test "a cylinder is looked up by its serial" with scenarios {
 test "a cylinder gets no second certificate until its first is void" with scenarios {
   with_server(() => {
     acme = sign_up("acme")
-    first = upload_for(acme, ["5"; 4], "AB-123").text_at("id")
+    first = upload_minutes(acme, ["5"; 4], "AB-123").text_at("id")
     rows_before = stored_rows("certificates")
-    expect is_conflict(upload_for(acme, ["5.1"; 4], "ab-123"), "already_certified", first)
+    expect is_conflict(upload_minutes(acme, ["5.1"; 4], "ab-123"), "already_certified", first)
     expect stored_rows("certificates") == rows_before and count_files_containing("60,5.1") == 0
 
     expect void(acme, first).status() == 200 and has_no_valid_certificate(acme, "AB-123")
-    second = upload_for(acme, ["5.1"; 4], "AB-123")
+    second = upload_minutes(acme, ["5.1"; 4], "AB-123")
     expect second.status() == 201 and acme.get("/cylinders/AB-123").body == second.body
   })
 }
@@ -230,9 +231,9 @@ test "a cylinder gets no second certificate until its first is void" with scenar
 test "each lab's serials are its own" with scenarios {
   with_server(() => {
     (acme, bo) = (sign_up("acme"), sign_up("bo"))
-    issued = upload_for(acme, ["5.2"; 4], "AB-123")
+    issued = upload_minutes(acme, ["5.2"; 4], "AB-123")
     expect has_no_valid_certificate(bo, "AB-123")
-    other = upload_for(bo, ["5.2"; 4], "AB-123")
+    other = upload_minutes(bo, ["5.2"; 4], "AB-123")
     expect other.status() == 201 and bo.get("/cylinders/AB-123").body == other.body
     expect acme.get("/cylinders/AB-123").body == issued.body
   })
@@ -241,13 +242,13 @@ test "each lab's serials are its own" with scenarios {
 test "a refill supersedes the certificate that it names, which stays as it was" with scenarios {
   with_server(() => {
     acme = sign_up("acme")
-    first = upload_for(acme, ["5"; 4], "AB-123")
+    first = upload_minutes(acme, ["5"; 4], "AB-123")
     a = first.text_at("id")
-    drifting = upload_for(acme, ["5", "5.1", "5.2", "5.3"], "AB-123", a)
+    drifting = upload_minutes(acme, ["5", "5.1", "5.2", "5.3"], "AB-123", a)
     expect drifting.status() == 422 and drifting.text_at("error") == "not_settled"
     expect acme.get("/certificates/{a}").body == first.body
 
-    refill = upload_for(acme, ["5.1"; 4], "AB-123", each(a, " {a}\n"))
+    refill = upload_minutes(acme, ["5.1"; 4], "AB-123", each(a, " {a}\n"))
     expect refill.status() == 201 and refill.text_at("replaces") == a
     expect acme.get("/cylinders/AB-123").body == refill.body
 
@@ -260,8 +261,12 @@ test "a refill supersedes the certificate that it names, which stays as it was" 
 
     // A repeat changes nothing, whatever it says that it replaces.
     b = refill.text_at("id")
-    expect is_conflict(upload_for(acme, ["5.1"; 4], "AB-123", "unknown"), "already_certified", b)
-    again = upload_for(acme, ["5.1"; 4], "AB-123", each(a, b))
+    expect is_conflict(
+      upload_minutes(acme, ["5.1"; 4], "AB-123", "unknown"),
+      "already_certified",
+      b,
+    )
+    again = upload_minutes(acme, ["5.1"; 4], "AB-123", each(a, b))
     expect again.status() == 200 and again.body == refill.body
   })
 }
@@ -269,22 +274,22 @@ test "a refill supersedes the certificate that it names, which stays as it was" 
 test "a repeat isn't told that it replaced a certificate which is still valid" with scenarios {
   with_server(() => {
     acme = sign_up("acme")
-    p = upload_for(acme, ["5.02"; 4], none).text_at("id")
-    second = upload_for(acme, ["5.03"; 4], none)
+    p = upload_minutes(acme, ["5.02"; 4]).text_at("id")
+    second = upload_minutes(acme, ["5.03"; 4])
     q = second.text_at("id")
     list_before = acme.get("/certificates").body
     for other in [p, "nope", ""] {
-      expect is_conflict(upload_for(acme, ["5.03"; 4], none, other), "already_certified", q)
+      expect is_conflict(upload_minutes(acme, ["5.03"; 4], replaces: other), "already_certified", q)
     }
 
     for replaces in [some(q), none] {
-      again = upload_for(acme, ["5.03"; 4], none, replaces)
+      again = upload_minutes(acme, ["5.03"; 4], replaces: replaces)
       expect again.status() == 200 and again.body == second.body
     }
 
     expect acme.get("/certificates").body == list_before and count_files_containing("60,5.03") == 1
-    third = upload_for(acme, ["5.04"; 4], none, p)
-    retry = upload_for(acme, ["5.04"; 4], none, p)
+    third = upload_minutes(acme, ["5.04"; 4], replaces: p)
+    retry = upload_minutes(acme, ["5.04"; 4], replaces: p)
     expect third.status() == 201 and retry.status() == 200 and retry.body == third.body
   })
 }
@@ -292,20 +297,20 @@ test "a repeat isn't told that it replaced a certificate which is still valid" w
 test "the first conflict that applies refuses an upload, and nothing is stored" with scenarios {
   with_server(() => {
     acme = sign_up("acme")
-    a = upload_for(acme, ["5"; 4], "AB-123").text_at("id")
-    unnamed = upload_for(acme, ["5"; 4], none).text_at("id")
-    b = upload_for(acme, ["5.1"; 4], "AB-123", a).text_at("id")
+    a = upload_minutes(acme, ["5"; 4], "AB-123").text_at("id")
+    unnamed = upload_minutes(acme, ["5"; 4]).text_at("id")
+    b = upload_minutes(acme, ["5.1"; 4], "AB-123", a).text_at("id")
     list_before = acme.get("/certificates").body
 
-    expect is_conflict(upload_for(acme, ["5"; 4], "AB-123"), "not_valid", a)
-    expect is_conflict(upload_for(acme, ["5"; 4], "AB-123", b), "not_valid", a)
-    expect is_conflict(upload_for(acme, ["5.2"; 4], "AB-123", a), "not_valid", a)
-    expect is_conflict(upload_for(acme, ["5.2"; 4], "CD-7", a), "not_valid", a)
-    expect is_conflict(upload_for(acme, ["5.2"; 4], "CD-7", b), "other_cylinder", b)
-    expect is_conflict(upload_for(acme, ["5.2"; 4], none, b), "other_cylinder", b)
-    expect is_conflict(upload_for(acme, ["5.2"; 4], "AB-123", unnamed), "already_certified", b)
+    expect is_conflict(upload_minutes(acme, ["5"; 4], "AB-123"), "not_valid", a)
+    expect is_conflict(upload_minutes(acme, ["5"; 4], "AB-123", b), "not_valid", a)
+    expect is_conflict(upload_minutes(acme, ["5.2"; 4], "AB-123", a), "not_valid", a)
+    expect is_conflict(upload_minutes(acme, ["5.2"; 4], "CD-7", a), "not_valid", a)
+    expect is_conflict(upload_minutes(acme, ["5.2"; 4], "CD-7", b), "other_cylinder", b)
+    expect is_conflict(upload_minutes(acme, ["5.2"; 4], replaces: b), "other_cylinder", b)
+    expect is_conflict(upload_minutes(acme, ["5.2"; 4], "AB-123", unnamed), "already_certified", b)
     for id in ["unknown", "", "\u{0}", "a".repeat(100_000)] {
-      missing = upload_for(acme, ["5.2"; 4], "AB-123", id)
+      missing = upload_minutes(acme, ["5.2"; 4], "AB-123", id)
       expect missing.status() == 404 and missing.body == acme.get("/certificates/unknown").body
     }
 
@@ -317,8 +322,8 @@ test "the first conflict that applies refuses an upload, and nothing is stored" 
 test "a certificate without a cylinder may be replaced by any upload" with scenarios {
   with_server(() => {
     acme = sign_up("acme")
-    unnamed = upload_for(acme, ["5"; 4], none).text_at("id")
-    expect upload_for(acme, ["5.1"; 4], each("AB-123", none), unnamed).status() == 201
+    unnamed = upload_minutes(acme, ["5"; 4]).text_at("id")
+    expect upload_minutes(acme, ["5.1"; 4], each("AB-123", none), unnamed).status() == 201
     replaced = acme.get("/certificates/{unnamed}")
     expect replaced.text_at("status") == "superseded" and replaced.json_at("cylinder") == "null"
   })
@@ -327,13 +332,13 @@ test "a certificate without a cylinder may be replaced by any upload" with scena
 test "voiding brings no certificate back, and a superseded one can be voided" with scenarios {
   with_server(() => {
     acme = sign_up("acme")
-    a = upload_for(acme, ["5"; 4], "AB-123").text_at("id")
-    b = upload_for(acme, ["5.1"; 4], "AB-123", a).text_at("id")
+    a = upload_minutes(acme, ["5"; 4], "AB-123").text_at("id")
+    b = upload_minutes(acme, ["5.1"; 4], "AB-123", a).text_at("id")
     expect void(acme, b).text_at("replaces") == a and has_no_valid_certificate(acme, "AB-123")
-    expect is_conflict(upload_for(acme, ["5.1"; 4], "AB-123", a), "not_valid", b)
-    expect is_conflict(upload_for(acme, ["5.2"; 4], "AB-123", b), "not_valid", b)
+    expect is_conflict(upload_minutes(acme, ["5.1"; 4], "AB-123", a), "not_valid", b)
+    expect is_conflict(upload_minutes(acme, ["5.2"; 4], "AB-123", b), "not_valid", b)
 
-    latest = upload_for(acme, ["5.2"; 4], "AB-123")
+    latest = upload_minutes(acme, ["5.2"; 4], "AB-123")
     voided = void(acme, a)
     expect voided.text_at("status") == "void" and voided.text_at("superseded_by") == b
     expect latest.status() == 201 and acme.get("/cylinders/AB-123").body == latest.body
@@ -343,11 +348,11 @@ test "voiding brings no certificate back, and a superseded one can be voided" wi
 test "a lab can't replace another lab's certificate, or tell that it exists" with scenarios {
   with_server(() => {
     (acme, bo) = (sign_up("acme"), sign_up("bo"))
-    issued = upload_for(acme, ["5.2"; 4], "AB-123")
+    issued = upload_minutes(acme, ["5.2"; 4], "AB-123")
     cylinder: Str? = each("AB-123", none)
-    reply = upload_for(bo, ["5"; 4], cylinder, issued.text_at("id"))
+    reply = upload_minutes(bo, ["5"; 4], cylinder, issued.text_at("id"))
     expect reply.status() == 404
-      and reply.body == upload_for(bo, ["5"; 4], cylinder, "unknown").body
+      and reply.body == upload_minutes(bo, ["5"; 4], cylinder, "unknown").body
     expect acme.get("/cylinders/AB-123").body == issued.body
   })
 }
@@ -368,12 +373,12 @@ fn pages_of(lab: TestClient, query: Str) -> List<List<Text>> {
 test "a list has just the cylinder and the status that are asked for" with scenarios {
   with_server(() => {
     acme = sign_up("acme")
-    a = upload_for(acme, ["5"; 4], "AB-123").text_at("id")
-    unnamed = upload_for(acme, ["5"; 4], none).text_at("id")
-    b = upload_for(acme, ["5.1"; 4], "AB-123", a).text_at("id")
-    longer = upload_for(acme, ["5"; 4], "AB-1234").text_at("id")
+    a = upload_minutes(acme, ["5"; 4], "AB-123").text_at("id")
+    unnamed = upload_minutes(acme, ["5"; 4]).text_at("id")
+    b = upload_minutes(acme, ["5.1"; 4], "AB-123", a).text_at("id")
+    longer = upload_minutes(acme, ["5"; 4], "AB-1234").text_at("id")
     expect void(acme, b).status() == 200
-    c = upload_for(acme, ["5.2"; 4], "AB-123").text_at("id")
+    c = upload_minutes(acme, ["5.2"; 4], "AB-123").text_at("id")
 
     expect pages_of(acme, "cylinder=ab-123&limit=2") == [[c, b], [a]]
     expect pages_of(acme, "cylinder=%20ab-123%20&limit=3") == [[c, b, a]]
@@ -388,7 +393,7 @@ test "a list has just the cylinder and the status that are asked for" with scena
 test "a list goes on from a certificate that has stopped matching" with scenarios {
   with_server(() => {
     acme = sign_up("acme")
-    ids = ["A", "B", "C"].map(serial => upload_for(acme, ["5"; 4], serial).text_at("id"))
+    ids = ["A", "B", "C"].map(serial => upload_minutes(acme, ["5"; 4], serial).text_at("id"))
     next = acme.get("/certificates?status=valid&limit=2").text_at("next")
     expect void(acme, ids[1]).status() == 200
     rest = acme.get("/certificates?status=valid&limit=2&from={next}")
@@ -434,7 +439,7 @@ test "a page is full, even of the largest certificates" with scenarios {
 // replies.
 fn race(lab: TestClient, tenths: Str, replaces: Str?) -> (Text, List<Reply>) {
   replies = simulate(only: [], () => {
-    tasks.map_index(8, i => upload_for(lab, ["4.{tenths}{i + 1}"; 4], "EF-1", replaces))
+    tasks.map_index(8, i => upload_minutes(lab, ["4.{tenths}{i + 1}"; 4], "EF-1", replaces))
   })
 
   [winner] = replies.filter(reply => reply.status() == 201) else panic("one is certified")
@@ -466,7 +471,7 @@ test "whatever fails while two uploads race for a cylinder, at most one is certi
   set_time_limit(5m)
   with_server(() => {
     acme = sign_up("acme")
-    replies = simulate(() => tasks.map_index(2, i => upload_for(acme, ["5.{i}"; 4], "EF-1")))
+    replies = simulate(() => tasks.map_index(2, i => upload_minutes(acme, ["5.{i}"; 4], "EF-1")))
     listed = pages_of(acme, "limit=50")[0]
     expect listed.size <= 1
     for reply in replies {
@@ -481,9 +486,9 @@ test "whatever fails while refills and a void race, each is done wholly or not a
   set_time_limit(5m)
   with_server(() => {
     acme = sign_up("acme")
-    first = upload_for(acme, ["5"; 4], "EF-1").text_at("id")
+    first = upload_minutes(acme, ["5"; 4], "EF-1").text_at("id")
     replies = simulate(() => tasks.map_index(3, i => {
-      if i == 2 { void(acme, first) } else { upload_for(acme, ["5.{i + 1}"; 4], "EF-1", first) }
+      if i == 2 { void(acme, first) } else { upload_minutes(acme, ["5.{i + 1}"; 4], "EF-1", first) }
     }))
 
     listed = pages_of(acme, "cylinder=EF-1")[0]

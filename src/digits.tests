@@ -4,26 +4,11 @@ import tasks
 import server/scenarios { Reply, TestClient, count_writes_containing, kill, start, stored_rows }
 import ./cylinders { is_bad_field, is_conflict }
 import ./main { with_server }
-import ./requests { fill_fields, minutes_file, send_form, sign_up, trace_part, upload_for, void }
+import ./requests {
+  co2_target, fill_fields, minutes_file, send_form, sign_up, trace_part, upload_minutes, void,
+}
 import ./trace { Percent }
 import ./views { CertificateView }
-
-fn upload_with(client: TestClient, levels: [Str], digits: Str?) -> Reply {
-  upload_for(client, levels, none, digits: digits)
-}
-
-// Uploads a line of `levels` for each minute, for any components.
-pub fn upload_mix(
-  client: TestClient,
-  levels: [Str],
-  components: Str,
-  target: Str,
-  digits: Str?,
-) -> Reply {
-  var parts = trace_part(minutes_file(levels, components)) + fill_fields(target: target)
-  if digits is some(count) { parts.push(:field("digits", count)) }
-  send_form(client, parts)
-}
 
 pub fn values_in(reply: Reply) -> List<Percent> {
   json.decode<CertificateView>(reply.body).window.components.map(it => it.value)
@@ -34,11 +19,11 @@ test "a value is stated to the digits that are asked for, and a repeat needs the
   levels = ["4.9951", "5.0013", "4.9987", "5.0021"]
   with_server(() => {
     acme = sign_up("acme")
-    four = upload_with(acme, levels, "4")
+    four = upload_minutes(acme, levels, digits: "4")
     expect values_in(four) == [4.999] and four.json_at("digits") == "4"
-    three = upload_with(acme, levels, " 3 ")
+    three = upload_minutes(acme, levels, digits: " 3 ")
     expect values_in(three) == [5] and three.json_at("digits") == "3"
-    unrounded = upload_with(acme, levels, none)
+    unrounded = upload_minutes(acme, levels)
     expect values_in(unrounded) == [4.9993] and unrounded.json_at("digits") == "null"
 
     replies = [four, three, unrounded]
@@ -51,9 +36,9 @@ test "a value is stated to the digits that are asked for, and a repeat needs the
       expect reply.json_at("pressure_bar_at_15c") == "193.291967"
     }
 
-    again = upload_with(acme, levels, "4")
+    again = upload_minutes(acme, levels, digits: "4")
     expect again.status() == 200 and again.body == four.body
-    expect upload_with(acme, levels, none).body == unrounded.body
+    expect upload_minutes(acme, levels).body == unrounded.body
   })
 }
 
@@ -61,11 +46,12 @@ test "each component has its own significant digits, and the target isn't rounde
   (levels, target) = (["0.04125,20.95,0"; 4], `{"CO2": 0.04, "O2": 21, "CO": 0}`)
   with_server(() => {
     acme = sign_up("acme")
-    expect values_in(upload_mix(acme, levels, "CO2,O2,CO", target, "3")) == [0.0413, 21, 0]
-    expect values_in(upload_mix(acme, levels, "CO2,O2,CO", target, "2")) == [0.041, 21, 0]
-    expect values_in(upload_mix(acme, levels, "CO2,O2,CO", target, "8")) == [0.04125, 20.95, 0]
+    expect values_in(upload_minutes(acme, levels, digits: "3", target: target)) == [0.0413, 21, 0]
+    expect values_in(upload_minutes(acme, levels, digits: "2", target: target)) == [0.041, 21, 0]
+    expect values_in(upload_minutes(acme, levels, digits: "8", target: target))
+      == [0.04125, 20.95, 0]
 
-    issued = upload_mix(acme, ["20.95"; 4], "O2", `{"O2": 20.95}`, "2")
+    issued = upload_minutes(acme, ["20.95"; 4], digits: "2", target: `{"O2": 20.95}`)
     expect issued.json_at("target.O2") == "20.95000000"
   })
 }
@@ -73,13 +59,15 @@ test "each component has its own significant digits, and the target isn't rounde
 test "a rounded value may lie outside its readings" with scenarios {
   with_server(() => {
     acme = sign_up("acme")
-    pure = upload_mix(acme, ["99.996"; 4], "CO2", `{"CO2": 100}`, "4")
+    pure = upload_minutes(acme, ["99.996"; 4], digits: "4", target: `{"CO2": 100}`)
     expect values_in(pure) == [100] and pure.json_at("window.components.0.highest") == "99.99600000"
-    expect values_in(upload_with(acme, ["5.1249"; 4], "3")) == [5.12]
+    expect values_in(upload_minutes(acme, ["5.1249"; 4], digits: "3")) == [5.12]
 
     // The readings are on target, though 2.5 and 2.1 wouldn't be.
-    expect values_in(upload_mix(acme, ["2.46"; 4], "CO2", `{"CO2": 2.25}`, "2")) == [2.5]
-    expect values_in(upload_mix(acme, ["2.14"; 4], "CO2", `{"CO2": 2.35}`, "2")) == [2.1]
+    expect values_in(upload_minutes(acme, ["2.46"; 4], digits: "2", target: `{"CO2": 2.25}`))
+      == [2.5]
+    expect values_in(upload_minutes(acme, ["2.14"; 4], digits: "2", target: `{"CO2": 2.35}`))
+      == [2.1]
   })
 }
 
@@ -88,11 +76,11 @@ test "an upload with bad digits is refused before its readings are judged" with 
     acme = sign_up("acme")
     rows_before = stored_rows()
     for digits in ["1", "9", "3.5", "03", "three", ""] {
-      expect is_bad_field(upload_with(acme, ["5"; 4], digits), "digits")
-      expect is_bad_field(upload_with(acme, ["5"; 2], digits), "digits")
+      expect is_bad_field(upload_minutes(acme, ["5"; 4], digits: digits), "digits")
+      expect is_bad_field(upload_minutes(acme, ["5"; 2], digits: digits), "digits")
     }
 
-    form = trace_part(minutes_file(["5"; 4])) + fill_fields(target: `{"CO2":5}`)
+    form = trace_part(minutes_file(["5"; 4])) + fill_fields(target: co2_target)
     twice = send_form(acme, form + [:field("digits", "3"), :field("digits", "3")])
     expect is_bad_field(twice, "digits")
     expect stored_rows() == rows_before and count_writes_containing("time,CO2") == 0
@@ -107,9 +95,9 @@ test "readings are judged as they were read, and a refusal isn't rounded" with s
       (["4.95501", "4.96499", "4.95501", "4.96499"], "not_settled"),  // That's within 0.2% of 5.0.
       (["5.5123"; 4], "off_target"),
     ] {
-      refusal = upload_with(acme, levels, "2")
+      refusal = upload_minutes(acme, levels, digits: "2")
       expect refusal.status() == 422 and refusal.text_at("error") == code
-      expect refusal.body == upload_with(acme, levels, none).body
+      expect refusal.body == upload_minutes(acme, levels).body
     }
   })
 }
@@ -126,29 +114,35 @@ const wide: [Str; 4] = ["5.03498", "5.04502", "5.03498", "5.04502"]
 test "no value is stated if its readings didn't hold within 0.2% of it" with scenarios {
   with_server(() => {
     acme = sign_up("acme")
-    first = upload_for(acme, ["5"; 4], "AB-123")
+    first = upload_minutes(acme, ["5"; 4], "AB-123")
     a = first.text_at("id")
     rows_before = stored_rows()
-    expect is_too_few_digits(upload_with(acme, wide, "2"), "CO2")
+    expect is_too_few_digits(upload_minutes(acme, wide, digits: "2"), "CO2")
     for replaces in [none, some(a), some("unknown")] {
-      expect is_too_few_digits(upload_for(acme, wide, "AB-123", replaces, "2"), "CO2")
+      expect is_too_few_digits(upload_minutes(acme, wide, "AB-123", replaces, "2"), "CO2")
     }
 
     three_gases = wide.map(level => "21,{level},{level}")
-    mix = upload_mix(acme, three_gases, "O2,CO2,CO", `{"CO": 5, "CO2": 5, "O2": 21}`, "2")
+    mix = upload_minutes(
+      acme,
+      three_gases,
+      digits: "2",
+      target: `{"CO": 5, "CO2": 5, "O2": 21}`,
+      components: "O2,CO2,CO",
+    )
     expect is_too_few_digits(mix, "CO2")
 
     expect stored_rows() == rows_before and count_writes_containing("5.03498") == 0
     expect acme.get("/cylinders/AB-123").body == first.body
-    expect values_in(upload_for(acme, wide, "AB-123", a, "3")) == [5.04]
+    expect values_in(upload_minutes(acme, wide, "AB-123", a, "3")) == [5.04]
   })
 }
 
 test "a spread of exactly 0.2% of the rounded value holds, and any more doesn't" with scenarios {
   with_server(() => {
     acme = sign_up("acme")
-    expect values_in(upload_with(acme, ["5.035", "5.045", "5.035", "5.045"], "2")) == [5]
-    over = upload_with(acme, ["5.035", "5.04500001", "5.035", "5.045"], "2")
+    expect values_in(upload_minutes(acme, ["5.035", "5.045", "5.035", "5.045"], digits: "2")) == [5]
+    over = upload_minutes(acme, ["5.035", "5.04500001", "5.035", "5.045"], digits: "2")
     expect is_too_few_digits(over, "CO2")
   })
 }
@@ -157,11 +151,11 @@ test "other digits take a replacement, and each certificate keeps its values" wi
   levels = ["5.0678"; 4]
   with_server(() => {
     acme = sign_up("acme")
-    first = upload_for(acme, levels, "AB-123", digits: "4")
+    first = upload_minutes(acme, levels, "AB-123", digits: "4")
     expect first.status() == 201 and values_in(first) == [5.068]
     a = first.text_at("id")
-    expect is_conflict(upload_for(acme, levels, "AB-123", digits: "3"), "already_certified", a)
-    second = upload_for(acme, levels, "AB-123", a, "3")
+    expect is_conflict(upload_minutes(acme, levels, "AB-123", digits: "3"), "already_certified", a)
+    second = upload_minutes(acme, levels, "AB-123", a, "3")
     expect second.status() == 201 and values_in(second) == [5.07]
 
     kill()
@@ -181,7 +175,7 @@ test "other digits take a replacement, and each certificate keeps its values" wi
 
 // Uploads the same trace for AB-123 each time.
 fn restate(client: TestClient, digits: Str?, replaces: Str?) -> Reply {
-  upload_for(client, ["5.0678"; 4], "AB-123", replaces, digits)
+  upload_minutes(client, ["5.0678"; 4], "AB-123", replaces, digits)
 }
 
 test "a cylinder can go back to its earlier digits, unless they were voided" with scenarios {
@@ -206,7 +200,7 @@ test "a cylinder can go back to its earlier digits, unless they were voided" wit
 
     expect void(acme, b).status() == 200
     expect is_conflict(restate(acme, "3", c), "not_valid", b)
-    refill = upload_for(acme, ["5.1"; 4], "AB-123", c, "4")
+    refill = upload_minutes(acme, ["5.1"; 4], "AB-123", c, "4")
     expect refill.status() == 201
     expect is_conflict(restate(acme, "4", refill.text_at("id")), "not_valid", c)
     expect acme.get("/cylinders/AB-123").body == refill.body
@@ -217,18 +211,18 @@ test "an upload with no cylinder can go back to having no digits" with scenarios
   levels = ["5.0678"; 4]
   with_server(() => {
     acme = sign_up("acme")
-    first = upload_for(acme, levels, none)
+    first = upload_minutes(acme, levels)
     a = first.text_at("id")
-    second = upload_for(acme, levels, none, a, "3")
+    second = upload_minutes(acme, levels, replaces: a, digits: "3")
     b = second.text_at("id")
-    back = upload_for(acme, levels, none, b)
+    back = upload_minutes(acme, levels, replaces: b)
     c = back.text_at("id")
     expect [first, second, back].all(reply => reply.status() == 201) and c != a and c != b
     expect back.json_at("digits") == "null" and values_in(back) == [5.0678]
 
-    again = upload_for(acme, levels, none, b)
+    again = upload_minutes(acme, levels, replaces: b)
     expect again.status() == 200 and again.body == back.body
-    expect is_conflict(upload_for(acme, levels, none, a), "already_certified", c)
+    expect is_conflict(upload_minutes(acme, levels, replaces: a), "already_certified", c)
   })
 }
 
@@ -272,7 +266,7 @@ test "when copies of an upload race, one is certified for each number of digits"
   with_server(() => {
     acme = sign_up("acme")
     replies = simulate(only: [], () => {
-      tasks.map_index(4, i => upload_with(acme, ["5.0678"; 4], "{3 + i % 2}"))
+      tasks.map_index(4, i => upload_minutes(acme, ["5.0678"; 4], digits: "{3 + i % 2}"))
     })
 
     expect replies.map(reply => reply.status()).sorted() == [200, 200, 201, 201]

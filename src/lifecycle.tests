@@ -4,7 +4,7 @@ import json { Json }
 import random
 import server/scenarios { Reply, TestClient, kill, start }
 import ./main { with_server }
-import ./requests { sign_up, upload_for, void }
+import ./requests { sign_up, upload_minutes, void }
 
 type Lab = acme | bo
 
@@ -84,7 +84,7 @@ fn Model.upload(
   replaces: Text?,
 ) {
   field = digits.map(count => "{count}")
-  reply = upload_for(client, ["5.{level.zero_pad(2)}"; 4], cylinder, replaces, field)
+  reply = upload_minutes(client, ["5.{level.zero_pad(2)}"; 4], cylinder, replaces, field)
 
   // After a 200 or a 201, whatever the upload named is no longer valid, unless that's its own.
   if reply.status() < 300 and replaces is some(id) and id != reply.text_at("id") {

@@ -15,8 +15,8 @@ import server/scenarios {
   start, stored_rows, wait, write,
 }
 import ./requests {
-  fill_fields, join, log_in, minutes_file, right_code, send_form, send_slowly, settled_trace,
-  sign_up, trace_part, upload, upload_co2, upload_for, upload_minutes, void,
+  co2_target, fill_fields, join, log_in, minutes_file, right_code, send_form, send_slowly,
+  settled_trace, sign_up, trace_part, upload, upload_minutes, void,
 }
 
 pub fn with_server(scene: fn()) {
@@ -278,8 +278,8 @@ test "a purge is neither the longest stretch nor a component's own" with scenari
     reply = upload_minutes(
       sign_up("ann"),
       levels,
-      "O2,CO2",
-      each(`{"O2":21,"CO2":5}`, `{"CO2":5,"O2":21}`),
+      target: each(`{"O2":21,"CO2":5}`, `{"CO2":5,"O2":21}`),
+      components: "O2,CO2",
     )
     expect reply.status() == 422 and reply.text_at("error") == "not_settled"
     expect not reply.contains("settled_stretch")
@@ -294,7 +294,7 @@ test "the component that drifted in the sample is blamed, whatever the air befor
   air: List<Str> = List.filled_by(6, i => if i % 2 == 0 { "0.040,20.95" } else { "0.041,20.95" })
   levels = air + ["5,20.2", "5,20.4", "5,20.6", "5,20.8", "5,21"]
   with_server(() => {
-    reply = upload_minutes(sign_up("ann"), levels, "CO2,O2", `{"CO2":5,"O2":21}`)
+    reply = upload_minutes(sign_up("ann"), levels, target: `{"CO2":5,"O2":21}`)
     expect is_not_settled(reply, "O2", "O2 kept drifting")
     expect lines_of(reply, "longest_stretch") == (12, 12)
   })
@@ -343,7 +343,7 @@ test "a wrong blend is refused with the stretch that it settled in" with scenari
 
 test "a component whose target is 0 isn't compared with it" with scenarios {
   with_server(() => {
-    reply = upload_minutes(sign_up("ann"), ["5,0.0002"; 4], "CO2,H2O", `{"CO2":5,"H2O":0}`)
+    reply = upload_minutes(sign_up("ann"), ["5,0.0002"; 4], target: `{"CO2":5,"H2O":0}`)
     expect reply.status() == 201
     expect reply.json_at("window.components.0.value") == "5.00000000"
     expect reply.json_at("window.components.1.value") == "0.00020000"
@@ -353,7 +353,7 @@ test "a component whose target is 0 isn't compared with it" with scenarios {
 test "noise on a gas whose target is 0 blocks the mix" with scenarios {
   levels: List<Str> = List.filled_by(6, i => if i % 2 == 0 { "5,0" } else { "5,0.0001" })
   with_server(() => {
-    reply = upload_minutes(sign_up("ann"), levels, "CO2,CO", `{"CO2": 5, "CO": 0}`)
+    reply = upload_minutes(sign_up("ann"), levels, target: `{"CO2": 5, "CO": 0}`)
     expect is_not_settled(reply, "CO", "CO kept drifting")
     expect lines_of(reply, "longest_stretch") == (7, 7)
   })
@@ -373,7 +373,8 @@ test "a mix that held and then drifted is certified, and a misnamed field is ign
 
 test "readings that agree across a dropout aren't certified" with scenarios {
   with_server(() => {
-    reply = upload_co2(sign_up("ann"), "0,4.6\n1,4.8\n2,5\n3600,5\n3601,5.2\n")
+    file = "time,CO2\n0,4.6\n1,4.8\n2,5\n3600,5\n3601,5.2\n"
+    reply = upload(sign_up("ann"), file, target: co2_target)
     expect reply.status() == 422 and reply.text_at("error") == "not_settled"
     expect lines_of(reply, "longest_stretch") == (6, 6)
     expect reply.text_at("drifting_component") == "CO2"
@@ -382,7 +383,8 @@ test "readings that agree across a dropout aren't certified" with scenarios {
 
 test "just over a minute without a reading is a gap, and no component is blamed" with scenarios {
   with_server(() => {
-    reply = upload_co2(sign_up("ann"), "0,5\n60,5\n120,5\n180.000001,5\n240,5\n")
+    file = "time,CO2\n0,5\n60,5\n120,5\n180.000001,5\n240,5\n"
+    reply = upload(sign_up("ann"), file, target: co2_target)
     expect reply.status() == 422 and reply.text_at("error") == "not_settled"
     expect lines_of(reply, "longest_stretch") == (2, 4)
     expect reply.json_at("longest_stretch.seconds") == "120.000000"
@@ -394,21 +396,24 @@ test "just over a minute without a reading is a gap, and no component is blamed"
 test "a window before or after a gap is certified" with scenarios {
   with_server(() => {
     ann = sign_up("ann")
-    expect lines_of(upload_co2(ann, "0,5\n60,5\n120,5\n180,5\n3600,5\n"), "window") == (2, 5)
-    expect lines_of(upload_co2(ann, "-3600,5\n0,5\n60,5\n120,5\n180,5\n"), "window") == (3, 6)
+    before = upload(ann, "time,CO2\n0,5\n60,5\n120,5\n180,5\n3600,5\n", target: co2_target)
+    after = upload(ann, "time,CO2\n-3600,5\n0,5\n60,5\n120,5\n180,5\n", target: co2_target)
+    expect lines_of(before, "window") == (2, 5) and lines_of(after, "window") == (3, 6)
   })
 }
 
 test "a refusal speaks of a gap just when there's one and no component is named" with scenarios {
   with_server(() => {
     ann = sign_up("ann")
-    expect upload_co2(ann, "0,5\n60,5\n").text_at("message").ends_with(": the trace is too short")
-    expect is_not_settled(upload_co2(ann, "0,5\n1,5.1\n99,5\n"), "CO2", "CO2 kept drifting")
-    expect is_not_settled(upload_co2(ann, "0,5\n1,6\n99,5\n"), "CO2", too_little)
+    expect upload_minutes(ann, ["5"; 2]).text_at("message").ends_with(": the trace is too short")
+    drifted = upload(ann, "time,CO2\n0,5\n1,5.1\n99,5\n", target: co2_target)
+    expect is_not_settled(drifted, "CO2", "CO2 kept drifting")
+    strayed = upload(ann, "time,CO2\n0,5\n1,6\n99,5\n", target: co2_target)
+    expect is_not_settled(strayed, "CO2", too_little)
 
     // Each component is on target for one whole side of the gap.
     file = "time,A,B\n0,5,1\n60,5,1\n120,5,1\n180,5,1\n300,1,5\n360,1,5\n420,1,5\n480,1,5\n"
-    reply = send_form(ann, trace_part(file) + fill_fields(target: `{"A":5,"B":5}`))
+    reply = upload(ann, file, target: `{"A":5,"B":5}`)
     expect reply.text_at("error") == "off_target" and lines_of(reply, "settled_stretch") == (6, 9)
     expect reply.json_at("drifting_component") == "null"
     expect reply.text_at("message").contains("away from the target")
@@ -424,15 +429,20 @@ test "a repeated timestamp is refused by its line, even after the trace settled"
   })
 }
 
+// A trace of CO2 at 5, at these times of one day.
+fn dated_file(times: [Str]) -> Text {
+  "time,CO2\n" + times.map(time => "2027-01-07T{time},5\n").join("")
+}
+
 test "a date is cut to the microsecond, and may have any offset" with scenarios {
   times = ["09:00:00.0000009Z", "09:01:00Z", "10:02:00+01:00", "09:03:00Z"]
   with_server(() => {
     ann = sign_up("ann")
-    issued = upload_co2(ann, times.map(time => "2027-01-07T{time},5\n").join(""))
+    issued = upload(ann, dated_file(times), target: co2_target)
     expect issued.status() == 201 and lines_of(issued, "window") == (2, 5)
     expect issued.json_at("window.seconds") == "180.000000"
 
-    same = upload_co2(ann, "2027-01-07T09:00:00.0000001Z,5\n2027-01-07T09:00:00.0000009Z,5\n")
+    same = upload(ann, dated_file(["09:00:00.0000001Z", "09:00:00.0000009Z"]), target: co2_target)
     expect same.status() == 422 and same.text_at("error") == "time_not_increasing"
     expect same.int_at("line") == 3
   })
@@ -441,10 +451,10 @@ test "a date is cut to the microsecond, and may have any offset" with scenarios 
 test "components' names are case-sensitive" with scenarios {
   with_server(() => {
     ann = sign_up("ann")
-    misnamed = upload_minutes(ann, ["5"; 4], "CO2", `{"co2": 5}`)
+    misnamed = upload_minutes(ann, ["5"; 4], target: `{"co2": 5}`, components: "CO2")
     expect misnamed.status() == 400 and misnamed.text_at("field") == "target"
 
-    both = upload_minutes(ann, ["5,21"; 4], "CO2,co2", `{"CO2": 5, "co2": 21}`)
+    both = upload_minutes(ann, ["5,21"; 4], target: `{"CO2": 5, "co2": 21}`)
     expect both.status() == 201
     for column, (name, value) in [("CO2", "5.00000000"), ("co2", "21.00000000")] {
       expect both.text_at("window.components.{column}.name") == name
@@ -539,13 +549,13 @@ test "a trace that uses up the search's budget is too close to call, and isn't s
     // The budget can run out even if the trace settled.
     levels = seesaw + List.filled(each(0, 4), "5.4,5.4")
     for _ in 0..5 {  // Each of these gives its slot back, or the fifth would get 429.
-      reply = upload_minutes(ann, levels, "A,B", `{"A":5,"B":5}`)
+      reply = upload_minutes(ann, levels, target: `{"A":5,"B":5}`)
       expect reply.status() == 422 and reply.text_at("error") == "too_close_to_call"
       expect reply.text_at("message").contains("send a shorter one")
     }
 
     expect stored_rows() == rows_before and count_writes_containing("5.00499999") == 0
-    expect upload_minutes(ann, levels[58..] + ["5,5"; 4], "A,B", `{"A":5,"B":5}`).status() == 201
+    expect upload_minutes(ann, levels[58..] + ["5,5"; 4], target: `{"A":5,"B":5}`).status() == 201
   })
 }
 
@@ -768,11 +778,10 @@ fn set_up_lab(name: Str) -> Customer {
 
   // The access test knows a leak by the lab's name, so that goes in the trace, as a component.
   (file, target) = ("time,{name}\n0,5\n60,5\n120,5\n180,5\n", json.object().put(name, 5).finish())
-  form = trace_part(file) + fill_fields(target: target) + [:field("cylinder", "{name}-1")]
-  expect send_form(owner, form).status() == 201
+  expect upload(owner, file, target: target, cylinder: "{name}-1").status() == 201
   expect owner.get("/cylinders/{name}-1").status() == 200
-  mistyped = trace_part(file) + fill_fields("20", target: target)
-  expect void(owner, send_form(owner, mistyped).text_at("id"), "{name} mistyped it").status() == 200
+  reason = "{name} mistyped it"
+  expect void(owner, upload(owner, file, "20", target).text_at("id"), reason).status() == 200
   spare = as_user(name).with_login(log_in(name, "{name} password"))
   Customer { people: [owner], leavers: [(spare, spare.new_request("POST", "/logout", ""))] }
 }
@@ -810,17 +819,17 @@ test "no reply to a lab depends on what another lab does with the same serial" w
   set_time_limit(5m)
   two_worlds.run(with_server, worlds => {
     (bo, ann) = (sign_up("bo"), sign_up("ann"))
-    first = upload_for(bo, ["5"; 4], "AB-1").text_at("id")
-    anns = upload_for(ann, ["5"; 4], "AB-2").text_at("id")
+    first = upload_minutes(bo, ["5"; 4], "AB-1").text_at("id")
+    anns = upload_minutes(ann, ["5"; 4], "AB-2").text_at("id")
     _ = worlds.secretly(owner: ann, outsiders: [bo, anonymous()], () => {
-      expect upload_for(ann, ["5.1"; 4], "AB-2", anns).status() == 201
+      expect upload_minutes(ann, ["5.1"; 4], "AB-2", anns).status() == 201
       void(ann, anns)
     })
 
     move_clock(-30s)
-    expect upload_for(bo, ["5.1"; 4], "AB-2", anns).status() == 404
-    expect upload_for(bo, ["5.1"; 4], "AB-2").status() == 201
-    expect upload_for(bo, ["5.1"; 4], "AB-1", first).status() == 201
+    expect upload_minutes(bo, ["5.1"; 4], "AB-2", anns).status() == 404
+    expect upload_minutes(bo, ["5.1"; 4], "AB-2").status() == 201
+    expect upload_minutes(bo, ["5.1"; 4], "AB-1", first).status() == 201
     expect void(bo, first).status() == 200
     worlds.also_get([
       "/cylinders/AB-2",

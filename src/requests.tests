@@ -28,10 +28,13 @@ pub fn sign_up(name: Str) -> TestClient {
 pub const settled_trace =
   "time,CO2,O2\r\n0,1.2,20\r\n60,4.995,21\r\n120,5.005,21\r\n180,5,21.01\r\n240,5,21.03\r\n"
 
+pub const settled_target = `{"CO2":5,"O2":20.9}`
+pub const co2_target = `{"CO2":5}`
+
 pub fn fill_fields(
   pressure_bar: Str = "200",
   temperature_c: Str = "25",
-  target: Str = `{"CO2":5,"O2":20.9}`,
+  target: Str = settled_target,
 ) -> List<multipart.Part> {
   [
     :field("pressure_bar", pressure_bar),
@@ -50,43 +53,47 @@ pub fn send_form(client: TestClient, parts: [multipart.Part]) -> Reply {
     .call_with_bytes("POST", "/certificates", form.body)
 }
 
-pub fn upload(client: TestClient, file: Str = settled_trace, pressure_bar: Str = "200") -> Reply {
-  send_form(client, trace_part(file) + fill_fields(pressure_bar))
+// Sends a well-made form, with whichever of the optional fields are given.
+pub fn upload(
+  client: TestClient,
+  file: Str = settled_trace,
+  pressure_bar: Str = "200",
+  target: Str = settled_target,
+  cylinder: Str? = none,
+  replaces: Str? = none,
+  digits: Str? = none,
+) -> Reply {
+  var parts = trace_part(file) + fill_fields(pressure_bar, target: target)
+  if cylinder is some(serial) { parts.push(:field("cylinder", serial)) }
+  if replaces is some(id) { parts.push(:field("replaces", id)) }
+  if digits is some(count) { parts.push(:field("digits", count)) }
+  send_form(client, parts)
 }
 
-pub fn upload_co2(client: TestClient, rows: Str) -> Reply {
-  send_form(client, trace_part("time,CO2\n{rows}") + fill_fields(target: `{"CO2":5}`))
-}
-
-// Uploads a trace with a line of `levels` for each minute.
+// Uploads a trace with a line of `levels` for each minute. Unless `components` is given, its header
+// has the target's, in the same order.
 pub fn upload_minutes(
   client: TestClient,
   levels: [Str],
-  components: Str = "CO2",
-  target: Str = `{"CO2":5}`,
+  cylinder: Str? = none,
+  replaces: Str? = none,
+  digits: Str? = none,
+  target: Str = co2_target,
+  components: Str? = none,
 ) -> Reply {
-  send_form(client, trace_part(minutes_file(levels, components)) + fill_fields(target: target))
+  file = minutes_file(levels, components else names_in(target))
+  upload(client, file, "200", target, cylinder, replaces, digits)
+}
+
+fn names_in(target: Str) -> Text {
+  shares = json.try_decode<Map<Text, F64>>(target) else panic("a target is a JSON object")
+  shares.keys().join(",")
 }
 
 pub fn minutes_file(levels: [Str], components: Str = "CO2") -> Text {
   var file = "time,{components}\n"
   for minute, cells in levels { file.add("{minute * 60},{cells}\n") }
   file
-}
-
-// Uploads a reading of CO2 for each minute, with whichever of the optional fields are given.
-pub fn upload_for(
-  client: TestClient,
-  levels: [Str],
-  cylinder: Str?,
-  replaces: Str? = none,
-  digits: Str? = none,
-) -> Reply {
-  var parts = trace_part(minutes_file(levels)) + fill_fields(target: `{"CO2":5}`)
-  if cylinder is some(serial) { parts.push(:field("cylinder", serial)) }
-  if replaces is some(id) { parts.push(:field("replaces", id)) }
-  if digits is some(count) { parts.push(:field("digits", count)) }
-  send_form(client, parts)
 }
 
 pub fn void(client: TestClient, id: Str, reason: Str = "valve leaked") -> Reply {

@@ -1,11 +1,17 @@
 // Scenes of the whole server, about what a mix's values add up to.
 import server/scenarios { Reply, TestClient, count_writes_containing, stored_rows }
-import ./digits { upload_mix, values_in }
+import ./digits { values_in }
 import ./main { with_server }
-import ./requests { fill_fields, minutes_file, send_form, sign_up, trace_part }
+import ./requests { sign_up, upload_minutes }
 
-fn upload_halves(client: TestClient, levels: [Str], digits: Str? = none) -> Reply {
-  upload_mix(client, levels, "A,B", `{"A": 50, "B": 50}`, digits)
+fn upload_halves(
+  client: TestClient,
+  levels: [Str],
+  digits: Str? = none,
+  cylinder: Str? = none,
+  replaces: Str? = none,
+) -> Reply {
+  upload_minutes(client, levels, cylinder, replaces, digits, `{"A": 50, "B": 50}`)
 }
 
 fn is_impossible(reply: Reply, total: Str) -> Bool {
@@ -26,15 +32,13 @@ test "a mix of 110% is refused, and no other window is tried" with scenarios {
 }
 
 test "an impossible mix is refused whatever it replaces, and supersedes nothing" with scenarios {
-  fields = fill_fields(target: `{"A": 50, "B": 50}`) + [:field("cylinder", "AB-1")]
   with_server(() => {
     acme = sign_up("acme")
-    issued = send_form(acme, trace_part(minutes_file(["50,50"; 4], "A,B")) + fields)
+    issued = upload_halves(acme, ["50,50"; 4], cylinder: "AB-1")
     expect issued.status() == 201
     for replaces in [some(issued.text_at("id")), some("nope"), none] {
-      var form = trace_part(minutes_file(["55,55"; 4], "A,B")) + fields
-      if replaces is some(id) { form.push(:field("replaces", id)) }
-      expect is_impossible(send_form(acme, form), "110.00000000")
+      reply = upload_halves(acme, ["55,55"; 4], cylinder: "AB-1", replaces: replaces)
+      expect is_impossible(reply, "110.00000000")
     }
 
     expect acme.get("/cylinders/AB-1").body == issued.body
