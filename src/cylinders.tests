@@ -6,15 +6,12 @@ import server/scenarios {
   start, stored_rows, wait,
 }
 import ./main { two_files, with_limits, with_server }
-import ./requests {
+import ./scenes/replies {
+  has_no_valid_certificate, is_bad_field, is_conflict, is_refusal, is_same_but_for_status, pages_of,
+}
+import ./scenes/requests {
   co2_target, fill_fields, minutes_file, send_form, settled_trace, sign_up, trace_part,
   upload_minutes, void,
-}
-
-pub fn is_bad_field(reply: Reply, field: Str) -> Bool {
-  reply.status() == 400
-    and reply.text_at("error") == "bad_request"
-    and reply.text_at("field") == field
 }
 
 test "a certificate names its cylinder, and a repeat needs the same one" with scenarios {
@@ -55,19 +52,6 @@ test "an upload with a bad serial is refused before its readings are judged" wit
     expect stored_rows() == rows_before and count_writes_containing("60,4.9") == 0
     expect upload_minutes(acme, ["4.9"; 4], "A".repeat(40)).status() == 201
   })
-}
-
-pub fn is_conflict(reply: Reply, code: Str, id: Str) -> Bool {
-  reply.status() == 409 and reply.text_at("error") == code and reply.text_at("certificate") == id
-}
-
-// Whether the two replies agree on all that superseding and voiding leave alone.
-fn is_same_but_for_status(one: Reply, other: Reply) -> Bool {
-  fields = [
-    "id", "cylinder", "replaces", "issued_at", "pressure_bar", "temperature_c",
-    "pressure_bar_at_15c", "target", "digits", "window", "trace",
-  ]
-  fields.all(field => one.json_at(field) == other.json_at(field))
 }
 
 test "a void certificate keeps its first reason and time, and its upload is refused"
@@ -190,11 +174,6 @@ test "when voids race, they all get the one reason that was kept" with scenarios
   })
 }
 
-fn has_no_valid_certificate(lab: TestClient, serial: Str) -> Bool {
-  reply = lab.get("/cylinders/{serial}")
-  reply.status() == 404 and reply.text_at("error") == "no_valid_certificate"
-}
-
 test "a cylinder is looked up by its serial" with scenarios {
   with_server(() => {
     acme = sign_up("acme")
@@ -245,7 +224,7 @@ test "a refill supersedes the certificate that it names, which stays as it was" 
     first = upload_minutes(acme, ["5"; 4], "AB-123")
     a = first.text_at("id")
     drifting = upload_minutes(acme, ["5", "5.1", "5.2", "5.3"], "AB-123", a)
-    expect drifting.status() == 422 and drifting.text_at("error") == "not_settled"
+    expect is_refusal(drifting, 422, "not_settled")
     expect acme.get("/certificates/{a}").body == first.body
 
     refill = upload_minutes(acme, ["5.1"; 4], "AB-123", each(a, " {a}\n"))
@@ -355,19 +334,6 @@ test "a lab can't replace another lab's certificate, or tell that it exists" wit
       and reply.body == upload_minutes(bo, ["5"; 4], cylinder, "unknown").body
     expect acme.get("/cylinders/AB-123").body == issued.body
   })
-}
-
-// Returns the ids on each page of a list.
-fn pages_of(lab: TestClient, query: Str) -> List<List<Text>> {
-  var pages = List<List<Text>>(), from = ""
-  loop {
-    page = lab.get("/certificates?{query}&from={from}")
-    pages.push(
-      List.filled_by(page.int_at("certificates.size"), i => page.text_at("certificates.{i}.id"))
-    )
-    if page.json_at("next") == "null" { return pages }
-    from = page.text_at("next")
-  }
 }
 
 test "a list has just the cylinder and the status that are asked for" with scenarios {

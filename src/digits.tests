@@ -1,17 +1,10 @@
 // Scenes of the whole server, about the digits that a certificate states its values to.
-import json
 import tasks
 import server/scenarios { Reply, TestClient, count_writes_containing, kill, start, stored_rows }
-import ./cylinders { is_bad_field, is_conflict }
 import ./main { with_server }
-import ./requests {
+import ./scenes/replies { is_bad_field, is_conflict, is_refusal, is_too_few_digits, values_in }
+import ./scenes/requests {
   co2_target, fill_fields, minutes_file, send_form, sign_up, trace_part, upload_minutes, void,
-}
-import ./trace { Percent }
-import ./views { CertificateView }
-
-pub fn values_in(reply: Reply) -> List<Percent> {
-  json.decode<CertificateView>(reply.body).window.components.map(it => it.value)
 }
 
 test "a value is stated to the digits that are asked for, and a repeat needs the same ones"
@@ -96,16 +89,10 @@ test "readings are judged as they were read, and a refusal isn't rounded" with s
       (["5.5123"; 4], "off_target"),
     ] {
       refusal = upload_minutes(acme, levels, digits: "2")
-      expect refusal.status() == 422 and refusal.text_at("error") == code
+      expect is_refusal(refusal, 422, code)
       expect refusal.body == upload_minutes(acme, levels).body
     }
   })
-}
-
-fn is_too_few_digits(reply: Reply, component: Str) -> Bool {
-  reply.status() == 422
-    and reply.text_at("error") == "too_few_digits"
-    and reply.text_at("component") == component
 }
 
 // These are 0.01004 apart, which is within 0.2% of 5.04 and not of 5.0.

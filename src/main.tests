@@ -8,13 +8,14 @@ import tasks
 import server/access_test { Customer }
 import server/attachments
 import server/request_search
-import server/two_worlds
 import server/scenarios {
   Reply, TestClient, anonymous, as_user, checkpoint, count_files_containing,
   count_writes_containing, kill, main_host, move_clock, power_loss, run_command, set_disk_fault,
   start, stored_rows, wait, write,
 }
-import ./requests {
+import server/two_worlds
+import ./scenes/replies { is_bad_field, is_bad_join_code, is_not_settled, is_refusal, lines_of }
+import ./scenes/requests {
   co2_target, fill_fields, join, log_in, minutes_file, right_code, send_form, send_slowly,
   settled_trace, sign_up, trace_part, upload, upload_minutes, void,
 }
@@ -35,10 +36,6 @@ pub fn with_limits(limits: Limits, scene: fn()) {
 }
 
 pub const two_files = Limits { quota: attachments.Options { max_files_per_owner: 2 } }
-
-fn is_bad_join_code(reply: Reply) -> Bool {
-  reply.status() == 403 and reply.text_at("error") == "bad_join_code"
-}
 
 test "only a lab that has the join code gets an account" with scenarios {
   with_server(() => {
@@ -61,11 +58,11 @@ test "the join code is checked before the name and the password" with scenarios 
     expect join("acme", right_code).status() == 200
     expect is_bad_join_code(join("acme", none))
     taken = join("acme", right_code)
-    expect taken.status() == 409 and taken.text_at("error") == "taken"
+    expect is_refusal(taken, 409, "taken")
 
     expect is_bad_join_code(join("bo", none, password: "a"))
     short = join("bo", right_code, password: "a")
-    expect short.status() == 400 and short.text_at("error") == "bad_password"
+    expect is_refusal(short, 400, "bad_password")
     expect is_bad_join_code(anonymous().post("/join", "not JSON"))
   })
 }
@@ -225,17 +222,12 @@ test "the fields may come before the file" with scenarios {
 test "an unsettled trace gets its longest stretch and what drifted" with scenarios {
   with_server(() => {
     reply = upload(sign_up("ann"), "time,CO2,O2\n0,5,19\n60,5,20\n120,5,20\n180,5,21\n")
-    expect reply.status() == 422 and reply.text_at("error") == "not_settled"
+    expect is_refusal(reply, 422, "not_settled")
     expect reply.text_at("drifting_component") == "O2"
     expect reply.int_at("longest_stretch.first_line") == 3
     expect reply.int_at("longest_stretch.last_line") == 4
     expect reply.json_at("longest_stretch.seconds") == "60.000000"
   })
-}
-
-// The first and last lines of the stretch in one of a reply's fields.
-fn lines_of(reply: Reply, field: Str) -> (Int, Int) {
-  (reply.int_at("{field}.first_line"), reply.int_at("{field}.last_line"))
 }
 
 test "the sample is certified, and not a longer purge before it" with scenarios {
@@ -262,7 +254,7 @@ test "a steady purge isn't certified when the sample never settled" with scenari
     ann = sign_up("ann")
     rows_before = stored_rows()
     reply = upload_minutes(ann, ["0", "0", "0", "0", "4.8", "4.9", "5", "5.1"])
-    expect reply.status() == 422 and reply.text_at("error") == "off_target"
+    expect is_refusal(reply, 422, "off_target")
     expect reply.text_at("message").contains("settled away from the target")
     expect lines_of(reply, "settled_stretch") == (2, 5)
     expect reply.json_at("settled_stretch.components.0.value") == "0.00000000"
@@ -281,7 +273,7 @@ test "a purge is neither the longest stretch nor a component's own" with scenari
       target: each(`{"O2":21,"CO2":5}`, `{"CO2":5,"O2":21}`),
       components: "O2,CO2",
     )
-    expect reply.status() == 422 and reply.text_at("error") == "not_settled"
+    expect is_refusal(reply, 422, "not_settled")
     expect not reply.contains("settled_stretch")
     expect lines_of(reply, "longest_stretch") == (7, 8)
     expect reply.json_at("longest_stretch.seconds") == "60.000000"
@@ -298,13 +290,6 @@ test "the component that drifted in the sample is blamed, whatever the air befor
     expect is_not_settled(reply, "O2", "O2 kept drifting")
     expect lines_of(reply, "longest_stretch") == (12, 12)
   })
-}
-
-fn is_not_settled(reply: Reply, component: Str?, reason: Str) -> Bool {
-  reply.status() == 422
-    and reply.text_at("error") == "not_settled"
-    and reply.json_at("drifting_component") == (component.map(name => json.quote(name)) else "null")
-    and reply.text_at("message").ends_with(": {reason}")
 }
 
 const too_little = "too little of the trace was on target"
@@ -334,7 +319,7 @@ test "a reading exactly 10% from its target is on target" with scenarios {
 test "a wrong blend is refused with the stretch that it settled in" with scenarios {
   with_server(() => {
     reply = upload_minutes(sign_up("ann"), [each("5.50000001", "4.49999999"); 4])
-    expect reply.status() == 422 and reply.text_at("error") == "off_target"
+    expect is_refusal(reply, 422, "off_target")
     expect lines_of(reply, "settled_stretch") == (2, 5)
     expect reply.json_at("longest_stretch") == "null"
     expect reply.text_at("drifting_component") == "CO2"
@@ -375,7 +360,7 @@ test "readings that agree across a dropout aren't certified" with scenarios {
   with_server(() => {
     file = "time,CO2\n0,4.6\n1,4.8\n2,5\n3600,5\n3601,5.2\n"
     reply = upload(sign_up("ann"), file, target: co2_target)
-    expect reply.status() == 422 and reply.text_at("error") == "not_settled"
+    expect is_refusal(reply, 422, "not_settled")
     expect lines_of(reply, "longest_stretch") == (6, 6)
     expect reply.text_at("drifting_component") == "CO2"
   })
@@ -385,7 +370,7 @@ test "just over a minute without a reading is a gap, and no component is blamed"
   with_server(() => {
     file = "time,CO2\n0,5\n60,5\n120,5\n180.000001,5\n240,5\n"
     reply = upload(sign_up("ann"), file, target: co2_target)
-    expect reply.status() == 422 and reply.text_at("error") == "not_settled"
+    expect is_refusal(reply, 422, "not_settled")
     expect lines_of(reply, "longest_stretch") == (2, 4)
     expect reply.json_at("longest_stretch.seconds") == "120.000000"
     expect reply.json_at("drifting_component") == "null"
@@ -424,7 +409,7 @@ test "a refusal speaks of a gap just when there's one and no component is named"
 test "a repeated timestamp is refused by its line, even after the trace settled" with scenarios {
   with_server(() => {
     reply = upload(sign_up("ann"), "{settled_trace}240,5,21\r\n100,5,21\r\n")
-    expect reply.status() == 422 and reply.text_at("error") == "time_not_increasing"
+    expect is_refusal(reply, 422, "time_not_increasing")
     expect reply.int_at("line") == 7
   })
 }
@@ -443,7 +428,7 @@ test "a date is cut to the microsecond, and may have any offset" with scenarios 
     expect issued.json_at("window.seconds") == "180.000000"
 
     same = upload(ann, dated_file(["09:00:00.0000001Z", "09:00:00.0000009Z"]), target: co2_target)
-    expect same.status() == 422 and same.text_at("error") == "time_not_increasing"
+    expect is_refusal(same, 422, "time_not_increasing")
     expect same.int_at("line") == 3
   })
 }
@@ -452,7 +437,7 @@ test "components' names are case-sensitive" with scenarios {
   with_server(() => {
     ann = sign_up("ann")
     misnamed = upload_minutes(ann, ["5"; 4], target: `{"co2": 5}`, components: "CO2")
-    expect misnamed.status() == 400 and misnamed.text_at("field") == "target"
+    expect is_bad_field(misnamed, "target")
 
     both = upload_minutes(ann, ["5,21"; 4], target: `{"CO2": 5, "co2": 21}`)
     expect both.status() == 201
@@ -550,7 +535,7 @@ test "a trace that uses up the search's budget is too close to call, and isn't s
     levels = seesaw + List.filled(each(0, 4), "5.4,5.4")
     for _ in 0..5 {  // Each of these gives its slot back, or the fifth would get 429.
       reply = upload_minutes(ann, levels, target: `{"A":5,"B":5}`)
-      expect reply.status() == 422 and reply.text_at("error") == "too_close_to_call"
+      expect is_refusal(reply, 422, "too_close_to_call")
       expect reply.text_at("message").contains("send a shorter one")
     }
 
@@ -598,9 +583,7 @@ test "a page has 1 to 200 certificates" with scenarios {
     ann = sign_up("ann")
     for bar in ["100", "150"] { expect upload(ann, pressure_bar: bar).status() == 201 }
     for limit in ["0", "201", "two"] {
-      reply = ann.get("/certificates?limit={limit}")
-      expect reply.status() == 400 and reply.text_at("error") == "bad_request"
-      expect reply.text_at("field") == "limit"
+      expect is_bad_field(ann.get("/certificates?limit={limit}"), "limit")
     }
 
     expect ann.get("/certificates?limit=1").int_at("certificates.size") == 1

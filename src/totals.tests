@@ -1,8 +1,8 @@
 // Scenes of the whole server, about what a mix's values add up to.
 import server/scenarios { Reply, TestClient, count_writes_containing, stored_rows }
-import ./digits { values_in }
 import ./main { with_server }
-import ./requests { sign_up, upload_minutes }
+import ./scenes/replies { is_impossible, values_in }
+import ./scenes/requests { sign_up, upload_minutes }
 
 fn upload_halves(
   client: TestClient,
@@ -12,12 +12,6 @@ fn upload_halves(
   replaces: Str? = none,
 ) -> Reply {
   upload_minutes(client, levels, cylinder, replaces, digits, `{"A": 50, "B": 50}`)
-}
-
-fn is_impossible(reply: Reply, total: Str) -> Bool {
-  reply.status() == 422
-    and reply.text_at("error") == "impossible_mix"
-    and reply.json_at("total") == total
 }
 
 test "a mix of 110% is refused, and no other window is tried" with scenarios {
