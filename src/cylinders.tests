@@ -133,17 +133,6 @@ test "voiding ignores other fields and idempotency keys" with scenarios {
   })
 }
 
-test "only a certificate's own lab can void it" with scenarios {
-  with_server(() => {
-    (acme, bo) = (sign_up("acme"), sign_up("bo"))
-    issued = upload_minutes(acme, ["5"; 4], "AB-123")
-    id = issued.text_at("id")
-    expect void(anonymous(), id).status() == 401
-    expect void(bo, id).status() == 404 and void(bo, id).body == void(bo, "unknown").body
-    expect acme.get("/certificates/{id}").body == issued.body
-  })
-}
-
 test "voiding works at the quota, and frees none of it" with scenarios {
   with_limits(two_files, () => {
     acme = sign_up("acme")
@@ -204,17 +193,6 @@ test "a cylinder gets no second certificate until its first is void" with scenar
     expect void(acme, first).status() == 200 and has_no_valid_certificate(acme, "AB-123")
     second = upload_minutes(acme, ["5.1"; 4], "AB-123")
     expect second.status() == 201 and acme.get("/cylinders/AB-123").body == second.body
-  })
-}
-
-test "each lab's serials are its own" with scenarios {
-  with_server(() => {
-    (acme, bo) = (sign_up("acme"), sign_up("bo"))
-    issued = upload_minutes(acme, ["5.2"; 4], "AB-123")
-    expect has_no_valid_certificate(bo, "AB-123")
-    other = upload_minutes(bo, ["5.2"; 4], "AB-123")
-    expect other.status() == 201 and bo.get("/cylinders/AB-123").body == other.body
-    expect acme.get("/cylinders/AB-123").body == issued.body
   })
 }
 
@@ -321,18 +299,6 @@ test "voiding brings no certificate back, and a superseded one can be voided" wi
     voided = void(acme, a)
     expect voided.text_at("status") == "void" and voided.text_at("superseded_by") == b
     expect latest.status() == 201 and acme.get("/cylinders/AB-123").body == latest.body
-  })
-}
-
-test "a lab can't replace another lab's certificate, or tell that it exists" with scenarios {
-  with_server(() => {
-    (acme, bo) = (sign_up("acme"), sign_up("bo"))
-    issued = upload_minutes(acme, ["5.2"; 4], "AB-123")
-    cylinder: Str? = each("AB-123", none)
-    reply = upload_minutes(bo, ["5"; 4], cylinder, issued.text_at("id"))
-    expect reply.status() == 404
-      and reply.body == upload_minutes(bo, ["5"; 4], cylinder, "unknown").body
-    expect acme.get("/cylinders/AB-123").body == issued.body
   })
 }
 

@@ -1,27 +1,25 @@
 // These tests run the real server on a simulated network, disk and clock.
 import codec
-import json
 import multipart
 import sha256
 import sim
 import tasks
-import server/access_test { Customer }
 import server/attachments
-import server/request_search
 import server/scenarios {
-  Reply, TestClient, anonymous, as_user, checkpoint, count_files_containing,
-  count_writes_containing, kill, main_host, move_clock, power_loss, run_command, set_disk_fault,
-  start, stored_rows, wait, write,
+  TestClient, anonymous, checkpoint, count_files_containing, count_writes_containing, kill,
+  move_clock, power_loss, start, stored_rows, wait,
 }
-import server/two_worlds
-import ./scenes/replies { is_bad_field, is_bad_join_code, is_not_settled, is_refusal, lines_of }
+import ./scenes/replies { is_bad_field, is_not_settled, is_refusal, lines_of }
 import ./scenes/requests {
-  co2_target, fill_fields, join, log_in, minutes_file, right_code, send_form, send_slowly,
-  settled_trace, sign_up, trace_part, upload, upload_minutes, void,
+  co2_target, fill_fields, minutes_file, right_code, send_form, send_slowly, settled_trace, sign_up,
+  trace_part, upload, upload_minutes,
 }
 
-pub fn with_server(scene: fn()) {
-  scenarios.run(main, settings: ["JOIN_CODE={right_code}"], scene)
+pub fn with_server(scene: fn()) { with_settings(["JOIN_CODE={right_code}"], scene) }
+
+// Without `autostart`, the scene starts the server itself.
+pub fn with_settings(settings: [Str], autostart: Bool = true, scene: fn()) {
+  scenarios.run(main, autostart: autostart, settings: settings, scene)
 }
 
 pub fn with_limits(limits: Limits, scene: fn()) {
@@ -36,155 +34,6 @@ pub fn with_limits(limits: Limits, scene: fn()) {
 }
 
 pub const two_files = Limits { quota: attachments.Options { max_files_per_owner: 2 } }
-
-test "only a lab that has the join code gets an account" with scenarios {
-  with_server(() => {
-    rows_before = stored_rows()
-    expect is_bad_join_code(join("acme", none))
-    for code in ["wrong-horse-battery", "correct-horse-batter", "Correct-horse-battery"] {
-      expect is_bad_join_code(join("acme", code))
-    }
-
-    expect stored_rows() == rows_before and log_in("acme").status() == 401
-
-    joined = join("acme", right_code)
-    expect joined.status() == 200
-    expect upload_minutes(as_user("acme").with_login(joined), ["5"; 4]).status() == 201
-  })
-}
-
-test "the join code is checked before the name and the password" with scenarios {
-  with_server(() => {
-    expect join("acme", right_code).status() == 200
-    expect is_bad_join_code(join("acme", none))
-    taken = join("acme", right_code)
-    expect is_refusal(taken, 409, "taken")
-
-    expect is_bad_join_code(join("bo", none, password: "a"))
-    short = join("bo", right_code, password: "a")
-    expect is_refusal(short, 400, "bad_password")
-    expect is_bad_join_code(anonymous().post("/join", "not JSON"))
-  })
-}
-
-test "a code with anything added isn't the join code" with scenarios {
-  with_server(() => {
-    for code in [
-      "",
-      "{right_code}x",
-      "x{right_code}",
-      "{right_code}, {right_code}",
-      "{right_code}é",
-    ] {
-      expect is_bad_join_code(join("acme", code))
-    }
-
-    second = each("wrong-horse-battery", right_code)
-    body = `{"name":"acme","password":"a long password"}`
-    head = "POST /join HTTP/1.1\r\nhost: 127.0.0.1\r\ncontent-type: application/json\r\n"
-      + "x-join-code: {right_code}\r\nx-join-code: {second}\r\ncontent-length: {body.size}\r\n"
-    expect write("twice", "{head}\r\n{body}", 2s) is [reply] and is_bad_join_code(reply)
-    expect log_in("acme").status() == 401
-  })
-}
-
-fn expect_sign_up_closed() {
-  expect is_bad_join_code(join("bo", none))
-  for code in ["", right_code] { expect is_bad_join_code(join("bo", code)) }
-}
-
-test "sign-up is closed if the join code is unset or empty" with scenarios {
-  scenarios.run(main, () => {
-    expect_sign_up_closed()
-    start(["JOIN_CODE="])
-    expect_sign_up_closed()
-  })
-}
-
-test "only joining needs the join code, so it can be changed" with scenarios {
-  with_server(() => {
-    acme = as_user("acme").with_login(join("acme", right_code))
-    issued = upload_minutes(acme, ["5"; 4])
-    for code in ["", "sixteen-letters!"] {
-      start(["JOIN_CODE={code}"])
-      expect is_bad_join_code(join("bo", right_code))
-      expect acme.get("/certificates").json_at("certificates.0") == issued.body
-      expect log_in("acme").status() == 200
-    }
-
-    expect join("bo", "sixteen-letters!").status() == 200
-  })
-}
-
-test "a join code may be 16 to 200 of any printable characters" with scenarios {
-  printable = List.filled_by(94, i => "{Char(u8(33 + i))}").join("")
-  code = each("sixteen-letters!", "x".repeat(200), printable)
-  scenarios.run(
-    main,
-    settings: ["JOIN_CODE={code}"],
-    () => expect join("acme", code).status() == 200,
-  )
-}
-
-test "with any other join code, the server names the setting and doesn't start" with scenarios {
-  code: Text = each(
-    "fifteen-letters",
-    "x".repeat(201),
-    "correct horse battery",
-    "{right_code} ",
-    "{right_code}\n",
-    "{right_code}\u{7f}",
-    "{right_code}é",
-    " ".repeat(16),
-  )
-
-  scenarios.run(main, autostart: false, settings: ["JOIN_CODE={code}"], () => {
-    ended = run_command("")
-    expect ended.exit_code == 2 and ended.stderr.contains("JOIN_CODE")
-    expect not ended.stderr.contains(code) and ended.stdout.is_empty()
-    expect main_host().edit_disk(disk => disk.changes_tried) == 0
-  })
-}
-
-test "the join code is never in a reply, the log or the data folder" with scenarios {
-  scenarios.run(main, autostart: false, settings: ["JOIN_CODE={right_code}"], () => {
-    since = checkpoint()
-    start([])
-    var replies: List<Reply> = [
-      join("acme", right_code),
-      join("acme", right_code),
-      join("bo", right_code, password: "a"),
-      join("bo", none),
-      join("bo", "{right_code}x"),
-    ]
-
-    set_disk_fault(:error)
-    replies.push(join("bo", right_code))
-
-    expect replies.map(reply => reply.status()) == [200, 409, 400, 403, 403, 503]
-    expect not replies.any(reply => reply.contains(right_code))
-    expect since.places_reached(right_code).is_empty() and not since.output().contains(right_code)
-    expect count_writes_containing(right_code) == 0 and count_writes_containing("acme") > 0
-  })
-}
-
-test "a new lab has no certificates, and a stranger can't ask" with scenarios {
-  with_server(() => {
-    expect sign_up("ann").get("/certificates").body == `{"certificates":[],"next":null}`
-    expect anonymous().get("/certificates").status() == 401
-    expect upload(anonymous()).status() == 401
-  })
-}
-
-test "logging out ends just that token" with scenarios {
-  with_server(() => {
-    first = sign_up("ann")
-    second = as_user("ann").with_login(log_in("ann", "ann password"))
-    expect second.post("/logout", "").status() == 204
-    expect second.get("/certificates").status() == 401
-    expect first.get("/certificates").status() == 200
-  })
-}
 
 test "the health check needs no token" with scenarios {
   with_server(() => {
@@ -649,15 +498,6 @@ test "uploads at the same time each keep their own window, fill and file" with s
   })
 }
 
-test "another lab can't see a certificate or its trace" with scenarios {
-  with_server(() => {
-    path = "/certificates/{upload(sign_up("ann")).text_at("id")}"
-    bo = sign_up("bo")
-    expect bo.get("/certificates").int_at("certificates.size") == 0
-    expect bo.get(path).status() == 404 and bo.get("{path}/trace").status() == 404
-  })
-}
-
 test "a repeated upload gets the first certificate, and any other gets its own" with scenarios {
   with_server(() => {
     ann = sign_up("ann")
@@ -754,90 +594,4 @@ test "a crash or a bad disk leaves no file without a certificate" with scenarios
     wait(1h)
     expect count_files_containing("120,5.005,21") == 2
   })
-}
-
-fn set_up_lab(name: Str) -> Customer {
-  owner = sign_up(name)
-
-  // The access test knows a leak by the lab's name, so that goes in the trace, as a component.
-  (file, target) = ("time,{name}\n0,5\n60,5\n120,5\n180,5\n", json.object().put(name, 5).finish())
-  expect upload(owner, file, target: target, cylinder: "{name}-1").status() == 201
-  expect owner.get("/cylinders/{name}-1").status() == 200
-  reason = "{name} mistyped it"
-  expect void(owner, upload(owner, file, "20", target).text_at("id"), reason).status() == 200
-  spare = as_user(name).with_login(log_in(name, "{name} password"))
-  Customer { people: [owner], leavers: [(spare, spare.new_request("POST", "/logout", ""))] }
-}
-
-test "each route keeps labs apart" with scenarios {
-  set_time_limit(5m)
-  access_test.run(with_server, set_up_lab)
-}
-
-test "no sequence of requests breaks a rule" (seed: request_search.Seed) with scenarios {
-  request_search.run(with_server, seed, set_up_lab)
-}
-
-// Ann's secret is an upload that Bo sends too, and that falls between his own certificates.
-test "no reply to a lab depends on another lab's certificate" with scenarios {
-  set_time_limit(5m)
-  clock_change = each(0s, -30s, -1h)
-  two_worlds.run(with_server, worlds => {
-    // Ann's keys sort after Bo's, so a walk from the newest would meet hers first.
-    (bo, ann) = (sign_up("bo"), sign_up("ann"))
-    expect upload(bo, pressure_bar: "100").status() == 201
-    _ = worlds.secretly(owner: ann, outsiders: [bo, anonymous()], () => upload(ann))
-
-    // With the clock set back, an id has to be counted on from an earlier one.
-    move_clock(clock_change)
-    expect upload(bo).status() == 201
-    expect upload(bo).status() == 200
-    expect void(bo, upload(bo).text_at("id")).status() == 200
-    next = bo.get("/certificates?limit=1").text_at("next")
-    expect bo.get("/certificates?limit=1&from={next}").json_at("next") == "null"
-  })
-}
-
-test "no reply to a lab depends on what another lab does with the same serial" with scenarios {
-  set_time_limit(5m)
-  two_worlds.run(with_server, worlds => {
-    (bo, ann) = (sign_up("bo"), sign_up("ann"))
-    first = upload_minutes(bo, ["5"; 4], "AB-1").text_at("id")
-    anns = upload_minutes(ann, ["5"; 4], "AB-2").text_at("id")
-    _ = worlds.secretly(owner: ann, outsiders: [bo, anonymous()], () => {
-      expect upload_minutes(ann, ["5.1"; 4], "AB-2", anns).status() == 201
-      void(ann, anns)
-    })
-
-    move_clock(-30s)
-    expect upload_minutes(bo, ["5.1"; 4], "AB-2", anns).status() == 404
-    expect upload_minutes(bo, ["5.1"; 4], "AB-2").status() == 201
-    expect upload_minutes(bo, ["5.1"; 4], "AB-1", first).status() == 201
-    expect void(bo, first).status() == 200
-    worlds.also_get([
-      "/cylinders/AB-2",
-      "/certificates?cylinder=AB-2&limit=1",
-      "/certificates?status=valid&limit=1",
-      "/certificates?status=void&limit=1",
-    ])
-  })
-}
-
-test "a lab's refusal at its quota doesn't depend on another lab's upload" with scenarios {
-  set_time_limit(5m)
-  two_worlds.run(
-    scene => with_limits(two_files, scene),
-    worlds => {
-      (ann, bo) = (sign_up("ann"), sign_up("bo"))
-
-      // A server's first upload is slower, so it has to be the same one in both worlds.
-      expect upload(bo, pressure_bar: "100").status() == 201
-
-      _ = worlds.secretly(owner: ann, outsiders: [bo], () => upload(ann))
-      last = upload(bo, pressure_bar: "150")
-      expect last.status() == 201
-      expect upload(bo).status() == 507
-      expect void(bo, last.text_at("id")).status() == 200
-    },
-  )
 }
