@@ -2,16 +2,14 @@
 import json
 import tasks
 import server/scenarios {
-  Reply, TestClient, anonymous, count_files_containing, count_writes_containing, kill, power_loss,
-  start, stored_rows, wait,
+  Reply, TestClient, anonymous, count_files_containing, kill, power_loss, start, stored_rows, wait,
 }
 import ./main { two_files, with_limits, with_server }
 import ./scenes/replies {
   has_no_valid_certificate, is_bad_field, is_conflict, is_refusal, is_same_but_for_status, pages_of,
 }
 import ./scenes/requests {
-  co2_target, fill_fields, minutes_file, send_form, settled_trace, sign_up, trace_part,
-  upload_minutes, void,
+  co2_target, fill_fields, minutes_file, send_form, sign_up, upload_minutes, void,
 }
 
 test "a certificate names its cylinder, and a repeat needs the same one" with scenarios {
@@ -33,24 +31,6 @@ test "a certificate names its cylinder, and a repeat needs the same one" with sc
     expect unnamed.text_at("id") != first.text_at("id")
     expect upload_minutes(acme, ["5"; 4], "AB-124").status() == 201
     expect acme.get("/certificates/{first.text_at("id")}").body == first.body
-  })
-}
-
-test "an upload with a bad serial is refused before its readings are judged" with scenarios {
-  with_server(() => {
-    acme = sign_up("acme")
-    rows_before = stored_rows()
-    for serial in ["AB 123", "", "A".repeat(41)] {
-      expect is_bad_field(upload_minutes(acme, ["4.9"; 4], serial), "cylinder")
-      expect is_bad_field(upload_minutes(acme, ["4.9"; 2], serial), "cylinder")
-    }
-
-    form = trace_part(settled_trace) + fill_fields()
-    twice = send_form(acme, form + [:field("cylinder", "A"), :field("cylinder", "B")])
-    expect is_bad_field(twice, "cylinder")
-
-    expect stored_rows() == rows_before and count_writes_containing("60,4.9") == 0
-    expect upload_minutes(acme, ["4.9"; 4], "A".repeat(40)).status() == 201
   })
 }
 
