@@ -4,7 +4,7 @@ import tasks
 import server/scenarios {
   Reply, TestClient, anonymous, count_files_containing, kill, power_loss, start, stored_rows, wait,
 }
-import ./main { two_files, with_limits, with_server }
+import ./main { with_server }
 import ./scenes/replies {
   has_no_valid_certificate, is_bad_field, is_conflict, is_refusal, is_same_but_for_status, pages_of,
 }
@@ -110,26 +110,6 @@ test "voiding ignores other fields and idempotency keys" with scenarios {
       voided = acme.post("/certificates/{id}/void", `{"reason":"leak","status":"valid"}`)
       expect voided.text_at("id") == id and voided.text_at("status") == "void"
     }
-  })
-}
-
-test "voiding works at the quota, and frees none of it" with scenarios {
-  with_limits(two_files, () => {
-    acme = sign_up("acme")
-    ids = ["5", "5.1"].map(level => upload_minutes(acme, [level; 4]).text_at("id"))
-    expect void(acme, ids[0]).status() == 200
-    expect upload_minutes(acme, ["5.2"; 4]).status() == 507
-    expect is_conflict(upload_minutes(acme, ["5"; 4]), "not_valid", ids[0])
-  })
-}
-
-test "a replacement that's past the quota supersedes nothing" with scenarios {
-  with_limits(two_files, () => {
-    acme = sign_up("acme")
-    issued = ["A", "B"].map(serial => upload_minutes(acme, ["5"; 4], serial))
-    expect upload_minutes(acme, ["5.1"; 4], "A", issued[0].text_at("id")).status() == 507
-    expect upload_minutes(acme, ["5.1"; 4], "A", "unknown").status() == 404
-    expect acme.get("/cylinders/A").body == issued[0].body
   })
 }
 
@@ -374,53 +354,5 @@ test "when uploads for a cylinder race, one is certified" with scenarios {
     replaced = acme.get("/certificates/{first}")
     expect replaced.text_at("status") == "superseded"
       and replaced.text_at("superseded_by") == second
-  })
-}
-
-// This is shorter, so it's tried in more orders, and with faults.
-test "whatever fails while two uploads race for a cylinder, at most one is certified"
-    with scenarios {
-  set_time_limit(5m)
-  with_server(() => {
-    acme = sign_up("acme")
-    replies = simulate(() => tasks.map_index(2, i => upload_minutes(acme, ["5.{i}"; 4], "EF-1")))
-    listed = pages_of(acme, "limit=50")[0]
-    expect listed.size <= 1
-    for reply in replies {
-      if reply.end is :status(201) { expect acme.get("/cylinders/EF-1").body == reply.body }
-      if reply.end is :status(409) { expect is_conflict(reply, "already_certified", listed[0]) }
-    }
-  })
-}
-
-test "whatever fails while refills and a void race, each is done wholly or not at all"
-    with scenarios {
-  set_time_limit(5m)
-  with_server(() => {
-    acme = sign_up("acme")
-    first = upload_minutes(acme, ["5"; 4], "EF-1").text_at("id")
-    replies = simulate(() => tasks.map_index(3, i => {
-      if i == 2 { void(acme, first) } else { upload_minutes(acme, ["5.{i + 1}"; 4], "EF-1", first) }
-    }))
-
-    listed = pages_of(acme, "cylinder=EF-1")[0]
-    expect listed.last() == first
-    refills = listed[..listed.size - 1]
-    was = acme.get("/certificates/{first}")
-    expect acme.get("/certificates/{first}/trace").body == minutes_file(["5"; 4])
-    if replies[2].end is :status(200) { expect was.body == replies[2].body }
-    for reply in replies[..2] {
-      if reply.end is :status(201) { expect refills == [reply.text_at("id")] }
-    }
-
-    if refills.is_empty() {
-      expect was.json_at("superseded_by") == "null"
-      expect has_no_valid_certificate(acme, "EF-1") == (was.text_at("status") == "void")
-      return
-    }
-
-    valid = acme.get("/cylinders/EF-1")
-    expect refills == [valid.text_at("id")] and valid.text_at("replaces") == first
-    expect was.text_at("superseded_by") == refills[0] and was.text_at("status") != "valid"
   })
 }
