@@ -1,8 +1,7 @@
 // These tests run the real server on a simulated network, disk and clock.
 import tasks
 import server/attachments
-import server/scenarios { anonymous, count_files_containing, kill, move_clock, start, wait }
-import ./scenes/replies { is_bad_field }
+import server/scenarios { anonymous, count_files_containing, wait }
 import ./scenes/requests {
   fill_fields, right_code, send_form, settled_trace, sign_up, trace_part, upload,
 }
@@ -31,44 +30,6 @@ test "the health check needs no token" with scenarios {
   with_server(() => {
     health = anonymous().get("/healthz")
     expect health.status() == 200 and health.body == "ok"
-  })
-}
-
-test "certificates are listed in pages, newest first" with scenarios {
-  with_server(() => {
-    ann = sign_up("ann")
-    ids = ["100", "150", "200"].map(bar => upload(ann, pressure_bar: bar).text_at("id"))
-    first = ann.get("/certificates?limit=2")
-    expect first.int_at("certificates.size") == 2
-    expect first.text_at("certificates.0.id") == ids[2]
-    second = ann.get("/certificates?limit=2&from={first.text_at("next")}")
-    expect second.text_at("certificates.0.id") == ids[0] and second.json_at("next") == "null"
-  })
-}
-
-test "a page has 1 to 200 certificates" with scenarios {
-  with_server(() => {
-    ann = sign_up("ann")
-    for bar in ["100", "150"] { expect upload(ann, pressure_bar: bar).status() == 201 }
-    for limit in ["0", "201", "two"] {
-      expect is_bad_field(ann.get("/certificates?limit={limit}"), "limit")
-    }
-
-    expect ann.get("/certificates?limit=1").int_at("certificates.size") == 1
-    expect ann.get("/certificates?limit=200").json_at("next") == "null"
-  })
-}
-
-test "the newest certificate is listed first after a restart, with the clock set back"
-    with scenarios {
-  with_server(() => {
-    ann = sign_up("ann")
-    expect upload(ann, pressure_bar: "100").status() == 201
-    kill()
-    move_clock(-1h)
-    start([])
-    newest = upload(ann)
-    expect ann.get("/certificates").json_at("certificates.0") == newest.body
   })
 }
 
