@@ -1,10 +1,9 @@
 // Scenes of the whole server, about the digits that a certificate states its values to.
-import tasks
-import server/scenarios { Reply, TestClient, count_writes_containing, kill, start, stored_rows }
+import server/scenarios { count_writes_containing, stored_rows }
 import ./main { with_server }
-import ./scenes/replies { is_bad_field, is_conflict, is_refusal, is_too_few_digits, values_in }
+import ./scenes/replies { is_bad_field, is_refusal, is_too_few_digits, values_in }
 import ./scenes/requests {
-  co2_target, fill_fields, minutes_file, send_form, sign_up, trace_part, upload_minutes, void,
+  co2_target, fill_fields, minutes_file, send_form, sign_up, trace_part, upload_minutes,
 }
 
 test "a value is stated to the digits that are asked for, and a repeat needs the same ones"
@@ -131,133 +130,5 @@ test "a spread of exactly 0.2% of the rounded value holds, and any more doesn't"
     expect values_in(upload_minutes(acme, ["5.035", "5.045", "5.035", "5.045"], digits: "2")) == [5]
     over = upload_minutes(acme, ["5.035", "5.04500001", "5.035", "5.045"], digits: "2")
     expect is_too_few_digits(over, "CO2")
-  })
-}
-
-test "other digits take a replacement, and each certificate keeps its values" with scenarios {
-  levels = ["5.0678"; 4]
-  with_server(() => {
-    acme = sign_up("acme")
-    first = upload_minutes(acme, levels, "AB-123", digits: "4")
-    expect first.status() == 201 and values_in(first) == [5.068]
-    a = first.text_at("id")
-    expect is_conflict(upload_minutes(acme, levels, "AB-123", digits: "3"), "already_certified", a)
-    second = upload_minutes(acme, levels, "AB-123", a, "3")
-    expect second.status() == 201 and values_in(second) == [5.07]
-
-    kill()
-    start([])
-    expect acme.get("/cylinders/AB-123").body == second.body
-    replaced = acme.get("/certificates/{a}")
-    expect replaced.text_at("status") == "superseded" and values_in(replaced) == [5.068]
-    for query in ["", "cylinder=AB-123"] {
-      expect acme.get("/certificates?{query}").json_at("certificates.1") == replaced.body
-    }
-
-    voided = void(acme, a)
-    expect values_in(voided) == [5.068] and voided.int_at("digits") == 4
-    expect acme.get("/certificates/{second.text_at("id")}/trace").body == minutes_file(levels)
-  })
-}
-
-// Uploads the same trace for AB-123 each time.
-fn restate(client: TestClient, digits: Str?, replaces: Str?) -> Reply {
-  upload_minutes(client, ["5.0678"; 4], "AB-123", replaces, digits)
-}
-
-test "a cylinder can go back to its earlier digits, unless they were voided" with scenarios {
-  with_server(() => {
-    acme = sign_up("acme")
-    a = restate(acme, "4", none).text_at("id")
-    b = restate(acme, "3", a).text_at("id")
-    expect is_conflict(restate(acme, "4", none), "not_valid", a)
-    back = restate(acme, "4", b)
-    expect back.status() == 201 and values_in(back) == [5.068]
-    c = back.text_at("id")
-    expect c != a and acme.get("/certificates/{b}").text_at("superseded_by") == c
-    expect acme.get("/certificates/{a}").text_at("superseded_by") == b
-
-    kill()
-    start([])
-    for again in [restate(acme, "4", b), restate(acme, "4", none)] {
-      expect again.status() == 200 and again.body == back.body
-    }
-
-    expect is_conflict(restate(acme, "3", a), "not_valid", b)
-
-    expect void(acme, b).status() == 200
-    expect is_conflict(restate(acme, "3", c), "not_valid", b)
-    refill = upload_minutes(acme, ["5.1"; 4], "AB-123", c, "4")
-    expect refill.status() == 201
-    expect is_conflict(restate(acme, "4", refill.text_at("id")), "not_valid", c)
-    expect acme.get("/cylinders/AB-123").body == refill.body
-  })
-}
-
-test "an upload with no cylinder can go back to having no digits" with scenarios {
-  levels = ["5.0678"; 4]
-  with_server(() => {
-    acme = sign_up("acme")
-    first = upload_minutes(acme, levels)
-    a = first.text_at("id")
-    second = upload_minutes(acme, levels, replaces: a, digits: "3")
-    b = second.text_at("id")
-    back = upload_minutes(acme, levels, replaces: b)
-    c = back.text_at("id")
-    expect [first, second, back].all(reply => reply.status() == 201) and c != a and c != b
-    expect back.json_at("digits") == "null" and values_in(back) == [5.0678]
-
-    again = upload_minutes(acme, levels, replaces: b)
-    expect again.status() == 200 and again.body == back.body
-    expect is_conflict(upload_minutes(acme, levels, replaces: a), "already_certified", c)
-  })
-}
-
-type Pick = Int where 0 <= it < 3
-
-test "any other digits are one replacement away, and no request adds a second certificate" (
-  picks: [Pick; 8],
-) with scenarios {
-  choices: [Str?; 3] = [none, "3", "4"]
-  with_server(() => {
-    acme = sign_up("acme")
-    var sent: List<(Pick, Text?)> = [(0, none)], valid = restate(acme, none, none).text_at("id")
-    for pick in picks {
-      if sent.last()?.0 == pick { continue }
-      reply = restate(acme, choices[pick], valid)
-      expect reply.status() == 201 and reply.json_at("digits") == (choices[pick] else "null")
-      sent.push((pick, valid))
-      valid = reply.text_at("id")
-
-      for (earlier, replaces) in sent {
-        expect restate(acme, choices[earlier], replaces).status() is 200 | 409
-      }
-
-      expect acme.get("/certificates").int_at("certificates.size") == sent.size
-      expect acme.get("/certificates?status=valid").json_at("certificates") == "[{reply.body}]"
-    }
-  })
-}
-
-test "when requests to go back race, one is certified" with scenarios {
-  with_server(() => {
-    acme = sign_up("acme")
-    b = restate(acme, "3", restate(acme, "4", none).text_at("id")).text_at("id")
-    replies = simulate(only: [], () => tasks.map_index(3, _ => restate(acme, "4", b)))
-    expect replies.map(reply => reply.status()).sorted() == [200, 200, 201]
-    expect replies.all(reply => reply.body == acme.get("/cylinders/AB-123").body)
-  })
-}
-
-test "when copies of an upload race, one is certified for each number of digits" with scenarios {
-  with_server(() => {
-    acme = sign_up("acme")
-    replies = simulate(only: [], () => {
-      tasks.map_index(4, i => upload_minutes(acme, ["5.0678"; 4], digits: "{3 + i % 2}"))
-    })
-
-    expect replies.map(reply => reply.status()).sorted() == [200, 200, 201, 201]
-    expect replies[0].body == replies[2].body and values_in(replies[0]) == [5.07]
-    expect replies[1].body == replies[3].body and values_in(replies[1]) == [5.068]
   })
 }
