@@ -1,4 +1,5 @@
-// These tests run the real server on a simulated network, disk and clock.
+// A scene runs the real server on a simulated network, disk and clock. These helpers start it,
+// since only this file can call `main`. The scenes are in scenes/, filed by their subject.
 import server/attachments
 import server/scenarios { anonymous }
 import ./scenes/requests { right_code }

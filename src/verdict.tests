@@ -71,7 +71,7 @@ test "an off-target reading breaks a stretch, even if it's within 0.2% of the re
   expect refusal([[4.5, 4.5, 4.49999999, 4.5, 4.5]], [5, 0]) == (60, "A")
 }
 
-test "a component's own stretch only leaves out the readings in which it's off target itself" {
+test "if no component drifted in the sample, the one that was itself off target is named" {
   expect refusal([[5, 5, 5], [1, 9, 9]], [5, 9]) == (60, "B")
 }
 

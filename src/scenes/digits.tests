@@ -1,8 +1,8 @@
-// Scenes of the whole server, about the digits that a certificate states its values to.
+// The digits that a certificate states its values to.
 import server/scenarios { count_writes_containing, stored_rows }
-import ./main { with_server }
-import ./scenes/replies { is_bad_field, is_refusal, is_too_few_digits, values_in }
-import ./scenes/requests {
+import ../main { with_server }
+import ./replies { is_bad_field, is_refusal, is_too_few_digits, values_in }
+import ./requests {
   co2_target, fill_fields, minutes_file, send_form, sign_up, trace_part, upload_minutes,
 }
 

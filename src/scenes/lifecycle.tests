@@ -3,8 +3,8 @@
 import json { Json }
 import random
 import server/scenarios { Reply, TestClient, kill, start }
-import ./main { with_server }
-import ./scenes/requests { sign_up, upload_minutes, void }
+import ../main { with_server }
+import ./requests { sign_up, upload_minutes, void }
 
 type Lab = acme | bo
 

@@ -1,8 +1,8 @@
-// Scenes of the whole server, about what a mix's values add up to.
+// What a mix's values add up to.
 import server/scenarios { Reply, TestClient, count_writes_containing, stored_rows }
-import ./main { with_server }
-import ./scenes/replies { is_impossible, values_in }
-import ./scenes/requests { sign_up, upload_minutes }
+import ../main { with_server }
+import ./replies { is_impossible, values_in }
+import ./requests { sign_up, upload_minutes }
 
 fn upload_halves(
   client: TestClient,
