@@ -13,7 +13,8 @@ import ./stretch { Stretch, Window, required_seconds }
 import ./target { is_sample }
 import ./trace { Seconds, Trace }
 
-// This is about five seconds of work, and many times what the largest noisy trace takes.
+// This is about five seconds of work, and many times what the largest noisy trace takes. A
+// refusal can take up to twice as many steps (see `find_cause`).
 pub const max_search_steps = 100_000_000
 
 pub type Verdict = settled(Window) | refused(Refusal)
@@ -22,15 +23,27 @@ pub data Refusal {
   // None if every reading is off target or has a negative level.
   longest: Stretch?,
 
-  // None if no component is to blame, and the trace is only too short or is cut up by gaps.
-  drifting: Text?,
-
-  // Whether that component drifted in the sample. If not, too little of the trace was on target.
-  kept_drifting: Bool,
-  has_gap: Bool,
+  cause: Cause,
 
   // What would have been certified if the target were ignored.
   settled_off_target: Window?,
+}
+
+// Why no stretch on target lasted for three minutes. It's the first of these that applies.
+pub type Cause =
+  // The component failed to hold while the sample was flowing.
+  | drifted(component: Text)
+  // None drifted in the sample, but too little of the trace was on target. Of the components taken
+  // alone, this one held on its own target for the shortest time.
+  | off_target(component: Text)
+  | gap
+  | too_short
+
+pub fn Cause.component(self) -> Text? {
+  match self {
+    :drifted(name) | :off_target(name) => name
+    :gap | :too_short => none
+  }
 }
 
 pub fn judge(trace: Trace, target: Map<Text, Share>, budget: Size = max_search_steps) -> Verdict {
@@ -65,10 +78,7 @@ pub fn judge(trace: Trace, target: Map<Text, Share>, budget: Size = max_search_s
     }
   }
 
-  claim if succeeds and result is :refused(refusal) {
-    is_to_blame(refusal, trace, target)
-      and refusal.has_gap != settling.is_unbroken(trace, 0, trace.readings.size)
-  }
+  claim if succeeds and result is :refused(refusal) { is_cause(refusal.cause, trace, target) }
 
   // It never gives up on 2,000 readings, nor on 10,000 if they can be certified.
   claim if budget >= max_search_steps and trace.readings.size <= 2_000 { succeeds }
@@ -89,13 +99,9 @@ pub fn judge(trace: Trace, target: Map<Text, Share>, budget: Size = max_search_s
 
   // No run on target is long enough, so only the others need to be searched for one that is.
   off_target = longest_stretch(trace, proof_only(target), blocks, :off_target, edit steps_left)
-  drifted = shortest_component(trace, proof_only(target), blocks, longest, :sample, steps_left)
   :refused(Refusal {
     longest,
-    drifting: drifted
-      else shortest_component(trace, proof_only(target), blocks, longest, :any_gas, steps_left),
-    kept_drifting: drifted is not none,
-    has_gap: blocks.spans_gap(blocks.whole),
+    cause: find_cause(trace, proof_only(target), blocks, longest, steps_left),
     settled_off_target: if off_target is some(found) { Window.of(found) } else { none },
   })
 }
@@ -168,12 +174,14 @@ spec fn is_for(blocks: Blocks, trace: Trace, target: Map<Text, Share>) -> Bool {
 
 // A component only drifted if it failed to hold in the sample. If none did, the one to blame is
 // looked for in any gas.
-spec fn is_to_blame(refusal: Refusal, trace: Trace, target: Map<Text, Share>) -> Bool {
-  if refusal.kept_drifting {
-    refusal.drifting is not none and is_shortest(refusal.drifting, :sample, trace, target)
-  } else {
-    is_shortest(none, :sample, trace, target)
-      and is_shortest(refusal.drifting, :any_gas, trace, target)
+spec fn is_cause(cause: Cause, trace: Trace, target: Map<Text, Share>) -> Bool {
+  none_drifted = is_shortest(none, :sample, trace, target)
+  none_to_blame = none_drifted and is_shortest(none, :any_gas, trace, target)
+  match cause {
+    :drifted(name) => is_shortest(name, :sample, trace, target)
+    :off_target(name) => none_drifted and is_shortest(name, :any_gas, trace, target)
+    :gap => none_to_blame and not settling.is_unbroken(trace, 0, trace.readings.size)
+    :too_short => none_to_blame and settling.is_unbroken(trace, 0, trace.readings.size)
   }
 }
 
@@ -205,7 +213,37 @@ spec fn is_worst(
     and every other in column..end { own <= best_alone(trace, target, scope, other) }
 }
 
-// `together` is a stretch in which every component held on target.
+// Whether every component held on target in `together`, if there's such a stretch.
+spec fn all_held_in(together: Stretch?, trace: Trace, target: Map<Text, Share>) -> Bool {
+  if together is some(all) {
+    is_settled(trace, all.first, all.last + 1)
+      and is_of(trace, target, all.first, all.last + 1)
+      and all.seconds.units == duration(trace, all.first, all.last + 1)
+  }
+}
+
+// Each of the two scopes may take `steps_per_scope`, whatever the other took. On 2,000 readings of
+// 16 components, the proof allows each 68 million steps, so one budget wouldn't cover both.
+fn find_cause(
+  trace: Trace,
+  target: ProofOnly<Map<Text, Share>>,
+  blocks: Blocks,
+  together: Stretch?,
+  steps_per_scope: Size,
+) -> Cause {
+  proved require is_for(blocks, trace, target) and all_held_in(together, trace, target)
+
+  if shortest_component(trace, target, blocks, together, :sample, steps_per_scope) is some(name) {
+    return :drifted(name)
+  }
+
+  if shortest_component(trace, target, blocks, together, :any_gas, steps_per_scope) is some(name) {
+    return :off_target(name)
+  }
+
+  if blocks.spans_gap(blocks.whole) { :gap } else { :too_short }
+}
+
 fn shortest_component(
   trace: Trace,
   target: ProofOnly<Map<Text, Share>>,
@@ -214,12 +252,7 @@ fn shortest_component(
   scope: Scope,
   budget: Size,
 ) -> Text? {
-  proved require is_for(blocks, trace, target)
-  proved require if together is some(all) {
-    is_settled(trace, all.first, all.last + 1)
-      and is_of(trace, target, all.first, all.last + 1)
-      and all.seconds.units == duration(trace, all.first, all.last + 1)
-  }
+  proved require is_for(blocks, trace, target) and all_held_in(together, trace, target)
 
   spec most_steps = trace.readings.size * trace.readings.size
   claim if succeeds {

@@ -19,7 +19,7 @@ fn certified(step: Seconds, columns: [List<Level>], shares: [Share] = any_gas) -
 // How long the longest stretch lasted, and what drifted, for a reading each minute.
 fn refusal(columns: [List<Level>], shares: [Share] = any_gas) -> (Seconds?, Text?) {
   :refused(refused) = judge_against(shares, trace_of(60, columns)) else panic("it was certified")
-  (refused.longest?.seconds, refused.drifting)
+  (refused.longest?.seconds, refused.cause.component())
 }
 
 test "three minutes are enough, and any less isn't" {
@@ -176,7 +176,7 @@ test "the verdict agrees with a model, on traces with other gases and gaps" {
     == if of_any_gas is some(span) and span.seconds >= 180 { of_any_gas } else { none }
 
   unbroken = longest_where(sample.readings, _ => true) else panic("there's a reading")
-  expect refused.has_gap == (unbroken.last_line - unbroken.first_line + 1 < sample.readings.size)
+  has_gap = unbroken.last_line - unbroken.first_line + 1 < sample.readings.size
 
   longest_sample = longest_where(sample.readings, run => is_all_sample(run, shares))
   drifted = shortest_of(longest_sample, column => {
@@ -189,6 +189,7 @@ test "the verdict agrees with a model, on traces with other gases and gaps" {
 
   shown = views.of_refusal(refused)
   expect shown.drifting_component == (drifted else cut_short)
+  expect shown.message.contains("gap") == (has_gap and shown.drifting_component is none)
   if shown.error == "not_settled" {
     expect shown.message.contains("kept drifting") == (drifted is not none)
     expect shown.message.contains("on target") == (drifted is none and cut_short is not none)

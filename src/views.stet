@@ -136,7 +136,7 @@ pub fn of_refusal(refusal: Refusal) -> RefusalView {
     error: if refusal.settled_off_target is none { "not_settled" } else { "off_target" },
     message: explain(refusal),
     longest_stretch: refusal.longest.map(held => of_stretch(held)),
-    drifting_component: refusal.drifting,
+    drifting_component: refusal.cause.component(),
     settled_stretch: refusal.settled_off_target.map(held => some(of_stretch(held))),
   }
 }
@@ -145,13 +145,14 @@ fn explain(refusal: Refusal) -> Text {
   gap = "the trace has a gap of more than 60 seconds between readings"
   if refusal.settled_off_target is not none {
     away = "the readings settled away from the target, by more than 10% of it"
-    return if refusal.drifting is none and refusal.has_gap { "{away}, and {gap}" } else { away }
+    return if refusal.cause is :gap { "{away}, and {gap}" } else { away }
   }
 
-  reason: Text = match refusal.drifting {
-    some(name) if refusal.kept_drifting => "{name} kept drifting"
-    some(_) => "too little of the trace was on target"
-    none => if refusal.has_gap { gap } else { "the trace is too short" }
+  reason: Text = match refusal.cause {
+    :drifted(name) => "{name} kept drifting"
+    :off_target(_) => "too little of the trace was on target"
+    :gap => gap
+    :too_short => "the trace is too short"
   }
 
   "the readings didn't hold within 0.2% for three minutes: {reason}"
