@@ -74,37 +74,33 @@ fn certify_in_turn(caller: SignedIn<Text>, edit out: http.Stream, request: Reque
 }
 
 fn certify(caller: SignedIn<Text>, edit out: http.Stream, request: Request) -> Response {
-  // What's issued is the one form that was received, with the longest window of its own trace.
   claim receive.calls.size <= 1 and issue.calls.size <= 1
+
+  // What's issued is the form that was received, with the window that its own trace earns.
   claim before issue(_, settled) {
     last receive returned sent
       and identical(settled.sent, sent)
-      and is_longest(settled.window, sent.trace, sent.fill.target)
+      and is_verdict_on(:settled(settled.window), sent)
   }
 
-  // It goes to the store just if its trace can be certified, its mix is possible, and it held
-  // within 0.2% of the values that would be stated. Without `digits`, or with 8, it always did.
-  claim before issue(_, settled) { can_certify(settled.sent.trace, settled.sent.fill.target) }
-  claim if succeeds {
-    last receive returned sent and last judge returned judged and match judged {
-      :settled(window) => is_longest(window, sent.trace, sent.fill.target)
-        and (issue called)
-          == (is_possible(window) and is_steady(stretch.rounded(window, sent.digits)))
-      :refused(_) => not can_certify(sent.trace, sent.fill.target)
-    }
-  }
-
+  // It's issued just if its trace can be certified, its mix is possible, and it held within 0.2% of
+  // the values that would be stated.
   claim if succeeds {
     last receive returned sent
       and last judge returned judged
-      and if sent.digits is none or sent.digits == 8 {
-        (issue called)
-          == (can_certify(sent.trace, sent.fill.target)
-            and judged is :settled(window)
-            and is_possible(window))
-      }
+      and is_verdict_on(judged, sent)
+      and (issue called)
+        == (judged is :settled(window)
+          and is_possible(window)
+          and is_steady(stretch.rounded(window, sent.digits)))
   }
 
+  // Eight digits are always enough for that, and so is leaving `digits` out.
+  claim if succeeds and last judge returned :settled(window) {
+    is_steady(stretch.rounded(window, 8)) and is_steady(stretch.rounded(window, none))
+  }
+
+  // `upload` tells from the status whether anything may have been stored.
   claim if succeeds {
     (result.status < 300 or result.status == 409) == (issue called)
   }
@@ -136,15 +132,17 @@ fn certify(caller: SignedIn<Text>, edit out: http.Stream, request: Request) -> R
   }
 }
 
-fn judge(request: Request, sent: Upload, budget: Size) -> Verdict {
-  claim if succeeds and result is :settled(window) {
-    is_settled_in(window, sent.trace)
-      and is_sample(window, sent.fill.target)
-      and is_longest(window, sent.trace, sent.fill.target)
-  }
+// Whether `judged` is settled just if the upload's trace can be certified, and then with its
+// longest window.
+spec fn is_verdict_on(judged: Verdict, sent: Upload) -> Bool {
+  (judged is :settled(_)) == can_certify(sent.trace, sent.fill.target)
+    and if judged is :settled(window) { is_longest(window, sent.trace, sent.fill.target) }
+}
 
-  claim if succeeds {
-    (result is :settled(_)) == can_certify(sent.trace, sent.fill.target)
+fn judge(request: Request, sent: Upload, budget: Size) -> Verdict {
+  claim if succeeds { is_verdict_on(result, sent) }
+  claim if succeeds and result is :settled(window) {
+    is_settled_in(window, sent.trace) and is_sample(window, sent.fill.target)
   }
 
   request.compute(() => {
