@@ -13,14 +13,15 @@ import time
 
 sys.path.insert(0, os.path.join(os.path.dirname(__file__), "..", "test"))
 from client import get, sign_up, start, upload, void
+from traces import co2_trace
 
 COUNT = int(sys.argv[2]) if len(sys.argv) > 2 else 200_000
 
 
 def certify(login, number, **fields):
     """Each number has a trace of its own."""
-    trace = "time,CO2\n" + "".join(f"{number + second},5\n" for second in [0, 60, 120, 180])
-    status, issued = upload(login, trace.encode(), **fields)
+    trace = co2_trace([5] * 4, range(number, number + 240, 60))
+    status, issued = upload(login, trace, **fields)
     assert status == 201, issued
     return issued
 

@@ -10,7 +10,7 @@ import tempfile
 
 sys.path.insert(0, os.path.join(os.path.dirname(__file__), "..", "test"))
 from client import sign_up, start, upload
-from largest import make_trace
+from traces import longest_trace
 
 with tempfile.TemporaryDirectory() as folder:
     port = os.environ.setdefault("PORT", "8091")
@@ -18,7 +18,7 @@ with tempfile.TemporaryDirectory() as folder:
     server = start()
     try:
         # Each component holds in half of the runs, but the two never hold in the same one.
-        seesaw = make_trace(2, lambda second, column: 499_499_999 + (second + column) % 2 * 10**6)
+        seesaw = longest_trace(2, lambda second, column: 499_499_999 + (second + column) % 2 * 10**6)
         status, reply = upload(sign_up(), seesaw)
         assert (status, reply["error"]) == (422, "too_close_to_call"), reply
         print("ok")

@@ -7,6 +7,7 @@ import subprocess
 from client import (
     JOIN_CODE, environment, list_certificates, log_in, running, send_account, sign_up, upload,
 )
+from traces import co2_trace
 
 
 def expect_refused(code):
@@ -31,7 +32,7 @@ expect_no_start("fifteen-letters")
 
 with running():
     login = sign_up()
-    status, issued = upload(login, b"time,CO2\n0,5\n60,5\n120,5\n180,5\n")
+    status, issued = upload(login, co2_trace([5] * 4))
     assert status == 201, issued
     expect_refused(JOIN_CODE.encode() + b"\xff")
 

@@ -6,17 +6,9 @@ import json
 import random
 
 from client import call, list_certificates, sign_up, start, upload, void
+from traces import MAX_READINGS, longest_trace
 
-READINGS, COMPONENTS, MAX_BYTES = 100_000, 16, 32 << 20
-
-
-def make_trace(components, level, time=lambda second: second):
-    """`level(second, column)` is in hundred-millionths of a percent. `time` can add gaps."""
-    lines = ["time," + ",".join(f"gas{column}" for column in range(components))]
-    for second in range(READINGS):
-        cells = (f"{level(second, column) / 1e8:.8f}" for column in range(components))
-        lines.append(f"{time(second)}," + ",".join(cells))
-    return "\n".join(lines).encode() + b"\n"
+COMPONENTS, MAX_BYTES = 16, 32 << 20
 
 
 def main():
@@ -26,21 +18,21 @@ def main():
         login = sign_up()
 
         # Every reading is part of the window, and blank lines bring the file up to the size limit.
-        steady = make_trace(COMPONENTS, lambda second, column: 500_000_000 + second % 2 * 10**6)
+        steady = longest_trace(COMPONENTS, lambda second, column: 500_000_000 + second % 2 * 10**6)
         steady = steady.ljust(MAX_BYTES - 1_000, b"\n")
         status, issued = upload(login, steady, cylinder="A" * 40)
-        assert status == 201 and issued["window"]["readings"] == READINGS, issued
+        assert status == 201 and issued["window"]["readings"] == MAX_READINGS, issued
         assert {each["value"] for each in issued["window"]["components"]} == {decimal.Decimal("5.005")}
 
         target = json.dumps({f"gas{column}": 6 for column in range(COMPONENTS)})
-        status, reply = upload(login, make_trace(COMPONENTS, lambda *_: 650_000_000), target=target)
+        status, reply = upload(login, longest_trace(COMPONENTS, lambda *_: 650_000_000), target=target)
         assert (status, reply["error"], reply["total"]) == (422, "impossible_mix", 104), reply
 
         # A long purge, and then noise around the target, which needs every kind of search.
         def purge_then_noise(second, column):
             return 0 if second < 1_000 else random.randrange(490_000_000, 510_000_000)
 
-        purged = make_trace(COMPONENTS, purge_then_noise)
+        purged = longest_trace(COMPONENTS, purge_then_noise)
         status, reply = upload(login, purged)
         assert (status, reply["error"]) == (422, "off_target"), reply
         assert reply["settled_stretch"]["readings"] == 1_000, reply
@@ -49,21 +41,21 @@ def main():
         def with_dropouts(second):
             return second + second // 180 * 60
 
-        gapped = make_trace(COMPONENTS, lambda second, column: 500_000_000, with_dropouts)
+        gapped = longest_trace(COMPONENTS, lambda second, column: 500_000_000, with_dropouts)
         status, reply = upload(login, gapped)
         assert (status, reply["error"]) == (422, "not_settled"), reply
         assert reply["drifting_component"] is None, reply
         assert reply["longest_stretch"]["seconds"] == 179, reply
 
         # Noise is the slowest honest trace to refuse. Here there are more than may run at once.
-        noisy = make_trace(COMPONENTS, lambda second, column: random.randrange(600_000_000))
+        noisy = longest_trace(COMPONENTS, lambda second, column: random.randrange(600_000_000))
         with concurrent.futures.ThreadPoolExecutor(6) as pool:
             for status, reply in pool.map(lambda _: upload(login, noisy), range(6)):
                 assert (status, reply["error"]) == (422, "not_settled"), reply
 
         status, reply = upload(login, noisy + noisy.splitlines(True)[-1])
         assert (status, reply["error"]) == (422, "time_not_increasing"), reply
-        assert reply["line"] == READINGS + 2, reply
+        assert reply["line"] == MAX_READINGS + 2, reply
 
         # The same again as a refill to 3 digits, which is refused until it names what it replaces.
         refill = steady[:-1]

@@ -12,20 +12,16 @@ import shutil
 import tarfile
 
 from client import call, get, list_certificates, log_in, running, upload, void
+from traces import co2_trace
 
 ARCHIVE = pathlib.Path(__file__).parent / "first_build" / "data.tar.gz"
 
-
-def trace(levels, times=range(0, 3_600, 60)):
-    return ("time,CO2\n" + "".join(f"{t},{level}\n" for t, level in zip(times, levels))).encode()
-
-
-PURGED = trace([0, 0, 0, 0, 0, 0, 5, 5, 5, 5])
-GAPPED = trace([5.1, 5.1, 5.1, 5.1, 5, 5], [0, 60, 120, 180, 240, 3_600])
-ENDS_IN_GAP = trace([5] * 5, [0, 60, 120, 180, 3_600])
-BEGINS_WITH_GAP = trace([5] * 5, [0, 3_600, 3_660, 3_720, 3_780])
-STEADY = trace([5] * 4)
-ONLY_PURGE = trace([0] * 4)
+PURGED = co2_trace([0, 0, 0, 0, 0, 0, 5, 5, 5, 5])
+GAPPED = co2_trace([5.1, 5.1, 5.1, 5.1, 5, 5], [0, 60, 120, 180, 240, 3_600])
+ENDS_IN_GAP = co2_trace([5] * 5, [0, 60, 120, 180, 3_600])
+BEGINS_WITH_GAP = co2_trace([5] * 5, [0, 3_600, 3_660, 3_720, 3_780])
+STEADY = co2_trace([5] * 4)
+ONLY_PURGE = co2_trace([0] * 4)
 
 # In the order that the first build got them, with the window that it gave each.
 STORED = {

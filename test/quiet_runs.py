@@ -4,15 +4,15 @@ import json
 import random
 
 from client import running, sign_up, upload
+from traces import csv
 
 
 def send(login, seconds, **columns):
     """Each column is its target, and a function from a second to the reading's text."""
-    lines = ["time," + ",".join(columns)]
-    for second in range(seconds):
-        lines.append(f"{second}," + ",".join(level(second) for _, level in columns.values()))
+    rows = ([second, *(level(second) for _, level in columns.values())] for second in range(seconds))
+    file = csv(columns, rows).removesuffix(b"\n")  # The last line needs no ending.
     target = json.dumps({name: share for name, (share, _) in columns.items()})
-    return upload(login, "\n".join(lines).encode(), target=target)[1]
+    return upload(login, file, target=target)[1]
 
 
 def lines_of(reply, field):
