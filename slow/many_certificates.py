@@ -8,11 +8,10 @@ import concurrent.futures
 import os
 import statistics
 import sys
-import tempfile
 import time
 
 sys.path.insert(0, os.path.join(os.path.dirname(__file__), "..", "test"))
-from client import get, sign_up, start, upload, void
+from client import get, running_until_killed, scratch_folder, sign_up, upload, void
 from traces import co2_trace
 
 COUNT = int(sys.argv[2]) if len(sys.argv) > 2 else 200_000
@@ -56,11 +55,8 @@ def measure(login, serial):
     return times
 
 
-with tempfile.TemporaryDirectory() as folder:
-    port = os.environ.setdefault("PORT", "8091")
-    os.environ.update(PROGRAM=sys.argv[1], DATA=folder, URL=f"http://127.0.0.1:{port}")
-    server = start()
-    try:
+with scratch_folder(sys.argv[1]):
+    with running_until_killed():
         login = sign_up()
         first = certify(login, 0, cylinder="OLDEST")
         oldest = certify(login, 1, cylinder="OLDEST", replaces=first["id"])
@@ -70,14 +66,9 @@ with tempfile.TemporaryDirectory() as folder:
             for _ in pool.map(lambda n: certify(login, n, cylinder=f"C-{n}")["id"], range(COUNT)):
                 pass
 
-        server.kill()
-        server.wait()
-        server = start()
+    with running_until_killed():
         assert get(login, "/cylinders/OLDEST") == oldest
         for name, ms in measure(login, "LARGE").items():
             print(f"{name}: {when_small[name]:.1f} ms at first, and {ms:.1f} ms now")
             assert ms < 3 * when_small[name] + 5, name
         print("ok")
-    finally:
-        server.kill()
-        server.wait()

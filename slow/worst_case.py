@@ -6,22 +6,14 @@ Run it with the optimized program's path, as in `slow/worst_case.py tmp/main`.
 """
 import os
 import sys
-import tempfile
 
 sys.path.insert(0, os.path.join(os.path.dirname(__file__), "..", "test"))
-from client import sign_up, start, upload
+from client import running, scratch_folder, sign_up, upload
 from traces import longest_trace
 
-with tempfile.TemporaryDirectory() as folder:
-    port = os.environ.setdefault("PORT", "8091")
-    os.environ.update(PROGRAM=sys.argv[1], DATA=folder, URL=f"http://127.0.0.1:{port}")
-    server = start()
-    try:
-        # Each component holds in half of the runs, but the two never hold in the same one.
-        seesaw = longest_trace(2, lambda second, column: 499_499_999 + (second + column) % 2 * 10**6)
-        status, reply = upload(sign_up(), seesaw)
-        assert (status, reply["error"]) == (422, "too_close_to_call"), reply
-        print("ok")
-    finally:
-        server.kill()
-        server.wait()
+with scratch_folder(sys.argv[1]), running():
+    # Each component holds in half of the runs, but the two never hold in the same one.
+    seesaw = longest_trace(2, lambda second, column: 499_499_999 + (second + column) % 2 * 10**6)
+    status, reply = upload(sign_up(), seesaw)
+    assert (status, reply["error"]) == (422, "too_close_to_call"), reply
+    print("ok")

@@ -4,6 +4,7 @@ import decimal
 import json
 import os
 import subprocess
+import tempfile
 import urllib.error
 import urllib.request
 
@@ -16,22 +17,33 @@ def environment(join_code):
     return others if join_code is None else {**others, "JOIN_CODE": join_code}
 
 
-def start(join_code=JOIN_CODE):
+@contextlib.contextmanager
+def scratch_folder(program):
+    """Sets up what `stet test --scripts` would, for a script that's run by hand."""
+    with tempfile.TemporaryDirectory() as folder:
+        port = os.environ.setdefault("PORT", "8091")
+        os.environ.update(PROGRAM=program, DATA=f"{folder}/data", URL=f"http://127.0.0.1:{port}")
+        yield folder
+
+
+@contextlib.contextmanager
+def running_until_killed(join_code=JOIN_CODE):
     env = environment(join_code)
     server = subprocess.Popen([os.environ["PROGRAM"]], env=env, stdout=subprocess.PIPE)
-    assert server.stdout.readline().startswith(b"ready"), "the server didn't start"
-    return server
+    try:
+        assert server.stdout.readline().startswith(b"ready"), "the server didn't start"
+        yield server
+    finally:
+        server.kill()
+        server.wait()
 
 
 @contextlib.contextmanager
 def running(join_code=JOIN_CODE):
-    server = start(join_code)
-    try:
+    with running_until_killed(join_code) as server:
         yield
         server.terminate()
         assert server.wait(10) == 0, "the server didn't stop cleanly"
-    finally:
-        server.kill()
 
 
 def call(path, body=None, headers={}):

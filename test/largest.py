@@ -5,89 +5,130 @@ import decimal
 import json
 import random
 
-from client import call, list_certificates, sign_up, start, upload, void
+from client import call, list_certificates, running, running_until_killed, sign_up, upload, void
 from traces import MAX_READINGS, longest_trace
 
 COMPONENTS, MAX_BYTES = 16, 32 << 20
+SERIAL = "A" * 40
+
+
+def expect_refusal(answer, status, code):
+    """`answer` is an upload's status and reply. Returns the reply."""
+    assert (answer[0], answer[1].get("error")) == (status, code), answer
+    return answer[1]
+
+
+def values_of(certificate):
+    return {each["value"] for each in certificate["window"]["components"]}
+
+
+def largest_file():
+    """Every reading is part of the window, and blank lines bring the file up to the size limit."""
+    steady = longest_trace(COMPONENTS, lambda second, column: 500_000_000 + second % 2 * 10**6)
+    return steady.ljust(MAX_BYTES - 1_000, b"\n")
+
+
+def certify_whole(login, file):
+    status, issued = upload(login, file, cylinder=SERIAL)
+    assert status == 201 and issued["window"]["readings"] == MAX_READINGS, issued
+    assert values_of(issued) == {decimal.Decimal("5.005")}
+    return issued
+
+
+def refuse_impossible_mix(login):
+    file = longest_trace(COMPONENTS, lambda *_: 650_000_000)
+    target = json.dumps({f"gas{column}": 6 for column in range(COMPONENTS)})
+    reply = expect_refusal(upload(login, file, target=target), 422, "impossible_mix")
+    assert reply["total"] == 104, reply
+
+
+def refuse_purge_then_noise(login):
+    """A long purge, and then noise around the target, which needs every kind of search."""
+
+    def level(second, column):
+        return 0 if second < 1_000 else random.randrange(490_000_000, 510_000_000)
+
+    reply = expect_refusal(upload(login, longest_trace(COMPONENTS, level)), 422, "off_target")
+    assert reply["settled_stretch"]["readings"] == 1_000, reply
+
+
+def refuse_dropouts(login):
+    """The logger drops out each time that it's a second short of a window."""
+
+    def time(second):
+        return second + second // 180 * 60
+
+    file = longest_trace(COMPONENTS, lambda *_: 500_000_000, time)
+    reply = expect_refusal(upload(login, file), 422, "not_settled")
+    assert reply["drifting_component"] is None, reply
+    assert reply["longest_stretch"]["seconds"] == 179, reply
+
+
+def refuse_six_at_once(login, noisy):
+    """Noise is the slowest honest trace to refuse. Here there are more than may run at once."""
+    with concurrent.futures.ThreadPoolExecutor(6) as pool:
+        for answer in pool.map(lambda _: upload(login, noisy), range(6)):
+            expect_refusal(answer, 422, "not_settled")
+
+
+def refuse_repeated_last_line(login, file):
+    answer = upload(login, file + file.splitlines(True)[-1])
+    assert expect_refusal(answer, 422, "time_not_increasing")["line"] == MAX_READINGS + 2, answer
+
+
+def refill_to_three_digits(login, file, issued):
+    """It's refused until it names what it replaces."""
+    expect_refusal(upload(login, file, cylinder=SERIAL, digits="3"), 409, "already_certified")
+    status, refill = upload(login, file, cylinder=SERIAL, replaces=issued["id"], digits="3")
+    assert status == 201 and values_of(refill) == {decimal.Decimal("5.01")}, refill
+    return refill
+
+
+def go_to_four_digits_and_back(login, file, issued):
+    """Returns the three certificates as they should now be shown, newest first."""
+    history = [issued]
+    for digits in "43":
+        replaced = history[0]
+        status, newer = upload(login, file, cylinder=SERIAL, replaces=replaced["id"], digits=digits)
+        assert status == 201, newer
+        replaced.update(status="superseded", superseded_by=newer["id"])
+        history.insert(0, newer)
+    return history
+
+
+def void_with_longest_reason(login, issued):
+    status, voided = void(login, issued, "\U0001d11e" * 500)
+    assert status == 200 and voided["window"] == issued["window"], voided
+    return voided
+
+
+def expect_kept(login, certificates, oldest_file):
+    listed = list_certificates(login)
+    assert listed == certificates, listed
+    assert call(f"/certificates/{listed[-1]['id']}/trace", None, login) == (200, oldest_file)
 
 
 def main():
     random.seed(1)
-    server = start()
-    try:
+    steady = largest_file()
+    with running_until_killed():
         login = sign_up()
+        first = certify_whole(login, steady)
 
-        # Every reading is part of the window, and blank lines bring the file up to the size limit.
-        steady = longest_trace(COMPONENTS, lambda second, column: 500_000_000 + second % 2 * 10**6)
-        steady = steady.ljust(MAX_BYTES - 1_000, b"\n")
-        status, issued = upload(login, steady, cylinder="A" * 40)
-        assert status == 201 and issued["window"]["readings"] == MAX_READINGS, issued
-        assert {each["value"] for each in issued["window"]["components"]} == {decimal.Decimal("5.005")}
+        refuse_impossible_mix(login)
+        refuse_purge_then_noise(login)
+        refuse_dropouts(login)
+        noisy = longest_trace(COMPONENTS, lambda *_: random.randrange(600_000_000))
+        refuse_six_at_once(login, noisy)
+        refuse_repeated_last_line(login, noisy)
 
-        target = json.dumps({f"gas{column}": 6 for column in range(COMPONENTS)})
-        status, reply = upload(login, longest_trace(COMPONENTS, lambda *_: 650_000_000), target=target)
-        assert (status, reply["error"], reply["total"]) == (422, "impossible_mix", 104), reply
+        refill_file = steady[:-1]
+        refill = refill_to_three_digits(login, refill_file, first)
+        history = go_to_four_digits_and_back(login, refill_file, refill)
+        history.append(void_with_longest_reason(login, first))
 
-        # A long purge, and then noise around the target, which needs every kind of search.
-        def purge_then_noise(second, column):
-            return 0 if second < 1_000 else random.randrange(490_000_000, 510_000_000)
-
-        purged = longest_trace(COMPONENTS, purge_then_noise)
-        status, reply = upload(login, purged)
-        assert (status, reply["error"]) == (422, "off_target"), reply
-        assert reply["settled_stretch"]["readings"] == 1_000, reply
-
-        # The logger drops out each time that it's a second short of a window.
-        def with_dropouts(second):
-            return second + second // 180 * 60
-
-        gapped = longest_trace(COMPONENTS, lambda second, column: 500_000_000, with_dropouts)
-        status, reply = upload(login, gapped)
-        assert (status, reply["error"]) == (422, "not_settled"), reply
-        assert reply["drifting_component"] is None, reply
-        assert reply["longest_stretch"]["seconds"] == 179, reply
-
-        # Noise is the slowest honest trace to refuse. Here there are more than may run at once.
-        noisy = longest_trace(COMPONENTS, lambda second, column: random.randrange(600_000_000))
-        with concurrent.futures.ThreadPoolExecutor(6) as pool:
-            for status, reply in pool.map(lambda _: upload(login, noisy), range(6)):
-                assert (status, reply["error"]) == (422, "not_settled"), reply
-
-        status, reply = upload(login, noisy + noisy.splitlines(True)[-1])
-        assert (status, reply["error"]) == (422, "time_not_increasing"), reply
-        assert reply["line"] == MAX_READINGS + 2, reply
-
-        # The same again as a refill to 3 digits, which is refused until it names what it replaces.
-        refill = steady[:-1]
-        status, reply = upload(login, refill, cylinder="A" * 40, digits="3")
-        assert (status, reply["error"]) == (409, "already_certified"), reply
-        status, newer = upload(login, refill, cylinder="A" * 40, replaces=issued["id"], digits="3")
-        assert status == 201, newer
-        assert {each["value"] for each in newer["window"]["components"]} == {decimal.Decimal("5.01")}
-
-        # It goes to 4 digits, and back to 3.
-        history = [newer]
-        for digits in "43":
-            replaced = history[0]
-            status, newer = upload(login, refill, cylinder="A" * 40, replaces=replaced["id"], digits=digits)
-            assert status == 201, newer
-            replaced.update(status="superseded", superseded_by=newer["id"])
-            history.insert(0, newer)
-
-        status, voided = void(login, issued, "\U0001d11e" * 500)
-        assert status == 200 and voided["window"] == issued["window"], voided
-
-        server.kill()
-        server.wait()
-        server = start()
-        listed = list_certificates(login)
-        assert listed == [*history, voided], listed
-        assert call(f"/certificates/{issued['id']}/trace", None, login) == (200, steady)
-
-        server.terminate()
-        assert server.wait(10) == 0, "the server didn't stop cleanly"
-    finally:
-        server.kill()
+    with running():
+        expect_kept(login, history, steady)
 
 
 if __name__ == "__main__":

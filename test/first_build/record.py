@@ -5,10 +5,9 @@ Build commit e9633a5, and run `python3 record.py PROGRAM` with its path.
 import os
 import sys
 import tarfile
-import tempfile
 
 sys.path.insert(0, os.path.join(os.path.dirname(__file__), ".."))
-from client import call, running, sign_up, upload
+from client import call, running, scratch_folder, sign_up, upload
 from old_certificates import ARCHIVE, STORED
 
 
@@ -17,9 +16,7 @@ def without_extras(entry):
     return None if entry.name == "data/state.room" else entry  # That only reserves disk space.
 
 
-with tempfile.TemporaryDirectory() as folder:
-    port = os.environ.setdefault("PORT", "8091")
-    os.environ.update(PROGRAM=sys.argv[1], DATA=f"{folder}/data", URL=f"http://127.0.0.1:{port}")
+with scratch_folder(sys.argv[1]) as folder:
     with running(), open(f"{folder}/replies.jsonl", "wb") as replies:
         login = sign_up()
         for file in STORED:
