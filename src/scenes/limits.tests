@@ -1,5 +1,6 @@
 // A lab's quota, its uploads at once, and the search's budget.
 import tasks
+import server/attachments
 import server/scenarios {
   checkpoint, count_files_containing, count_writes_containing, stored_rows, wait,
 }
@@ -15,10 +16,19 @@ test "an upload past a lab's quota leaves nothing stored" with scenarios {
     ann = sign_up("ann")
     for bar in ["100", "150"] { expect upload(ann, pressure_bar: bar).status() == 201 }
     rows_before = stored_rows("certificates")
-    expect upload(ann).status() == 507
+    expect is_refusal(upload(ann), 507, "too_many_files")
     expect upload(ann, pressure_bar: "150").status() == 200  // A retry is still safe.
     expect stored_rows("certificates") == rows_before
     expect count_files_containing("120,5.005,21") == 2
+  })
+}
+
+test "an upload past a lab's quota of bytes gets 403" with scenarios {
+  quota = attachments.Options { max_bytes_per_owner: settled_trace.size }
+  with_limits(Limits { quota }, () => {
+    ann = sign_up("ann")
+    expect upload(ann, pressure_bar: "100").status() == 201
+    expect is_refusal(upload(ann), 403, "over_quota")
   })
 }
 
