@@ -247,8 +247,7 @@ A good mix can be refused.
   seconds, and won't certify a window that may not be the longest. That takes over 2,000 readings
   that keep moving right at the 0.2% limit, as when two components take turns to miss it on one line
   in ten or more. A trace that sits on one value gets its answer at any size, if it flickers on no
-  more than one line in
-  100. So did every trace with ordinary noise or drift that was tried.
+  more than one line in 100. So did every trace with ordinary noise or drift that was tried.
 - A lab at its quota of certificates gets 507 `too_many_files`, and one at its quota of bytes gets
   403 `over_quota`. Sending the upload again won't help.
 

@@ -1,5 +1,5 @@
 // What README.md's six steps mean, for an upload that would be certified as `issued`. Only claims
-// use these, so they share nothing with repeats.stet or the keys that it looks up.
+// use these, and they share nothing with repeats.stet but a certificate's fingerprint.
 import ./certificate { Certificate, stands }
 import ./state { State }
 
